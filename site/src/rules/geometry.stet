@@ -3,8 +3,11 @@
 // Every position is a whole number of centimetres, so no comparison needs a tolerance. x runs east
 // and y runs south, from the site's north-west corner.
 
+// This is well beyond the largest site, and keeps every area far from overflowing.
+pub type Position = Int where -1_000_000 <= it <= 1_000_000
+
 // The centimetres from `from` up to, but not including, `to`.
-pub data Span { from: Int, to: Int } where from < to
+pub data Span { from: Position, to: Position } where from < to
 
 pub fn Span.length(self) -> Int { @to - @from }
 pub fn Span.middle(self) -> Int { (@from + @to) / 2 }
