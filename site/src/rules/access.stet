@@ -1,0 +1,93 @@
+// Whether a piece of land has enough edge on the roads.
+//
+// Frontage is one unbroken stretch of one side. It may run along several pieces of road that lie
+// end to end, since they're one road on the ground, but two separate scraps are never added
+// together.
+import ./geometry { Rect, Side, Span }
+import ./lengths { Length }
+
+pub data Frontage { side: Side, span: Span }
+
+// `too_little` has the longest stretch that there is.
+pub type Access = enough(Frontage) | too_little(Frontage) | landlocked
+
+pub fn Access.frontage(self) -> Frontage? {
+  match self {
+    :enough(frontage) | :too_little(frontage) => frontage
+    :landlocked => none
+  }
+}
+
+// At each centimetre between `from` and `to`, a step out through this side lands on a road.
+pub spec fn is_on_road(rect: Rect, side: Side, from: Int, to: Int, roads: [Rect]) -> Bool {
+  every at in from..to {
+    any road in roads { rect.steps_into(road, side, at) }
+  }
+}
+
+// Where two sides have enough frontage, as on a corner, the shorter is the front, so that a corner
+// plot faces the same way as the rest of its row.
+pub fn access_of(rect: Rect, roads: [Rect], least: Length) -> Access {
+  claim if result is :enough(front) {
+    front.span.length() >= least.units
+      and is_on_road(rect, front.side, front.span.from, front.span.to, roads)
+  }
+
+  // Access is never refused where there's enough frontage.
+  claim every side: Side, from: Int {
+    if is_on_road(rect, side, from, from + least.units, roads) { result is :enough(_) }
+  }
+
+  frontages = Side.all.filter_map(side => frontage_on(rect, side, roads))
+  enough = frontages.filter(it => it.span.length() >= least.units)
+  if enough.min_by(it => rect.along(it.side).length()) is some(front) { return :enough(front) }
+  if frontages.max_by(it => it.span.length()) is some(best) { return :too_little(best) }
+  :landlocked
+}
+
+// Returns the longest unbroken stretch of one side that's on the roads.
+fn frontage_on(rect: Rect, side: Side, roads: [Rect]) -> Frontage? {
+  claim if result is some(found) {
+    found.side == side and is_on_road(rect, side, found.span.from, found.span.to, roads)
+  }
+
+  claim every from: Int, to: Int {
+    if from < to and is_on_road(rect, side, from, to, roads) {
+      result is some(found) and found.span.length() >= to - from
+    }
+  }
+
+  contacts = roads.filter_map(road => rect.contact(side, road))
+  Frontage { side, span: try longest_run(contacts) }
+}
+
+spec fn covers(spans: [Span], from: Int, to: Int) -> Bool {
+  every at in from..to {
+    any span in spans { span.from <= at < span.to }
+  }
+}
+
+fn longest_run(spans: [Span]) -> Span? {
+  claim if result is some(run) { covers(spans, run.from, run.to) }
+  claim every from: Int, to: Int {
+    if from < to and covers(spans, from, to) { result is some(run) and run.length() >= to - from }
+  }
+
+  spans.map(start => run_from(start, spans)).max_by(run => run.length())
+}
+
+// Extends `start` for as long as another span carries on from its end.
+fn run_from(start: Span, spans: [Span]) -> Span {
+  claim result.from == start.from and result.to >= start.to and covers(spans, start.to, result.to)
+  claim every span in spans { not span.has(result.to) }
+
+  var end = start.to
+  while spans.first_where(span => span.has(end)) is some(next) {
+    invariant end >= start.to and covers(spans, start.to, end)
+    decreases 1_000_000 - end
+
+    end = next.to
+  }
+
+  Span { from: start.from, to: end }
+}
