@@ -1,0 +1,46 @@
+// All that a planner enters: a site, its entrance, an outline and the requirements to meet.
+import ./geometry { Rect, Side, rect_at }
+import ./lengths { Distance, Length }
+import ./margins { Margins }
+import ./outline { Part }
+
+pub type SquareMetres = Int where 0 <= it <= 100_000, "Enter a whole number from 0 to 100000."
+pub type Percent = Decimal(1) where 0 <= it <= 100, "Enter a percentage from 0 to 100."
+
+// The defaults are only typical. Each state has its own rules.
+pub data Requirements {
+  frontage: Length = 6,
+  plot_area: SquareMetres = 72,
+  building_width: Length = 4,
+  margins: Margins = Margins {},
+  open_space: Percent = 10,
+  park_width: Length = 10,
+  road_width: Length = 9,
+  junction: Length = 6,
+}
+
+// `offset` is measured along the side, from its west or north end.
+pub data Entrance { side: Side, offset: Distance, width: Length }
+
+pub data Layout {
+  title: Text,
+  width: Length,
+  length: Length,
+  entrance: Entrance,
+  outline: Part,
+  requirements: Requirements = Requirements {},
+}
+
+pub fn Layout.site(self) -> Rect { rect_at(0, 0, @width.units, @length.units) }
+
+// The entrance as a sliver of land just outside the site, so that a road joins it as it would join
+// another road.
+pub fn Layout.gate(self) -> Rect {
+  (offset, width) = (@entrance.offset.units, @entrance.width.units)
+  match @entrance.side {
+    :north => rect_at(offset, -1, width, 1)
+    :east => rect_at(@width.units, offset, 1, width)
+    :south => rect_at(offset, @length.units, width, 1)
+    :west => rect_at(-1, offset, 1, width)
+  }
+}

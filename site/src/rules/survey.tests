@@ -1,0 +1,66 @@
+import ./geometry { rect_at }
+import ./helpers { one_street, small_site }
+import ./sketch { across, lengthwise, park, plot, road }
+
+fn faults_in(layout: Layout) -> List<List<Fault>> { survey(layout).map(parcel => parcel.faults) }
+
+test "a sound layout passes, and is numbered by use" {
+  parcels = survey(one_street())
+  expect parcels.all(parcel => parcel.passes())
+  expect parcels.map(parcel => parcel.number) == [1, 2, 3, 4, 1, 1, 5, 6]
+  expect parcels[0].building == rect_at(100, 150, 800, 1050)
+  expect parcels[7].building == rect_at(2900, 2700, 1000, 1550)
+}
+
+test "a road that misses the entrance gives no access, and no land to build on" {
+  var layout = one_street()
+  layout.entrance.side = :north
+  parcels = survey(layout)
+  expect parcels[0].faults == [:no_access] and parcels[4].faults == [:cut_off]
+  expect parcels.all(parcel => parcel.building is none and not parcel.passes())
+}
+
+test "each requirement can be met exactly" {
+  var layout = one_street()
+  layout.requirements = Requirements {
+    frontage: 10,
+    plot_area: 150,
+    building_width: 8,
+    park_width: 16,
+    road_width: 9,
+    junction: 9,
+  }
+
+  expect survey(layout).all(parcel => parcel.passes())
+}
+
+test "each requirement fails the pieces that just miss it" {
+  var layout = one_street()
+  layout.requirements = Requirements {
+    plot_area: 151,
+    building_width: 8.01,
+    park_width: 16.01,
+    road_width: 9.01,
+  }
+
+  faults = faults_in(layout)
+  expect faults[0] == [:too_small, :no_room_to_build] and faults[7].is_empty()
+  expect faults[4] == [:too_narrow] and faults[5] == [:too_narrow]
+
+  layout.requirements = Requirements { frontage: 10.01 }
+  expect faults_in(layout)[0] == [:short_frontage]
+}
+
+test "the plot beyond the end of a street touches it only at a corner" {
+  layout = small_site(across([
+    lengthwise([plot(:fixed(30)), plot()], :fixed(15)),
+    lengthwise([road(:fixed(30)), park()], :fixed(9)),
+    plot(),
+  ]))
+  expect survey(layout)[1].access == :landlocked
+}
+
+test "land that isn't assigned is a fault" {
+  layout = small_site(across([lengthwise([plot(:fixed(41))], :fixed(15)), road(:fixed(9))]))
+  expect faults_in(layout) == [[Fault.does_not_fit], [], [Fault.left_over]]
+}
