@@ -28,3 +28,22 @@ pub data Part {
 
 pub type Content = land(Use) | cut(Cut)
 pub data Cut { direction: Direction, parts: List<Part> }
+
+pub fn Part.children(self) -> [Part] {
+  if @content is :cut(cut) { cut.parts } else { [] }
+}
+
+// Gives this part and all that it holds new ids, counting up from `next`.
+pub fn Part.number_from(edit self, edit next: PartId) {
+  @id = next
+  next += 1
+  if edit @content is :cut(cut) {
+    for edit part in cut.parts { part.number_from(edit next) }
+  }
+}
+
+pub fn numbered(take outline: Part) -> Part {
+  var next = 1
+  outline.number_from(edit next)
+  outline
+}
