@@ -47,3 +47,12 @@ pub fn numbered(take outline: Part) -> Part {
   outline.number_from(edit next)
   outline
 }
+
+pub fn Part.find(self, id: PartId) -> read Part? {
+  if @id == id { return self }
+  for child in @children() {
+    if child.find(id) is some(found) { return found }
+  }
+
+  none
+}

@@ -1,0 +1,51 @@
+// The middle of the page: the main figures, and the plan that they come from.
+import extra/zoomable { Zoomable }
+import ../figures
+import ../session
+import ./drawing { Drawing }
+
+pub view Plan() {
+  <section class="plan" aria-label="Plan">
+    <Figures/>
+    <div class="paper">
+      <Zoomable label="Site plan" fills wheel_zooms>
+        <Drawing id="plan" layout={session.layout} parcels={session.parcels}/>
+      </Zoomable>
+    </div>
+    <Legend/>
+  </section>
+}
+
+view Figures() {
+  totals = session.statement
+
+  <dl class="figures">
+    <div class.danger={totals.passing_plots < totals.plot_count}>
+      <dt>"Plots that pass"</dt>
+      <dd>"{totals.passing_plots}" <small>" of {totals.plot_count}"</small></dd>
+    </div>
+    <div>
+      <dt>"Left for building"</dt>
+      <dd>"{figures.whole_square_metres(totals.buildable)}" <small>" m²"</small></dd>
+    </div>
+    <div class.danger={not totals.has_enough_open_space()}>
+      <dt>"Open space"</dt>
+      <dd>{figures.percent(totals.open_space, totals.site)}</dd>
+    </div>
+    <div>
+      <dt>"Under roads"</dt>
+      <dd>{figures.percent(totals.roads, totals.site)}</dd>
+    </div>
+  </dl>
+}
+
+view Legend() {
+  <ul class="legend" aria-label="Legend">
+    <li><span class="swatch plot"></span>"Plot"</li>
+    <li><span class="swatch building"></span>"Left for building"</li>
+    <li><span class="swatch park"></span>"Park"</li>
+    <li><span class="swatch road"></span>"Connected road"</li>
+    <li><span class="swatch fault"></span>"Fails a check"</li>
+    <li><span class="swatch gate"></span>"Entrance"</li>
+  </ul>
+}

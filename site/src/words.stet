@@ -1,0 +1,21 @@
+// What the page calls things.
+import ./rules/outline { Part }
+import ./rules/survey { Parcel }
+
+pub fn label_of(part: Part) -> Text {
+  if not part.name.is_blank() { return part.name }
+  match part.content {
+    :land(use) => use.label
+    :cut(cut) => if cut.direction == :across { "Cut across" } else { "Cut lengthwise" }
+  }
+}
+
+// A plot goes by its number. Anything else goes by its part's name, if that has one.
+pub fn name_of(parcel: Parcel, outline: Part) -> Text {
+  part = outline.find(parcel.piece.part) else panic("every piece comes from a part")
+  if parcel.piece.land is :used(use) and (use == :plot or part.name.is_blank()) {
+    return "{use.label} {parcel.number}"
+  }
+
+  label_of(part)
+}

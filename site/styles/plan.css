@@ -1,0 +1,52 @@
+/* The middle of the page: the figures, the paper that the plan is on, and the legend. */
+.plan {
+  display: grid;
+  grid-template: auto minmax(0, 1fr) auto / minmax(0, 1fr);
+  height: 100%;
+  background: var(--paper);
+}
+
+.paper { position: relative }
+.paper .drawing { width: 100%; height: 100% }
+
+.figures {
+  display: flex;
+  flex-wrap: wrap;
+  justify-content: space-around;
+  gap: 0.5rem 1.5rem;
+  margin: 0;
+  padding: 1rem 1.25rem 0.5rem;
+}
+
+.figures dt { color: var(--muted-foreground); font-size: 0.85rem }
+.figures dd { margin: 0; font-size: 1.6rem; font-weight: 650; line-height: 1.2 }
+.figures small { color: var(--muted-foreground); font-size: 0.9rem; font-weight: 400 }
+
+.legend {
+  display: flex;
+  flex-wrap: wrap;
+  justify-content: center;
+  gap: 0.25rem 1rem;
+  margin: 0;
+  padding: 0.5rem 1rem 0.75rem;
+  color: var(--muted-foreground);
+  font-size: 0.8rem;
+}
+
+.legend li { display: flex; align-items: center; gap: 0.35rem; margin: 0 }
+
+.swatch {
+  display: inline-block;
+  flex: none;
+  width: 0.85em;
+  height: 0.85em;
+  border: 1px solid color-mix(in srgb, var(--ink) 45%, transparent);
+  border-radius: 2px;
+}
+
+.swatch.plot { background: var(--plot) }
+.swatch.building { background: var(--building) }
+.swatch.park { background: var(--park) }
+.swatch.road { background: var(--road) }
+.swatch.fault { background: var(--fault-land); border-color: var(--fault) }
+.swatch.gate { background: var(--chosen); border: 0; clip-path: polygon(50% 0, 100% 100%, 0 100%) }
