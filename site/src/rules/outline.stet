@@ -2,6 +2,10 @@
 // for.
 import ./widths { Width }
 
+// These keep the page quick. Each is several times what a large township needs.
+pub const max_pieces = 2000
+pub const max_levels = 12
+
 pub type PartId = Int
 pub type Copies = Int where 1 <= it <= 200, "Enter a whole number from 1 to 200."
 
@@ -15,6 +19,10 @@ pub table Use | label: Str {
 pub table Direction | label: Str {
   across            | "Across"
   lengthwise        | "Lengthwise"
+}
+
+pub fn Direction.other(self) -> Direction {
+  if self == :across { :lengthwise } else { :across }
 }
 
 // A part with several copies stands for that many side by side, each with the whole `width`.
@@ -33,21 +41,6 @@ pub fn Part.children(self) -> [Part] {
   if @content is :cut(cut) { cut.parts } else { [] }
 }
 
-// Gives this part and all that it holds new ids, counting up from `next`.
-pub fn Part.number_from(edit self, edit next: PartId) {
-  @id = next
-  next += 1
-  if edit @content is :cut(cut) {
-    for edit part in cut.parts { part.number_from(edit next) }
-  }
-}
-
-pub fn numbered(take outline: Part) -> Part {
-  var next = 1
-  outline.number_from(edit next)
-  outline
-}
-
 pub fn Part.find(self, id: PartId) -> read Part? {
   if @id == id { return self }
   for child in @children() {
@@ -55,4 +48,46 @@ pub fn Part.find(self, id: PartId) -> read Part? {
   }
 
   none
+}
+
+pub fn Part.parent_of(self, id: PartId) -> read Part? {
+  for child in @children() {
+    if child.id == id { return self }
+    if child.parent_of(id) is some(found) { return found }
+  }
+
+  none
+}
+
+// The ids of this part and of all that it holds, from the top down.
+pub fn Part.ids(self) -> List<PartId> { [@id] + @children().flat_map(child => child.ids()) }
+
+pub fn Part.highest_id(self) -> PartId { @ids().max() else @id }
+
+pub fn Part.depth(self) -> Int { 1 + (@children().map(child => child.depth()).max() else 0) }
+
+pub fn Part.is_within_limits(self) -> Bool {
+  @depth() <= max_levels and @leaf_count() <= max_pieces
+}
+
+// Counts each copy, and stops just past the limit, since nested copies soon multiply.
+fn Part.leaf_count(self) -> Int {
+  @children().sum(child => child.copies * child.leaf_count()).clamp(1, max_pieces + 1)
+}
+
+// Gives these parts and all that they hold new ids, counting up from `first`.
+pub fn numbered_from(take parts: List<Part>, first: PartId) -> List<Part> {
+  var next = first
+  number(edit parts, edit next)
+  parts
+}
+
+pub fn numbered(outline: Part) -> Part { numbered_from([outline], 1)[0] }
+
+fn number(edit parts: List<Part>, edit next: PartId) {
+  for edit part in parts {
+    part.id = next
+    next += 1
+    if edit part.content is :cut(cut) { number(edit cut.parts, edit next) }
+  }
 }
