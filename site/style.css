@@ -1,5 +1,6 @@
 @import "stet/look";
 @import "./styles/drawing.css";
+@import "./styles/outline.css";
 @import "./styles/plan.css";
 
 @palette { color: #1f5f8b; gray: warm }
@@ -22,6 +23,7 @@
   --fault-building: light-dark(#eda093, #873a32);
   --cut-off-road: light-dark(#d9c3bd, #4a3633);
   --chosen: light-dark(#0b6fd0, #6cb8ff);
+  --route: #ff8a1f;
 }
 
 .app {

@@ -1,6 +1,8 @@
 // What the page calls things.
+import ./figures
 import ./rules/outline { Part }
 import ./rules/survey { Parcel }
+import ./rules/widths { Width }
 
 pub fn label_of(part: Part) -> Text {
   if not part.name.is_blank() { return part.name }
@@ -18,4 +20,11 @@ pub fn name_of(parcel: Parcel, outline: Part) -> Text {
   }
 
   label_of(part)
+}
+
+pub fn width_of(width: Width) -> Text {
+  match width {
+    :fixed(length) => "{figures.metres(length.units)} m"
+    :shares(count) => count.with_noun("share", "shares")
+  }
 }

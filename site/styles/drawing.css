@@ -44,3 +44,25 @@
 
 .drawing .gate line { stroke: var(--chosen); stroke-width: 5px }
 .drawing .gate polygon { fill: var(--chosen) }
+
+.paper .piece { cursor: pointer }
+.paper .piece:hover { filter: brightness(1.06) }
+.drawing :is(.selected, .picked) { stroke: var(--chosen); pointer-events: none }
+.drawing .selected { fill: var(--chosen); fill-opacity: 0.1; stroke-width: 2px }
+.drawing .picked { fill: none; stroke-width: 3.5px }
+.drawing .frontage { stroke: var(--route); stroke-width: 5px }
+
+.drawing .route {
+  stroke: var(--route);
+  stroke-width: 3.5px;
+  stroke-linecap: round;
+  stroke-dasharray: 7 7;
+}
+
+@media (prefers-reduced-motion: no-preference) {
+  .drawing .route { animation: drive 0.7s linear infinite }
+}
+
+@keyframes drive {
+  to { stroke-dashoffset: -14 }
+}

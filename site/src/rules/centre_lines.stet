@@ -1,23 +1,21 @@
 // The lines that are drawn down the middle of the roads, to show how they connect.
-import ./access { Frontage }
 import ./geometry { Rect, Side, shared_edge }
+import ./layout { Layout }
+import ./roads
 import ./lengths { Length }
+import ./survey { Parcel }
 
 pub data Point { x: Int, y: Int }
 
-pub fn middle_of(rect: Rect, frontage: Frontage) -> Point {
-  (along, edge) = (frontage.span.middle(), rect.edge(frontage.side))
-  if frontage.side is :north | :south {
-    Point { x: along, y: edge }
-  } else {
-    Point { x: edge, y: along }
-  }
+pub fn on_edge(rect: Rect, side: Side, at: Int) -> Point {
+  edge = rect.edge(side)
+  if side is :north | :south { Point { x: at, y: edge } } else { Point { x: edge, y: at } }
 }
 
 // The middle of the edge that two rectangles share.
 fn junction(from: Rect, into: Rect) -> Point? {
   for side in Side.all {
-    if from.contact(side, into) is some(span) { return middle_of(from, Frontage { side, span }) }
+    if from.contact(side, into) is some(span) { return on_edge(from, side, span.middle()) }
   }
 
   none
@@ -45,10 +43,10 @@ fn link(from: Rect, into: Rect) -> List<Point> {
 }
 
 // A line along each road, and one through each junction that's wide enough.
-pub fn network(gate: Rect, roads: [Rect], narrowest: Length) -> List<List<Point>> {
-  var lines = roads.map(centre_line)
-  for index, road in roads {
-    for other in [gate] + roads[..index] {
+pub fn network(gate: Rect, connected: [Rect], narrowest: Length) -> List<List<Point>> {
+  var lines = connected.map(centre_line)
+  for index, road in connected {
+    for other in [gate] + connected[..index] {
       if shared_edge(other, road) >= narrowest.units { lines.push(link(other, road)) }
     }
   }
@@ -62,4 +60,31 @@ pub fn drive(way: [Rect]) -> List<Point> {
   for step in 1..way.size { points.append(link(way[step - 1], way[step])) }
   _ = points.pop()
   points
+}
+
+// The rectangles on a way from the gate to a piece, or none if it can't be reached.
+pub fn way_to(parcel: Parcel, parcels: [Parcel], layout: Layout) -> List<Rect>? {
+  // Tracing again with the nearest roads first avoids most needless detours.
+  gate = layout.gate()
+  nearest_first = parcels
+    .filter(other => other.route is not none)
+    .map(road => road.piece)
+    .sorted_by(road => distance(gate, road.rect))
+  routes = roads.trace(nearest_first, gate, layout.requirements.junction)
+
+  last =
+    try nearest_first.find_where(road => road == parcel.piece or is_in_front(road.rect, parcel))
+  way = [gate] + (try routes[last]).map(index => nearest_first[index].rect)
+  if parcel.route is none { way + [parcel.piece.rect] } else { way }
+}
+
+fn distance(a: Rect, b: Rect) -> Int {
+  (a.x.middle() - b.x.middle()).abs() + (a.y.middle() - b.y.middle()).abs()
+}
+
+fn is_in_front(road: Rect, parcel: Parcel) -> Bool {
+  not parcel.piece.is_used_as(:road)
+    and parcel.access is :enough(front)
+    and parcel.piece.rect.contact(front.side, road) is some(contact)
+    and contact.has(front.span.middle())
 }

@@ -119,3 +119,14 @@ pub fn pieces(part: Part, rect: Rect) -> List<Piece> {
 
   found
 }
+
+// Returns the rectangles that one part of an outline is given: one for each copy, or none if a cut
+// above it doesn't fit.
+pub fn rects_of(id: PartId, part: Part, rect: Rect) -> List<Rect> {
+  if part.id == id { return [rect] }
+  :cut(cut) = part.content else return []
+  holder = cut.parts.find_where(child => child.find(id) is not none) else return []
+  (strips(cut, rect) else [])
+    .filter(strip => strip.index == holder)
+    .flat_map(strip => rects_of(id, cut.parts[holder], strip.rect))
+}

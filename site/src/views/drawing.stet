@@ -1,6 +1,6 @@
 // A layout drawn to scale, with its roads traced from the entrance.
 import ../figures
-import ../rules/centre_lines { middle_of, network }
+import ../rules/centre_lines { network, on_edge }
 import ../rules/access { Frontage }
 import ../rules/geometry { Rect }
 import ../rules/layout { Layout }
@@ -39,20 +39,24 @@ pub view Drawing(layout: Layout, parcels: [Parcel], children: view(), on.pick: I
         on.click={on.pick(index)}
       />
     }
-    <Roads layout={layout} parcels={parcels} lettering={lettering}/>
+    <CentreLines layout={layout} parcels={parcels}/>
     <Box of={site} class="boundary"/>
     <Dimensions site={site} lettering={lettering}/>
     <Gate layout={layout} lettering={lettering}/>
     children()
+    <RoadNames layout={layout} parcels={parcels} lettering={lettering}/>
   </svg>
 }
 
-view Roads(layout: Layout, parcels: [Parcel], lettering: Int) {
+view CentreLines(layout: Layout, parcels: [Parcel]) {
   connected = parcels.filter(parcel => parcel.route is not none).map(parcel => parcel.piece.rect)
 
   for index, points in network(layout.gate(), connected, layout.requirements.junction) key index {
     <Line class="centre-line" points={points}/>
   }
+}
+
+view RoadNames(layout: Layout, parcels: [Parcel], lettering: Int) {
   for index, parcel in parcels key index {
     if not parcel.piece.is_used_as(:road) { continue }
     rect = parcel.piece.rect
@@ -101,7 +105,7 @@ view Gate(layout: Layout, lettering: Int) {
 
 // An opening in the boundary, with an arrow that points in through it.
 pub view Arrow(site: Rect, at: Frontage, lettering: Int, children: view(), ...g) {
-  middle = middle_of(site, at)
+  middle = on_edge(site, at.side, at.span.middle())
   half = at.span.length() / 2
   <g transform="translate({middle.x} {middle.y}) rotate({Int(at.side) * 90})" ...>
     <line x1={-half} y1="0" x2={half} y2="0"/>

@@ -3,13 +3,21 @@ import extra/zoomable { Zoomable }
 import ../figures
 import ../session
 import ./drawing { Drawing }
+import ./selection { Selection }
 
 pub view Plan() {
   <section class="plan" aria-label="Plan">
     <Figures/>
     <div class="paper">
       <Zoomable label="Site plan" fills wheel_zooms>
-        <Drawing id="plan" layout={session.layout} parcels={session.parcels}/>
+        <Drawing
+          id="plan"
+          layout={session.layout}
+          parcels={session.parcels}
+          on.pick={session.pick(value)}
+        >
+          <Selection/>
+        </Drawing>
       </Zoomable>
     </div>
     <Legend/>

@@ -15,7 +15,13 @@ pub view Line(points: [Point], ...polyline) {
 // `lettering` is the height of ordinary text, which follows the size of the site.
 pub view Shape(parcel: Parcel, name: Str, lettering: Int, ...g) {
   rect = parcel.piece.rect
-  <g class="piece" class.fails={not parcel.passes()} class.connected={parcel.route is not none} ...>
+  <g
+    role="presentation"
+    class="piece"
+    class.fails={not parcel.passes()}
+    class.connected={parcel.route is not none}
+    ...
+  >
     match parcel.piece.land {
       :used(:plot) => <Plot parcel={parcel} lettering={lettering}/>
       :used(:road) => <Box of={rect} class="land road"/>

@@ -1,0 +1,13 @@
+// Steps and questions that the page tests share.
+import test_tabs { BrowserTab, css }
+
+pub fn select(tab: BrowserTab, name: Str) { tab.click(css(".part-name", text: name)) }
+
+pub fn click_piece(tab: BrowserTab, name: Str) { tab.click(css("#plan [data-name='{name}']")) }
+
+// The x, y, width and height of a rectangle in the plan, in centimetres.
+pub fn drawn(tab: BrowserTab, selector: Str) -> Text {
+  ["x", "y", "width", "height"]
+    .map(name => tab.attribute(css("#plan {selector}"), name) else "?")
+    .join(" ")
+}

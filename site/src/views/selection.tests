@@ -1,0 +1,29 @@
+import test_tabs { css, open_tab }
+import ../driving { click_piece, drawn, select }
+
+with test_tabs
+
+test "selecting a branch outlines each of its copies" {
+  tab = open_tab("/")
+  select(tab, "East wing")
+  expect drawn(tab, ".selected") == "8400 0 7200 11700"
+  select(tab, "Street")
+  expect tab.count(css("#plan .selected")) == 3 and tab.count(css("#plan .picked")) == 0
+}
+
+test "clicking a plot selects its part, and traces the way to its frontage" {
+  tab = open_tab("/")
+  click_piece(tab, "Plot 18")
+  expect drawn(tab, ".picked") == "900 3900 900 1500"
+  expect tab.texts(css("[role=treeitem][aria-selected=true] .part-name")) == ["Plot"]
+  expect tab.attribute(css("#plan .frontage"), "points") == "900,5400 1800,5400"
+  expect tab.attribute(css("#plan .route"), "points")
+    == "7800,11700 7800,11700 7800,11100 7800,5850 7200,5850 6750,5850 1350,5850 1350,5400"
+}
+
+test "the way to a plot on Park Lane is by the nearer street" {
+  tab = open_tab("/")
+  click_piece(tab, "Plot 64")
+  route = tab.attribute(css("#plan .route"), "points") else ""
+  expect route.contains("7800,9750") and route.ends_with("14100,5849")
+}

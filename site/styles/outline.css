@@ -1,0 +1,16 @@
+/* The left of the page: the outline, and the controls for the part that's selected. */
+.outline {
+  display: flex;
+  flex-direction: column;
+  height: 100%;
+}
+
+.outline-tree { flex: 1; min-height: 9rem; padding: 0.25rem 0.5rem; border: 0 }
+
+.part { display: flex; flex: 1; align-items: center; gap: 0.4rem; min-width: 0 }
+.part > svg { flex: none; color: var(--muted-foreground) }
+.part-name { overflow: hidden; text-overflow: ellipsis; white-space: nowrap }
+.part-copies { color: var(--primary-text); font-weight: 650 }
+.part-fault { display: flex }
+.part-width { margin-inline-start: auto; color: var(--muted-foreground); font-size: 0.85em }
+.part-width.fixed { color: var(--foreground); font-weight: 600 }
