@@ -28,5 +28,28 @@
 
 .app {
   display: grid;
+  grid-template: auto minmax(0, 1fr) / minmax(0, 1fr);
   height: 100dvh;
+}
+
+.top-bar {
+  display: flex;
+  align-items: center;
+  gap: 0.5rem 1rem;
+  padding: 0.5rem 0.75rem;
+  border-bottom: 1px solid var(--border);
+}
+
+.top-bar h1 { display: flex; align-items: center; gap: 0.5rem; margin: 0; font-size: 1.05rem }
+.top-bar h1 svg { color: var(--primary-text) }
+
+.tools { display: flex; align-items: center; gap: 0.25rem }
+
+.app :is(.outline, .reports) h2 {
+  margin: 0;
+  color: var(--muted-foreground);
+  font-size: 0.78rem;
+  font-weight: 650;
+  letter-spacing: 0.06em;
+  text-transform: uppercase;
 }

@@ -1,18 +1,47 @@
+// A page for trying housing layouts: the outline on the left, and the plan that it makes.
 import extra/panes { Pane, Panes }
+import widgets/shortcuts
+import widgets/toasts
+import widgets/tooltips
+import ./commands
+import ./views/inspector { ArrangeTools, Inspector }
 import ./views/outline_tree { OutlineTree }
 import ./views/plan { Plan }
+import ./views/top_bar { TopBar }
 
 const columns = [
-  Pane { label: "Outline", size: 320, least: 280 },
+  Pane { label: "Outline", size: 330, least: 300 },
   Pane { label: "Plan", least: 320 },
 ]
 
 view Page() {
-  <main class="app">
-    <Panes panes={columns}>
-      view pane(index) {
-        if index == 0 { <section class="outline"><OutlineTree/></section> } else { <Plan/> }
+  var listener = shortcuts.Listener()
+
+  <div
+    class="app"
+    on.keydown={
+      if @listener.press(event, commands.as_shortcuts(commands.available)) is some(command) {
+        commands.run(command)
       }
-    </Panes>
-  </main>
+    }
+  >
+    <TopBar/>
+    <main>
+      <Panes panes={columns}>
+        view pane(index) {
+          if index == 0 { <Outline/> } else { <Plan/> }
+        }
+      </Panes>
+    </main>
+    <toasts.ToastList/>
+    <tooltips.Tooltips/>
+  </div>
+}
+
+view Outline() {
+  <section class="outline" aria-label="Outline of cuts">
+    <header><h2>"Outline"</h2><ArrangeTools/></header>
+    <OutlineTree/>
+    <Inspector/>
+  </section>
 }

@@ -11,3 +11,7 @@ pub fn drawn(tab: BrowserTab, selector: Str) -> Text {
     .map(name => tab.attribute(css("#plan {selector}"), name) else "?")
     .join(" ")
 }
+
+pub fn figures_shown(tab: BrowserTab) -> List<Text> { tab.texts(css(".figures dd")) }
+
+pub fn rows(tab: BrowserTab) -> List<Text> { tab.texts(css(".part-name")) }

@@ -1,4 +1,9 @@
 // The layout that's being worked on, and all that follows from it.
+import extra/undo
+import widgets/toasts
+import ./words
+import ./rules/editing { Edit, edited }
+import ./rules/layout { Layout }
 import ./rules/cutting { rects_of }
 import ./rules/examples { Example }
 import ./rules/outline { Part, PartId }
@@ -40,4 +45,47 @@ pub fn pick(index: Int) {
   parcel = @parcels.get(index) else return
   @selected_id = parcel.piece.part
   @picked_copy = @parcels[..index].count(other => other.piece.part == parcel.piece.part)
+}
+
+// Undo brings back the selection too, so that it's plain what was undone.
+data Snapshot { layout: Layout, selected_id: PartId }
+
+var history = undo.History<Snapshot>.new(max_steps: 200)
+
+pub live can_undo = @history.can_undo()
+pub live can_redo = @history.can_redo()
+
+fn snapshot() -> Snapshot { Snapshot { layout: @layout, selected_id: @selected_id } }
+
+// Every change to the layout comes through here, as one step that can be undone.
+pub fn change_to(next: Layout) {
+  if next == @layout { return }
+  @history.record(snapshot())
+  @layout = next
+}
+
+pub fn edit_part(id: PartId, change: Edit) {
+  (outline, next_id) = edited(@layout.outline, id, change) catch refusal {
+    return toasts.show(words.refusal(refusal), kind: :warning)
+  }
+
+  change_to(Layout { ..@layout, outline })
+  if next_id != @selected_id { select(next_id) }
+}
+
+pub fn edit_selected(change: Edit) { edit_part(@selected.id, change) }
+
+pub fn step_back() {
+  var state = snapshot()
+  if @history.undo(edit state) { restore(state) }
+}
+
+pub fn step_forward() {
+  var state = snapshot()
+  if @history.redo(edit state) { restore(state) }
+}
+
+fn restore(state: Snapshot) {
+  @layout = state.layout
+  select(state.selected_id)
 }

@@ -1,6 +1,7 @@
 // What the page calls things.
 import ./figures
-import ./rules/outline { Part }
+import ./rules/editing { Refusal }
+import ./rules/outline { Part, max_levels, max_pieces }
 import ./rules/survey { Parcel }
 import ./rules/widths { Width }
 
@@ -26,5 +27,13 @@ pub fn width_of(width: Width) -> Text {
   match width {
     :fixed(length) => "{figures.metres(length.units)} m"
     :shares(count) => count.with_noun("share", "shares")
+  }
+}
+
+pub fn refusal(reason: Refusal) -> Text {
+  match reason {
+    :not_possible => "That can't be done to this part."
+    :too_many_pieces => "A layout can have at most {max_pieces.with_commas()} pieces."
+    :too_deep => "An outline can be at most {max_levels} levels deep."
   }
 }

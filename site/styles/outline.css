@@ -14,3 +14,20 @@
 .part-fault { display: flex }
 .part-width { margin-inline-start: auto; color: var(--muted-foreground); font-size: 0.85em }
 .part-width.fixed { color: var(--foreground); font-weight: 600 }
+
+.outline > header {
+  display: flex;
+  align-items: center;
+  justify-content: space-between;
+  padding: 0.5rem 0.5rem 0.25rem 1rem;
+}
+
+.inspector {
+  display: grid;
+  gap: 0.6rem;
+  padding: 0.75rem 1rem;
+  border-top: 1px solid var(--border);
+  background: var(--card);
+}
+
+.inspector .tools > button { flex: 1 }

@@ -1,6 +1,7 @@
 // The outline as a tree of rows.
 import icons { Icon }
 import extra/tree_view
+import extra/tree_view/movable
 import extra/viewers/trees
 import ../rules/outline { Part }
 import ../session
@@ -25,11 +26,22 @@ pub view OutlineTree() {
     on.select: if value.to_int() is some(id) { session.select(id) },
   )
 
-  <tree_view.Rows tree={@tree} label="Outline" class="outline-tree">
-    view row(it) {
-      <tree_view.TreeRow tree={@tree} row={it}><RowText row={it}/></tree_view.TreeRow>
-    }
-  </tree_view.Rows>
+  <movable.Movable tree={@tree} label="Outline" class="outline-tree" on.move={move_part(value)}>
+    view text(row) { <RowText row={row}/> }
+  </movable.Movable>
+}
+
+// A row that's dropped above or below the whole site goes to its start or its end.
+fn move_part(move: movable.Move) {
+  root = session.layout.outline
+  id = move.id.to_int() else return
+  before = move.before?.to_int()
+  if move.parent?.to_int() is some(parent) {
+    session.edit_part(id, :move(parent, before))
+  } else {
+    first = root.children().first_where(part => part.id != id)?.id
+    session.edit_part(id, :move(root.id, if before is none { none } else { first }))
+  }
 }
 
 view RowText(row: tree_view.Row) {

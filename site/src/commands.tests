@@ -1,0 +1,67 @@
+import test_tabs { css, open_tab }
+import ./driving { click_piece, drawn, figures_shown, rows, select }
+
+with test_tabs
+
+test "turning a branch redraws it, and Undo and Redo go back and forth" {
+  tab = open_tab("/")
+  before = figures_shown(tab)
+  expect tab.is_disabled("Undo")
+  select(tab, "West wing")
+  tab.click("Turn")
+
+  // The streets now run north to south, and meet no other road. Only the eight plots beside the
+  // main road keep their access, and at 7.5 m between two roads they have no room to build.
+  expect figures_shown(tab)[0] == "25 of 73"
+  expect tab.count(css("#plan .connected")) == 4
+  tab.click("Undo")
+  expect figures_shown(tab) == before and tab.is_disabled("Undo")
+  tab.click("Redo")
+  expect figures_shown(tab)[0] == "25 of 73" and tab.is_disabled("Redo")
+}
+
+test "moving a branch moves its plots and numbers them again" {
+  tab = open_tab("/")
+  select(tab, "East wing")
+  expect tab.is_disabled("Move down")
+  tab.click("Move up")
+  tab.click("Move up")
+  expect tab.is_disabled("Move up") and drawn(tab, ".selected") == "0 0 7200 11700"
+  expect drawn(tab, "[data-name='Plot 1'] .plot") == "0 0 1200 1500"
+  tab.click("Move down")
+  expect drawn(tab, ".selected") == "7200 0 7200 11700"
+}
+
+test "a row can be dragged into another branch" {
+  tab = open_tab("/")
+  tab.drag(css(".part-name", text: "South row"), css(".part-name", text: "West wing"))
+  expect rows(tab)[..5] == ["Whole site", "West wing", "Street", "South row", "Main Road"]
+  expect drawn(tab, ".selected") == "0 10200 7200 1500"
+}
+
+test "keys act on the piece that was clicked in the plan" {
+  tab = open_tab("/")
+  click_piece(tab, "Gulmohar Park")
+  tab.press("alt+a")
+  expect tab.count(css("#plan .park")) == 2
+  tab.press("delete")
+  expect tab.count(css("#plan .park")) == 0
+  tab.press("ctrl+z")
+  expect tab.count(css("#plan .park")) == 2
+}
+
+test "keys act on the row that was clicked in the outline" {
+  tab = open_tab("/")
+  select(tab, "West wing")
+  tab.press("alt+t")
+  expect figures_shown(tab)[0] == "25 of 73"
+  tab.press("alt+down")
+  expect drawn(tab, ".selected") == "1200 0 7200 11700"
+}
+
+test "the whole site can't be deleted" {
+  tab = open_tab("/")
+  expect tab.is_disabled("Delete") and tab.is_disabled("Duplicate")
+  tab.press("delete")
+  expect figures_shown(tab)[0] == "73 of 73" and tab.is_disabled("Undo")
+}
