@@ -53,3 +53,8 @@
   letter-spacing: 0.06em;
   text-transform: uppercase;
 }
+
+.fields { display: grid; grid-template-columns: repeat(auto-fit, minmax(7rem, 1fr)); gap: 0.6rem }
+.field { gap: 0.2rem; margin: 0; font-size: 0.9rem }
+.field input { width: 100%; min-width: 0 }
+.field .unit { color: var(--muted-foreground); font-weight: 400 }

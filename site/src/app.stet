@@ -4,8 +4,7 @@ import widgets/shortcuts
 import widgets/toasts
 import widgets/tooltips
 import ./commands
-import ./views/inspector { ArrangeTools, Inspector }
-import ./views/outline_tree { OutlineTree }
+import ./views/outline_pane { OutlinePane }
 import ./views/plan { Plan }
 import ./views/top_bar { TopBar }
 
@@ -29,19 +28,11 @@ view Page() {
     <main>
       <Panes panes={columns}>
         view pane(index) {
-          if index == 0 { <Outline/> } else { <Plan/> }
+          if index == 0 { <OutlinePane/> } else { <Plan/> }
         }
       </Panes>
     </main>
     <toasts.ToastList/>
     <tooltips.Tooltips/>
   </div>
-}
-
-view Outline() {
-  <section class="outline" aria-label="Outline of cuts">
-    <header><h2>"Outline"</h2><ArrangeTools/></header>
-    <OutlineTree/>
-    <Inspector/>
-  </section>
 }

@@ -15,3 +15,8 @@ pub fn drawn(tab: BrowserTab, selector: Str) -> Text {
 pub fn figures_shown(tab: BrowserTab) -> List<Text> { tab.texts(css(".figures dd")) }
 
 pub fn rows(tab: BrowserTab) -> List<Text> { tab.texts(css(".part-name")) }
+
+pub fn enter(tab: BrowserTab, field: Str, text: Str) {
+  tab.type(field, text)
+  tab.press("enter")
+}

@@ -3,6 +3,7 @@ import extra/undo
 import widgets/toasts
 import ./words
 import ./rules/editing { Edit, edited }
+import ./rules/geometry { Rect }
 import ./rules/layout { Layout }
 import ./rules/cutting { rects_of }
 import ./rules/examples { Example }
@@ -28,6 +29,12 @@ pub live selected_rects = rects_of(@selected.id, @layout.outline, @layout.site()
 pub live picked: Size? = {
   indexes = indexes_of(@selected.id, @parcels)
   if indexes.size == 1 { indexes[0] } else { indexes.get(try @picked_copy) }
+}
+
+// The one rectangle that stands for the selected part: the picked piece's, or else its first.
+pub live focused_rect: Rect? = {
+  piece = @picked.map(index => @parcels[index].piece.rect)
+  if @selected.content is :land(_) and piece is not none { piece } else { @selected_rects.first() }
 }
 
 fn indexes_of(id: PartId, parcels: [Parcel]) -> List<Size> {
@@ -69,8 +76,12 @@ pub fn edit_part(id: PartId, change: Edit) {
     return toasts.show(words.refusal(refusal), kind: :warning)
   }
 
+  clicked = @picked
   change_to(Layout { ..@layout, outline })
   if next_id != @selected_id { select(next_id) }
+
+  // Separating leaves every piece where it was, and the one that was picked is the one to work on.
+  if change == :separate and clicked is some(index) { pick(index) }
 }
 
 pub fn edit_selected(change: Edit) { edit_part(@selected.id, change) }

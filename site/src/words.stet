@@ -1,17 +1,20 @@
 // What the page calls things.
 import ./figures
 import ./rules/editing { Refusal }
-import ./rules/outline { Part, max_levels, max_pieces }
+import ./rules/outline { Direction, Part, max_levels, max_pieces }
 import ./rules/survey { Parcel }
 import ./rules/widths { Width }
 
-pub fn label_of(part: Part) -> Text {
+pub fn label_in(part: Part, outline: Part) -> Text {
   if not part.name.is_blank() { return part.name }
+  if part.id == outline.id { return "Whole site" }
   match part.content {
     :land(use) => use.label
-    :cut(cut) => if cut.direction == :across { "Cut across" } else { "Cut lengthwise" }
+    :cut(cut) => cut_label(cut.direction)
   }
 }
+
+pub fn cut_label(direction: Direction) -> Text { "Cut {direction.name}" }
 
 // A plot goes by its number. Anything else goes by its part's name, if that has one.
 pub fn name_of(parcel: Parcel, outline: Part) -> Text {
@@ -20,7 +23,7 @@ pub fn name_of(parcel: Parcel, outline: Part) -> Text {
     return "{use.label} {parcel.number}"
   }
 
-  label_of(part)
+  label_in(part, outline)
 }
 
 pub fn width_of(width: Width) -> Text {

@@ -31,3 +31,11 @@
 }
 
 .inspector .tools > button { flex: 1 }
+.inspector .segmented { display: flex; width: 100% }
+.inspector .segmented > button { flex: 1 }
+.inspector-title { display: flex; align-items: center; gap: 0.75rem }
+.inspector-title input { flex: 1; min-width: 0; font-weight: 600 }
+.inspector-title .size { white-space: nowrap }
+
+.adding { padding: 0.25rem 0.5rem 0.5rem }
+.adding > button { flex: 1; color: var(--primary-text) }

@@ -4,8 +4,8 @@ import ./lengths { Distance, Length }
 import ./margins { Margins }
 import ./outline { Part }
 
-pub type SquareMetres = Int where 0 <= it <= 100_000, "Enter a whole number from 0 to 100000."
-pub type Percent = Decimal(1) where 0 <= it <= 100, "Enter a percentage from 0 to 100."
+pub type SquareMetres = Int where 0 <= it <= 100_000
+pub type Percent = Decimal(1) where 0 <= it <= 100
 
 // The defaults are only typical. Each state has its own rules.
 pub data Requirements {

@@ -1,5 +1,5 @@
 // Lengths as a planner enters them. They're exact, and `.units` gives one in centimetres.
 
 pub type Metres = Decimal(2)
-pub type Length = Metres where 0.01 <= it <= 2000, "Enter a length from 0.01 to 2000 m."
-pub type Distance = Metres where 0 <= it <= 2000, "Enter a distance from 0 to 2000 m."
+pub type Length = Metres where 0.01 <= it <= 2000
+pub type Distance = Metres where 0 <= it <= 2000

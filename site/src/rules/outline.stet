@@ -7,7 +7,7 @@ pub const max_pieces = 2000
 pub const max_levels = 12
 
 pub type PartId = Int
-pub type Copies = Int where 1 <= it <= 200, "Enter a whole number from 1 to 200."
+pub type Copies = Int where 1 <= it <= 200
 
 pub table Use | label: Str {
   plot        | "Plot"
@@ -16,10 +16,7 @@ pub table Use | label: Str {
 }
 
 // A cut across leaves its parts from north to south, and one lengthwise from west to east.
-pub table Direction | label: Str {
-  across            | "Across"
-  lengthwise        | "Lengthwise"
-}
+pub type Direction = across | lengthwise
 
 pub fn Direction.other(self) -> Direction {
   if self == :across { :lengthwise } else { :across }

@@ -1,7 +1,7 @@
 // Dividing one length among the parts of a cut.
 import ./lengths { Length }
 
-pub type Shares = Int where 1 <= it <= 99, "Enter a whole number of shares from 1 to 99."
+pub type Shares = Int where 1 <= it <= 99
 
 // A part has a fixed width, or has shares of what the fixed widths leave.
 pub type Width = fixed(Length) | shares(Shares)

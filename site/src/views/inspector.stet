@@ -1,11 +1,33 @@
 // The controls for the selected part of the outline.
-import ../session
+import ../figures
+import ../rules/cutting { divided }
+import ../rules/lengths { Length, Metres }
+import ../rules/outline { Copies, Direction, Part, Use }
+import ../rules/widths { Shares }
+import ../session { edit_part }
+import ../words
 import ./command_button { CommandButton }
+import ./fields { LengthField, NumberField }
 
-pub view Inspector() {
-  part = session.selected
-
+pub view Inspector(part: Part) {
   <section class="inspector" aria-label="Selected part">
+    <div class="inspector-title">
+      <input
+        aria-label="Name"
+        maxlength="40"
+        placeholder={words.label_in(Part { ..part, name: "" }, session.layout.outline)}
+        value={part.name}
+        on.change={edit_part(part.id, :rename(value.trim()))}
+      />
+      <span class="muted size">{size_text()}</span>
+    </div>
+    match part.content {
+      :land(use) => <UseChoice part={part} current={use}/>
+      :cut(cut) => <DirectionChoice part={part} current={cut.direction}/>
+    }
+    if session.layout.outline.parent_of(part.id)?.content is some(:cut(cut)) {
+      <WidthFields part={part} direction={cut.direction}/>
+    }
     <div class="tools">
       if part.content is :cut(_) {
         <CommandButton command={:turn} has_words/>
@@ -18,12 +40,78 @@ pub view Inspector() {
   </section>
 }
 
-pub view ArrangeTools() {
-  <div class="tools">
-    <CommandButton command={:earlier}/>
-    <CommandButton command={:later}/>
-    <CommandButton command={:duplicate}/>
-    <CommandButton command={:separate}/>
-    <CommandButton command={:remove}/>
+fn size_text() -> Text {
+  rect = session.focused_rect else return "No room"
+  "{figures.dimensions(rect)} m"
+}
+
+view UseChoice(part: Part, current: Use) {
+  <div class="segmented" role="group" aria-label="Use">
+    for use in Use.all {
+      <button aria-pressed={use == current} on.click={edit_part(part.id, :use_as(use))}>
+        <span class="swatch {use.name}"></span>
+        {use.label}
+      </button>
+    }
   </div>
 }
+
+view DirectionChoice(part: Part, current: Direction) {
+  <div class="segmented" role="group" aria-label="Direction of the cut">
+    for direction in Direction.all {
+      <button aria-pressed={direction == current} on.click={edit_part(part.id, :direct(direction))}>
+        {words.cut_label(direction)}
+      </button>
+    }
+  </div>
+}
+
+// `direction` is that of the cut that the part is in.
+view WidthFields(part: Part, direction: Direction) {
+  // A part keeps the width that it has when it's first fixed, so that nothing jumps.
+  fn fix_width() {
+    if part.width is :fixed(_) { return }
+    centimetres = session.focused_rect.map(rect => divided(rect, direction).length()) else 900
+    edit_part(part.id, :resize(:fixed(Length(Metres.units(centimetres)))))
+  }
+
+  fn share_width() {
+    if part.width is :fixed(_) { edit_part(part.id, :resize(:shares(1))) }
+  }
+
+  <div class="segmented" role="group" aria-label="Kind of width">
+    <button aria-pressed={part.width is :fixed(_)} on.click={fix_width()}>"Fixed width"</button>
+    <button aria-pressed={part.width is :shares(_)} on.click={share_width()}>
+      "Share of the rest"
+    </button>
+  </div>
+  <div class="fields">
+    match part.width {
+      :fixed(length) => {
+        <LengthField
+          label="Width"
+          length={length}
+          on.change={edit_part(part.id, :resize(:fixed(value)))}
+        />
+      }
+      :shares(count) => <NumberField
+        label="Shares"
+        shown="{count}"
+        range="a whole number from 1 to 99"
+        read={read_shares}
+        on.change={edit_part(part.id, :resize(:shares(value)))}
+      />
+    }
+    <NumberField
+      label="Copies"
+      shown="{part.copies}"
+      range="a whole number from 1 to 200"
+      read={read_copies}
+      on.change={edit_part(part.id, :repeat(value))}
+    />
+  </div>
+}
+
+fn read_shares(text: Str) -> Shares? { Shares.of(try text.to_int()) }
+
+fn read_copies(text: Str) -> Copies? { Copies.of(try text.to_int()) }

@@ -7,18 +7,18 @@ import ../rules/outline { Part }
 import ../session
 import ../words
 
-fn item_for(part: Part, level: Int) -> trees.Item {
+fn item_for(part: Part, outline: Part, level: Int) -> trees.Item {
   trees.Item {
     id: "{part.id}",
-    label: if level == 0 and part.name.is_blank() { "Whole site" } else { words.label_of(part) },
-    children: part.children().map(child => item_for(child, level + 1)),
+    label: words.label_in(part, outline),
+    children: part.children().map(child => item_for(child, outline, level + 1)),
     is_branch: part.content is :cut(_),
     starts_open: level < 2,
   }
 }
 
 pub view OutlineTree() {
-  live content = trees.from_items([item_for(session.layout.outline, 0)])
+  live content = trees.from_items([item_for(session.layout.outline, session.layout.outline, 0)])
   live tree = tree_view.tree(
     @content,
     selected: "{session.selected.id}",
