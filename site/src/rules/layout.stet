@@ -44,3 +44,7 @@ pub fn Layout.gate(self) -> Rect {
     :west => rect_at(-1, offset, 1, width)
   }
 }
+
+pub fn Layout.is_entrance_on_site(self) -> Bool {
+  @entrance.offset.units + @entrance.width.units <= @site().along(@entrance.side).length()
+}

@@ -1,0 +1,33 @@
+import ./examples { Example }
+import ./helpers { one_street }
+import ./statement
+
+fn unmet(layout: Layout) -> List<Check> {
+  parcels = survey.survey(layout)
+  checklist(layout, parcels, statement.statement_of(layout, parcels))
+    .filter(outcome => not outcome.is_met)
+    .map(outcome => outcome.check)
+}
+
+test "a sound layout meets every check" { expect unmet(one_street()).is_empty() }
+
+test "a narrow park and a narrow road are reported apart" {
+  var layout = one_street()
+  layout.requirements.park_width = 17
+  expect unmet(layout) == [:parks_usable, :open_space]
+  layout = one_street()
+  layout.requirements.road_width = 12
+  expect unmet(layout) == [:road_width]
+}
+
+test "an entrance that runs past the corner is reported, though it meets a road" {
+  var layout = one_street()
+  layout.entrance.width = 29
+  expect unmet(layout).is_empty()
+  layout.entrance.width = 29.01
+  expect unmet(layout) == [:entrance]
+}
+
+test "an uncut site doesn't pass for having nothing in it" {
+  expect unmet(Example.blank.layout()) == [:all_land_used, :entrance, :open_space]
+}
