@@ -2,6 +2,7 @@
 @import "./styles/drawing.css";
 @import "./styles/outline.css";
 @import "./styles/plan.css";
+@import "./styles/reports.css";
 
 @palette { color: #1f5f8b; gray: warm }
 

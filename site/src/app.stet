@@ -6,11 +6,13 @@ import widgets/tooltips
 import ./commands
 import ./views/outline_pane { OutlinePane }
 import ./views/plan { Plan }
+import ./views/reports { Reports }
 import ./views/top_bar { TopBar }
 
 const columns = [
   Pane { label: "Outline", size: 330, least: 300 },
   Pane { label: "Plan", least: 320 },
+  Pane { label: "Reports", size: 400, least: 320, collapses: true },
 ]
 
 view Page() {
@@ -28,7 +30,11 @@ view Page() {
     <main>
       <Panes panes={columns}>
         view pane(index) {
-          if index == 0 { <OutlinePane/> } else { <Plan/> }
+          match index {
+            0 => <OutlinePane/>
+            1 => <Plan/>
+            else => <Reports/>
+          }
         }
       </Panes>
     </main>

@@ -20,3 +20,8 @@ pub fn enter(tab: BrowserTab, field: Str, text: Str) {
   tab.type(field, text)
   tab.press("enter")
 }
+
+pub fn start_from(tab: BrowserTab, example: Str) {
+  tab.click("Start from")
+  tab.click(example)
+}

@@ -2,6 +2,7 @@
 //
 // What a piece has is rounded down, so that it never seems to meet a requirement that it misses.
 import ./rules/geometry { Rect }
+import ./rules/statement { Statement }
 import ./rules/survey { square_metre }
 
 // Writes hundredths with no needless zeros, as in "9", "9.5" and "1,209.25".
@@ -19,14 +20,18 @@ pub fn square_metres_rounded_up(area: Int) -> Text { hundredths(area.ceil_div(10
 
 pub fn whole_square_metres(area: Int) -> Text { (area / square_metre).with_commas() }
 
-pub fn percent(part: Int, whole: Int) -> Text {
-  tenths = part * 1000 / whole
-  "{tenths / 10}.{tenths % 10}%"
+pub fn percent(part: Int, whole: Int) -> Text { tenths((part * 1000 + whole / 2) / whole) }
+
+pub fn open_space(totals: Statement) -> Text {
+  if totals.has_enough_open_space() { return percent(totals.open_space, totals.site) }
+  tenths(totals.open_space * 1000 / totals.site)
 }
+
+fn tenths(count: Int) -> Text { "{count / 10}.{count % 10}%" }
 
 // West to east, and then north to south.
 pub fn dimensions(rect: Rect) -> Text { "{metres(rect.x.length())} × {metres(rect.y.length())}" }
 
 expect [900, 950, 905, 120925].map(metres) == ["9", "9.5", "9.05", "1,209.25"]
 expect square_metres(719_999) == "71.99" and square_metres_rounded_up(710_001) == "71.01"
-expect percent(999, 10_000) == "9.9%"
+expect percent(994, 10_000) == "9.9%" and percent(995, 10_000) == "10.0%"

@@ -5,6 +5,7 @@ import ./words
 import ./rules/editing { Edit, edited }
 import ./rules/geometry { Rect }
 import ./rules/layout { Layout }
+import ./rules/checks { checklist }
 import ./rules/cutting { rects_of }
 import ./rules/examples { Example }
 import ./rules/outline { Part, PartId }
@@ -15,6 +16,7 @@ pub var layout = Example.township.layout()
 
 pub live parcels = survey(@layout)
 pub live statement = statement_of(@layout, @parcels)
+pub live outcomes = checklist(@layout, @parcels, @statement)
 pub live faulty_parts = Set.of(@parcels.filter(it => not it.passes()).map(it => it.piece.part))
 
 var selected_id: PartId = 0
@@ -69,6 +71,15 @@ pub fn change_to(next: Layout) {
   if next == @layout { return }
   @history.record(snapshot())
   @layout = next
+}
+
+// Ids mean something else in another layout, so the outline's rows start afresh when this changes.
+pub var layouts_opened = 0
+
+pub fn open(next: Layout) {
+  @layouts_opened += 1
+  change_to(next)
+  select(next.outline.id)
 }
 
 pub fn edit_part(id: PartId, change: Edit) {

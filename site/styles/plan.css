@@ -1,7 +1,7 @@
 /* The middle of the page: the figures, the paper that the plan is on, and the legend. */
 .plan {
   display: grid;
-  grid-template: auto minmax(0, 1fr) auto / minmax(0, 1fr);
+  grid-template: auto minmax(0, 1fr) auto auto / minmax(0, 1fr);
   height: 100%;
   background: var(--paper);
 }
@@ -50,3 +50,22 @@
 .swatch.road { background: var(--road) }
 .swatch.fault { background: var(--fault-land); border-color: var(--fault) }
 .swatch.gate { background: var(--chosen); border: 0; clip-path: polygon(50% 0, 100% 100%, 0 100%) }
+
+/* It keeps its height whatever it shows, so that the plan doesn't move under the pointer. */
+.details {
+  display: grid;
+  align-content: center;
+  gap: 0.4rem;
+  height: 7rem;
+  padding: 0.5rem 1.25rem;
+  overflow-y: auto;
+  border-top: 1px solid var(--border);
+  background: var(--card);
+}
+
+.details :is(h2, p, dl, dd) { margin: 0 }
+.details header { display: flex; align-items: baseline; gap: 0.75rem }
+.details h2 { flex: none; font-size: 1.1rem }
+.details dl { display: flex; flex-wrap: wrap; gap: 0.25rem 1.75rem }
+.details dt { color: var(--muted-foreground); font-size: 0.8rem }
+.details .hint { max-width: 32rem; margin: auto; text-align: center }

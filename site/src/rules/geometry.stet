@@ -102,8 +102,11 @@ pub fn shared_edge(a: Rect, b: Rect) -> Int {
   0
 }
 
+pub fn meet_at_a_corner(a: Rect, b: Rect) -> Bool {
+  (a.x.to == b.x.from or b.x.to == a.x.from) and (a.y.to == b.y.from or b.y.to == a.y.from)
+}
+
 pub proof fn a_corner_never_counts(a: Rect, b: Rect, side: Side) {
-  require a.x.to == b.x.from or b.x.to == a.x.from
-  require a.y.to == b.y.from or b.y.to == a.y.from
+  require meet_at_a_corner(a, b)
   claim a.contact(side, b) is none and shared_edge(a, b) == 0
 }

@@ -9,7 +9,7 @@ import ../words
 import ./shapes { Box, Caption, Line, Shape }
 
 // The height of ordinary text, in centimetres on the ground.
-pub fn lettering_for(site: Rect) -> Int { max(site.x.length(), site.y.length()).ceil_div(62) }
+pub fn lettering_for(site: Rect) -> Int { max(site.x.length(), site.y.length()).ceil_div(56) }
 
 // The site, and the border round it that holds the entrance and the dimensions.
 pub fn sheet_for(site: Rect) -> Rect {

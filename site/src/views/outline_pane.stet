@@ -23,7 +23,7 @@ pub view OutlinePane() {
         <CommandButton command={:remove}/>
       </div>
     </header>
-    <OutlineTree/>
+    <OutlineTree key={session.layouts_opened}/>
     <div class="tools adding">
       <AddButton what="Row" on.click={add(new_row())}/>
       <AddButton what="Plot" on.click={add(sketch.plot())}/>

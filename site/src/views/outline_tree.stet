@@ -47,11 +47,14 @@ fn move_part(move: movable.Move) {
 view RowText(row: tree_view.Row) {
   part = session.layout.outline.find(row.id.to_int() else return) else return
 
+  // A closed branch shows the faults of the parts that it hides.
+  ids = if row.is_open == false { part.ids() } else { [part.id] }
+
   <span class="part">
     <PartIcon part={part}/>
     <span class="part-name">{row.label}</span>
     if part.copies > 1 { <span class="part-copies">"×{part.copies}"</span> }
-    if session.faulty_parts.has(part.id) {
+    if ids.any(id => session.faulty_parts.has(id)) {
       <span class="part-fault danger" role="img" aria-label="Fails a check">
         <Icon name={icons.triangle_alert}/>
       </span>

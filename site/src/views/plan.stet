@@ -2,6 +2,7 @@
 import extra/zoomable { Zoomable }
 import ../figures
 import ../session
+import ./details { Details }
 import ./drawing { Drawing }
 import ./selection { Selection }
 
@@ -21,6 +22,7 @@ pub view Plan() {
       </Zoomable>
     </div>
     <Legend/>
+    <Details/>
   </section>
 }
 
@@ -38,7 +40,7 @@ view Figures() {
     </div>
     <div class.danger={not totals.has_enough_open_space()}>
       <dt>"Open space"</dt>
-      <dd>{figures.percent(totals.open_space, totals.site)}</dd>
+      <dd>{figures.open_space(totals)}</dd>
     </div>
     <div>
       <dt>"Under roads"</dt>

@@ -1,4 +1,7 @@
 import icons { Icon }
+import widgets/menus
+import ../rules/examples { Example }
+import ../session
 import ./command_button { CommandButton }
 
 pub view TopBar() {
@@ -8,5 +11,15 @@ pub view TopBar() {
       <CommandButton command={:undo}/>
       <CommandButton command={:redo}/>
     </div>
+    <div class="tools end"><ExampleMenu/></div>
   </header>
+}
+
+view ExampleMenu() {
+  <menus.Menu class="ghost" aria-label="Start from">
+    view label() { "Start from" <Icon name={icons.chevron_down}/> }
+    for example in Example.all {
+      <menus.MenuItem on.click={session.open(example.layout())}>{example.label}</menus.MenuItem>
+    }
+  </menus.Menu>
 }

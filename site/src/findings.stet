@@ -1,0 +1,84 @@
+// The checks and their faults, in words.
+import ./figures { dimensions, metres, square_metres }
+import ./rules/checks { Check }
+import ./rules/geometry { meet_at_a_corner }
+import ./rules/layout { Layout, Requirements }
+import ./rules/statement { Statement }
+import ./rules/survey { Fault, Parcel }
+
+// What a check asks for.
+pub fn rule(check: Check, required: Requirements) -> Text {
+  match check {
+    :cuts_fit => "Every cut fits"
+    :all_land_used => "No land is left over"
+    :entrance => "The entrance opens onto a road"
+    :roads_connect => "Roads connect to the entrance"
+    :road_width => "Roads are at least {metres(required.road_width.units)} m wide"
+    :plot_access => "Plots have {metres(required.frontage.units)} m on a connected road"
+    :plot_area => "Plots are at least {required.plot_area.with_commas()} m²"
+    :room_to_build => "Margins leave {metres(required.building_width.units)} m each way to build"
+    :parks_usable => "Parks have access and are {metres(required.park_width.units)} m wide"
+    :open_space => "Open space is at least {required.open_space}% of the site"
+  }
+}
+
+// A sentence about a check that's on the whole layout, and not on its pieces.
+pub fn remark(check: Check, is_met: Bool, layout: Layout, totals: Statement) -> Text? {
+  match check {
+    :open_space => {
+      needed = figures.square_metres_rounded_up(totals.open_space_needed)
+      "Usable parks have {square_metres(totals.open_space)} m², and {needed} m² is needed."
+    }
+    :entrance if not layout.is_entrance_on_site() => "It runs past the corner of the site."
+    :entrance if not is_met => {
+      "No road meets it along {metres(layout.requirements.junction.units)} m or more."
+    }
+    else => none
+  }
+}
+
+// Says all that's wrong with a piece.
+pub fn explain(parcel: Parcel, parcels: [Parcel], required: Requirements) -> Text {
+  parcel.faults.map(fault => explain_fault(fault, parcel, parcels, required)).join(" ")
+}
+
+pub fn explain_fault(
+  fault: Fault,
+  parcel: Parcel,
+  parcels: [Parcel],
+  required: Requirements,
+) -> Text {
+  rect = parcel.piece.rect
+  match fault {
+    :does_not_fit => {
+      short_by = if parcel.piece.land is :uncut(centimetres) { centimetres } else { 0 }
+      "Its parts need {metres(short_by)} m more than it has."
+    }
+    :left_over => "{dimensions(rect)} m is left over. Add a part, or give one a share of the rest."
+    :cut_off | :no_access if touches_a_corner(parcel, parcels) => {
+      "It meets a connected road at a corner, which doesn't count."
+    }
+    :cut_off => "No connected road meets it along {metres(required.junction.units)} m or more."
+    :no_access => "It shares no edge with a connected road."
+    :too_narrow => {
+      least = if parcel.piece.is_used_as(:road) { required.road_width } else { required.park_width }
+      "It's {metres(rect.narrowest())} m wide, and needs {metres(least.units)} m."
+    }
+    :short_frontage => {
+      length = parcel.access.frontage()?.span.length() else 0
+      "It has {metres(length)} m of frontage, and needs {metres(required.frontage.units)} m."
+    }
+    :too_small =>
+      "It has {square_metres(rect.area())} m², and needs {required.plot_area.with_commas()} m²."
+    :no_room_to_build => {
+      left = parcel.building.map(building => "{dimensions(building)} m") else "nothing"
+      "Its margins leave {left}, and a building needs {metres(required.building_width.units)} m each way."
+    }
+  }
+}
+
+fn touches_a_corner(parcel: Parcel, parcels: [Parcel]) -> Bool {
+  parcels.any(
+    road => road.route is not none and meet_at_a_corner(road.piece.rect, parcel.piece.rect)
+  )
+}

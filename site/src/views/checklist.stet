@@ -1,0 +1,68 @@
+// The checks, with those that fail first, and the pieces that fail them.
+import icons { Icon }
+import ../findings
+import ../rules/checks { Check, Outcome, check_for }
+import ../session
+import ../words
+
+// A check names this many pieces. The plan shows them all.
+const most_named = 40
+
+pub view Checklist() {
+  <ul class="checklist" aria-label="Checks">
+    for outcome in session.outcomes.sorted_by(it => it.is_met) { <CheckRow outcome={outcome}/> }
+  </ul>
+}
+
+view CheckRow(outcome: Outcome) {
+  <li class.unmet={not outcome.is_met}>
+    <span
+      class={if outcome.is_met { "success" } else { "danger" }}
+      role="img"
+      aria-label={if outcome.is_met { "Met" } else { "Not met" }}
+    >
+      <Icon name={if outcome.is_met { icons.circle_check } else { icons.circle_x }}/>
+    </span>
+    <div>
+      <p class="rule">{findings.rule(outcome.check, session.layout.requirements)}</p>
+      if findings.remark(outcome.check, outcome.is_met, session.layout, session.statement)
+          is some(remark) {
+        <p class="remark">{remark}</p>
+      }
+      <div class="culprits">
+        for index in outcome.failing[..min(outcome.failing.size, most_named)] {
+          <Culprit index={index} check={outcome.check}/>
+        }
+        if outcome.failing.size > most_named {
+          <span class="remark">"and {outcome.failing.size - most_named} more"</span>
+        }
+      </div>
+    </div>
+  </li>
+}
+
+view Culprit(index: Size, check: Check) {
+  parcel = session.parcels.get(index) else return
+  name = words.name_of(parcel, session.layout.outline)
+  why = parcel.faults
+    .filter(fault => check_for(parcel.piece.land, fault) == check)
+    .map(
+      fault => findings.explain_fault(fault, parcel, session.parcels, session.layout.requirements)
+    )
+    .join(" ")
+
+  if parcel.piece.is_used_as(:plot) {
+    <button
+      class="plain plot-number"
+      aria-label={name}
+      data-tip={why}
+      on.click={session.pick(index)}
+    >
+      "{parcel.number}"
+    </button>
+  } else {
+    <p class="remark">
+      <button class="link" on.click={session.pick(index)}>{name}</button>": {why}"
+    </p>
+  }
+}

@@ -1,0 +1,45 @@
+/* The right of the page. */
+.reports { display: flex; flex-direction: column; height: 100% }
+
+.report {
+  display: flex;
+  flex: 1;
+  flex-direction: column;
+  gap: 0.75rem;
+  min-height: 0;
+  padding: 1rem;
+  overflow-y: auto;
+}
+
+.report > * { flex: none }
+.app .report h2:not(:first-child) { margin-top: 0.6rem }
+.verdict { margin: 0; font-weight: 600 }
+
+.checklist { display: grid; gap: 0.55rem; margin: 0; padding: 0 }
+.checklist > li { display: grid; grid-template-columns: auto 1fr; gap: 0.5rem; margin: 0 }
+.checklist p { margin: 0 }
+.checklist .unmet .rule { font-weight: 600 }
+.checklist .remark { color: var(--muted-foreground); font-size: 0.9rem }
+.checklist .link { font-size: inherit }
+.culprits { display: flex; flex-wrap: wrap; gap: 0.25rem }
+.culprits > p { width: 100% }
+
+.culprits .plot-number {
+  min-width: 1.9rem;
+  padding: 0.1rem 0.3rem;
+  border-radius: 4px;
+  background: var(--fault-land);
+  color: var(--ink);
+  font-size: 0.85rem;
+  font-weight: 600;
+  text-align: center;
+}
+
+.area-bar { display: flex; gap: 1px }
+.area-bar .swatch { flex: initial; height: 1rem }
+
+.areas { display: grid; gap: 0.3rem; margin: 0; font-variant-numeric: tabular-nums }
+.areas > div { display: grid; grid-template-columns: 1fr auto 4rem }
+.areas > div:last-child { padding-top: 0.3rem; border-top: 1px solid var(--border); font-weight: 600 }
+.areas dt { display: flex; align-items: center; gap: 0.5rem; color: inherit; font: inherit }
+.areas dd { margin: 0; text-align: end }
