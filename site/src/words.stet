@@ -40,3 +40,7 @@ pub fn refusal(reason: Refusal) -> Text {
     :too_deep => "An outline can be at most {max_levels} levels deep."
   }
 }
+
+pub fn file_name(title: Str, extension: Str) -> Text {
+  "{if title.is_blank() { "Layout" } else { title }}.{extension}"
+}

@@ -43,3 +43,11 @@
 .areas > div:last-child { padding-top: 0.3rem; border-top: 1px solid var(--border); font-weight: 600 }
 .areas dt { display: flex; align-items: center; gap: 0.5rem; color: inherit; font: inherit }
 .areas dd { margin: 0; text-align: end }
+
+.reports > [role="tablist"] { flex: none; margin: 0; padding-inline: 1rem }
+
+.report > .schedule { flex: 0 1 auto; min-height: 8rem; font-size: 0.92rem }
+.schedule :is(td, th) { height: 2rem; padding: 0 0.4rem }
+.schedule .failure { margin-inline-start: 0.3rem }
+.schedule tr:has(.failure) { --row-background: color-mix(in srgb, var(--fault-land) 45%, var(--background)) }
+.schedule-totals { display: grid; gap: 0.15rem; margin: 0 }

@@ -1,20 +1,50 @@
 // The right of the page: what the layout adds up to, and what it's held to.
+import widgets/tabs
 import ../session
 import ./area_statement { AreaStatement }
 import ./checklist { Checklist }
+import ./schedule_table { Schedule }
+
+table Report | label: Str {
+  checks     | "Checks"
+  schedule   | "Schedule"
+}
+
+live unmet = session.outcomes.count(outcome => not outcome.is_met)
 
 pub view Reports() {
-  <section class="reports" aria-label="Reports"><div class="report"><Checks/></div></section>
+  var shown = Report.checks
+
+  <section class="reports" aria-label="Reports">
+    <tabs.Tabs
+      id="reports"
+      aria-label="Reports"
+      items={Report.all}
+      selected={@shown}
+      on.select={@shown = value}
+    >
+      view label(report) {
+        {report.label}
+        if report == :checks and @unmet > 0 {
+          <span class="badge danger" aria-hidden="true">"{@unmet}"</span>
+        }
+      }
+    </tabs.Tabs>
+    <tabs.Panel id="reports" class="report">
+      match @shown {
+        :checks => <Checks/>
+        :schedule => <Schedule/>
+      }
+    </tabs.Panel>
+  </section>
 }
 
 view Checks() {
-  unmet = session.outcomes.count(outcome => not outcome.is_met)
-
-  <p class="verdict alert" class.success={unmet == 0} class.danger={unmet > 0} role="status">
-    if unmet == 0 {
+  <p class="verdict alert" class.success={@unmet == 0} class.danger={@unmet > 0} role="status">
+    if @unmet == 0 {
       "This layout meets every requirement."
     } else {
-      "This layout fails {unmet} of {session.outcomes.size} checks."
+      "This layout fails {@unmet} of {session.outcomes.size} checks."
     }
   </p>
   <Checklist/>
