@@ -67,10 +67,16 @@ pub live can_redo = @history.can_redo()
 fn snapshot() -> Snapshot { Snapshot { layout: @layout, selected_id: @selected_id } }
 
 // Every change to the layout comes through here, as one step that can be undone.
-pub fn change_to(next: Layout) {
+fn change_to(next: Layout) {
   if next == @layout { return }
   @history.record(snapshot())
   @layout = next
+}
+
+pub fn change(make_change: pure fn(edit Layout)) {
+  var next = copy @layout
+  make_change(edit next)
+  change_to(next)
 }
 
 // Ids mean something else in another layout, so the outline's rows start afresh when this changes.
@@ -82,8 +88,8 @@ pub fn open(next: Layout) {
   select(next.outline.id)
 }
 
-pub fn edit_part(id: PartId, change: Edit) {
-  (outline, next_id) = edited(@layout.outline, id, change) catch refusal {
+pub fn edit_part(id: PartId, what: Edit) {
+  (outline, next_id) = edited(@layout.outline, id, what) catch refusal {
     return toasts.show(words.refusal(refusal), kind: :warning)
   }
 
@@ -92,10 +98,10 @@ pub fn edit_part(id: PartId, change: Edit) {
   if next_id != @selected_id { select(next_id) }
 
   // Separating leaves every piece where it was, and the one that was picked is the one to work on.
-  if change == :separate and clicked is some(index) { pick(index) }
+  if what == :separate and clicked is some(index) { pick(index) }
 }
 
-pub fn edit_selected(change: Edit) { edit_part(@selected.id, change) }
+pub fn edit_selected(what: Edit) { edit_part(@selected.id, what) }
 
 pub fn step_back() {
   var state = snapshot()

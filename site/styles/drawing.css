@@ -66,3 +66,7 @@
 @keyframes drive {
   to { stroke-dashoffset: -14 }
 }
+
+.drawing .opening { cursor: pointer; opacity: 0.35 }
+.drawing .opening:hover { opacity: 1 }
+.drawing .opening polygon { fill: transparent; stroke: var(--chosen); stroke-width: 1.2px }

@@ -51,3 +51,6 @@
 .schedule .failure { margin-inline-start: 0.3rem }
 .schedule tr:has(.failure) { --row-background: color-mix(in srgb, var(--fault-land) 45%, var(--background)) }
 .schedule-totals { display: grid; gap: 0.15rem; margin: 0 }
+
+.report .note { margin: -0.35rem 0 0; color: var(--muted-foreground); font-size: 0.85rem }
+.report .fields { grid-template-columns: repeat(auto-fit, minmax(5.5rem, 1fr)) }

@@ -69,17 +69,13 @@ pub fn way_to(parcel: Parcel, parcels: [Parcel], layout: Layout) -> List<Rect>? 
   nearest_first = parcels
     .filter(other => other.route is not none)
     .map(road => road.piece)
-    .sorted_by(road => distance(gate, road.rect))
+    .sorted_by(road => gate.distance_to(road.rect))
   routes = roads.trace(nearest_first, gate, layout.requirements.junction)
 
   last =
     try nearest_first.find_where(road => road == parcel.piece or is_in_front(road.rect, parcel))
   way = [gate] + (try routes[last]).map(index => nearest_first[index].rect)
   if parcel.route is none { way + [parcel.piece.rect] } else { way }
-}
-
-fn distance(a: Rect, b: Rect) -> Int {
-  (a.x.middle() - b.x.middle()).abs() + (a.y.middle() - b.y.middle()).abs()
 }
 
 fn is_in_front(road: Rect, parcel: Parcel) -> Bool {

@@ -34,6 +34,11 @@ pub fn Rect.area(self) -> Int { @x.length() * @y.length() }
 
 pub fn Rect.narrowest(self) -> Int { min(@x.length(), @y.length()) }
 
+// From middle to middle, along the streets of a grid.
+pub fn Rect.distance_to(self, other: Rect) -> Int {
+  (@x.middle() - other.x.middle()).abs() + (@y.middle() - other.y.middle()).abs()
+}
+
 // Whether the square centimetre whose north-west corner is at x, y is part of this rectangle.
 pub spec fn Rect.has(self, x: Int, y: Int) -> Bool { @x.from <= x < @x.to and @y.from <= y < @y.to }
 

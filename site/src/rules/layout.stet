@@ -5,7 +5,8 @@ import ./margins { Margins }
 import ./outline { Part }
 
 pub type SquareMetres = Int where 0 <= it <= 100_000
-pub type Percent = Decimal(1) where 0 <= it <= 100
+pub type Tenths = Decimal(1)
+pub type Percent = Tenths where 0 <= it <= 100
 
 // The defaults are only typical. Each state has its own rules.
 pub data Requirements {
@@ -35,15 +36,17 @@ pub fn Layout.site(self) -> Rect { rect_at(0, 0, @width.units, @length.units) }
 
 // The entrance as a sliver of land just outside the site, so that a road joins it as it would join
 // another road.
-pub fn Layout.gate(self) -> Rect {
-  (offset, width) = (@entrance.offset.units, @entrance.width.units)
-  match @entrance.side {
+pub fn Entrance.gate(self, site: Rect) -> Rect {
+  (offset, width) = (@offset.units, @width.units)
+  match @side {
     :north => rect_at(offset, -1, width, 1)
-    :east => rect_at(@width.units, offset, 1, width)
-    :south => rect_at(offset, @length.units, width, 1)
+    :east => rect_at(site.x.to, offset, 1, width)
+    :south => rect_at(offset, site.y.to, width, 1)
     :west => rect_at(-1, offset, 1, width)
   }
 }
+
+pub fn Layout.gate(self) -> Rect { @entrance.gate(@site()) }
 
 pub fn Layout.is_entrance_on_site(self) -> Bool {
   @entrance.offset.units + @entrance.width.units <= @site().along(@entrance.side).length()

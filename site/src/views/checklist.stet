@@ -2,6 +2,7 @@
 import icons { Icon }
 import ../findings
 import ../rules/checks { Check, Outcome, check_for }
+import ../rules/entrances { nearest_opening }
 import ../session
 import ../words
 
@@ -29,6 +30,7 @@ view CheckRow(outcome: Outcome) {
           is some(remark) {
         <p class="remark">{remark}</p>
       }
+      if outcome.check == :entrance and not outcome.is_met { <MendEntrance/> }
       <div class="culprits">
         for index in outcome.failing[..min(outcome.failing.size, most_named)] {
           <Culprit index={index} check={outcome.check}/>
@@ -39,6 +41,14 @@ view CheckRow(outcome: Outcome) {
       </div>
     </div>
   </li>
+}
+
+view MendEntrance() {
+  entrance = nearest_opening(session.layout, session.parcels) else return
+
+  <button class="link" on.click={session.change(it => it.entrance = entrance)}>
+    "Move it to the nearest road"
+  </button>
 }
 
 view Culprit(index: Size, check: Check) {

@@ -1,9 +1,8 @@
 // A layout drawn to scale, with its roads traced from the entrance.
 import ../figures
 import ../rules/centre_lines { network, on_edge }
-import ../rules/access { Frontage }
 import ../rules/geometry { Rect }
-import ../rules/layout { Layout }
+import ../rules/layout { Entrance, Layout }
 import ../rules/survey { Parcel }
 import ../words
 import ./shapes { Box, Caption, Line, Shape }
@@ -42,7 +41,7 @@ pub view Drawing(layout: Layout, parcels: [Parcel], children: view(), on.pick: I
     <CentreLines layout={layout} parcels={parcels}/>
     <Box of={site} class="boundary"/>
     <Dimensions site={site} lettering={lettering}/>
-    <Gate layout={layout} lettering={lettering}/>
+    <Gate class="gate" site={site} entrance={layout.entrance}/>
     children()
     <RoadNames layout={layout} parcels={parcels} lettering={lettering}/>
   </svg>
@@ -96,20 +95,13 @@ view Dimensions(site: Rect, lettering: Int) {
   </g>
 }
 
-view Gate(layout: Layout, lettering: Int) {
-  (site, side) = (layout.site(), layout.entrance.side)
-  span = site.along(side).overlap(layout.gate().along(side)) else return
-
-  <Arrow class="gate" site={site} at={Frontage { side, span }} lettering={lettering}/>
-}
-
 // An opening in the boundary, with an arrow that points in through it.
-pub view Arrow(site: Rect, at: Frontage, lettering: Int, children: view(), ...g) {
-  middle = on_edge(site, at.side, at.span.middle())
-  half = at.span.length() / 2
-  <g transform="translate({middle.x} {middle.y}) rotate({Int(at.side) * 90})" ...>
+pub view Gate(site: Rect, entrance: Entrance, ...g) {
+  span = site.along(entrance.side).overlap(entrance.gate(site).along(entrance.side)) else return
+  middle = on_edge(site, entrance.side, span.middle())
+  (half, size) = (span.length() / 2, lettering_for(site))
+  <g transform="translate({middle.x} {middle.y}) rotate({Int(entrance.side) * 90})" ...>
     <line x1={-half} y1="0" x2={half} y2="0"/>
-    <polygon points="0,{-lettering / 2} {lettering * 5 / 4},{-lettering * 5 / 2} {-lettering * 5 / 4},{-lettering * 5 / 2}"/>
-    children()
+    <polygon points="0,{-size / 2} {size * 5 / 4},{-size * 5 / 2} {-size * 5 / 4},{-size * 5 / 2}"/>
   </g>
 }

@@ -1,9 +1,10 @@
 // The middle of the page: the main figures, and the plan that they come from.
 import extra/zoomable { Zoomable }
 import ../figures
+import ../rules/entrances { openings }
 import ../session
 import ./details { Details }
-import ./drawing { Drawing }
+import ./drawing { Drawing, Gate }
 import ./selection { Selection }
 
 pub view Plan() {
@@ -18,12 +19,30 @@ pub view Plan() {
           on.pick={session.pick(value)}
         >
           <Selection/>
+          <Openings/>
         </Drawing>
       </Zoomable>
     </div>
     <Legend/>
     <Details/>
   </section>
+}
+
+// The entrance can be moved to any of these with a click. Its fields do the same for the keyboard.
+view Openings() {
+  site = session.layout.site()
+
+  for index, entrance in openings(session.layout, session.parcels) key index {
+    if entrance.gate(site) == session.layout.gate() { continue }
+    <Gate
+      role="presentation"
+      class="opening"
+      site={site}
+      entrance={entrance}
+      data-tip="Move the entrance here"
+      on.click={session.change(it => it.entrance = entrance)}
+    />
+  }
 }
 
 view Figures() {

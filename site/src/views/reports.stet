@@ -4,10 +4,12 @@ import ../session
 import ./area_statement { AreaStatement }
 import ./checklist { Checklist }
 import ./schedule_table { Schedule }
+import ./settings { Settings }
 
 table Report | label: Str {
   checks     | "Checks"
   schedule   | "Schedule"
+  settings   | "Site and rules"
 }
 
 live unmet = session.outcomes.count(outcome => not outcome.is_met)
@@ -34,6 +36,7 @@ pub view Reports() {
       match @shown {
         :checks => <Checks/>
         :schedule => <Schedule/>
+        :settings => <Settings/>
       }
     </tabs.Panel>
   </section>
