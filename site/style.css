@@ -59,3 +59,7 @@
 .field { gap: 0.2rem; margin: 0; font-size: 0.9rem }
 .field input { width: 100%; min-width: 0 }
 .field .unit { color: var(--muted-foreground); font-weight: 400 }
+
+.top-bar .title { flex: 0 1 15rem; min-width: 0; background: none; font-weight: 550 }
+.top-bar .title:not(:hover, :focus) { border-color: var(--border) }
+.top-bar .end { margin-inline-start: auto }

@@ -1,10 +1,11 @@
 // The layout that's being worked on, and all that follows from it.
+import storage
 import extra/undo
 import widgets/toasts
 import ./words
 import ./rules/editing { Edit, edited }
 import ./rules/geometry { Rect }
-import ./rules/layout { Layout }
+import ./rules/layout { Layout, as_json }
 import ./rules/checks { checklist }
 import ./rules/cutting { rects_of }
 import ./rules/examples { Example }
@@ -12,7 +13,15 @@ import ./rules/outline { Part, PartId }
 import ./rules/statement { statement_of }
 import ./rules/survey { Parcel, survey }
 
-pub var layout = Example.township.layout()
+// After another tab's change, Undo here would erase that tab's work.
+live saved = storage.slot(
+  "layout",
+  Example.township.layout(),
+  to_text: as_json,
+  on.outside_change: @history.clear(),
+)
+
+pub live layout = @saved.value
 
 pub live parcels = survey(@layout)
 pub live statement = statement_of(@layout, @parcels)
@@ -70,7 +79,7 @@ fn snapshot() -> Snapshot { Snapshot { layout: @layout, selected_id: @selected_i
 fn change_to(next: Layout) {
   if next == @layout { return }
   @history.record(snapshot())
-  @layout = next
+  @saved.set(next)
 }
 
 pub fn change(make_change: pure fn(edit Layout)) {
@@ -114,6 +123,6 @@ pub fn step_forward() {
 }
 
 fn restore(state: Snapshot) {
-  @layout = state.layout
+  @saved.set(state.layout)
   select(state.selected_id)
 }

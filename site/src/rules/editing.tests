@@ -6,7 +6,7 @@ import ./sketch { across, lengthwise, park, plot, road }
 
 // 1 is the site, 2 the north row, 3 its plots, 4 the street, 5 the south row, 6 the park and 7 its
 // plots.
-const street = numbered(one_street().outline)
+const street = one_street().outline
 
 fn written(part: Part) -> Text {
   inside = part.children().map(child => written(child)).join(" ")

@@ -2,6 +2,7 @@
 //
 // Every position is a whole number of centimetres, so no comparison needs a tolerance. x runs east
 // and y runs south, from the site's north-west corner.
+import json { Json }
 
 // This is well beyond the largest site, and keeps every area far from overflowing.
 pub type Position = Int where -1_000_000 <= it <= 1_000_000
@@ -48,6 +49,8 @@ pub table Side | label: Str {
   south        | "South"
   west         | "West"
 }
+
+pub Side is Json
 
 pub table opposite(side: Side) -> Side {
   :north => :south

@@ -1,11 +1,11 @@
 import ./layout { Entrance, Layout }
-import ./outline { Part }
+import ./outline { Part, numbered }
 import ./sketch { across, lengthwise, park, plot, road }
 
 // A site of 40 m by 44 m, whose entrance is 15 m down its west side.
 pub fn small_site(outline: Part) -> Layout {
   entrance = Entrance { side: :west, offset: 15, width: 9 }
-  Layout { title: "Test", width: 40, length: 44, entrance, outline }
+  Layout { title: "Test", width: 40, length: 44, entrance, outline: numbered(outline) }
 }
 
 // Four plots of 10 × 15 face a park of 16 × 20 and two plots of 12 × 20 across one street.

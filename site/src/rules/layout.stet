@@ -1,4 +1,5 @@
 // All that a planner enters: a site, its entrance, an outline and the requirements to meet.
+import json { Json }
 import ./geometry { Rect, Side, rect_at }
 import ./lengths { Distance, Length }
 import ./margins { Margins }
@@ -30,7 +31,11 @@ pub data Layout {
   entrance: Entrance,
   outline: Part,
   requirements: Requirements = Requirements {},
-}
+} where outline.is_sound()
+
+pub Requirements is Json
+pub Entrance is Json
+pub Layout is Json { is_saved = true }
 
 pub fn Layout.site(self) -> Rect { rect_at(0, 0, @width.units, @length.units) }
 
@@ -50,4 +55,8 @@ pub fn Layout.gate(self) -> Rect { @entrance.gate(@site()) }
 
 pub fn Layout.is_entrance_on_site(self) -> Bool {
   @entrance.offset.units + @entrance.width.units <= @site().along(@entrance.side).length()
+}
+
+pub fn as_json(layout: Layout) -> Text {
+  json.encode_deep(layout) catch _ { panic("an outline is only a few levels deep") }
 }

@@ -1,5 +1,6 @@
 // The outline: a tree whose branches cut their rectangles, and whose leaves say what the land is
 // for.
+import json { Json }
 import ./widths { Width }
 
 // These keep the page quick. Each is several times what a large township needs.
@@ -34,6 +35,12 @@ pub data Part {
 pub type Content = land(Use) | cut(Cut)
 pub data Cut { direction: Direction, parts: List<Part> }
 
+pub Use is Json
+pub Direction is Json
+pub Part is Json
+pub Content is Json
+pub Cut is Json
+
 pub fn Part.children(self) -> [Part] {
   if @content is :cut(cut) { cut.parts } else { [] }
 }
@@ -62,6 +69,15 @@ pub fn Part.ids(self) -> List<PartId> { [@id] + @children().flat_map(child => ch
 pub fn Part.highest_id(self) -> PartId { @ids().max() else @id }
 
 pub fn Part.depth(self) -> Int { 1 + (@children().map(child => child.depth()).max() else 0) }
+
+// Whether the page can work with this as a whole outline, which one from a file may not be.
+pub fn Part.is_sound(self) -> Bool {
+  ids = @ids()
+  @content is :cut(_)
+    and @is_within_limits()
+    and Set.of(ids).size == ids.size
+    and ids.all(id => 0 < id < 1_000_000_000)
+}
 
 pub fn Part.is_within_limits(self) -> Bool {
   @depth() <= max_levels and @leaf_count() <= max_pieces

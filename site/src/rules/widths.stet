@@ -1,10 +1,12 @@
 // Dividing one length among the parts of a cut.
+import json { Json }
 import ./lengths { Length }
 
 pub type Shares = Int where 1 <= it <= 99
 
 // A part has a fixed width, or has shares of what the fixed widths leave.
 pub type Width = fixed(Length) | shares(Shares)
+pub Width is Json
 
 pub fn Width.fixed_cm(self) -> Int {
   if self is :fixed(length) { length.units } else { 0 }

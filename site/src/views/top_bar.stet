@@ -1,5 +1,8 @@
 import icons { Icon }
+import uploads
 import widgets/menus
+import ../files
+import ../rules/layout { Layout }
 import ../rules/examples { Example }
 import ../session
 import ./command_button { CommandButton }
@@ -7,11 +10,39 @@ import ./command_button { CommandButton }
 pub view TopBar() {
   <header class="top-bar">
     <h1><Icon name={icons.land_plot}/><span class="wide-only">"Dividing Land Into Plots"</span></h1>
+    <input
+      class="title"
+      aria-label="Title of the layout"
+      placeholder="Untitled layout"
+      maxlength="60"
+      value={session.layout.title}
+      on.change={session.change(it => it.title = value.trim())}
+    />
     <div class="tools">
       <CommandButton command={:undo}/>
       <CommandButton command={:redo}/>
     </div>
-    <div class="tools end"><ExampleMenu/></div>
+    <div class="tools end">
+      <ExampleMenu/>
+      <uploads.FileButton
+        class="ghost"
+        aria-label="Open"
+        data-tip="Open a layout's file"
+        accept=".json"
+        multiple={false}
+        on.files={for file in value { files.open(file) }}
+      >
+        <Icon name={icons.folder_open}/><span class="wide-only">"Open"</span>
+      </uploads.FileButton>
+      <button
+        class="ghost"
+        aria-label="Save"
+        data-tip="Save this layout as a file"
+        on.click={files.save()}
+      >
+        <Icon name={icons.save}/><span class="wide-only">"Save"</span>
+      </button>
+    </div>
   </header>
 }
 
@@ -19,7 +50,12 @@ view ExampleMenu() {
   <menus.Menu class="ghost" aria-label="Start from">
     view label() { "Start from" <Icon name={icons.chevron_down}/> }
     for example in Example.all {
-      <menus.MenuItem on.click={session.open(example.layout())}>{example.label}</menus.MenuItem>
+      <menus.MenuItem on.click={start_from(example)}>{example.label}</menus.MenuItem>
     }
   </menus.Menu>
+}
+
+// The requirements are the office's own, so they carry over.
+fn start_from(example: Example) {
+  session.open(Layout { ..example.layout(), requirements: session.layout.requirements })
 }

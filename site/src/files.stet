@@ -1,0 +1,24 @@
+// Saving a layout as a file, to keep or to pass to a colleague, and opening one.
+import browser
+import json
+import widgets/toasts
+import ./rules/layout { Layout, as_json }
+import ./rules/outline { numbered }
+import ./session
+import ./words
+
+pub fn save() {
+  text = json.pretty(as_json(session.layout))
+  Files.download(File([text], words.file_name(session.layout.title, "json")))
+}
+
+pub action open(file: File) {
+  queue if running
+
+  text = await Files.read_text(file) else ""
+  if json.try_decode<Layout>(text) is some(layout) {
+    session.open(Layout { ..layout, outline: numbered(layout.outline) })
+  } else {
+    toasts.show("That file isn't a layout that this page can read.", kind: :error)
+  }
+}

@@ -1,0 +1,84 @@
+import test_tabs { BrowserTab, css, open_tab, role }
+import ./driving { enter, figures_shown, select, start_from }
+
+with test_tabs
+
+fn open_file(tab: BrowserTab, text: Str) {
+  tab.add_file("layout.json", "application/json", text.bytes)
+  tab.type(css("input[type=file]"), "layout.json")
+}
+
+test "a layout is still there after a reload" {
+  tab = open_tab("/")
+  select(tab, "West wing")
+  tab.click("Turn")
+  enter(tab, "Title of the layout", "Turned")
+  tab.reload()
+  expect figures_shown(tab)[0] == "25 of 73" and tab.value("Title of the layout") == "Turned"
+}
+
+test "the deepest outline can be read back" {
+  tab = open_tab("/")
+  start_from(tab, "An uncut site")
+  tab.click("Add a plot")
+  for _ in 2..12 {
+    // The plot is soon too thin for a pointer.
+    tab.fire_event(css("#plan [data-name='Plot 1']"), "click")
+    tab.click("Split lengthwise")
+  }
+
+  tab.reload()
+  expect figures_shown(tab)[0] == "0 of 11"
+}
+
+test "a second tab follows the first, and can't undo over its work" {
+  (first, second) = (open_tab("/"), open_tab("/"))
+  enter(second, "Title of the layout", "Second")
+  select(first, "West wing")
+  first.click("Turn")
+  expect figures_shown(second)[0] == "25 of 73" and second.is_disabled("Undo")
+}
+
+test "work goes on when the browser's storage is full" {
+  tab = open_tab("/")
+  tab.set_storage_full(true)
+  select(tab, "West wing")
+  tab.click("Turn")
+  expect figures_shown(tab)[0] == "25 of 73"
+}
+
+test "a saved file opens as it was, and opening it can be undone" {
+  tab = open_tab("/")
+  tab.click("Save")
+  file = tab.downloads()[0]
+  expect file.name == "Gulmohar Nagar.json"
+  start_from(tab, "A ring road round a park")
+  open_file(tab, file.text())
+  expect figures_shown(tab) == ["73 of 73", "5,871 m²", "11.3%", "28.8%"]
+  tab.click("Undo")
+  expect figures_shown(tab)[0] == "44 of 44"
+}
+
+test "a file that's damaged, repeats an id or is too large is refused" {
+  tab = open_tab("/")
+  tab.click("Save")
+  good = tab.downloads()[0].text()
+  open_file(
+    tab,
+    each(
+      good[..200],
+      good.replace(`"id": 2,`, `"id": 1,`),
+      good.replace(`"copies": 8`, `"copies": 200`).replace(`"copies": 3`, `"copies": 9`),
+    ),
+  )
+  expect tab.is_visible("That file isn't a layout that this page can read.")
+  expect tab.is_disabled("Undo")
+}
+
+test "the requirements carry over to an example" {
+  tab = open_tab("/")
+  tab.click(role(:tab, "Site and rules"))
+  enter(tab, "Frontage", "7.5")
+  start_from(tab, "An uncut site")
+  expect tab.value("Frontage") == "7.5" and tab.value("West to east") == "90"
+}
