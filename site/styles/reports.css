@@ -54,3 +54,20 @@
 
 .report .note { margin: -0.35rem 0 0; color: var(--muted-foreground); font-size: 0.85rem }
 .report .fields { grid-template-columns: repeat(auto-fit, minmax(5.5rem, 1fr)) }
+
+.trials { margin: 0; padding: 0; outline: 0 }
+
+.trials > li {
+  display: grid;
+  grid-template-columns: 42% minmax(0, 1fr);
+  align-items: start;
+  gap: 0.9rem;
+  margin: 0;
+  padding-block: 0.75rem;
+}
+
+.trials > li + li { border-top: 1px solid var(--border) }
+.thumbnail { width: 100%; max-height: 9rem }
+.drawing.thumbnail .land { stroke-width: 0.4px }
+.trial :is(h3, p) { margin: 0; font-size: 0.92rem; overflow-wrap: anywhere }
+.trial .tools { margin-top: 0.4rem }

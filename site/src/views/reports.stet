@@ -5,11 +5,13 @@ import ./area_statement { AreaStatement }
 import ./checklist { Checklist }
 import ./schedule_table { Schedule }
 import ./settings { Settings }
+import ./trial_list { Trials }
 
 table Report | label: Str {
   checks     | "Checks"
   schedule   | "Schedule"
   settings   | "Site and rules"
+  trials     | "Trials"
 }
 
 live unmet = session.outcomes.count(outcome => not outcome.is_met)
@@ -37,6 +39,7 @@ pub view Reports() {
         :checks => <Checks/>
         :schedule => <Schedule/>
         :settings => <Settings/>
+        :trials => <Trials/>
       }
     </tabs.Panel>
   </section>

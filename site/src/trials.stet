@@ -1,0 +1,39 @@
+// Layouts that have been kept to compare, and to go back to.
+import json { Json }
+import storage
+import widgets/toasts
+import ./rules/layout { Layout }
+
+pub data Trial { key number: Int, layout: Layout }
+pub Trial is Json
+
+// A number is never used twice, so a deleted trial can be put back whatever was kept since.
+data Kept { trials: List<Trial> = [], last_number: Int = 0 }
+Kept is Json
+
+live kept = storage.slot("trials", Kept {}, to_text: as_json)
+
+pub live all = @kept.value.trials
+
+fn as_json(value: Kept) -> Text {
+  json.encode_deep(value) catch _ { panic("an outline is only a few levels deep") }
+}
+
+pub fn keep(layout: Layout) {
+  @kept.change(it => {
+    it.last_number += 1
+    it.trials.push(Trial { number: it.last_number, layout })
+  })
+}
+
+pub action delete(trial: Trial) {
+  overlap if running
+
+  @kept.change(it => it.trials.retain(other => other.number != trial.number))
+  if await toasts.show_with_button("Trial {trial.number} was deleted.", "Put it back") {
+    @kept.change(it => {
+      it.trials.push(trial)
+      it.trials.sort_by(other => other.number)
+    })
+  }
+}

@@ -1,0 +1,41 @@
+import test_tabs { css, open_tab, role }
+import ../driving { figures_shown, start_from }
+
+with test_tabs
+
+const keep = "Keep this layout as a trial"
+
+test "a trial is compared with the layout that's open, and can be opened after a reload" {
+  tab = open_tab("/")
+  tab.click(role(:tab, "Trials"))
+  tab.click(keep)
+  expect tab.is_disabled("This layout is kept")
+
+  // The ring has 44 plots, with 4,692 m² to build on.
+  start_from(tab, "A ring road round a park")
+  expect tab.texts(css(".trial p")) == [
+    "73 of 73 plots pass (+29)",
+    "5,871 m² to build (+1,179)",
+    "11.3% open space",
+    "Meets its requirements",
+  ]
+  tab.click(keep)
+  tab.reload()
+  tab.click(role(:tab, "Trials"))
+  tab.click("Open trial 1")
+  expect figures_shown(tab)[0] == "73 of 73"
+  expect tab.texts(css(".trial p"))[0] == "44 of 44 plots pass (−29)"
+}
+
+test "a deleted trial can be put back, even after another is kept" {
+  tab = open_tab("/")
+  tab.click(role(:tab, "Trials"))
+  tab.click(keep)
+  tab.click("Delete trial 1")
+  expect tab.count(css(".trial")) == 0
+  start_from(tab, "A layout with mistakes to find")
+  tab.click(keep)
+  tab.click("Put it back")
+  expect tab.texts(css(".trial h3")) == ["2. First draft", "1. Gulmohar Nagar"]
+  expect tab.is_visible("Fails 5 checks")
+}
