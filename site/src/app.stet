@@ -4,6 +4,7 @@ import widgets/shortcuts
 import widgets/toasts
 import widgets/tooltips
 import ./commands
+import ./views/grips
 import ./views/outline_pane { OutlinePane }
 import ./views/plan { Plan }
 import ./views/reports { Reports }
@@ -18,14 +19,15 @@ const columns = [
 view Page() {
   var listener = shortcuts.Listener()
 
-  <div
-    class="app"
-    on.keydown={
-      if @listener.press(event, commands.as_shortcuts(commands.available)) is some(command) {
-        commands.run(command)
-      }
+  fn press(key: KeyEvent) {
+    if grips.is_dragging {
+      if key.key == "Escape" { grips.cancel() }
+    } else if @listener.press(key, commands.as_shortcuts(commands.available)) is some(command) {
+      commands.run(command)
     }
-  >
+  }
+
+  <div class="app" on.keydown={press(event)}>
     <TopBar/>
     <main>
       <Panes panes={columns}>

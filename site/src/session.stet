@@ -9,6 +9,8 @@ import ./rules/layout { Layout, as_json }
 import ./rules/checks { checklist }
 import ./rules/cutting { rects_of }
 import ./rules/examples { Example }
+import ./rules/lengths { Length }
+import ./rules/stretching { with_width }
 import ./rules/outline { Part, PartId }
 import ./rules/statement { statement_of }
 import ./rules/survey { Parcel, survey }
@@ -21,7 +23,10 @@ live saved = storage.slot(
   on.outside_change: @history.clear(),
 )
 
-pub live layout = @saved.value
+// What a drag would make of the layout. It's shown, but isn't saved until the drag ends.
+var preview: Layout? = none
+
+pub live layout = @preview else @saved.value
 
 pub live parcels = survey(@layout)
 pub live statement = statement_of(@layout, @parcels)
@@ -73,11 +78,11 @@ var history = undo.History<Snapshot>.new(max_steps: 200)
 pub live can_undo = @history.can_undo()
 pub live can_redo = @history.can_redo()
 
-fn snapshot() -> Snapshot { Snapshot { layout: @layout, selected_id: @selected_id } }
+fn snapshot() -> Snapshot { Snapshot { layout: @saved.value, selected_id: @selected_id } }
 
 // Every change to the layout comes through here, as one step that can be undone.
 fn change_to(next: Layout) {
-  if next == @layout { return }
+  if next == @saved.value { return }
   @history.record(snapshot())
   @saved.set(next)
 }
@@ -111,6 +116,16 @@ pub fn edit_part(id: PartId, what: Edit) {
 }
 
 pub fn edit_selected(what: Edit) { edit_part(@selected.id, what) }
+
+pub fn preview_width(width: Length) {
+  if with_width(@saved.value, @selected.id, width) is some(next) { @preview = next }
+}
+
+pub fn drop_preview() { @preview = none }
+
+pub fn keep_preview() {
+  if @preview.take() is some(next) { change_to(next) }
+}
 
 pub fn step_back() {
   var state = snapshot()

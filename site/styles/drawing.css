@@ -70,3 +70,9 @@
 .drawing .opening { cursor: pointer; opacity: 0.35 }
 .drawing .opening:hover { opacity: 1 }
 .drawing .opening polygon { fill: transparent; stroke: var(--chosen); stroke-width: 1.2px }
+
+.drawing .grip { cursor: ew-resize; touch-action: none }
+.drawing .grip:is(.north, .south) { cursor: ns-resize }
+.drawing .grip circle { fill: transparent }
+.drawing .grip rect { fill: var(--paper); stroke: var(--chosen); stroke-width: 2px }
+.drawing .grip:hover rect { fill: var(--chosen) }

@@ -5,6 +5,7 @@ import ../rules/entrances { openings }
 import ../session
 import ./details { Details }
 import ./drawing { Drawing, Gate }
+import ./grips { Grips }
 import ./selection { Selection }
 
 pub view Plan() {
@@ -20,6 +21,7 @@ pub view Plan() {
         >
           <Selection/>
           <Openings/>
+          <Grips/>
         </Drawing>
       </Zoomable>
     </div>

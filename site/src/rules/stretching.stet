@@ -1,0 +1,65 @@
+// Setting a part's width by dragging one of its edges.
+//
+// An edge seldom moves as far as the width grows, since the shares on each side of it give way. So
+// each grip knows its rate, and the edge stays under the pointer.
+import ./cutting { divided, rects_of }
+import ./editing { edited }
+import ./geometry { Side }
+import ./layout { Layout }
+import ./lengths { Length, Metres }
+import ./outline { PartId }
+
+// A dragged width is a multiple of this many centimetres.
+const step = 50
+
+// An edge that moves less than this for each centimetre of width would be too jumpy to drag.
+const least_rate = 0.3
+
+// `width` is the part's when the drag begins, and `rate` is how far this edge then moves to the
+// east or south for each centimetre that's added to it.
+pub data Grip { key side: Side, width: Int, rate: F64 }
+
+pub fn Grip.width_after(self, moved: F64) -> Length {
+  steps = ((F64(@width) + moved / @rate) / F64(step)).round().to_int_clamped(1, 200_000 / step)
+  Length(Metres.units(steps * step))
+}
+
+// Returns the grips on one copy of a part, where `nth` counts as in `rects_of`.
+pub fn grips(layout: Layout, id: PartId, nth: Int) -> List<Grip> {
+  some(:cut(cut)) = layout.outline.parent_of(id)?.content else return []
+  rect = copy rects_of(id, layout.outline, layout.site()).get(nth) else return []
+
+  // If a cut's only share were fixed, nothing would be left to take up the change.
+  sharing = cut.parts.filter(part => part.width is :shares(_))
+  if sharing.size == 1 and sharing[0].id == id { return [] }
+
+  width = divided(rect, cut.direction).length()
+  trial_width = Length.of(Metres.units(width / 2)) else return []
+  narrower = with_width(layout, id, trial_width) else return []
+  moved = copy rects_of(id, narrower.outline, layout.site())[nth]
+  (start, end) = if cut.direction == :across {
+    (Side.north, Side.south)
+  } else {
+    (Side.west, Side.east)
+  }
+
+  [start, end]
+    .map(side => Grip {
+      side,
+      width,
+      rate: F64(rect.edge(side) - moved.edge(side)) / F64(width - width / 2),
+    })
+    .filter(grip => if grip.side == start {
+      grip.rate < -least_rate
+    } else {
+      grip.rate > least_rate
+    })
+}
+
+// Returns none if that width would change whether the part fits, so a drag stops at the limit.
+pub fn with_width(layout: Layout, id: PartId, width: Length) -> Layout? {
+  (outline, _) = edited(layout.outline, id, :resize(:fixed(width))) catch _ { return none }
+  site = layout.site()
+  if rects_of(id, outline, site).size != rects_of(id, layout.outline, site).size { return none }
+  Layout { ..layout, outline }
+}
