@@ -12,7 +12,7 @@ pub fn drawn(tab: BrowserTab, selector: Str) -> Text {
     .join(" ")
 }
 
-pub fn figures_shown(tab: BrowserTab) -> List<Text> { tab.texts(css(".figures dd")) }
+pub fn figures_shown(tab: BrowserTab) -> List<Text> { tab.texts(css(".figures dd:not(.change)")) }
 
 pub fn rows(tab: BrowserTab) -> List<Text> { tab.texts(css(".part-name")) }
 

@@ -12,7 +12,7 @@ import ./rules/examples { Example }
 import ./rules/lengths { Length }
 import ./rules/stretching { with_width }
 import ./rules/outline { Part, PartId }
-import ./rules/statement { statement_of }
+import ./rules/statement { Statement, statement_of }
 import ./rules/survey { Parcel, survey }
 
 // After another tab's change, Undo here would erase that tab's work.
@@ -70,6 +70,14 @@ pub fn pick(index: Int) {
   @picked_copy = @parcels[..index].count(other => other.piece.part == parcel.piece.part)
 }
 
+// What the layout added up to before the latest change, or before the drag that's going on.
+var layout_before: Layout? = none
+
+pub live statement_before: Statement? = {
+  before = if @preview is none { try @layout_before } else { @saved.value }
+  statement_of(before, survey(before))
+}
+
 // Undo brings back the selection too, so that it's plain what was undone.
 data Snapshot { layout: Layout, selected_id: PartId }
 
@@ -84,6 +92,7 @@ fn snapshot() -> Snapshot { Snapshot { layout: @saved.value, selected_id: @selec
 fn change_to(next: Layout) {
   if next == @saved.value { return }
   @history.record(snapshot())
+  @layout_before = @saved.value
   @saved.set(next)
 }
 
@@ -99,6 +108,7 @@ pub var layouts_opened = 0
 pub fn open(next: Layout) {
   @layouts_opened += 1
   change_to(next)
+  @layout_before = none
   select(next.outline.id)
 }
 
@@ -138,6 +148,7 @@ pub fn step_forward() {
 }
 
 fn restore(state: Snapshot) {
+  @layout_before = none
   @saved.set(state.layout)
   select(state.selected_id)
 }

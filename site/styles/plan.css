@@ -15,11 +15,13 @@
   justify-content: space-around;
   gap: 0.5rem 1.5rem;
   margin: 0;
-  padding: 1rem 1.25rem 0.5rem;
+  padding: 0.75rem 1.25rem 1rem;
 }
 
 .figures dt { color: var(--muted-foreground); font-size: 0.85rem }
 .figures dd { margin: 0; font-size: 1.6rem; font-weight: 650; line-height: 1.2 }
+.figures > div { position: relative }
+.figures .change { position: absolute; top: 100%; font-size: 0.85rem; line-height: 1 }
 .figures small { color: var(--muted-foreground); font-size: 0.9rem; font-weight: 400 }
 
 .legend {

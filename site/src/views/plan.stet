@@ -2,8 +2,10 @@
 import extra/zoomable { Zoomable }
 import ../figures
 import ../rules/entrances { openings }
+import ../rules/survey { square_metre }
 import ../session
 import ./details { Details }
+import ./difference { Difference }
 import ./drawing { Drawing, Gate }
 import ./grips { Grips }
 import ./selection { Selection }
@@ -49,15 +51,20 @@ view Openings() {
 
 view Figures() {
   totals = session.statement
+  before = session.statement_before else totals
 
   <dl class="figures">
     <div class.danger={totals.passing_plots < totals.plot_count}>
       <dt>"Plots that pass"</dt>
       <dd>"{totals.passing_plots}" <small>" of {totals.plot_count}"</small></dd>
+      <dd class="change"><Difference by={totals.passing_plots - before.passing_plots}/></dd>
     </div>
     <div>
       <dt>"Left for building"</dt>
       <dd>"{figures.whole_square_metres(totals.buildable)}" <small>" m²"</small></dd>
+      <dd class="change">
+        <Difference by={totals.buildable / square_metre - before.buildable / square_metre}/>
+      </dd>
     </div>
     <div class.danger={not totals.has_enough_open_space()}>
       <dt>"Open space"</dt>

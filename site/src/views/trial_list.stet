@@ -7,6 +7,7 @@ import ../rules/statement { statement_of }
 import ../rules/survey { Parcel, square_metre, survey }
 import ../session
 import ../trials { Trial }
+import ./difference { Difference }
 import ./shapes { Box }
 
 pub view Trials() {
@@ -75,11 +76,6 @@ view TrialCard(trial: Trial) {
       </div>
     </div>
   </li>
-}
-
-view Difference(by: Int) {
-  if by > 0 { <span class="success">" (+{by.with_commas()})"</span> }
-  if by < 0 { <span class="danger">" (−{by.abs().with_commas()})"</span> }
 }
 
 view Thumbnail(site: Rect, parcels: [Parcel]) {
