@@ -3,6 +3,7 @@
 @import "./styles/outline.css";
 @import "./styles/plan.css";
 @import "./styles/reports.css";
+@import "./styles/dialogs.css";
 
 @palette { color: #1f5f8b; gray: warm }
 

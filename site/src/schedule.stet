@@ -28,6 +28,10 @@ pub fn Line.size(self) -> Text {
   "{figures.metres(@width.units)} × {figures.metres(@length.units)}"
 }
 
+pub fn Line.result(self) -> Text {
+  if @faults.is_empty() { "Passes" } else { @faults }
+}
+
 pub fn lines(layout: Layout, parcels: [Parcel]) -> List<Line> {
   var found = List<Line>()
   for index, parcel in parcels {
@@ -68,7 +72,7 @@ pub fn as_csv(schedule: [Line]) -> Text {
       "{line.frontage}",
       line.facing,
       "{line.buildable}",
-      if line.faults.is_empty() { "Passes" } else { line.faults },
+      line.result(),
     ])
   }
 

@@ -9,13 +9,16 @@ import ../words
 // A check names this many pieces. The plan shows them all.
 const most_named = 40
 
-pub view Checklist() {
+// `on.pick` comes after a piece has been picked from the list.
+pub view Checklist(on.pick) {
   <ul class="checklist" aria-label="Checks">
-    for outcome in session.outcomes.sorted_by(it => it.is_met) { <CheckRow outcome={outcome}/> }
+    for outcome in session.outcomes.sorted_by(it => it.is_met) {
+      <CheckRow outcome={outcome} on.pick={on.pick()}/>
+    }
   </ul>
 }
 
-view CheckRow(outcome: Outcome) {
+view CheckRow(outcome: Outcome, on.pick) {
   <li class.unmet={not outcome.is_met}>
     <span
       class={if outcome.is_met { "success" } else { "danger" }}
@@ -33,7 +36,7 @@ view CheckRow(outcome: Outcome) {
       if outcome.check == :entrance and not outcome.is_met { <MendEntrance/> }
       <div class="culprits">
         for index in outcome.failing[..min(outcome.failing.size, most_named)] {
-          <Culprit index={index} check={outcome.check}/>
+          <Culprit index={index} check={outcome.check} on.pick={on.pick()}/>
         }
         if outcome.failing.size > most_named {
           <span class="remark">"and {outcome.failing.size - most_named} more"</span>
@@ -51,7 +54,12 @@ view MendEntrance() {
   </button>
 }
 
-view Culprit(index: Size, check: Check) {
+view Culprit(index: Size, check: Check, on.pick) {
+  fn pick() {
+    session.pick(index)
+    on.pick()
+  }
+
   parcel = session.parcels.get(index) else return
   name = words.name_of(parcel, session.layout.outline)
   why = parcel.faults
@@ -62,17 +70,12 @@ view Culprit(index: Size, check: Check) {
     .join(" ")
 
   if parcel.piece.is_used_as(:plot) {
-    <button
-      class="plain plot-number"
-      aria-label={name}
-      data-tip={why}
-      on.click={session.pick(index)}
-    >
+    <button class="plain plot-number" aria-label={name} data-tip={why} on.click={pick()}>
       "{parcel.number}"
     </button>
   } else {
     <p class="remark">
-      <button class="link" on.click={session.pick(index)}>{name}</button>": {why}"
+      <button class="link" on.click={pick()}>{name}</button>": {why}"
     </p>
   }
 }

@@ -77,7 +77,7 @@ view Figures() {
   </dl>
 }
 
-view Legend() {
+pub view Legend() {
   <ul class="legend" aria-label="Legend">
     <li><span class="swatch plot"></span>"Plot"</li>
     <li><span class="swatch building"></span>"Left for building"</li>

@@ -6,8 +6,14 @@ import ../rules/layout { Layout }
 import ../rules/examples { Example }
 import ../session
 import ./command_button { CommandButton }
+import ./help { Help }
+import ./sheet { Sheet }
+
+type Open = sheet | help
 
 pub view TopBar() {
+  var open: Open? = none
+
   <header class="top-bar">
     <h1><Icon name={icons.land_plot}/><span class="wide-only">"Dividing Land Into Plots"</span></h1>
     <input
@@ -24,26 +30,48 @@ pub view TopBar() {
     </div>
     <div class="tools end">
       <ExampleMenu/>
-      <uploads.FileButton
-        class="ghost"
-        aria-label="Open"
-        data-tip="Open a layout's file"
-        accept=".json"
-        multiple={false}
-        on.files={for file in value { files.open(file) }}
-      >
-        <Icon name={icons.folder_open}/><span class="wide-only">"Open"</span>
-      </uploads.FileButton>
+      <FileButtons/>
       <button
         class="ghost"
-        aria-label="Save"
-        data-tip="Save this layout as a file"
-        on.click={files.save()}
+        aria-label="Sheet"
+        data-tip="See it all on one sheet, to print"
+        on.click={@open = :sheet}
       >
-        <Icon name={icons.save}/><span class="wide-only">"Save"</span>
+        <Icon name={icons.printer}/><span class="wide-only">"Sheet"</span>
+      </button>
+      <button
+        class="ghost icon"
+        aria-label="How it works"
+        data-tip="How it works"
+        on.click={@open = :help}
+      >
+        <Icon name={icons.circle_question_mark}/>
       </button>
     </div>
   </header>
+  if @open == :sheet { <Sheet on.close={@open = none}/> }
+  if @open == :help { <Help on.close={@open = none}/> }
+}
+
+view FileButtons() {
+  <uploads.FileButton
+    class="ghost"
+    aria-label="Open"
+    data-tip="Open a layout's file"
+    accept=".json"
+    multiple={false}
+    on.files={for file in value { files.open(file) }}
+  >
+    <Icon name={icons.folder_open}/><span class="wide-only">"Open"</span>
+  </uploads.FileButton>
+  <button
+    class="ghost"
+    aria-label="Save"
+    data-tip="Save this layout as a file"
+    on.click={files.save()}
+  >
+    <Icon name={icons.save}/><span class="wide-only">"Save"</span>
+  </button>
 }
 
 view ExampleMenu() {

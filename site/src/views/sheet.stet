@@ -1,0 +1,73 @@
+// The whole layout on one sheet, to print for whoever drafts it.
+import icons { Icon }
+import extra/data_table { column }
+import widgets/dialog
+import ../figures { metres }
+import ../schedule
+import ../session
+import ./area_statement { AreaStatement }
+import ./checklist { Checklist }
+import ./drawing { Drawing }
+import ./plan { Legend }
+
+pub view Sheet(on.close) {
+  <dialog.Dialog class="layout-sheet" aria-label="Layout sheet" on.close={on.close()}>
+    <header class="row">
+      <hgroup>
+        <h2>{session.layout.title}</h2>
+        <p>"A trial layout, and not a sanctioned plan. {margins_text()}"</p>
+      </hgroup>
+      <div class="tools end">
+        <button class="primary" on.click={Window.print()}>
+          <Icon name={icons.printer}/>"Print"
+        </button>
+        <button on.click={on.close()}>"Close"</button>
+      </div>
+    </header>
+    <Drawing layout={session.layout} parcels={session.parcels}/>
+    <Legend/>
+    <div class="columns">
+      <section><h3>"Checks"</h3><Checklist on.pick={on.close()}/></section>
+      <section><h3>"Area statement"</h3><AreaStatement totals={session.statement}/></section>
+    </div>
+    <h3>"Plot schedule"</h3>
+    <FullSchedule/>
+  </dialog.Dialog>
+}
+
+fn margins_text() -> Text {
+  margins = session.layout.requirements.margins
+  (front, rear, side) =
+    (metres(margins.front.units), metres(margins.rear.units), metres(margins.side.units))
+  "Margins are {front} m in front, {rear} m behind and {side} m at each side."
+}
+
+view FullSchedule() {
+  live lines = schedule.lines(session.layout, session.parcels)
+  live columns = [
+    column("number", "Plot", width: 56),
+    column("size", "Size (m)", width: 110, numeric: true, has_data: false),
+    column("area", "Area (m²)", width: 90),
+    column("frontage", "Frontage (m)", width: 104),
+    column("facing", "Facing", width: 70),
+    column("buildable", "Build (m²)", width: 90),
+    column("faults", "Result", width: 170, cell_class: "wrap"),
+  ]
+  live table = data_table.table(@lines, line => "{line.number}", @columns, is_paged: false)
+
+  <data_table.Table
+    table={@table}
+    label="Every plot"
+    class="schedule"
+    cards={false}
+    empty="There are no plots."
+  >
+    view cell(line, field) {
+      match field {
+        "size" => "{line.size()}"
+        "faults" => "{line.result()}"
+        else => "{@table.cell_text(line, field)}"
+      }
+    }
+  </data_table.Table>
+}
