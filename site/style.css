@@ -4,6 +4,7 @@
 @import "./styles/plan.css";
 @import "./styles/reports.css";
 @import "./styles/dialogs.css";
+@import "./styles/narrow.css";
 
 @palette { color: #1f5f8b; gray: warm }
 

@@ -1,4 +1,4 @@
-// A page for trying housing layouts: the outline on the left, and the plan that it makes.
+// A page for trying housing layouts: an outline of cuts, the plan that it makes, and reports on it.
 import extra/panes { Pane, Panes }
 import widgets/shortcuts
 import widgets/toasts
@@ -16,6 +16,18 @@ const columns = [
   Pane { label: "Reports", size: 400, least: 320, collapses: true },
 ]
 
+// Where three columns don't fit, the plan stays on top and the outline becomes a tab below it.
+const narrow_window = "(max-width: 1039px)"
+
+var is_narrow = Window.matches_media(narrow_window)
+
+task follow_window {
+  loop {
+    await Window.wait_for(["resize"])
+    @is_narrow = Window.matches_media(narrow_window)
+  }
+}
+
 view Page() {
   var listener = shortcuts.Listener()
 
@@ -29,18 +41,24 @@ view Page() {
 
   <div class="app" on.keydown={press(event)}>
     <TopBar/>
-    <main>
-      <Panes panes={columns}>
-        view pane(index) {
-          match index {
-            0 => <OutlinePane/>
-            1 => <Plan/>
-            else => <Reports/>
-          }
-        }
-      </Panes>
-    </main>
+    if @is_narrow {
+      <main class="stacked"><Plan/><Reports has_outline/></main>
+    } else {
+      <main><Columns/></main>
+    }
     <toasts.ToastList/>
     <tooltips.Tooltips/>
   </div>
+}
+
+view Columns() {
+  <Panes panes={columns}>
+    view pane(index) {
+      match index {
+        0 => <OutlinePane/>
+        1 => <Plan/>
+        else => <Reports/>
+      }
+    }
+  </Panes>
 }

@@ -25,3 +25,15 @@ test "the figures show what the latest change gained or lost" {
   tab.click("Turn")
   expect tab.texts(css(".change span"))[0] == "(−48)"
 }
+
+test "on a phone the plan stays in sight while the outline is changed" {
+  tab = open_tab("/")
+  tab.resize(390, 800)
+  select(tab, "West wing")
+  tab.click("Turn")
+  expect figures_shown(tab)[0] == "25 of 73"
+  plan = tab.bounding_box(css("#plan"))
+  expect plan.y >= 0.0 and plan.y + plan.height < 500.0
+  expect not tab.overflows_horizontally(css("html"))
+  expect not tab.overflows_horizontally(css(".top-bar"))
+}

@@ -56,7 +56,7 @@
 /* It keeps its height whatever it shows, so that the plan doesn't move under the pointer. */
 .details {
   display: grid;
-  align-content: center;
+  align-content: safe center;
   gap: 0.4rem;
   height: 7rem;
   padding: 0.5rem 1.25rem;
@@ -71,3 +71,7 @@
 .details dl { display: flex; flex-wrap: wrap; gap: 0.25rem 1.75rem }
 .details dt { color: var(--muted-foreground); font-size: 0.8rem }
 .details .hint { max-width: 32rem; margin: auto; text-align: center }
+
+/* The zoom buttons stand in a column, so that they stay in the border beside the site. */
+.paper div:has(> button) { flex-direction: column; gap: 2px; inset-inline-end: 4px }
+.paper div > button { width: 1.75rem; min-width: 0; height: 1.75rem; min-height: 0; padding: 0 }

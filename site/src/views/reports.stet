@@ -3,11 +3,13 @@ import widgets/tabs
 import ../session
 import ./area_statement { AreaStatement }
 import ./checklist { Checklist }
+import ./outline_pane { OutlinePane }
 import ./schedule_table { Schedule }
 import ./settings { Settings }
 import ./trial_list { Trials }
 
 table Report | label: Str {
+  outline | "Outline"
   checks     | "Checks"
   schedule   | "Schedule"
   settings   | "Site and rules"
@@ -16,14 +18,14 @@ table Report | label: Str {
 
 live unmet = session.outcomes.count(outcome => not outcome.is_met)
 
-pub view Reports() {
-  var shown = Report.checks
+pub view Reports(has_outline: Bool = false) {
+  var shown = if has_outline { Report.outline } else { Report.checks }
 
   <section class="reports" aria-label="Reports">
     <tabs.Tabs
       id="reports"
       aria-label="Reports"
-      items={Report.all}
+      items={Report.all.filter(report => has_outline or report != :outline)}
       selected={@shown}
       on.select={@shown = value}
     >
@@ -36,6 +38,7 @@ pub view Reports() {
     </tabs.Tabs>
     <tabs.Panel id="reports" class="report">
       match @shown {
+        :outline => <OutlinePane/>
         :checks => <Checks/>
         :schedule => <Schedule/>
         :settings => <Settings/>
