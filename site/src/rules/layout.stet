@@ -18,7 +18,9 @@ pub data Requirements {
   open_space: Percent = 10,
   park_width: Length = 10,
   road_width: Length = 9,
-  junction: Length = 6,
+  // At half a road's width, a road that ends on the seam between two others still joins one of
+  // them.
+  junction: Length = 4.5,
 }
 
 // `offset` is measured along the side, from its west or north end.

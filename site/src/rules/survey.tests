@@ -64,3 +64,12 @@ test "land that isn't assigned is a fault" {
   layout = small_site(across([lengthwise([plot(:fixed(41))], :fixed(15)), road(:fixed(9))]))
   expect faults_in(layout) == [[Fault.does_not_fit], [], [Fault.left_over]]
 }
+
+test "a lane that ends on the seam between two pieces of a street is connected" {
+  layout = small_site(across([
+    lengthwise([plot(), road(:fixed(9)), plot()], :fixed(15)),
+    lengthwise([road(), road()], :fixed(9)),
+    plot(),
+  ]))
+  expect survey(layout)[1].route is not none
+}

@@ -9,7 +9,7 @@ import ./settings { Settings }
 import ./trial_list { Trials }
 
 table Report | label: Str {
-  outline | "Outline"
+  outline    | "Outline"
   checks     | "Checks"
   schedule   | "Schedule"
   settings   | "Site and rules"

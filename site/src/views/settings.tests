@@ -56,7 +56,7 @@ test "the roads are traced from wherever the entrance is put" {
   expect tab.count(css("#plan .connected")) == 0 and figures_shown(tab)[..2] == ["0 of 73", "0 m²"]
   enter(tab, "From the north", "54")
   expect tab.count(css("#plan .connected")) == 7
-  enter(tab, "Entrance width", "5.99")
+  enter(tab, "Entrance width", "4.49")
   expect tab.count(css("#plan .connected")) == 0
 }
 
