@@ -1,5 +1,5 @@
-import test_tabs { css, open_tab }
-import ./driving { enter, figures_shown, select }
+import test_tabs { css, open_tab, role }
+import ./driving { click_piece, enter, figures_shown, select, start_from }
 
 with test_tabs
 
@@ -36,4 +36,49 @@ test "on a phone the plan stays in sight while the outline is changed" {
   expect plan.y >= 0.0 and plan.y + plan.height < 500.0
   expect not tab.overflows_horizontally(css("html"))
   expect not tab.overflows_horizontally(css(".top-bar"))
+}
+
+test "a layout is built from an uncut site until it meets every requirement" {
+  tab = open_tab("/")
+  start_from(tab, "An uncut site")
+  for part in ["row", "road", "park"] { tab.click("Add a {part}") }
+
+  // On 90 × 60 m, ten plots of 9 × 25.5 face the park across a 9 m road. Each has 7 × 21 to build.
+  expect figures_shown(tab) == ["10 of 10", "1,470 m²", "42.5%", "15.0%"]
+  expect tab.is_visible("This layout meets every requirement.")
+}
+
+test "the smallest, thinnest and largest sites can be drawn" {
+  set_time_limit(120s)
+  (width, length) = each(("0.01", "0.01"), ("2000", "0.01"), ("2000", "2000"))
+  tab = open_tab("/")
+  start_from(tab, "An uncut site")
+  tab.click("Add a park")
+  tab.click(role(:tab, "Site and rules"))
+  enter(tab, "West to east", width)
+  enter(tab, "North to south", length)
+  select(tab, "Park")
+  expect tab.count(css("#plan .park")) == 1
+  expect tab.texts(css(".details dd"))[0] == "{width} × {length} m".replace("2000", "2,000")
+}
+
+test "a layout of nearly the most pieces is surveyed and drawn" {
+  set_time_limit(120s)
+  tab = open_tab("/")
+  tab.click(role(:tab, "Site and rules"))
+  enter(tab, "West to east", "912")
+  enter(tab, "North to south", "741")
+  click_piece(tab, "Plot 1")
+  enter(tab, "Copies", "50")
+  select(tab, "Street")
+  enter(tab, "Copies", "32")
+
+  // Thirty-two streets of 50 + 8 plots, and the east wing's 25.
+  expect figures_shown(tab)[0].ends_with("of 1881") and tab.count(css("#plan .plot")) == 1881
+}
+
+test "nothing that's pressed or typed at random breaks the page" {
+  set_time_limit(180s)
+  tab = open_tab("/")
+  tab.run_random_steps(150)
 }
