@@ -41,6 +41,7 @@ test "on a phone the plan stays in sight while the outline is changed" {
 test "a layout is built from an uncut site until it meets every requirement" {
   tab = open_tab("/")
   start_from(tab, "An uncut site")
+  expect tab.count(css(".first-steps")) == 1
   for part in ["row", "road", "park"] { tab.click("Add a {part}") }
 
   // On 90 × 60 m, ten plots of 9 × 25.5 face the park across a 9 m road. Each has 7 × 21 to build.

@@ -23,7 +23,6 @@ pub view OutlinePane() {
         <CommandButton command={:remove}/>
       </div>
     </header>
-    <OutlineTree key={session.layouts_opened}/>
     <div class="tools adding">
       <AddButton what="Row" on.click={add(new_row())}/>
       <AddButton what="Plot" on.click={add(sketch.plot())}/>
@@ -33,6 +32,13 @@ pub view OutlinePane() {
       />
       <AddButton what="Park" on.click={add(sketch.park())}/>
     </div>
+    <OutlineTree key={session.layouts_opened}/>
+    if session.layout.outline.children().is_empty() {
+      <p class="muted first-steps">
+        "Nothing is cut yet. Try adding a row of plots, a road and then a park. Each takes the next "
+        "strip of the site."
+      </p>
+    }
     <Inspector key={session.selected.id} part={session.selected}/>
   </section>
 }
@@ -56,7 +62,7 @@ view AddButton(what: Str, on.click) {
 fn add(part: Part) {
   target = copy session.selected
   session.edit_selected(:add(part))
-  if target.content is :cut(_) or part.content is :cut(_) { session.select(target.id) }
+  if target.content is :cut(_) { session.select(target.id) }
 }
 
 // A row of plots, which runs the length of the strip that it's about to be given.
