@@ -57,11 +57,25 @@ pub fn strips(cut: Cut, rect: Rect) -> List<Strip>? {
 
   claim if result is some(made) { made.sum(strip => strip.rect.area()) == rect.area() }
 
+  // Each copy of each part gets a strip, in order, of the width that `divide` gives it.
+  claim if result is some(made) {
+    widths.divide(divided(rect, cut.direction).length(), repeated_widths(cut)) is some(sizes)
+      and made.size >= sizes.size
+      and every at, index in repeated_indexes(cut.parts) {
+        made[at].index == index and divided(made[at].rect, cut.direction).length() == sizes[at]
+      }
+  }
+
   room = divided(rect, cut.direction)
   sizes = try widths.divide(room.length(), repeated_widths(cut))
   spec breadth = if cut.direction == :across { rect.x.length() } else { rect.y.length() }
   var made = List<Strip>(), from = room.from
   for at, index in repeated_indexes(cut.parts) {
+    invariant made.size == at and every done in 0..at {
+      made[done].index == repeated_indexes(cut.parts)[done]
+        and divided(made[done].rect, cut.direction).length() == sizes[done]
+    }
+
     invariant from == room.from + sizes[..at].sum() and room.from <= from <= room.to
     invariant made.sum(strip => strip.rect.area()) == (from - room.from) * breadth
     invariant every x: Int, y: Int {
@@ -96,6 +110,9 @@ pub fn pieces(part: Part, rect: Rect) -> List<Piece> {
 
   claim result.sum(piece => piece.rect.area()) == rect.area()
 
+  // However deep a cut that doesn't fit is, its land is marked. No other land is.
+  claim result.count(piece => piece.land is :uncut(_)) == misfits(part, rect)
+
   cut = match part.content {
     :land(use) => return [Piece { part: part.id, rect, land: :used(use) }]
     :cut(it) => it
@@ -105,6 +122,8 @@ pub fn pieces(part: Part, rect: Rect) -> List<Piece> {
     else return [Piece { part: part.id, rect, land: :uncut(shortfall(cut, rect)) }]
   var found = List<Piece>()
   for at, strip in made {
+    invariant found.count(piece => piece.land is :uncut(_))
+      == made[..at].sum(done => misfits_in(cut, done))
     invariant found.sum(piece => piece.rect.area()) == made[..at].sum(done => done.rect.area())
     invariant every x: Int, y: Int {
       found.count(piece => piece.rect.has(x, y)) == made[..at].count(done => done.rect.has(x, y))
@@ -118,6 +137,18 @@ pub fn pieces(part: Part, rect: Rect) -> List<Piece> {
   }
 
   found
+}
+
+// How many cuts don't fit, leaving out those inside one that doesn't.
+spec fn misfits(part: Part, rect: Rect) -> Int {
+  :cut(cut) = part.content else return 0
+  made = strips(cut, rect) else return 1
+  made.sum(strip => misfits_in(cut, strip))
+}
+
+spec fn misfits_in(cut: Cut, strip: Strip) -> Int {
+  index = strip.index else return 0
+  if index < cut.parts.size { misfits(cut.parts[index], strip.rect) } else { 0 }
 }
 
 // Returns the rectangles that one part of an outline is given: one for each copy, or none if a cut
