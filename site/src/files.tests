@@ -33,10 +33,13 @@ test "the deepest outline can be read back" {
 
 test "a second tab follows the first, and can't undo over its work" {
   (first, second) = (open_tab("/"), open_tab("/"))
-  enter(second, "Title of the layout", "Second")
+  select(second, "Main Road")
+  enter(second, "Width", "14")
+  expect second.count(css(".change span")) == 1
   select(first, "West wing")
   first.click("Turn")
   expect figures_shown(second)[0] == "25 of 73" and second.is_disabled("Undo")
+  expect second.count(css(".change span")) == 0
 }
 
 test "work goes on when the browser's storage is full" {

@@ -15,12 +15,11 @@ import ./rules/outline { Part, PartId }
 import ./rules/statement { Statement, statement_of }
 import ./rules/survey { Parcel, survey }
 
-// After another tab's change, Undo here would erase that tab's work.
 live saved = storage.slot(
   "layout",
   Example.township.layout(),
   to_text: as_json,
-  on.outside_change: @history.clear(),
+  on.outside_change: forget_history(),
 )
 
 // What a drag would make of the layout. It's shown, but isn't saved until the drag ends.
@@ -70,9 +69,9 @@ pub fn pick(index: Int) {
   @picked_copy = @parcels[..index].count(other => other.piece.part == parcel.piece.part)
 }
 
-// What the layout added up to before the latest change, or before the drag that's going on.
 var layout_before: Layout? = none
 
+// What the layout added up to before the latest change, or before the drag that's going on.
 pub live statement_before: Statement? = {
   before = if @preview is none { try @layout_before } else { @saved.value }
   statement_of(before, survey(before))
@@ -87,6 +86,12 @@ pub live can_undo = @history.can_undo()
 pub live can_redo = @history.can_redo()
 
 fn snapshot() -> Snapshot { Snapshot { layout: @saved.value, selected_id: @selected_id } }
+
+// After another tab's change, Undo here would erase that tab's work.
+fn forget_history() {
+  @history.clear()
+  @layout_before = none
+}
 
 // Every change to the layout comes through here, as one step that can be undone.
 fn change_to(next: Layout) {
