@@ -2,18 +2,18 @@
 import storage
 import extra/undo
 import widgets/toasts
-import ./words
-import ./rules/editing { Edit, edited }
-import ./rules/geometry { Rect }
-import ./rules/layout { Layout, as_json }
 import ./rules/checks { checklist }
 import ./rules/cutting { rects_of }
+import ./rules/editing { Edit, edited }
 import ./rules/examples { Example }
+import ./rules/geometry { Rect }
+import ./rules/layout { Layout, as_json }
 import ./rules/lengths { Length }
-import ./rules/stretching { with_width }
 import ./rules/outline { Part, PartId }
 import ./rules/statement { Statement, statement_of }
+import ./rules/stretching { with_width }
 import ./rules/survey { Parcel, survey }
+import ./words
 
 live saved = storage.slot(
   "layout",

@@ -1,8 +1,8 @@
 // The lines that are drawn down the middle of the roads, to show how they connect.
 import ./geometry { Rect, Side, shared_edge }
 import ./layout { Layout }
-import ./roads
 import ./lengths { Length }
+import ./roads
 import ./survey { Parcel }
 
 pub data Point { x: Int, y: Int }

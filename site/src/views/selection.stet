@@ -1,6 +1,6 @@
 // What's drawn over the plan to show the selected part, and the way to the piece that was picked.
-import ../rules/centre_lines { Point, drive, way_to }
 import ../rules/access { Frontage }
+import ../rules/centre_lines { Point, drive, way_to }
 import ../rules/geometry { Rect }
 import ../session
 import ./shapes { Box, Line }

@@ -2,8 +2,8 @@ import icons { Icon }
 import uploads
 import widgets/menus
 import ../files
-import ../rules/layout { Layout }
 import ../rules/examples { Example }
+import ../rules/layout { Layout }
 import ../session
 import ./command_button { CommandButton }
 import ./help { Help }
