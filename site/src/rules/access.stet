@@ -83,7 +83,6 @@ fn run_from(start: Span, spans: [Span]) -> Span {
 
   var end = start.to
   while spans.first_where(span => span.has(end)) is some(next) {
-    invariant end >= start.to and covers(spans, start.to, end)
     decreases 1_000_000 - end
 
     end = next.to

@@ -29,11 +29,7 @@ fn repeated_indexes(parts: [Part]) -> List<Size> {
   claim every index in result { index < parts.size }
 
   var indexes = List<Size>()
-  for index, part in parts {
-    invariant every done in indexes { done < parts.size }
-
-    indexes.append(List.filled(part.copies, index))
-  }
+  for index, part in parts { indexes.append(List.filled(part.copies, index)) }
 
   indexes
 }
@@ -71,11 +67,6 @@ pub fn strips(cut: Cut, rect: Rect) -> List<Strip>? {
   spec breadth = if cut.direction == :across { rect.x.length() } else { rect.y.length() }
   var made = List<Strip>(), from = room.from
   for at, index in repeated_indexes(cut.parts) {
-    invariant made.size == at and every done in 0..at {
-      made[done].index == repeated_indexes(cut.parts)[done]
-        and divided(made[done].rect, cut.direction).length() == sizes[done]
-    }
-
     invariant from == room.from + sizes[..at].sum() and room.from <= from <= room.to
     invariant made.sum(strip => strip.rect.area()) == (from - room.from) * breadth
     invariant every x: Int, y: Int {

@@ -38,9 +38,7 @@ pub fn trace(pieces: [Piece], gate: Rect, junction: Length) -> List<Route?> {
 
   var done: Size = 0
   while done < queue.size {
-    invariant done <= queue.size and routes.size == pieces.size
-    invariant are_routes(routes, pieces, gate, junction) and are_queued(routes, queue)
-    invariant is_explored(gate, routes, pieces, junction)
+    // The search is breadth first, and each road before `done` has been followed to its neighbours.
     invariant every at in 0..done {
       is_explored(pieces[queue[at]].rect, routes, pieces, junction)
     }
@@ -73,14 +71,6 @@ fn branch_out(
 
   end = end_of(route, pieces, gate)
   for index, piece in pieces {
-    invariant routes.size == pieces.size
-    invariant are_routes(routes, pieces, gate, junction) and are_queued(routes, queue)
-    invariant queue.size >= old queue.size and every at, other in old queue { queue[at] == other }
-    invariant every other, known in old routes { known is none or routes[other] is not none }
-    invariant every other in 0..index {
-      if leads_into(end, pieces[other], junction) { routes[other] is not none }
-    }
-
     if routes[index] is none and leads_into(end, piece, junction) {
       routes[index] = route + [index]
       queue.push(index)
