@@ -65,3 +65,29 @@ test "the whole site can't be deleted" {
   tab.press("delete")
   expect figures_shown(tab)[0] == "73 of 73" and tab.is_disabled("Undo")
 }
+
+test "a branch is mirrored, or cut the other way without turning what it holds" {
+  tab = open_tab("/")
+  select(tab, "Park square")
+  tab.click("Mirror")
+  expect drawn(tab, "[data-name='Park Lane'] .road") == "9900 2400 900 6900"
+  tab.click("Cut across")
+  expect drawn(tab, "[data-name='Park Lane'] .road") == "8400 3900 7200 900"
+}
+
+test "a piece is split the way that the button says" {
+  tab = open_tab("/")
+  click_piece(tab, "Gulmohar Park")
+  tab.click("Split across")
+  expect drawn(tab, "[data-name='Park 1'] .park") == "10200 2400 3000 3450"
+  click_piece(tab, "Park 1")
+  tab.click("Split lengthwise")
+  expect drawn(tab, "[data-name='Park 1'] .park") == "10200 2400 1500 3450"
+}
+
+test "a part that's moved out past the whole site goes to its end" {
+  tab = open_tab("/")
+  select(tab, "Main Road")
+  tab.press("alt+shift+left")
+  expect drawn(tab, ".selected") == "14400 0 1200 11700"
+}

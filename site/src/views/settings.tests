@@ -76,3 +76,14 @@ test "an entrance that its road has left can be moved to the nearest one" {
   tab.click("Move it to the nearest road")
   expect tab.attribute(css("#plan .gate"), "transform") == "translate(10200 11700) rotate(180)"
 }
+
+test "open space that falls just short never reads as enough" {
+  tab = open_settings()
+
+  // With a site of 156 × 117.5, the park's 30 × 69.5 is 11.375%.
+  enter(tab, "North to south", "117.5")
+  expect figures_shown(tab)[2] == "11.4%"
+  enter(tab, "Open space", "11.4")
+  expect figures_shown(tab)[2] == "11.3%"
+  expect tab.texts(css("#plan .dimensions text")) == ["156 m", "117.5 m", "N"]
+}
