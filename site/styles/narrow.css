@@ -22,6 +22,6 @@
   .stacked .figures :is(dt, small, .change) { font-size: 0.75rem }
   .stacked .figures dd:not(.change) { font-size: 1.1rem }
   .stacked .legend { display: none }
-  .stacked .details { height: 5rem; gap: 0; padding: 0.25rem 0.75rem; font-size: 0.82rem }
+  .stacked .details { height: 5.75rem; gap: 0; padding: 0.25rem 0.75rem; font-size: 0.82rem }
   .stacked .details dl { flex-wrap: nowrap; gap: 0.9rem; white-space: nowrap }
 }

@@ -37,8 +37,7 @@
 .inspector-title input { flex: 1; min-width: 0; font-weight: 600 }
 .inspector-title .size { white-space: nowrap }
 
-.first-steps { flex: 100; margin: 0; padding: 0.5rem 1rem }
-.outline-tree:has(+ .first-steps) { min-height: 2.5rem }
+.first-steps { margin: 0; padding: 0.5rem 1rem }
 
 .adding { padding: 0 0.5rem 0.25rem; border-bottom: 1px solid var(--border) }
 .adding > button { flex: 1; color: var(--primary-text) }

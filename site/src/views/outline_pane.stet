@@ -32,13 +32,13 @@ pub view OutlinePane() {
       />
       <AddButton what="Park" on.click={add(sketch.park())}/>
     </div>
-    <OutlineTree key={session.layouts_opened}/>
     if session.layout.outline.children().is_empty() {
       <p class="muted first-steps">
         "Nothing is cut yet. Try adding a row of plots, a road and then a park. Each takes the next "
         "strip of the site."
       </p>
     }
+    <OutlineTree key={session.layouts_opened}/>
     <Inspector key={session.selected.id} part={session.selected}/>
   </section>
 }
