@@ -7,10 +7,10 @@
 .stacked .outline-tree { flex: none; max-height: 11rem }
 
 @media (min-width: 641px) {
-  .stacked .outline { display: grid; grid-template: auto auto minmax(0, 1fr) / 1fr 21rem; height: 100% }
+  .stacked .outline { display: grid; grid-template: auto auto auto minmax(0, 1fr) / 1fr 21rem; height: 100% }
   .stacked .outline > * { grid-column: 1 }
-  .stacked .outline-tree { max-height: none }
-  .stacked .outline > .inspector { grid-area: 1 / 2 / 4; align-content: start; border-top: 0 }
+  .stacked .outline-tree { grid-row: 4; max-height: none }
+  .stacked .outline > .inspector { grid-area: 1 / 2 / 5; align-content: start; border-top: 0 }
 }
 
 @media (max-width: 640px) {
