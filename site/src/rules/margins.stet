@@ -8,9 +8,11 @@ pub Margins is Json
 
 // In centimetres. A corner plot keeps at least its front margin from its other road too.
 pub fn Margins.on_side(self, side: Side, plot: Rect, front: Side, roads: [Rect]) -> Int {
-  claim result >= @side.units or side == front or side == opposite(front)
-  claim result >= @rear.units or side != opposite(front)
-  claim result == @front.units or side != front
+  claim result == @due(side, front, has_road_on(side, plot, roads))
+
+  prove every road in roads {
+    if plot.contact(side, road) is some(span) { plot.steps_into(road, side, span.from) }
+  }
 
   own = if side == front { @front } else if side == opposite(front) { @rear } else { @side }
   is_on_a_road = roads.any(road => plot.contact(side, road) is not none)
@@ -21,9 +23,7 @@ pub fn Margins.on_side(self, side: Side, plot: Rect, front: Side, roads: [Rect])
 pub fn Margins.leave(self, plot: Rect, front: Side, roads: [Rect]) -> Rect? {
   // It's all of the land that's clear of the four margins, and no more.
   claim every x: Int, y: Int {
-    (result is some(left) and left.has(x, y)) == every side: Side {
-      depth_from(side, plot, x, y) >= @on_side(side, plot, front, roads)
-    }
+    (result is some(left) and left.has(x, y)) == @allow(x, y, plot, front, roads)
   }
 
   // Nothing is built outside the plot, or nearer than the front margin to a road beside it.
@@ -42,8 +42,32 @@ pub fn Margins.leave(self, plot: Rect, front: Side, roads: [Rect]) -> Rect? {
   Rect { x: try span_between(west, east), y: try span_between(north, south) }
 }
 
+// Whether the square centimetre at x, y may be built on.
+pub spec fn Margins.allow(self, x: Int, y: Int, plot: Rect, front: Side, roads: [Rect]) -> Bool {
+  every side: Side {
+    depth_from(side, plot, x, y) >= @due(side, front, has_road_on(side, plot, roads))
+  }
+}
+
+// The margin that the requirements ask for. Each pair of sides is spelled out, so that this doesn't
+// rest on `opposite`.
+spec fn Margins.due(self, side: Side, front: Side, has_road: Bool) -> Int {
+  least = if has_road { @front.units } else { 0 }
+  match (front, side) {
+    (:north, :north) | (:east, :east) | (:south, :south) | (:west, :west) => @front.units
+    (:north, :south) | (:east, :west) | (:south, :north) | (:west, :east) => max(@rear.units, least)
+    else => max(@side.units, least)
+  }
+}
+
+spec fn has_road_on(side: Side, plot: Rect, roads: [Rect]) -> Bool {
+  any road in roads {
+    any at: Int { plot.steps_into(road, side, at) }
+  }
+}
+
 // How much of the plot lies between one of its sides and the square centimetre at x, y.
-spec fn depth_from(side: Side, plot: Rect, x: Int, y: Int) -> Int {
+pub spec fn depth_from(side: Side, plot: Rect, x: Int, y: Int) -> Int {
   match side {
     :north => y - plot.y.from
     :east => plot.x.to - (x + 1)

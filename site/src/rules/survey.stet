@@ -3,6 +3,7 @@ import ./access { Access, access_of, is_on_road }
 import ./cutting { Land, Piece }
 import ./geometry { Rect, Side }
 import ./layout { Layout, Requirements }
+import ./margins { Margins, depth_from }
 import ./roads { Route, is_route }
 
 pub const square_metre = 10_000
@@ -76,6 +77,23 @@ pub fn survey(layout: Layout) -> List<Parcel> {
       if is_on_connected_road(parcel.piece.rect, side, from, from + least, result) {
         parcel.access is :enough(_)
       }
+    }
+  }
+
+  // A plot with access may build on all that its margins leave, counting every road whether it's
+  // connected or not. Nothing else may be built on.
+  claim every parcel in result {
+    has_its_building(
+      parcel,
+      layout.requirements.margins,
+      all.filter(piece => piece.land == :used(:road)).map(piece => piece.rect),
+    )
+  }
+
+  // Nothing is built outside its plot, or within the front margin of a road beside it.
+  claim every parcel in result {
+    every road in all {
+      if road.land == :used(:road) { keeps_back(parcel, road.rect, layout.requirements.margins) }
     }
   }
 
@@ -169,11 +187,8 @@ fn measure(piece: Piece, number: Int, route: Route?, around: Surroundings) -> Pa
   claim result.piece == piece and result.route == route
   claim result.access == access_of(piece.rect, around.connected, around.required.frontage)
   claim is_judged_fairly(result, around.required)
-  claim if result.building is some(building) {
-    piece.land == :used(:plot)
-      and result.access is :enough(front)
-      and around.required.margins.leave(piece.rect, front.side, around.roads) == building
-  }
+  claim has_its_building(result, around.required.margins, around.roads)
+  claim every road in around.roads { keeps_back(result, road, around.required.margins) }
 
   required = around.required
   access = access_of(piece.rect, around.connected, required.frontage)
@@ -223,6 +238,28 @@ fn access_faults(access: Access) -> List<Fault> {
     :enough(_) => []
     :too_little(_) => [:short_frontage]
     :landlocked => [:no_access]
+  }
+}
+
+spec fn has_its_building(parcel: Parcel, margins: Margins, roads: [Rect]) -> Bool {
+  if parcel.piece.land == :used(:plot) and parcel.access is :enough(front) {
+    every x: Int, y: Int {
+      (parcel.building is some(building) and building.has(x, y))
+        == margins.allow(x, y, parcel.piece.rect, front.side, roads)
+    }
+  } else {
+    parcel.building is none
+  }
+}
+
+spec fn keeps_back(parcel: Parcel, road: Rect, margins: Margins) -> Bool {
+  plot = parcel.piece.rect
+  every x: Int, y: Int, side: Side, at: Int {
+    if parcel.building is some(building) and building.has(x, y) {
+      plot.has(x, y)
+        and (not plot.steps_into(road, side, at)
+          or depth_from(side, plot, x, y) >= margins.front.units)
+    }
   }
 }
 

@@ -73,3 +73,15 @@ test "a lane that ends on the seam between two pieces of a street is connected" 
   ]))
   expect survey(layout)[1].route is not none
 }
+
+test "a plot keeps the front margin from a road that's cut off" {
+  layout = small_site(across([
+    park(:fixed(15)),
+    road(:fixed(9)),
+    plot(:fixed(15)),
+    road(),
+  ]))
+  parcels = survey(layout)
+  expect parcels[3].faults.has(:cut_off)
+  expect parcels[2].building == rect_at(100, 2700, 3800, 900)
+}
