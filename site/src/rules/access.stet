@@ -25,6 +25,23 @@ pub spec fn is_on_road(rect: Rect, side: Side, from: Int, to: Int, roads: [Rect]
   }
 }
 
+// What a stretch of road of this length, on this side, says about the frontage that's chosen.
+pub spec fn Access.is_no_worse_than(
+  self,
+  rect: Rect,
+  side: Side,
+  length: Int,
+  least: Length,
+) -> Bool {
+  match self {
+    // The front is the shortest side that has enough, and has that side's longest stretch.
+    :enough(front) => (side != front.side or length <= front.span.length())
+      and (length < least.units or rect.along(front.side).length() <= rect.along(side).length())
+    :too_little(best) => length <= best.span.length()
+    :landlocked => false
+  }
+}
+
 // Where two sides have enough frontage, as on a corner, the shorter is the front, so that a corner
 // plot faces the same way as the rest of its row.
 pub fn access_of(rect: Rect, roads: [Rect], least: Length) -> Access {
@@ -36,6 +53,17 @@ pub fn access_of(rect: Rect, roads: [Rect], least: Length) -> Access {
   // Access is never refused where there's enough frontage.
   claim every side: Side, from: Int {
     if is_on_road(rect, side, from, from + least.units, roads) { result is :enough(_) }
+  }
+
+  claim if result is :too_little(best) {
+    best.span.length() < least.units
+      and is_on_road(rect, best.side, best.span.from, best.span.to, roads)
+  }
+
+  claim every side: Side, from: Int, to: Int {
+    if from < to and is_on_road(rect, side, from, to, roads) {
+      result.is_no_worse_than(rect, side, to - from, least)
+    }
   }
 
   frontages = Side.all.filter_map(side => frontage_on(rect, side, roads))

@@ -31,3 +31,13 @@ test "a corner plot faces the road on its shorter side, if that's enough" {
   expect access_of(plot, roads, 6) == :enough(on_south(0, 900))
   expect access_of(plot, roads, 10) is :enough(front) and front.side == :east
 }
+
+test "sides of the same length are taken in the order north, east, south, west" {
+  square = rect_at(0, 0, 900, 900)
+  roads = [
+    rect_at(-900, 0, 900, 900), rect_at(0, 900, 900, 900), rect_at(900, 0, 900, 900),
+    rect_at(0, -900, 900, 900),
+  ]
+  fronts = [1, 2, 3, 4].map(count => access_of(square, roads[..count], 6).frontage()?.side)
+  expect fronts == [some(Side.west), some(Side.south), some(Side.east), some(Side.north)]
+}

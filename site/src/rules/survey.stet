@@ -80,6 +80,22 @@ pub fn survey(layout: Layout) -> List<Parcel> {
     }
   }
 
+  // A frontage that's too short is a real one too, and no better frontage is passed over.
+  claim every parcel in result {
+    if parcel.access is :too_little(best) {
+      best.span.length() < least
+        and is_on_connected_road(parcel.piece.rect, best.side, best.span.from, best.span.to, result)
+    }
+  }
+
+  claim every parcel in result {
+    every side: Side, from: Int, to: Int {
+      if from < to and is_on_connected_road(parcel.piece.rect, side, from, to, result) {
+        parcel.access.is_no_worse_than(parcel.piece.rect, side, to - from, layout.requirements.frontage)
+      }
+    }
+  }
+
   // A plot with access may build on all that its margins leave, counting every road whether it's
   // connected or not. Nothing else may be built on.
   claim every parcel in result {
