@@ -10,7 +10,13 @@ pub type Position = Int where -1_000_000 <= it <= 1_000_000
 // The centimetres from `from` up to, but not including, `to`.
 pub data Span { from: Position, to: Position } where from < to
 
-pub fn Span.length(self) -> Int { @to - @from }
+pub fn Span.length(self) -> Int {
+  // Many claims measure with this and with `area`, so each has a claim of its own.
+  claim @from + result == @to
+
+  @to - @from
+}
+
 pub fn Span.middle(self) -> Int { (@from + @to) / 2 }
 pub fn Span.has(self, at: Int) -> Bool { @from <= at < @to }
 
@@ -31,7 +37,11 @@ pub fn rect_at(x: Int, y: Int, width: Int, height: Int) -> Rect {
 }
 
 // In square centimetres.
-pub fn Rect.area(self) -> Int { @x.length() * @y.length() }
+pub fn Rect.area(self) -> Int {
+  claim result == (@x.to - @x.from) * (@y.to - @y.from)
+
+  @x.length() * @y.length()
+}
 
 pub fn Rect.narrowest(self) -> Int { min(@x.length(), @y.length()) }
 

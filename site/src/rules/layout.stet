@@ -1,6 +1,6 @@
 // All that a planner enters: a site, its entrance, an outline and the requirements to meet.
 import json { Json }
-import ./geometry { Rect, Side, rect_at }
+import ./geometry { Rect, Side, opposite, rect_at }
 import ./lengths { Distance, Length }
 import ./margins { Margins }
 import ./outline { Part }
@@ -39,7 +39,13 @@ pub Requirements is Json
 pub Entrance is Json
 pub Layout is Json { is_saved = true }
 
-pub fn Layout.site(self) -> Rect { rect_at(0, 0, @width.units, @length.units) }
+pub fn Layout.site(self) -> Rect {
+  claim every x: Int, y: Int {
+    result.has(x, y) == (0 <= x < @width.units and 0 <= y < @length.units)
+  }
+
+  rect_at(0, 0, @width.units, @length.units)
+}
 
 // The entrance as a sliver of land just outside the site, so that a road joins it as it would join
 // another road.
@@ -53,9 +59,40 @@ pub fn Entrance.gate(self, site: Rect) -> Rect {
   }
 }
 
-pub fn Layout.gate(self) -> Rect { @entrance.gate(@site()) }
+pub fn Layout.gate(self) -> Rect {
+  // The gate leads into a piece of the site just where that piece lies on the entrance.
+  claim every piece: Rect, side: Side, at: Int {
+    if @holds(piece) {
+      result.steps_into(piece, side, at)
+        == (side == opposite(@entrance.side) and @is_entered_at(piece, at))
+    }
+  }
+
+  @entrance.gate(@site())
+}
+
+spec fn Layout.holds(self, piece: Rect) -> Bool {
+  0 <= piece.x.from
+    and piece.x.to <= @width.units
+    and 0 <= piece.y.from
+    and piece.y.to <= @length.units
+}
+
+// Whether someone who comes through the entrance, this far along its side, is then on this piece.
+spec fn Layout.is_entered_at(self, piece: Rect, at: Int) -> Bool {
+  @entrance.offset.units <= at < @entrance.offset.units + @entrance.width.units
+    and match @entrance.side {
+      :north => piece.has(at, 0)
+      :east => piece.has(@width.units - 1, at)
+      :south => piece.has(at, @length.units - 1)
+      :west => piece.has(0, at)
+    }
+}
 
 pub fn Layout.is_entrance_on_site(self) -> Bool {
+  spec room = if @entrance.side is :north | :south { @width } else { @length }
+  claim result == (@entrance.offset.units + @entrance.width.units <= room.units)
+
   @entrance.offset.units + @entrance.width.units <= @site().along(@entrance.side).length()
 }
 

@@ -41,6 +41,8 @@ pub fn survey(layout: Layout) -> List<Parcel> {
   spec all = cutting.pieces(layout.outline, layout.site())
   spec junction = layout.requirements.junction
   spec least = layout.requirements.frontage.units
+  spec margins = layout.requirements.margins
+  spec every_road = all.filter(piece => piece.land == :used(:road)).map(piece => piece.rect)
 
   // The parcels are the outline's pieces, so they cover the site exactly.
   claim result.map(parcel => parcel.piece) == all
@@ -91,25 +93,24 @@ pub fn survey(layout: Layout) -> List<Parcel> {
   claim every parcel in result {
     every side: Side, from: Int, to: Int {
       if from < to and is_on_connected_road(parcel.piece.rect, side, from, to, result) {
-        parcel.access.is_no_worse_than(parcel.piece.rect, side, to - from, layout.requirements.frontage)
+        parcel.access.is_no_worse_than(
+          parcel.piece.rect,
+          side,
+          to - from,
+          layout.requirements.frontage,
+        )
       }
     }
   }
 
   // A plot with access may build on all that its margins leave, counting every road whether it's
   // connected or not. Nothing else may be built on.
-  claim every parcel in result {
-    has_its_building(
-      parcel,
-      layout.requirements.margins,
-      all.filter(piece => piece.land == :used(:road)).map(piece => piece.rect),
-    )
-  }
+  claim every parcel in result { has_its_building(parcel, margins, every_road) }
 
   // Nothing is built outside its plot, or within the front margin of a road beside it.
   claim every parcel in result {
     every road in all {
-      if road.land == :used(:road) { keeps_back(parcel, road.rect, layout.requirements.margins) }
+      if road.land == :used(:road) { keeps_back(parcel, road.rect, margins) }
     }
   }
 
@@ -122,6 +123,9 @@ pub fn survey(layout: Layout) -> List<Parcel> {
     connected: connected_rects(pieces, routes),
     required: layout.requirements,
   }
+
+  // The margins are kept from these, and not just from those that are connected.
+  prove around.roads == every_road
 
   numbers = numbers_by_use(pieces)
   parcels = List.filled_by(pieces.size, at => measure(pieces[at], numbers[at], routes[at], around))
