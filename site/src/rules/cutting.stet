@@ -17,6 +17,11 @@ pub data Strip { index: Size?, rect: Rect }
 
 // The positions that a cut in this direction divides.
 pub fn divided(rect: Rect, direction: Direction) -> Span {
+  claim result == match direction {
+    :across => rect.y
+    :lengthwise => rect.x
+  }
+
   if direction == :across { rect.y } else { rect.x }
 }
 
@@ -27,6 +32,10 @@ fn strip_of(rect: Rect, direction: Direction, span: Span) -> Rect {
 // The index of each part, once for each of its copies.
 fn repeated_indexes(parts: [Part]) -> List<Size> {
   claim every index in result { index < parts.size }
+  claim every index, part in parts { result.count_of(index) == part.copies }
+  claim every at in 1..result.size { result[at - 1] <= result[at] }
+  claim result.sum(index => least_for(parts[index].width))
+    == parts.sum(part => part.copies * least_for(part.width))
 
   var indexes = List<Size>()
   for index, part in parts { indexes.append(List.filled(part.copies, index)) }
@@ -35,16 +44,47 @@ fn repeated_indexes(parts: [Part]) -> List<Size> {
 }
 
 pub fn repeated_widths(cut: Cut) -> List<Width> {
+  claim result.size == repeated_indexes(cut.parts).size
+  claim every at, index in repeated_indexes(cut.parts) { result[at] == cut.parts[index].width }
+  claim result.sum(width => width.fixed_cm()) + result.sum(width => width.share_count())
+    == cut.parts.sum(part => part.copies * least_for(part.width))
+
   repeated_indexes(cut.parts).map(index => cut.parts[index].width)
+}
+
+// By how many centimetres the copies of a cut's parts exceed its room, or else 0 or less.
+spec fn excess(cut: Cut, rect: Rect) -> Int {
+  cut.parts.sum(part => part.copies * least_for(part.width)) - divided(rect, cut.direction).length()
+}
+
+spec fn least_for(width: Width) -> Int {
+  match width {
+    :fixed(length) => length.units
+    :shares(count) => count
+  }
 }
 
 spec fn once_if(is_inside: Bool) -> Int {
   if is_inside { 1 } else { 0 }
 }
 
+spec fn is_strip_of(rect: Rect, direction: Direction, strip: Rect) -> Bool {
+  match direction {
+    :across => strip.x == rect.x
+    :lengthwise => strip.y == rect.y
+  }
+}
+
+spec fn follows(before: Rect, direction: Direction, strip: Rect) -> Bool {
+  match direction {
+    :across => strip.y.from == before.y.to
+    :lengthwise => strip.x.from == before.x.to
+  }
+}
+
 // Makes one cut. Returns none if it doesn't fit.
 pub fn strips(cut: Cut, rect: Rect) -> List<Strip>? {
-  claim (result is none) == (shortfall(cut, rect) > 0)
+  claim (result is none) == (excess(cut, rect) > 0)
   claim if result is some(made) {
     every x: Int, y: Int {
       made.count(strip => strip.rect.has(x, y)) == once_if(rect.has(x, y))
@@ -60,6 +100,21 @@ pub fn strips(cut: Cut, rect: Rect) -> List<Strip>? {
       and every at, index in repeated_indexes(cut.parts) {
         made[at].index == index and divided(made[at].rect, cut.direction).length() == sizes[at]
       }
+  }
+
+  // Each part gets as many strips as it has copies.
+  claim if result is some(made) {
+    every index, part in cut.parts { made.count(strip => strip.index == index) == part.copies }
+  }
+
+  // The strips run from north to south or from west to east, and only the last can be left over.
+  claim if result is some(made) {
+    every at, strip in made {
+      is_strip_of(rect, cut.direction, strip.rect)
+        and (at == 0 or follows(made[at - 1].rect, cut.direction, strip.rect))
+        and (strip.index is none) == (at >= repeated_indexes(cut.parts).size)
+        and at <= repeated_indexes(cut.parts).size
+    }
   }
 
   room = divided(rect, cut.direction)
@@ -88,6 +143,8 @@ pub fn strips(cut: Cut, rect: Rect) -> List<Strip>? {
 
 // How many more centimetres a cut needs than its rectangle has.
 fn shortfall(cut: Cut, rect: Rect) -> Int {
+  claim result == excess(cut, rect)
+
   widths.room_needed(repeated_widths(cut)) - divided(rect, cut.direction).length()
 }
 
@@ -103,6 +160,12 @@ pub fn pieces(part: Part, rect: Rect) -> List<Piece> {
 
   // However deep a cut that doesn't fit is, its land is marked. No other land is.
   claim result.count(piece => piece.land is :uncut(_)) == misfits(part, rect)
+
+  // The pieces are just those that the outline asks for, each with its own leaf's id and use.
+  claim every piece in result { is_due(piece, part, rect) }
+  claim every piece: Piece {
+    if is_due(piece, part, rect) { result.has(piece) }
+  }
 
   cut = match part.content {
     :land(use) => return [Piece { part: part.id, rect, land: :used(use) }]
@@ -120,6 +183,16 @@ pub fn pieces(part: Part, rect: Rect) -> List<Piece> {
       found.count(piece => piece.rect.has(x, y)) == made[..at].count(done => done.rect.has(x, y))
     }
 
+    invariant every piece in found {
+      any done in made[..at] { is_due_in(piece, part.id, cut, done) }
+    }
+
+    invariant every done in made[..at] {
+      every piece: Piece {
+        if is_due_in(piece, part.id, cut, done) { found.has(piece) }
+      }
+    }
+
     if strip.index is some(index) {
       found.append(pieces(cut.parts[index], strip.rect))
     } else {
@@ -128,6 +201,28 @@ pub fn pieces(part: Part, rect: Rect) -> List<Piece> {
   }
 
   found
+}
+
+// Whether the outline leads down to this piece, through a strip of each cut on the way.
+spec fn is_due(piece: Piece, part: Part, rect: Rect) -> Bool {
+  cut = match part.content {
+    :land(use) => return piece == Piece { part: part.id, rect, land: :used(use) }
+    :cut(it) => it
+  }
+
+  made = strips(cut, rect)
+    else return piece.part == part.id
+      and piece.rect == rect
+      and piece.land is :uncut(short_by)
+      and short_by == excess(cut, rect)
+
+  any strip in made { is_due_in(piece, part.id, cut, strip) }
+}
+
+spec fn is_due_in(piece: Piece, branch: PartId, cut: Cut, strip: Strip) -> Bool {
+  index = strip.index
+    else return piece == Piece { part: branch, rect: strip.rect, land: :left_over }
+  index < cut.parts.size and is_due(piece, cut.parts[index], strip.rect)
 }
 
 // How many cuts don't fit, leaving out those inside one that doesn't.
