@@ -1,8 +1,8 @@
 // The checklist that a whole layout is held to.
 import ./cutting { Land }
-import ./layout { Layout }
+import ./layout { Layout, Requirements }
 import ./statement { Statement }
-import ./survey { Fault, Parcel }
+import ./survey { Fault, Parcel, has_its_faults, is_at_least }
 
 pub type Check =
   | cuts_fit
@@ -46,12 +46,65 @@ pub fn checklist(layout: Layout, parcels: [Parcel], totals: Statement) -> List<O
       and totals.has_enough_open_space()
       and is_entrance_sound(layout, parcels))
 
+  // Each check appears once, and names just the pieces that break its own rule, once each.
+  claim result.map(it => it.check) == Check.all
+  claim if (every parcel in parcels { has_its_faults(parcel, layout.requirements) }) {
+    every it in result { is_accurate(it, layout, parcels, totals) }
+  }
+
   Check.all.map(check => outcome_of(check, layout, parcels, totals))
+}
+
+spec fn is_accurate(it: Outcome, layout: Layout, parcels: [Parcel], totals: Statement) -> Bool {
+  (every index in it.failing { index < parcels.size })
+    and (every index, parcel in parcels {
+      it.failing.count_of(index)
+        == if breaks(it.check, parcel, layout.requirements) { 1 } else { 0 }
+    })
+    and it.is_met == match it.check {
+      :entrance => layout.is_entrance_on_site()
+        and any parcel in parcels { parcel.route is not none }
+      :open_space => totals.open_space >= totals.open_space_needed
+      else => it.failing.size == 0
+    }
+}
+
+// What each check asks of a piece, in the piece's own measurements and not by its faults.
+spec fn breaks(check: Check, parcel: Parcel, required: Requirements) -> Bool {
+  (rect, has_access) = (parcel.piece.rect, parcel.access is :enough(_))
+  match (check, parcel.piece.land) {
+    (:cuts_fit, :uncut(_)) | (:all_land_used, :left_over) => true
+    (:roads_connect, :used(:road)) => parcel.route is none
+    (:road_width, :used(:road)) => not is_at_least(rect, required.road_width.units)
+    (:plot_access, :used(:plot)) => not has_access
+    (:plot_area, :used(:plot)) => rect.area() < required.plot_area * 10_000
+    (:room_to_build, :used(:plot)) => has_access
+      and not (parcel.building is some(building)
+        and is_at_least(building, required.building_width.units))
+    (:parks_usable, :used(:park)) =>
+      not (has_access and is_at_least(rect, required.park_width.units))
+    else => false
+  }
+}
+
+proof fn listed_for_its_own_rule(check: Check, parcel: Parcel, required: Requirements) {
+  require has_its_faults(parcel, required)
+  claim fails_under(check, parcel) == breaks(check, parcel, required)
 }
 
 fn outcome_of(check: Check, layout: Layout, parcels: [Parcel], totals: Statement) -> Outcome {
   claim result.check == check
   claim every index, parcel in parcels { result.failing.has(index) == fails_under(check, parcel) }
+  claim if (every parcel in parcels { has_its_faults(parcel, layout.requirements) }) {
+    is_accurate(result, layout, parcels, totals)
+  } by {
+    prove every parcel in parcels {
+      fails_under(check, parcel) == breaks(check, parcel, layout.requirements)
+    } by {
+      listed_for_its_own_rule(check, parcel, layout.requirements)
+    }
+  }
+
   claim result.is_met == match check {
     :entrance => is_entrance_sound(layout, parcels)
     :open_space => totals.has_enough_open_space()
@@ -71,6 +124,7 @@ fn outcome_of(check: Check, layout: Layout, parcels: [Parcel], totals: Statement
 fn failing_under(check: Check, parcels: [Parcel]) -> List<Size> {
   claim every index, parcel in parcels { result.has(index) == fails_under(check, parcel) }
   claim every index in result { index < parcels.size }
+  claim every index in 0..parcels.size { result.count_of(index) <= 1 }
 
   var indexes = List<Size>()
   for index, parcel in parcels {

@@ -115,6 +115,7 @@ pub fn survey(layout: Layout) -> List<Parcel> {
   }
 
   claim every parcel in result { is_judged_fairly(parcel, layout.requirements) }
+  claim every parcel in result { has_its_faults(parcel, layout.requirements) }
 
   pieces = cutting.pieces(layout.outline, layout.site())
   routes = roads.trace(pieces, layout.gate(), layout.requirements.junction)
@@ -206,7 +207,7 @@ fn numbers_by_use(pieces: [Piece]) -> List<Int> {
 fn measure(piece: Piece, number: Int, route: Route?, around: Surroundings) -> Parcel {
   claim result.piece == piece and result.route == route
   claim result.access == access_of(piece.rect, around.connected, around.required.frontage)
-  claim is_judged_fairly(result, around.required)
+  claim is_judged_fairly(result, around.required) and has_its_faults(result, around.required)
   claim has_its_building(result, around.required.margins, around.roads)
   claim every road in around.roads { keeps_back(result, road, around.required.margins) }
 
@@ -283,6 +284,30 @@ spec fn keeps_back(parcel: Parcel, road: Rect, margins: Margins) -> Bool {
   }
 }
 
+// A piece has each fault that it deserves, once, and no others.
+pub spec fn has_its_faults(parcel: Parcel, required: Requirements) -> Bool {
+  every fault: Fault {
+    parcel.faults.count_of(fault) == if deserves(fault, parcel, required) { 1 } else { 0 }
+  }
+}
+
+spec fn deserves(fault: Fault, parcel: Parcel, required: Requirements) -> Bool {
+  (rect, land) = (parcel.piece.rect, parcel.piece.land)
+  match (fault, land) {
+    (:does_not_fit, :uncut(_)) | (:left_over, :left_over) => true
+    (:cut_off, :used(:road)) => parcel.route is none
+    (:too_narrow, :used(:road)) => not is_at_least(rect, required.road_width.units)
+    (:too_narrow, :used(:park)) => not is_at_least(rect, required.park_width.units)
+    (:no_access, :used(:plot | :park)) => parcel.access is :landlocked
+    (:short_frontage, :used(:plot | :park)) => parcel.access is :too_little(_)
+    (:too_small, :used(:plot)) => rect.area() < required.plot_area * 10_000
+    (:no_room_to_build, :used(:plot)) => parcel.access is :enough(_)
+      and not (parcel.building is some(building)
+        and is_at_least(building, required.building_width.units))
+    else => false
+  }
+}
+
 // A piece passes just when it meets all that's required of its use.
 spec fn is_judged_fairly(parcel: Parcel, required: Requirements) -> Bool {
   rect = parcel.piece.rect
@@ -301,6 +326,6 @@ spec fn is_judged_fairly(parcel: Parcel, required: Requirements) -> Bool {
   }
 }
 
-spec fn is_at_least(rect: Rect, width: Int) -> Bool {
+pub spec fn is_at_least(rect: Rect, width: Int) -> Bool {
   rect.x.to - rect.x.from >= width and rect.y.to - rect.y.from >= width
 }
