@@ -35,6 +35,8 @@ pub fn Margins.leave(self, plot: Rect, front: Side, roads: [Rect]) -> Rect? {
     }
   }
 
+  claim if result is some(left) { left.area() <= plot.area() }
+
   north = plot.y.from + @on_side(:north, plot, front, roads)
   east = plot.x.to - @on_side(:east, plot, front, roads)
   south = plot.y.to - @on_side(:south, plot, front, roads)

@@ -1,7 +1,7 @@
 // The area statement: what a whole layout adds up to. Areas are in square centimetres.
 import ./layout { Layout, Percent }
 import ./outline { Use }
-import ./survey { Parcel }
+import ./survey { Parcel, is_built_within_a_plot, survey }
 
 pub data Statement {
   site: Int,
@@ -24,9 +24,20 @@ pub fn statement_of(layout: Layout, parcels: [Parcel]) -> Statement {
   claim result.plots + result.roads + result.parks + result.unassigned
     == parcels.sum(parcel => parcel.piece.rect.area())
 
+  claim result.site == layout.width.units * layout.length.units
+  claim result.plots == parcels.sum(parcel => area_if(:plot, parcel))
+  claim result.roads == parcels.sum(parcel => area_if(:road, parcel))
+  claim result.parks == parcels.sum(parcel => area_if(:park, parcel))
+  claim result.open_space == parcels.sum(parcel => open_space_in(parcel))
+  claim result.buildable == parcels.sum(parcel => building_in(parcel))
+  claim result.plot_count == parcels.count(it => it.piece.land == :used(:plot))
+  claim result.passing_plots
+    == parcels.count(it => it.piece.land == :used(:plot) and it.faults.size == 0)
+
   // Rounding never decides whether there's enough open space.
-  claim result.has_enough_open_space()
-    == (result.open_space * 1000 >= result.site * layout.requirements.open_space.units)
+  spec thousandths = layout.requirements.open_space.units
+  claim result.has_enough_open_space() == (result.open_space * 1000 >= result.site * thousandths)
+  claim 0 <= result.open_space_needed * 1000 - result.site * thousandths < 1000
 
   site = layout.site().area()
   Statement {
@@ -35,7 +46,7 @@ pub fn statement_of(layout: Layout, parcels: [Parcel]) -> Statement {
     roads: area_used_as(:road, parcels),
     parks: area_used_as(:park, parcels),
     unassigned: parcels.sum(it => if it.piece.land is :used(_) { 0 } else { it.piece.rect.area() }),
-    open_space: area_used_as(:park, parcels.filter(parcel => parcel.passes())),
+    open_space: usable_parks(parcels),
     open_space_needed: percent_of(site, layout.requirements.open_space),
     buildable: parcels.sum(parcel => parcel.building_area()),
     plot_count: parcels.count(parcel => parcel.piece.is_used_as(:plot)),
@@ -47,5 +58,43 @@ fn area_used_as(use: Use, parcels: [Parcel]) -> Int {
   parcels.sum(it => if it.piece.is_used_as(use) { it.piece.rect.area() } else { 0 })
 }
 
+fn usable_parks(parcels: [Parcel]) -> Int {
+  claim result == parcels.sum(parcel => open_space_in(parcel))
+
+  area_used_as(:park, parcels.filter(parcel => parcel.passes()))
+}
+
 // A Percent's units are tenths.
 fn percent_of(area: Int, percent: Percent) -> Int { (area * percent.units).ceil_div(1000) }
+
+spec fn area_if(use: Use, parcel: Parcel) -> Int {
+  if parcel.piece.land == :used(use) { parcel.piece.rect.area() } else { 0 }
+}
+
+spec fn open_space_in(parcel: Parcel) -> Int {
+  if parcel.faults.size == 0 { area_if(:park, parcel) } else { 0 }
+}
+
+spec fn building_in(parcel: Parcel) -> Int {
+  if parcel.building is some(left) { left.area() } else { 0 }
+}
+
+// The figures of a surveyed layout never promise land that the site doesn't have.
+pub proof fn no_land_is_counted_twice(layout: Layout) {
+  spec parcels = survey(layout)
+  spec totals = statement_of(layout, parcels)
+  claim totals.plots + totals.roads + totals.parks + totals.unassigned == totals.site
+  claim totals.buildable <= totals.plots and totals.open_space <= totals.parks
+
+  parts_are_within_wholes(parcels)
+}
+
+proof fn parts_are_within_wholes(parcels: [Parcel]) {
+  require every parcel in parcels { is_built_within_a_plot(parcel) }
+  claim parcels.sum(parcel => building_in(parcel)) <= parcels.sum(parcel => area_if(:plot, parcel))
+  claim parcels.sum(parcel => open_space_in(parcel))
+    <= parcels.sum(parcel => area_if(:park, parcel))
+
+  sum_le(parcels, parcel => building_in(parcel), parcel => area_if(:plot, parcel))
+  sum_le(parcels, parcel => open_space_in(parcel), parcel => area_if(:park, parcel))
+}

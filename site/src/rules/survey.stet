@@ -51,6 +51,8 @@ pub fn survey(layout: Layout) -> List<Parcel> {
       == if layout.site().has(x, y) { 1 } else { 0 }
   }
 
+  claim result.sum(parcel => parcel.piece.rect.area()) == layout.site().area()
+
   // A parcel has a route just when it's a road that can be reached from the entrance.
   claim every index, parcel in result {
     if parcel.route is some(route) {
@@ -114,6 +116,7 @@ pub fn survey(layout: Layout) -> List<Parcel> {
     }
   }
 
+  claim every parcel in result { is_built_within_a_plot(parcel) }
   claim every parcel in result { is_judged_fairly(parcel, layout.requirements) }
   claim every parcel in result { has_its_faults(parcel, layout.requirements) }
 
@@ -208,6 +211,7 @@ fn measure(piece: Piece, number: Int, route: Route?, around: Surroundings) -> Pa
   claim result.piece == piece and result.route == route
   claim result.access == access_of(piece.rect, around.connected, around.required.frontage)
   claim is_judged_fairly(result, around.required) and has_its_faults(result, around.required)
+  claim is_built_within_a_plot(result)
   claim has_its_building(result, around.required.margins, around.roads)
   claim every road in around.roads { keeps_back(result, road, around.required.margins) }
 
@@ -270,6 +274,12 @@ spec fn has_its_building(parcel: Parcel, margins: Margins, roads: [Rect]) -> Boo
     }
   } else {
     parcel.building is none
+  }
+}
+
+pub spec fn is_built_within_a_plot(parcel: Parcel) -> Bool {
+  if parcel.building is some(building) {
+    parcel.piece.land == :used(:plot) and building.area() <= parcel.piece.rect.area()
   }
 }
 
