@@ -39,6 +39,9 @@ pub fn remark(check: Check, is_met: Bool, layout: Layout, totals: Statement) -> 
 
 // Says all that's wrong with a piece.
 pub fn explain(parcel: Parcel, parcels: [Parcel], required: Requirements) -> Text {
+  // The schedule takes no words to mean that a plot passes.
+  claim result.is_empty() == parcel.faults.is_empty()
+
   parcel.faults.map(fault => explain_fault(fault, parcel, parcels, required)).join(" ")
 }
 
@@ -48,6 +51,8 @@ pub fn explain_fault(
   parcels: [Parcel],
   required: Requirements,
 ) -> Text {
+  claim result.size > 0
+
   rect = parcel.piece.rect
   match fault {
     :does_not_fit => {

@@ -5,7 +5,7 @@ import ./figures
 import ./findings
 import ./rules/layout { Layout }
 import ./rules/lengths { Metres }
-import ./rules/survey { Parcel }
+import ./rules/survey { Parcel, survey }
 
 pub type Area = Decimal(2)
 
@@ -33,6 +33,24 @@ pub fn Line.result(self) -> Text {
 }
 
 pub fn lines(layout: Layout, parcels: [Parcel]) -> List<Line> {
+  // Each plot has one line, in order, and nothing else has any.
+  claim result.size == parcels.count(parcel => parcel.piece.land == :used(:plot))
+  claim every at, line in result {
+    0 <= line.index < parcels.size
+      and parcels[line.index].piece.land == :used(:plot)
+      and at == parcels[..line.index].count(parcel => parcel.piece.land == :used(:plot))
+  }
+
+  claim every index, parcel in parcels {
+    if parcel.piece.land == :used(:plot) {
+      any line in result { line.index == index }
+    }
+  }
+
+  claim every line in result {
+    0 <= line.index < parcels.size and describes(line, parcels[line.index])
+  }
+
   var found = List<Line>()
   for index, parcel in parcels {
     if not parcel.piece.is_used_as(:plot) { continue }
@@ -51,6 +69,33 @@ pub fn lines(layout: Layout, parcels: [Parcel]) -> List<Line> {
   }
 
   found
+}
+
+// The schedule of a surveyed layout runs 1, 2, 3 and so on, with no number missed or repeated.
+pub proof fn plots_are_numbered_in_turn(layout: Layout) {
+  spec parcels = survey(layout)
+  claim every at, line in lines(layout, parcels) { line.number == at + 1 }
+}
+
+// A line has its own plot's figures, and says that it passes just when it does.
+spec fn describes(line: Line, plot: Parcel) -> Bool {
+  rect = plot.piece.rect
+  line.number == plot.number
+    and line.width.units == rect.x.to - rect.x.from
+    and line.length.units == rect.y.to - rect.y.from
+    and is_just_under(line.area, rect.area())
+    and is_just_under(line.buildable, if plot.building is some(left) { left.area() } else { 0 })
+    and line.faults.is_empty() == plot.faults.is_empty()
+    and match plot.access {
+      :enough(front) | :too_little(front) =>
+        line.frontage.units == front.span.length() and line.facing == front.side.label
+      :landlocked => line.frontage.units == 0 and line.facing == ""
+    }
+}
+
+// An area is never overstated, and is short by less than a hundredth of a square metre.
+spec fn is_just_under(shown: Area, square_centimetres: Int) -> Bool {
+  0 <= square_centimetres - shown.units * 100 < 100
 }
 
 fn rounded_down(square_centimetres: Int) -> Area { Area.units(square_centimetres / 100) }

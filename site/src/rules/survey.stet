@@ -53,6 +53,11 @@ pub fn survey(layout: Layout) -> List<Parcel> {
 
   claim result.sum(parcel => parcel.piece.rect.area()) == layout.site().area()
 
+  // The pieces of each use are numbered from 1, in the outline's order.
+  claim every index, parcel in result {
+    parcel.number == 1 + result[..index].count(earlier => earlier.piece.land == parcel.piece.land)
+  }
+
   // A parcel has a route just when it's a road that can be reached from the entrance.
   claim every index, parcel in result {
     if parcel.route is some(route) {
@@ -197,8 +202,17 @@ fn connected_rects(pieces: [Piece], routes: [Route?]) -> List<Rect> {
 }
 
 fn numbers_by_use(pieces: [Piece]) -> List<Int> {
+  claim result.size == pieces.size
+  claim every index, piece in pieces {
+    result[index] == 1 + pieces[..index].count(earlier => earlier.land == piece.land)
+  }
+
   var counts = Map<Land, Int>(), numbers = List<Int>()
-  for piece in pieces {
+  for at, piece in pieces {
+    invariant every land: Land {
+      (counts.get(land) else 0) == pieces[..at].count(earlier => earlier.land == land)
+    }
+
     edit count = counts.get_or_insert(piece.land, 0)
     count += 1
     numbers.push(count)
@@ -208,7 +222,7 @@ fn numbers_by_use(pieces: [Piece]) -> List<Int> {
 }
 
 fn measure(piece: Piece, number: Int, route: Route?, around: Surroundings) -> Parcel {
-  claim result.piece == piece and result.route == route
+  claim result.piece == piece and result.number == number and result.route == route
   claim result.access == access_of(piece.rect, around.connected, around.required.frontage)
   claim is_judged_fairly(result, around.required) and has_its_faults(result, around.required)
   claim is_built_within_a_plot(result)
