@@ -2,6 +2,7 @@
 //
 // What a piece has is rounded down, so that it never seems to meet a requirement that it misses.
 import ./rules/geometry { Rect }
+import ./rules/layout { Percent }
 import ./rules/statement { Statement }
 import ./rules/survey { square_metre }
 
@@ -20,11 +21,30 @@ pub fn square_metres_rounded_up(area: Int) -> Text { hundredths(area.ceil_div(10
 
 pub fn whole_square_metres(area: Int) -> Text { (area / square_metre).with_commas() }
 
-pub fn percent(part: Int, whole: Int) -> Text { tenths((part * 1000 + whole / 2) / whole) }
+pub fn percent(part: Int, whole: Int) -> Text { tenths(nearest_thousandths(part, whole)) }
 
-pub fn open_space(totals: Statement) -> Text {
-  if totals.has_enough_open_space() { return percent(totals.open_space, totals.site) }
-  tenths(totals.open_space * 1000 / totals.site)
+fn nearest_thousandths(part: Int, whole: Int) -> Int { (part * 1000 + whole / 2) / whole }
+
+pub fn open_space(totals: Statement) -> Text { tenths(open_thousandths(totals)) }
+
+fn open_thousandths(totals: Statement) -> Int {
+  spec is_real = totals.site > 0 and totals.open_space >= 0
+  claim if is_real {
+    (result * totals.site - totals.open_space * 1000).abs() < totals.site
+  }
+
+  // The figure reaches the required one just when there's enough. `statement_of` claims the
+  // condition here of the layout's own requirement.
+  claim every required: Percent {
+    if is_real
+        and totals.has_enough_open_space()
+          == (totals.open_space * 1000 >= totals.site * required.units) {
+      (result >= required.units) == totals.has_enough_open_space()
+    }
+  }
+
+  if totals.has_enough_open_space() { return nearest_thousandths(totals.open_space, totals.site) }
+  totals.open_space * 1000 / totals.site
 }
 
 fn tenths(count: Int) -> Text { "{count / 10}.{count % 10}%" }
