@@ -1,5 +1,6 @@
-import ./cutting { pieces }
-import ./geometry { rect_at }
+import ./cutting { Piece, pieces, rects_of }
+import ./drawn { even_layout, rough_layout }
+import ./geometry { Rect, rect_at }
 import ./helpers { one_street }
 import ./outline { numbered }
 import ./sketch { across, lengthwise, park, plot, road }
@@ -95,4 +96,84 @@ test "moving and turning keep every part" (moves: List<(SmallId, SmallId, SmallI
   var turned = copy current
   for _ in 0..4 { turned = edited(turned, 1, :turn).0 }
   expect turned == current
+}
+
+// Pieces are listed in the outline's order, which a turn or a mirror changes.
+fn by_place(list: [Piece]) -> List<Piece> { list.sorted_by(it => (it.rect.y.from, it.rect.x.from)) }
+
+fn branches(outline: Part) -> List<Part> {
+  outline.ids().filter_map(id => copy outline.find(id)).filter(part => part.content is :cut(_))
+}
+
+fn outside(branch: Part, list: [Piece]) -> List<Piece> {
+  ids = branch.ids()
+  list.filter(piece => not ids.has(piece.part))
+}
+
+test "turning any branch turns its pieces clockwise, and moves no others" (seed: Int) {
+  layout = even_layout(seed)
+  (outline, site) = (layout.outline, layout.site())
+  for branch in branches(outline) {
+    (changed, selected) = edited(outline, branch.id, :turn)
+    expect selected == branch.id
+    expect outside(branch, pieces(changed, site)) == outside(branch, pieces(outline, site))
+
+    // A branch keeps its rectangle, so its pieces are compared on one that has turned with it.
+    room = rects_of(branch.id, outline, site)[0]
+    (width, length) = (room.x.length(), room.y.length())
+    expected = pieces(branch, rect_at(0, 0, width, length)).map(it => Piece {
+      ..it,
+      rect: rect_at(length - it.rect.y.to, it.rect.x.from, it.rect.y.length(), it.rect.x.length()),
+    })
+
+    turned = changed.find(branch.id) else panic("the branch has gone")
+    expect by_place(pieces(turned, rect_at(0, 0, length, width))) == by_place(expected)
+  }
+}
+
+fn reflected(rect: Rect, room: Rect, direction: Direction) -> Rect {
+  (x, y) = match direction {
+    :across => (rect.x.from, room.y.from + room.y.to - rect.y.to)
+    :lengthwise => (room.x.from + room.x.to - rect.x.to, rect.y.from)
+  }
+
+  rect_at(x, y, rect.x.length(), rect.y.length())
+}
+
+test "mirroring any branch reflects each copy where it is, and moves nothing else" (seed: Int) {
+  layout = even_layout(seed)
+  (outline, site) = (layout.outline, layout.site())
+  before = pieces(outline, site)
+  for branch in branches(outline) {
+    :cut(cut) = branch.content else panic("it's a branch")
+    var expected = outside(branch, before)
+    for room in rects_of(branch.id, outline, site) {
+      for piece in pieces(branch, room) {
+        expected.push(Piece { ..piece, rect: reflected(piece.rect, room, cut.direction) })
+      }
+    }
+
+    expect by_place(pieces(edited(outline, branch.id, :mirror).0, site)) == by_place(expected)
+  }
+}
+
+test "four turns or two mirrors of any branch change nothing" (seed: Int) {
+  outline = rough_layout(seed).outline
+  (change, times) = each((Edit.turn, 4), (Edit.mirror, 2))
+  for branch in branches(outline) {
+    var current = copy outline
+    for _ in 0..times { current = edited(current, branch.id, change).0 }
+    expect current == outline
+  }
+}
+
+test "land that's left over and spare centimetres stay to the south or east in a mirror" {
+  site = rect_at(0, 0, 1000, 1000)
+  short = numbered(lengthwise([park(:fixed(2)), plot(:fixed(3))]))
+  expect pieces(edited(short, 1, :mirror).0, site).map(it => (it.part, it.rect.x.to))
+    == [(3, 300), (2, 500), (1, 1000)]
+
+  thirds = numbered(across([park(), road(), plot()]))
+  expect pieces(edited(thirds, 1, :mirror).0, site).map(it => (it.part, it.rect.y.length()))
+    == [(4, 333), (3, 333), (2, 334)]
 }

@@ -1,0 +1,84 @@
+// Layouts that are drawn at random from a seed. A generated Part is no use for this, since its cuts
+// would hardly ever fit.
+import random { Rng }
+import ./cutting
+import ./geometry { Side }
+import ./layout { Entrance, Layout }
+import ./lengths { Distance, Length, Metres }
+import ./outline { Content, Cut, Direction, Part, Use, numbered }
+import ./widths { Width }
+
+// Every cut fits, leaves nothing over, and gives out its shares with no rounding.
+pub fn even_layout(seed: Int) -> Layout {
+  var rng = random.new(seed)
+  (width, length) = (6000 + rng.below(20_000), 6000 + rng.below(20_000))
+  outline = Part { id: 0, content: :cut(even_cut(edit rng, width, length, 400)) }
+  side = Side.all[rng.below(4)]
+  Layout {
+    title: "Drawn",
+    width: length_of(width),
+    length: length_of(length),
+    entrance: Entrance { side, offset: Distance(Metres.units(rng.below(6000))), width: 12 },
+    outline: numbered(outline),
+  }
+}
+
+// The same on a site of another size, so that shares are rounded, land is left over and some cuts
+// don't fit.
+pub fn rough_layout(seed: Int) -> Layout {
+  var rng = random.stream(seed, 1)
+  (width, length) = (3000 + rng.below(20_000), 3000 + rng.below(20_000))
+  Layout { ..even_layout(seed), width: length_of(width), length: length_of(length) }
+}
+
+fn length_of(centimetres: Int) -> Length { Length(Metres.units(centimetres)) }
+
+// It makes no more than `most` pieces.
+fn even_cut(edit rng: Rng, width: Int, length: Int, most: Int) -> Cut {
+  direction = Direction.all[rng.below(2)]
+  room = if direction == :across { length } else { width }
+  var parts = List<Part>()
+  for _ in 0..=rng.below(3) {
+    fixed = Width.fixed(length_of(1 + rng.below(room / 10)))
+    part_width = if rng.chance(0.4) { fixed } else { Width.shares(1 + rng.below(3)) }
+    copies = if rng.chance(0.5) { 1 } else { 2 + rng.below(2) }
+    parts.push(Part { ..leaf(edit rng, part_width), copies })
+  }
+
+  // One more fixed width takes what the shares can't divide.
+  rest = room - parts.sum(part => part.copies * part.width.fixed_cm())
+  shares = parts.sum(part => part.copies * part.width.share_count())
+  spare = if shares == 0 { rest } else { rest % shares }
+  if spare > 0 {
+    filler = leaf(edit rng, :fixed(length_of(spare)))
+    parts.insert(rng.below(parts.size + 1), filler)
+  }
+
+  most_each = most / parts.sum(part => part.copies)
+  for edit part in parts {
+    size = part.width.fixed_cm() + part.width.share_count() * (rest / max(shares, 1))
+    (inner_width, inner_length) = if direction == :across { (width, size) } else { (size, length) }
+    if most_each >= 10 and size >= 300 and rng.chance(0.7) {
+      part.content = :cut(even_cut(edit rng, inner_width, inner_length, most_each))
+    }
+  }
+
+  Cut { direction, parts }
+}
+
+fn leaf(edit rng: Rng, width: Width) -> Part {
+  use = [Use.plot, Use.plot, Use.road, Use.road, Use.park][rng.below(5)]
+  Part { id: 0, name: "Part {rng.below(1000)}", width, content: :land(use) }
+}
+
+test "the drawn layouts have what the other tests need of them" {
+  even = List.filled_by(40, seed => even_layout(seed))
+  expect even.count(layout => layout.outline.depth() >= 4) >= 10
+  expect even.all(it => cutting.pieces(it.outline, it.site()).all(piece => piece.land is :used(_)))
+
+  rough = List
+    .filled_by(40, seed => rough_layout(seed))
+    .map(layout => cutting.pieces(layout.outline, layout.site()))
+  expect rough.count(pieces => pieces.any(piece => piece.land is :uncut(_))) >= 4
+  expect rough.count(pieces => pieces.any(piece => piece.land is :left_over)) >= 4
+}
