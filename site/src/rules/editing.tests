@@ -1,8 +1,9 @@
-import ./cutting { Piece, pieces, rects_of }
+import random
+import ./cutting { Land, Piece, pieces, rects_of }
 import ./drawn { even_layout, rough_layout }
 import ./geometry { Rect, rect_at }
 import ./helpers { one_street }
-import ./outline { numbered }
+import ./outline { max_pieces, numbered }
 import ./sketch { across, lengthwise, park, plot, road }
 
 // 1 is the site, 2 the north row, 3 its plots, 4 the street, 5 the south row, 6 the park and 7 its
@@ -176,4 +177,133 @@ test "land that's left over and spare centimetres stay to the south or east in a
   thirds = numbered(across([park(), road(), plot()]))
   expect pieces(edited(thirds, 1, :mirror).0, site).map(it => (it.part, it.rect.y.length()))
     == [(4, 333), (3, 333), (2, 334)]
+}
+
+// A plain model of an outline: each part by its id, with just the ids of what it holds.
+data Row { name: Text, width: Width, copies: Int, kind: Kind, holds: List<PartId> }
+type Kind = leaf(Use) | branch(Direction)
+
+fn rows_of(outline: Part) -> Map<PartId, Row> {
+  var rows = Map<PartId, Row>(), waiting: List<Part> = [outline]
+  while waiting.pop() is some(part) {
+    (kind, parts) = match part.content {
+      :land(use) => (Kind.leaf(use), List<Part>())
+      :cut(cut) => (Kind.branch(cut.direction), cut.parts)
+    }
+
+    if rows.has(part.id) { panic("two parts have the id {part.id}") }
+    holds = parts.map(child => child.id)
+    rows[part.id] = Row { name: part.name, width: part.width, copies: part.copies, kind, holds }
+    waiting.append(parts)
+  }
+
+  rows
+}
+
+fn is_within(id: PartId, top: PartId, rows: Map<PartId, Row>) -> Bool {
+  id == top or rows[top].holds.any(child => is_within(id, child, rows))
+}
+
+fn levels(id: PartId, rows: Map<PartId, Row>) -> Int {
+  1 + (rows[id].holds.map(child => levels(child, rows)).max() else 0)
+}
+
+fn leaves(id: PartId, rows: Map<PartId, Row>) -> Int {
+  max(1, rows[id].holds.sum(child => rows[child].copies * leaves(child, rows)))
+}
+
+test "a move changes where one part is held, and nothing else about any part" (seed: Int) {
+  var rng = random.new(seed), current = rough_layout(seed).outline
+  var rows = rows_of(current)
+  for _ in 0..20 {
+    // The id after the last names no part.
+    (id, into) = (1 + rng.below(rows.size + 1), 1 + rng.below(rows.size + 1))
+    is_possible =
+      rows.has(id) and rows.get(into)?.kind is some(:branch(_)) and not is_within(into, id, rows)
+    if not is_possible {
+      expect edited(current, id, :move(into, none)) fails Refusal.not_possible
+      continue
+    }
+
+    var expected = copy rows
+    for _, edit row in expected { row.holds.retain(held => held != id) }
+    at = rng.below(expected[into].holds.size + 1)
+    change = Edit.move(into, expected[into].holds.get(at))
+    expected[into].holds.insert(at, id)
+
+    // A drawn move hardly ever reaches the limits, so the next test has those.
+    if levels(1, expected) > max_levels or leaves(1, expected) > max_pieces { continue }
+    (moved, selected) = edited(current, id, change)
+    expect rows_of(moved) == expected and selected == id
+    (current, rows) = (moved, expected)
+  }
+}
+
+test "a move can reach the limits, but not pass them" {
+  // Ten rows of twenty plots go into a branch that has ten copies.
+  blocks = numbered(across([across([], copies: 10), lengthwise([plot(copies: 20)], copies: 10)]))
+  expect edited(blocks, 3, :move(2, none)).0.children().size == 1
+  with_road = edited(blocks, 1, :add(road())).0
+  expect edited(with_road, 3, :move(2, none)) fails Refusal.too_many_pieces
+
+  // The ids go down a chain of eleven branches, and then to a branch that holds a plot.
+  var chain = across([])
+  for _ in 1..11 { chain = across([chain]) }
+  deep = numbered(across([chain, across([plot()])]))
+  expect edited(deep, 13, :move(10, none)).0.depth() == 12
+  expect edited(deep, 13, :move(11, none)) fails Refusal.too_deep
+}
+
+test "a part's name, width, copies, use and direction are each set alone" (seed: Int) {
+  var rng = random.new(seed)
+  outline = rough_layout(seed).outline
+  var expected = rows_of(outline)
+  id = 2 + rng.below(expected.size - 1)
+  edit row = expected[id]
+  change = match rng.below(4) {
+    0 => Edit.rename("New")
+    1 => Edit.resize(:fixed(7.25))
+    2 => Edit.repeat(2)
+    else => if row.kind is :leaf(_) { Edit.use_as(:park) } else { Edit.direct(:across) }
+  }
+
+  match change {
+    :rename(name) => row.name = name
+    :resize(width) => row.width = width
+    :repeat(copies) => row.copies = copies
+    :use_as(use) => row.kind = :leaf(use)
+    :direct(direction) => row.kind = :branch(direction)
+    else => panic("no other edit is drawn")
+  }
+
+  expect rows_of(edited(outline, id, change).0) == expected
+}
+
+test "deleting a part removes all that it holds, and nothing else" (seed: Int) {
+  outline = rough_layout(seed).outline
+  rows = rows_of(outline)
+  for id in 2..=rows.size {
+    var expected = copy rows
+    expected.retain((other, _) => not is_within(other, id, rows))
+    for _, edit row in expected { row.holds.retain(held => held != id) }
+    (changed, selected) = edited(outline, id, :remove)
+    expect rows_of(changed) == expected and rows[selected].holds.has(id)
+  }
+}
+
+fn shapes(outline: Part, site: Rect) -> List<(Land, Rect)> {
+  pieces(outline, site).map(piece => (piece.land, piece.rect))
+}
+
+test "separating copies moves no piece, and a duplicate is one more copy" (seed: Int) {
+  layout = rough_layout(seed)
+  (outline, site) = (layout.outline, layout.site())
+  for id, row in rows_of(outline) {
+    if id == 1 { continue }
+    separate = edited(outline, id, :separate).0
+    expect shapes(separate, site) == shapes(outline, site)
+    expect rows_of(separate)[id].copies == 1
+    expect shapes(edited(outline, id, :duplicate).0, site)
+      == shapes(edited(outline, id, :repeat(row.copies * 2)).0, site)
+  }
 }
