@@ -1,3 +1,4 @@
+import ./drawn { entered, rough_layout }
 import ./geometry { rect_at }
 
 fn pairs(points: [Point]) -> List<(Int, Int)> { points.map(point => (point.x, point.y)) }
@@ -16,4 +17,26 @@ test "the network goes through wide junctions only" {
   roads = [rect_at(0, 0, 100, 10), rect_at(40, 10, 10, 30), rect_at(98, 10, 10, 30)]
   links = network(rect_at(-1, 0, 1, 10), roads, 0.05)[3..].map(line => pairs(line))
   expect links.size == 2 and links[1] == [(45, 5), (45, 10), (45, 15)]
+}
+
+test "the way in that's drawn is a real one, and there's one to all that has access" (seed: Int) {
+  layout = entered(rough_layout(seed))
+  parcels = survey.survey(layout)
+  connected = parcels.filter(parcel => parcel.route is not none).map(road => road.piece.rect)
+  for parcel in parcels {
+    is_road = parcel.piece.is_used_as(:road)
+    found = way_to(parcel, parcels, layout)
+    expect (found is not none)
+      == if is_road { parcel.route is not none } else { parcel.access is :enough(_) }
+    way = found else continue
+    expect way[0] == layout.gate() and way[way.size - 1] == parcel.piece.rect
+
+    last_road = if is_road { way.size - 1 } else { way.size - 2 }
+    for step in 1..=last_road {
+      expect connected.has(way[step])
+      expect shared_edge(way[step - 1], way[step]) >= layout.requirements.junction.units
+    }
+
+    if not is_road { expect shared_edge(way[last_road], parcel.piece.rect) > 0 }
+  }
 }

@@ -2,10 +2,13 @@
 // would hardly ever fit.
 import random { Rng }
 import ./cutting
+import ./entrances
 import ./geometry { Side }
-import ./layout { Entrance, Layout }
+import ./layout { Entrance, Layout, Requirements }
 import ./lengths { Distance, Length, Metres }
+import ./margins { Margins }
 import ./outline { Content, Cut, Direction, Part, Use, numbered }
+import ./survey
 import ./widths { Width }
 
 // Every cut fits, leaves nothing over, and gives out its shares with no rounding.
@@ -20,6 +23,13 @@ pub fn even_layout(seed: Int) -> Layout {
     length: length_of(length),
     entrance: Entrance { side, offset: Distance(Metres.units(rng.below(6000))), width: 12 },
     outline: numbered(outline),
+    requirements: Requirements {
+      frontage: length_of(1 + rng.below(600)),
+      plot_area: rng.below(72),
+      building_width: length_of(1 + rng.below(300)),
+      margins: Margins { front: 1.5, rear: 1, side: 0.5 },
+      junction: length_of(1 + rng.below(450)),
+    },
   }
 }
 
@@ -29,6 +39,12 @@ pub fn rough_layout(seed: Int) -> Layout {
   var rng = random.stream(seed, 1)
   (width, length) = (3000 + rng.below(20_000), 3000 + rng.below(20_000))
   Layout { ..even_layout(seed), width: length_of(width), length: length_of(length) }
+}
+
+// Moves the entrance onto a road, if one reaches the boundary.
+pub fn entered(layout: Layout) -> Layout {
+  entrance = entrances.nearest_opening(layout, survey.survey(layout)) else layout.entrance
+  Layout { ..layout, entrance }
 }
 
 fn length_of(centimetres: Int) -> Length { Length(Metres.units(centimetres)) }
@@ -81,4 +97,8 @@ test "the drawn layouts have what the other tests need of them" {
     .map(layout => cutting.pieces(layout.outline, layout.site()))
   expect rough.count(pieces => pieces.any(piece => piece.land is :uncut(_))) >= 4
   expect rough.count(pieces => pieces.any(piece => piece.land is :left_over)) >= 4
+
+  surveys = List.filled_by(40, seed => survey.survey(entered(rough_layout(seed))))
+  expect surveys.count(parcels => parcels.any(it => it.building is not none and it.passes())) >= 10
+  expect surveys.count(parcels => parcels.any(it => (it.route?.size else 0) >= 3)) >= 10
 }

@@ -1,3 +1,4 @@
+import ./drawn { rough_layout }
 import ./helpers { small_site }
 import ./sketch { across, plot, road }
 
@@ -8,4 +9,14 @@ test "a road along the boundary has an opening at each end, and one in the middl
     Entrance { side: :east, offset: 0, width: 9 },
     Entrance { side: :west, offset: 0, width: 9 },
   ]
+}
+
+test "an entrance at any of the openings is on the site, and opens onto a road" (seed: Int) {
+  layout = rough_layout(seed)
+  found = openings(layout, survey.survey(layout))
+  for entrance in found[..min(found.size, 6)] {
+    moved = Layout { ..layout, entrance }
+    expect moved.is_entrance_on_site()
+    expect survey.survey(moved).any(parcel => parcel.route is not none)
+  }
 }

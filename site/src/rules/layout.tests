@@ -1,3 +1,4 @@
+import ./drawn { rough_layout }
 import ./helpers { small_site }
 import ./sketch { across, lengthwise, plot, road }
 import ./survey
@@ -19,4 +20,13 @@ test "an entrance is measured from the west or north end of its side" {
   layout.entrance = Entrance { side, offset, width: 9 }
   connected = survey.survey(layout).filter(parcel => parcel.route is not none)
   expect connected.map(parcel => parcel.number) == [corner] and layout.is_entrance_on_site()
+}
+
+test "a layout reads back just as it was saved" (
+  seed: Int,
+  title: Text,
+  requirements: Requirements,
+) {
+  layout = Layout { ..rough_layout(seed), title, requirements }
+  expect json.try_decode<Layout>(json.pretty(as_json(layout))) == layout
 }

@@ -1,4 +1,6 @@
+import ./drawn { rough_layout }
 import ./helpers { small_site }
+import ./outline { Direction }
 import ./sketch { lengthwise, park, plot, road }
 
 test "a road between two shares grows on both sides, so each edge moves half as far" {
@@ -17,4 +19,18 @@ test "an edge that can't move has no grip, and nor has a cut's only share" {
 test "a drag can't make a cut that doesn't fit" {
   layout = small_site(lengthwise([road(:fixed(10)), plot()]))
   expect with_width(layout, 2, 39.5) is not none and with_width(layout, 2, 40) is none
+}
+
+test "a drag on any part sets that width exactly, or is refused" (seed: Int, width: Length) {
+  layout = rough_layout(seed)
+  for id in layout.outline.ids() {
+    for grip in grips(layout, id, 0) {
+      direction = if grip.side is :north | :south { Direction.across } else { Direction.lengthwise }
+      expect grip.width
+        == divided(rects_of(id, layout.outline, layout.site())[0], direction).length()
+      dragged = with_width(layout, id, width) else continue
+      rects = rects_of(id, dragged.outline, dragged.site())
+      expect rects.size > 0 and rects.all(rect => divided(rect, direction).length() == width.units)
+    }
+  }
 }
