@@ -73,6 +73,9 @@ test "a branch is mirrored, or cut the other way without turning what it holds" 
   expect drawn(tab, "[data-name='Park Lane'] .road") == "9900 2400 900 6900"
   tab.click("Cut across")
   expect drawn(tab, "[data-name='Park Lane'] .road") == "8400 3900 7200 900"
+
+  // The seven lane plots still lie one below another, now in 15 m.
+  expect drawn(tab, "[data-name='Plot 55'] .plot") == "8400 2400 7200 214"
 }
 
 test "a piece is split the way that the button says" {
