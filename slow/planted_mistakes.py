@@ -1,0 +1,154 @@
+#!/usr/bin/env python3
+"""Plants one mistake at a time in a clone of HEAD, and sees that its own check catches it.
+
+Run it from the project's top. With arguments, it plants just the mistakes whose names contain one.
+"""
+import pathlib
+import subprocess
+import sys
+import tempfile
+
+
+def claim(file, function):
+    """The claims of one function, which have to be refused."""
+    return ["prove", f"site/src/{file}", function]
+
+
+def test(file, title):
+    """The test whose title has these words, which has to fail."""
+    return ["test", f"site/src/{file}", "--only", title]
+
+
+# Each has a name, a file, the right code, the wrong code and what should catch it.
+MISTAKES = [
+    # The tests that were added for the mistakes that got past during the build.
+    ("Mirror turns", "commands.stet",
+     "=> Edit.mirror", "=> Edit.turn",
+     test("commands.tests", "a branch is mirrored")),
+    ("a change of direction turns the branch", "rules/editing.stet",
+     "cut => cut.direction = direction", "cut => if cut.direction != direction { turn(edit cut) }",
+     test("commands.tests", "a branch is mirrored")),
+    ("Split across cuts lengthwise", "commands.stet",
+     "Edit.split(:across)", "Edit.split(:lengthwise)",
+     test("commands.tests", "split the way")),
+    ("Split lengthwise cuts across", "commands.stet",
+     "Edit.split(:lengthwise)", "Edit.split(:across)",
+     test("commands.tests", "split the way")),
+    ("a part moved past the site goes to its start", "views/outline_tree.stet",
+     "if before is none { none } else { first }", "first",
+     test("commands.tests", "moved out past")),
+    ("an opening is offered on a thin road", "rules/entrances.stet",
+     "entrance.width >= layout.requirements.junction", "entrance.width > 0",
+     test("rules/entrances.tests", "along the boundary")),
+    ("an opening isn't in the middle", "rules/entrances.stet",
+     "span.from + (span.length() - width) / 2", "span.from",
+     test("rules/entrances.tests", "along the boundary")),
+    ("short open space is rounded up", "figures.stet",
+     "  totals.open_space * 1000 / totals.site\n",
+     "  nearest_thousandths(totals.open_space, totals.site)\n",
+     test("views/settings.tests", "falls just short")),
+    ("the plan gives its width as its length", "views/drawing.stet",
+     "{figures.metres(length)} m", "{figures.metres(width)} m",
+     test("views/settings.tests", "falls just short")),
+
+    # Mistakes that once left every claim proved.
+    ("margins are kept from connected roads only", "rules/survey.stet",
+     "front.side, around.roads)\n", "front.side, around.connected)\n",
+     claim("rules/survey.stet", "measure")),
+    ("survey passes on connected roads only", "rules/survey.stet",
+     "roads: pieces.filter(piece => piece.is_used_as(:road)).map(piece => piece.rect)",
+     "roads: connected_rects(pieces, routes)",
+     claim("rules/survey.stet", "survey")),
+    ("a side margin is too large", "rules/margins.stet",
+     "{ @rear } else { @side }", "{ @rear } else { max(@side, @rear) }",
+     claim("rules/margins.stet", "Margins.on_side")),
+    ("the longer side is the front", "rules/access.stet",
+     "enough.min_by", "enough.max_by",
+     claim("rules/access.stet", "access_of")),
+    ("a part gets at most 100 copies", "rules/cutting.stet",
+     "List.filled(part.copies, index)", "List.filled(min(part.copies, 100), index)",
+     claim("rules/cutting.stet", "repeated_indexes")),
+    ("a park becomes a plot", "rules/cutting.stet",
+     "land: :used(use) }]", "land: :used(if use == :park { Use.plot } else { use }) }]",
+     claim("rules/cutting.stet", "pieces")),
+    ("the east gate ignores its offset", "rules/layout.stet",
+     "rect_at(site.x.to, offset, 1, width)", "rect_at(site.x.to, 0, 1, width)",
+     claim("rules/layout.stet", "Layout.gate")),
+    ("a small plot is said to lack room", "rules/survey.stet",
+     "faults.push(:too_small)", "faults.push(:no_room_to_build)",
+     claim("rules/survey.stet", "measure")),
+    ("a small plot is listed under access", "rules/checks.stet",
+     "=> :plot_area", "=> :plot_access",
+     claim("rules/checks.stet", "listed_for_its_own_rule")),
+    ("a failing park counts as open space", "rules/statement.stet",
+     "parcels.filter(parcel => parcel.passes())", "parcels",
+     claim("rules/statement.stet", "usable_parks")),
+    ("parks count as passing plots", "rules/statement.stet",
+     "parcel.piece.is_used_as(:plot) and parcel.passes()",
+     "not parcel.piece.is_used_as(:road) and parcel.passes()",
+     claim("rules/statement.stet", "statement_of")),
+    ("a failing plot has no land for building", "rules/survey.stet",
+     "{ @building?.area() else 0 }", "{ if @passes() { @building?.area() else 0 } else { 0 } }",
+     claim("rules/statement.stet", "statement_of")),
+    ("the schedule leaves out landlocked plots", "schedule.stet",
+     "if not parcel.piece.is_used_as(:plot) {",
+     "if not parcel.piece.is_used_as(:plot) or parcel.access is :landlocked {",
+     claim("schedule.stet", "lines")),
+    ("the schedule swaps two lengths", "schedule.stet",
+     "width: Metres.units(rect.x.length())", "width: Metres.units(rect.y.length())",
+     claim("schedule.stet", "lines")),
+
+    # Edits, which are only tested.
+    ("a turn stops one level down", "rules/editing.stet",
+     "{ turn(edit inner) }", "{ inner.direction = inner.direction.other() }",
+     test("rules/editing.tests", "turning any branch")),
+    ("a mirror follows each cut's own direction", "rules/editing.stet",
+     "mirror(edit inner, direction)", "mirror(edit inner, copy inner.direction)",
+     test("rules/editing.tests", "mirroring any branch")),
+    ("a move resets the width", "rules/editing.stet",
+     "cut.parts.insert(at, part)", "cut.parts.insert(at, Part { ..part, width: :shares(1) })",
+     test("rules/editing.tests", "a move changes")),
+    ("a move resets the copies", "rules/editing.stet",
+     "cut.parts.insert(at, part)", "cut.parts.insert(at, Part { ..part, copies: 1 })",
+     test("rules/editing.tests", "a move changes")),
+]
+
+
+def stet(arguments, folder):
+    return subprocess.run(
+        ["stet", *arguments], cwd=folder, text=True, stdout=subprocess.PIPE, stderr=subprocess.STDOUT
+    )
+
+
+def verdict(folder, file, right, wrong, check):
+    path = folder / "site/src" / file
+    source = path.read_text()
+    if source.count(right) != 1:
+        return "its code has changed"
+    if stet(check, folder).returncode != 0:
+        return "its check fails without it"
+
+    path.write_text(source.replace(right, wrong))
+    try:
+        if stet(["check"], folder).returncode != 0:
+            return "it doesn't compile"
+        return "missed" if stet(check, folder).returncode == 0 else "caught"
+    finally:
+        path.write_text(source)
+
+
+def main(words):
+    problems = 0
+    with tempfile.TemporaryDirectory() as folder:
+        subprocess.run(["git", "clone", "--quiet", ".", folder], check=True)
+        for name, *mistake in MISTAKES:
+            if words and not any(word in name for word in words):
+                continue
+            result = verdict(pathlib.Path(folder), *mistake)
+            print(f"{result}: {name}", flush=True)
+            problems += result != "caught"
+    return 1 if problems else 0
+
+
+if __name__ == "__main__":
+    sys.exit(main(sys.argv[1:]))
