@@ -25,3 +25,8 @@ pub fn start_from(tab: BrowserTab, example: Str) {
   tab.click("Start from")
   tab.click(example)
 }
+
+pub fn open_file(tab: BrowserTab, text: Str) {
+  tab.add_file("layout.json", "application/json", text.bytes)
+  tab.type(css("input[type=file]"), "layout.json")
+}

@@ -1,12 +1,7 @@
-import test_tabs { BrowserTab, css, open_tab, role }
-import ./driving { enter, figures_shown, select, start_from }
+import test_tabs { css, open_tab, role }
+import ./driving { enter, figures_shown, open_file, select, start_from }
 
 with test_tabs
-
-fn open_file(tab: BrowserTab, text: Str) {
-  tab.add_file("layout.json", "application/json", text.bytes)
-  tab.type(css("input[type=file]"), "layout.json")
-}
 
 test "a layout is still there after a reload" {
   tab = open_tab("/")

@@ -16,3 +16,30 @@ pub fn one_street() -> Layout {
     lengthwise([park(:fixed(16), name: "Green"), plot(copies: 2)], name: "South row"),
   ]))
 }
+
+// A site of 60 m by 54 m that fails every check. Its entrance runs past the north-east corner.
+//
+//   | 1        | 2 | 3 | Strip | Green  | M |
+//   | 4     | Street, 7 m wide          | a |
+//   | 5     | 6          | left over    | i |
+//   | Lane, cut off | Crowded row       | n |
+//   | 7             | 8       | 9       |   |
+pub fn every_fault() -> Layout {
+  north = [plot(:fixed(12.25)), plot(:fixed(4.5)), plot(:fixed(9)), park(:fixed(8), name: "Strip"), park(name: "Green")]
+  crowded = lengthwise([plot(:fixed(9), copies: 4)], name: "Crowded row")
+  rows = [
+    lengthwise(north, :fixed(15)),
+    lengthwise([plot(:fixed(10)), road(name: "Street")], :fixed(7)),
+    lengthwise([plot(:fixed(10)), plot(:fixed(20))], :fixed(8), name: "Short row"),
+    lengthwise([road(:fixed(20), name: "Lane"), crowded], :fixed(9)),
+    lengthwise([plot(:fixed(20)), plot(:fixed(15)), plot()]),
+  ]
+
+  Layout {
+    title: "Every fault",
+    width: 60,
+    length: 54,
+    entrance: Entrance { side: :north, offset: 51, width: 12 },
+    outline: numbered(lengthwise([across(rows), road(:fixed(9), name: "Main")])),
+  }
+}
