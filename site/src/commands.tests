@@ -1,5 +1,5 @@
 import test_tabs { css, open_tab }
-import ./driving { click_piece, drawn, figures_shown, rows, select }
+import ./driving { click_piece, drawn, figures_shown, rows, select, start_from }
 
 with test_tabs
 
@@ -93,4 +93,16 @@ test "a part that's moved out past the whole site goes to its end" {
   select(tab, "Main Road")
   tab.press("alt+shift+left")
   expect drawn(tab, ".selected") == "14400 0 1200 11700"
+}
+
+test "Undo goes back 200 changes" {
+  set_time_limit(180s)
+  tab = open_tab("/")
+  start_from(tab, "An uncut site")
+  select(tab, "Whole site")
+  for _ in 0..200 { tab.press("alt+t") }
+  for _ in 1..200 { tab.press("ctrl+z") }
+  expect not tab.is_disabled("Undo")
+  tab.press("ctrl+z")
+  expect tab.is_disabled("Undo") and tab.value("Title of the layout") == "New layout"
 }

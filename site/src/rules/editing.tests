@@ -291,6 +291,26 @@ test "deleting a part removes all that it holds, and nothing else" (seed: Int) {
   }
 }
 
+test "a piece that's split keeps its place, and has two plain halves of its use" (seed: Int) {
+  outline = rough_layout(seed).outline
+  (rows, direction) = (rows_of(outline), each(Direction.across, Direction.lengthwise))
+  halves: List<PartId> = [rows.size + 1, rows.size + 2]
+  for id, row in rows {
+    if row.kind is :branch(_) {
+      expect edited(outline, id, :split(direction)) fails Refusal.not_possible
+      continue
+    }
+
+    var expected = copy rows
+    expected[id] = Row { ..row, kind: :branch(direction), holds: halves }
+    for half in halves {
+      expected[half] = Row { name: "", width: :shares(1), copies: 1, kind: row.kind, holds: [] }
+    }
+
+    expect rows_of(edited(outline, id, :split(direction)).0) == expected
+  }
+}
+
 fn shapes(outline: Part, site: Rect) -> List<(Land, Rect)> {
   pieces(outline, site).map(piece => (piece.land, piece.rect))
 }

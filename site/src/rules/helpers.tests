@@ -25,7 +25,13 @@ pub fn one_street() -> Layout {
 //   | Lane, cut off | Crowded row       | n |
 //   | 7             | 8       | 9       |   |
 pub fn every_fault() -> Layout {
-  north = [plot(:fixed(12.25)), plot(:fixed(4.5)), plot(:fixed(9)), park(:fixed(8), name: "Strip"), park(name: "Green")]
+  north = [
+    plot(:fixed(12.25)),
+    plot(:fixed(4.5)),
+    plot(:fixed(9)),
+    park(:fixed(8), name: "Strip"),
+    park(name: "Green"),
+  ]
   crowded = lengthwise([plot(:fixed(9), copies: 4)], name: "Crowded row")
   rows = [
     lengthwise(north, :fixed(15)),
