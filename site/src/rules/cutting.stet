@@ -129,6 +129,16 @@ pub fn strips(cut: Cut, rect: Rect) -> List<Strip>? {
         == once_if(rect.has(x, y) and (if cut.direction == :across { y } else { x }) < from)
     }
 
+    // Each strip so far is in its place, and the next begins where the last one ends.
+    invariant made.size == at
+    invariant every i, strip in made {
+      strip.index == repeated_indexes(cut.parts)[i]
+        and is_strip_of(rect, cut.direction, strip.rect)
+        and (i == 0 or follows(made[i - 1].rect, cut.direction, strip.rect))
+    }
+
+    invariant at == 0 or divided(made[at - 1].rect, cut.direction).to == from
+
     span = Span { from, to: from + sizes[at] }
     made.push(Strip { index, rect: strip_of(rect, cut.direction, span) })
     from = span.to

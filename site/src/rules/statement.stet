@@ -94,7 +94,4 @@ proof fn parts_are_within_wholes(parcels: [Parcel]) {
   claim parcels.sum(parcel => building_in(parcel)) <= parcels.sum(parcel => area_if(:plot, parcel))
   claim parcels.sum(parcel => open_space_in(parcel))
     <= parcels.sum(parcel => area_if(:park, parcel))
-
-  sum_le(parcels, parcel => building_in(parcel), parcel => area_if(:plot, parcel))
-  sum_le(parcels, parcel => open_space_in(parcel), parcel => area_if(:park, parcel))
 }
