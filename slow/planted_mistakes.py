@@ -111,6 +111,22 @@ MISTAKES = [
     ("a move resets the copies", "rules/editing.stet",
      "cut.parts.insert(at, part)", "cut.parts.insert(at, Part { ..part, copies: 1 })",
      test("rules/editing.tests", "a move changes")),
+
+    # What the page says, which is only tested too.
+    ("a check gives another check's reasons", "views/checklist.stet",
+     "    .filter(fault => check_for(parcel.piece.land, fault) == check)\n",
+     "    .filter(fault => check_for(parcel.piece.land, fault) == check or true)\n",
+     test("reading.tests", "each check lists")),
+    ("a narrow road is told a park's width", "findings.stet",
+     "{ required.road_width } else { required.park_width }",
+     "{ required.park_width } else { required.road_width }",
+     test("reading.tests", "each check lists")),
+    ("the area statement leaves out failing parks", "views/area_statement.stet",
+     "area: totals.parks", "area: totals.open_space",
+     test("reading.tests", "the figures count")),
+    ("the sheet gives a plot's width as its frontage", "views/sheet.stet",
+     'column("frontage"', 'column("width"',
+     test("reading.tests", "its own line")),
 ]
 
 

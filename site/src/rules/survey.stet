@@ -122,6 +122,8 @@ pub fn survey(layout: Layout) -> List<Parcel> {
   }
 
   claim every parcel in result { is_built_within_a_plot(parcel) }
+
+  // A piece passes just when it should, and if it doesn't, its faults say just why.
   claim every parcel in result { is_judged_fairly(parcel, layout.requirements) }
   claim every parcel in result { has_its_faults(parcel, layout.requirements) }
 
