@@ -24,30 +24,41 @@ The brief is in SPEC.md. Where that's silent, this is what was decided.
 - Lengths are whole centimetres, so equal shares can differ by one.
 - A cut doesn't fit if its fixed widths, plus a centimetre for each share, exceed its room. Its land is then left whole and reported. Land that fixed widths leave over is reported too.
 - A road is connected if one piece of connected road, or the entrance, shares the junction width with it. A road's width is its shorter side. One that's too narrow fails a check, but still gives access.
-- Frontage is one unbroken stretch of one side, though it may run along several pieces of connected road. If several sides have enough, the shortest is the front.
+- Frontage is one unbroken stretch of one side, though it may run along several pieces of connected road. If several sides have enough, the shortest is the front, and a tie goes to the first of north, east, south and west.
 - Every side that touches a road, connected or not, keeps at least the front margin.
 - A plot without access has no land for building. One that fails another check still counts toward that total.
 - "Open space" is checked in both senses: the margins on each plot, and the parks' part of the whole site. A park counts only if it's wide enough and has a plot's frontage.
+- A branch that's turned keeps its rectangle, so its shares stretch to fit. Land that's left over, and the odd centimetres of shares, aren't turned or mirrored with the parts: they stay toward the south or east.
 - The entrance stays where it is when roads move, and the requirements carry over when you start from an example.
-- A site is at most 2,000 m each way. An outline has at most 12 levels, and 2,000 pieces counting its copies.
+- A site is at most 2,000 m each way. An outline has at most 12 levels, and 2,000 pieces counting its copies, but not the land that's left over beside them.
 
 ## What's proved
 
-These hold for every input, for calls that return. The claims are in site/src/rules/.
+These hold for every input, for calls that return. That no call panics or runs out of memory isn't proved. The claims are in site/src/rules/, and in schedule.stet, findings.stet and figures.stet beside it.
 
 - **The pieces cover the site exactly.** Every square centimetre of it is in one piece, and none outside it is in any, even if some cuts don't fit (cutting, survey).
-- **A cut's strips have the widths that were asked for:** a fixed one exactly, and a share to within a centimetre (widths, cutting). Repeating a part for its copies is only tested.
-- **A cut that doesn't fit is marked,** at any depth, unless it's inside another that doesn't. A marked piece has a fault, and every fault is in the checklist (cutting, survey, checks).
-- **A road is connected just when a chain of roads leads to it from the entrance,** through junctions that are wide enough (roads, survey). Placing the entrance from its side and offset is only tested.
-- **A plot has access just when enough of one side is on connected roads, and a corner never counts** (geometry, access, survey). Which side is then its front is only tested.
-- **The land for building stays inside its plot and clear of its margins,** and of the front margin on any side with a road (margins). That it's given the right roads, and that a margin is no larger than required, are only tested.
-- **A piece passes just when it meets what's required of its use,** and the checklist is clear just when every piece passes, the entrance is sound and there's enough open space (survey, checks). Rounding never decides the last of those (statement), but adding up the parks that count is only tested.
+- **The pieces are those that the outline asks for.** In a cut that fits, each part gets one strip for each of its copies, in order from north to south or west to east. A fixed width is met exactly, and a share to within a centimetre. Each piece has its own leaf's use (widths, cutting). That the pieces are listed in the outline's order, which decides their numbers, is only tested.
+- **A cut is marked just when it doesn't fit,** with how much more it needs, at any depth, unless it's inside another that doesn't (cutting).
+- **A road is connected just when a chain of roads leads to it from the entrance,** through junctions that are wide enough. The entrance lies where its side, offset and width put it (layout, roads, survey).
+- **A plot has access just when enough of one side is on connected roads, and a corner never counts.** Its front is the shortest side that has enough, and its frontage is that side's longest stretch (geometry, access, survey). Which of two equal sides is the front is only tested.
+- **The land for building is all that a plot's margins leave, and no more.** Each margin is exactly what's required, counting every road beside the plot, connected or not. Only a plot with access has any (margins, survey).
+- **A piece has just the faults that it deserves, and each check lists just the pieces that break its own rule,** once each. The checklist is clear just when every piece passes, the entrance is sound and there's enough open space (survey, checks).
+- **The headline figures are the right totals:** the land left for building, the plots that pass, the parks that count and the area under each use. The areas add up to the site (statement). Rounding never decides whether there's enough open space, and the rounded percentage reaches the requirement just when there is (statement, figures).
+- **The schedule has each plot once,** numbered 1, 2, 3 and so on, with its own size, area, frontage, facing and land for building. Its areas are rounded down, and it gives a reason just when the plot fails (schedule, findings).
 
-The limits on an outline's size are checked on every edit, and as a layout is read.
+Each proof stops at the values that these functions return. No claim covers handing one's result to the next in session.stet and the views, or writing it as text, as CSV or on the page.
+
+## What's checked at run time
+
+The limits on an outline's size, and that its ids differ, are checked on every edit and as a layout is read. So are the ranges of the numbers that are entered or read. Counting an outline's levels and pieces is only tested.
 
 ## What's only tested
 
-Moving, turning and the other edits, the totals, the wording of findings, the drawing, dragging, undo, saving, trials and the sheet. Page tests read the figures, lists and shapes back from the page, and compare them with known answers. The sheet has been seen in Chromium's print styles, but not on paper.
+- **Edits,** on outlines that are drawn at random. A turn or a mirror of each branch is compared with turning or reflecting its pieces. A move, a split, a deletion and a change to one field are compared with a plain model, so each other part has to keep its name, width, copies and contents. Adding a part is tested on examples.
+- **On the same drawn layouts:** a part's rectangles, the way in to a plot, the openings for the entrance, setting a width by its grip, the CSV, and that a saved layout reads back.
+- **The page:** its wording, the drawing, dragging, undo, saving, trials and the sheet. Page tests read the figures, lists and shapes back, and compare them with known answers. Those in reading.tests use a layout that fails all ten checks. The sheet has been seen in Chromium's print styles, but not on paper.
+
+slow/planted_mistakes.py plants mistakes one at a time in a clone of the last commit, and sees that a named claim or test catches each. It takes a minute or two, so the gate doesn't run it.
 
 ## The code
 
