@@ -1,5 +1,5 @@
 import test_tabs { css, open_tab, role }
-import ../driving { figures_shown, start_from }
+import ../driving { figures_shown, select, start_from }
 
 with test_tabs
 
@@ -38,4 +38,16 @@ test "a deleted trial can be put back, even after another is kept" {
   tab.click("Put it back")
   expect tab.texts(css(".trial h3")) == ["2. First draft", "1. Gulmohar Nagar"]
   expect tab.is_visible("Fails 5 checks")
+}
+
+test "a layout that an example replaces can be had back after a reload" {
+  tab = open_tab("/")
+  select(tab, "West wing")
+  tab.click("Turn")
+  start_from(tab, "An uncut site")
+  tab.reload()
+  tab.click(role(:tab, "Trials"))
+  expect tab.texts(css(".trial h3")) == ["1. Gulmohar Nagar"]
+  tab.click("Open trial 1")
+  expect figures_shown(tab)[0] == "25 of 73"
 }
