@@ -13,6 +13,7 @@ import ./rules/outline { Part, PartId }
 import ./rules/statement { Statement, statement_of }
 import ./rules/stretching { with_width }
 import ./rules/survey { Parcel, survey }
+import ./trials
 import ./words
 
 live saved = storage.slot(
@@ -111,6 +112,7 @@ pub fn change(make_change: pure fn(edit Layout)) {
 pub var layouts_opened = 0
 
 pub fn open(next: Layout) {
+  trials.keep_if_lost(@saved.value, next)
   @layouts_opened += 1
   change_to(next)
   @layout_before = none

@@ -2,7 +2,8 @@
 import json { Json }
 import storage
 import widgets/toasts
-import ./rules/layout { Layout }
+import ./rules/examples { is_an_example }
+import ./rules/layout { Layout, Requirements }
 
 pub data Trial { key number: Int, layout: Layout }
 pub Trial is Json
@@ -24,6 +25,19 @@ pub fn keep(layout: Layout) {
     it.last_number += 1
     it.trials.push(Trial { number: it.last_number, layout })
   })
+}
+
+pub fn has(layout: Layout) -> Bool { @all.any(trial => trial.layout == layout) }
+
+// Undo doesn't outlast a reload, so work that's about to be replaced is kept here.
+pub fn keep_if_lost(layout: Layout, replacement: Layout) {
+  loses_requirements = not [replacement.requirements, Requirements {}].has(layout.requirements)
+  has_work = loses_requirements or not is_an_example(layout)
+  if not has_work or layout == replacement or has(layout) { return }
+  keep(layout)
+  if not @kept.has_failed {
+    toasts.show("The layout that was open is kept as trial {@kept.value.last_number}.")
+  }
 }
 
 pub action delete(trial: Trial) {

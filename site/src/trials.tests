@@ -1,5 +1,5 @@
 import random
-import test_tabs { BrowserTab, open_tab, role }
+import test_tabs { BrowserTab, open_tab, role, wait }
 import ./driving { enter, open_file, select, start_from }
 import ./rules/examples { Example }
 import ./rules/helpers { one_street }
@@ -60,5 +60,8 @@ test "whatever is opened, in either of two tabs, the work that it replaces outla
 
     stored = stored_trials(tabs[0])
     expect stored.all(it => stored.count(other => other == it) == 1)
+
+    // A notice covers the lowest trial until it fades.
+    wait(10s)
   }
 }

@@ -20,6 +20,11 @@ pub fn Example.layout(self) -> Layout {
   }
 }
 
+// Whether this is one of the examples, with nothing changed but perhaps its requirements.
+pub fn is_an_example(layout: Layout) -> Bool {
+  Example.all.any(it => layout == Layout { ..it.layout(), requirements: layout.requirements })
+}
+
 // Plots side by side, from west to east.
 fn row(name: Str, plots: Copies, depth: Width = :shares(1)) -> Part {
   lengthwise([plot(copies: plots)], depth, name: name)

@@ -11,7 +11,7 @@ import ./difference { Difference }
 import ./shapes { Box }
 
 pub view Trials() {
-  is_kept = trials.all.any(trial => trial.layout == session.layout)
+  is_kept = trials.has(session.layout)
 
   <button class="primary" disabled={is_kept} on.click={trials.keep(session.layout)}>
     <Icon name={icons.bookmark_plus}/>

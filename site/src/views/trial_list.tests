@@ -1,5 +1,7 @@
 import test_tabs { css, open_tab, role }
-import ../driving { figures_shown, select, start_from }
+import ../driving { enter, figures_shown, open_file, select, start_from }
+import ../rules/helpers { one_street }
+import ../rules/layout { as_json }
 
 with test_tabs
 
@@ -45,9 +47,22 @@ test "a layout that an example replaces can be had back after a reload" {
   select(tab, "West wing")
   tab.click("Turn")
   start_from(tab, "An uncut site")
+  expect tab.is_visible("The layout that was open is kept as trial 1.")
   tab.reload()
   tab.click(role(:tab, "Trials"))
   expect tab.texts(css(".trial h3")) == ["1. Gulmohar Nagar"]
   tab.click("Open trial 1")
   expect figures_shown(tab)[0] == "25 of 73"
+}
+
+test "looking through the examples keeps none of them, until their requirements would be lost" {
+  tab = open_tab("/")
+  tab.click(role(:tab, "Site and rules"))
+  enter(tab, "Frontage", "7.5")
+  start_from(tab, "A ring road round a park")
+  start_from(tab, "An uncut site")
+  tab.click(role(:tab, "Trials"))
+  expect tab.count(css(".trial")) == 0
+  open_file(tab, as_json(one_street()))
+  expect tab.texts(css(".trial h3")) == ["1. New layout"]
 }
