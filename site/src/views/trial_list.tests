@@ -66,3 +66,19 @@ test "looking through the examples keeps none of them, until their requirements 
   open_file(tab, as_json(one_street()))
   expect tab.texts(css(".trial h3")) == ["1. New layout"]
 }
+
+const other_rules = "It was kept with other requirements, and these figures follow those."
+const rules_changed = "It has its own requirements, which replace those that you had."
+
+test "a trial that was kept with other requirements says so, and so does opening it" {
+  tab = open_tab("/")
+  tab.click(role(:tab, "Trials"))
+  tab.click(keep)
+  tab.click(role(:tab, "Site and rules"))
+  enter(tab, "Frontage", "10")
+  tab.click(role(:tab, "Trials"))
+  expect tab.texts(css(".trial p"))[0] == "73 of 73 plots pass (+47)"
+  expect tab.is_visible(other_rules)
+  tab.click("Open trial 1")
+  expect tab.is_visible(rules_changed)
+}
