@@ -1,7 +1,8 @@
-import test_tabs { css, open_tab, role }
+import test_tabs { css, open_tab, role, wait }
 import ../driving { enter, figures_shown, open_file, select, start_from }
 import ../rules/helpers { one_street }
-import ../rules/layout { as_json }
+import ../rules/layout { Layout, Requirements, as_json }
+import ../rules/margins { Margins }
 
 with test_tabs
 
@@ -81,4 +82,34 @@ test "a trial that was kept with other requirements says so, and so does opening
   expect tab.is_visible(other_rules)
   tab.click("Open trial 1")
   expect tab.is_visible(rules_changed)
+}
+
+test "whichever requirement differs, a trial or a file says so, and otherwise none does" {
+  set_time_limit(180s)
+  usual = Requirements {}
+  requirements = each(
+    usual,
+    Requirements { frontage: 7 },
+    Requirements { plot_area: 80 },
+    Requirements { building_width: 5 },
+    Requirements { margins: Margins { rear: 2 } },
+    Requirements { open_space: 15 },
+    Requirements { park_width: 12 },
+    Requirements { road_width: 7.5 },
+    Requirements { junction: 6 },
+  )
+  differs = requirements != usual
+  tab = open_tab("/")
+  tab.click(role(:tab, "Trials"))
+  tab.click(keep)
+  open_file(tab, as_json(Layout { ..one_street(), requirements }))
+  expect tab.is_visible(rules_changed) == differs and tab.is_visible(other_rules) == differs
+
+  // An example takes the requirements that are there.
+  wait(20s)
+  start_from(tab, "An uncut site")
+  expect not tab.is_visible(rules_changed)
+  wait(20s)
+  tab.click("Open trial 1")
+  expect tab.is_visible(rules_changed) == differs
 }
