@@ -113,6 +113,10 @@ pub var layouts_opened = 0
 
 pub fn open(next: Layout) {
   trials.keep_if_lost(@saved.value, next)
+  if next.requirements != @saved.value.requirements {
+    toasts.show("It has its own requirements, which replace those that you had.", kind: :warning)
+  }
+
   @layouts_opened += 1
   change_to(next)
   @layout_before = none

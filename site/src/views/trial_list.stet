@@ -57,6 +57,11 @@ view TrialCard(trial: Trial) {
           "Fails {@unmet.with_noun("check", "checks")}"
         }
       </p>
+      if trial.layout.requirements != session.layout.requirements {
+        <p class="warning">
+          "It was kept with other requirements, and these figures follow those."
+        </p>
+      }
       <div class="tools">
         <button
           class="small"
