@@ -80,3 +80,10 @@ test "the requirements carry over to an example" {
   start_from(tab, "An uncut site")
   expect tab.value("Frontage") == "7.5" and tab.value("West to east") == "90"
 }
+
+test "a title that's being typed isn't lost to a reload" {
+  tab = open_tab("/")
+  tab.type("Title of the layout", "Shanti Nagar")
+  tab.reload()
+  expect tab.value("Title of the layout") == "Shanti Nagar"
+}

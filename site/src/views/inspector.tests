@@ -75,3 +75,19 @@ test "new parts go inside a branch, or after a piece" {
     == ["West wing", "Street", "Road", "Row", "Main Road", "Park"]
   expect figures_shown(tab)[0].ends_with("of 81")
 }
+
+test "a name that's being typed isn't lost to the key that duplicates" {
+  tab = open_tab("/")
+  select(tab, "Main Road")
+  tab.type("Name", "Gandhi Marg")
+  tab.press("ctrl+d")
+  expect rows(tab)[3..5] == ["Gandhi Marg", "Gandhi Marg"]
+}
+
+test "a width that's being typed isn't lost when a tablet is turned upright" {
+  tab = open_tab("/")
+  select(tab, "Main Road")
+  tab.type("Width", "20")
+  tab.resize(800, 1280)
+  expect drawn(tab, "[data-name='Main Road'] .road") == "6800 0 2000 11700"
+}
