@@ -3,7 +3,8 @@ import extra/panes { Pane, Panes }
 import widgets/shortcuts
 import widgets/toasts
 import widgets/tooltips
-import ./commands
+import ./commands { Command }
+import ./entries
 import ./views/grips
 import ./views/outline_pane { OutlinePane }
 import ./views/plan { Plan }
@@ -24,8 +25,17 @@ var is_narrow = Window.matches_media(narrow_window)
 task follow_window {
   loop {
     await Window.wait_for(["resize"])
+    if Window.matches_media(narrow_window) == @is_narrow { continue }
+    await entries.finish()
     @is_narrow = Window.matches_media(narrow_window)
   }
+}
+
+action run_from_field(command: Command) {
+  queue if running
+
+  await entries.finish()
+  commands.run(command)
 }
 
 view Page() {
@@ -35,7 +45,7 @@ view Page() {
     if grips.is_dragging {
       if key.key == "Escape" { grips.cancel() }
     } else if @listener.press(key, commands.as_shortcuts(commands.available)) is some(command) {
-      commands.run(command)
+      if key.in_text_field { run_from_field(command) } else { commands.run(command) }
     }
   }
 
