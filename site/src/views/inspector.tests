@@ -91,3 +91,12 @@ test "a width that's being typed isn't lost when a tablet is turned upright" {
   tab.resize(800, 1280)
   expect drawn(tab, "[data-name='Main Road'] .road") == "6800 0 2000 11700"
 }
+
+test "fixing the width of a row whose plots differ by a centimetre keeps the row" {
+  tab = open_tab("/")
+
+  // Seven plots share 69 m, and this one has 9.86 m of it.
+  click_piece(tab, "Plot 62")
+  tab.click("Fixed width")
+  expect tab.value("Width") == "9.85" and figures_shown(tab)[0] == "73 of 73"
+}
