@@ -15,6 +15,9 @@ const step = 50
 // An edge that moves less than this for each centimetre of width would be too jumpy to drag.
 const least_rate = 0.3
 
+// What a share is fixed at if it has no width now, because a cut above it doesn't fit.
+const width_without_room: Length = 9
+
 // `width` is the part's when the drag begins, and `rate` is how far this edge then moves to the
 // east or south for each centimetre that's added to it.
 pub data Grip { key side: Side, width: Int, rate: F64 }
@@ -62,4 +65,11 @@ pub fn with_width(layout: Layout, id: PartId, width: Length) -> Layout? {
   site = layout.site()
   if rects_of(id, outline, site).size != rects_of(id, layout.outline, site).size { return none }
   Layout { ..layout, outline }
+}
+
+// A share keeps the width that it has when it's first fixed, so that nothing jumps.
+pub fn width_to_fix(layout: Layout, id: PartId, nth: Int) -> Length {
+  some(:cut(cut)) = layout.outline.parent_of(id)?.content else panic("the site has no width to fix")
+  rect = copy rects_of(id, layout.outline, layout.site()).get(nth) else return width_without_room
+  Length(Metres.units(divided(rect, cut.direction).length()))
 }

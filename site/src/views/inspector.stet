@@ -1,8 +1,7 @@
 // The controls for the selected part of the outline.
 import ../figures
-import ../rules/cutting { divided }
-import ../rules/lengths { Length, Metres }
 import ../rules/outline { Copies, Direction, Part, Use }
+import ../rules/stretching { width_to_fix }
 import ../rules/widths { Shares }
 import ../session { edit_part }
 import ../words
@@ -25,9 +24,7 @@ pub view Inspector(part: Part) {
       :land(use) => <UseChoice part={part} current={use}/>
       :cut(cut) => <DirectionChoice part={part} current={cut.direction}/>
     }
-    if session.layout.outline.parent_of(part.id)?.content is some(:cut(cut)) {
-      <WidthFields part={part} direction={cut.direction}/>
-    }
+    if part.id != session.layout.outline.id { <WidthFields part={part}/> }
     <div class="tools">
       if part.content is :cut(_) {
         <CommandButton command={:turn} has_words/>
@@ -66,13 +63,11 @@ view DirectionChoice(part: Part, current: Direction) {
   </div>
 }
 
-// `direction` is that of the cut that the part is in.
-view WidthFields(part: Part, direction: Direction) {
-  // A part keeps the width that it has when it's first fixed, so that nothing jumps.
+view WidthFields(part: Part) {
   fn fix_width() {
     if part.width is :fixed(_) { return }
-    centimetres = session.focused_rect.map(rect => divided(rect, direction).length()) else 900
-    edit_part(part.id, :resize(:fixed(Length(Metres.units(centimetres)))))
+    nth = session.selected_rects.find_where(rect => rect == session.focused_rect) else 0
+    edit_part(part.id, :resize(:fixed(width_to_fix(session.layout, part.id, nth))))
   }
 
   fn share_width() {
