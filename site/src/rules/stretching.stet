@@ -67,9 +67,11 @@ pub fn with_width(layout: Layout, id: PartId, width: Length) -> Layout? {
   Layout { ..layout, outline }
 }
 
-// A share keeps the width that it has when it's first fixed, so that nothing jumps.
-pub fn width_to_fix(layout: Layout, id: PartId, nth: Int) -> Length {
+// A share keeps the width that it has when it's first fixed, so that nothing jumps. Its copies may
+// differ, and only the narrowest is sure to fit them all.
+pub fn width_to_fix(layout: Layout, id: PartId) -> Length {
   some(:cut(cut)) = layout.outline.parent_of(id)?.content else panic("the site has no width to fix")
-  rect = copy rects_of(id, layout.outline, layout.site()).get(nth) else return width_without_room
-  Length(Metres.units(divided(rect, cut.direction).length()))
+  rects = rects_of(id, layout.outline, layout.site())
+  widths = rects.map(rect => divided(rect, cut.direction).length())
+  Length(Metres.units(widths.min() else return width_without_room))
 }

@@ -41,11 +41,10 @@ test "a share that's fixed keeps every copy, at a width that one of them had" (s
     some(:cut(cut)) = layout.outline.parent_of(id)?.content else continue
     if layout.outline.find(id)?.width is not some(:shares(_)) { continue }
     before = rects_of(id, layout.outline, layout.site())
-    for nth in 0..before.size {
-      width = width_to_fix(layout, id, nth)
-      (fixed, _) = edited(layout.outline, id, :resize(:fixed(width)))
-      expect rects_of(id, fixed, layout.site()).size == before.size
-      expect before.any(rect => divided(rect, cut.direction).length() == width.units)
-    }
+    if before.is_empty() { continue }
+    width = width_to_fix(layout, id)
+    (fixed, _) = edited(layout.outline, id, :resize(:fixed(width)))
+    expect rects_of(id, fixed, layout.site()).size == before.size
+    expect before.any(rect => divided(rect, cut.direction).length() == width.units)
   }
 }

@@ -66,8 +66,7 @@ view DirectionChoice(part: Part, current: Direction) {
 view WidthFields(part: Part) {
   fn fix_width() {
     if part.width is :fixed(_) { return }
-    nth = session.selected_rects.find_where(rect => rect == session.focused_rect) else 0
-    edit_part(part.id, :resize(:fixed(width_to_fix(session.layout, part.id, nth))))
+    edit_part(part.id, :resize(:fixed(width_to_fix(session.layout, part.id))))
   }
 
   fn share_width() {
