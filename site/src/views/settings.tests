@@ -1,5 +1,8 @@
 import test_tabs { BrowserTab, css, open_tab, role }
-import ../driving { drawn, enter, figures_shown, select }
+import ../driving { drawn, enter, figures_shown, open_file, select }
+import ../rules/helpers { small_site }
+import ../rules/layout { Layout, as_json }
+import ../rules/sketch { across, park, plot, road }
 
 with test_tabs
 
@@ -87,4 +90,22 @@ test "open space that falls just short never reads as enough" {
   enter(tab, "Open space", "11.4")
   expect figures_shown(tab)[2] == "11.3%"
   expect tab.texts(css("#plan .dimensions text")) == ["156 m", "117.5 m", "N"]
+}
+
+test "parks that fall just short don't read as enough in the area statement" {
+  tab = open_settings()
+  enter(tab, "North to south", "117.5")
+  enter(tab, "Open space", "11.4")
+  expect unmet_rules(tab) == ["Open space is at least 11.4% of the site"]
+  expect tab.texts(css(".areas :is(dt, dd)"))[6..9] == ["Parks", "2,085 m²", "11.3%"]
+}
+
+test "a park that's exactly enough doesn't read as too little" {
+  tab = open_tab("/")
+
+  // A tenth of the site is 1,001.1001 m².
+  site = small_site(across([park(:fixed(10.01)), road(:fixed(20)), plot()]))
+  open_file(tab, as_json(Layout { ..site, width: 100.01, length: 100.1 }))
+  expect tab.texts(css(".checklist > li:not(.unmet) .remark"))
+    == ["Usable parks have 1,001.1 m², and 1,001.1 m² is needed."]
 }
