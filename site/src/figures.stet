@@ -17,8 +17,6 @@ pub fn metres(centimetres: Int) -> Text { hundredths(centimetres) }
 
 pub fn square_metres(area: Int) -> Text { hundredths(area / 100) }
 
-pub fn square_metres_rounded_up(area: Int) -> Text { hundredths(area.ceil_div(100)) }
-
 pub fn whole_square_metres(area: Int) -> Text { (area / square_metre).with_commas() }
 
 pub fn percent(part: Int, whole: Int) -> Text { tenths(nearest_thousandths(part, whole)) }
@@ -47,11 +45,44 @@ fn open_thousandths(totals: Statement) -> Int {
   totals.open_space * 1000 / totals.site
 }
 
+pub fn parks(totals: Statement) -> Text { tenths(park_thousandths(totals)) }
+
+fn park_thousandths(totals: Statement) -> Int {
+  spec is_real = totals.site > 0 and totals.parks >= 0
+  claim if is_real {
+    (result * totals.site - totals.parks * 1000).abs() < totals.site
+  }
+
+  claim every required: Percent {
+    if is_real and 0 <= totals.open_space_needed * 1000 - totals.site * required.units < 1000 {
+      (result >= required.units) == (totals.parks >= totals.open_space_needed)
+    }
+  }
+
+  nearest_thousandths(totals.parks, totals.site)
+}
+
+// The open space that there is and that's needed, in square metres.
+pub fn open_space_and_need(totals: Statement) -> (Text, Text) {
+  (has, needs) = open_and_needed_hundredths(totals)
+  (hundredths(has), hundredths(needs))
+}
+
+fn open_and_needed_hundredths(totals: Statement) -> (Int, Int) {
+  claim if totals.open_space >= 0 and totals.open_space_needed >= 0 {
+    0 <= totals.open_space - result.0 * 100 < 100
+      and (totals.open_space_needed - result.1 * 100).abs() < 100
+      and (result.0 >= result.1) == totals.has_enough_open_space()
+  }
+
+  (totals.open_space / 100, totals.open_space_needed.ceil_div(100))
+}
+
 fn tenths(count: Int) -> Text { "{count / 10}.{count % 10}%" }
 
 // West to east, and then north to south.
 pub fn dimensions(rect: Rect) -> Text { "{metres(rect.x.length())} × {metres(rect.y.length())}" }
 
 expect [900, 950, 905, 120925].map(metres) == ["9", "9.5", "9.05", "1,209.25"]
-expect square_metres(719_999) == "71.99" and square_metres_rounded_up(710_001) == "71.01"
+expect square_metres(719_999) == "71.99"
 expect percent(994, 10_000) == "9.9%" and percent(995, 10_000) == "10.0%"

@@ -26,8 +26,8 @@ pub fn rule(check: Check, required: Requirements) -> Text {
 pub fn remark(check: Check, is_met: Bool, layout: Layout, totals: Statement) -> Text? {
   match check {
     :open_space => {
-      needed = figures.square_metres_rounded_up(totals.open_space_needed)
-      "Usable parks have {square_metres(totals.open_space)} m², and {needed} m² is needed."
+      (usable, needed) = figures.open_space_and_need(totals)
+      "Usable parks have {usable} m², and {needed} m² is needed."
     }
     :entrance if not layout.is_entrance_on_site() => "It runs past the corner of the site."
     :entrance if not is_met => {

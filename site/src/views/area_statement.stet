@@ -2,15 +2,23 @@
 import ../figures
 import ../rules/statement { Statement }
 
-data Heading { key class: Literal, label: Text, area: Int }
+data Heading { key class: Literal, label: Text, area: Int, percent: Text }
+
+fn headings_of(totals: Statement) -> List<Heading> {
+  [
+    heading_for("plot", "Plots", totals.plots, totals),
+    heading_for("road", "Roads", totals.roads, totals),
+    Heading { class: "park", label: "Parks", area: totals.parks, percent: figures.parks(totals) },
+    heading_for("fault", "Not assigned", totals.unassigned, totals),
+  ]
+}
+
+fn heading_for(class: Literal, label: Str, area: Int, totals: Statement) -> Heading {
+  Heading { class, label, area, percent: figures.percent(area, totals.site) }
+}
 
 pub view AreaStatement(totals: Statement) {
-  headings = [
-    Heading { class: "plot", label: "Plots", area: totals.plots },
-    Heading { class: "road", label: "Roads", area: totals.roads },
-    Heading { class: "park", label: "Parks", area: totals.parks },
-    Heading { class: "fault", label: "Not assigned", area: totals.unassigned },
-  ].filter(heading => heading.area > 0)
+  headings = headings_of(totals).filter(heading => heading.area > 0)
 
   <div class="area-bar" aria-hidden="true">
     for heading in headings {
@@ -22,18 +30,18 @@ pub view AreaStatement(totals: Statement) {
   </div>
   <dl class="areas">
     for heading in headings {
-      <Area area={heading.area} site={totals.site}>
+      <Area area={heading.area} percent={heading.percent}>
         <span class="swatch {heading.class}"></span>{heading.label}
       </Area>
     }
-    <Area area={totals.site} site={totals.site}>"Whole site"</Area>
+    <Area area={totals.site} percent="100.0%">"Whole site"</Area>
   </dl>
 }
 
-view Area(area: Int, site: Int, children: view()) {
+view Area(area: Int, percent: Str, children: view()) {
   <div>
     <dt>children()</dt>
     <dd>"{figures.square_metres(area)} m²"</dd>
-    <dd class="muted">{figures.percent(area, site)}</dd>
+    <dd class="muted">{percent}</dd>
   </div>
 }
