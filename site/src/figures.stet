@@ -23,43 +23,26 @@ pub fn percent(part: Int, whole: Int) -> Text { tenths(nearest_thousandths(part,
 
 fn nearest_thousandths(part: Int, whole: Int) -> Int { (part * 1000 + whole / 2) / whole }
 
-pub fn open_space(totals: Statement) -> Text { tenths(open_thousandths(totals)) }
+pub fn open_space(totals: Statement) -> Text { tenths(open_thousandths(totals.open_space, totals)) }
 
-fn open_thousandths(totals: Statement) -> Int {
-  spec is_real = totals.site > 0 and totals.open_space >= 0
-  claim if is_real {
-    (result * totals.site - totals.open_space * 1000).abs() < totals.site
-  }
+pub fn parks(totals: Statement) -> Text { tenths(open_thousandths(totals.parks, totals)) }
 
-  // The figure reaches the required one just when there's enough. `statement_of` claims the
-  // condition here of the layout's own requirement.
+// An area that a reader will compare with the open space that's required, as a part of the site.
+fn open_thousandths(area: Int, totals: Statement) -> Int {
+  spec is_real = totals.site > 0 and area >= 0
+  claim if is_real { (result * totals.site - area * 1000).abs() < totals.site }
+
+  // The figure reaches the required one just when the area is enough. The condition here follows
+  // from what `statement_of` claims of the layout's own requirement.
   claim every required: Percent {
     if is_real
-        and totals.has_enough_open_space()
-          == (totals.open_space * 1000 >= totals.site * required.units) {
-      (result >= required.units) == totals.has_enough_open_space()
+        and (area >= totals.open_space_needed) == (area * 1000 >= totals.site * required.units) {
+      (result >= required.units) == (area >= totals.open_space_needed)
     }
   }
 
-  if totals.has_enough_open_space() { return nearest_thousandths(totals.open_space, totals.site) }
-  totals.open_space * 1000 / totals.site
-}
-
-pub fn parks(totals: Statement) -> Text { tenths(park_thousandths(totals)) }
-
-fn park_thousandths(totals: Statement) -> Int {
-  spec is_real = totals.site > 0 and totals.parks >= 0
-  claim if is_real {
-    (result * totals.site - totals.parks * 1000).abs() < totals.site
-  }
-
-  claim every required: Percent {
-    if is_real and 0 <= totals.open_space_needed * 1000 - totals.site * required.units < 1000 {
-      (result >= required.units) == (totals.parks >= totals.open_space_needed)
-    }
-  }
-
-  nearest_thousandths(totals.parks, totals.site)
+  if area >= totals.open_space_needed { return nearest_thousandths(area, totals.site) }
+  area * 1000 / totals.site
 }
 
 // The open space that there is and that's needed, in square metres.
@@ -75,7 +58,9 @@ fn open_and_needed_hundredths(totals: Statement) -> (Int, Int) {
       and (result.0 >= result.1) == totals.has_enough_open_space()
   }
 
-  (totals.open_space / 100, totals.open_space_needed.ceil_div(100))
+  needed = totals.open_space_needed
+  rounded = if totals.has_enough_open_space() { needed / 100 } else { needed.ceil_div(100) }
+  (totals.open_space / 100, rounded)
 }
 
 fn tenths(count: Int) -> Text { "{count / 10}.{count % 10}%" }
