@@ -106,3 +106,12 @@ test "Undo goes back 200 changes" {
   tab.press("ctrl+z")
   expect tab.is_disabled("Undo") and tab.value("Title of the layout") == "New layout"
 }
+
+test "Delete that's held down deletes only the part that was selected" {
+  tab = open_tab("/")
+  click_piece(tab, "Plot 1")
+  tab.key_down("delete")
+  for _ in 0..3 { tab.key_repeat("delete") }
+  tab.key_up("delete")
+  expect figures_shown(tab)[0] == "49 of 49"
+}
