@@ -115,3 +115,15 @@ test "Delete that's held down deletes only the part that was selected" {
   tab.key_up("delete")
   expect figures_shown(tab)[0] == "49 of 49"
 }
+
+test "no key that's held down goes on to remove any more of the outline" {
+  set_time_limit(120s)
+  command = each(Command.all)
+  chord = command.keys.replace("mod", "ctrl").split('+').list()
+  tab = open_tab("/")
+  click_piece(tab, "Plot 1")
+  for key in chord { tab.key_down(key) }
+  after_one_press = rows(tab).size
+  for _ in 0..3 { tab.key_repeat(chord[chord.size - 1]) }
+  expect rows(tab).size >= after_one_press
+}
