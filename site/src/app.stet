@@ -45,6 +45,8 @@ view Page() {
     if grips.is_dragging {
       if key.key == "Escape" { grips.cancel() }
     } else if @listener.press(key, commands.as_shortcuts(commands.available)) is some(command) {
+      // A deletion selects the parent, which a key that's held would delete next.
+      if key.repeat and command == :remove { return }
       if key.in_text_field { run_from_field(command) } else { commands.run(command) }
     }
   }
