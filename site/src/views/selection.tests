@@ -27,3 +27,13 @@ test "the way to a plot on Park Lane is by the nearer street" {
   route = tab.attribute(css("#plan .route"), "points") else ""
   expect route.contains("7800,9750") and route.ends_with("14100,5849")
 }
+
+test "the keyboard can pick a street that has copies, and trace the way to it" {
+  tab = open_tab("/")
+  select(tab, "Street")
+  for key in ["down", "down", "enter"] { tab.press(key) }
+  expect tab.value("Name") == "Cross street" and tab.count(css("#plan .picked")) == 0
+  for _ in 0..2 { tab.press("alt+n") }
+  expect tab.texts(css(".details dd")) == ["72 × 9 m", "648 m²"]
+  expect drawn(tab, ".picked") == "0 5400 7200 900" and tab.count(css("#plan .route")) == 1
+}
