@@ -1,5 +1,9 @@
 import test_tabs { css, open_tab }
-import ../driving { click_piece, drawn, select }
+import ../driving { click_piece, drawn, open_file, select }
+import ../rules/helpers { small_site }
+import ../rules/layout { as_json }
+import ../rules/outline { Part }
+import ../rules/sketch { across, lengthwise, park, plot, road }
 
 with test_tabs
 
@@ -36,4 +40,27 @@ test "the keyboard can pick a street that has copies, and trace the way to it" {
   for _ in 0..2 { tab.press("alt+n") }
   expect tab.texts(css(".details dd")) == ["72 × 9 m", "648 m²"]
   expect drawn(tab, ".picked") == "0 5400 7200 900" and tab.count(css("#plan .route")) == 1
+}
+
+test "the keyboard reaches every piece that a pointer can" {
+  set_time_limit(120s)
+  site = small_site(across([
+    lengthwise([Part { ..park(:fixed(9)), copies: 2 }, plot(:fixed(7), copies: 2)], copies: 2),
+    road(:fixed(4)),
+    lengthwise([plot(:fixed(50))], :fixed(3), copies: 2),
+  ]))
+  tab = open_tab("/")
+  open_file(tab, as_json(site))
+  select(tab, "Whole site")
+  var reached = Set<Text>()
+  for _ in site.outline.ids() {
+    for _ in 0..4 {
+      tab.press("alt+n")
+      if tab.count(css("#plan .picked")) == 1 { reached.add(drawn(tab, ".picked")) }
+    }
+
+    for key in ["down", "enter"] { tab.press(key) }
+  }
+
+  expect reached.size == tab.count(css("#plan .piece"))
 }
