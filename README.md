@@ -12,7 +12,7 @@ It's written in Stet, whose pages are experimental. It has only been tried in Ch
 ## Using it
 
 - **Outline.** Each branch cuts its rectangle across or lengthwise. Each of its parts has a fixed width or shares of what's left, and may have copies, as for a row of plots. Select a part to turn, mirror, split or resize it, and drag its row to move it. Undo goes back 200 changes.
-- **Plan.** Click a plot to see its way in from the entrance, its frontage and what its margins leave. Drag a grip to change a width, and click a faint arrow to move the entrance.
+- **Plan.** Click a plot to see its way in from the entrance, its frontage and what its margins leave, or step through a part's pieces with Next copy. Drag a grip to change a width, and click a faint arrow to move the entrance.
 - **Checks** says what fails and why. **Schedule** lists the plots, and downloads them as CSV.
 - **Site and rules** has the site's size, its entrance and the requirements. Those that it starts with are only typical, and aren't any one state's.
 - **Trials** keeps layouts to compare. **Sheet** is for printing, and **Save** and **Open** use a file.

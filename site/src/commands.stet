@@ -14,6 +14,7 @@ pub table Command  | label: Str         | keys: Str     | hint: Str {
   later            | "Move down"        | "alt+down"    | "Swap with the part to the south or east"
   duplicate        | "Duplicate"        | "mod+d"       | "Put a copy after this part"
   separate         | "Separate copies"  | "alt+s"       | "Make each copy a part of its own"
+  next_copy | "Next copy" | "alt+n" | "Pick this part's next copy in the plan"
   remove           | "Delete"           | "delete"      | "Delete this part and all that it holds"
   undo             | "Undo"             | "mod+z"       | "Undo"
   redo             | "Redo"             | "mod+shift+z" | "Redo"
@@ -22,6 +23,7 @@ pub table Command  | label: Str         | keys: Str     | hint: Str {
 pub live available = Command.all.filter(command => match command {
   :undo => session.can_undo
   :redo => session.can_redo
+  :next_copy => session.selected_pieces.size > 1
   else => edit_for(command, session.selected, session.layout.outline) is not none
 })
 
@@ -29,6 +31,7 @@ pub fn run(command: Command) {
   match command {
     :undo => session.step_back()
     :redo => session.step_forward()
+    :next_copy => session.pick_next_copy()
     else => if edit_for(command, session.selected, session.layout.outline) is some(change) {
       session.edit_selected(change)
     }

@@ -41,11 +41,12 @@ var picked_copy: Int? = none
 pub live selected: Part = @layout.outline.find(@selected_id) else @layout.outline
 pub live selected_rects = rects_of(@selected.id, @layout.outline, @layout.site())
 
+// The indexes of the selected part's own pieces.
+pub live selected_pieces = indexes_of(@selected.id, @parcels)
+
 // The index of the piece whose details show.
-pub live picked: Size? = {
-  indexes = indexes_of(@selected.id, @parcels)
-  if indexes.size == 1 { indexes[0] } else { indexes.get(try @picked_copy) }
-}
+pub live picked: Size? =
+  if @selected_pieces.size == 1 { @selected_pieces[0] } else { @selected_pieces.get(try @picked_copy) }
 
 // The one rectangle that stands for the selected part: the picked piece's, or else its first.
 pub live focused_rect: Rect? = {
@@ -68,6 +69,12 @@ pub fn pick(index: Int) {
   parcel = @parcels.get(index) else return
   @selected_id = parcel.piece.part
   @picked_copy = @parcels[..index].count(other => other.piece.part == parcel.piece.part)
+}
+
+// After the last copy comes the first again.
+pub fn pick_next_copy() {
+  next = (@picked_copy else -1) + 1
+  @picked_copy = if next < @selected_pieces.size { next } else { 0 }
 }
 
 var layout_before: Layout? = none

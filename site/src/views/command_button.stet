@@ -19,6 +19,7 @@ pub view CommandButton(command: Command, has_words: Bool = false) {
         :later => icons.arrow_down
         :duplicate => icons.copy_plus
         :separate => icons.ungroup
+        :next_copy => icons.step_forward
         :remove => icons.trash
         :undo => icons.undo_2
         :redo => icons.redo_2

@@ -19,6 +19,7 @@ pub view Inspector(part: Part) {
         on.change={edit_part(part.id, :rename(value.trim()))}
       />
       <span class="muted size">{size_text()}</span>
+      <CommandButton command={:next_copy}/>
     </div>
     match part.content {
       :land(use) => <UseChoice part={part} current={use}/>
