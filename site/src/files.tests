@@ -87,3 +87,16 @@ test "a title that's being typed isn't lost to a reload" {
   tab.reload()
   expect tab.value("Title of the layout") == "Shanti Nagar"
 }
+
+const unreadable_layout =
+  "The layout that was saved in this browser can't be read, so this is an example."
+
+const unreadable_trials = "The trials that were saved in this browser can't be read."
+
+test "a saved layout that can't be read isn't passed off as the planner's own" {
+  tab = open_tab("/")
+  enter(tab, "Title of the layout", "Mine")
+  tab.store(:local, "layout", (tab.stored(:local, "layout") else "")[..300])
+  tab.reload()
+  expect tab.is_visible(unreadable_layout)
+}
