@@ -100,3 +100,25 @@ test "a saved layout that can't be read isn't passed off as the planner's own" {
   tab.reload()
   expect tab.is_visible(unreadable_layout)
 }
+
+test "whatever's saved and can't be read is reported, and set aside at the next save" {
+  set_time_limit(120s)
+  (key, notice) = each(("layout", unreadable_layout), ("trials", unreadable_trials))
+  tab = open_tab("/")
+  enter(tab, "Title of the layout", "Mine")
+  tab.click(role(:tab, "Trials"))
+  tab.click("Keep this layout as a trial")
+  expect tab.stored_keys(:local).sorted() == ["layout", "trials"] and not tab.is_visible(notice)
+
+  good = tab.stored(:local, key) else ""
+  damaged =
+    each(good[..300], good.replace(`"park"`, `"school"`), good.replace(`"id":2,`, `"id":1,`))
+  tab.store(:local, key, damaged)
+  tab.reload()
+  expect tab.is_visible(notice)
+
+  enter(tab, "Title of the layout", "Afresh")
+  tab.click(role(:tab, "Trials"))
+  tab.click("Keep this layout as a trial")
+  expect tab.stored(:local, "{key}.unread") == damaged
+}
