@@ -31,6 +31,7 @@ The brief is in SPEC.md. Where that's silent, this is what was decided.
 - A branch that's turned keeps its rectangle, so its shares stretch to fit. Land that's left over, and the odd centimetres of shares, aren't turned or mirrored with the parts: they stay toward the south or east.
 - The entrance stays where it is when roads move, and the requirements carry over when you start from an example. A trial or a file has its own, and the page says so if they differ from yours.
 - Opening an example, a file or a trial first keeps the layout that was open as a trial, unless it's kept already or is an example that hasn't been changed.
+- If the layout or the trials that the browser has kept can't be read, the page says so and goes on without them. At the next save, their text is set aside in the browser's storage, under "layout.unread" or "trials.unread".
 - A site is at most 2,000 m each way. An outline has at most 12 levels, and 2,000 pieces counting its copies, but not the land that's left over beside them.
 
 ## What's proved

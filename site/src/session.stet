@@ -23,6 +23,16 @@ live saved = storage.slot(
   on.outside_change: forget_history(),
 )
 
+task report_unreadable {
+  run while @saved.is_unreadable
+
+  toasts.show(
+    "The layout that was saved in this browser can't be read, so this is an example.",
+    kind: :error,
+    duration: 0s,
+  )
+}
+
 // What a drag would make of the layout. It's shown, but isn't saved until the drag ends.
 var preview: Layout? = none
 

@@ -16,6 +16,12 @@ live kept = storage.slot("trials", Kept {}, to_text: as_json)
 
 pub live all = @kept.value.trials
 
+task report_unreadable {
+  run while @kept.is_unreadable
+
+  toasts.show("The trials that were saved in this browser can't be read.", kind: :error, duration: 0s)
+}
+
 fn as_json(value: Kept) -> Text {
   json.encode_deep(value) catch _ { panic("an outline is only a few levels deep") }
 }
