@@ -122,3 +122,13 @@ test "whatever's saved and can't be read is reported, and set aside at the next 
   tab.click("Keep this layout as a trial")
   expect tab.stored(:local, "{key}.unread") == damaged
 }
+
+test "a file with a requirement that the page doesn't know is refused" {
+  tab = open_tab("/")
+  tab.click(role(:tab, "Site and rules"))
+  enter(tab, "Frontage", "10")
+  tab.click("Save")
+  open_file(tab, tab.downloads()[0].text().replace(`"frontage"`, `"frontge"`))
+  expect tab.value("Frontage") == "10"
+  expect tab.is_visible("That file isn't a layout that this page can read.")
+}
