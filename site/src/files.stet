@@ -16,9 +16,9 @@ pub action open(file: File) {
   queue if running
 
   text = await Files.read_text(file) else ""
-  if json.try_decode<Layout>(text) is some(layout) {
-    session.open(Layout { ..layout, outline: numbered(layout.outline) })
-  } else {
-    toasts.show("That file isn't a layout that this page can read.", kind: :error)
+  layout = json.decode_saved<Layout>(text) catch _ {
+    return toasts.show("That file isn't a layout that this page can read.", kind: :error)
   }
+
+  session.open(Layout { ..layout, outline: numbered(layout.outline) })
 }
