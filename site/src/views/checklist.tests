@@ -1,4 +1,4 @@
-import test_tabs { css, open_tab }
+import test_tabs { css, open_tab, role }
 import ../driving { click_piece, drawn, enter, figures_shown, select, start_from }
 
 with test_tabs
@@ -62,4 +62,28 @@ test "a picked plot shows its measurements, and what it fails" {
   enter(tab, "Copies", "16")
   expect tab.texts(css(".details p"))
     == ["It has 4.5 m of frontage, and needs 6 m. It has 67.5 m², and needs 72 m²."]
+}
+
+test "a street that ends on the seam between two roads is given the real reason" {
+  tab = open_tab("/")
+  tab.click(role(:tab, "Site and rules"))
+  enter(tab, "Junction width", "6")
+  select(tab, "Main Road")
+  tab.click("Split across")
+  tab.click(role(:tab, "Checks"))
+
+  // The middle street has 4.5 m on each half of the main road.
+  expect tab.texts(css(".unmet .remark"))
+    == ["Cross street: No single piece of connected road meets it along 6 m or more."]
+}
+
+test "so is an entrance that lies on such a seam" {
+  tab = open_tab("/")
+  tab.click(role(:tab, "Site and rules"))
+  enter(tab, "Junction width", "7")
+  select(tab, "Main Road")
+  tab.click("Split lengthwise")
+  tab.click(role(:tab, "Checks"))
+  expect tab.texts(css(".unmet .remark"))[0]
+    == "No single piece of road meets it along 7 m or more."
 }
