@@ -31,7 +31,7 @@ pub fn remark(check: Check, is_met: Bool, layout: Layout, totals: Statement) -> 
     }
     :entrance if not layout.is_entrance_on_site() => "It runs past the corner of the site."
     :entrance if not is_met => {
-      "No road meets it along {metres(layout.requirements.junction.units)} m or more."
+      "No single piece of road meets it along {metres(layout.requirements.junction.units)} m or more."
     }
     else => none
   }
@@ -63,7 +63,7 @@ pub fn explain_fault(
     :cut_off | :no_access if touches_a_corner(parcel, parcels) => {
       "It meets a connected road at a corner, which doesn't count."
     }
-    :cut_off => "No connected road meets it along {metres(required.junction.units)} m or more."
+    :cut_off => "No single piece of connected road meets it along {metres(required.junction.units)} m or more."
     :no_access => "It shares no edge with a connected road."
     :too_narrow => {
       least = if parcel.piece.is_used_as(:road) { required.road_width } else { required.park_width }
