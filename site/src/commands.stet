@@ -14,7 +14,7 @@ pub table Command  | label: Str         | keys: Str     | hint: Str {
   later            | "Move down"        | "alt+down"    | "Swap with the part to the south or east"
   duplicate        | "Duplicate"        | "mod+d"       | "Put a copy after this part"
   separate         | "Separate copies"  | "alt+s"       | "Make each copy a part of its own"
-  next_copy | "Next copy" | "alt+n" | "Pick this part's next copy in the plan"
+  next_copy        | "Next copy"        | "alt+n"       | "Pick this part's next copy in the plan"
   remove           | "Delete"           | "delete"      | "Delete this part and all that it holds"
   undo             | "Undo"             | "mod+z"       | "Undo"
   redo             | "Redo"             | "mod+shift+z" | "Redo"

@@ -55,8 +55,11 @@ pub live selected_rects = rects_of(@selected.id, @layout.outline, @layout.site()
 pub live selected_pieces = indexes_of(@selected.id, @parcels)
 
 // The index of the piece whose details show.
-pub live picked: Size? =
-  if @selected_pieces.size == 1 { @selected_pieces[0] } else { @selected_pieces.get(try @picked_copy) }
+pub live picked: Size? = if @selected_pieces.size == 1 {
+  @selected_pieces[0]
+} else {
+  @selected_pieces.get(try @picked_copy)
+}
 
 // The one rectangle that stands for the selected part: the picked piece's, or else its first.
 pub live focused_rect: Rect? = {

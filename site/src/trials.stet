@@ -19,7 +19,11 @@ pub live all = @kept.value.trials
 task report_unreadable {
   run while @kept.is_unreadable
 
-  toasts.show("The trials that were saved in this browser can't be read.", kind: :error, duration: 0s)
+  toasts.show(
+    "The trials that were saved in this browser can't be read.",
+    kind: :error,
+    duration: 0s,
+  )
 }
 
 fn as_json(value: Kept) -> Text {
