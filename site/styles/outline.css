@@ -24,6 +24,7 @@
 
 .inspector {
   display: grid;
+  grid-template-columns: minmax(0, 1fr);
   gap: 0.6rem;
   padding: 0.75rem 1rem;
   border-top: 1px solid var(--border);

@@ -100,3 +100,9 @@ test "fixing the width of a row whose plots differ by a centimetre keeps the row
   tab.click("Fixed width")
   expect tab.value("Width") == "9.85" and figures_shown(tab)[0] == "73 of 73"
 }
+
+test "the controls for a part fit in their pane" {
+  tab = open_tab("/")
+  click_piece(tab, "Plot 62")
+  expect not tab.overflows_horizontally(css(".inspector"))
+}
