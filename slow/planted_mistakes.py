@@ -44,8 +44,8 @@ MISTAKES = [
      "span.from + (span.length() - width) / 2", "span.from",
      test("rules/entrances.tests", "along the boundary")),
     ("short open space is rounded up", "figures.stet",
-     "  totals.open_space * 1000 / totals.site\n",
-     "  nearest_thousandths(totals.open_space, totals.site)\n",
+     "  area * 1000 / totals.site\n",
+     "  nearest_thousandths(area, totals.site)\n",
      test("views/settings.tests", "falls just short")),
     ("the plan gives its width as its length", "views/drawing.stet",
      "{figures.metres(length)} m", "{figures.metres(width)} m",

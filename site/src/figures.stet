@@ -71,3 +71,20 @@ pub fn dimensions(rect: Rect) -> Text { "{metres(rect.x.length())} × {metres(re
 expect [900, 950, 905, 120925].map(metres) == ["9", "9.5", "9.05", "1,209.25"]
 expect square_metres(719_999) == "71.99"
 expect percent(994, 10_000) == "9.9%" and percent(995, 10_000) == "10.0%"
+
+test "the open space that's needed is rounded up while there's too little" {
+  totals = Statement {
+    site: 7_100_010,
+    plots: 6_390_010,
+    roads: 0,
+    parks: 710_000,
+    unassigned: 0,
+    open_space: 710_000,
+    open_space_needed: 710_001,
+    buildable: 0,
+    plot_count: 1,
+    passing_plots: 0,
+  }
+
+  expect open_space_and_need(totals) == ("71", "71.01")
+}
