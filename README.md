@@ -9,18 +9,6 @@ It's written in Stet, whose pages are experimental. It has only been tried in Ch
     stet test           # runs the tests, many of them in Chromium
     stet release        # writes the site to site/dist
 
-## Questions for the owner
-
-The brief doesn't settle these. The first two can make a layout look better than it is, so decide them before anyone relies on the schedule.
-
-1. **Should a road that's too narrow give access?** It does now. The road fails its own check, but plots whose only road is 1 cm wide read "Passes", and the CSV doesn't mention the road. They could fail instead.
-2. **Should a plot that fails count as land left for building?** It does now, if it has access. If a building has to be 20 m wide, none of the first example's plots pass, and it still has 5,871 m². The total could count only those that pass.
-3. **Should roads that lie end to end make one junction?** They don't now, though they do make one frontage. With a junction width of 6 m, splitting the first example's main road across changes nothing on the ground, but cuts off a street and 14 plots.
-4. **Should parks that adjoin count as one?** Each is judged alone now, so splitting a park can leave its back half without access, and halve the open space.
-5. **Should a trial be judged by the requirements that are entered now?** It keeps its own, and opening it brings them back. The page says so when they differ.
-6. **Should a square plot face the way that leaves the most to build on?** It faces the first of north, east, south and west. So a 12 m square with roads on three sides has 48 m² or 45 m², depending on how it's turned.
-7. **Should a turn or a mirror carry left-over land with it?** It stays at the south or east, so the result isn't a true reflection until that land is used.
-
 ## Using it
 
 - **Outline.** Each branch cuts its rectangle across or lengthwise. Each of its parts has a fixed width or shares of what's left, and may have copies, as for a row of plots. Select a part to turn, mirror, split or resize it, and drag its row to move it, or press Alt, Shift and an arrow. Undo goes back 200 changes.
@@ -35,14 +23,17 @@ The brief is in SPEC.md. Where that's silent, this is what was decided.
 
 - Lengths are whole centimetres, so equal shares can differ by one.
 - A cut doesn't fit if its fixed widths, plus a centimetre for each share, exceed its room. Its land is then left whole and reported. Land that fixed widths leave over is reported too.
-- A road is connected if one piece of connected road, or the entrance, shares the junction width with it. A road's width is its shorter side. One that's too narrow fails a check, but still gives access.
-- Frontage is one unbroken stretch of one side, though it may run along several pieces of connected road. If several sides have enough, the shortest is the front, and a tie goes to the first of north, east, south and west.
-- Every side that touches a road, connected or not, keeps at least the front margin.
-- A plot without access has no land for building. One that fails another check still counts toward that total.
-- "Open space" is checked in both senses: the margins on each plot, and the parks' part of the whole site. A park counts only if it's wide enough and has a plot's frontage.
+- A piece of road is wide enough if it lies wholly within a rectangle that's all road, in any number of pieces, and is at least the least road width each way.
+- A junction is one unbroken stretch of one side of a piece of road, or of the entrance, that lies along road and is at least the junction width long. It may run along several pieces, and joins that piece, or the entrance, to each of them, both ways. A corner never joins. A road is connected just when a chain of junctions leads to it from the entrance.
+- Junctions have a limit: where both sides of a meeting are in pieces, none of which has such a stretch, there's no junction. So with a junction width of 6 m, two 4.5 m halves of a street don't join the two halves that carry on from them.
+- A road that's too narrow gives no frontage, to a plot or a park. One that would have had access but for that is told that its road is too narrow. Such a road can still be connected, and still leads on to other roads.
+- Frontage is one unbroken stretch of one side, though it may run along several pieces of connected road that are wide enough. If several sides have enough, the shortest is the front, and a tie goes to the first of north, east, south and west, even if another would leave more to build on.
+- Every side that touches a road, even one that's cut off or too narrow, keeps at least the front margin.
+- A plot without access has no land for building. One that fails another check keeps its own figure in the schedule and the CSV, but the total left for building counts only plots that pass. The schedule and the sheet say how much is left out.
+- "Open space" is checked in both senses: the margins on each plot, and the parks' part of the whole site. A park counts if it's wide enough by itself, and either has a plot's frontage or shares an edge of at least the least park width with one park that counts, and so on down a chain. A corner never does.
 - A branch that's turned keeps its rectangle, so its shares stretch to fit. Land that's left over isn't turned or mirrored with the parts, and stays at the south or east. The odd centimetres of shares are dealt out afresh, so a part may gain or lose one.
 - Giving a share a fixed width takes that of its narrowest copy, which may leave a few centimetres over.
-- The entrance stays where it is when roads move, and the requirements carry over when you start from an example. A trial or a file has its own, and the page says so if they differ from yours.
+- The entrance stays where it is when roads move, and the requirements carry over when you start from an example. A trial or a file keeps its own, is judged by them, and brings them back when it's opened. The page says so if they differ from yours.
 - Opening an example, a file or a trial first keeps the layout that was open as a trial, unless it's kept already or is an example that hasn't been changed.
 - If the layout or the trials that the browser has kept can't be read, the page says so and goes on without them. At the next save, their text is set aside in the browser's storage, under "layout.unread" or "trials.unread".
 - A file is refused if it has anything that the page doesn't know. A requirement that it leaves out gets the typical figure.
