@@ -1,4 +1,4 @@
-import ./layout { Entrance, Layout }
+import ./layout { Entrance, Layout, Requirements }
 import ./outline { Part, numbered }
 import ./sketch { across, lengthwise, park, plot, road }
 
@@ -15,6 +15,19 @@ pub fn one_street() -> Layout {
     road(:fixed(9), name: "Street"),
     lengthwise([park(:fixed(16), name: "Green"), plot(copies: 2)], name: "South row"),
   ]))
+}
+
+// A site of 60 m by 39 m. `middle` takes the 9 m between two rows of six plots, and the entrance.
+pub fn street_of(middle: Part) -> Layout {
+  row = lengthwise([plot(copies: 6)], :fixed(15))
+  Layout {
+    title: "The street",
+    width: 60,
+    length: 39,
+    entrance: Entrance { side: :west, offset: 15, width: 9 },
+    outline: numbered(across([row, middle, row])),
+    requirements: Requirements { open_space: 0 },
+  }
 }
 
 // A site of 60 m by 54 m that fails every check. Its entrance runs past the north-east corner.
