@@ -41,6 +41,53 @@ pub fn rough_layout(seed: Int) -> Layout {
   Layout { ..even_layout(seed), width: length_of(width), length: length_of(length) }
 }
 
+// A site of a few centimetres each way, with requirements to match. Its pieces are so small that
+// their edges often line up, and that a model can visit all of its land.
+pub fn tiny_layout(seed: Int) -> Layout {
+  var rng = random.new(seed)
+  (width, length) = (8 + rng.below(7), 8 + rng.below(7))
+  uses = List.filled(2 + rng.below(6), Use.road) + List.filled(1 + rng.below(5), Use.park) + [Use.plot, Use.plot]
+  outline = Part { id: 0, content: :cut(tiny_cut(edit rng, width, length, uses)) }
+  offset = Distance(Metres.units(rng.below(5)))
+  Layout {
+    title: "Tiny",
+    width: length_of(width),
+    length: length_of(length),
+    entrance: Entrance { side: Side.all[rng.below(4)], offset, width: length_of(3 + rng.below(6)) },
+    outline: numbered(outline),
+    requirements: Requirements {
+      frontage: length_of(1 + rng.below(3)),
+      plot_area: 0,
+      building_width: length_of(1 + rng.below(2)),
+      margins: Margins { front: 0.01, rear: 0, side: 0 },
+      park_width: length_of(1 + rng.below(3)),
+      road_width: length_of(1 + rng.below(4)),
+      junction: length_of(1 + rng.below(4)),
+    },
+  }
+}
+
+fn tiny_cut(edit rng: Rng, width: Int, length: Int, uses: [Use]) -> Cut {
+  direction = if rng.below(width + length) < length { Direction.across } else { Direction.lengthwise }
+  var parts = List<Part>(), room = if direction == :across { length } else { width }
+  most = room * 2 / 3 + 1
+  while room > 0 {
+    size = min(room, 1 + rng.below(most))
+    (inner_width, inner_length) = if direction == :across { (width, size) } else { (size, length) }
+    area = inner_width * inner_length
+    content = if area < width * length and area > 6 + rng.below(20) {
+      Content.cut(tiny_cut(edit rng, inner_width, inner_length, uses))
+    } else {
+      Content.land(uses[rng.below(uses.size)])
+    }
+
+    parts.push(Part { id: 0, width: :fixed(length_of(size)), content })
+    room -= size
+  }
+
+  Cut { direction, parts }
+}
+
 // Moves the entrance onto a road, if one reaches the boundary.
 pub fn entered(layout: Layout) -> Layout {
   entrance = entrances.nearest_opening(layout, survey.survey(layout)) else layout.entrance

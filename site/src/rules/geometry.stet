@@ -43,7 +43,11 @@ pub fn Rect.area(self) -> Int {
   @x.length() * @y.length()
 }
 
-pub fn Rect.narrowest(self) -> Int { min(@x.length(), @y.length()) }
+pub fn Rect.narrowest(self) -> Int {
+  claim result == min(@x.to - @x.from, @y.to - @y.from)
+
+  min(@x.length(), @y.length())
+}
 
 // From middle to middle, along the streets of a grid.
 pub fn Rect.distance_to(self, other: Rect) -> Int {
@@ -52,6 +56,10 @@ pub fn Rect.distance_to(self, other: Rect) -> Int {
 
 // Whether the square centimetre whose north-west corner is at x, y is part of this rectangle.
 pub spec fn Rect.has(self, x: Int, y: Int) -> Bool { @x.from <= x < @x.to and @y.from <= y < @y.to }
+
+pub spec fn Rect.is_within(self, other: Rect) -> Bool {
+  other.x.from <= @x.from and @x.to <= other.x.to and other.y.from <= @y.from and @y.to <= other.y.to
+}
 
 pub table Side | label: Str {
   north        | "North"

@@ -4,6 +4,7 @@ import ./cutting { Land, Piece }
 import ./geometry { Rect, Side }
 import ./layout { Layout, Requirements }
 import ./margins { Margins, depth_from }
+import ./road_widths { is_wide_enough }
 import ./roads { Route, is_route }
 
 pub const square_metre = 10_000
@@ -68,6 +69,14 @@ pub fn survey(layout: Layout) -> List<Parcel> {
   claim every route: Route {
     if is_route(route, all, layout.gate(), junction) {
       result[route[route.size - 1]].route is not none
+    }
+  }
+
+  // A road fails for its width just when no rectangle that's all road and wide enough holds it.
+  claim every parcel in result {
+    if parcel.piece.land == :used(:road) {
+      parcel.faults.has(:too_narrow)
+        == not is_wide_enough(parcel.piece.rect, all, layout.requirements.road_width.units)
     }
   }
 
