@@ -67,7 +67,8 @@ pub fn explain_fault(
     :no_access => "It shares no edge with a connected road."
     :too_narrow => {
       least = if parcel.piece.is_used_as(:road) { required.road_width } else { required.park_width }
-      "It's {metres(rect.narrowest())} m wide, and needs {metres(least.units)} m."
+      with_others = if parcel.widest == rect { "" } else { " with the road that adjoins it" }
+      "It's {metres(parcel.width())} m wide{with_others}, and needs {metres(least.units)} m."
     }
     :short_frontage => {
       length = parcel.access.frontage()?.span.length() else 0

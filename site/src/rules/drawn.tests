@@ -46,7 +46,9 @@ pub fn rough_layout(seed: Int) -> Layout {
 pub fn tiny_layout(seed: Int) -> Layout {
   var rng = random.new(seed)
   (width, length) = (8 + rng.below(7), 8 + rng.below(7))
-  uses = List.filled(2 + rng.below(6), Use.road) + List.filled(1 + rng.below(5), Use.park) + [Use.plot, Use.plot]
+  uses = List.filled(2 + rng.below(6), Use.road)
+    + List.filled(1 + rng.below(5), Use.park)
+    + [Use.plot, Use.plot]
   outline = Part { id: 0, content: :cut(tiny_cut(edit rng, width, length, uses)) }
   offset = Distance(Metres.units(rng.below(5)))
   Layout {
@@ -68,7 +70,12 @@ pub fn tiny_layout(seed: Int) -> Layout {
 }
 
 fn tiny_cut(edit rng: Rng, width: Int, length: Int, uses: [Use]) -> Cut {
-  direction = if rng.below(width + length) < length { Direction.across } else { Direction.lengthwise }
+  direction = if rng.below(width + length) < length {
+    Direction.across
+  } else {
+    Direction.lengthwise
+  }
+
   var parts = List<Part>(), room = if direction == :across { length } else { width }
   most = room * 2 / 3 + 1
   while room > 0 {

@@ -20,6 +20,8 @@ pub fn Span.length(self) -> Int {
 pub fn Span.middle(self) -> Int { (@from + @to) / 2 }
 pub fn Span.has(self, at: Int) -> Bool { @from <= at < @to }
 
+pub fn Span.overlaps(self, other: Span) -> Bool { @from < other.to and other.from < @to }
+
 pub fn Span.overlap(self, other: Span) -> Span? {
   span_between(max(@from, other.from), min(@to, other.to))
 }
@@ -58,7 +60,10 @@ pub fn Rect.distance_to(self, other: Rect) -> Int {
 pub spec fn Rect.has(self, x: Int, y: Int) -> Bool { @x.from <= x < @x.to and @y.from <= y < @y.to }
 
 pub spec fn Rect.is_within(self, other: Rect) -> Bool {
-  other.x.from <= @x.from and @x.to <= other.x.to and other.y.from <= @y.from and @y.to <= other.y.to
+  other.x.from <= @x.from
+    and @x.to <= other.x.to
+    and other.y.from <= @y.from
+    and @y.to <= other.y.to
 }
 
 pub table Side | label: Str {

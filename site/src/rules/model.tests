@@ -57,6 +57,7 @@ test "a road is too narrow just when no wide rectangle of road holds it" (seed: 
   ground = ground_of(layout)
   for road in survey(layout).filter(parcel => parcel.piece.land == :used(:road)) {
     width = ground.width_of(road.piece.rect)
+    expect road.width() == width
     expect road.faults.has(:too_narrow) == (width < layout.requirements.road_width.units)
   }
 }

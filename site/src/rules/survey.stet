@@ -4,7 +4,7 @@ import ./cutting { Land, Piece }
 import ./geometry { Rect, Side }
 import ./layout { Layout, Requirements }
 import ./margins { Margins, depth_from }
-import ./road_widths { is_wide_enough }
+import ./road_widths { is_wide_enough, is_widest, widest_rects }
 import ./roads { Route, is_route }
 
 pub const square_metre = 10_000
@@ -20,17 +20,22 @@ pub type Fault =
   | no_room_to_build
 
 // A piece with what's known about it. Pieces are numbered from 1 for each use. Only a connected
-// road has a `route`, and only a plot with access has a `building`.
+// road has a `route`, and only a plot with access has a `building`. `widest` is the widest
+// rectangle of road that holds a road, and is any other piece's own.
 pub data Parcel {
   piece: Piece,
   number: Int,
   route: Route?,
+  widest: Rect,
   access: Access,
   building: Rect?,
   faults: List<Fault>,
 }
 
 pub fn Parcel.passes(self) -> Bool { @faults.is_empty() }
+
+// A road's width is that of the road on the ground, which may be more than its piece's.
+pub fn Parcel.width(self) -> Int { @widest.narrowest() }
 
 pub fn Parcel.building_area(self) -> Int { @building?.area() else 0 }
 
@@ -70,6 +75,10 @@ pub fn survey(layout: Layout) -> List<Parcel> {
     if is_route(route, all, layout.gate(), junction) {
       result[route[route.size - 1]].route is not none
     }
+  }
+
+  claim every parcel in result {
+    if parcel.piece.land == :used(:road) { is_widest(parcel.widest, parcel.piece.rect, all) }
   }
 
   // A road fails for its width just when no rectangle that's all road and wide enough holds it.
@@ -138,6 +147,7 @@ pub fn survey(layout: Layout) -> List<Parcel> {
 
   pieces = cutting.pieces(layout.outline, layout.site())
   routes = roads.trace(pieces, layout.gate(), layout.requirements.junction)
+  widest = widest_rects(pieces, layout.site())
   around = Surroundings {
     roads: pieces.filter(piece => piece.is_used_as(:road)).map(piece => piece.rect),
     connected: connected_rects(pieces, routes),
@@ -148,7 +158,10 @@ pub fn survey(layout: Layout) -> List<Parcel> {
   prove around.roads == every_road
 
   numbers = numbers_by_use(pieces)
-  parcels = List.filled_by(pieces.size, at => measure(pieces[at], numbers[at], routes[at], around))
+  parcels = List.filled_by(
+    pieces.size,
+    at => measure(pieces[at], numbers[at], routes[at], widest[at], around),
+  )
   prove every x: Int, y: Int {
     parcels.count(parcel => parcel.piece.rect.has(x, y))
       == pieces.count(piece => piece.rect.has(x, y))
@@ -232,8 +245,9 @@ fn numbers_by_use(pieces: [Piece]) -> List<Int> {
   numbers
 }
 
-fn measure(piece: Piece, number: Int, route: Route?, around: Surroundings) -> Parcel {
+fn measure(piece: Piece, number: Int, route: Route?, widest: Rect, around: Surroundings) -> Parcel {
   claim result.piece == piece and result.number == number and result.route == route
+  claim result.widest == widest
   claim result.access == access_of(piece.rect, around.connected, around.required.frontage)
   claim is_judged_fairly(result, around.required) and has_its_faults(result, around.required)
   claim is_built_within_a_plot(result)
@@ -250,13 +264,13 @@ fn measure(piece: Piece, number: Int, route: Route?, around: Surroundings) -> Pa
 
   faults = match piece.land {
     :used(:plot) => plot_faults(piece.rect, access, building, required)
-    :used(:road) => road_faults(piece.rect, route is not none, required)
+    :used(:road) => road_faults(widest, route is not none, required)
     :used(:park) => park_faults(piece.rect, access, required)
     :left_over => [Fault.left_over]
     :uncut(_) => [Fault.does_not_fit]
   }
 
-  Parcel { piece, number, route, access, building, faults }
+  Parcel { piece, number, route, widest, access, building, faults }
 }
 
 fn plot_faults(plot: Rect, access: Access, building: Rect?, required: Requirements) -> List<Fault> {
@@ -270,10 +284,10 @@ fn plot_faults(plot: Rect, access: Access, building: Rect?, required: Requiremen
   faults
 }
 
-fn road_faults(road: Rect, is_connected: Bool, required: Requirements) -> List<Fault> {
+fn road_faults(widest: Rect, is_connected: Bool, required: Requirements) -> List<Fault> {
   var faults = List<Fault>()
   if not is_connected { faults.push(:cut_off) }
-  if road.narrowest() < required.road_width.units { faults.push(:too_narrow) }
+  if widest.narrowest() < required.road_width.units { faults.push(:too_narrow) }
   faults
 }
 
@@ -331,7 +345,7 @@ spec fn deserves(fault: Fault, parcel: Parcel, required: Requirements) -> Bool {
   match (fault, land) {
     (:does_not_fit, :uncut(_)) | (:left_over, :left_over) => true
     (:cut_off, :used(:road)) => parcel.route is none
-    (:too_narrow, :used(:road)) => not is_at_least(rect, required.road_width.units)
+    (:too_narrow, :used(:road)) => not is_at_least(parcel.widest, required.road_width.units)
     (:too_narrow, :used(:park)) => not is_at_least(rect, required.park_width.units)
     (:no_access, :used(:plot | :park)) => parcel.access is :landlocked
     (:short_frontage, :used(:plot | :park)) => parcel.access is :too_little(_)
@@ -353,7 +367,7 @@ spec fn is_judged_fairly(parcel: Parcel, required: Requirements) -> Bool {
         and parcel.building is some(building)
         and is_at_least(building, required.building_width.units))
     :used(:road) => parcel.faults.is_empty()
-      == (parcel.route is not none and is_at_least(rect, required.road_width.units))
+      == (parcel.route is not none and is_at_least(parcel.widest, required.road_width.units))
     :used(:park) => parcel.faults.is_empty()
       == (parcel.access is :enough(_) and is_at_least(rect, required.park_width.units))
     :left_over => parcel.faults.has(:left_over)

@@ -62,7 +62,7 @@ view RoadNames(layout: Layout, parcels: [Parcel], lettering: Int) {
     note = if parcel.route is none {
       "not connected"
     } else {
-      "{figures.metres(rect.narrowest())} m"
+      "{figures.metres(parcel.width())} m"
     }
     <Caption
       class={if parcel.route is none { "on-cut-off-road" } else { "on-road" }}
