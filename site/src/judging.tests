@@ -2,7 +2,8 @@
 import test_tabs { BrowserTab, css, open_tab }
 import ./driving { figures_shown, open_file }
 import ./rules/helpers { street_of }
-import ./rules/layout { Layout, as_json }
+import ./rules/layout { Layout, Requirements, as_json }
+import ./rules/lengths { Length }
 import ./rules/sketch { across, lengthwise, road }
 
 with test_tabs
@@ -34,5 +35,30 @@ test "a narrow street in pieces is told the width that it has on the ground" {
     "Roads are at least 9 m wide",
     "Road 1: It's 8 m wide, and needs 9 m.",
     "Road 2: It's 8 m wide with the road that adjoins it, and needs 9 m.",
+  ]
+}
+
+fn with_junction(layout: Layout, junction: Length) -> Layout {
+  Layout { ..layout, requirements: Requirements { ..layout.requirements, junction } }
+}
+
+test "an entrance joins both halves of a street, if it's wide enough itself" {
+  halves = street_of(across([road(), road()]))
+  tab = opened(with_junction(halves, 6))
+  expect unmet(tab) == [] and figures_shown(tab)[0] == "12 of 12"
+  open_file(tab, as_json(with_junction(halves, 9.01)))
+  expect unmet(tab)[..2] == [
+    "The entrance opens onto a road",
+    "No unbroken stretch of road meets it along 9.01 m or more.",
+  ]
+}
+
+test "halves that meet halves have no junction, and aren't told that they meet at a corner" {
+  halves = across([road(), road()])
+  tab = opened(with_junction(street_of(lengthwise([halves, halves])), 6))
+  expect unmet(tab)[..3] == [
+    "Roads connect to the entrance",
+    "Road 3: It has no junction of 6 m or more with a connected road.",
+    "Road 4: It has no junction of 6 m or more with a connected road.",
   ]
 }

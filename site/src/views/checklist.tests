@@ -64,26 +64,16 @@ test "a picked plot shows its measurements, and what it fails" {
     == ["It has 4.5 m of frontage, and needs 6 m. It has 67.5 m², and needs 72 m²."]
 }
 
-test "a street that ends on the seam between two roads is given the real reason" {
+test "splitting the main road either way cuts nothing off" {
+  (split, junction) = each(("Split across", "6"), ("Split lengthwise", "7"))
   tab = open_tab("/")
   tab.click(role(:tab, "Site and rules"))
-  enter(tab, "Junction width", "6")
+  enter(tab, "Junction width", junction)
   select(tab, "Main Road")
-  tab.click("Split across")
-  tab.click(role(:tab, "Checks"))
 
-  // The middle street has 4.5 m on each half of the main road.
-  expect tab.texts(css(".unmet .remark"))
-    == ["Cross street: No single piece of connected road meets it along 6 m or more."]
-}
-
-test "so is an entrance that lies on such a seam" {
-  tab = open_tab("/")
-  tab.click(role(:tab, "Site and rules"))
-  enter(tab, "Junction width", "7")
-  select(tab, "Main Road")
-  tab.click("Split lengthwise")
+  // The middle street then has 4.5 m on each half, or else the entrance has 6 m on each.
+  tab.click(split)
   tab.click(role(:tab, "Checks"))
-  expect tab.texts(css(".unmet .remark"))[0]
-    == "No single piece of road meets it along 7 m or more."
+  expect figures_shown(tab)[..2] == ["73 of 73", "5,871 m²"]
+  expect tab.texts(css(".verdict")) == ["This layout meets every requirement."]
 }

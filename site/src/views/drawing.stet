@@ -59,11 +59,7 @@ view RoadNames(layout: Layout, parcels: [Parcel], lettering: Int) {
   for index, parcel in parcels key index {
     if not parcel.piece.is_used_as(:road) { continue }
     rect = parcel.piece.rect
-    note = if parcel.route is none {
-      "not connected"
-    } else {
-      "{figures.metres(parcel.width())} m"
-    }
+    note = if parcel.route is none { "not connected" } else { "{figures.metres(parcel.width())} m" }
     <Caption
       class={if parcel.route is none { "on-cut-off-road" } else { "on-road" }}
       within={rect}
