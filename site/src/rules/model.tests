@@ -2,7 +2,7 @@
 // tiny site, and shares none of the survey's geometry.
 import ./cutting { Piece }
 import ./drawn { tiny_layout }
-import ./geometry { Rect }
+import ./geometry { Rect, Side }
 import ./layout { Layout }
 import ./survey { survey }
 
@@ -21,6 +21,8 @@ fn ground_of(layout: Layout) -> Ground {
   Ground { layout, pieces, cells }
 }
 
+fn Ground.at(self, x: Int, y: Int) -> Int? { @cells.get((x, y)) }
+
 fn Ground.is_road(self, index: Int?) -> Bool {
   index is some(at) and @pieces[at].land == :used(:road)
 }
@@ -28,7 +30,7 @@ fn Ground.is_road(self, index: Int?) -> Bool {
 fn Ground.is_all_road(self, west: Int, east: Int, north: Int, south: Int) -> Bool {
   for x in west..east {
     for y in north..south {
-      if not @is_road(@cells.get((x, y))) { return false }
+      if not @is_road(@at(x, y)) { return false }
     }
   }
 
@@ -50,6 +52,54 @@ fn Ground.width_of(self, road: Rect) -> Int {
   }
 
   widest
+}
+
+// What's just outside each centimetre of one side, in order.
+fn Ground.beyond(self, rect: Rect, side: Side) -> List<Int?> {
+  (width, length) = (rect.x.to - rect.x.from, rect.y.to - rect.y.from)
+  match side {
+    :north => List.filled_by(width, at => @at(rect.x.from + at, rect.y.from - 1))
+    :east => List.filled_by(length, at => @at(rect.x.to, rect.y.from + at))
+    :south => List.filled_by(width, at => @at(rect.x.from + at, rect.y.to))
+    :west => List.filled_by(length, at => @at(rect.x.from - 1, rect.y.from + at))
+  }
+}
+
+// The pieces that a rectangle's own junctions run along.
+fn Ground.junctions_of(self, rect: Rect) -> Set<Int> {
+  least = @layout.requirements.junction.units
+  var found = Set<Int>()
+  for side in Side.all {
+    outside = @beyond(rect, side)
+    for from in 0..=outside.size - least {
+      stretch = outside[from..from + least]
+      if not stretch.all(index => @is_road(index)) { continue }
+      for index in stretch.filter_map(it => it) { found.add(index) }
+    }
+  }
+
+  found
+}
+
+fn Ground.connected(self) -> Set<Int> {
+  joined = @pieces.map(piece => @junctions_of(piece.rect))
+  var found = @junctions_of(@layout.gate()), known = 0
+  while found.size > known {
+    known = found.size
+    for a in 0..@pieces.size {
+      for b in 0..@pieces.size {
+        if found.has(a) and @is_road(b) and (joined[a].has(b) or joined[b].has(a)) { found.add(b) }
+      }
+    }
+  }
+
+  found
+}
+
+test "a road is connected just when junctions lead to it from the entrance" (seed: Int) {
+  layout = tiny_layout(seed)
+  connected = ground_of(layout).connected()
+  for index, parcel in survey(layout) { expect (parcel.route is not none) == connected.has(index) }
 }
 
 test "a road is too narrow just when no wide rectangle of road holds it" (seed: Int) {

@@ -1,19 +1,21 @@
 // Tracing the roads that can be reached from the entrance.
 import ./cutting { Piece }
 import ./geometry { Rect, shared_edge }
+import ./junctions { are_joined, opens_onto }
 import ./lengths { Length }
 
 // The indexes of the pieces that someone drives along, starting at the gate.
 pub type Route = List<Size>
 
-// What it means to be connected: each piece on the way is a road, and shares an edge of at least
-// `junction` with the one before it, or with the gate if it's the first.
+// What it means to be connected: each piece on the way is a road, and has a junction with the
+// one before it, or with the gate if it's the first.
 pub spec fn is_route(route: [Size], pieces: [Piece], gate: Rect, junction: Length) -> Bool {
+  roads = pieces.filter(piece => piece.land == :used(:road)).map(piece => piece.rect)
   route.size > 0
     and (every index in route { index < pieces.size and pieces[index].land == :used(:road) })
-    and shared_edge(gate, pieces[route[0]].rect) >= junction.units
+    and opens_onto(gate, pieces[route[0]].rect, roads, junction)
     and every step in 1..route.size {
-      shared_edge(pieces[route[step - 1]].rect, pieces[route[step]].rect) >= junction.units
+      are_joined(pieces[route[step - 1]].rect, pieces[route[step]].rect, roads, junction)
     }
 }
 
