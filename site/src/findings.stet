@@ -1,7 +1,7 @@
 // The checks and their faults, in words.
 import ./figures { dimensions, metres, square_metres }
 import ./rules/checks { Check }
-import ./rules/geometry { meet_at_a_corner }
+import ./rules/geometry { meet_at_a_corner, shared_edge }
 import ./rules/layout { Layout, Requirements }
 import ./rules/statement { Statement }
 import ./rules/survey { Fault, Parcel }
@@ -31,7 +31,7 @@ pub fn remark(check: Check, is_met: Bool, layout: Layout, totals: Statement) -> 
     }
     :entrance if not layout.is_entrance_on_site() => "It runs past the corner of the site."
     :entrance if not is_met => {
-      "No single piece of road meets it along {metres(layout.requirements.junction.units)} m or more."
+      "No unbroken stretch of road meets it along {metres(layout.requirements.junction.units)} m or more."
     }
     else => none
   }
@@ -60,10 +60,11 @@ pub fn explain_fault(
       "Its parts need {metres(short_by)} m more than it has."
     }
     :left_over => "{dimensions(rect)} m is left over. Add a part, or give one a share of the rest."
-    :cut_off | :no_access if touches_a_corner(parcel, parcels) => {
+    :cut_off | :no_access if touches_only_a_corner(parcel, parcels) => {
       "It meets a connected road at a corner, which doesn't count."
     }
-    :cut_off => "No single piece of connected road meets it along {metres(required.junction.units)} m or more."
+    :cut_off =>
+      "It has no junction of {metres(required.junction.units)} m or more with a connected road."
     :no_access => "It shares no edge with a connected road."
     :too_narrow => {
       least = if parcel.piece.is_used_as(:road) { required.road_width } else { required.park_width }
@@ -83,8 +84,16 @@ pub fn explain_fault(
   }
 }
 
-fn touches_a_corner(parcel: Parcel, parcels: [Parcel]) -> Bool {
+// Two pieces may meet at a corner though the roads that they're part of share an edge.
+fn touches_only_a_corner(parcel: Parcel, parcels: [Parcel]) -> Bool {
+  not adjoins_a_connected_road(parcel, parcels)
+    and parcels.any(
+      road => road.route is not none and meet_at_a_corner(road.piece.rect, parcel.piece.rect)
+    )
+}
+
+fn adjoins_a_connected_road(parcel: Parcel, parcels: [Parcel]) -> Bool {
   parcels.any(
-    road => road.route is not none and meet_at_a_corner(road.piece.rect, parcel.piece.rect)
+    road => road.route is not none and shared_edge(road.piece.rect, parcel.piece.rect) > 0
   )
 }

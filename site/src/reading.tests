@@ -28,7 +28,7 @@ test "each check lists its own pieces, and gives just the reasons that belong to
     "Every cut fits | Crowded row: Its parts need 5 m more than it has.",
     "No land is left over | Short row: 21 × 8 m is left over. Add a part, or give one a share of the rest.",
     "The entrance opens onto a road | It runs past the corner of the site.",
-    "Roads connect to the entrance | Lane: No single piece of connected road meets it along 4.5 m or more.",
+    "Roads connect to the entrance | Lane: It has no junction of 4.5 m or more with a connected road.",
     "Roads are at least 9 m wide | Street: It's 7 m wide, and needs 9 m.",
     "Plots have 6 m on a connected road | 1 | 2 | 5 | 7 | 8",
     "Plots are at least 72 m² | 2 | 4",

@@ -3,7 +3,7 @@
 // Frontage is one unbroken stretch of one side. It may run along several pieces of road that lie
 // end to end, since they're one road on the ground, but two separate scraps are never added
 // together.
-import ./geometry { Rect, Side, Span }
+import ./geometry { Rect, Side, Span, shared_edge }
 import ./lengths { Length }
 
 pub data Frontage { side: Side, span: Span }
@@ -66,7 +66,8 @@ pub fn access_of(rect: Rect, roads: [Rect], least: Length) -> Access {
     }
   }
 
-  frontages = Side.all.filter_map(side => frontage_on(rect, side, roads))
+  near = beside(rect, roads)
+  frontages = Side.all.filter_map(side => frontage_on(rect, side, near))
   enough = frontages.filter(it => it.span.length() >= least.units)
   if enough.min_by(it => rect.along(it.side).length()) is some(front) { return :enough(front) }
   if frontages.max_by(it => it.span.length()) is some(best) { return :too_little(best) }
@@ -85,8 +86,28 @@ fn frontage_on(rect: Rect, side: Side, roads: [Rect]) -> Frontage? {
     }
   }
 
-  contacts = roads.filter_map(road => rect.contact(side, road))
-  Frontage { side, span: try longest_run(contacts) }
+  Frontage { side, span: try stretches_on(rect, side, roads).max_by(span => span.length()) }
+}
+
+// The roads that share an edge with a rectangle, which are all that matter to it.
+pub fn beside(rect: Rect, roads: [Rect]) -> List<Rect> {
+  claim every side: Side, from: Int, to: Int {
+    is_on_road(rect, side, from, to, result) == is_on_road(rect, side, from, to, roads)
+  }
+
+  roads.filter(road => shared_edge(rect, road) > 0)
+}
+
+// Returns each unbroken stretch of one side that's on the roads, at its full length.
+pub fn stretches_on(rect: Rect, side: Side, roads: [Rect]) -> List<Span> {
+  claim every span in result { is_on_road(rect, side, span.from, span.to, roads) }
+  claim every from: Int, to: Int {
+    if from < to and is_on_road(rect, side, from, to, roads) {
+      any span in result { span.from <= from and to <= span.to }
+    }
+  }
+
+  runs_of(roads.filter_map(road => rect.contact(side, road)))
 }
 
 spec fn covers(spans: [Span], from: Int, to: Int) -> Bool {
@@ -95,26 +116,23 @@ spec fn covers(spans: [Span], from: Int, to: Int) -> Bool {
   }
 }
 
-fn longest_run(spans: [Span]) -> Span? {
-  claim if result is some(run) { covers(spans, run.from, run.to) }
+// Joins up the spans that carry on from one another.
+fn runs_of(spans: [Span]) -> List<Span> {
+  claim every run in result { covers(spans, run.from, run.to) }
   claim every from: Int, to: Int {
-    if from < to and covers(spans, from, to) { result is some(run) and run.length() >= to - from }
+    if from < to and covers(spans, from, to) {
+      any run in result { run.from <= from and to <= run.to }
+    }
   }
 
-  spans.map(start => run_from(start, spans)).max_by(run => run.length())
-}
-
-// Extends `start` for as long as another span carries on from its end.
-fn run_from(start: Span, spans: [Span]) -> Span {
-  claim result.from == start.from and result.to >= start.to and covers(spans, start.to, result.to)
-  claim every span in spans { not span.has(result.to) }
-
-  var end = start.to
-  while spans.first_where(span => span.has(end)) is some(next) {
-    decreases 1_000_000 - end
-
-    end = next.to
+  var runs = List<Span>()
+  for span in spans.sorted_by(it => it.from) {
+    if runs.last() is some(last) and span.from <= last.to {
+      runs[runs.size - 1] = Span { from: last.from, to: max(last.to, span.to) }
+    } else {
+      runs.push(span)
+    }
   }
 
-  Span { from: start.from, to: end }
+  runs
 }

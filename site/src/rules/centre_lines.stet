@@ -1,5 +1,6 @@
 // The lines that are drawn down the middle of the roads, to show how they connect.
-import ./geometry { Rect, Side, shared_edge }
+import ./geometry { Rect, Side }
+import ./junctions { Meetings }
 import ./layout { Layout }
 import ./lengths { Length }
 import ./roads
@@ -45,9 +46,10 @@ fn link(from: Rect, into: Rect) -> List<Point> {
 // A line along each road, and one through each junction that's wide enough.
 pub fn network(gate: Rect, connected: [Rect], narrowest: Length) -> List<List<Point>> {
   var lines = connected.map(centre_line)
-  for index, road in connected {
-    for other in [gate] + connected[..index] {
-      if shared_edge(other, road) >= narrowest.units { lines.push(link(other, road)) }
+  all = ([gate] + connected).map(rect => Meetings(rect, connected, narrowest))
+  for index, road in all {
+    for other in all[..index] {
+      if other.joins(road) { lines.push(link(other.rect, road.rect)) }
     }
   }
 

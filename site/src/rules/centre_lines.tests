@@ -1,5 +1,5 @@
 import ./drawn { entered, rough_layout }
-import ./geometry { rect_at }
+import ./geometry { rect_at, shared_edge }
 
 fn pairs(points: [Point]) -> List<(Int, Int)> { points.map(point => (point.x, point.y)) }
 
@@ -34,7 +34,8 @@ test "the way in that's drawn is a real one, and there's one to all that has acc
     last_road = if is_road { way.size - 1 } else { way.size - 2 }
     for step in 1..=last_road {
       expect connected.has(way[step])
-      expect shared_edge(way[step - 1], way[step]) >= layout.requirements.junction.units
+      ends = way[step - 1..=step].map(it => Meetings(it, connected, layout.requirements.junction))
+      expect ends[0].joins(ends[1])
     }
 
     if not is_road { expect shared_edge(way[last_road], parcel.piece.rect) > 0 }

@@ -18,8 +18,7 @@ pub data Requirements {
   open_space: Percent = 10,
   park_width: Length = 10,
   road_width: Length = 9,
-  // At half a road's width, a road that ends on the seam between two others still joins one of
-  // them.
+  // At half a road's width, two halves of a road still join the halves that carry on from them.
   junction: Length = 4.5,
 }
 

@@ -1,5 +1,6 @@
 // The survey is compared with a slow model, which works from a map of the square centimetres of a
 // tiny site, and shares none of the survey's geometry.
+import ./centre_lines
 import ./cutting { Piece }
 import ./drawn { tiny_layout }
 import ./geometry { Rect, Side }
@@ -100,6 +101,33 @@ test "a road is connected just when junctions lead to it from the entrance" (see
   layout = tiny_layout(seed)
   connected = ground_of(layout).connected()
   for index, parcel in survey(layout) { expect (parcel.route is not none) == connected.has(index) }
+}
+
+fn Ground.are_joined(self, a: Rect, b: Rect) -> Bool {
+  @pieces.find_where(it => it.rect == b) is some(index) and @junctions_of(a).has(index)
+    or @pieces.find_where(it => it.rect == a) is some(index) and @junctions_of(b).has(index)
+}
+
+test "the plan draws each junction once, and each way in follows them" (seed: Int) {
+  layout = tiny_layout(seed)
+  (ground, parcels) = (ground_of(layout), survey(layout))
+  connected = parcels.filter(parcel => parcel.route is not none).map(road => road.piece.rect)
+  var junctions = 0
+  for at, road in connected {
+    junctions += ([layout.gate()] + connected[..at]).count(other => ground.are_joined(other, road))
+  }
+
+  lines = centre_lines.network(layout.gate(), connected, layout.requirements.junction)
+  expect lines.size == connected.size + junctions
+  for parcel in parcels {
+    is_road = parcel.piece.land == :used(:road)
+    way = centre_lines.way_to(parcel, parcels, layout) else []
+    expect (way.size > 0)
+      == if is_road { parcel.route is not none } else { parcel.access is :enough(_) }
+    for step in 1..way.size - Int(not is_road) {
+      expect ground.are_joined(way[step - 1], way[step])
+    }
+  }
 }
 
 test "a road is too narrow just when no wide rectangle of road holds it" (seed: Int) {

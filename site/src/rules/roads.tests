@@ -34,3 +34,19 @@ test "nobody drives through a park" {
   routes = trace([as_road(spine), park, as_road(rect_at(1800, 0, 900, 900))], gate, 6)
   expect routes.map(route => route is not none) == [true, false, false]
 }
+
+test "a junction may run along several pieces, and joins each of them both ways" {
+  halves = [rect_at(900, 2000, 3000, 450), rect_at(900, 2450, 3000, 450)]
+  expect connected([spine] + halves) == [true, true, true]
+
+  // The lane's own end is the junction, though it's the halves that are reached first.
+  sides = [rect_at(0, 0, 450, 5000), rect_at(450, 0, 450, 5000)]
+  expect connected(sides + [rect_at(0, 5000, 900, 3000)]) == [true, true, true]
+}
+
+test "a junction is unbroken, and doesn't go round a corner" {
+  scraps = [rect_at(900, 2000, 3000, 450), rect_at(900, 2451, 3000, 450)]
+  expect connected([spine] + scraps) == [true, false, false]
+  round_the_corner = [rect_at(900, 4550, 3000, 450), rect_at(450, 5000, 450, 3000)]
+  expect connected([spine] + round_the_corner) == [true, false, false]
+}

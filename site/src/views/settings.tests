@@ -77,7 +77,7 @@ test "an entrance that its road has left can be moved to the nearest one" {
   enter(tab, "Shares", "2")
   expect unmet_rules(tab)[0] == "The entrance opens onto a road"
   expect tab.texts(css(".unmet .remark"))[0]
-    == "No single piece of road meets it along 4.5 m or more."
+    == "No unbroken stretch of road meets it along 4.5 m or more."
   tab.click("Move it to the nearest road")
   expect tab.attribute(css("#plan .gate"), "transform") == "translate(10200 11700) rotate(180)"
 }
