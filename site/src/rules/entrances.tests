@@ -1,6 +1,6 @@
 import ./drawn { rough_layout }
-import ./helpers { small_site }
-import ./sketch { across, plot, road }
+import ./helpers { small_site, street_of }
+import ./sketch { across, lengthwise, plot, road }
 
 test "a road along the boundary has an opening at each end, and one in the middle of its side" {
   layout = small_site(across([road(:fixed(9)), plot(), road(:fixed(4))]))
@@ -19,4 +19,14 @@ test "an entrance at any of the openings is on the site, and opens onto a road" 
     expect moved.is_entrance_on_site()
     expect survey.survey(moved).any(parcel => parcel.route is not none)
   }
+}
+
+test "a street has the same openings whether it's whole or in pieces" {
+  var layout =
+    street_of(each(road(), across([road(), road()]), lengthwise([road(:fixed(55)), road()])))
+  layout.requirements.junction = 6
+  expect openings(layout, survey.survey(layout)).sorted_by(it => Int(it.side)) == [
+    Entrance { side: :east, offset: 15, width: 9 },
+    Entrance { side: :west, offset: 15, width: 9 },
+  ]
 }
