@@ -5,16 +5,19 @@ import ./lengths { Distance, Length, Metres }
 import ./survey { Parcel }
 
 pub fn openings(layout: Layout, parcels: [Parcel]) -> List<Entrance> {
-  roads = parcels.map(parcel => parcel.piece).filter(piece => piece.is_used_as(:road))
-  roads
-    .flat_map(road => Side.all.filter_map(side => opening(layout.site(), side, road.rect)))
+  found = parcels
+    .filter(parcel => parcel.piece.is_used_as(:road))
+    .flat_map(road => Side.all.filter_map(side => opening(layout.site(), side, road)))
     .filter(entrance => entrance.width >= layout.requirements.junction)
+
+  // The pieces of one road share an opening.
+  Set.of(found).keys()
 }
 
 // It's as wide as the road, and in the middle of one that runs along the boundary.
-fn opening(site: Rect, side: Side, road: Rect) -> Entrance? {
-  if road.edge(side) != site.edge(side) { return none }
-  (span, width) = (road.along(side), road.narrowest())
+fn opening(site: Rect, side: Side, road: Parcel) -> Entrance? {
+  if road.piece.rect.edge(side) != site.edge(side) { return none }
+  (span, width) = (road.widest.along(side), road.width())
   offset = span.from + (span.length() - width) / 2
   Entrance { side, offset: Distance(Metres.units(offset)), width: Length(Metres.units(width)) }
 }

@@ -1,4 +1,4 @@
-import ./drawn { rough_layout }
+import ./drawn { rough_layout, tiny_layout }
 import ./helpers { small_site, street_of }
 import ./sketch { across, lengthwise, plot, road }
 
@@ -12,7 +12,7 @@ test "a road along the boundary has an opening at each end, and one in the middl
 }
 
 test "an entrance at any of the openings is on the site, and opens onto a road" (seed: Int) {
-  layout = rough_layout(seed)
+  layout = each(rough_layout(seed), tiny_layout(seed))
   found = openings(layout, survey.survey(layout))
   for entrance in found[..min(found.size, 6)] {
     moved = Layout { ..layout, entrance }
