@@ -1,10 +1,10 @@
 // What the page says of roads and parks that are in pieces, or are too narrow.
-import test_tabs { BrowserTab, css, open_tab }
-import ./driving { figures_shown, open_file }
+import test_tabs { BrowserTab, css, open_tab, role }
+import ./driving { click_piece, enter, figures_shown, open_file }
 import ./rules/helpers { street_of }
 import ./rules/layout { Layout, Requirements, as_json }
 import ./rules/lengths { Length }
-import ./rules/sketch { across, lengthwise, road }
+import ./rules/sketch { across, lengthwise, park, road }
 
 with test_tabs
 
@@ -31,7 +31,7 @@ test "a street passes whole, with a short last piece, or in two halves" {
 
 test "a narrow street in pieces is told the width that it has on the ground" {
   street = street_of(lengthwise([road(:fixed(55)), road(:fixed(5))]))
-  expect unmet(opened(Layout { ..street, length: 38 })) == [
+  expect unmet(opened(Layout { ..street, length: 38 }))[..3] == [
     "Roads are at least 9 m wide",
     "Road 1: It's 8 m wide, and needs 9 m.",
     "Road 2: It's 8 m wide with the road that adjoins it, and needs 9 m.",
@@ -61,4 +61,60 @@ test "halves that meet halves have no junction, and aren't told that they meet a
     "Road 3: It has no junction of 6 m or more with a connected road.",
     "Road 4: It has no junction of 6 m or more with a connected road.",
   ]
+}
+
+const narrow_road = "Its road is too narrow to give it access."
+
+fn failing_plots(tab: BrowserTab) -> List<Text> { tab.texts(css(".plot-number")) }
+
+fn reason_for(tab: BrowserTab, name: Str) -> Text {
+  click_piece(tab, name)
+  tab.texts(css(".details p")).join(" ")
+}
+
+test "no plot passes on a road that's a centimetre too narrow, and each is told why" {
+  tab = opened(Layout { ..street_of(road()), length: 38.99 })
+  expect figures_shown(tab)[..2] == ["0 of 12", "0 m²"]
+  expect road_labels(tab) == ["Road 1 · 8.99 m"]
+  expect unmet(tab) == [
+    "Roads are at least 9 m wide",
+    "Road 1: It's 8.99 m wide, and needs 9 m.",
+    "Plots have 6 m on a connected road that's wide enough",
+  ]
+  expect reason_for(tab, "Plot 12") == narrow_road
+  tab.click(role(:tab, "Schedule"))
+  tab.click("Download CSV")
+  expect tab.downloads()[0].text().replace("\"", "").lines()[1..].join("\n")
+    == List.filled_by(12, at => "{at + 1},10.00,15.00,150.00,0.00,,0.00,{narrow_road}").join("\n")
+}
+
+test "where only the main road is wide enough, only its plots pass, and the park doesn't count" {
+  tab = open_tab("/")
+  tab.click(role(:tab, "Site and rules"))
+  enter(tab, "Road width", "12")
+  expect figures_shown(tab)[..3] == ["14 of 73", "1,177 m²", "0.0%"]
+  expect tab.texts(css("#plan .piece:not(.fails) text")).join(" ")
+    == "8 16 24 32 40 48 49 55 56 57 58 59 60 68"
+  expect reason_for(tab, "Gulmohar Park") == narrow_road
+  tab.click(role(:tab, "Schedule"))
+  expect tab.texts(css(".schedule-totals strong"))
+    == ["73 plots: 10,917 m², of which 1,177.5 m² is left for building."]
+}
+
+test "half a street gives no frontage if the other half stops short" {
+  tab = opened(street_of(across([road(), lengthwise([road(:fixed(40)), park()])])))
+  expect figures_shown(tab)[..2] == ["4 of 12", "336 m²"]
+  expect failing_plots(tab) == ["1", "2", "3", "4", "5", "6", "11", "12"]
+  expect unmet(tab)[..3] == [
+    "Roads are at least 9 m wide",
+    "Road 1: It's 4.5 m wide, and needs 9 m.",
+    "Plots have 6 m on a connected road that's wide enough",
+  ]
+}
+
+test "a plot with a scrap of narrow road isn't told that it has no road, or that widening would do" {
+  var layout = Layout { ..street_of(road()), length: 38.99 }
+  layout.requirements.frontage = 10.01
+  expect reason_for(opened(layout), "Plot 1")
+    == "It shares no edge with a connected road that's wide enough."
 }
