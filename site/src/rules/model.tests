@@ -130,6 +130,36 @@ test "the plan draws each junction once, and each way in follows them" (seed: In
   }
 }
 
+// The sides that have the required frontage on these roads.
+fn Ground.fronts_of(self, rect: Rect, roads: [Int]) -> List<Side> {
+  least = @layout.requirements.frontage.units
+  Side.all.filter(side => {
+    is_on_road = @beyond(rect, side).map(index => index is some(at) and roads.has(at))
+    for from in 0..=is_on_road.size - least {
+      if is_on_road[from..from + least].all(it => it) { return true }
+    }
+
+    false
+  })
+}
+
+// The roads that are connected and wide enough.
+fn Ground.usable(self) -> List<Int> {
+  least = @layout.requirements.road_width.units
+  @connected().keys().filter(index => @width_of(@pieces[index].rect) >= least)
+}
+
+test "frontage is only on connected roads that are wide enough" (seed: Int) {
+  layout = tiny_layout(seed)
+  ground = ground_of(layout)
+  usable = ground.usable()
+  for parcel in survey(layout) {
+    rect = parcel.piece.rect
+    front = if parcel.access is :enough(it) { some(it.side) } else { none }
+    expect front == ground.fronts_of(rect, usable).min_by(side => ground.beyond(rect, side).size)
+  }
+}
+
 test "a road is too narrow just when no wide rectangle of road holds it" (seed: Int) {
   layout = tiny_layout(seed)
   ground = ground_of(layout)

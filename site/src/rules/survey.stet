@@ -47,6 +47,7 @@ pub fn survey(layout: Layout) -> List<Parcel> {
   spec all = cutting.pieces(layout.outline, layout.site())
   spec junction = layout.requirements.junction
   spec least = layout.requirements.frontage.units
+  spec road_width = layout.requirements.road_width.units
   spec margins = layout.requirements.margins
   spec every_road = all.filter(piece => piece.land == :used(:road)).map(piece => piece.rect)
 
@@ -84,8 +85,22 @@ pub fn survey(layout: Layout) -> List<Parcel> {
   // A road fails for its width just when no rectangle that's all road and wide enough holds it.
   claim every parcel in result {
     if parcel.piece.land == :used(:road) {
-      parcel.faults.has(:too_narrow)
-        == not is_wide_enough(parcel.piece.rect, all, layout.requirements.road_width.units)
+      parcel.faults.has(:too_narrow) == not is_wide_enough(parcel.piece.rect, all, road_width)
+    }
+  }
+
+  // No plot passes without its frontage on roads that are connected and wide enough.
+  claim every parcel in result {
+    if parcel.piece.land == :used(:plot) and parcel.passes() {
+      parcel.access is :enough(front)
+        and front.span.length() >= least
+        and every at in front.span.from..front.span.to {
+          any road in result {
+            road.route is not none
+              and is_wide_enough(road.piece.rect, all, road_width)
+              and parcel.piece.rect.steps_into(road.piece.rect, front.side, at)
+          }
+        }
     }
   }
 
