@@ -1,7 +1,7 @@
 // The checks and their faults, in words.
 import ./figures { dimensions, metres, square_metres }
 import ./rules/checks { Check }
-import ./rules/geometry { meet_at_a_corner, shared_edge }
+import ./rules/geometry { meet_at_a_corner }
 import ./rules/layout { Layout, Requirements }
 import ./rules/statement { Statement }
 import ./rules/survey { Fault, Parcel }
@@ -14,7 +14,8 @@ pub fn rule(check: Check, required: Requirements) -> Text {
     :entrance => "The entrance opens onto a road"
     :roads_connect => "Roads connect to the entrance"
     :road_width => "Roads are at least {metres(required.road_width.units)} m wide"
-    :plot_access => "Plots have {metres(required.frontage.units)} m on a connected road"
+    :plot_access =>
+      "Plots have {metres(required.frontage.units)} m on a connected road that's wide enough"
     :plot_area => "Plots are at least {required.plot_area.with_commas()} m²"
     :room_to_build => "Margins leave {metres(required.building_width.units)} m each way to build"
     :parks_usable => "Parks have access and are {metres(required.park_width.units)} m wide"
@@ -65,7 +66,11 @@ pub fn explain_fault(
     }
     :cut_off =>
       "It has no junction of {metres(required.junction.units)} m or more with a connected road."
+    :no_access if adjoins_a_connected_road(parcel) => {
+      "It shares no edge with a connected road that's wide enough."
+    }
     :no_access => "It shares no edge with a connected road."
+    :narrow_road => "Its road is too narrow to give it access."
     :too_narrow => {
       least = if parcel.piece.is_used_as(:road) { required.road_width } else { required.park_width }
       with_others = if parcel.widest == rect { "" } else { " with the road that adjoins it" }
@@ -86,14 +91,10 @@ pub fn explain_fault(
 
 // Two pieces may meet at a corner though the roads that they're part of share an edge.
 fn touches_only_a_corner(parcel: Parcel, parcels: [Parcel]) -> Bool {
-  not adjoins_a_connected_road(parcel, parcels)
+  not adjoins_a_connected_road(parcel)
     and parcels.any(
       road => road.route is not none and meet_at_a_corner(road.piece.rect, parcel.piece.rect)
     )
 }
 
-fn adjoins_a_connected_road(parcel: Parcel, parcels: [Parcel]) -> Bool {
-  parcels.any(
-    road => road.route is not none and shared_edge(road.piece.rect, parcel.piece.rect) > 0
-  )
-}
+fn adjoins_a_connected_road(parcel: Parcel) -> Bool { parcel.access_if_widened is not :landlocked }

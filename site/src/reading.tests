@@ -29,12 +29,12 @@ test "each check lists its own pieces, and gives just the reasons that belong to
     "No land is left over | Short row: 21 × 8 m is left over. Add a part, or give one a share of the rest.",
     "The entrance opens onto a road | It runs past the corner of the site.",
     "Roads connect to the entrance | Lane: It has no junction of 4.5 m or more with a connected road.",
-    "Roads are at least 9 m wide | Street: It's 7 m wide, and needs 9 m.",
-    "Plots have 6 m on a connected road | 1 | 2 | 5 | 7 | 8",
+    "Roads are at least 7 m wide | Lane: It's 6 m wide, and needs 7 m.",
+    "Plots have 6 m on a connected road that's wide enough | 1 | 2 | 5 | 7 | 8",
     "Plots are at least 72 m² | 2 | 4",
     "Margins leave 4 m each way to build | 6",
     "Parks have access and are 10 m wide | Strip: It's 8 m wide, and needs 10 m.",
-    "Open space is at least 10.0% of the site | Usable parks have 258.75 m², and 324 m² is needed.",
+    "Open space is at least 10.0% of the site | Usable parks have 258.75 m², and 306 m² is needed.",
   ]
 
   // Plot 2 fails the sixth check and the seventh.
@@ -59,14 +59,14 @@ test "the figures count only the plots and the parks that they should" {
   tab = open_every_fault()
 
   // Plots 3, 4, 6 and 9 have 73.5 + 27.5 + 36 + 149.5 m² to build on. Only Green is open space.
-  expect figures_shown(tab) == ["2 of 9", "286 m²", "7.9%", "29.4%"]
+  expect figures_shown(tab) == ["2 of 9", "286 m²", "8.4%", "28.3%"]
   expect tab.texts(css(".figures > .danger dt")) == ["Plots that pass", "Open space"]
   expect tab.texts(css(".areas :is(dt, dd)")) == [
-    "Plots", "1,461.25 m²", "45.1%",
-    "Roads", "953 m²", "29.4%",
-    "Parks", "378.75 m²", "11.7%",
-    "Not assigned", "447 m²", "13.8%",
-    "Whole site", "3,240 m²", "100.0%",
+    "Plots", "1,461.25 m²", "47.8%",
+    "Roads", "866 m²", "28.3%",
+    "Parks", "378.75 m²", "12.4%",
+    "Not assigned", "354 m²", "11.6%",
+    "Whole site", "3,060 m²", "100.0%",
   ]
 }
 
@@ -123,5 +123,5 @@ test "a trial is judged by its own figures, and not by the open layout's" {
   tab.click("Keep this layout as a trial")
   start_from(tab, "A main road with cross streets")
   expect tab.texts(css(".trial p"))
-    == ["2 of 9 plots pass (−71)", "286 m² to build (−5,585)", "7.9% open space", "Fails 10 checks"]
+    == ["2 of 9 plots pass (−71)", "286 m² to build (−5,585)", "8.4% open space", "Fails 10 checks"]
 }

@@ -18,14 +18,14 @@ pub type Check =
 
 // The check that each fault is reported under.
 pub table check_for(land: Land, fault: Fault) -> Check {
-  _            | :does_not_fit                 => :cuts_fit
-  _            | :left_over                    => :all_land_used
-  :used(:park) | _                             => :parks_usable
-  _            | :cut_off                      => :roads_connect
-  _            | :too_narrow                   => :road_width
-  _            | :no_access or :short_frontage => :plot_access
-  _            | :too_small                    => :plot_area
-  _            | :no_room_to_build             => :room_to_build
+  _            | :does_not_fit     => :cuts_fit
+  _            | :left_over        => :all_land_used
+  :used(:park) | _                 => :parks_usable
+  _            | :cut_off          => :roads_connect
+  _            | :too_narrow       => :road_width
+  _            | :no_access or :short_frontage or :narrow_road => :plot_access
+  _            | :too_small        => :plot_area
+  _            | :no_room_to_build => :room_to_build
 }
 
 // `failing` has the indexes of the parcels that are at fault.

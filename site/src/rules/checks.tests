@@ -17,7 +17,7 @@ test "a narrow park and a narrow road are reported apart" {
   expect unmet(layout) == [:parks_usable, :open_space]
   layout = one_street()
   layout.requirements.road_width = 12
-  expect unmet(layout) == [:road_width]
+  expect unmet(layout) == [:road_width, :plot_access, :parks_usable, :open_space]
 }
 
 test "an entrance that runs past the corner is reported, though it meets a road" {

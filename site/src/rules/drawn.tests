@@ -29,6 +29,7 @@ pub fn even_layout(seed: Int) -> Layout {
       building_width: length_of(1 + rng.below(300)),
       margins: Margins { front: 1.5, rear: 1, side: 0.5 },
       junction: length_of(1 + rng.below(450)),
+      road_width: length_of(1 + rng.below(200)),
     },
   }
 }

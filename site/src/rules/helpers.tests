@@ -30,7 +30,8 @@ pub fn street_of(middle: Part) -> Layout {
   }
 }
 
-// A site of 60 m by 54 m that fails every check. Its entrance runs past the north-east corner.
+// A site of 60 m by 51 m that fails every check. Its entrance runs past the north-east corner, and
+// its roads have to be 7 m wide, which the lane isn't.
 //
 //   | 1        | 2 | 3 | Strip | Green  | M |
 //   | 4     | Street, 7 m wide          | a |
@@ -50,15 +51,16 @@ pub fn every_fault() -> Layout {
     lengthwise(north, :fixed(15)),
     lengthwise([plot(:fixed(10)), road(name: "Street")], :fixed(7)),
     lengthwise([plot(:fixed(10)), plot(:fixed(20))], :fixed(8), name: "Short row"),
-    lengthwise([road(:fixed(20), name: "Lane"), crowded], :fixed(9)),
+    lengthwise([road(:fixed(20), name: "Lane"), crowded], :fixed(6)),
     lengthwise([plot(:fixed(20)), plot(:fixed(15)), plot()]),
   ]
 
   Layout {
     title: "Every fault",
     width: 60,
-    length: 54,
+    length: 51,
     entrance: Entrance { side: :north, offset: 51, width: 12 },
     outline: numbered(lengthwise([across(rows), road(:fixed(9), name: "Main")])),
+    requirements: Requirements { road_width: 7 },
   }
 }

@@ -152,11 +152,15 @@ fn Ground.usable(self) -> List<Int> {
 test "frontage is only on connected roads that are wide enough" (seed: Int) {
   layout = tiny_layout(seed)
   ground = ground_of(layout)
-  usable = ground.usable()
+  (connected, usable) = (ground.connected().keys(), ground.usable())
   for parcel in survey(layout) {
     rect = parcel.piece.rect
     front = if parcel.access is :enough(it) { some(it.side) } else { none }
     expect front == ground.fronts_of(rect, usable).min_by(side => ground.beyond(rect, side).size)
+    if parcel.piece.land == :used(:plot) {
+      would_have_access = not ground.fronts_of(rect, connected).is_empty()
+      expect parcel.faults.has(:narrow_road) == (front is none and would_have_access)
+    }
   }
 }
 

@@ -3,6 +3,7 @@ import ./access { Access, access_of, is_on_road }
 import ./cutting { Land, Piece }
 import ./geometry { Rect, Side }
 import ./layout { Layout, Requirements }
+import ./lengths { Length }
 import ./margins { Margins, depth_from }
 import ./road_widths { is_wide_enough, is_widest, widest_rects }
 import ./roads { Route, is_route }
@@ -16,18 +17,21 @@ pub type Fault =
   | too_narrow
   | no_access
   | short_frontage
+  | narrow_road
   | too_small
   | no_room_to_build
 
 // A piece with what's known about it. Pieces are numbered from 1 for each use. Only a connected
 // road has a `route`, and only a plot with access has a `building`. `widest` is the widest
-// rectangle of road that holds a road, and is any other piece's own.
+// rectangle of road that holds a road, and is any other piece's own. `access_if_widened` is the
+// access that it would have if no road were too narrow.
 pub data Parcel {
   piece: Piece,
   number: Int,
   route: Route?,
   widest: Rect,
   access: Access,
+  access_if_widened: Access,
   building: Rect?,
   faults: List<Fault>,
 }
@@ -39,14 +43,19 @@ pub fn Parcel.width(self) -> Int { @widest.narrowest() }
 
 pub fn Parcel.building_area(self) -> Int { @building?.area() else 0 }
 
-// What a piece is measured against. A road that's cut off gives no access, but still needs a
-// margin, since it's meant to be connected in the end.
-data Surroundings { roads: List<Rect>, connected: List<Rect>, required: Requirements }
+// What a piece is measured against. Only `usable` roads give access, which are those that are
+// connected and wide enough. The others still need a margin, since they're meant to be mended.
+data Surroundings {
+  roads: List<Rect>,
+  connected: List<Rect>,
+  usable: List<Rect>,
+  required: Requirements,
+}
 
 pub fn survey(layout: Layout) -> List<Parcel> {
   spec all = cutting.pieces(layout.outline, layout.site())
   spec junction = layout.requirements.junction
-  spec least = layout.requirements.frontage.units
+  spec frontage = layout.requirements.frontage
   spec road_width = layout.requirements.road_width.units
   spec margins = layout.requirements.margins
   spec every_road = all.filter(piece => piece.land == :used(:road)).map(piece => piece.rect)
@@ -93,7 +102,7 @@ pub fn survey(layout: Layout) -> List<Parcel> {
   claim every parcel in result {
     if parcel.piece.land == :used(:plot) and parcel.passes() {
       parcel.access is :enough(front)
-        and front.span.length() >= least
+        and front.span.length() >= frontage.units
         and every at in front.span.from..front.span.to {
           any road in result {
             road.route is not none
@@ -104,43 +113,14 @@ pub fn survey(layout: Layout) -> List<Parcel> {
     }
   }
 
-  // A parcel has access just when enough of one side is on such roads.
+  // A parcel has access just when enough of one side is on such roads. What it would have but for
+  // their widths is found in the same way, from all that are connected.
   claim every parcel in result {
-    if parcel.access is :enough(front) {
-      front.span.length() >= least
-        and is_on_connected_road(
-          parcel.piece.rect, front.side, front.span.from, front.span.to, result,
-        )
-    }
+    is_its_access(parcel.access, parcel.piece.rect, result, road_width, frontage)
   }
 
   claim every parcel in result {
-    every side: Side, from: Int {
-      if is_on_connected_road(parcel.piece.rect, side, from, from + least, result) {
-        parcel.access is :enough(_)
-      }
-    }
-  }
-
-  // A frontage that's too short is a real one too, and no better frontage is passed over.
-  claim every parcel in result {
-    if parcel.access is :too_little(best) {
-      best.span.length() < least
-        and is_on_connected_road(parcel.piece.rect, best.side, best.span.from, best.span.to, result)
-    }
-  }
-
-  claim every parcel in result {
-    every side: Side, from: Int, to: Int {
-      if from < to and is_on_connected_road(parcel.piece.rect, side, from, to, result) {
-        parcel.access.is_no_worse_than(
-          parcel.piece.rect,
-          side,
-          to - from,
-          layout.requirements.frontage,
-        )
-      }
-    }
+    is_its_access(parcel.access_if_widened, parcel.piece.rect, result, 0, frontage)
   }
 
   // A plot with access may build on all that its margins leave, counting every road whether it's
@@ -165,7 +145,8 @@ pub fn survey(layout: Layout) -> List<Parcel> {
   widest = widest_rects(pieces, layout.site())
   around = Surroundings {
     roads: pieces.filter(piece => piece.is_used_as(:road)).map(piece => piece.rect),
-    connected: connected_rects(pieces, routes),
+    connected: connected_rects(pieces, routes, widest, 0),
+    usable: connected_rects(pieces, routes, widest, layout.requirements.road_width.units),
     required: layout.requirements,
   }
 
@@ -184,14 +165,32 @@ pub fn survey(layout: Layout) -> List<Parcel> {
     same_cover(x, y, parcels, pieces)
   }
 
-  prove every rect: Rect, side: Side, from: Int, to: Int {
-    is_on_road(rect, side, from, to, around.connected)
-      == is_on_connected_road(rect, side, from, to, parcels)
-  } by {
-    same_roads(rect, side, from, to, around.connected, parcels)
+  parcels
+}
+
+// Only connected roads that are at least `road_width` wide count.
+spec fn is_its_access(
+  access: Access,
+  rect: Rect,
+  parcels: [Parcel],
+  road_width: Int,
+  least: Length,
+) -> Bool {
+  // Its frontage is a real one, and is called enough just when it is.
+  is_real = if access is :enough(front) | :too_little(front) {
+    (front.span.length() >= least.units) == (access is :enough(_))
+      and is_on_connected_road(
+        rect, front.side, front.span.from, front.span.to, parcels, road_width,
+      )
   }
 
-  parcels
+  // Access is never refused where there's enough frontage, and no better frontage is passed over.
+  is_real and every side: Side, from: Int, to: Int {
+    if from < to and is_on_connected_road(rect, side, from, to, parcels, road_width) {
+      (to - from < least.units or access is :enough(_))
+        and access.is_no_worse_than(rect, side, to - from, least)
+    }
+  }
 }
 
 spec fn is_on_connected_road(
@@ -200,10 +199,13 @@ spec fn is_on_connected_road(
   from: Int,
   to: Int,
   parcels: [Parcel],
+  road_width: Int,
 ) -> Bool {
   every at in from..to {
     any road in parcels {
-      road.route is not none and rect.steps_into(road.piece.rect, side, at)
+      road.route is not none
+        and is_at_least(road.widest, road_width)
+        and rect.steps_into(road.piece.rect, side, at)
     }
   }
 }
@@ -214,27 +216,22 @@ proof fn same_cover(x: Int, y: Int, parcels: [Parcel], pieces: [Piece]) {
     == pieces.count(piece => piece.rect.has(x, y))
 }
 
-proof fn same_roads(rect: Rect, side: Side, from: Int, to: Int, rects: [Rect], parcels: [Parcel]) {
-  require every road in rects {
-    any it in parcels { it.route is not none and it.piece.rect == road }
-  }
-
-  require every it in parcels { it.route is none or rects.has(it.piece.rect) }
-  claim is_on_road(rect, side, from, to, rects)
-    == is_on_connected_road(rect, side, from, to, parcels)
-}
-
-fn connected_rects(pieces: [Piece], routes: [Route?]) -> List<Rect> {
-  proved require routes.size == pieces.size
+// The connected roads that are at least `least` wide.
+fn connected_rects(pieces: [Piece], routes: [Route?], widest: [Rect], least: Int) -> List<Rect> {
+  proved require routes.size == pieces.size and widest.size == pieces.size
   claim every rect in result {
-    any index, piece in pieces { piece.rect == rect and routes[index] is not none }
+    any index, piece in pieces {
+      piece.rect == rect and routes[index] is not none and is_at_least(widest[index], least)
+    }
   }
 
-  claim every index, piece in pieces { routes[index] is none or result.has(piece.rect) }
+  claim every index, piece in pieces {
+    if routes[index] is not none and is_at_least(widest[index], least) { result.has(piece.rect) }
+  }
 
   var rects = List<Rect>()
   for index, piece in pieces {
-    if routes[index] is not none { rects.push(piece.rect) }
+    if routes[index] is not none and widest[index].narrowest() >= least { rects.push(piece.rect) }
   }
 
   rects
@@ -263,33 +260,37 @@ fn numbers_by_use(pieces: [Piece]) -> List<Int> {
 fn measure(piece: Piece, number: Int, route: Route?, widest: Rect, around: Surroundings) -> Parcel {
   claim result.piece == piece and result.number == number and result.route == route
   claim result.widest == widest
-  claim result.access == access_of(piece.rect, around.connected, around.required.frontage)
+  claim result.access == access_of(piece.rect, around.usable, around.required.frontage)
+  claim result.access_if_widened
+    == access_of(piece.rect, around.connected, around.required.frontage)
   claim is_judged_fairly(result, around.required) and has_its_faults(result, around.required)
   claim is_built_within_a_plot(result)
   claim has_its_building(result, around.required.margins, around.roads)
   claim every road in around.roads { keeps_back(result, road, around.required.margins) }
 
   required = around.required
-  access = access_of(piece.rect, around.connected, required.frontage)
+  access = access_of(piece.rect, around.usable, required.frontage)
+  access_if_widened = access_of(piece.rect, around.connected, required.frontage)
   building = if piece.is_used_as(:plot) and access is :enough(front) {
     required.margins.leave(piece.rect, front.side, around.roads)
   } else {
     none
   }
 
+  no_way_in = access_faults(access, access_if_widened)
   faults = match piece.land {
-    :used(:plot) => plot_faults(piece.rect, access, building, required)
+    :used(:plot) => no_way_in + plot_faults(piece.rect, access, building, required)
     :used(:road) => road_faults(widest, route is not none, required)
-    :used(:park) => park_faults(piece.rect, access, required)
+    :used(:park) => no_way_in + park_faults(piece.rect, required)
     :left_over => [Fault.left_over]
     :uncut(_) => [Fault.does_not_fit]
   }
 
-  Parcel { piece, number, route, widest, access, building, faults }
+  Parcel { piece, number, route, widest, access, access_if_widened, building, faults }
 }
 
 fn plot_faults(plot: Rect, access: Access, building: Rect?, required: Requirements) -> List<Fault> {
-  var faults = access_faults(access)
+  var faults = List<Fault>()
   if plot.area() < required.plot_area * square_metre { faults.push(:too_small) }
   building_width = building?.narrowest() else 0
   if access is :enough(_) and building_width < required.building_width.units {
@@ -306,15 +307,14 @@ fn road_faults(widest: Rect, is_connected: Bool, required: Requirements) -> List
   faults
 }
 
-fn park_faults(park: Rect, access: Access, required: Requirements) -> List<Fault> {
-  var faults = access_faults(access)
-  if park.narrowest() < required.park_width.units { faults.push(:too_narrow) }
-  faults
+fn park_faults(park: Rect, required: Requirements) -> List<Fault> {
+  if park.narrowest() < required.park_width.units { [:too_narrow] } else { [] }
 }
 
-fn access_faults(access: Access) -> List<Fault> {
+fn access_faults(access: Access, if_widened: Access) -> List<Fault> {
   match access {
     :enough(_) => []
+    _ if if_widened is :enough(_) => [:narrow_road]
     :too_little(_) => [:short_frontage]
     :landlocked => [:no_access]
   }
@@ -357,13 +357,16 @@ pub spec fn has_its_faults(parcel: Parcel, required: Requirements) -> Bool {
 
 spec fn deserves(fault: Fault, parcel: Parcel, required: Requirements) -> Bool {
   (rect, land) = (parcel.piece.rect, parcel.piece.land)
+  would_have_access = parcel.access_if_widened is :enough(_)
   match (fault, land) {
     (:does_not_fit, :uncut(_)) | (:left_over, :left_over) => true
     (:cut_off, :used(:road)) => parcel.route is none
     (:too_narrow, :used(:road)) => not is_at_least(parcel.widest, required.road_width.units)
     (:too_narrow, :used(:park)) => not is_at_least(rect, required.park_width.units)
-    (:no_access, :used(:plot | :park)) => parcel.access is :landlocked
-    (:short_frontage, :used(:plot | :park)) => parcel.access is :too_little(_)
+    (:no_access, :used(:plot | :park)) => parcel.access is :landlocked and not would_have_access
+    (:short_frontage, :used(:plot | :park)) =>
+      parcel.access is :too_little(_) and not would_have_access
+    (:narrow_road, :used(:plot | :park)) => parcel.access is not :enough(_) and would_have_access
     (:too_small, :used(:plot)) => rect.area() < required.plot_area * 10_000
     (:no_room_to_build, :used(:plot)) => parcel.access is :enough(_)
       and not (parcel.building is some(building)

@@ -36,16 +36,14 @@ test "each requirement can be met exactly" {
 
 test "each requirement fails the pieces that just miss it" {
   var layout = one_street()
-  layout.requirements = Requirements {
-    plot_area: 151,
-    building_width: 8.01,
-    park_width: 16.01,
-    road_width: 9.01,
-  }
+  layout.requirements = Requirements { plot_area: 151, building_width: 8.01, park_width: 16.01 }
 
   faults = faults_in(layout)
   expect faults[0] == [:too_small, :no_room_to_build] and faults[7].is_empty()
-  expect faults[4] == [:too_narrow] and faults[5] == [:too_narrow]
+  expect faults[4].is_empty() and faults[5] == [:too_narrow]
+
+  layout.requirements = Requirements { road_width: 9.01 }
+  expect faults_in(layout)[3..6] == [[Fault.narrow_road], [Fault.too_narrow], [Fault.narrow_road]]
 
   layout.requirements = Requirements { frontage: 10.01 }
   expect faults_in(layout)[0] == [:short_frontage]
@@ -84,4 +82,32 @@ test "a plot keeps the front margin from a road that's cut off" {
   parcels = survey(layout)
   expect parcels[3].faults.has(:cut_off)
   expect parcels[2].building == rect_at(100, 2700, 3800, 900)
+}
+
+test "a narrow road leads on to others and needs a margin, but is never a plot's front" {
+  layout = small_site(across([
+    lengthwise([plot(:fixed(31)), road()], :fixed(15)),
+    road(:fixed(5)),
+    plot(),
+  ]))
+  parcels = survey(layout)
+  expect parcels.map(it => it.faults) == [[], [], [Fault.too_narrow], [Fault.narrow_road]]
+  expect parcels[0].building == rect_at(150, 100, 2650, 1100)
+
+  // A plot that's narrower than it's deep would face the narrow road, if that counted.
+  deep = survey(small_site(across([
+    lengthwise([park(), plot(:fixed(12)), road(:fixed(9))], :fixed(15)),
+    road(:fixed(5)),
+    park(),
+  ])))
+  expect deep[1].access is :enough(front) and front.side == :east
+}
+
+test "frontage that's partly on a narrow road counts only the rest" {
+  wide_then_narrow = [road(:fixed(5)), across([road(:fixed(4.5)), park()])]
+  var layout =
+    small_site(across([plot(:fixed(15)), lengthwise(wide_then_narrow, :fixed(9)), park()]))
+  layout.requirements.road_width = 5
+  plot_one = survey(layout)[0]
+  expect plot_one.faults == [:narrow_road] and plot_one.access.frontage()?.span.length() == 500
 }

@@ -17,7 +17,8 @@ pub view Help(on.close) {
     <p>
       <strong>"Access. "</strong>
       "Roads are traced from the entrance, through junctions that are wide enough. A plot needs "
-      "its frontage in one unbroken stretch on those roads. Touching at a corner never counts."
+      "its frontage in one unbroken stretch on those roads, and one that's too narrow gives none. "
+      "Touching at a corner never counts."
     </p>
     <p>
       <strong>"In the plan. "</strong>

@@ -20,7 +20,7 @@ fn unmet_rules(tab: BrowserTab) -> List<Text> {
 test "each requirement is the one that its field names" {
   set_time_limit(120s)
   (field, entry, rule) = each(
-    ("Frontage", "15.01", "Plots have 15.01 m on a connected road"),
+    ("Frontage", "15.01", "Plots have 15.01 m on a connected road that's wide enough"),
     ("Plot area", "136", "Plots are at least 136 m²"),
     ("Building width", "5.01", "Margins leave 5.01 m each way to build"),
     ("Road width", "9.01", "Roads are at least 9.01 m wide"),
