@@ -82,6 +82,7 @@ test "the open space that's needed is rounded up while there's too little" {
     open_space: 710_000,
     open_space_needed: 710_001,
     buildable: 0,
+    left_out: 0,
     plot_count: 1,
     passing_plots: 0,
   }

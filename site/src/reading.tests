@@ -58,8 +58,8 @@ test "the figures count only the plots and the parks that they should" {
   expect open_tab("/").count(css(".figures > .danger")) == 0
   tab = open_every_fault()
 
-  // Plots 3, 4, 6 and 9 have 73.5 + 27.5 + 36 + 149.5 m² to build on. Only Green is open space.
-  expect figures_shown(tab) == ["2 of 9", "286 m²", "8.4%", "28.3%"]
+  // Plots 3 and 9 pass, and have 73.5 + 149.5 m² to build on. Only Green is open space.
+  expect figures_shown(tab) == ["2 of 9", "223 m²", "8.4%", "28.3%"]
   expect tab.texts(css(".figures > .danger dt")) == ["Plots that pass", "Open space"]
   expect tab.texts(css(".areas :is(dt, dd)")) == [
     "Plots", "1,461.25 m²", "47.8%",
@@ -85,8 +85,10 @@ test "the schedule and the sheet give every plot its own line" {
     "9 | 16 × 15 | 240.00 | 15.00 | 149.50",
   ]
   expect tab.texts(css(".schedule td:has(.failure)")) == ["1", "2", "4", "5", "6", "7", "8"]
-  expect tab.texts(css(".schedule-totals strong"))
-    == ["9 plots: 1,461.25 m², of which 286.5 m² is left for building."]
+  expect tab.texts(css(".schedule-totals :is(strong, span)")) == [
+    "9 plots: 1,461.25 m², of which 223 m² is left for building.",
+    "Another 63.5 m² on failing plots is left out.",
+  ]
 
   // Plot 8 touches the lane at a corner, but the lane isn't connected.
   tab.click("Sheet")
@@ -123,5 +125,5 @@ test "a trial is judged by its own figures, and not by the open layout's" {
   tab.click("Keep this layout as a trial")
   start_from(tab, "A main road with cross streets")
   expect tab.texts(css(".trial p"))
-    == ["2 of 9 plots pass (−71)", "286 m² to build (−5,585)", "8.4% open space", "Fails 10 checks"]
+    == ["2 of 9 plots pass (−71)", "223 m² to build (−5,648)", "8.4% open space", "Fails 10 checks"]
 }

@@ -12,7 +12,9 @@ pub data Statement {
   // Only a park that passes its own checks counts as open space.
   open_space: Int,
   open_space_needed: Int,
+  // Only a plot that passes has its land for building counted. `left_out` is that of the others.
   buildable: Int,
+  left_out: Int,
   plot_count: Int,
   passing_plots: Int,
 }
@@ -29,10 +31,14 @@ pub fn statement_of(layout: Layout, parcels: [Parcel]) -> Statement {
   claim result.roads == parcels.sum(parcel => area_if(:road, parcel))
   claim result.parks == parcels.sum(parcel => area_if(:park, parcel))
   claim result.open_space == parcels.sum(parcel => open_space_in(parcel))
-  claim result.buildable == parcels.sum(parcel => building_in(parcel))
+  claim result.buildable == parcels.sum(parcel => passing_building_in(parcel))
+  claim result.buildable + result.left_out == parcels.sum(parcel => building_in(parcel))
   claim result.plot_count == parcels.count(it => it.piece.land == :used(:plot))
   claim result.passing_plots
     == parcels.count(it => it.piece.land == :used(:plot) and it.faults.size == 0)
+
+  // A layout in which no plot passes has no land for building.
+  claim if result.passing_plots == 0 { result.buildable == 0 }
 
   // Rounding never decides whether there's enough open space.
   spec thousandths = layout.requirements.open_space.units
@@ -48,11 +54,14 @@ pub fn statement_of(layout: Layout, parcels: [Parcel]) -> Statement {
     unassigned: parcels.sum(it => if it.piece.land is :used(_) { 0 } else { it.piece.rect.area() }),
     open_space: usable_parks(parcels),
     open_space_needed: percent_of(site, layout.requirements.open_space),
-    buildable: parcels.sum(parcel => parcel.building_area()),
+    buildable: parcels.sum(it => if is_passing_plot(it) { it.building_area() } else { 0 }),
+    left_out: parcels.sum(it => if is_passing_plot(it) { 0 } else { it.building_area() }),
     plot_count: parcels.count(parcel => parcel.piece.is_used_as(:plot)),
-    passing_plots: parcels.count(parcel => parcel.piece.is_used_as(:plot) and parcel.passes()),
+    passing_plots: parcels.count(is_passing_plot),
   }
 }
+
+fn is_passing_plot(parcel: Parcel) -> Bool { parcel.piece.is_used_as(:plot) and parcel.passes() }
 
 fn area_used_as(use: Use, parcels: [Parcel]) -> Int {
   parcels.sum(it => if it.piece.is_used_as(use) { it.piece.rect.area() } else { 0 })
@@ -79,12 +88,21 @@ spec fn building_in(parcel: Parcel) -> Int {
   if parcel.building is some(left) { left.area() } else { 0 }
 }
 
+spec fn passing_building_in(parcel: Parcel) -> Int {
+  if parcel.piece.land == :used(:plot) and parcel.faults.size == 0 {
+    building_in(parcel)
+  } else {
+    0
+  }
+}
+
 // The figures of a surveyed layout never promise land that the site doesn't have.
 pub proof fn no_land_is_counted_twice(layout: Layout) {
   spec parcels = survey(layout)
   spec totals = statement_of(layout, parcels)
   claim totals.plots + totals.roads + totals.parks + totals.unassigned == totals.site
   claim totals.buildable <= totals.plots and totals.open_space <= totals.parks
+  claim totals.buildable + totals.left_out <= totals.plots
 
   parts_are_within_wholes(parcels)
 }

@@ -13,6 +13,7 @@ test "the statement adds up each use" {
     open_space: 320 * square_metre,
     open_space_needed: 176 * square_metre,
     buildable: (4 * 84 + 2 * 155) * square_metre,
+    left_out: 0,
     plot_count: 6,
     passing_plots: 6,
   }
@@ -32,4 +33,11 @@ test "a park that's too narrow or out of reach isn't open space" {
   unreachable.entrance.side = :south
   totals = add_up(each(narrow, unreachable))
   expect totals.parks == 320 * square_metre and totals.open_space == 0
+}
+
+test "the land for building on plots that fail is left out" {
+  var layout = one_street()
+  layout.requirements.plot_area = 151
+  totals = add_up(layout)
+  expect totals.buildable == 2 * 155 * square_metre and totals.left_out == 4 * 84 * square_metre
 }

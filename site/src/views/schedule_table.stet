@@ -63,7 +63,7 @@ view PlotLink(line: Line) {
   }
 }
 
-view Totals() {
+pub view Totals() {
   totals = session.statement
 
   <p class="schedule-totals">
@@ -71,6 +71,11 @@ view Totals() {
       "{totals.plot_count.with_noun("plot", "plots")}: {figures.square_metres(totals.plots)} m², of which "
       "{figures.square_metres(totals.buildable)} m² is left for building."
     </strong>
+    if totals.left_out > 0 {
+      <span>
+        "Another {figures.square_metres(totals.left_out)} m² on failing plots is left out."
+      </span>
+    }
     <small class="muted">"Size and front are in metres, and areas in square metres."</small>
   </p>
 }

@@ -1,5 +1,5 @@
 import test_tabs { BrowserTab, css, open_tab, role }
-import ../driving { drawn, select, start_from }
+import ../driving { drawn, enter, figures_shown, select, start_from }
 
 with test_tabs
 
@@ -58,4 +58,28 @@ test "the download has every plot, whatever the table shows" {
   expect file.name == "First draft.csv" and written.size == 30
   expect written[16] == "16,10.50,24.00,252.00,9.00,West,120.00,Passes"
   expect written[17] == "17,10.50,24.00,252.00,0.00,,0.00,It shares no edge with a connected road."
+}
+
+test "only plots that pass count for building, and the schedule and the sheet say what's left out" {
+  (field, entry, passing, counted, left_out) = each(
+    ("Plot area", "140", "25", "2,469", "3,402"),
+    ("Building width", "20", "0", "0", "5,871"),
+    ("Plot area", "100", "73", "5,871", ""),
+  )
+  tab = open_tab("/")
+  tab.click(role(:tab, "Site and rules"))
+  enter(tab, field, entry)
+  expect figures_shown(tab)[..2] == ["{passing} of 73", "{counted} m²"]
+
+  var totals: List<Text> = ["73 plots: 10,917 m², of which {counted} m² is left for building."]
+  if left_out != "" {
+    totals.push("Another {left_out} m² on failing plots is left out.")
+  }
+
+  tab.click(role(:tab, "Schedule"))
+  expect tab.texts(css(".schedule-totals :is(strong, span)")) == totals
+  expect first_line(tab) == ["1", "9 × 15", "135.00", "9.00", "73.50"]
+  tab.click("Sheet")
+  tab.set_printing(true)
+  expect tab.texts(css("dialog .schedule-totals :is(strong, span)")) == totals
 }

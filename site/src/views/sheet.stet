@@ -9,6 +9,7 @@ import ./area_statement { AreaStatement }
 import ./checklist { Checklist }
 import ./drawing { Drawing }
 import ./plan { Legend }
+import ./schedule_table { Totals }
 
 pub view Sheet(on.close) {
   <dialog.Dialog class="layout-sheet" aria-label="Layout sheet" on.close={on.close()}>
@@ -32,6 +33,7 @@ pub view Sheet(on.close) {
     </div>
     <h3>"Plot schedule"</h3>
     <FullSchedule/>
+    <Totals/>
   </dialog.Dialog>
 }
 
