@@ -2,8 +2,9 @@
 import test_tabs { BrowserTab, css, open_tab, role }
 import ./driving { click_piece, enter, figures_shown, open_file }
 import ./rules/helpers { street_of }
-import ./rules/layout { Layout, Requirements, as_json }
+import ./rules/layout { Entrance, Layout, Requirements, as_json }
 import ./rules/lengths { Length }
+import ./rules/outline { Part, numbered }
 import ./rules/sketch { across, lengthwise, park, road }
 
 with test_tabs
@@ -117,4 +118,28 @@ test "a plot with a scrap of narrow road isn't told that it has no road, or that
   layout.requirements.frontage = 10.01
   expect reason_for(opened(layout), "Plot 1")
     == "It shares no edge with a connected road that's wide enough."
+}
+
+// A site of 39 m by 60 m, with a road down its west side and then these parks.
+fn road_and(parks: [Part]) -> Layout {
+  Layout {
+    title: "Parks",
+    width: 39,
+    length: 60,
+    entrance: Entrance { side: :north, offset: 0, width: 9 },
+    outline: numbered(lengthwise([road(:fixed(9))] + parks)),
+  }
+}
+
+test "parks count down a chain from the one that has frontage" {
+  tab = opened(road_and([park(), park(), park()]))
+  expect unmet(tab) == [] and figures_shown(tab)[2] == "76.9%"
+  expect tab.is_visible("Usable parks have 1,800 m², and 234 m² is needed.")
+}
+
+test "each piece of a park has to be wide enough by itself" {
+  tab = opened(road_and([park(:fixed(20.01)), park(:fixed(9.99))]))
+  expect unmet(tab)
+    == ["Parks have access and are 10 m wide", "Park 2: It's 9.99 m wide, and needs 10 m."]
+  expect tab.is_visible("Usable parks have 1,200.6 m², and 234 m² is needed.")
 }

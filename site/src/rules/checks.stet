@@ -81,8 +81,8 @@ spec fn breaks(check: Check, parcel: Parcel, required: Requirements) -> Bool {
     (:room_to_build, :used(:plot)) => has_access
       and not (parcel.building is some(building)
         and is_at_least(building, required.building_width.units))
-    (:parks_usable, :used(:park)) =>
-      not (has_access and is_at_least(rect, required.park_width.units))
+    (:parks_usable, :used(:park)) => not ((has_access or parcel.adjoins_open_space)
+      and is_at_least(rect, required.park_width.units))
     else => false
   }
 }

@@ -52,7 +52,7 @@ pub fn tiny_layout(seed: Int) -> Layout {
     + [Use.plot, Use.plot]
   outline = Part { id: 0, content: :cut(tiny_cut(edit rng, width, length, uses)) }
   offset = Distance(Metres.units(rng.below(5)))
-  Layout {
+  layout = Layout {
     title: "Tiny",
     width: length_of(width),
     length: length_of(length),
@@ -68,6 +68,8 @@ pub fn tiny_layout(seed: Int) -> Layout {
       junction: length_of(1 + rng.below(4)),
     },
   }
+
+  if rng.chance(0.5) { entered(layout) } else { layout }
 }
 
 fn tiny_cut(edit rng: Rng, width: Int, length: Int, uses: [Use]) -> Cut {

@@ -164,6 +164,46 @@ test "frontage is only on connected roads that are wide enough" (seed: Int) {
   }
 }
 
+fn Ground.is_wide_park(self, index: Int) -> Bool {
+  (piece, least) = (@pieces[index], @layout.requirements.park_width.units)
+  piece.land == :used(:park) and Side.all.all(side => @beyond(piece.rect, side).size >= least)
+}
+
+fn Ground.open_space(self) -> Set<Int> {
+  (usable, least) = (@usable(), @layout.requirements.park_width.units)
+  var found = Set<Int>(), known = -1
+  while found.size > known {
+    known = found.size
+    for index, piece in @pieces {
+      if not @is_wide_park(index) { continue }
+      outside = Side.all.flat_map(side => @beyond(piece.rect, side))
+      adjoins = found.keys().any(park => outside.count(it => it == park) >= least)
+      if adjoins or not @fronts_of(piece.rect, usable).is_empty() { found.add(index) }
+    }
+  }
+
+  found
+}
+
+test "a park counts just when it's wide enough, and has frontage or adjoins one that counts" (
+  seed: Int,
+) {
+  layout = tiny_layout(seed)
+  open = ground_of(layout).open_space()
+  for index, parcel in survey(layout) {
+    expect (parcel.piece.land == :used(:park) and parcel.passes()) == open.has(index)
+  }
+}
+
+test "the tiny layouts have each case that the model is there to check" {
+  surveys = List.filled_by(200, seed => survey(tiny_layout(seed)))
+  expect surveys.count(all => all.any(it => it.width() > it.piece.rect.narrowest())) >= 100
+  expect surveys.count(all => all.any(it => it.faults.has(:narrow_road))) >= 20
+  expect surveys.count(all => all.any(it => it.building is not none and it.passes())) >= 20
+  expect surveys.count(all => all.any(it => it.adjoins_open_space and it.access is :landlocked))
+    >= 20
+}
+
 test "a road is too narrow just when no wide rectangle of road holds it" (seed: Int) {
   layout = tiny_layout(seed)
   ground = ground_of(layout)

@@ -1,10 +1,11 @@
 // Measuring each piece of a layout, and holding it to the requirements.
 import ./access { Access, access_of, is_on_road }
 import ./cutting { Land, Piece }
-import ./geometry { Rect, Side }
+import ./geometry { Rect, Side, shared_edge }
 import ./layout { Layout, Requirements }
 import ./lengths { Length }
 import ./margins { Margins, depth_from }
+import ./parks
 import ./road_widths { is_wide_enough, is_widest, widest_rects }
 import ./roads { Route, is_route }
 
@@ -22,16 +23,18 @@ pub type Fault =
   | no_room_to_build
 
 // A piece with what's known about it. Pieces are numbered from 1 for each use. Only a connected
-// road has a `route`, and only a plot with access has a `building`. `widest` is the widest
-// rectangle of road that holds a road, and is any other piece's own. `access_if_widened` is the
-// access that it would have if no road were too narrow.
+// road has a `route`, and only a plot with access has a `building`.
 pub data Parcel {
   piece: Piece,
   number: Int,
   route: Route?,
+  // The widest rectangle of road that holds a road. Any other piece has its own.
   widest: Rect,
   access: Access,
+  // The access that it would have if no road were too narrow.
   access_if_widened: Access,
+  // Whether it's a park that shares enough edge with one that counts.
+  adjoins_open_space: Bool,
   building: Rect?,
   faults: List<Fault>,
 }
@@ -123,6 +126,24 @@ pub fn survey(layout: Layout) -> List<Parcel> {
     is_its_access(parcel.access_if_widened, parcel.piece.rect, result, 0, frontage)
   }
 
+  // A park passes just when a chain of parks leads to it from one that has access.
+  claim every index, parcel in result {
+    if parcel.piece.land == :used(:park) {
+      parcel.passes()
+        == parks.counts(index, all, result.map(is_park_with_access), layout.requirements.park_width)
+    }
+  }
+
+  claim every parcel in result {
+    parcel.adjoins_open_space
+      == (parcel.piece.land == :used(:park) and any other in result {
+        other.piece.land == :used(:park)
+          and other.passes()
+          and shared_edge(other.piece.rect, parcel.piece.rect)
+            >= layout.requirements.park_width.units
+      })
+  }
+
   // A plot with access may build on all that its margins leave, counting every road whether it's
   // connected or not. Nothing else may be built on.
   claim every parcel in result { has_its_building(parcel, margins, every_road) }
@@ -153,10 +174,15 @@ pub fn survey(layout: Layout) -> List<Parcel> {
   // The margins are kept from these, and not just from those that are connected.
   prove around.roads == every_road
 
+  has_access = pieces.map(
+    it => it.is_used_as(:park)
+      and access_of(it.rect, around.usable, around.required.frontage) is :enough(_)
+  )
+  adjoins = parks.adjoining(pieces, has_access, around.required.park_width)
   numbers = numbers_by_use(pieces)
   parcels = List.filled_by(
     pieces.size,
-    at => measure(pieces[at], numbers[at], routes[at], widest[at], around),
+    at => measure(pieces[at], numbers[at], routes[at], widest[at], adjoins[at], around),
   )
   prove every x: Int, y: Int {
     parcels.count(parcel => parcel.piece.rect.has(x, y))
@@ -166,6 +192,10 @@ pub fn survey(layout: Layout) -> List<Parcel> {
   }
 
   parcels
+}
+
+spec fn is_park_with_access(parcel: Parcel) -> Bool {
+  parcel.piece.land == :used(:park) and parcel.access is :enough(_)
 }
 
 // Only connected roads that are at least `road_width` wide count.
@@ -257,9 +287,16 @@ fn numbers_by_use(pieces: [Piece]) -> List<Int> {
   numbers
 }
 
-fn measure(piece: Piece, number: Int, route: Route?, widest: Rect, around: Surroundings) -> Parcel {
+fn measure(
+  piece: Piece,
+  number: Int,
+  route: Route?,
+  widest: Rect,
+  adjoins_open_space: Bool,
+  around: Surroundings,
+) -> Parcel {
   claim result.piece == piece and result.number == number and result.route == route
-  claim result.widest == widest
+  claim result.widest == widest and result.adjoins_open_space == adjoins_open_space
   claim result.access == access_of(piece.rect, around.usable, around.required.frontage)
   claim result.access_if_widened
     == access_of(piece.rect, around.connected, around.required.frontage)
@@ -281,12 +318,23 @@ fn measure(piece: Piece, number: Int, route: Route?, widest: Rect, around: Surro
   faults = match piece.land {
     :used(:plot) => no_way_in + plot_faults(piece.rect, access, building, required)
     :used(:road) => road_faults(widest, route is not none, required)
+    :used(:park) if adjoins_open_space => park_faults(piece.rect, required)
     :used(:park) => no_way_in + park_faults(piece.rect, required)
     :left_over => [Fault.left_over]
     :uncut(_) => [Fault.does_not_fit]
   }
 
-  Parcel { piece, number, route, widest, access, access_if_widened, building, faults }
+  Parcel {
+    piece,
+    number,
+    route,
+    widest,
+    access,
+    access_if_widened,
+    adjoins_open_space,
+    building,
+    faults,
+  }
 }
 
 fn plot_faults(plot: Rect, access: Access, building: Rect?, required: Requirements) -> List<Fault> {
@@ -363,6 +411,7 @@ spec fn deserves(fault: Fault, parcel: Parcel, required: Requirements) -> Bool {
     (:cut_off, :used(:road)) => parcel.route is none
     (:too_narrow, :used(:road)) => not is_at_least(parcel.widest, required.road_width.units)
     (:too_narrow, :used(:park)) => not is_at_least(rect, required.park_width.units)
+    (_, :used(:park)) if parcel.adjoins_open_space => false
     (:no_access, :used(:plot | :park)) => parcel.access is :landlocked and not would_have_access
     (:short_frontage, :used(:plot | :park)) =>
       parcel.access is :too_little(_) and not would_have_access
@@ -387,7 +436,8 @@ spec fn is_judged_fairly(parcel: Parcel, required: Requirements) -> Bool {
     :used(:road) => parcel.faults.is_empty()
       == (parcel.route is not none and is_at_least(parcel.widest, required.road_width.units))
     :used(:park) => parcel.faults.is_empty()
-      == (parcel.access is :enough(_) and is_at_least(rect, required.park_width.units))
+      == ((parcel.access is :enough(_) or parcel.adjoins_open_space)
+        and is_at_least(rect, required.park_width.units))
     :left_over => parcel.faults.has(:left_over)
     :uncut(_) => parcel.faults.has(:does_not_fit)
   }

@@ -111,3 +111,32 @@ test "frontage that's partly on a narrow road counts only the rest" {
   plot_one = survey(layout)[0]
   expect plot_one.faults == [:narrow_road] and plot_one.access.frontage()?.span.length() == 500
 }
+
+// A park with frontage, 20 m from west to east, and one behind it that starts this far east.
+fn park_behind_counts(from: Length) -> Bool {
+  layout = small_site(across([
+    plot(:fixed(15)),
+    road(:fixed(9)),
+    lengthwise([park(:fixed(20)), plot()]),
+    lengthwise([plot(:fixed(from)), park()]),
+  ]))
+  survey(layout)[5].passes()
+}
+
+test "a park behind another needs a park's width of its edge, and a corner never counts" {
+  expect park_behind_counts(10)
+  expect not park_behind_counts(10.01) and not park_behind_counts(20)
+}
+
+test "a chain of parks doesn't pass through a narrow one, or add up two short edges" {
+  behind = each(
+    across([park(:fixed(9.99)), park()]),
+    across([
+      lengthwise([park(), park()]),
+      lengthwise([plot(:fixed(11)), park(:fixed(18)), plot()]),
+    ]),
+  )
+  parks = survey(small_site(across([plot(:fixed(15)), road(:fixed(9)), behind])))
+    .filter(parcel => parcel.piece.is_used_as(:park))
+  expect parks[parks.size - 1].faults == [:no_access]
+}

@@ -124,8 +124,9 @@ view RoadAndParkRules(required: Requirements) {
     />
   </div>
   <p class="note">
-    "A park counts as open space if it's this wide and has a plot's frontage. The figures that a "
-    "layout starts with are only typical, so enter those of your own state."
+    "A park counts as open space if it's this wide and has a plot's frontage, or shares an edge "
+    "this long with a park that counts. The figures that a layout starts with are only typical, so "
+    "enter those of your own state."
   </p>
 }
 
