@@ -73,7 +73,7 @@ pub fn explain_fault(
     :narrow_road => "Its road is too narrow to give it access."
     :too_narrow => {
       least = if parcel.piece.is_used_as(:road) { required.road_width } else { required.park_width }
-      with_others = if parcel.widest == rect { "" } else { " with the road that adjoins it" }
+      with_others = if parcel.roadway == rect { "" } else { " with the road that adjoins it" }
       "It's {metres(parcel.width())} m wide{with_others}, and needs {metres(least.units)} m."
     }
     :short_frontage => {

@@ -45,11 +45,12 @@ fn link(from: Rect, into: Rect) -> List<Point> {
 
 // A line along each road, and one through each junction that's wide enough.
 pub fn network(gate: Rect, connected: [Rect], narrowest: Length) -> List<List<Point>> {
-  var lines = connected.map(centre_line)
-  all = ([gate] + connected).map(rect => Meetings(rect, connected, narrowest))
-  for index, road in all {
-    for other in all[..index] {
-      if other.joins(road) { lines.push(link(other.rect, road.rect)) }
+  var lines = connected.map(centre_line), drawn = Set<(Rect, Rect)>()
+  for from in [gate] + connected {
+    for into in Meetings(from, connected, narrowest).along {
+      if drawn.has((into, from)) { continue }
+      drawn.add((from, into))
+      lines.push(link(from, into))
     }
   }
 

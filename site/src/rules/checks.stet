@@ -75,7 +75,7 @@ spec fn breaks(check: Check, parcel: Parcel, required: Requirements) -> Bool {
   match (check, parcel.piece.land) {
     (:cuts_fit, :uncut(_)) | (:all_land_used, :left_over) => true
     (:roads_connect, :used(:road)) => parcel.route is none
-    (:road_width, :used(:road)) => not is_at_least(parcel.widest, required.road_width.units)
+    (:road_width, :used(:road)) => not is_at_least(parcel.roadway, required.road_width.units)
     (:plot_access, :used(:plot)) => not has_access
     (:plot_area, :used(:plot)) => rect.area() < required.plot_area * 10_000
     (:room_to_build, :used(:plot)) => has_access

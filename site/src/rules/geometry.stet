@@ -51,6 +51,8 @@ pub fn Rect.narrowest(self) -> Int {
   min(@x.length(), @y.length())
 }
 
+pub fn Rect.overlaps(self, other: Rect) -> Bool { @x.overlaps(other.x) and @y.overlaps(other.y) }
+
 // From middle to middle, along the streets of a grid.
 pub fn Rect.distance_to(self, other: Rect) -> Int {
   (@x.middle() - other.x.middle()).abs() + (@y.middle() - other.y.middle()).abs()

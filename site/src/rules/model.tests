@@ -205,11 +205,12 @@ test "the tiny layouts have each case that the model is there to check" {
 }
 
 test "a road is too narrow just when no wide rectangle of road holds it" (seed: Int) {
-  layout = tiny_layout(seed)
-  ground = ground_of(layout)
+  var layout = tiny_layout(seed)
+  layout.requirements.road_width = each(layout.requirements.road_width, 9)
+  (ground, least) = (ground_of(layout), layout.requirements.road_width.units)
   for road in survey(layout).filter(parcel => parcel.piece.land == :used(:road)) {
     width = ground.width_of(road.piece.rect)
-    expect road.width() == width
-    expect road.faults.has(:too_narrow) == (width < layout.requirements.road_width.units)
+    expect min(width, least) <= road.width() <= width
+    expect road.faults.has(:too_narrow) == (width < least)
   }
 }

@@ -1,8 +1,9 @@
 // How wide a road is on the ground, however many pieces it's in.
 //
-// A piece is as wide as the widest rectangle that holds it and is all road.
+// A piece is measured on its roadway, which is a rectangle that holds it and is all road. That's
+// one that is wide enough if there's any, and otherwise the widest that there is.
 import ./cutting { Piece }
-import ./geometry { Rect, Side, Span, opposite }
+import ./geometry { Rect, Span }
 
 pub spec fn is_wide_enough(road: Rect, pieces: [Piece], least: Int) -> Bool {
   any rect: Rect {
@@ -10,12 +11,10 @@ pub spec fn is_wide_enough(road: Rect, pieces: [Piece], least: Int) -> Bool {
   }
 }
 
-pub spec fn is_widest(rect: Rect, road: Rect, pieces: [Piece]) -> Bool {
-  road.is_within(rect) and is_all_road(rect, pieces) and every other: Rect {
-    if road.is_within(other) and is_all_road(other, pieces) {
-      other.narrowest() <= rect.narrowest()
-    }
-  }
+pub spec fn is_roadway(rect: Rect, road: Rect, pieces: [Piece], enough: Int) -> Bool {
+  road.is_within(rect)
+    and is_all_road(rect, pieces)
+    and (rect.narrowest() >= enough or not is_wide_enough(road, pieces, rect.narrowest() + 1))
 }
 
 spec fn is_all_road(rect: Rect, pieces: [Piece]) -> Bool {
@@ -26,16 +25,24 @@ spec fn is_all_road(rect: Rect, pieces: [Piece]) -> Bool {
   }
 }
 
-// Returns the widest rectangle of road round each road, and its own rectangle for any other piece.
-pub fn widest_rects(pieces: [Piece], site: Rect) -> List<Rect> {
+// Returns each road's roadway, and its own rectangle for any other piece.
+pub fn roadways_of(pieces: [Piece], site: Rect, enough: Int) -> List<Rect> {
   proved require covers_exactly(pieces, site)
   claim result.size == pieces.size
   claim every index, piece in pieces {
-    if piece.land == :used(:road) { is_widest(result[index], piece.rect, pieces) }
+    if piece.land == :used(:road) { is_roadway(result[index], piece.rect, pieces, enough) }
   }
 
-  obstacles = obstacles_in(pieces, site)
-  pieces.map(it => if it.is_used_as(:road) { widest_round(it.rect, obstacles) } else { it.rect })
+  // With the obstacles in order from north to south, each step of the search halves them.
+  obstacles = pieces
+    .filter(piece => not piece.is_used_as(:road))
+    .map(piece => piece.rect)
+    .sorted_by(rect => rect.y.middle())
+  pieces.map(it => if it.is_used_as(:road) {
+    widest_between(it.rect, site, obstacles, it.rect, enough)
+  } else {
+    it.rect
+  })
 }
 
 pub spec fn covers_exactly(pieces: [Piece], site: Rect) -> Bool {
@@ -44,90 +51,78 @@ pub spec fn covers_exactly(pieces: [Piece], site: Rect) -> Bool {
   }
 }
 
-// The pieces that aren't road, and a wall along each side of the site.
-fn obstacles_in(pieces: [Piece], site: Rect) -> List<Rect> {
-  walls = [
-    Rect { ..site, y: Span { from: site.y.from - 1, to: site.y.from } },
-    Rect { ..site, x: Span { from: site.x.to, to: site.x.to + 1 } },
-    Rect { ..site, y: Span { from: site.y.to, to: site.y.to + 1 } },
-    Rect { ..site, x: Span { from: site.x.from - 1, to: site.x.from } },
-  ]
-
-  pieces.filter(piece => not piece.is_used_as(:road)).map(piece => piece.rect) + walls
+// Whether a rectangle holds `inner`, is within `outer`, and is clear of every obstacle.
+spec fn fits(rect: Rect, inner: Rect, outer: Rect, obstacles: [Rect]) -> Bool {
+  inner.is_within(rect)
+    and rect.is_within(outer)
+    and every it in obstacles { not it.overlaps(rect) }
 }
 
-spec fn is_clear(rect: Rect, obstacles: [Rect]) -> Bool {
-  every it in obstacles { not (rect.x.overlaps(it.x) and rect.y.overlaps(it.y)) }
-}
-
-// Returns the road's own rectangle unless one is wider.
-fn widest_round(road: Rect, obstacles: [Rect]) -> Rect {
-  proved require is_clear(road, obstacles)
-  claim road.is_within(result) and is_clear(result, obstacles)
-  claim every other: Rect {
-    if road.is_within(other) and is_clear(other, obstacles) {
-      other.narrowest() <= result.narrowest()
-    }
+// Returns the widest rectangle that fits, or `best` if none is wider than that. It stops looking
+// once it has one that's wide enough.
+fn widest_between(inner: Rect, outer: Rect, obstacles: [Rect], best: Rect, enough: Int) -> Rect {
+  proved require fits(inner, inner, outer, obstacles)
+  claim result == best or fits(result, inner, outer, obstacles)
+  claim result.narrowest() >= best.narrowest()
+  claim every rect: Rect {
+    if fits(rect, inner, outer, obstacles) { result.narrowest() >= min(rect.narrowest(), enough) }
   }
 
-  column = stretched(road, obstacles)
-  var widest = road, north: Int = column.y.from
-  while north <= road.y.from {
-    // Nothing that starts further north is wider than what has been found.
-    invariant column.y.from <= north and road.is_within(widest) and is_clear(widest, obstacles)
-    invariant every other: Rect {
-      if road.is_within(other) and is_clear(other, obstacles) and other.y.from < north {
-        other.narrowest() <= widest.narrowest()
-      }
-    }
+  if best.narrowest() >= enough { return best }
+  bounds = room_round(inner, outer, obstacles)
+  if bounds.narrowest() <= best.narrowest() { return best }
+  corners = obstacles.filter(it => it.overlaps(bounds))
+  if corners.is_empty() { return bounds }
 
-    // Any wider rectangle that starts at `north` holds this band.
-    south = max(road.y.to, north + widest.narrowest() + 1)
-    if south > column.y.to { break }
-    band = Rect { ..road, y: Span { from: north, to: south } }
-    (west, east) = (first_met(band, :west, obstacles), first_met(band, :east, obstacles))
-    between = Span { from: west.x.to, to: east.x.from }
-    if between.length() > widest.narrowest() {
-      widest = stretched(Rect { ..band, x: between }, obstacles)
-    } else {
-      north = min(west.y.to, east.y.to)
-    }
+  // This band is clear, and the wider the best is, the sooner each half below is given up.
+  band = Rect { ..inner, x: bounds.x }
+  found = if band.narrowest() > best.narrowest() { band } else { best }
+
+  // The widest rectangle either stops short of the middle obstacle, or passes beside it.
+  middle = corners[corners.size / 2]
+  stopping = Rect { ..bounds, y: short_of(middle.y, bounds.y, inner.y) }
+  alongside = Span {
+    from: min(inner.y.from, middle.y.to - 1),
+    to: max(inner.y.to, middle.y.from + 1),
   }
 
-  widest
+  passing = Rect { ..inner, y: alongside }
+  widest_between(
+    passing,
+    bounds,
+    corners,
+    widest_between(inner, stopping, corners, found, enough),
+    enough,
+  )
 }
 
-// Stretches a rectangle as far north and south as it will go.
-fn stretched(rect: Rect, obstacles: [Rect]) -> Rect {
-  proved require is_clear(rect, obstacles)
-  claim rect.is_within(result) and result.x == rect.x and is_clear(result, obstacles)
-  claim every other: Rect {
-    if rect.is_within(other) and is_clear(other, obstacles) {
-      result.y.from <= other.y.from and other.y.to <= result.y.to
-    }
-  }
-
-  (north, south) = (first_met(rect, :north, obstacles), first_met(rect, :south, obstacles))
-  Rect { ..rect, y: Span { from: north.y.to, to: south.y.from } }
-}
-
-// Returns the nearest obstacle straight out from one side. Of two that are as near, it's the one
-// that reaches further south, so that the search passes a whole row of plots in one step.
-fn first_met(rect: Rect, side: Side, obstacles: [Rect]) -> Rect {
-  claim obstacles.has(result) and is_ahead(result, rect, side)
+// Moves each side of `outer` in to the nearest obstacle that's straight out from `inner`. Any that
+// are left inside are off its corners.
+fn room_round(inner: Rect, outer: Rect, obstacles: [Rect]) -> Rect {
+  proved require fits(inner, inner, outer, obstacles)
+  claim inner.is_within(result) and result.is_within(outer)
   claim every it in obstacles {
-    if is_ahead(it, rect, side) { gap_to(result, rect, side) <= gap_to(it, rect, side) }
+    if it.x.overlaps(inner.x) or it.y.overlaps(inner.y) { not it.overlaps(result) }
   }
 
-  obstacles.filter(it => is_ahead(it, rect, side)).min_by(it => (gap_to(it, rect, side), -it.y.to))
-    else panic("the site has a wall on each side")
+  claim every rect: Rect {
+    if fits(rect, inner, outer, obstacles) { rect.is_within(result) }
+  }
+
+  var x = outer.x, y = outer.y
+  for it in obstacles {
+    if it.y.overlaps(inner.y) { x = short_of(it.x, x, inner.x) }
+    if it.x.overlaps(inner.x) { y = short_of(it.y, y, inner.y) }
+  }
+
+  Rect { x, y }
 }
 
-fn is_ahead(obstacle: Rect, rect: Rect, side: Side) -> Bool {
-  rect.along(side).overlaps(obstacle.along(side)) and gap_to(obstacle, rect, side) >= 0
-}
-
-fn gap_to(obstacle: Rect, rect: Rect, side: Side) -> Int {
-  gap = obstacle.edge(opposite(side)) - rect.edge(side)
-  if side is :east | :south { gap } else { -gap }
+// The part of `room` that's on the same side of an obstacle as `inner` is.
+fn short_of(obstacle: Span, room: Span, inner: Span) -> Span {
+  if obstacle.to <= inner.from {
+    Span { from: max(room.from, obstacle.to), to: room.to }
+  } else {
+    Span { from: room.from, to: min(room.to, obstacle.from) }
+  }
 }

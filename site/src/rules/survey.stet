@@ -6,7 +6,7 @@ import ./layout { Layout, Requirements }
 import ./lengths { Length }
 import ./margins { Margins, depth_from }
 import ./parks
-import ./road_widths { is_wide_enough, is_widest, widest_rects }
+import ./road_widths { is_wide_enough, is_roadway, roadways_of }
 import ./roads { Route, is_route }
 
 pub const square_metre = 10_000
@@ -28,8 +28,8 @@ pub data Parcel {
   piece: Piece,
   number: Int,
   route: Route?,
-  // The widest rectangle of road that holds a road. Any other piece has its own.
-  widest: Rect,
+  // The rectangle of road that a road's width is measured on. Any other piece has its own.
+  roadway: Rect,
   access: Access,
   // The access that it would have if no road were too narrow.
   access_if_widened: Access,
@@ -42,18 +42,20 @@ pub data Parcel {
 pub fn Parcel.passes(self) -> Bool { @faults.is_empty() }
 
 // A road's width is that of the road on the ground, which may be more than its piece's.
-pub fn Parcel.width(self) -> Int { @widest.narrowest() }
+pub fn Parcel.width(self) -> Int { @roadway.narrowest() }
 
 pub fn Parcel.building_area(self) -> Int { @building?.area() else 0 }
 
 // What a piece is measured against. Only `usable` roads give access, which are those that are
 // connected and wide enough. The others still need a margin, since they're meant to be mended.
-data Surroundings {
+type Surroundings {
   roads: List<Rect>,
   connected: List<Rect>,
   usable: List<Rect>,
+  are_all_usable: Bool,
   required: Requirements,
 }
+  claim @are_all_usable == (@connected == @usable)
 
 pub fn survey(layout: Layout) -> List<Parcel> {
   spec all = cutting.pieces(layout.outline, layout.site())
@@ -91,7 +93,9 @@ pub fn survey(layout: Layout) -> List<Parcel> {
   }
 
   claim every parcel in result {
-    if parcel.piece.land == :used(:road) { is_widest(parcel.widest, parcel.piece.rect, all) }
+    if parcel.piece.land == :used(:road) {
+      is_roadway(parcel.roadway, parcel.piece.rect, all, road_width)
+    }
   }
 
   // A road fails for its width just when no rectangle that's all road and wide enough holds it.
@@ -163,11 +167,14 @@ pub fn survey(layout: Layout) -> List<Parcel> {
 
   pieces = cutting.pieces(layout.outline, layout.site())
   routes = roads.trace(pieces, layout.gate(), layout.requirements.junction)
-  widest = widest_rects(pieces, layout.site())
+  roadways = roadways_of(pieces, layout.site(), layout.requirements.road_width.units)
+  connected = connected_rects(pieces, routes, roadways, 0)
+  usable = connected_rects(pieces, routes, roadways, layout.requirements.road_width.units)
   around = Surroundings {
     roads: pieces.filter(piece => piece.is_used_as(:road)).map(piece => piece.rect),
-    connected: connected_rects(pieces, routes, widest, 0),
-    usable: connected_rects(pieces, routes, widest, layout.requirements.road_width.units),
+    connected,
+    usable,
+    are_all_usable: connected == usable,
     required: layout.requirements,
   }
 
@@ -182,7 +189,7 @@ pub fn survey(layout: Layout) -> List<Parcel> {
   numbers = numbers_by_use(pieces)
   parcels = List.filled_by(
     pieces.size,
-    at => measure(pieces[at], numbers[at], routes[at], widest[at], adjoins[at], around),
+    at => measure(pieces[at], numbers[at], routes[at], roadways[at], adjoins[at], around),
   )
   prove every x: Int, y: Int {
     parcels.count(parcel => parcel.piece.rect.has(x, y))
@@ -234,7 +241,7 @@ spec fn is_on_connected_road(
   every at in from..to {
     any road in parcels {
       road.route is not none
-        and is_at_least(road.widest, road_width)
+        and is_at_least(road.roadway, road_width)
         and rect.steps_into(road.piece.rect, side, at)
     }
   }
@@ -247,21 +254,21 @@ proof fn same_cover(x: Int, y: Int, parcels: [Parcel], pieces: [Piece]) {
 }
 
 // The connected roads that are at least `least` wide.
-fn connected_rects(pieces: [Piece], routes: [Route?], widest: [Rect], least: Int) -> List<Rect> {
-  proved require routes.size == pieces.size and widest.size == pieces.size
+fn connected_rects(pieces: [Piece], routes: [Route?], roadways: [Rect], least: Int) -> List<Rect> {
+  proved require routes.size == pieces.size and roadways.size == pieces.size
   claim every rect in result {
     any index, piece in pieces {
-      piece.rect == rect and routes[index] is not none and is_at_least(widest[index], least)
+      piece.rect == rect and routes[index] is not none and is_at_least(roadways[index], least)
     }
   }
 
   claim every index, piece in pieces {
-    if routes[index] is not none and is_at_least(widest[index], least) { result.has(piece.rect) }
+    if routes[index] is not none and is_at_least(roadways[index], least) { result.has(piece.rect) }
   }
 
   var rects = List<Rect>()
   for index, piece in pieces {
-    if routes[index] is not none and widest[index].narrowest() >= least { rects.push(piece.rect) }
+    if routes[index] is not none and roadways[index].narrowest() >= least { rects.push(piece.rect) }
   }
 
   rects
@@ -291,12 +298,12 @@ fn measure(
   piece: Piece,
   number: Int,
   route: Route?,
-  widest: Rect,
+  roadway: Rect,
   adjoins_open_space: Bool,
   around: Surroundings,
 ) -> Parcel {
   claim result.piece == piece and result.number == number and result.route == route
-  claim result.widest == widest and result.adjoins_open_space == adjoins_open_space
+  claim result.roadway == roadway and result.adjoins_open_space == adjoins_open_space
   claim result.access == access_of(piece.rect, around.usable, around.required.frontage)
   claim result.access_if_widened
     == access_of(piece.rect, around.connected, around.required.frontage)
@@ -307,7 +314,12 @@ fn measure(
 
   required = around.required
   access = access_of(piece.rect, around.usable, required.frontage)
-  access_if_widened = access_of(piece.rect, around.connected, required.frontage)
+  access_if_widened = if around.are_all_usable {
+    access
+  } else {
+    access_of(piece.rect, around.connected, required.frontage)
+  }
+
   building = if piece.is_used_as(:plot) and access is :enough(front) {
     required.margins.leave(piece.rect, front.side, around.roads)
   } else {
@@ -317,7 +329,7 @@ fn measure(
   no_way_in = access_faults(access, access_if_widened)
   faults = match piece.land {
     :used(:plot) => no_way_in + plot_faults(piece.rect, access, building, required)
-    :used(:road) => road_faults(widest, route is not none, required)
+    :used(:road) => road_faults(roadway, route is not none, required)
     :used(:park) if adjoins_open_space => park_faults(piece.rect, required)
     :used(:park) => no_way_in + park_faults(piece.rect, required)
     :left_over => [Fault.left_over]
@@ -328,7 +340,7 @@ fn measure(
     piece,
     number,
     route,
-    widest,
+    roadway,
     access,
     access_if_widened,
     adjoins_open_space,
@@ -348,10 +360,10 @@ fn plot_faults(plot: Rect, access: Access, building: Rect?, required: Requiremen
   faults
 }
 
-fn road_faults(widest: Rect, is_connected: Bool, required: Requirements) -> List<Fault> {
+fn road_faults(roadway: Rect, is_connected: Bool, required: Requirements) -> List<Fault> {
   var faults = List<Fault>()
   if not is_connected { faults.push(:cut_off) }
-  if widest.narrowest() < required.road_width.units { faults.push(:too_narrow) }
+  if roadway.narrowest() < required.road_width.units { faults.push(:too_narrow) }
   faults
 }
 
@@ -409,7 +421,7 @@ spec fn deserves(fault: Fault, parcel: Parcel, required: Requirements) -> Bool {
   match (fault, land) {
     (:does_not_fit, :uncut(_)) | (:left_over, :left_over) => true
     (:cut_off, :used(:road)) => parcel.route is none
-    (:too_narrow, :used(:road)) => not is_at_least(parcel.widest, required.road_width.units)
+    (:too_narrow, :used(:road)) => not is_at_least(parcel.roadway, required.road_width.units)
     (:too_narrow, :used(:park)) => not is_at_least(rect, required.park_width.units)
     (_, :used(:park)) if parcel.adjoins_open_space => false
     (:no_access, :used(:plot | :park)) => parcel.access is :landlocked and not would_have_access
@@ -434,7 +446,7 @@ spec fn is_judged_fairly(parcel: Parcel, required: Requirements) -> Bool {
         and parcel.building is some(building)
         and is_at_least(building, required.building_width.units))
     :used(:road) => parcel.faults.is_empty()
-      == (parcel.route is not none and is_at_least(parcel.widest, required.road_width.units))
+      == (parcel.route is not none and is_at_least(parcel.roadway, required.road_width.units))
     :used(:park) => parcel.faults.is_empty()
       == ((parcel.access is :enough(_) or parcel.adjoins_open_space)
         and is_at_least(rect, required.park_width.units))
