@@ -91,6 +91,7 @@ fn frontage_on(rect: Rect, side: Side, roads: [Rect]) -> Frontage? {
 
 // The roads that share an edge with a rectangle, which are all that matter to it.
 pub fn beside(rect: Rect, roads: [Rect]) -> List<Rect> {
+  claim every road in roads { result.has(road) == (shared_edge(rect, road) > 0) }
   claim every side: Side, from: Int, to: Int {
     is_on_road(rect, side, from, to, result) == is_on_road(rect, side, from, to, roads)
   }
@@ -123,10 +124,17 @@ fn runs_of(spans: [Span]) -> List<Span> {
     if from < to and covers(spans, from, to) {
       any run in result { run.from <= from and to <= run.to }
     }
+  } by {
+    in_one_run(from, to, spans, result)
   }
 
+  in_order = spans.sorted_by(it => it.from)
   var runs = List<Span>()
-  for span in spans.sorted_by(it => it.from) {
+  for at, span in in_order {
+    invariant are_apart(runs) and are_held(in_order[..at], runs)
+    invariant every run in runs { covers(spans, run.from, run.to) }
+    invariant every run in runs { at > 0 and run.from <= in_order[at - 1].from }
+
     if runs.last() is some(last) and span.from <= last.to {
       runs[runs.size - 1] = Span { from: last.from, to: max(last.to, span.to) }
     } else {
@@ -135,4 +143,36 @@ fn runs_of(spans: [Span]) -> List<Span> {
   }
 
   runs
+}
+
+spec fn are_apart(runs: [Span]) -> Bool {
+  every later in 0..runs.size {
+    every earlier in 0..later { runs[earlier].to < runs[later].from }
+  }
+}
+
+spec fn are_held(spans: [Span], runs: [Span]) -> Bool {
+  every span in spans {
+    any run in runs { run.from <= span.from and span.to <= run.to }
+  }
+}
+
+// No span covers the end of a run, so a stretch that's covered stays in the run that it starts in.
+proof fn in_one_run(from: Int, to: Int, spans: [Span], runs: [Span]) {
+  require are_apart(runs) and are_held(spans, runs)
+  claim if from < to and covers(spans, from, to) {
+    any run in runs { run.from <= from and to <= run.to }
+  }
+
+  if from < to and covers(spans, from, to) {
+    prove every run in runs {
+      every span in spans { not span.has(run.to) }
+    }
+
+    prove any span in spans { span.has(from) }
+    prove any run in runs { run.has(from) }
+    prove every run in runs {
+      if run.has(from) { to <= run.to }
+    }
+  }
 }

@@ -26,6 +26,11 @@ pub fn search(
   // Nothing that can be reached is missed.
   claim every index in 0..count { not is_start(index) or result[index] is not none }
   claim every index, found in result { found is none or is_explored(index, result, leads) }
+  claim every chain: Chain {
+    if is_chain(chain, count, is_start, leads) {
+      every step in 0..chain.size { result[chain[step]] is not none }
+    }
+  }
 
   var chains = List<Chain?>.filled(count, none), queue = List<Size>()
   for index in 0..count {

@@ -44,26 +44,73 @@ pub fn adjoining(pieces: [Piece], has_access: [Bool], least: Length) -> List<Boo
 
   claim every index, piece in pieces {
     counts(index, pieces, has_access, least)
-      == (piece.land == :used(:park)
-        and piece.rect.narrowest() >= least.units
-        and (has_access[index] or result[index]))
+      == (is_wide_park(piece, least) and (has_access[index] or result[index]))
   }
 
-  is_wide = pieces.map(piece => piece.is_used_as(:park) and piece.rect.narrowest() >= least.units)
-  found = chains.search(
+  found = trace(pieces, has_access, least)
+  prove every index in 0..pieces.size {
+    (found[index] is not none) == counts(index, pieces, has_access, least)
+  }
+
+  open = rects_found(pieces, found)
+  pieces.map(
+    piece => piece.is_used_as(:park)
+      and open.any(park => shared_edge(park, piece.rect) >= least.units)
+  )
+}
+
+fn is_wide_park(piece: Piece, least: Length) -> Bool {
+  piece.is_used_as(:park) and piece.rect.narrowest() >= least.units
+}
+
+fn rects_found(pieces: [Piece], found: [Chain?]) -> List<Rect> {
+  proved require found.size == pieces.size
+  claim every index, piece in pieces { found[index] is none or result.has(piece.rect) }
+  claim every rect in result {
+    any index, piece in pieces { piece.rect == rect and found[index] is not none }
+  }
+
+  var rects = List<Rect>()
+  for index, piece in pieces {
+    if found[index] is not none { rects.push(piece.rect) }
+  }
+
+  rects
+}
+
+// Returns a chain to each park that counts, and none for every other piece.
+fn trace(pieces: [Piece], has_access: [Bool], least: Length) -> List<Chain?> {
+  proved require has_access.size == pieces.size
+  claim result.size == pieces.size
+  claim every index, found in result {
+    if found is some(chain) {
+      is_park_chain(chain, pieces, has_access, least) and chain[chain.size - 1] == index
+    }
+  }
+
+  claim every chain: Chain {
+    if is_park_chain(chain, pieces, has_access, least) {
+      every index in chain { result[index] is not none }
+    }
+  }
+
+  claim every index, piece in pieces {
+    (result[index] is not none)
+      == (is_wide_park(piece, least)
+        and (has_access[index] or any at, other in pieces {
+          result[at] is not none and shared_edge(other.rect, piece.rect) >= least.units
+        }))
+  } by {
+    if result[index] is some(chain) and chain.size > 1 {
+      prove result[chain[chain.size - 2]] is not none
+    }
+  }
+
+  is_wide = pieces.map(piece => is_wide_park(piece, least))
+  chains.search(
     pieces.size,
     index => is_wide[index] and has_access[index],
     (from, into) => is_wide[into]
       and shared_edge(pieces[from].rect, pieces[into].rect) >= least.units,
-  )
-
-  var open = List<Rect>()
-  for index, piece in pieces {
-    if found[index] is not none { open.push(piece.rect) }
-  }
-
-  pieces.map(
-    piece => piece.is_used_as(:park)
-      and open.any(park => shared_edge(park, piece.rect) >= least.units)
   )
 }

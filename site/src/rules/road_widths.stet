@@ -38,6 +38,16 @@ pub fn roadways_of(pieces: [Piece], site: Rect, enough: Int) -> List<Rect> {
     .filter(piece => not piece.is_used_as(:road))
     .map(piece => piece.rect)
     .sorted_by(rect => rect.y.middle())
+  prove every rect: Rect {
+    is_all_road(rect, pieces) == fits(rect, rect, site, obstacles)
+  } by {
+    clear_land_is_road(rect, pieces, site, obstacles)
+  }
+
+  prove every piece in pieces {
+    if piece.land == :used(:road) { is_all_road(piece.rect, pieces) }
+  }
+
   pieces.map(it => if it.is_used_as(:road) {
     widest_between(it.rect, site, obstacles, it.rect, enough)
   } else {
@@ -49,6 +59,50 @@ pub spec fn covers_exactly(pieces: [Piece], site: Rect) -> Bool {
   every x: Int, y: Int {
     pieces.count(piece => piece.rect.has(x, y)) == if site.has(x, y) { 1 } else { 0 }
   }
+}
+
+// Since the pieces cover the site exactly, what's on the site and in no obstacle is road.
+proof fn clear_land_is_road(rect: Rect, pieces: [Piece], site: Rect, obstacles: [Rect]) {
+  require covers_exactly(pieces, site)
+  require every piece in pieces { piece.land == :used(:road) or obstacles.has(piece.rect) }
+  require every it in obstacles {
+    any piece in pieces { piece.land != :used(:road) and piece.rect == it }
+  }
+
+  claim is_all_road(rect, pieces) == fits(rect, rect, site, obstacles)
+
+  if is_all_road(rect, pieces) {
+    in_one_piece(rect.x.from, rect.y.from, pieces, site)
+    in_one_piece(rect.x.to - 1, rect.y.to - 1, pieces, site)
+    prove rect.has(rect.x.from, rect.y.from) and rect.has(rect.x.to - 1, rect.y.to - 1)
+    prove rect.is_within(site)
+    prove every it in obstacles { not it.overlaps(rect) } by {
+      in_one_piece(max(it.x.from, rect.x.from), max(it.y.from, rect.y.from), pieces, site)
+      prove if it.overlaps(rect) {
+        rect.has(max(it.x.from, rect.x.from), max(it.y.from, rect.y.from))
+      }
+    }
+  } else if fits(rect, rect, site, obstacles) {
+    prove every x: Int, y: Int {
+      if rect.has(x, y) {
+        any piece in pieces { piece.land == :used(:road) and piece.rect.has(x, y) }
+      }
+    } by {
+      in_one_piece(x, y, pieces, site)
+    }
+  }
+}
+
+proof fn in_one_piece(x: Int, y: Int, pieces: [Piece], site: Rect) {
+  require covers_exactly(pieces, site)
+  claim site.has(x, y) == any piece in pieces { piece.rect.has(x, y) }
+  claim every a in pieces {
+    every b in pieces {
+      if a.rect.has(x, y) and b.rect.has(x, y) { a == b }
+    }
+  }
+
+  prove pieces.count(piece => piece.rect.has(x, y)) == if site.has(x, y) { 1 } else { 0 }
 }
 
 // Whether a rectangle holds `inner`, is within `outer`, and is clear of every obstacle.

@@ -2,7 +2,7 @@
 import ./chains
 import ./cutting { Piece }
 import ./geometry { Rect }
-import ./junctions { Meetings, are_joined, opens_onto }
+import ./junctions { Meetings, a_junction_needs_an_edge, are_joined, opens_onto }
 import ./lengths { Length }
 
 // The indexes of the pieces that someone drives along, starting at the gate.
@@ -11,13 +11,17 @@ pub type Route = List<Size>
 // What it means to be connected: each piece on the way is a road, and has a junction with the
 // one before it, or with the gate if it's the first.
 pub spec fn is_route(route: [Size], pieces: [Piece], gate: Rect, junction: Length) -> Bool {
-  roads = pieces.filter(piece => piece.land == :used(:road)).map(piece => piece.rect)
+  roads = road_rects(pieces)
   route.size > 0
     and (every index in route { index < pieces.size and pieces[index].land == :used(:road) })
     and opens_onto(gate, pieces[route[0]].rect, roads, junction)
     and every step in 1..route.size {
       are_joined(pieces[route[step - 1]].rect, pieces[route[step]].rect, roads, junction)
     }
+}
+
+spec fn road_rects(pieces: [Piece]) -> [Rect] {
+  pieces.filter(piece => piece.land == :used(:road)).map(piece => piece.rect)
 }
 
 // Returns a route to each piece that's a connected road, and none for every other piece.
@@ -28,15 +32,35 @@ pub fn trace(pieces: [Piece], gate: Rect, junction: Length) -> List<Route?> {
   // No connected road is missed.
   claim every route: Route {
     if is_route(route, pieces, gate, junction) { result[route[route.size - 1]] is not none }
-  } by {
-    if is_route(route, pieces, gate, junction) {
-      prove every step in 0..route.size { result[route[step]] is not none }
-    }
   }
 
   roads = pieces.filter(piece => piece.is_used_as(:road)).map(piece => piece.rect)
+  prove roads == road_rects(pieces)
   entrance = Meetings(gate, roads, junction)
   meetings = pieces.map(piece => meetings_of(piece, roads, junction))
+  prove every index, piece in pieces {
+    (meetings[index] is none) == (piece.land != :used(:road))
+      and if meetings[index] is some(road) {
+        road.rect == piece.rect and roads.has(road.rect) and road.are_right(roads, junction)
+      }
+  }
+
+  prove every from in 0..pieces.size {
+    every into in 0..pieces.size {
+      if meetings[from] is some(a) and meetings[into] is some(b) {
+        a.joins(b) == are_joined(pieces[from].rect, pieces[into].rect, roads, junction)
+      }
+    }
+  } by {
+    a_junction_needs_an_edge(pieces[from].rect, pieces[into].rect, roads, junction)
+  }
+
+  prove every index, piece in pieces {
+    if meetings[index] is some(road) {
+      entrance.has_junction_with(road) == opens_onto(gate, piece.rect, roads, junction)
+    }
+  }
+
   chains.search(
     pieces.size,
     index => meetings[index] is some(road) and entrance.has_junction_with(road),

@@ -98,18 +98,21 @@ spec fn passing_building_in(parcel: Parcel) -> Int {
 
 // The figures of a surveyed layout never promise land that the site doesn't have.
 pub proof fn no_land_is_counted_twice(layout: Layout) {
-  spec parcels = survey(layout)
-  spec totals = statement_of(layout, parcels)
-  claim totals.plots + totals.roads + totals.parks + totals.unassigned == totals.site
-  claim totals.buildable <= totals.plots and totals.open_space <= totals.parks
-  claim totals.buildable + totals.left_out <= totals.plots
+  claim if survey(layout) returns parcels and statement_of(layout, parcels) returns totals {
+    totals.plots + totals.roads + totals.parks + totals.unassigned == totals.site
+      and totals.buildable <= totals.plots
+      and totals.buildable + totals.left_out <= totals.plots
+      and totals.open_space <= totals.parks
+  }
 
-  parts_are_within_wholes(parcels)
+  if survey(layout) returns surveyed { parts_are_within_wholes(surveyed) }
 }
 
 proof fn parts_are_within_wholes(parcels: [Parcel]) {
   require every parcel in parcels { is_built_within_a_plot(parcel) }
   claim parcels.sum(parcel => building_in(parcel)) <= parcels.sum(parcel => area_if(:plot, parcel))
+  claim parcels.sum(parcel => passing_building_in(parcel))
+    <= parcels.sum(parcel => building_in(parcel))
   claim parcels.sum(parcel => open_space_in(parcel))
     <= parcels.sum(parcel => area_if(:park, parcel))
 }

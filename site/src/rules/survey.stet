@@ -198,6 +198,36 @@ pub fn survey(layout: Layout) -> List<Parcel> {
     same_cover(x, y, parcels, pieces)
   }
 
+  prove every rect: Rect, side: Side, from: Int, to: Int {
+    is_on_road(rect, side, from, to, around.usable)
+        == is_on_connected_road(rect, side, from, to, parcels, road_width)
+      and is_on_road(rect, side, from, to, around.connected)
+        == is_on_connected_road(rect, side, from, to, parcels, 0)
+  } by {
+    same_roads(rect, side, from, to, around.usable, parcels, road_width)
+    same_roads(rect, side, from, to, around.connected, parcels, 0)
+  }
+
+  prove every parcel in parcels {
+    is_its_access(parcel.access, parcel.piece.rect, parcels, road_width, frontage)
+  }
+
+  prove every parcel in parcels {
+    is_its_access(parcel.access_if_widened, parcel.piece.rect, parcels, 0, frontage)
+  }
+
+  prove every road in parcels {
+    if road.route is not none and is_at_least(road.roadway, road_width) {
+      is_wide_enough(road.piece.rect, all, road_width)
+    }
+  }
+
+  prove has_access == parcels.map(is_park_with_access)
+  prove every index, parcel in parcels {
+    parks.counts(index, all, has_access, layout.requirements.park_width)
+      == (parcel.piece.land == :used(:park) and parcel.passes())
+  }
+
   parcels
 }
 
@@ -251,6 +281,29 @@ proof fn same_cover(x: Int, y: Int, parcels: [Parcel], pieces: [Piece]) {
   require parcels.map(parcel => parcel.piece) == pieces
   claim parcels.count(parcel => parcel.piece.rect.has(x, y))
     == pieces.count(piece => piece.rect.has(x, y))
+}
+
+proof fn same_roads(
+  rect: Rect,
+  side: Side,
+  from: Int,
+  to: Int,
+  rects: [Rect],
+  parcels: [Parcel],
+  least: Int,
+) {
+  require every road in rects {
+    any it in parcels {
+      it.route is not none and is_at_least(it.roadway, least) and it.piece.rect == road
+    }
+  }
+
+  require every it in parcels {
+    if it.route is not none and is_at_least(it.roadway, least) { rects.has(it.piece.rect) }
+  }
+
+  claim is_on_road(rect, side, from, to, rects)
+    == is_on_connected_road(rect, side, from, to, parcels, least)
 }
 
 // The connected roads that are at least `least` wide.
