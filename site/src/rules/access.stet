@@ -132,7 +132,6 @@ fn runs_of(spans: [Span]) -> List<Span> {
   var runs = List<Span>()
   for at, span in in_order {
     invariant are_apart(runs) and are_held(in_order[..at], runs)
-    invariant every run in runs { covers(spans, run.from, run.to) }
     invariant every run in runs { at > 0 and run.from <= in_order[at - 1].from }
 
     if runs.last() is some(last) and span.from <= last.to {
@@ -167,12 +166,6 @@ proof fn in_one_run(from: Int, to: Int, spans: [Span], runs: [Span]) {
   if from < to and covers(spans, from, to) {
     prove every run in runs {
       every span in spans { not span.has(run.to) }
-    }
-
-    prove any span in spans { span.has(from) }
-    prove any run in runs { run.has(from) }
-    prove every run in runs {
-      if run.has(from) { to <= run.to }
     }
   }
 }

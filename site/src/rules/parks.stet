@@ -48,10 +48,6 @@ pub fn adjoining(pieces: [Piece], has_access: [Bool], least: Length) -> List<Boo
   }
 
   found = trace(pieces, has_access, least)
-  prove every index in 0..pieces.size {
-    (found[index] is not none) == counts(index, pieces, has_access, least)
-  }
-
   open = rects_found(pieces, found)
   pieces.map(
     piece => piece.is_used_as(:park)

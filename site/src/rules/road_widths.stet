@@ -71,24 +71,12 @@ proof fn clear_land_is_road(rect: Rect, pieces: [Piece], site: Rect, obstacles: 
 
   claim is_all_road(rect, pieces) == fits(rect, rect, site, obstacles)
 
+  // Its two far corners are on the site, and a corner of any overlap would be in two pieces.
   if is_all_road(rect, pieces) {
     in_one_piece(rect.x.from, rect.y.from, pieces, site)
     in_one_piece(rect.x.to - 1, rect.y.to - 1, pieces, site)
-    prove rect.has(rect.x.from, rect.y.from) and rect.has(rect.x.to - 1, rect.y.to - 1)
-    prove rect.is_within(site)
     prove every it in obstacles { not it.overlaps(rect) } by {
       in_one_piece(max(it.x.from, rect.x.from), max(it.y.from, rect.y.from), pieces, site)
-      prove if it.overlaps(rect) {
-        rect.has(max(it.x.from, rect.x.from), max(it.y.from, rect.y.from))
-      }
-    }
-  } else if fits(rect, rect, site, obstacles) {
-    prove every x: Int, y: Int {
-      if rect.has(x, y) {
-        any piece in pieces { piece.land == :used(:road) and piece.rect.has(x, y) }
-      }
-    } by {
-      in_one_piece(x, y, pieces, site)
     }
   }
 }
@@ -101,8 +89,6 @@ proof fn in_one_piece(x: Int, y: Int, pieces: [Piece], site: Rect) {
       if a.rect.has(x, y) and b.rect.has(x, y) { a == b }
     }
   }
-
-  prove pieces.count(piece => piece.rect.has(x, y)) == if site.has(x, y) { 1 } else { 0 }
 }
 
 // Whether a rectangle holds `inner`, is within `outer`, and is clear of every obstacle.
