@@ -57,7 +57,7 @@ MISTAKES = [
      claim("rules/survey.stet", "measure")),
     ("survey passes on connected roads only", "rules/survey.stet",
      "roads: pieces.filter(piece => piece.is_used_as(:road)).map(piece => piece.rect)",
-     "roads: connected_rects(pieces, routes)",
+     "roads: copy connected",
      claim("rules/survey.stet", "survey")),
     ("a side margin is too large", "rules/margins.stet",
      "{ @rear } else { @side }", "{ @rear } else { max(@side, @rear) }",
@@ -97,6 +97,30 @@ MISTAKES = [
     ("the schedule swaps two lengths", "schedule.stet",
      "width: Metres.units(rect.x.length())", "width: Metres.units(rect.y.length())",
      claim("schedule.stet", "lines")),
+
+    # Roads as they lie, and what can be used.
+    ("a narrow road gives frontage", "rules/survey.stet",
+     "connected_rects(pieces, routes, roadways, layout.requirements.road_width.units)",
+     "connected_rects(pieces, routes, roadways, 0)",
+     claim("rules/survey.stet", "survey")),
+    ("a park widens the road beside it", "rules/road_widths.stet",
+     "not piece.is_used_as(:road))", "piece.is_used_as(:plot))",
+     claim("rules/road_widths.stet", "roadways_of")),
+    ("a junction joins only one way", "rules/junctions.stet",
+     "(@has_junction_with(other) or other.has_junction_with(self))", "@has_junction_with(other)",
+     claim("rules/roads.stet", "trace")),
+    ("a stretch of road jumps a gap", "rules/access.stet",
+     "span.from <= last.to {", "span.from <= last.to + 1 {",
+     claim("rules/access.stet", "runs_of")),
+    ("a chain passes through a narrow park", "rules/parks.stet",
+     "(from, into) => is_wide[into]", "(from, into) => pieces[into].is_used_as(:park)",
+     claim("rules/parks.stet", "trace")),
+    ("failing plots count for building", "rules/statement.stet",
+     "if is_passing_plot(it) { it.building_area() } else { 0 }", "it.building_area()",
+     claim("rules/statement.stet", "statement_of")),
+    ("a corner is blamed though an edge is shared", "findings.stet",
+     "not adjoins_a_connected_road(parcel)\n    and parcels.any(", "parcels.any(",
+     test("findings.tests", "true of the plan")),
 
     # Edits, which are only tested.
     ("a turn stops one level down", "rules/editing.stet",
