@@ -119,7 +119,7 @@ MISTAKES = [
      "if is_passing_plot(it) { it.building_area() } else { 0 }", "it.building_area()",
      claim("rules/statement.stet", "statement_of")),
     ("a corner is blamed though an edge is shared", "findings.stet",
-     "not adjoins_a_connected_road(parcel)\n    and parcels.any(", "parcels.any(",
+     "not adjoins_a_connected_road(parcel)", "not parcel.passes()",
      test("findings.tests", "true of the plan")),
 
     # Edits, which are only tested.
