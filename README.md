@@ -25,12 +25,13 @@ The brief is in SPEC.md. Where that's silent, this is what was decided.
 - A cut doesn't fit if its fixed widths, plus a centimetre for each share, exceed its room. Its land is then left whole and reported. Land that fixed widths leave over is reported too.
 - A piece of road is wide enough if it lies wholly within a rectangle that's all road, in any number of pieces, and is at least the least road width each way.
 - A junction is one unbroken stretch of one side of a piece of road, or of the entrance, that lies along road and is at least the junction width long. It may run along several pieces, and joins that piece, or the entrance, to each of them, both ways. A corner never joins. A road is connected just when a chain of junctions leads to it from the entrance.
+- A piece of road that's too narrow by itself is labelled, and offered an entrance, at the width of such a rectangle. If there's none, it's told the width of the widest rectangle of road that holds it.
 - Junctions have a limit: where both sides of a meeting are in pieces, none of which has such a stretch, there's no junction. So with a junction width of 6 m, two 4.5 m halves of a street don't join the two halves that carry on from them.
 - A road that's too narrow gives no frontage, to a plot or a park. One that would have had access but for that is told that its road is too narrow. Such a road can still be connected, and still leads on to other roads.
 - Frontage is one unbroken stretch of one side, though it may run along several pieces of connected road that are wide enough. If several sides have enough, the shortest is the front, and a tie goes to the first of north, east, south and west, even if another would leave more to build on.
 - Every side that touches a road, even one that's cut off or too narrow, keeps at least the front margin.
-- A plot without access has no land for building. One that fails another check keeps its own figure in the schedule and the CSV, but the total left for building counts only plots that pass. The schedule and the sheet say how much is left out.
-- "Open space" is checked in both senses: the margins on each plot, and the parks' part of the whole site. A park counts if it's wide enough by itself, and either has a plot's frontage or shares an edge of at least the least park width with one park that counts, and so on down a chain. A corner never does.
+- A plot without access has no land for building. One that fails another check keeps its own figure in the schedule and the CSV, but the total left for building counts only plots that pass. The schedule and the sheet say how much is left out. Both totals are exact until they're rounded down, so they can be a little over the sum of the rounded column.
+- "Open space" is checked in both senses: the margins on each plot, and the parks' part of the whole site. A park counts if it's wide enough by itself, and either has a plot's frontage or shares an edge of at least the least park width with one park that counts, and so on down a chain. A corner never does. A park that counts by a chain has no way in drawn. If the first park's road is too narrow, only that park is told so.
 - A branch that's turned keeps its rectangle, so its shares stretch to fit. Land that's left over isn't turned or mirrored with the parts, and stays at the south or east. The odd centimetres of shares are dealt out afresh, so a part may gain or lose one.
 - Giving a share a fixed width takes that of its narrowest copy, which may leave a few centimetres over.
 - The entrance stays where it is when roads move, and the requirements carry over when you start from an example. A trial or a file keeps its own, is judged by them, and brings them back when it's opened. The page says so if they differ from yours.
@@ -46,11 +47,13 @@ These hold for every input, for calls that return. That no call panics or runs o
 - **The pieces cover the site exactly.** Every square centimetre of it is in one piece, and none outside it is in any, even if some cuts don't fit (cutting, survey).
 - **The pieces are those that the outline asks for.** In a cut that fits, each part gets one strip for each of its copies, in order from north to south or west to east. A fixed width is met exactly, and a share to within a centimetre. Each piece has its own leaf's use (widths, cutting). That the pieces are listed in the outline's order, which decides their numbers, is only tested.
 - **A cut is marked just when it doesn't fit,** with how much more it needs, at any depth, unless it's inside another that doesn't (cutting).
-- **A road is connected just when a chain of roads leads to it from the entrance,** through junctions that are wide enough. The entrance lies where its side, offset and width put it (layout, roads, survey).
-- **A plot has access just when enough of one side is on connected roads, and a corner never counts.** Its front is the shortest side that has enough, and its frontage is that side's longest stretch (geometry, access, survey). Which of two equal sides is the front is only tested.
-- **The land for building is all that a plot's margins leave, and no more.** Each margin is exactly what's required, counting every road beside the plot, connected or not. Only a plot with access has any (margins, survey).
+- **A road is connected just when a chain of junctions leads to it from the entrance.** Two pieces that share the whole junction width are always joined, and two that share no edge never are. The entrance lies where its side, offset and width put it (layout, junctions, chains, roads, survey).
+- **A road fails the width check just when no rectangle that's all road and wide enough holds it.** One that fails is given the width of the widest that does (road_widths, survey).
+- **A plot has access just when enough of one side is on connected roads that are wide enough, and a corner never counts.** No plot passes without it. Its front is the shortest side that has enough, and its frontage is that side's longest stretch. Its fault is a narrow road just when it would have had access but for that (geometry, access, survey). Which of two equal sides is the front is only tested.
+- **A park counts just when a chain of wide parks leads to it from one that has access,** each sharing the least park width with the last (parks, chains, survey).
+- **The land for building is all that a plot's margins leave, and no more.** Each margin is exactly what's required, counting every road beside the plot, even one that's cut off or too narrow. Only a plot with access has any (margins, survey).
 - **A piece has just the faults that it deserves, and each check lists just the pieces that break its own rule,** once each. The checklist is clear just when every piece passes, the entrance is sound and there's enough open space (survey, checks).
-- **The headline figures are the right totals:** the land left for building, the plots that pass, the parks that count and the area under each use. The areas add up to the site (statement). Rounding never decides whether there's enough open space. Once rounded, the open space and the parks reach the required figure just when they really do (statement, figures).
+- **The headline figures are the right totals:** the land left for building on the plots that pass and what's left out on the rest, the number of plots that pass, the parks that count and the area under each use. The areas add up to the site (statement). Rounding never decides whether there's enough open space. Once rounded, the open space and the parks reach the required figure just when they really do (statement, figures).
 - **The schedule has each plot once,** numbered 1, 2, 3 and so on, with its own size, area, frontage, facing and land for building. Its areas are rounded down, and it gives a reason just when the plot fails (schedule, findings).
 
 Each proof stops at the values that these functions return. No claim covers handing one's result to the next in session.stet and the views, or writing it as text, as CSV or on the page.
@@ -63,9 +66,10 @@ The limits on an outline's size, and that its ids differ, are checked on every e
 
 - **Edits,** on outlines that are drawn at random. A turn or a mirror of each branch is compared with turning or reflecting its pieces. A move, a split, a deletion and a change to one field are compared with a plain model, so each other part has to keep its name, width, copies and contents. Adding a part is tested on examples.
 - **On the same drawn layouts:** a part's rectangles, the way in to a plot, the openings for the entrance, setting a width by its grip, fixing a share's width, the CSV, and that a saved layout reads back.
+- **On tiny drawn layouts,** a slow model that visits every square centimetre gives the same widths, connected roads, fronts and parks as the survey. It also checks that the centre lines and the way in follow the junctions. What the reasons say of the roads beside a piece is tested on those layouts too.
 - **The page:** its wording, the drawing, dragging, undo, saving, trials and the sheet. Page tests read the figures, lists and shapes back, and compare them with known answers. Those in reading.tests use a layout that fails all ten checks. Drawn sessions in two tabs check that opening a layout loses no work. The sheet has been printed to PDF by hand, but not on paper.
 
-slow/planted_mistakes.py plants mistakes one at a time in a clone of the last commit, and sees that a named claim or test catches each. It takes a minute or two, so the gate doesn't run it.
+slow/planted_mistakes.py plants mistakes one at a time in a clone of the last commit, and sees that a named claim or test catches each. It takes a few minutes, so the gate doesn't run it.
 
 ## The code
 
