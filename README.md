@@ -25,7 +25,7 @@ The brief is in SPEC.md. Where that's silent, this is what was decided.
 - A cut doesn't fit if its fixed widths, plus a centimetre for each share, exceed its room. Its land is then left whole and reported. Land that fixed widths leave over is reported too.
 - A piece of road is wide enough if it lies wholly within a rectangle that's all road, in any number of pieces, and is at least the least road width each way.
 - A junction is one unbroken stretch of one side of a piece of road, or of the entrance, that lies along road and is at least the junction width long. It may run along several pieces, and joins that piece, or the entrance, to each of them, both ways. A corner never joins. A road is connected just when a chain of junctions leads to it from the entrance.
-- A piece of road that's too narrow by itself is labelled, and offered an entrance, at the width of such a rectangle. If there's none, it's told the width of the widest rectangle of road that holds it.
+- A piece that's narrower than a road or a junction has to be is measured with the road that adjoins it, for its label in the plan and for the entrances that are offered. One that fails is told the width of the widest rectangle of road that holds it.
 - Junctions have a limit: where both sides of a meeting are in pieces, none of which has such a stretch, there's no junction. So with a junction width of 6 m, two 4.5 m halves of a street don't join the two halves that carry on from them.
 - A road that's too narrow gives no frontage, to a plot or a park. One that would have had access but for that is told that its road is too narrow. Such a road can still be connected, and still leads on to other roads.
 - Frontage is one unbroken stretch of one side, though it may run along several pieces of connected road that are wide enough. If several sides have enough, the shortest is the front, and a tie goes to the first of north, east, south and west, even if another would leave more to build on.

@@ -25,6 +25,7 @@ test "a street has the same openings whether it's whole or in pieces" {
   var layout =
     street_of(each(road(), across([road(), road()]), lengthwise([road(:fixed(55)), road()])))
   layout.requirements.junction = 6
+  layout.requirements.road_width = each(9, 4)
   expect openings(layout, survey.survey(layout)).sorted_by(it => Int(it.side)) == [
     Entrance { side: :east, offset: 15, width: 9 },
     Entrance { side: :west, offset: 15, width: 9 },

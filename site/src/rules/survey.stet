@@ -167,7 +167,10 @@ pub fn survey(layout: Layout) -> List<Parcel> {
 
   pieces = cutting.pieces(layout.outline, layout.site())
   routes = roads.trace(pieces, layout.gate(), layout.requirements.junction)
-  roadways = roadways_of(pieces, layout.site(), layout.requirements.road_width.units)
+
+  // An entrance is offered on a roadway, which has to be as wide as a junction for that.
+  enough = max(layout.requirements.road_width.units, layout.requirements.junction.units)
+  roadways = roadways_of(pieces, layout.site(), enough)
   connected = connected_rects(pieces, routes, roadways, 0)
   usable = connected_rects(pieces, routes, roadways, layout.requirements.road_width.units)
   around = Surroundings {
