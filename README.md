@@ -15,6 +15,7 @@ It's written in Stet, whose pages are experimental. It has only been tried in Ch
 - **Plan.** Click a plot to see its way in from the entrance, its frontage and what its margins leave, or step through a part's pieces with Next copy. Drag a grip to change a width, and click a faint arrow to move the entrance.
 - **Checks** says what fails and why. **Schedule** lists the plots, and downloads them as CSV.
 - **Site and rules** has the site's size, its entrance and the requirements. Those that it starts with are only typical, and aren't any one state's.
+- **Classes** of plot, such as EWS, are added at the foot of Site and rules. Then select a plot part or a branch, and choose its class.
 - **Trials** keeps layouts to compare. **Sheet** is for printing, and **Save** and **Open** use a file.
 
 ## The rules that it keeps
@@ -23,11 +24,11 @@ The brief is in SPEC.md. Where that's silent, this is what was decided.
 
 - Lengths are whole centimetres, so equal shares can differ by one.
 - A cut doesn't fit if its fixed widths, plus a centimetre for each share, exceed its room. Its land is then left whole and reported. Land that fixed widths leave over is reported too.
-- A piece of road is wide enough if it lies wholly within a rectangle that's all road, in any number of pieces, and is at least the least road width each way.
+- A piece of road has a width if it lies wholly within a rectangle that's all road, in any number of pieces, and is at least that wide each way. It passes the width check if it has the general road width, or is a lane.
 - A junction is one unbroken stretch of one side of a piece of road, or of the entrance, that lies along road and is at least the junction width long. It may run along several pieces, and joins that piece, or the entrance, to each of them, both ways. A corner never joins. A road is connected just when a chain of junctions leads to it from the entrance.
-- A piece that's narrower than a road or a junction has to be is measured with the road that adjoins it, for its label in the plan and for the entrances that are offered. One that fails is told the width of the widest rectangle of road that holds it.
+- A piece that's narrower than a junction or any class's road has to be, General's included, is measured with the road that adjoins it, for its label in the plan and for the entrances that are offered. One that fails is told the width of the widest rectangle of road that holds it, and the least width at which it would pass.
 - Junctions have a limit: where both sides of a meeting are in pieces, none of which has such a stretch, there's no junction. So with a junction width of 6 m, two 4.5 m halves of a street don't join the two halves that carry on from them.
-- A road that's too narrow gives no frontage, to a plot or a park. One that would have had access but for that is told that its road is too narrow. Such a road can still be connected, and still leads on to other roads.
+- A road that fails the width check gives no frontage, to a plot or a park. Nor does a road to a plot whose class needs a wider one, or a lane to a park. One that would have had access but for that is told that its road is too narrow. Such a road can still be connected, and still leads on to other roads.
 - Frontage is one unbroken stretch of one side, though it may run along several pieces of connected road that are wide enough. If several sides have enough, the shortest is the front, and a tie goes to the first of north, east, south and west, even if another would leave more to build on.
 - Every side that touches a road, even one that's cut off or too narrow, keeps at least the front margin.
 - A plot without access has no land for building. One that fails another check keeps its own figure in the schedule and the CSV, but the total left for building counts only plots that pass. The schedule and the sheet say how much is left out. Both totals are exact until they're rounded down, so they can be a little over the sum of the rounded column.
@@ -39,6 +40,19 @@ The brief is in SPEC.md. Where that's silent, this is what was decided.
 - If the layout or the trials that the browser has kept can't be read, the page says so and goes on without them. At the next save, their text is set aside in the browser's storage, under "layout.unread" or "trials.unread".
 - A file is refused if it has anything that the page doesn't know. A requirement that it leaves out gets the typical figure.
 - A site is at most 2,000 m each way. An outline has at most 12 levels, and 2,000 pieces counting its copies, but not the land that's left over beside them.
+
+### Classes, lanes and shares
+
+- There are at most six classes. Each has its own least frontage, plot area, building width and road width, three margins, an optional greatest area and a required share. A new one copies the general figures, with no greatest area and a share of 0%. A plot without a class is General, and has the general figures, as parks do.
+- A name has 1 to 20 characters (Unicode code points), once its outer spaces are dropped. It can't be "General" or another class's, ignoring case and outer spaces. A greatest area is in whole square metres, and can't be below the least, whichever of the two is being changed.
+- Classes are requirements, so they carry over to examples and stay with trials and files. A file is refused if it breaks these limits, or gives a plot an unknown class, or gives a class to anything but a plot.
+- A plot keeps its class when it's moved, turned, mirrored, split, duplicated or separated, and when the class is renamed. It loses it if the class is deleted, or if it's made a road or a park. A new plot is General, even in a branch whose other plots aren't. Each change is one undo.
+- A plot is judged by its class's figures, which its reasons quote. One above the greatest area fails the check on plot areas.
+- A lane is a piece of road that's too narrow for the general width, but wide enough for some class, even one with no plots, and for every plot that shares an edge with it, General plots included. Each piece is judged by its own neighbours, so one half of a road may be a lane when the other isn't.
+- Where there's a lane, even one that's cut off, a check lists each connected piece of the general width that can be reached only through a lane. Such a piece is marked as failing, but still gives frontage to plots and parks. A way round by a road that's too narrow isn't through a lane, and the width check reports that road.
+- A share is of the number of plots or of their area. Only the class's passing plots count, out of all plots. Each share above zero has a check. Exactly enough is enough, and rounding never decides it. A layout with no plots needs none.
+- Once there's a class, the headings of the checks on plots and road widths quote no figure. The outline, the details, the schedule, the CSV and the sheet then name each plot's class, and the area statement has a line for each class and for General. A line's land for building is that of its passing plots.
+- Where a check lists several pieces of the same name, each says how far its north-west corner is from the site's west and north sides.
 
 ## What's proved
 
