@@ -132,3 +132,37 @@ test "a file with a requirement that the page doesn't know is refused" {
   expect tab.value("Frontage") == "10"
   expect tab.is_visible("That file isn't a layout that this page can read.")
 }
+
+// As the page wrote it before there were classes.
+const without_classes = `{"title":"Old","width":30.00,"length":24.00,`
+  + `"entrance":{"side":"west","offset":15.00,"width":9.00},`
+  + `"outline":{"id":1,"name":"","width":{"shares":1},"copies":1,"content":{"cut":{`
+  + `"direction":"across","parts":[`
+  + `{"id":2,"name":"","width":{"shares":1},"copies":1,"content":{"land":"plot"}},`
+  + `{"id":3,"name":"","width":{"fixed":9.00},"copies":1,"content":{"land":"road"}}]}}},`
+  + `"requirements":{"frontage":6.00,"plot_area":72,"building_width":4.00,`
+  + `"margins":{"front":3.00,"rear":1.50,"side":1.00},`
+  + `"open_space":10.0,"park_width":10.00,"road_width":9.00,"junction":4.50}}`
+
+test "a file, a layout and a trial that were saved before there were classes still open" {
+  tab = open_tab("/")
+  match each("file", "layout", "trial") {
+    "file" => open_file(tab, without_classes)
+    "layout" => {
+      tab.store(:local, "layout", without_classes)
+      tab.reload()
+    }
+    else => {
+      tab.store(
+        :local,
+        "trials",
+        `{"trials":[{"number":1,"layout":` + without_classes + `}],"last_number":1}`,
+      )
+      tab.reload()
+      tab.click(role(:tab, "Trials"))
+      tab.click("Open trial 1")
+    }
+  }
+
+  expect figures_shown(tab)[..2] == ["1 of 1", "294 m²"]
+}

@@ -22,7 +22,7 @@ pub fn Example.layout(self) -> Layout {
 
 // Whether this is one of the examples, with nothing changed but perhaps its requirements.
 pub fn is_an_example(layout: Layout) -> Bool {
-  Example.all.any(it => layout == Layout { ..it.layout(), requirements: layout.requirements })
+  Example.all.any(it => layout == Layout { ..it.layout(), requirements: copy layout.requirements })
 }
 
 // Plots side by side, from west to east.

@@ -1,4 +1,6 @@
+import ./classes { ClassId, PlotClass, PlotRules }
 import ./layout { Entrance, Layout, Requirements }
+import ./margins { Margins }
 import ./outline { Part, numbered }
 import ./sketch { across, lengthwise, park, plot, road }
 
@@ -62,5 +64,44 @@ pub fn every_fault() -> Layout {
     entrance: Entrance { side: :north, offset: 51, width: 12 },
     outline: numbered(lengthwise([across(rows), road(:fixed(9), name: "Main")])),
     requirements: Requirements { road_width: 7 },
+  }
+}
+
+pub const ews = PlotClass {
+  id: 1,
+  name: "EWS",
+  rules: PlotRules {
+    frontage: 3.5,
+    plot_area: 30,
+    greatest_area: 50,
+    building_width: 2.5,
+    road_width: 6,
+    margins: Margins { front: 1.5, rear: 1, side: 0 },
+  },
+  share: 20,
+}
+
+// A site of 49 m by 63 m, with a main road down its west side. From the north, the rest has a row
+// of ten EWS plots, a 6 m lane, another such row, four General plots, a 9 m street and four more.
+pub fn colony(
+  first_row: [Part] = [plot(copies: 10, class: 1)],
+  lane: Part = road(:fixed(6), name: "Lane"),
+) -> Layout {
+  rows = [
+    lengthwise(first_row, :fixed(9), name: "First row"),
+    lane,
+    lengthwise([plot(copies: 10, class: 1)], :fixed(9), name: "Second row"),
+    lengthwise([plot(copies: 4)], :fixed(15), name: "Third row"),
+    road(:fixed(9), name: "Street"),
+    lengthwise([plot(copies: 4)], :fixed(15), name: "Fourth row"),
+  ]
+
+  Layout {
+    title: "The colony",
+    width: 49,
+    length: 63,
+    entrance: Entrance { side: :north, offset: 0, width: 9 },
+    outline: numbered(lengthwise([road(:fixed(9), name: "Main"), across(rows, name: "Rows")])),
+    requirements: Requirements { open_space: 0, classes: [ews] },
   }
 }

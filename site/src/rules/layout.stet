@@ -1,5 +1,6 @@
 // All that a planner enters: a site, its entrance, an outline and the requirements to meet.
 import json { Json }
+import ./classes { ClassId, Classes, PlotClass, PlotRules }
 import ./geometry { Rect, Side, opposite, rect_at }
 import ./lengths { Distance, Length }
 import ./margins { Margins }
@@ -20,7 +21,21 @@ pub data Requirements {
   road_width: Length = 9,
   // At half a road's width, two halves of a road still join the halves that carry on from them.
   junction: Length = 4.5,
+  classes: Classes = [],
 }
+
+// What a plot that has no class is held to.
+pub fn Requirements.general(self) -> PlotRules {
+  PlotRules {
+    frontage: @frontage,
+    plot_area: @plot_area,
+    building_width: @building_width,
+    road_width: @road_width,
+    margins: @margins,
+  }
+}
+
+pub fn Requirements.class_ids(self) -> List<ClassId> { @classes.map(class => class.id) }
 
 // `offset` is measured along the side, from its west or north end.
 pub data Entrance { side: Side, offset: Distance, width: Length }
@@ -32,7 +47,7 @@ pub data Layout {
   entrance: Entrance,
   outline: Part,
   requirements: Requirements = Requirements {},
-} where outline.is_sound()
+} where outline.is_sound() and outline.has_only_classes(requirements.class_ids())
 
 pub Requirements is Json
 pub Entrance is Json

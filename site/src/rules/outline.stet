@@ -1,6 +1,7 @@
 // The outline: a tree whose branches cut their rectangles, and whose leaves say what the land is
 // for.
 import json { Json }
+import ./classes { ClassId }
 import ./widths { Width }
 
 // These keep the page quick. Each is several times what a large township needs.
@@ -30,6 +31,8 @@ pub data Part {
   width: Width = :shares(1),
   copies: Copies = 1,
   content: Content,
+  // Only a plot has a class, and one that has none is General.
+  class: ClassId? = none,
 }
 
 pub type Content = land(Use) | cut(Cut)
@@ -77,6 +80,12 @@ pub fn Part.is_sound(self) -> Bool {
     and @is_within_limits()
     and Set.of(ids).size == ids.size
     and ids.all(id => 0 < id < 1_000_000_000)
+}
+
+// Whether each class in this part and all that it holds is a plot's, and is one of these.
+pub fn Part.has_only_classes(self, known: [ClassId]) -> Bool {
+  if @class is some(id) and not (@content == :land(:plot) and known.has(id)) { return false }
+  @children().all(child => child.has_only_classes(known))
 }
 
 pub fn Part.is_within_limits(self) -> Bool {
