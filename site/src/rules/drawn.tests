@@ -1,10 +1,11 @@
 // Layouts that are drawn at random from a seed. A generated Part is no use for this, since its cuts
 // would hardly ever fit.
 import random { Rng }
+import ./classes { Basis, ClassId, PlotClass, PlotRules }
 import ./cutting
 import ./entrances
 import ./geometry { Side }
-import ./layout { Entrance, Layout, Requirements }
+import ./layout { Entrance, Layout, Percent, Requirements, Tenths }
 import ./lengths { Distance, Length, Metres }
 import ./margins { Margins }
 import ./outline { Content, Cut, Direction, Part, Use, numbered }
@@ -96,6 +97,45 @@ fn tiny_cut(edit rng: Rng, width: Int, length: Int, uses: [Use]) -> Cut {
   }
 
   Cut { direction, parts }
+}
+
+// Adds up to three classes, with figures on both sides of the general ones, and deals them out to
+// the plots. A class may get none.
+pub fn with_classes(take layout: Layout, seed: Int) -> Layout {
+  var rng = random.stream(seed, 2), ids: List<ClassId> = [1, 2, 3, 4, 5, 6]
+  rng.shuffle(edit ids)
+  ids.truncate(1 + rng.below(3))
+  general = layout.requirements.general()
+  layout.requirements.classes = ids.map(id => drawn_class(edit rng, id, general))
+
+  var outline = layout.outline
+  outline.change_classes(_ => ids.get(rng.below(ids.size + 1)))
+  Layout { ..layout, outline }
+}
+
+fn drawn_class(edit rng: Rng, id: ClassId, general: PlotRules) -> PlotClass {
+  plot_area = rng.below(2 * general.plot_area + 1)
+  rules = PlotRules {
+    frontage: length_of(1 + rng.below(general.frontage.units + 1)),
+    plot_area,
+    greatest_area: if rng.chance(0.3) { plot_area + rng.below(300) } else { none },
+    building_width: length_of(1 + rng.below(general.building_width.units + 1)),
+    road_width: length_of(1 + rng.below(general.road_width.units + 1)),
+    margins: if rng.chance(0.5) {
+      general.margins
+    } else {
+      Margins { front: 0, rear: 0.01, side: 0 }
+    },
+  }
+
+  share = if rng.chance(0.2) { 0 } else { rng.below(400) }
+  PlotClass {
+    id,
+    name: "Class {id}",
+    rules,
+    share: Percent(Tenths.units(share)),
+    share_by: Basis.all[rng.below(2)],
+  }
 }
 
 // Moves the entrance onto a road, if one reaches the boundary.

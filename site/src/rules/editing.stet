@@ -1,4 +1,5 @@
 // The changes that a planner can make to an outline.
+import ./classes { ClassId }
 import ./outline { Copies, Cut, Direction, Part, PartId, Use, max_levels, numbered_from }
 import ./widths { Width }
 
@@ -7,6 +8,8 @@ pub type Edit =
   | resize(Width)
   | repeat(Copies)
   | use_as(Use)
+  // Gives a class to a plot, or to every plot in a branch.
+  | classify(ClassId?)
   // Changes the direction of one cut, where `turn` changes all those in a branch.
   | direct(Direction)
   | turn
@@ -41,7 +44,8 @@ fn apply(edit root: Part, id: PartId, change: Edit) -> PartId {
     :rename(name) => update(edit root, id, it => it.name = name)
     :resize(width) => replace_part(edit root, id, [Part { ..part, width }])
     :repeat(copies) => replace_part(edit root, id, [Part { ..part, copies }])
-    :use_as(use) => replace_part(edit root, id, [Part { ..part, content: :land(use) }])
+    :use_as(use) => replace_part(edit root, id, [used_as(part, use)])
+    :classify(class) => update(edit root, id, it => it.change_classes(_ => class))
     :direct(direction) => update_cut(edit root, id, cut => cut.direction = direction)
     :turn => update_cut(edit root, id, cut => turn(edit cut))
     :mirror => update_cut(edit root, id, cut => mirror(edit cut, copy cut.direction))
@@ -93,10 +97,15 @@ fn move(edit root: Part, part: Part, into: PartId, before: PartId?) {
   })
 }
 
+fn used_as(part: Part, use: Use) -> Part {
+  Part { ..part, content: :land(use), class: if use == :plot { part.class } else { none } }
+}
+
 fn halved(leaf: Part, direction: Direction, new_id: PartId) -> Part {
   if leaf.content is :cut(_) { fail Refusal.not_possible }
-  half = Part { id: 0, content: leaf.content }
-  Part { ..leaf, content: :cut(Cut { direction, parts: numbered_from([half, half], new_id) }) }
+  half = Part { id: 0, content: leaf.content, class: leaf.class }
+  parts = numbered_from([half, half], new_id)
+  Part { ..leaf, content: :cut(Cut { direction, parts }), class: none }
 }
 
 fn separated(part: Part, new_id: PartId) -> List<Part> {

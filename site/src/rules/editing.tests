@@ -1,6 +1,6 @@
 import random
 import ./cutting { Land, Piece, pieces, rects_of }
-import ./drawn { even_layout, rough_layout }
+import ./drawn { even_layout, rough_layout, with_classes }
 import ./geometry { Rect, rect_at }
 import ./helpers { one_street }
 import ./outline { max_pieces, numbered }
@@ -102,6 +102,8 @@ test "moving and turning keep every part" (moves: List<(SmallId, SmallId, SmallI
 // Pieces are listed in the outline's order, which a turn or a mirror changes.
 fn by_place(list: [Piece]) -> List<Piece> { list.sorted_by(it => (it.rect.y.from, it.rect.x.from)) }
 
+fn drawn_outline(seed: Int) -> Part { with_classes(rough_layout(seed), seed).outline }
+
 fn branches(outline: Part) -> List<Part> {
   outline.ids().filter_map(id => copy outline.find(id)).filter(part => part.content is :cut(_))
 }
@@ -159,7 +161,7 @@ test "mirroring any branch reflects each copy where it is, and moves nothing els
 }
 
 test "four turns or two mirrors of any branch change nothing" (seed: Int) {
-  outline = rough_layout(seed).outline
+  outline = drawn_outline(seed)
   (change, times) = each((Edit.turn, 4), (Edit.mirror, 2))
   for branch in branches(outline) {
     var current = copy outline
@@ -180,7 +182,7 @@ test "land that's left over and spare centimetres stay to the south or east in a
 }
 
 // A plain model of an outline: each part by its id, with just the ids of what it holds.
-data Row { name: Text, width: Width, copies: Int, kind: Kind, holds: List<PartId> }
+data Row { name: Text, width: Width, copies: Int, kind: Kind, class: ClassId?, holds: List<PartId> }
 type Kind = leaf(Use) | branch(Direction)
 
 fn rows_of(outline: Part) -> Map<PartId, Row> {
@@ -193,7 +195,15 @@ fn rows_of(outline: Part) -> Map<PartId, Row> {
 
     if rows.has(part.id) { panic("two parts have the id {part.id}") }
     holds = parts.map(child => child.id)
-    rows[part.id] = Row { name: part.name, width: part.width, copies: part.copies, kind, holds }
+    rows[part.id] = Row {
+      name: part.name,
+      width: part.width,
+      copies: part.copies,
+      kind,
+      class: part.class,
+      holds,
+    }
+
     waiting.append(parts)
   }
 
@@ -213,7 +223,7 @@ fn leaves(id: PartId, rows: Map<PartId, Row>) -> Int {
 }
 
 test "a move changes where one part is held, and nothing else about any part" (seed: Int) {
-  var rng = random.new(seed), current = rough_layout(seed).outline
+  var rng = random.new(seed), current = drawn_outline(seed)
   var rows = rows_of(current)
   for _ in 0..20 {
     // The id after the last names no part.
@@ -256,7 +266,7 @@ test "a move can reach the limits, but not pass them" {
 
 test "a part's name, width, copies, use and direction are each set alone" (seed: Int) {
   var rng = random.new(seed)
-  outline = rough_layout(seed).outline
+  outline = drawn_outline(seed)
   var expected = rows_of(outline)
   id = 2 + rng.below(expected.size - 1)
   edit row = expected[id]
@@ -271,7 +281,7 @@ test "a part's name, width, copies, use and direction are each set alone" (seed:
     :rename(name) => row.name = name
     :resize(width) => row.width = width
     :repeat(copies) => row.copies = copies
-    :use_as(use) => row.kind = :leaf(use)
+    :use_as(use) => (row.kind, row.class) = (:leaf(use), none)
     :direct(direction) => row.kind = :branch(direction)
     else => panic("no other edit is drawn")
   }
@@ -280,7 +290,7 @@ test "a part's name, width, copies, use and direction are each set alone" (seed:
 }
 
 test "deleting a part removes all that it holds, and nothing else" (seed: Int) {
-  outline = rough_layout(seed).outline
+  outline = drawn_outline(seed)
   rows = rows_of(outline)
   for id in 2..=rows.size {
     var expected = copy rows
@@ -291,8 +301,10 @@ test "deleting a part removes all that it holds, and nothing else" (seed: Int) {
   }
 }
 
-test "a piece that's split keeps its place, and has two plain halves of its use" (seed: Int) {
-  outline = rough_layout(seed).outline
+test "a piece that's split keeps its place, and has two plain halves of its use and class" (
+  seed: Int,
+) {
+  outline = drawn_outline(seed)
   (rows, direction) = (rows_of(outline), each(Direction.across, Direction.lengthwise))
   halves: List<PartId> = [rows.size + 1, rows.size + 2]
   for id, row in rows {
@@ -302,9 +314,9 @@ test "a piece that's split keeps its place, and has two plain halves of its use"
     }
 
     var expected = copy rows
-    expected[id] = Row { ..row, kind: :branch(direction), holds: halves }
+    expected[id] = Row { ..row, kind: :branch(direction), class: none, holds: halves }
     for half in halves {
-      expected[half] = Row { name: "", width: :shares(1), copies: 1, kind: row.kind, holds: [] }
+      expected[half] = Row { ..row, name: "", width: :shares(1), copies: 1 }
     }
 
     expect rows_of(edited(outline, id, :split(direction)).0) == expected
@@ -325,5 +337,38 @@ test "separating copies moves no piece, and a duplicate is one more copy" (seed:
     expect rows_of(separate)[id].copies == 1
     expect shapes(edited(outline, id, :duplicate).0, site)
       == shapes(edited(outline, id, :repeat(row.copies * 2)).0, site)
+  }
+}
+
+test "a class is given to every plot in a part, and to nothing else" (seed: Int, class: ClassId?) {
+  outline = drawn_outline(seed)
+  rows = rows_of(outline)
+  for id in 1..=rows.size {
+    var expected = copy rows
+    for other, edit row in expected {
+      if row.kind == :leaf(:plot) and is_within(other, id, rows) { row.class = class }
+    }
+
+    expect rows_of(edited(outline, id, :classify(class)).0) == expected
+  }
+}
+
+test "a plot keeps its class in a turn or a mirror, and its copies have it too" (seed: Int) {
+  outline = drawn_outline(seed)
+  rows = rows_of(outline)
+  change = each(Edit.turn, Edit.mirror, Edit.duplicate, Edit.separate, Edit.use_as(:plot))
+  for id, row in rows {
+    if change is :use_as(_) and row.kind != :leaf(:plot) { continue }
+    (changed, _) = edited(outline, id, change) catch _ { continue }
+    for other, now in rows_of(changed) {
+      // A new part has the name of the one that it's a copy of.
+      expect if rows.get(other) is some(before) {
+        now.class == before.class
+      } else {
+        rows.any(
+          (from, it) => (it.name, it.class) == (now.name, now.class) and is_within(from, id, rows)
+        )
+      }
+    }
   }
 }

@@ -73,6 +73,14 @@ pub fn Part.highest_id(self) -> PartId { @ids().max() else @id }
 
 pub fn Part.depth(self) -> Int { 1 + (@children().map(child => child.depth()).max() else 0) }
 
+// Gives each plot that this part is or holds a new class, which may depend on the one that it has.
+pub fn Part.change_classes(edit self, new_class: fn(ClassId?) -> ClassId?) {
+  if @content == :land(:plot) { @class = new_class(@class) }
+  if edit @content is :cut(cut) {
+    for edit part in cut.parts { part.change_classes(new_class) }
+  }
+}
+
 // Whether the page can work with this as a whole outline, which one from a file may not be.
 pub fn Part.is_sound(self) -> Bool {
   ids = @ids()
