@@ -17,6 +17,9 @@ pub fn metres(centimetres: Int) -> Text { hundredths(centimetres) }
 
 pub fn square_metres(area: Int) -> Text { hundredths(area / 100) }
 
+// For an area that's over a limit, so that it never seems to be within it.
+pub fn square_metres_rounded_up(area: Int) -> Text { hundredths(area.ceil_div(100)) }
+
 pub fn whole_square_metres(area: Int) -> Text { (area / square_metre).with_commas() }
 
 pub fn percent(part: Int, whole: Int) -> Text { tenths(nearest_thousandths(part, whole)) }
@@ -69,7 +72,7 @@ fn tenths(count: Int) -> Text { "{count / 10}.{count % 10}%" }
 pub fn dimensions(rect: Rect) -> Text { "{metres(rect.x.length())} × {metres(rect.y.length())}" }
 
 expect [900, 950, 905, 120925].map(metres) == ["9", "9.5", "9.05", "1,209.25"]
-expect square_metres(719_999) == "71.99"
+expect square_metres(719_999) == "71.99" and square_metres_rounded_up(500_001) == "50.01"
 expect percent(994, 10_000) == "9.9%" and percent(995, 10_000) == "10.0%"
 
 test "the open space that's needed is rounded up while there's too little" {

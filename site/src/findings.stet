@@ -6,13 +6,18 @@ import ./rules/layout { Layout, Requirements }
 import ./rules/statement { Statement }
 import ./rules/survey { Fault, Parcel }
 
-// What a check asks for.
+// What a check asks for. Where there are classes, no one figure is true of every plot or road.
 pub fn rule(check: Check, required: Requirements) -> Text {
+  has_classes = not required.classes.is_empty()
   match check {
     :cuts_fit => "Every cut fits"
     :all_land_used => "No land is left over"
     :entrance => "The entrance opens onto a road"
     :roads_connect => "Roads connect to the entrance"
+    :plot_access if has_classes =>
+      "Plots have their class's frontage on a connected road that's wide enough"
+    :plot_area if has_classes => "Plots have an area that their class allows"
+    :room_to_build if has_classes => "Margins leave each plot its class's width to build"
     :road_width => "Roads are at least {metres(required.road_width.units)} m wide"
     :plot_access =>
       "Plots have {metres(required.frontage.units)} m on a connected road that's wide enough"
@@ -54,7 +59,7 @@ pub fn explain_fault(
 ) -> Text {
   claim result.size > 0
 
-  rect = parcel.piece.rect
+  (rect, rules) = (parcel.piece.rect, required.rules_for(parcel.piece.class))
   match fault {
     :does_not_fit => {
       short_by = if parcel.piece.land is :uncut(centimetres) { centimetres } else { 0 }
@@ -70,6 +75,9 @@ pub fn explain_fault(
       "It shares no edge with a connected road that's wide enough."
     }
     :no_access => "It shares no edge with a connected road."
+    :narrow_road if required.class(parcel.piece.class) is some(class) => {
+      "Its road is too narrow to give it access. {class.name} needs one that's {metres(rules.road_width.units)} m wide and passes the width check."
+    }
     :narrow_road => "Its road is too narrow to give it access."
     :too_narrow => {
       least = if parcel.piece.is_used_as(:road) { required.road_width } else { required.park_width }
@@ -78,13 +86,17 @@ pub fn explain_fault(
     }
     :short_frontage => {
       length = parcel.access.frontage()?.span.length() else 0
-      "It has {metres(length)} m of frontage, and needs {metres(required.frontage.units)} m."
+      "It has {metres(length)} m of frontage, and needs {metres(rules.frontage.units)} m."
     }
     :too_small =>
-      "It has {square_metres(rect.area())} m², and needs {required.plot_area.with_commas()} m²."
+      "It has {square_metres(rect.area())} m², and needs {rules.plot_area.with_commas()} m²."
+    :too_large => {
+      greatest = rules.greatest_area else panic("a plot is only too large if there's a limit")
+      "It has {figures.square_metres_rounded_up(rect.area())} m², and may have at most {greatest.with_commas()} m²."
+    }
     :no_room_to_build => {
       left = parcel.building.map(building => "{dimensions(building)} m") else "nothing"
-      "Its margins leave {left}, and a building needs {metres(required.building_width.units)} m each way."
+      "Its margins leave {left}, and a building needs {metres(rules.building_width.units)} m each way."
     }
   }
 }

@@ -18,14 +18,14 @@ pub type Check =
 
 // The check that each fault is reported under.
 pub table check_for(land: Land, fault: Fault) -> Check {
-  _            | :does_not_fit     => :cuts_fit
-  _            | :left_over        => :all_land_used
-  :used(:park) | _                 => :parks_usable
-  _            | :cut_off          => :roads_connect
-  _            | :too_narrow       => :road_width
+  _            | :does_not_fit            => :cuts_fit
+  _            | :left_over               => :all_land_used
+  :used(:park) | _                        => :parks_usable
+  _            | :cut_off                 => :roads_connect
+  _            | :too_narrow              => :road_width
   _            | :no_access or :short_frontage or :narrow_road => :plot_access
-  _            | :too_small        => :plot_area
-  _            | :no_room_to_build => :room_to_build
+  _            | :too_small or :too_large => :plot_area
+  _            | :no_room_to_build        => :room_to_build
 }
 
 // `failing` has the indexes of the parcels that are at fault.
@@ -72,15 +72,17 @@ spec fn is_accurate(it: Outcome, layout: Layout, parcels: [Parcel], totals: Stat
 // What each check asks of a piece, in the piece's own measurements and not by its faults.
 spec fn breaks(check: Check, parcel: Parcel, required: Requirements) -> Bool {
   (rect, has_access) = (parcel.piece.rect, parcel.access is :enough(_))
+  rules = required.rules_for(parcel.piece.class)
   match (check, parcel.piece.land) {
     (:cuts_fit, :uncut(_)) | (:all_land_used, :left_over) => true
     (:roads_connect, :used(:road)) => parcel.route is none
     (:road_width, :used(:road)) => not is_at_least(parcel.roadway, required.road_width.units)
     (:plot_access, :used(:plot)) => not has_access
-    (:plot_area, :used(:plot)) => rect.area() < required.plot_area * 10_000
+    (:plot_area, :used(:plot)) => rect.area() < rules.plot_area * 10_000
+      or (rules.greatest_area is some(greatest) and rect.area() > greatest * 10_000)
     (:room_to_build, :used(:plot)) => has_access
       and not (parcel.building is some(building)
-        and is_at_least(building, required.building_width.units))
+        and is_at_least(building, rules.building_width.units))
     (:parks_usable, :used(:park)) => not ((has_access or parcel.adjoins_open_space)
       and is_at_least(rect, required.park_width.units))
     else => false

@@ -1,4 +1,5 @@
 // Turning an outline into the pieces of a site.
+import ./classes { ClassId }
 import ./geometry { Rect, Span }
 import ./outline { Cut, Direction, Part, PartId, Use }
 import ./widths { Width }
@@ -8,7 +9,7 @@ import ./widths { Width }
 pub type Land = used(Use) | left_over | uncut(short_by: Int)
 
 // `part` is the leaf that the piece comes from, or else the branch that's at fault.
-pub data Piece { part: PartId, rect: Rect, land: Land }
+pub data Piece { part: PartId, rect: Rect, land: Land, class: ClassId? = none }
 
 pub fn Piece.is_used_as(self, use: Use) -> Bool { @land == :used(use) }
 
@@ -171,14 +172,15 @@ pub fn pieces(part: Part, rect: Rect) -> List<Piece> {
   // However deep a cut that doesn't fit is, its land is marked. No other land is.
   claim result.count(piece => piece.land is :uncut(_)) == misfits(part, rect)
 
-  // The pieces are just those that the outline asks for, each with its own leaf's id and use.
+  // The pieces are just those that the outline asks for, each with its own leaf's id, use and
+  // class.
   claim every piece in result { is_due(piece, part, rect) }
   claim every piece: Piece {
     if is_due(piece, part, rect) { result.has(piece) }
   }
 
   cut = match part.content {
-    :land(use) => return [Piece { part: part.id, rect, land: :used(use) }]
+    :land(use) => return [Piece { part: part.id, rect, land: :used(use), class: part.class }]
     :cut(it) => it
   }
 
@@ -216,7 +218,7 @@ pub fn pieces(part: Part, rect: Rect) -> List<Piece> {
 // Whether the outline leads down to this piece, through a strip of each cut on the way.
 spec fn is_due(piece: Piece, part: Part, rect: Rect) -> Bool {
   cut = match part.content {
-    :land(use) => return piece == Piece { part: part.id, rect, land: :used(use) }
+    :land(use) => return piece == Piece { part: part.id, rect, land: :used(use), class: part.class }
     :cut(it) => it
   }
 

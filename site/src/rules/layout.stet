@@ -35,6 +35,30 @@ pub fn Requirements.general(self) -> PlotRules {
   }
 }
 
+pub fn Requirements.class(self, id: ClassId?) -> read PlotClass? {
+  @classes.first_where(class => class.id == id)
+}
+
+// What a plot of this class is held to.
+pub fn Requirements.rules_for(self, id: ClassId?) -> PlotRules {
+  claim every class in @classes {
+    if class.id == id { result == class.rules }
+  }
+
+  claim if id is none {
+    result.frontage == @frontage
+      and result.plot_area == @plot_area
+      and result.greatest_area is none
+      and result.building_width == @building_width
+      and result.road_width == @road_width
+      and result.margins == @margins
+  }
+
+  if @class(id) is some(class) { class.rules } else { @general() }
+}
+
+pub fn Requirements.name_of(self, id: ClassId?) -> Text { @class(id)?.name else classes.general }
+
 pub fn Requirements.class_ids(self) -> List<ClassId> { @classes.map(class => class.id) }
 
 // `offset` is measured along the side, from its west or north end.

@@ -1,5 +1,6 @@
 // Measuring each piece of a layout, and holding it to the requirements.
 import ./access { Access, access_of, is_on_road }
+import ./classes { ClassId, PlotRules, max_classes }
 import ./cutting { Land, Piece }
 import ./geometry { Rect, Side, shared_edge }
 import ./layout { Layout, Requirements }
@@ -20,6 +21,7 @@ pub type Fault =
   | short_frontage
   | narrow_road
   | too_small
+  | too_large
   | no_room_to_build
 
 // A piece with what's known about it. Pieces are numbered from 1 for each use. Only a connected
@@ -46,23 +48,22 @@ pub fn Parcel.width(self) -> Int { @roadway.narrowest() }
 
 pub fn Parcel.building_area(self) -> Int { @building?.area() else 0 }
 
-// What a piece is measured against. Only `usable` roads give access, which are those that are
-// connected and wide enough. The others still need a margin, since they're meant to be mended.
+// What the pieces of one class are measured against. Only `usable` roads give access, which are
+// those that are connected and wide enough for that class. The others still need a margin, since
+// they're meant to be mended.
 type Surroundings {
   roads: List<Rect>,
   connected: List<Rect>,
   usable: List<Rect>,
   are_all_usable: Bool,
-  required: Requirements,
+  rules: PlotRules,
 }
   claim @are_all_usable == (@connected == @usable)
 
 pub fn survey(layout: Layout) -> List<Parcel> {
   spec all = cutting.pieces(layout.outline, layout.site())
   spec junction = layout.requirements.junction
-  spec frontage = layout.requirements.frontage
   spec road_width = layout.requirements.road_width.units
-  spec margins = layout.requirements.margins
   spec every_road = all.filter(piece => piece.land == :used(:road)).map(piece => piece.rect)
 
   // The parcels are the outline's pieces, so they cover the site exactly.
@@ -105,15 +106,16 @@ pub fn survey(layout: Layout) -> List<Parcel> {
     }
   }
 
-  // No plot passes without its frontage on roads that are connected and wide enough.
+  // No plot passes without its class's frontage on roads that are connected and wide enough for it.
   claim every parcel in result {
     if parcel.piece.land == :used(:plot) and parcel.passes() {
+      rules = layout.requirements.rules_for(parcel.piece.class)
       parcel.access is :enough(front)
-        and front.span.length() >= frontage.units
+        and front.span.length() >= rules.frontage.units
         and every at in front.span.from..front.span.to {
           any road in result {
             road.route is not none
-              and is_wide_enough(road.piece.rect, all, road_width)
+              and is_wide_enough(road.piece.rect, all, rules.road_width.units)
               and parcel.piece.rect.steps_into(road.piece.rect, front.side, at)
           }
         }
@@ -123,11 +125,13 @@ pub fn survey(layout: Layout) -> List<Parcel> {
   // A parcel has access just when enough of one side is on such roads. What it would have but for
   // their widths is found in the same way, from all that are connected.
   claim every parcel in result {
-    is_its_access(parcel.access, parcel.piece.rect, result, road_width, frontage)
+    rules = layout.requirements.rules_for(parcel.piece.class)
+    is_its_access(parcel.access, parcel.piece.rect, result, rules.road_width.units, rules.frontage)
   }
 
   claim every parcel in result {
-    is_its_access(parcel.access_if_widened, parcel.piece.rect, result, 0, frontage)
+    rules = layout.requirements.rules_for(parcel.piece.class)
+    is_its_access(parcel.access_if_widened, parcel.piece.rect, result, 0, rules.frontage)
   }
 
   // A park passes just when a chain of parks leads to it from one that has access.
@@ -150,12 +154,14 @@ pub fn survey(layout: Layout) -> List<Parcel> {
 
   // A plot with access may build on all that its margins leave, counting every road whether it's
   // connected or not. Nothing else may be built on.
-  claim every parcel in result { has_its_building(parcel, margins, every_road) }
+  claim every parcel in result {
+    has_its_building(parcel, margins_of(parcel, layout), every_road)
+  }
 
   // Nothing is built outside its plot, or within the front margin of a road beside it.
   claim every parcel in result {
     every road in all {
-      if road.land == :used(:road) { keeps_back(parcel, road.rect, margins) }
+      if road.land == :used(:road) { keeps_back(parcel, road.rect, margins_of(parcel, layout)) }
     }
   }
 
@@ -168,32 +174,38 @@ pub fn survey(layout: Layout) -> List<Parcel> {
   pieces = cutting.pieces(layout.outline, layout.site())
   routes = roads.trace(pieces, layout.gate(), layout.requirements.junction)
 
-  // An entrance is offered on a roadway, which has to be as wide as a junction for that.
-  enough = max(layout.requirements.road_width.units, layout.requirements.junction.units)
-  roadways = roadways_of(pieces, layout.site(), enough)
-  connected = connected_rects(pieces, routes, roadways, 0)
-  usable = connected_rects(pieces, routes, roadways, layout.requirements.road_width.units)
-  around = Surroundings {
-    roads: pieces.filter(piece => piece.is_used_as(:road)).map(piece => piece.rect),
-    connected,
-    usable,
-    are_all_usable: connected == usable,
-    required: layout.requirements,
-  }
+  required = layout.requirements
+  roadways = roadways_of(pieces, layout.site(), widest_asked_for(required))
 
   // The margins are kept from these, and not just from those that are connected.
-  prove around.roads == every_road
+  all_roads = pieces.filter(piece => piece.is_used_as(:road)).map(piece => piece.rect)
+  prove all_roads == every_road
+
+  // General's are first, and then each class's are at its id.
+  connected = connected_rects(pieces, routes, roadways, 0)
+  surroundings = List.filled_by(max_classes + 1, id => {
+    rules = required.rules_for(ClassId.of(id))
+    usable = connected_rects(pieces, routes, roadways, rules.road_width.units)
+    Surroundings {
+      roads: copy all_roads,
+      connected: copy connected,
+      usable,
+      are_all_usable: connected == usable,
+      rules,
+    }
+  })
 
   has_access = pieces.map(
     it => it.is_used_as(:park)
-      and access_of(it.rect, around.usable, around.required.frontage) is :enough(_)
+      and access_of(it.rect, surroundings[0].usable, required.frontage) is :enough(_)
   )
-  adjoins = parks.adjoining(pieces, has_access, around.required.park_width)
+  adjoins = parks.adjoining(pieces, has_access, required.park_width)
   numbers = numbers_by_use(pieces)
-  parcels = List.filled_by(
-    pieces.size,
-    at => measure(pieces[at], numbers[at], routes[at], roadways[at], adjoins[at], around),
-  )
+  parcels = List.filled_by(pieces.size, at => {
+    around = surroundings[pieces[at].class else 0]
+    measure(pieces[at], numbers[at], routes[at], roadways[at], adjoins[at], around, required)
+  })
+
   prove every x: Int, y: Int {
     parcels.count(parcel => parcel.piece.rect.has(x, y))
       == pieces.count(piece => piece.rect.has(x, y))
@@ -201,28 +213,16 @@ pub fn survey(layout: Layout) -> List<Parcel> {
     same_cover(x, y, parcels, pieces)
   }
 
-  prove every rect: Rect, side: Side, from: Int, to: Int {
-    is_on_road(rect, side, from, to, around.usable)
-        == is_on_connected_road(rect, side, from, to, parcels, road_width)
-      and is_on_road(rect, side, from, to, around.connected)
-        == is_on_connected_road(rect, side, from, to, parcels, 0)
-  } by {
-    same_roads(rect, side, from, to, around.usable, parcels, road_width)
-    same_roads(rect, side, from, to, around.connected, parcels, 0)
-  }
-
-  prove every parcel in parcels {
-    is_its_access(parcel.access, parcel.piece.rect, parcels, road_width, frontage)
-  }
-
-  prove every parcel in parcels {
-    is_its_access(parcel.access_if_widened, parcel.piece.rect, parcels, 0, frontage)
-  }
-
-  prove every road in parcels {
-    if road.route is not none and is_at_least(road.roadway, road_width) {
-      is_wide_enough(road.piece.rect, all, road_width)
+  prove every around in surroundings {
+    every rect: Rect, side: Side, from: Int, to: Int {
+      is_on_road(rect, side, from, to, around.usable)
+          == is_on_connected_road(rect, side, from, to, parcels, around.rules.road_width.units)
+        and is_on_road(rect, side, from, to, around.connected)
+          == is_on_connected_road(rect, side, from, to, parcels, 0)
     }
+  } by {
+    same_roads(rect, side, from, to, around.usable, parcels, around.rules.road_width.units)
+    same_roads(rect, side, from, to, around.connected, parcels, 0)
   }
 
   prove has_access == parcels.map(is_park_with_access)
@@ -232,6 +232,22 @@ pub fn survey(layout: Layout) -> List<Parcel> {
   }
 
   parcels
+}
+
+// A road is measured far enough to judge it for any plot. An entrance is offered on a roadway too,
+// which has to be as wide as a junction for that.
+fn widest_asked_for(required: Requirements) -> Int {
+  claim result >= required.junction.units and result >= required.road_width.units
+  claim every id: ClassId? { result >= required.rules_for(id).road_width.units }
+
+  var widest = max(required.road_width.units, required.junction.units)
+  for class in required.classes { widest = max(widest, class.rules.road_width.units) }
+
+  widest
+}
+
+spec fn margins_of(parcel: Parcel, layout: Layout) -> Margins {
+  layout.requirements.rules_for(parcel.piece.class).margins
 }
 
 spec fn is_park_with_access(parcel: Parcel) -> Bool {
@@ -357,34 +373,35 @@ fn measure(
   roadway: Rect,
   adjoins_open_space: Bool,
   around: Surroundings,
+  required: Requirements,
 ) -> Parcel {
+  proved require around.rules == required.rules_for(piece.class)
   claim result.piece == piece and result.number == number and result.route == route
   claim result.roadway == roadway and result.adjoins_open_space == adjoins_open_space
-  claim result.access == access_of(piece.rect, around.usable, around.required.frontage)
-  claim result.access_if_widened
-    == access_of(piece.rect, around.connected, around.required.frontage)
-  claim is_judged_fairly(result, around.required) and has_its_faults(result, around.required)
+  claim result.access == access_of(piece.rect, around.usable, around.rules.frontage)
+  claim result.access_if_widened == access_of(piece.rect, around.connected, around.rules.frontage)
+  claim is_judged_fairly(result, required) and has_its_faults(result, required)
   claim is_built_within_a_plot(result)
-  claim has_its_building(result, around.required.margins, around.roads)
-  claim every road in around.roads { keeps_back(result, road, around.required.margins) }
+  claim has_its_building(result, around.rules.margins, around.roads)
+  claim every road in around.roads { keeps_back(result, road, around.rules.margins) }
 
-  required = around.required
-  access = access_of(piece.rect, around.usable, required.frontage)
+  rules = around.rules
+  access = access_of(piece.rect, around.usable, rules.frontage)
   access_if_widened = if around.are_all_usable {
     access
   } else {
-    access_of(piece.rect, around.connected, required.frontage)
+    access_of(piece.rect, around.connected, rules.frontage)
   }
 
   building = if piece.is_used_as(:plot) and access is :enough(front) {
-    required.margins.leave(piece.rect, front.side, around.roads)
+    rules.margins.leave(piece.rect, front.side, around.roads)
   } else {
     none
   }
 
   no_way_in = access_faults(access, access_if_widened)
   faults = match piece.land {
-    :used(:plot) => no_way_in + plot_faults(piece.rect, access, building, required)
+    :used(:plot) => no_way_in + plot_faults(piece.rect, access, building, rules)
     :used(:road) => road_faults(roadway, route is not none, required)
     :used(:park) if adjoins_open_space => park_faults(piece.rect, required)
     :used(:park) => no_way_in + park_faults(piece.rect, required)
@@ -405,11 +422,15 @@ fn measure(
   }
 }
 
-fn plot_faults(plot: Rect, access: Access, building: Rect?, required: Requirements) -> List<Fault> {
+fn plot_faults(plot: Rect, access: Access, building: Rect?, rules: PlotRules) -> List<Fault> {
   var faults = List<Fault>()
-  if plot.area() < required.plot_area * square_metre { faults.push(:too_small) }
+  if plot.area() < rules.plot_area * square_metre { faults.push(:too_small) }
+  if rules.greatest_area is some(greatest) and plot.area() > greatest * square_metre {
+    faults.push(:too_large)
+  }
+
   building_width = building?.narrowest() else 0
-  if access is :enough(_) and building_width < required.building_width.units {
+  if access is :enough(_) and building_width < rules.building_width.units {
     faults.push(:no_room_to_build)
   }
 
@@ -473,6 +494,7 @@ pub spec fn has_its_faults(parcel: Parcel, required: Requirements) -> Bool {
 
 spec fn deserves(fault: Fault, parcel: Parcel, required: Requirements) -> Bool {
   (rect, land) = (parcel.piece.rect, parcel.piece.land)
+  rules = required.rules_for(parcel.piece.class)
   would_have_access = parcel.access_if_widened is :enough(_)
   match (fault, land) {
     (:does_not_fit, :uncut(_)) | (:left_over, :left_over) => true
@@ -484,23 +506,26 @@ spec fn deserves(fault: Fault, parcel: Parcel, required: Requirements) -> Bool {
     (:short_frontage, :used(:plot | :park)) =>
       parcel.access is :too_little(_) and not would_have_access
     (:narrow_road, :used(:plot | :park)) => parcel.access is not :enough(_) and would_have_access
-    (:too_small, :used(:plot)) => rect.area() < required.plot_area * 10_000
+    (:too_small, :used(:plot)) => rect.area() < rules.plot_area * 10_000
+    (:too_large, :used(:plot)) =>
+      rules.greatest_area is some(greatest) and rect.area() > greatest * 10_000
     (:no_room_to_build, :used(:plot)) => parcel.access is :enough(_)
       and not (parcel.building is some(building)
-        and is_at_least(building, required.building_width.units))
+        and is_at_least(building, rules.building_width.units))
     else => false
   }
 }
 
-// A piece passes just when it meets all that's required of its use.
+// A piece passes just when it meets all that's required of its use, and a plot of its own class.
 spec fn is_judged_fairly(parcel: Parcel, required: Requirements) -> Bool {
-  rect = parcel.piece.rect
+  (rect, rules) = (parcel.piece.rect, required.rules_for(parcel.piece.class))
   match parcel.piece.land {
     :used(:plot) => parcel.faults.is_empty()
       == (parcel.access is :enough(_)
-        and rect.area() >= required.plot_area * 10_000
+        and rect.area() >= rules.plot_area * 10_000
+        and (if rules.greatest_area is some(greatest) { rect.area() <= greatest * 10_000 })
         and parcel.building is some(building)
-        and is_at_least(building, required.building_width.units))
+        and is_at_least(building, rules.building_width.units))
     :used(:road) => parcel.faults.is_empty()
       == (parcel.route is not none and is_at_least(parcel.roadway, required.road_width.units))
     :used(:park) => parcel.faults.is_empty()

@@ -1,6 +1,9 @@
+import ./classes { PlotClass }
 import ./geometry { rect_at }
 import ./helpers { one_street, small_site }
 import ./sketch { across, lengthwise, park, plot, road }
+import ./editing
+import ./outline
 
 fn faults_in(layout: Layout) -> List<List<Fault>> { survey(layout).map(parcel => parcel.faults) }
 
@@ -139,4 +142,59 @@ test "a chain of parks doesn't pass through a narrow one, or add up two short ed
   parks = survey(small_site(across([plot(:fixed(15)), road(:fixed(9)), behind])))
     .filter(parcel => parcel.piece.is_used_as(:park))
   expect parks[parks.size - 1].faults == [:no_access]
+}
+
+// The street, with its four northern plots of 10 × 15 in a class that has these rules.
+fn street_with(rules: PlotRules) -> Layout {
+  street = one_street()
+  Layout {
+    ..street,
+    outline: editing.edited(street.outline, 2, :classify(4)).0,
+    requirements: Requirements { classes: [PlotClass { id: 4, name: "MIG", rules }] },
+  }
+}
+
+test "a plot can meet its class's figures exactly, whatever the general ones are" {
+  var layout = street_with(PlotRules {
+    frontage: 10,
+    plot_area: 150,
+    greatest_area: 150,
+    building_width: 9,
+    margins: Margins { front: 2, rear: 1, side: 0.5 },
+  })
+
+  layout.requirements.frontage = 12
+  layout.requirements.plot_area = 240
+  layout.requirements.building_width = 10
+  parcels = survey(layout)
+  expect parcels.all(parcel => parcel.passes())
+  expect parcels[0].building == rect_at(50, 100, 900, 1200)
+  expect parcels[7].building == rect_at(2900, 2700, 1000, 1550)
+}
+
+test "each of a class's figures fails its own plots that just miss it, and nothing else" {
+  (rules, fault) = each(
+    (PlotRules { frontage: 10.01 }, Fault.short_frontage),
+    (PlotRules { plot_area: 151 }, Fault.too_small),
+    (PlotRules { greatest_area: 149 }, Fault.too_large),
+    (PlotRules { building_width: 8.01 }, Fault.no_room_to_build),
+    (PlotRules { road_width: 9.01 }, Fault.narrow_road),
+  )
+  faults = faults_in(street_with(rules))
+  expect faults[..4].all(it => it == [fault]) and faults[4..].all(it => it.is_empty())
+}
+
+test "a road is measured across its pieces for a class that needs more than the general width" {
+  wide = across([road(:fixed(9)), road(:fixed(3))], :fixed(12))
+  var layout = Layout {
+    ..small_site(across([])),
+    outline: outline.numbered(across([plot(:fixed(15), class: 1), wide, plot()])),
+    requirements: Requirements {
+      classes: [PlotClass { id: 1, name: "HIG", rules: PlotRules { road_width: 12 } }],
+    },
+  }
+
+  expect survey(layout).all(parcel => parcel.passes())
+  layout.requirements.classes[0].rules.road_width = 12.01
+  expect faults_in(layout) == [[Fault.narrow_road], [], [], []]
 }
