@@ -14,6 +14,7 @@ pub fn rule(check: Check, required: Requirements) -> Text {
     :all_land_used => "No land is left over"
     :entrance => "The entrance opens onto a road"
     :roads_connect => "Roads connect to the entrance"
+    :road_width if has_classes => "Roads have the general width, or are lanes that suit their plots"
     :plot_access if has_classes =>
       "Plots have their class's frontage on a connected road that's wide enough"
     :plot_area if has_classes => "Plots have an area that their class allows"
@@ -80,9 +81,14 @@ pub fn explain_fault(
     }
     :narrow_road => "Its road is too narrow to give it access."
     :too_narrow => {
-      least = if parcel.piece.is_used_as(:road) { required.road_width } else { required.park_width }
+      least = if parcel.piece.is_used_as(:road) {
+        parcel.width_needed
+      } else {
+        required.park_width.units
+      }
+
       with_others = if parcel.roadway == rect { "" } else { " with the road that adjoins it" }
-      "It's {metres(parcel.width())} m wide{with_others}, and needs {metres(least.units)} m."
+      "It's {metres(parcel.width())} m wide{with_others}, and needs {metres(least)} m."
     }
     :short_frontage => {
       length = parcel.access.frontage()?.span.length() else 0

@@ -1,12 +1,12 @@
 import ./rules/classes { PlotClass, PlotRules }
-import ./rules/drawn { tiny_layout }
+import ./rules/drawn { tiny_layout, with_classes }
 import ./rules/geometry { shared_edge }
 import ./rules/helpers { street_of }
 import ./rules/sketch { road }
 import ./rules/survey { survey }
 
 test "what a reason says of the roads beside a piece is true of the plan" (seed: Int) {
-  layout = tiny_layout(seed)
+  layout = each(tiny_layout(seed), with_classes(tiny_layout(seed), seed))
   parcels = survey(layout)
   connected = parcels.filter(parcel => parcel.route is not none)
   for parcel in parcels {
@@ -18,8 +18,10 @@ test "what a reason says of the roads beside a piece is true of the plan" (seed:
       expect beside.is_empty() and connected.any(road => meet_at_a_corner(road.piece.rect, rect))
     }
 
-    if reason.contains("road that's wide enough") { expect not beside.any(road => road.passes()) }
-    if reason.contains("Its road is too narrow") { expect beside.any(road => not road.passes()) }
+    least = layout.requirements.rules_for(parcel.piece.class).road_width.units
+    wide = beside.count(road => not road.faults.has(:too_narrow) and road.width() >= least)
+    if reason.contains("road that's wide enough") { expect wide == 0 }
+    if reason.contains("Its road is too narrow") { expect wide < beside.size }
   }
 }
 

@@ -76,7 +76,7 @@ spec fn breaks(check: Check, parcel: Parcel, required: Requirements) -> Bool {
   match (check, parcel.piece.land) {
     (:cuts_fit, :uncut(_)) | (:all_land_used, :left_over) => true
     (:roads_connect, :used(:road)) => parcel.route is none
-    (:road_width, :used(:road)) => not is_at_least(parcel.roadway, required.road_width.units)
+    (:road_width, :used(:road)) => not is_at_least(parcel.roadway, parcel.width_needed)
     (:plot_access, :used(:plot)) => not has_access
     (:plot_area, :used(:plot)) => rect.area() < rules.plot_area * 10_000
       or (rules.greatest_area is some(greatest) and rect.area() > greatest * 10_000)

@@ -1,10 +1,12 @@
 // The survey is compared with a slow model, which works from a map of the square centimetres of a
 // tiny site, and shares none of the survey's geometry.
 import ./centre_lines
+import ./classes { PlotRules }
 import ./cutting { Piece }
-import ./drawn { tiny_layout }
+import ./drawn { tiny_layout, with_classes }
 import ./geometry { Rect, Side }
 import ./layout { Layout }
+import ./lengths { Length }
 import ./survey { survey }
 
 // `cells` has the index of the piece that each square centimetre is in.
@@ -20,6 +22,10 @@ fn ground_of(layout: Layout) -> Ground {
   }
 
   Ground { layout, pieces, cells }
+}
+
+fn with_and_without_classes(seed: Int) -> Layout {
+  each(tiny_layout(seed), with_classes(tiny_layout(seed), seed))
 }
 
 fn Ground.at(self, x: Int, y: Int) -> Int? { @cells.get((x, y)) }
@@ -130,9 +136,35 @@ test "the plan draws each junction once, and each way in follows them" (seed: In
   }
 }
 
+fn Ground.rules_of(self, piece: Piece) -> PlotRules {
+  required = @layout.requirements
+  for class in required.classes {
+    if piece.class == class.id { return class.rules }
+  }
+
+  PlotRules {
+    frontage: required.frontage,
+    plot_area: required.plot_area,
+    building_width: required.building_width,
+    road_width: required.road_width,
+    margins: required.margins,
+  }
+}
+
+// Whether a road would pass the width check, if it were this wide.
+fn Ground.passes_at(self, road: Rect, width: Int) -> Bool {
+  if width >= @layout.requirements.road_width.units { return true }
+  plots = Side.all
+    .flat_map(side => @beyond(road, side))
+    .filter_map(index => index.map(at => @pieces[at]))
+    .filter(piece => piece.land == :used(:plot))
+  @layout.requirements.classes.any(class => width >= class.rules.road_width.units)
+    and plots.all(plot => width >= @rules_of(plot).road_width.units)
+}
+
 // The sides that have the required frontage on these roads.
-fn Ground.fronts_of(self, rect: Rect, roads: [Int]) -> List<Side> {
-  least = @layout.requirements.frontage.units
+fn Ground.fronts_of(self, piece: Piece, roads: [Int]) -> List<Side> {
+  (rect, least) = (piece.rect, @rules_of(piece).frontage.units)
   Side.all.filter(side => {
     is_on_road = @beyond(rect, side).map(index => index is some(at) and roads.has(at))
     for from in 0..=is_on_road.size - least {
@@ -143,22 +175,30 @@ fn Ground.fronts_of(self, rect: Rect, roads: [Int]) -> List<Side> {
   })
 }
 
-// The roads that are connected and wide enough.
-fn Ground.usable(self) -> List<Int> {
-  least = @layout.requirements.road_width.units
-  @connected().keys().filter(index => @width_of(@pieces[index].rect) >= least)
+// The roads that are connected and pass the width check, with their widths.
+fn Ground.passing_roads(self) -> List<(Int, Int)> {
+  @connected()
+    .keys()
+    .map(index => (index, @width_of(@pieces[index].rect)))
+    .filter(((index, width)) => @passes_at(@pieces[index].rect, width))
 }
 
-test "frontage is only on connected roads that are wide enough" (seed: Int) {
-  layout = tiny_layout(seed)
+fn at_least(least: Length, roads: [(Int, Int)]) -> List<Int> {
+  roads.filter(road => road.1 >= least.units).map(road => road.0)
+}
+
+test "frontage is only on connected roads that pass and are wide enough for the class" (seed: Int) {
+  layout = with_and_without_classes(seed)
   ground = ground_of(layout)
-  (connected, usable) = (ground.connected().keys(), ground.usable())
+  (connected, passing) = (ground.connected().keys(), ground.passing_roads())
   for parcel in survey(layout) {
-    rect = parcel.piece.rect
+    piece = parcel.piece
+    usable = at_least(ground.rules_of(piece).road_width, passing)
     front = if parcel.access is :enough(it) { some(it.side) } else { none }
-    expect front == ground.fronts_of(rect, usable).min_by(side => ground.beyond(rect, side).size)
-    if parcel.piece.land == :used(:plot) {
-      would_have_access = not ground.fronts_of(rect, connected).is_empty()
+    expect front
+      == ground.fronts_of(piece, usable).min_by(side => ground.beyond(piece.rect, side).size)
+    if piece.land == :used(:plot) {
+      would_have_access = not ground.fronts_of(piece, connected).is_empty()
       expect parcel.faults.has(:narrow_road) == (front is none and would_have_access)
     }
   }
@@ -170,7 +210,8 @@ fn Ground.is_wide_park(self, index: Int) -> Bool {
 }
 
 fn Ground.open_space(self) -> Set<Int> {
-  (usable, least) = (@usable(), @layout.requirements.park_width.units)
+  usable = at_least(@layout.requirements.road_width, @passing_roads())
+  least = @layout.requirements.park_width.units
   var found = Set<Int>(), known = -1
   while found.size > known {
     known = found.size
@@ -178,7 +219,7 @@ fn Ground.open_space(self) -> Set<Int> {
       if not @is_wide_park(index) { continue }
       outside = Side.all.flat_map(side => @beyond(piece.rect, side))
       adjoins = found.keys().any(park => outside.count(it => it == park) >= least)
-      if adjoins or not @fronts_of(piece.rect, usable).is_empty() { found.add(index) }
+      if adjoins or not @fronts_of(piece, usable).is_empty() { found.add(index) }
     }
   }
 
@@ -188,7 +229,7 @@ fn Ground.open_space(self) -> Set<Int> {
 test "a park counts just when it's wide enough, and has frontage or adjoins one that counts" (
   seed: Int,
 ) {
-  layout = tiny_layout(seed)
+  layout = with_and_without_classes(seed)
   open = ground_of(layout).open_space()
   for index, parcel in survey(layout) {
     expect (parcel.piece.land == :used(:park) and parcel.passes()) == open.has(index)
@@ -213,4 +254,38 @@ test "a road is too narrow just when no wide rectangle of road holds it" (seed: 
     expect min(width, least) <= road.width() <= width
     expect road.faults.has(:too_narrow) == (width < least)
   }
+}
+
+test "a road is told the least width at which it would pass, and fails just below it" (seed: Int) {
+  layout = with_classes(tiny_layout(seed), seed)
+  ground = ground_of(layout)
+  for road in survey(layout).filter(parcel => parcel.piece.land == :used(:road)) {
+    (rect, needed) = (road.piece.rect, road.width_needed)
+    expect ground.passes_at(rect, needed) and not ground.passes_at(rect, needed - 1)
+    width = ground.width_of(rect)
+    expect road.faults.has(:too_narrow) == not ground.passes_at(rect, width)
+    expect road.is_lane(layout.requirements) == ground.is_lane(rect)
+  }
+}
+
+fn Ground.is_lane(self, road: Rect) -> Bool {
+  width = @width_of(road)
+  width < @layout.requirements.road_width.units and @passes_at(road, width)
+}
+
+test "the tiny layouts with classes have lanes, and roads that a plot keeps from being one" {
+  var lanes = 0, spoiled = 0
+  for seed in 0..200 {
+    layout = with_classes(tiny_layout(seed), seed)
+    (parcels, classes) = (survey(layout), layout.requirements.classes)
+    lanes += Int(parcels.any(it => it.is_lane(layout.requirements)))
+    spoiled += Int(
+      parcels.any(
+        it => it.width() < it.width_needed
+          and classes.any(class => it.width() >= class.rules.road_width.units)
+      )
+    )
+  }
+
+  expect lanes >= 40 and spoiled >= 20
 }

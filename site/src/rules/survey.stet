@@ -3,6 +3,7 @@ import ./access { Access, access_of, is_on_road }
 import ./classes { ClassId, PlotRules, max_classes }
 import ./cutting { Land, Piece }
 import ./geometry { Rect, Side, shared_edge }
+import ./lanes { would_pass }
 import ./layout { Layout, Requirements }
 import ./lengths { Length }
 import ./margins { Margins, depth_from }
@@ -32,6 +33,8 @@ pub data Parcel {
   route: Route?,
   // The rectangle of road that a road's width is measured on. Any other piece has its own.
   roadway: Rect,
+  // The least width at which a road would pass the width check. It's 0 for any other piece.
+  width_needed: Int,
   access: Access,
   // The access that it would have if no road were too narrow.
   access_if_widened: Access,
@@ -46,11 +49,15 @@ pub fn Parcel.passes(self) -> Bool { @faults.is_empty() }
 // A road's width is that of the road on the ground, which may be more than its piece's.
 pub fn Parcel.width(self) -> Int { @roadway.narrowest() }
 
+pub fn Parcel.is_lane(self, required: Requirements) -> Bool {
+  @piece.is_used_as(:road) and @width_needed <= @width() < required.road_width.units
+}
+
 pub fn Parcel.building_area(self) -> Int { @building?.area() else 0 }
 
 // What the pieces of one class are measured against. Only `usable` roads give access, which are
-// those that are connected and wide enough for that class. The others still need a margin, since
-// they're meant to be mended.
+// those that are connected, pass the width check and are wide enough for that class. The others
+// still need a margin, since they're meant to be mended.
 type Surroundings {
   roads: List<Rect>,
   connected: List<Rect>,
@@ -99,14 +106,37 @@ pub fn survey(layout: Layout) -> List<Parcel> {
     }
   }
 
-  // A road fails for its width just when no rectangle that's all road and wide enough holds it.
+  // A road is told the least width at which it would pass.
   claim every parcel in result {
     if parcel.piece.land == :used(:road) {
-      parcel.faults.has(:too_narrow) == not is_wide_enough(parcel.piece.rect, all, road_width)
+      every width: Int {
+        would_pass(parcel.piece.rect, width, all, layout.requirements)
+          == (width >= parcel.width_needed)
+      }
     }
   }
 
-  // No plot passes without its class's frontage on roads that are connected and wide enough for it.
+  // It fails for its width just when no rectangle that's all road and that wide holds it.
+  claim every parcel in result {
+    if parcel.piece.land == :used(:road) {
+      parcel.faults.has(:too_narrow)
+        == not is_wide_enough(parcel.piece.rect, all, parcel.width_needed)
+    }
+  }
+
+  // No plot is left beside a lane that's too narrow for it.
+  claim every lane in result {
+    every plot in all {
+      if lane.is_lane(layout.requirements)
+          and plot.land == :used(:plot)
+          and shared_edge(lane.piece.rect, plot.rect) > 0 {
+        lane.width() >= layout.requirements.rules_for(plot.class).road_width.units
+      }
+    }
+  }
+
+  // No plot passes without its class's frontage on roads that are connected, pass the width check
+  // and are wide enough for it.
   claim every parcel in result {
     if parcel.piece.land == :used(:plot) and parcel.passes() {
       rules = layout.requirements.rules_for(parcel.piece.class)
@@ -115,6 +145,7 @@ pub fn survey(layout: Layout) -> List<Parcel> {
         and every at in front.span.from..front.span.to {
           any road in result {
             road.route is not none
+              and not road.faults.has(:too_narrow)
               and is_wide_enough(road.piece.rect, all, rules.road_width.units)
               and parcel.piece.rect.steps_into(road.piece.rect, front.side, at)
           }
@@ -176,16 +207,21 @@ pub fn survey(layout: Layout) -> List<Parcel> {
 
   required = layout.requirements
   roadways = roadways_of(pieces, layout.site(), widest_asked_for(required))
+  needs = pieces.map(it => if it.is_used_as(:road) {
+    lanes.width_needed(it.rect, pieces, required)
+  } else {
+    0
+  })
 
   // The margins are kept from these, and not just from those that are connected.
   all_roads = pieces.filter(piece => piece.is_used_as(:road)).map(piece => piece.rect)
   prove all_roads == every_road
 
   // General's are first, and then each class's are at its id.
-  connected = connected_rects(pieces, routes, roadways, 0)
+  connected = connected_rects(pieces, routes, roadways, needs, 0)
   surroundings = List.filled_by(max_classes + 1, id => {
     rules = required.rules_for(ClassId.of(id))
-    usable = connected_rects(pieces, routes, roadways, rules.road_width.units)
+    usable = connected_rects(pieces, routes, roadways, needs, rules.road_width.units)
     Surroundings {
       roads: copy all_roads,
       connected: copy connected,
@@ -203,7 +239,16 @@ pub fn survey(layout: Layout) -> List<Parcel> {
   numbers = numbers_by_use(pieces)
   parcels = List.filled_by(pieces.size, at => {
     around = surroundings[pieces[at].class else 0]
-    measure(pieces[at], numbers[at], routes[at], roadways[at], adjoins[at], around, required)
+    measure(
+      pieces[at],
+      numbers[at],
+      routes[at],
+      roadways[at],
+      needs[at],
+      adjoins[at],
+      around,
+      required,
+    )
   })
 
   prove every x: Int, y: Int {
@@ -254,7 +299,7 @@ spec fn is_park_with_access(parcel: Parcel) -> Bool {
   parcel.piece.land == :used(:park) and parcel.access is :enough(_)
 }
 
-// Only connected roads that are at least `road_width` wide count.
+// Only connected roads that serve a need of `road_width` count.
 spec fn is_its_access(
   access: Access,
   rect: Rect,
@@ -290,10 +335,16 @@ spec fn is_on_connected_road(
   every at in from..to {
     any road in parcels {
       road.route is not none
-        and is_at_least(road.roadway, road_width)
+        and serves(road.roadway, road.width_needed, road_width)
         and rect.steps_into(road.piece.rect, side, at)
     }
   }
+}
+
+// Whether a road passes the width check and is at least `least` wide. A `least` of 0 asks for
+// neither.
+spec fn serves(roadway: Rect, width_needed: Int, least: Int) -> Bool {
+  least == 0 or (is_at_least(roadway, width_needed) and is_at_least(roadway, least))
 }
 
 proof fn same_cover(x: Int, y: Int, parcels: [Parcel], pieces: [Piece]) {
@@ -313,34 +364,52 @@ proof fn same_roads(
 ) {
   require every road in rects {
     any it in parcels {
-      it.route is not none and is_at_least(it.roadway, least) and it.piece.rect == road
+      it.route is not none and serves(it.roadway, it.width_needed, least) and it.piece.rect == road
     }
   }
 
   require every it in parcels {
-    if it.route is not none and is_at_least(it.roadway, least) { rects.has(it.piece.rect) }
+    if it.route is not none and serves(it.roadway, it.width_needed, least) {
+      rects.has(it.piece.rect)
+    }
   }
 
   claim is_on_road(rect, side, from, to, rects)
     == is_on_connected_road(rect, side, from, to, parcels, least)
 }
 
-// The connected roads that are at least `least` wide.
-fn connected_rects(pieces: [Piece], routes: [Route?], roadways: [Rect], least: Int) -> List<Rect> {
-  proved require routes.size == pieces.size and roadways.size == pieces.size
+// The connected roads that pass the width check and are at least `least` wide, or all of them if
+// that's 0.
+fn connected_rects(
+  pieces: [Piece],
+  routes: [Route?],
+  roadways: [Rect],
+  needs: [Int],
+  least: Int,
+) -> List<Rect> {
+  proved require routes.size == pieces.size
+    and roadways.size == pieces.size
+    and needs.size == pieces.size
   claim every rect in result {
     any index, piece in pieces {
-      piece.rect == rect and routes[index] is not none and is_at_least(roadways[index], least)
+      piece.rect == rect
+        and routes[index] is not none
+        and serves(roadways[index], needs[index], least)
     }
   }
 
   claim every index, piece in pieces {
-    if routes[index] is not none and is_at_least(roadways[index], least) { result.has(piece.rect) }
+    if routes[index] is not none and serves(roadways[index], needs[index], least) {
+      result.has(piece.rect)
+    }
   }
 
   var rects = List<Rect>()
   for index, piece in pieces {
-    if routes[index] is not none and roadways[index].narrowest() >= least { rects.push(piece.rect) }
+    if routes[index] is none { continue }
+    if least == 0 or roadways[index].narrowest() >= max(least, needs[index]) {
+      rects.push(piece.rect)
+    }
   }
 
   rects
@@ -371,13 +440,15 @@ fn measure(
   number: Int,
   route: Route?,
   roadway: Rect,
+  width_needed: Int,
   adjoins_open_space: Bool,
   around: Surroundings,
   required: Requirements,
 ) -> Parcel {
   proved require around.rules == required.rules_for(piece.class)
   claim result.piece == piece and result.number == number and result.route == route
-  claim result.roadway == roadway and result.adjoins_open_space == adjoins_open_space
+  claim result.roadway == roadway and result.width_needed == width_needed
+  claim result.adjoins_open_space == adjoins_open_space
   claim result.access == access_of(piece.rect, around.usable, around.rules.frontage)
   claim result.access_if_widened == access_of(piece.rect, around.connected, around.rules.frontage)
   claim is_judged_fairly(result, required) and has_its_faults(result, required)
@@ -402,7 +473,7 @@ fn measure(
   no_way_in = access_faults(access, access_if_widened)
   faults = match piece.land {
     :used(:plot) => no_way_in + plot_faults(piece.rect, access, building, rules)
-    :used(:road) => road_faults(roadway, route is not none, required)
+    :used(:road) => road_faults(roadway, route is not none, width_needed)
     :used(:park) if adjoins_open_space => park_faults(piece.rect, required)
     :used(:park) => no_way_in + park_faults(piece.rect, required)
     :left_over => [Fault.left_over]
@@ -414,6 +485,7 @@ fn measure(
     number,
     route,
     roadway,
+    width_needed,
     access,
     access_if_widened,
     adjoins_open_space,
@@ -437,10 +509,10 @@ fn plot_faults(plot: Rect, access: Access, building: Rect?, rules: PlotRules) ->
   faults
 }
 
-fn road_faults(roadway: Rect, is_connected: Bool, required: Requirements) -> List<Fault> {
+fn road_faults(roadway: Rect, is_connected: Bool, width_needed: Int) -> List<Fault> {
   var faults = List<Fault>()
   if not is_connected { faults.push(:cut_off) }
-  if roadway.narrowest() < required.road_width.units { faults.push(:too_narrow) }
+  if roadway.narrowest() < width_needed { faults.push(:too_narrow) }
   faults
 }
 
@@ -499,7 +571,7 @@ spec fn deserves(fault: Fault, parcel: Parcel, required: Requirements) -> Bool {
   match (fault, land) {
     (:does_not_fit, :uncut(_)) | (:left_over, :left_over) => true
     (:cut_off, :used(:road)) => parcel.route is none
-    (:too_narrow, :used(:road)) => not is_at_least(parcel.roadway, required.road_width.units)
+    (:too_narrow, :used(:road)) => not is_at_least(parcel.roadway, parcel.width_needed)
     (:too_narrow, :used(:park)) => not is_at_least(rect, required.park_width.units)
     (_, :used(:park)) if parcel.adjoins_open_space => false
     (:no_access, :used(:plot | :park)) => parcel.access is :landlocked and not would_have_access
@@ -527,7 +599,7 @@ spec fn is_judged_fairly(parcel: Parcel, required: Requirements) -> Bool {
         and parcel.building is some(building)
         and is_at_least(building, rules.building_width.units))
     :used(:road) => parcel.faults.is_empty()
-      == (parcel.route is not none and is_at_least(parcel.roadway, required.road_width.units))
+      == (parcel.route is not none and is_at_least(parcel.roadway, parcel.width_needed))
     :used(:park) => parcel.faults.is_empty()
       == ((parcel.access is :enough(_) or parcel.adjoins_open_space)
         and is_at_least(rect, required.park_width.units))
