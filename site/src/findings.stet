@@ -15,6 +15,7 @@ pub fn rule(check: Check, required: Requirements) -> Text {
     :entrance => "The entrance opens onto a road"
     :roads_connect => "Roads connect to the entrance"
     :road_width if has_classes => "Roads have the general width, or are lanes that suit their plots"
+    :lanes => "Roads of the general width can be reached without a lane"
     :plot_access if has_classes =>
       "Plots have their class's frontage on a connected road that's wide enough"
     :plot_area if has_classes => "Plots have an area that their class allows"
@@ -90,6 +91,7 @@ pub fn explain_fault(
       with_others = if parcel.roadway == rect { "" } else { " with the road that adjoins it" }
       "It's {metres(parcel.width())} m wide{with_others}, and needs {metres(least)} m."
     }
+    :behind_lane => "It can be reached from the entrance only through a lane."
     :short_frontage => {
       length = parcel.access.frontage()?.span.length() else 0
       "It has {metres(length)} m of frontage, and needs {metres(rules.frontage.units)} m."

@@ -10,6 +10,7 @@ pub type Check =
   | entrance
   | roads_connect
   | road_width
+  | lanes
   | plot_access
   | plot_area
   | room_to_build
@@ -22,6 +23,7 @@ pub table check_for(land: Land, fault: Fault) -> Check {
   _            | :left_over               => :all_land_used
   :used(:park) | _                        => :parks_usable
   _            | :cut_off                 => :roads_connect
+  _            | :behind_lane             => :lanes
   _            | :too_narrow              => :road_width
   _            | :no_access or :short_frontage or :narrow_road => :plot_access
   _            | :too_small or :too_large => :plot_area
@@ -46,13 +48,36 @@ pub fn checklist(layout: Layout, parcels: [Parcel], totals: Statement) -> List<O
       and totals.has_enough_open_space()
       and is_entrance_sound(layout, parcels))
 
-  // Each check appears once, and names just the pieces that break its own rule, once each.
-  claim result.map(it => it.check) == Check.all
+  // Each check that applies appears once, and names just the pieces that break its own rule, once
+  // each.
+  claim every check: Check {
+    result.count(it => it.check == check)
+      == if applies(check, layout.requirements, parcels) { 1 } else { 0 }
+  }
+
   claim if (every parcel in parcels { has_its_faults(parcel, layout.requirements) }) {
     every it in result { is_accurate(it, layout, parcels, totals) }
   }
 
-  Check.all.map(check => outcome_of(check, layout, parcels, totals))
+  checks_on(layout.requirements, parcels).map(check => outcome_of(check, layout, parcels, totals))
+}
+
+spec fn applies(check: Check, required: Requirements, parcels: [Parcel]) -> Bool {
+  match check {
+    :lanes => any parcel in parcels { parcel.is_lane(required) or parcel.faults.has(:behind_lane) }
+    else => true
+  }
+}
+
+fn checks_on(required: Requirements, parcels: [Parcel]) -> List<Check> {
+  claim every check: Check {
+    result.count_of(check) == if applies(check, required, parcels) { 1 } else { 0 }
+  }
+
+  var checks: List<Check> = [:cuts_fit, :all_land_used, :entrance, :roads_connect, :road_width]
+  if parcels.any(it => it.is_lane(required) or it.faults.has(:behind_lane)) { checks.push(:lanes) }
+  checks.extend([:plot_access, :plot_area, :room_to_build, :parks_usable, :open_space])
+  checks
 }
 
 spec fn is_accurate(it: Outcome, layout: Layout, parcels: [Parcel], totals: Statement) -> Bool {
@@ -77,6 +102,8 @@ spec fn breaks(check: Check, parcel: Parcel, required: Requirements) -> Bool {
     (:cuts_fit, :uncut(_)) | (:all_land_used, :left_over) => true
     (:roads_connect, :used(:road)) => parcel.route is none
     (:road_width, :used(:road)) => not is_at_least(parcel.roadway, parcel.width_needed)
+    (:lanes, :used(:road)) =>
+      parcel.is_reached_by_lane and is_at_least(parcel.roadway, required.road_width.units)
     (:plot_access, :used(:plot)) => not has_access
     (:plot_area, :used(:plot)) => rect.area() < rules.plot_area * 10_000
       or (rules.greatest_area is some(greatest) and rect.area() > greatest * 10_000)

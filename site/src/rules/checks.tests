@@ -1,12 +1,16 @@
 import ./examples { Example }
-import ./helpers { one_street }
+import ./helpers { colony, one_street }
+import ./layout { Entrance }
+import ./sketch { plot, road }
 import ./statement
 
-fn unmet(layout: Layout) -> List<Check> {
+fn outcomes(layout: Layout) -> List<Outcome> {
   parcels = survey.survey(layout)
   checklist(layout, parcels, statement.statement_of(layout, parcels))
-    .filter(outcome => not outcome.is_met)
-    .map(outcome => outcome.check)
+}
+
+fn unmet(layout: Layout) -> List<Check> {
+  outcomes(layout).filter(outcome => not outcome.is_met).map(outcome => outcome.check)
 }
 
 test "a sound layout meets every check" { expect unmet(one_street()).is_empty() }
@@ -30,4 +34,16 @@ test "an entrance that runs past the corner is reported, though it meets a road"
 
 test "an uncut site doesn't pass for having nothing in it" {
   expect unmet(Example.blank.layout()) == [:all_land_used, :entrance, :open_space]
+}
+
+test "lanes are checked only where there's one" {
+  expect outcomes(colony()).has(Outcome { check: :lanes, is_met: true, failing: [] })
+  without = each(one_street(), colony(lane: road(:fixed(5))), colony([plot(copies: 10)]))
+  expect not outcomes(without).any(outcome => outcome.check == :lanes)
+}
+
+test "the roads that are reached only through a lane are listed, and nothing else fails" {
+  layout = Layout { ..colony(), entrance: Entrance { side: :east, offset: 9, width: 6 } }
+  expect outcomes(layout).filter(outcome => not outcome.is_met)
+    == [Outcome { check: :lanes, is_met: false, failing: [0, 26] }]
 }

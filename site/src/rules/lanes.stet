@@ -2,6 +2,8 @@
 import ./cutting { Piece }
 import ./geometry { Rect, shared_edge }
 import ./layout { Requirements }
+import ./lengths { Length }
+import ./roads { Network, Route, are_routes, avoids, is_route }
 
 // Whether a piece of road would pass the width check, if it were this wide on the ground.
 pub spec fn would_pass(road: Rect, width: Int, pieces: [Piece], required: Requirements) -> Bool {
@@ -32,4 +34,35 @@ pub fn width_needed(road: Rect, pieces: [Piece], required: Requirements) -> Int 
   }
 
   min(needed, general)
+}
+
+// Whether there's a way from the gate to the piece at `index` that's along none of the lanes.
+pub spec fn can_avoid(
+  is_lane: [Bool],
+  index: Int,
+  pieces: [Piece],
+  gate: Rect,
+  junction: Length,
+) -> Bool {
+  any route: Route {
+    is_route(route, pieces, gate, junction)
+      and route[route.size - 1] == index
+      and avoids(route, is_lane)
+  }
+}
+
+// Says of each piece whether it has a route, but none that avoids the lanes.
+pub fn reached_by_lane(network: Network, routes: [Route?], is_lane: [Bool]) -> List<Bool> {
+  proved require routes.size == network.pieces.size and is_lane.size == network.pieces.size
+  proved require are_routes(routes, network.pieces, network.gate, network.junction)
+  claim result.size == routes.size
+  claim every index, route in routes {
+    result[index]
+      == (route is not none
+        and not can_avoid(is_lane, index, network.pieces, network.gate, network.junction))
+  }
+
+  if not is_lane.has(true) { return List.filled(routes.size, false) }
+  others = network.routes_avoiding(is_lane)
+  List.filled_by(routes.size, at => routes[at] is not none and others[at] is none)
 }

@@ -88,13 +88,15 @@ fn Ground.junctions_of(self, rect: Rect) -> Set<Int> {
   found
 }
 
-fn Ground.connected(self) -> Set<Int> {
+fn Ground.connected(self, closed: [Int] = []) -> Set<Int> {
   joined = @pieces.map(piece => @junctions_of(piece.rect))
-  var found = @junctions_of(@layout.gate()), known = 0
+  var found = Set.of(@junctions_of(@layout.gate()).keys().filter(index => not closed.has(index)))
+  var known = 0
   while found.size > known {
     known = found.size
     for a in 0..@pieces.size {
       for b in 0..@pieces.size {
+        if closed.has(b) { continue }
         if found.has(a) and @is_road(b) and (joined[a].has(b) or joined[b].has(a)) { found.add(b) }
       }
     }
@@ -273,12 +275,38 @@ fn Ground.is_lane(self, road: Rect) -> Bool {
   width < @layout.requirements.road_width.units and @passes_at(road, width)
 }
 
-test "the tiny layouts with classes have lanes, and roads that a plot keeps from being one" {
-  var lanes = 0, spoiled = 0
+// With a tiny entrance and tiny junctions, the way in is often by a lane.
+fn entered_narrowly(seed: Int) -> Layout {
+  var layout = tiny_layout(seed)
+  layout.entrance.width = 0.01
+  layout.requirements.junction = 0.01
+  layout.requirements.road_width = 0.03
+  with_classes(layout, seed)
+}
+
+test "a road of the general width is behind a lane just when closing them all cuts it off" (
+  seed: Int,
+) {
+  layout = each(with_classes(tiny_layout(seed), seed), entered_narrowly(seed))
+  ground = ground_of(layout)
+  connected = ground.connected()
+  still_connected =
+    ground.connected(closed: connected.keys().filter(at => ground.is_lane(ground.pieces[at].rect)))
+  for index, parcel in survey(layout) {
+    expect parcel.faults.has(:behind_lane)
+      == (connected.has(index)
+        and not still_connected.has(index)
+        and ground.width_of(parcel.piece.rect) >= layout.requirements.road_width.units)
+  }
+}
+
+test "the tiny layouts with classes have lanes, roads behind them, and roads that a plot spoils" {
+  var lanes = 0, behind = 0, spoiled = 0
   for seed in 0..200 {
     layout = with_classes(tiny_layout(seed), seed)
     (parcels, classes) = (survey(layout), layout.requirements.classes)
     lanes += Int(parcels.any(it => it.is_lane(layout.requirements)))
+    behind += Int(survey(entered_narrowly(seed)).any(it => it.faults.has(:behind_lane)))
     spoiled += Int(
       parcels.any(
         it => it.width() < it.width_needed
@@ -287,5 +315,5 @@ test "the tiny layouts with classes have lanes, and roads that a plot keeps from
     )
   }
 
-  expect lanes >= 40 and spoiled >= 20
+  expect lanes >= 40 and behind >= 10 and spoiled >= 20
 }

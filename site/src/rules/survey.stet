@@ -3,13 +3,13 @@ import ./access { Access, access_of, is_on_road }
 import ./classes { ClassId, PlotRules, max_classes }
 import ./cutting { Land, Piece }
 import ./geometry { Rect, Side, shared_edge }
-import ./lanes { would_pass }
+import ./lanes { can_avoid, would_pass }
 import ./layout { Layout, Requirements }
 import ./lengths { Length }
 import ./margins { Margins, depth_from }
 import ./parks
 import ./road_widths { is_wide_enough, is_roadway, roadways_of }
-import ./roads { Route, is_route }
+import ./roads { Network, Route, is_route }
 
 pub const square_metre = 10_000
 
@@ -18,6 +18,7 @@ pub type Fault =
   | left_over
   | cut_off
   | too_narrow
+  | behind_lane
   | no_access
   | short_frontage
   | narrow_road
@@ -31,6 +32,8 @@ pub data Parcel {
   piece: Piece,
   number: Int,
   route: Route?,
+  // Whether it's a connected road, and every route to it runs along a lane.
+  is_reached_by_lane: Bool,
   // The rectangle of road that a road's width is measured on. Any other piece has its own.
   roadway: Rect,
   // The least width at which a road would pass the width check. It's 0 for any other piece.
@@ -50,7 +53,11 @@ pub fn Parcel.passes(self) -> Bool { @faults.is_empty() }
 pub fn Parcel.width(self) -> Int { @roadway.narrowest() }
 
 pub fn Parcel.is_lane(self, required: Requirements) -> Bool {
-  @piece.is_used_as(:road) and @width_needed <= @width() < required.road_width.units
+  is_lane(@piece, @roadway, @width_needed, required)
+}
+
+fn is_lane(piece: Piece, roadway: Rect, width_needed: Int, required: Requirements) -> Bool {
+  piece.is_used_as(:road) and width_needed <= roadway.narrowest() < required.road_width.units
 }
 
 pub fn Parcel.building_area(self) -> Int { @building?.area() else 0 }
@@ -122,6 +129,19 @@ pub fn survey(layout: Layout) -> List<Parcel> {
       parcel.faults.has(:too_narrow)
         == not is_wide_enough(parcel.piece.rect, all, parcel.width_needed)
     }
+  }
+
+  // A road is reached by a lane just when it's connected, and no route to it avoids them all.
+  claim every index, parcel in result {
+    parcel.is_reached_by_lane
+      == (parcel.route is not none
+        and not can_avoid(
+          result.map(it => it.is_lane(layout.requirements)),
+          index,
+          all,
+          layout.gate(),
+          junction,
+        ))
   }
 
   // No plot is left beside a lane that's too narrow for it.
@@ -203,7 +223,8 @@ pub fn survey(layout: Layout) -> List<Parcel> {
   claim every parcel in result { has_its_faults(parcel, layout.requirements) }
 
   pieces = cutting.pieces(layout.outline, layout.site())
-  routes = roads.trace(pieces, layout.gate(), layout.requirements.junction)
+  network = Network(pieces, layout.gate(), layout.requirements.junction)
+  routes = network.routes_avoiding(List.filled(pieces.size, false))
 
   required = layout.requirements
   roadways = roadways_of(pieces, layout.site(), widest_asked_for(required))
@@ -212,6 +233,10 @@ pub fn survey(layout: Layout) -> List<Parcel> {
   } else {
     0
   })
+
+  are_lanes =
+    List.filled_by(pieces.size, at => is_lane(pieces[at], roadways[at], needs[at], required))
+  by_lane = lanes.reached_by_lane(network, routes, are_lanes)
 
   // The margins are kept from these, and not just from those that are connected.
   all_roads = pieces.filter(piece => piece.is_used_as(:road)).map(piece => piece.rect)
@@ -243,6 +268,7 @@ pub fn survey(layout: Layout) -> List<Parcel> {
       pieces[at],
       numbers[at],
       routes[at],
+      by_lane[at],
       roadways[at],
       needs[at],
       adjoins[at],
@@ -439,6 +465,7 @@ fn measure(
   piece: Piece,
   number: Int,
   route: Route?,
+  is_reached_by_lane: Bool,
   roadway: Rect,
   width_needed: Int,
   adjoins_open_space: Bool,
@@ -448,6 +475,7 @@ fn measure(
   proved require around.rules == required.rules_for(piece.class)
   claim result.piece == piece and result.number == number and result.route == route
   claim result.roadway == roadway and result.width_needed == width_needed
+  claim result.is_reached_by_lane == is_reached_by_lane
   claim result.adjoins_open_space == adjoins_open_space
   claim result.access == access_of(piece.rect, around.usable, around.rules.frontage)
   claim result.access_if_widened == access_of(piece.rect, around.connected, around.rules.frontage)
@@ -474,6 +502,7 @@ fn measure(
   faults = match piece.land {
     :used(:plot) => no_way_in + plot_faults(piece.rect, access, building, rules)
     :used(:road) => road_faults(roadway, route is not none, width_needed)
+      + lane_faults(roadway, is_reached_by_lane, required)
     :used(:park) if adjoins_open_space => park_faults(piece.rect, required)
     :used(:park) => no_way_in + park_faults(piece.rect, required)
     :left_over => [Fault.left_over]
@@ -484,6 +513,7 @@ fn measure(
     piece,
     number,
     route,
+    is_reached_by_lane,
     roadway,
     width_needed,
     access,
@@ -514,6 +544,14 @@ fn road_faults(roadway: Rect, is_connected: Bool, width_needed: Int) -> List<Fau
   if not is_connected { faults.push(:cut_off) }
   if roadway.narrowest() < width_needed { faults.push(:too_narrow) }
   faults
+}
+
+fn lane_faults(roadway: Rect, is_reached_by_lane: Bool, required: Requirements) -> List<Fault> {
+  if is_reached_by_lane and roadway.narrowest() >= required.road_width.units {
+    [:behind_lane]
+  } else {
+    []
+  }
 }
 
 fn park_faults(park: Rect, required: Requirements) -> List<Fault> {
@@ -572,6 +610,8 @@ spec fn deserves(fault: Fault, parcel: Parcel, required: Requirements) -> Bool {
     (:does_not_fit, :uncut(_)) | (:left_over, :left_over) => true
     (:cut_off, :used(:road)) => parcel.route is none
     (:too_narrow, :used(:road)) => not is_at_least(parcel.roadway, parcel.width_needed)
+    (:behind_lane, :used(:road)) =>
+      parcel.is_reached_by_lane and is_at_least(parcel.roadway, required.road_width.units)
     (:too_narrow, :used(:park)) => not is_at_least(rect, required.park_width.units)
     (_, :used(:park)) if parcel.adjoins_open_space => false
     (:no_access, :used(:plot | :park)) => parcel.access is :landlocked and not would_have_access
@@ -599,7 +639,10 @@ spec fn is_judged_fairly(parcel: Parcel, required: Requirements) -> Bool {
         and parcel.building is some(building)
         and is_at_least(building, rules.building_width.units))
     :used(:road) => parcel.faults.is_empty()
-      == (parcel.route is not none and is_at_least(parcel.roadway, parcel.width_needed))
+      == (parcel.route is not none
+        and is_at_least(parcel.roadway, parcel.width_needed)
+        and not (parcel.is_reached_by_lane
+          and is_at_least(parcel.roadway, required.road_width.units)))
     :used(:park) => parcel.faults.is_empty()
       == ((parcel.access is :enough(_) or parcel.adjoins_open_space)
         and is_at_least(rect, required.park_width.units))
