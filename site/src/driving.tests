@@ -1,5 +1,6 @@
 // Steps and questions that the page tests share.
-import test_tabs { BrowserTab, css }
+import test_tabs { BrowserTab, css, open_tab }
+import ./rules/layout { Layout, as_json }
 
 pub fn select(tab: BrowserTab, name: Str) { tab.click(css(".part-name", text: name)) }
 
@@ -29,4 +30,18 @@ pub fn start_from(tab: BrowserTab, example: Str) {
 pub fn open_file(tab: BrowserTab, text: Str) {
   tab.add_file("layout.json", "application/json", text.bytes)
   tab.type(css("input[type=file]"), "layout.json")
+}
+
+pub fn opened(layout: Layout) -> BrowserTab {
+  tab = open_tab("/")
+  open_file(tab, as_json(layout))
+  tab
+}
+
+// The headings of the checks that fail, each followed by what's said under it.
+pub fn unmet(tab: BrowserTab) -> List<Text> { tab.texts(css(".unmet :is(.rule, .remark)")) }
+
+pub fn reason_for(tab: BrowserTab, name: Str) -> Text {
+  click_piece(tab, name)
+  tab.texts(css(".details p")).join(" ")
 }

@@ -48,22 +48,20 @@ fn open_thousandths(area: Int, totals: Statement) -> Int {
   area * 1000 / totals.site
 }
 
-// The open space that there is and that's needed, in square metres.
-pub fn open_space_and_need(totals: Statement) -> (Text, Text) {
-  (has, needs) = open_and_needed_hundredths(totals)
+// An area that there is and the one that's needed, in square metres.
+pub fn area_and_need(area: Int, needed: Int) -> (Text, Text) {
+  (has, needs) = area_and_needed_hundredths(area, needed)
   (hundredths(has), hundredths(needs))
 }
 
-fn open_and_needed_hundredths(totals: Statement) -> (Int, Int) {
-  claim if totals.open_space >= 0 and totals.open_space_needed >= 0 {
-    0 <= totals.open_space - result.0 * 100 < 100
-      and (totals.open_space_needed - result.1 * 100).abs() < 100
-      and (result.0 >= result.1) == totals.has_enough_open_space()
+fn area_and_needed_hundredths(area: Int, needed: Int) -> (Int, Int) {
+  claim if area >= 0 and needed >= 0 {
+    0 <= area - result.0 * 100 < 100
+      and (needed - result.1 * 100).abs() < 100
+      and (result.0 >= result.1) == (area >= needed)
   }
 
-  needed = totals.open_space_needed
-  rounded = if totals.has_enough_open_space() { needed / 100 } else { needed.ceil_div(100) }
-  (totals.open_space / 100, rounded)
+  (area / 100, if area >= needed { needed / 100 } else { needed.ceil_div(100) })
 }
 
 fn tenths(count: Int) -> Text { "{count / 10}.{count % 10}%" }
@@ -75,20 +73,6 @@ expect [900, 950, 905, 120925].map(metres) == ["9", "9.5", "9.05", "1,209.25"]
 expect square_metres(719_999) == "71.99" and square_metres_rounded_up(500_001) == "50.01"
 expect percent(994, 10_000) == "9.9%" and percent(995, 10_000) == "10.0%"
 
-test "the open space that's needed is rounded up while there's too little" {
-  totals = Statement {
-    site: 7_100_010,
-    plots: 6_390_010,
-    roads: 0,
-    parks: 710_000,
-    unassigned: 0,
-    open_space: 710_000,
-    open_space_needed: 710_001,
-    buildable: 0,
-    left_out: 0,
-    plot_count: 1,
-    passing_plots: 0,
-  }
-
-  expect open_space_and_need(totals) == ("71", "71.01")
+test "the area that's needed is rounded up while there's too little" {
+  expect area_and_need(710_000, 710_001) == ("71", "71.01")
 }

@@ -1,8 +1,10 @@
 // The checks and their faults, in words.
 import ./figures { dimensions, metres, square_metres }
 import ./rules/checks { Check }
+import ./rules/classes { ClassId, PlotClass }
 import ./rules/geometry { meet_at_a_corner }
 import ./rules/layout { Layout, Requirements }
+import ./rules/shares { standing_of }
 import ./rules/statement { Statement }
 import ./rules/survey { Fault, Parcel }
 
@@ -27,21 +29,43 @@ pub fn rule(check: Check, required: Requirements) -> Text {
     :room_to_build => "Margins leave {metres(required.building_width.units)} m each way to build"
     :parks_usable => "Parks have access and are {metres(required.park_width.units)} m wide"
     :open_space => "Open space is at least {required.open_space}% of the site"
+    :share(id) => {
+      class = class_checked(id, required)
+      "{class.name} has at least {class.share}% of the plots, by {class.share_by.name}"
+    }
   }
 }
 
+fn class_checked(id: ClassId, required: Requirements) -> read PlotClass {
+  required.class(id) else panic("only a class that's there has its share checked")
+}
+
 // A sentence about a check that's on the whole layout, and not on its pieces.
-pub fn remark(check: Check, is_met: Bool, layout: Layout, totals: Statement) -> Text? {
+pub fn remark(check: Check, is_met: Bool, layout: Layout, parcels: [Parcel], totals: Statement) -> Text? {
   match check {
     :open_space => {
-      (usable, needed) = figures.open_space_and_need(totals)
+      (usable, needed) = figures.area_and_need(totals.open_space, totals.open_space_needed)
       "Usable parks have {usable} m², and {needed} m² is needed."
     }
+    :share(id) => standing_in_words(class_checked(id, layout.requirements), parcels)
     :entrance if not layout.is_entrance_on_site() => "It runs past the corner of the site."
     :entrance if not is_met => {
       "No unbroken stretch of road meets it along {metres(layout.requirements.junction.units)} m or more."
     }
     else => none
+  }
+}
+
+fn standing_in_words(class: PlotClass, parcels: [Parcel]) -> Text {
+  standing = standing_of(class, parcels)
+  match class.share_by {
+    :number => {
+      "It has {standing.has.with_noun("plot that passes", "plots that pass")}, and needs {standing.needs.with_commas()}."
+    }
+    :area => {
+      (has, needs) = figures.area_and_need(standing.has, standing.needs)
+      "It has {has} m² in plots that pass, and needs {needs} m²."
+    }
   }
 }
 

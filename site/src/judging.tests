@@ -1,6 +1,6 @@
 // What the page says of roads and parks that are in pieces, or are too narrow.
 import test_tabs { BrowserTab, css, open_tab, role }
-import ./driving { click_piece, enter, figures_shown, open_file }
+import ./driving { enter, figures_shown, open_file, opened, reason_for, unmet }
 import ./rules/helpers { street_of }
 import ./rules/layout { Entrance, Layout, Requirements, as_json }
 import ./rules/lengths { Length }
@@ -8,14 +8,6 @@ import ./rules/outline { Part, numbered }
 import ./rules/sketch { across, lengthwise, park, road }
 
 with test_tabs
-
-fn opened(layout: Layout) -> BrowserTab {
-  tab = open_tab("/")
-  open_file(tab, as_json(layout))
-  tab
-}
-
-fn unmet(tab: BrowserTab) -> List<Text> { tab.texts(css(".unmet :is(.rule, .remark)")) }
 
 fn road_labels(tab: BrowserTab) -> List<Text> { tab.texts(css("#plan .on-road")) }
 
@@ -67,11 +59,6 @@ test "halves that meet halves have no junction, and aren't told that they meet a
 const narrow_road = "Its road is too narrow to give it access."
 
 fn failing_plots(tab: BrowserTab) -> List<Text> { tab.texts(css(".plot-number")) }
-
-fn reason_for(tab: BrowserTab, name: Str) -> Text {
-  click_piece(tab, name)
-  tab.texts(css(".details p")).join(" ")
-}
 
 test "no plot passes on a road that's a centimetre too narrow, and each is told why" {
   tab = opened(Layout { ..street_of(road()), length: 38.99 })

@@ -1,6 +1,8 @@
 // The checklist that a whole layout is held to.
+import ./classes { ClassId }
 import ./cutting { Land }
 import ./layout { Layout, Requirements }
+import ./shares { reaches_its_share, standing_of }
 import ./statement { Statement }
 import ./survey { Fault, Parcel, has_its_faults, is_at_least }
 
@@ -16,6 +18,7 @@ pub type Check =
   | room_to_build
   | parks_usable
   | open_space
+  | share(ClassId)
 
 // The check that each fault is reported under.
 pub table check_for(land: Land, fault: Fault) -> Check {
@@ -46,7 +49,17 @@ pub fn checklist(layout: Layout, parcels: [Parcel], totals: Statement) -> List<O
   claim result.all(it => it.is_met)
     == (parcels.all(parcel => parcel.passes())
       and totals.has_enough_open_space()
-      and is_entrance_sound(layout, parcels))
+      and is_entrance_sound(layout, parcels)
+      and every class in layout.requirements.classes {
+        class.share == 0 or reaches_its_share(class, parcels)
+      })
+
+  // A share's check is met just when that class's passing plots reach it.
+  claim every it in result {
+    every class in layout.requirements.classes {
+      if it.check == :share(class.id) { it.is_met == reaches_its_share(class, parcels) }
+    }
+  }
 
   // Each check that applies appears once, and names just the pieces that break its own rule, once
   // each.
@@ -65,6 +78,7 @@ pub fn checklist(layout: Layout, parcels: [Parcel], totals: Statement) -> List<O
 spec fn applies(check: Check, required: Requirements, parcels: [Parcel]) -> Bool {
   match check {
     :lanes => any parcel in parcels { parcel.is_lane(required) or parcel.faults.has(:behind_lane) }
+    :share(id) => any class in required.classes { class.id == id and class.share > 0 }
     else => true
   }
 }
@@ -77,7 +91,7 @@ fn checks_on(required: Requirements, parcels: [Parcel]) -> List<Check> {
   var checks: List<Check> = [:cuts_fit, :all_land_used, :entrance, :roads_connect, :road_width]
   if parcels.any(it => it.is_lane(required) or it.faults.has(:behind_lane)) { checks.push(:lanes) }
   checks.extend([:plot_access, :plot_area, :room_to_build, :parks_usable, :open_space])
-  checks
+  checks + required.classes.filter(class => class.share > 0).map(class => Check.share(class.id))
 }
 
 spec fn is_accurate(it: Outcome, layout: Layout, parcels: [Parcel], totals: Statement) -> Bool {
@@ -90,6 +104,7 @@ spec fn is_accurate(it: Outcome, layout: Layout, parcels: [Parcel], totals: Stat
       :entrance => layout.is_entrance_on_site()
         and any parcel in parcels { parcel.route is not none }
       :open_space => totals.open_space >= totals.open_space_needed
+      :share(id) => is_share_met(id, layout.requirements, parcels)
       else => it.failing.size == 0
     }
 }
@@ -137,6 +152,7 @@ fn outcome_of(check: Check, layout: Layout, parcels: [Parcel], totals: Statement
   claim result.is_met == match check {
     :entrance => is_entrance_sound(layout, parcels)
     :open_space => totals.has_enough_open_space()
+    :share(id) => is_share_met(id, layout.requirements, parcels)
     else => every parcel in parcels { not fails_under(check, parcel) }
   }
 
@@ -144,6 +160,7 @@ fn outcome_of(check: Check, layout: Layout, parcels: [Parcel], totals: Statement
   is_met = match check {
     :entrance => is_entrance_sound(layout, parcels)
     :open_space => totals.has_enough_open_space()
+    :share(id) => is_share_met(id, layout.requirements, parcels)
     else => failing.is_empty()
   }
 
@@ -169,4 +186,12 @@ fn fails_under(check: Check, parcel: Parcel) -> Bool {
 
 fn is_entrance_sound(layout: Layout, parcels: [Parcel]) -> Bool {
   layout.is_entrance_on_site() and parcels.any(parcel => parcel.route is not none)
+}
+
+fn is_share_met(id: ClassId, required: Requirements, parcels: [Parcel]) -> Bool {
+  claim every class in required.classes {
+    if class.id == id { result == reaches_its_share(class, parcels) }
+  }
+
+  required.class(id) is some(class) and standing_of(class, parcels).is_enough()
 }

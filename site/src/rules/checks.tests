@@ -47,3 +47,11 @@ test "the roads that are reached only through a lane are listed, and nothing els
   expect outcomes(layout).filter(outcome => not outcome.is_met)
     == [Outcome { check: :lanes, is_met: false, failing: [0, 26] }]
 }
+
+test "each share above zero has a check, which fails alone" {
+  var layout = colony()
+  layout.requirements.classes[0].share = 71.5
+  expect unmet(layout) == [:share(1)]
+  layout.requirements.classes[0].share = 0
+  expect not outcomes(layout).any(outcome => outcome.check is :share(_))
+}

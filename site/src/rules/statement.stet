@@ -73,8 +73,8 @@ fn usable_parks(parcels: [Parcel]) -> Int {
   area_used_as(:park, parcels.filter(parcel => parcel.passes()))
 }
 
-// A Percent's units are tenths.
-fn percent_of(area: Int, percent: Percent) -> Int { (area * percent.units).ceil_div(1000) }
+// It's rounded up. A Percent's units are tenths.
+pub fn percent_of(whole: Int, percent: Percent) -> Int { (whole * percent.units).ceil_div(1000) }
 
 spec fn area_if(use: Use, parcel: Parcel) -> Int {
   if parcel.piece.land == :used(use) { parcel.piece.rect.area() } else { 0 }

@@ -29,7 +29,7 @@ view CheckRow(outcome: Outcome, on.pick) {
     </span>
     <div>
       <p class="rule">{findings.rule(outcome.check, session.layout.requirements)}</p>
-      if findings.remark(outcome.check, outcome.is_met, session.layout, session.statement)
+      if findings.remark(outcome.check, outcome.is_met, session.layout, session.parcels, session.statement)
           is some(remark) {
         <p class="remark">{remark}</p>
       }
