@@ -1,5 +1,5 @@
 // Steps and questions that the page tests share.
-import test_tabs { BrowserTab, css, open_tab }
+import test_tabs { BrowserTab, css, open_tab, role }
 import ./rules/layout { Layout, as_json }
 
 pub fn select(tab: BrowserTab, name: Str) { tab.click(css(".part-name", text: name)) }
@@ -44,4 +44,9 @@ pub fn unmet(tab: BrowserTab) -> List<Text> { tab.texts(css(".unmet :is(.rule, .
 pub fn reason_for(tab: BrowserTab, name: Str) -> Text {
   click_piece(tab, name)
   tab.texts(css(".details p")).join(" ")
+}
+
+pub fn add_class(tab: BrowserTab, name: Str) {
+  tab.click(role(:tab, "Site and rules"))
+  enter(tab, "Name of a new class", name)
 }

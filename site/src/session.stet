@@ -3,6 +3,7 @@ import storage
 import extra/undo
 import widgets/toasts
 import ./rules/checks { checklist }
+import ./rules/class_editing { ClassEdit, with_class_edit }
 import ./rules/cutting { rects_of }
 import ./rules/editing { Edit, edited }
 import ./rules/examples { Example }
@@ -157,6 +158,17 @@ pub fn edit_part(id: PartId, what: Edit) {
 }
 
 pub fn edit_selected(what: Edit) { edit_part(@selected.id, what) }
+
+// Returns false if the change is refused.
+pub fn edit_classes(what: ClassEdit) -> Bool {
+  next = with_class_edit(@layout, what) catch refusal {
+    toasts.show(words.class_refusal(refusal), kind: :warning)
+    return false
+  }
+
+  change_to(next)
+  true
+}
 
 pub fn preview_width(width: Length) {
   if with_width(@saved.value, @selected.id, width) is some(next) { @preview = next }

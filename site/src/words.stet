@@ -1,5 +1,7 @@
 // What the page calls things.
 import ./figures
+import ./rules/class_editing { ClassRefusal }
+import ./rules/classes { general, longest_name, max_classes }
 import ./rules/editing { Refusal }
 import ./rules/outline { Direction, Part, max_levels, max_pieces }
 import ./rules/survey { Parcel }
@@ -38,6 +40,15 @@ pub fn refusal(reason: Refusal) -> Text {
     :not_possible => "That can't be done to this part."
     :too_many_pieces => "A layout can have at most {max_pieces.with_commas()} pieces."
     :too_deep => "An outline can be at most {max_levels} levels deep."
+  }
+}
+
+pub fn class_refusal(reason: ClassRefusal) -> Text {
+  match reason {
+    :too_many => "There can be at most {max_classes} classes."
+    :name_length => "A class's name has 1 to {longest_name} characters."
+    :name_is_taken => "That name is taken. A class can't have another's name, or be called {general}."
+    :greatest_below_least => "A class's greatest area can't be below its least."
   }
 }
 

@@ -55,6 +55,12 @@
 .report .note { margin: -0.35rem 0 0; color: var(--muted-foreground); font-size: 0.85rem }
 .report .fields { grid-template-columns: repeat(auto-fit, minmax(5.5rem, 1fr)) }
 
+.class-fields { display: grid; gap: 0.6rem; padding-bottom: 0.9rem; border-bottom: 1px solid var(--border) }
+.class-fields .share-basis { grid-column: span 2 }
+.class-title { display: flex; flex-direction: row; align-items: center; gap: 0.5rem; margin: 0 }
+.class-title input { flex: 1; min-width: 0 }
+.class-fields .class-title input { font-weight: 600 }
+
 .trials { margin: 0; padding: 0; outline: 0 }
 
 .trials > li {

@@ -1,9 +1,9 @@
 // The fields for the site, its entrance and the requirements.
 import ../rules/geometry { Side }
-import ../rules/layout { Entrance, Percent, Requirements, SquareMetres, Tenths }
-import ../rules/margins { Margins }
+import ../rules/layout { Entrance, Requirements }
 import ../session { change }
-import ./fields { DistanceField, LengthField, NumberField }
+import ./class_settings { ClassSettings }
+import ./fields { AreaField, DistanceField, LengthField, PercentField }
 
 pub view Settings() {
   required = session.layout.requirements
@@ -23,8 +23,9 @@ pub view Settings() {
   </div>
   <EntranceFields entrance={session.layout.entrance}/>
   <PlotRules required={required}/>
-  <MarginRules margins={required.margins}/>
+  <MarginRules required={required}/>
   <RoadAndParkRules required={required}/>
+  <ClassSettings/>
 }
 
 view EntranceFields(entrance: Entrance) {
@@ -48,20 +49,21 @@ view EntranceFields(entrance: Entrance) {
   </div>
 }
 
+fn kind_of_plot(required: Requirements) -> Str {
+  if required.classes.is_empty() { "plot" } else { "General plot" }
+}
+
 view PlotRules(required: Requirements) {
-  <h2>"Each plot needs at least"</h2>
+  <h2>"Each {kind_of_plot(required)} needs at least"</h2>
   <div class="fields">
     <LengthField
       label="Frontage"
       length={required.frontage}
       on.change={change(it => it.requirements.frontage = value)}
     />
-    <NumberField
+    <AreaField
       label="Plot area"
-      unit="m²"
-      shown="{required.plot_area}"
-      range="a whole number from 0 to 100,000"
-      read={read_area}
+      area={required.plot_area}
       on.change={change(it => it.requirements.plot_area = value)}
     />
     <LengthField
@@ -72,8 +74,10 @@ view PlotRules(required: Requirements) {
   </div>
 }
 
-view MarginRules(margins: Margins) {
-  <h2>"Open margins on each plot"</h2>
+view MarginRules(required: Requirements) {
+  margins = required.margins
+
+  <h2>"Open margins on each {kind_of_plot(required)}"</h2>
   <div class="fields">
     <DistanceField
       label="Front margin"
@@ -109,12 +113,10 @@ view RoadAndParkRules(required: Requirements) {
     />
   </div>
   <div class="fields">
-    <NumberField
+    <PercentField
       label="Open space"
       unit="% of the site"
-      shown="{F64(required.open_space.units) / 10.0}"
-      range="a percentage from 0 to 100, to one decimal place"
-      read={read_percent}
+      percent={required.open_space}
       on.change={change(it => it.requirements.open_space = value)}
     />
     <LengthField
@@ -129,7 +131,3 @@ view RoadAndParkRules(required: Requirements) {
     "enter those of your own state."
   </p>
 }
-
-fn read_area(text: Str) -> SquareMetres? { SquareMetres.of(try text.to_int()) }
-
-fn read_percent(text: Str) -> Percent? { Percent.of(try Tenths.read(text)) }

@@ -1,0 +1,153 @@
+// The fields for the classes of plot.
+import icons { Icon }
+import ../rules/classes { Basis, PlotClass, max_classes }
+import ../rules/layout { SquareMetres }
+import ../session { edit_classes }
+import ./fields { AreaField, DistanceField, LengthField, NumberField, PercentField, read_area }
+
+pub view ClassSettings() {
+  var new_name = ""
+
+  fn add() {
+    if edit_classes(:add(@new_name)) { @new_name = "" }
+  }
+
+  all = session.layout.requirements.classes
+
+  <h2>"Classes of plot"</h2>
+  for class in all { <ClassFields class={class}/> }
+  if all.size < max_classes {
+    <form class="class-title" on.submit={add()}>
+      <input
+        aria-label="Name of a new class"
+        placeholder="A name, such as EWS"
+        value={edit @new_name}
+      />
+      <button><Icon name={icons.plus}/>"Add a class"</button>
+    </form>
+  }
+  <p class="note">
+    "Each of up to {max_classes} classes has its own requirements. Select a plot or a branch to choose "
+    "its class. A plot without one is General, and has the figures above."
+  </p>
+}
+
+view ClassFields(class: PlotClass) {
+  // As plain text, the field passes on whatever is typed, to be trimmed or refused with a reason.
+  name: Text = class.name
+
+  <section class="class-fields" aria-label="Class {class.name}">
+    <div class="class-title">
+      <input
+        aria-label="Name of {class.name}"
+        value={name}
+        on.change={_ = edit_classes(:rename(class.id, value))}
+      />
+      <button
+        class="ghost icon"
+        aria-label="Delete {class.name}"
+        data-tip="Delete this class, and make its plots General"
+        on.click={_ = edit_classes(:remove(class.id))}
+      >
+        <Icon name={icons.trash}/>
+      </button>
+    </div>
+    <div class="fields">
+      <SizeFields class={class}/>
+      <MarginFields class={class}/>
+      <ShareFields class={class}/>
+    </div>
+  </section>
+}
+
+fn change(class: PlotClass, make_change: pure fn(edit PlotClass)) {
+  at = session.layout.requirements.class_ids().find(class.id) else return
+  session.change(it => make_change(edit it.requirements.classes[at]))
+}
+
+view SizeFields(class: PlotClass) {
+  rules = class.rules
+
+  <LengthField
+    of={class.name}
+    label="Frontage"
+    length={rules.frontage}
+    on.change={change(class, it => it.rules.frontage = value)}
+  />
+  <AreaField
+    of={class.name}
+    label="Least area"
+    area={rules.plot_area}
+    on.change={_ = edit_classes(:limit_area(class.id, value, rules.greatest_area))}
+  />
+  <NumberField
+    of={class.name}
+    label="Greatest area"
+    unit="m²"
+    shown={rules.greatest_area.map(area => "{area}") else ""}
+    range="a whole number up to 100,000, or nothing"
+    is_optional
+    read={read_limit}
+    on.change={_ = edit_classes(:limit_area(class.id, rules.plot_area, value))}
+  />
+  <LengthField
+    of={class.name}
+    label="Building width"
+    length={rules.building_width}
+    on.change={change(class, it => it.rules.building_width = value)}
+  />
+  <LengthField
+    of={class.name}
+    label="Road width"
+    length={rules.road_width}
+    on.change={change(class, it => it.rules.road_width = value)}
+  />
+}
+
+// A blank field is a sound entry, and sets no limit.
+fn read_limit(text: Str) -> SquareMetres?? {
+  if text.is_blank() { some(none) } else { some(some(try read_area(text.trim()))) }
+}
+
+view MarginFields(class: PlotClass) {
+  margins = class.rules.margins
+
+  <DistanceField
+    of={class.name}
+    label="Front margin"
+    distance={margins.front}
+    on.change={change(class, it => it.rules.margins.front = value)}
+  />
+  <DistanceField
+    of={class.name}
+    label="Rear margin"
+    distance={margins.rear}
+    on.change={change(class, it => it.rules.margins.rear = value)}
+  />
+  <DistanceField
+    of={class.name}
+    label="Side margin"
+    distance={margins.side}
+    on.change={change(class, it => it.rules.margins.side = value)}
+  />
+}
+
+view ShareFields(class: PlotClass) {
+  <PercentField
+    of={class.name}
+    label="Required share"
+    unit="%"
+    percent={class.share}
+    on.change={change(class, it => it.share = value)}
+  />
+  <label class="field share-basis">
+    "Share of"
+    <select
+      aria-label="{class.name} share of"
+      value={class.share_by}
+      on.change={change(class, it => it.share_by = value)}
+    >
+      for basis in Basis.all { <option value={basis.name}>{basis.label}</option> }
+    </select>
+  </label>
+}
