@@ -1,6 +1,6 @@
 // What the page says of a colony that has EWS plots on a lane, beside General ones on a street.
-import test_tabs { css }
-import ./driving { figures_shown, opened, reason_for, unmet }
+import test_tabs { BrowserTab, css, open_tab, role }
+import ./driving { add_class, click_piece, enter, figures_shown, opened, reason_for, select, unmet }
 import ./rules/classes { Basis }
 import ./rules/helpers { colony }
 import ./rules/layout { Entrance, Layout, Percent }
@@ -65,5 +65,79 @@ test "a park doesn't spoil a lane, and gets no frontage from it" {
   expect figures_shown(tab)[..3] == ["23 of 23", "1,000 m²", "0.0%"]
   expect unmet(tab)
     == ["Parks have access and are 9 m wide", "Park 1: Its road is too narrow to give it access."]
-  expect reason_for(tab, "Lane") == "Passes its checks."
+  expect reason_for(tab, "Lane") == "Passes its checks, as a lane."
+}
+
+fn details_of(tab: BrowserTab, name: Str) -> List<Text> {
+  click_piece(tab, name)
+  tab.texts(css(".details dd"))
+}
+
+fn totals(tab: BrowserTab) -> List<Text> {
+  tab.click(role(:tab, "Schedule"))
+  tab.texts(css(".schedule-totals :is(strong, span)"))
+}
+
+test "a plot's details name its class, and give what its class's margins leave" {
+  tab = opened(colony())
+  expect details_of(tab, "Plot 1")
+    == ["EWS", "4 × 9 m", "36 m²", "4 m, facing south", "2.5 × 6.5 m, 16.25 m²"]
+  expect details_of(tab, "Plot 2")[4] == "4 × 6.5 m, 26 m²"
+  expect details_of(tab, "Plot 21")[0] == "General" and details_of(tab, "Lane")[0] == "40 × 6 m"
+}
+
+test "one General plot beside the lane fails it, and every plot that relied on it" {
+  tab = opened(colony())
+  click_piece(tab, "Plot 10")
+  tab.click("Separate copies")
+  tab.type("Class", "General")
+  expect figures_shown(tab)[0] == "8 of 28"
+  expect unmet(tab)[..2] == [
+    "Roads have the general width, or are lanes that suit their plots",
+    "Lane: It's 6 m wide, and needs 9 m.",
+  ]
+  expect unmet(tab).last() == "It has 0 plots that pass, and needs 6."
+  expect reason_for(tab, "Plot 2").starts_with("Its road is too narrow")
+  for name in ["Plot 1", "Plot 11"] {
+    expect reason_for(tab, name)
+      == "Its margins leave 1.5 × 7.5 m, and a building needs 2.5 m each way."
+    expect details_of(tab, name)[3] == "9 m, facing west"
+  }
+
+  expect totals(tab) == [
+    "28 plots: 1,920 m², of which 630 m² is left for building.",
+    "Another 22.5 m² on failing plots is left out.",
+  ]
+}
+
+test "a class that needs a wider road is given to the whole site at once, and fails no road" {
+  tab = open_tab("/")
+  expect not tab.is_visible("Class of its plots")
+  add_class(tab, "HIG")
+  enter(tab, "HIG road width", "12")
+  tab.type("Class of its plots", "HIG")
+  expect figures_shown(tab)[..3] == ["14 of 73", "1,177 m²", "11.3%"]
+  expect totals(tab) == ["73 plots: 10,917 m², of which 1,177.5 m² is left for building."]
+  tab.click("Download CSV")
+  expect tab.downloads()[0].text().lines().count(it => it.contains("Its road is too narrow")) == 59
+  tab.click(role(:tab, "Checks"))
+  expect tab.texts(css(".unmet .rule"))
+    == ["Plots have their class's frontage on a connected road that's wide enough"]
+  tab.click("Undo")
+  expect figures_shown(tab)[0] == "73 of 73"
+}
+
+test "the outline names each plot's class, and a branch with several offers to make them one" {
+  tab = opened(colony([plot(copies: 9, class: 1), plot()]))
+  expect tab.texts(css(".part-class")) == ["EWS, General", "EWS", "General", "General"]
+  select(tab, "Lane")
+  expect tab.count(css(".class-choice")) == 0
+  select(tab, "First row")
+  expect tab.value("Class of its plots") == "mixed"
+  tab.type("Class of its plots", "EWS")
+  expect figures_shown(tab)[0] == "28 of 28" and tab.value("Class of its plots") == "1"
+  tab.click("Undo")
+  expect tab.value("Class of its plots") == "mixed"
+  click_piece(tab, "Plot 10")
+  expect tab.texts(css(".part:has(.swatch) .part-class")) == ["EWS", "General"]
 }

@@ -11,6 +11,7 @@
 .part > svg { flex: none; color: var(--muted-foreground) }
 .part-name { overflow: hidden; text-overflow: ellipsis; white-space: nowrap }
 .part-copies { color: var(--primary-text); font-weight: 650 }
+.part-class { flex: 0 4 auto; min-width: 2em; overflow: hidden; color: var(--muted-foreground); font-size: 0.85em; text-overflow: ellipsis; white-space: nowrap }
 .part-fault { display: flex }
 .part-width { margin-inline-start: auto; color: var(--muted-foreground); font-size: 0.85em }
 .part-width.fixed { color: var(--foreground); font-weight: 600 }
@@ -34,6 +35,7 @@
 .inspector .tools > button { flex: 1 }
 .inspector .segmented { display: flex; width: 100% }
 .inspector .segmented > button { flex: 1 }
+.inspector .class-choice { grid-template-columns: auto minmax(0, 1fr); align-items: center; gap: 0.75rem }
 .inspector-title { display: flex; align-items: center; gap: 0.75rem }
 .inspector-title input { flex: 1; min-width: 0; font-weight: 600 }
 .inspector-title .size { white-space: nowrap }

@@ -73,6 +73,12 @@ pub fn Part.highest_id(self) -> PartId { @ids().max() else @id }
 
 pub fn Part.depth(self) -> Int { 1 + (@children().map(child => child.depth()).max() else 0) }
 
+// The classes of the plots that this part is or holds, once each.
+pub fn Part.plot_classes(self) -> List<ClassId?> {
+  if @content == :land(:plot) { return [@class] }
+  Set.of(@children().flat_map(child => child.plot_classes())).keys()
+}
+
 // Gives each plot that this part is or holds a new class, which may depend on the one that it has.
 pub fn Part.change_classes(edit self, new_class: fn(ClassId?) -> ClassId?) {
   if @content == :land(:plot) { @class = new_class(@class) }

@@ -19,17 +19,20 @@ pub view Details() {
 }
 
 view Measurements(parcel: Parcel) {
-  rect = parcel.piece.rect
+  (rect, required) = (parcel.piece.rect, session.layout.requirements)
 
   <header>
     <h2>{words.name_of(parcel, session.layout.outline)}</h2>
     if parcel.passes() {
-      <p class="success">"Passes its checks."</p>
+      <p class="success">"Passes its checks{if parcel.is_lane(required) { ", as a lane" } else { "" }}."</p>
     } else {
-      <p class="danger">{findings.explain(parcel, session.parcels, session.layout.requirements)}</p>
+      <p class="danger">{findings.explain(parcel, session.parcels, required)}</p>
     }
   </header>
   <dl>
+    if parcel.piece.is_used_as(:plot) and not required.classes.is_empty() {
+      <div><dt>"Class"</dt><dd>{required.name_of(parcel.piece.class)}</dd></div>
+    }
     <div><dt>"Size"</dt><dd>"{dimensions(rect)} m"</dd></div>
     <div><dt>"Area"</dt><dd>"{square_metres(rect.area())} m²"</dd></div>
     if parcel.piece.land is :used(:plot) | :used(:park) {

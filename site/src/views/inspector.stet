@@ -1,5 +1,6 @@
 // The controls for the selected part of the outline.
 import ../figures
+import ../rules/classes { ClassId, general }
 import ../rules/outline { Copies, Direction, Part, Use }
 import ../rules/stretching { width_to_fix }
 import ../rules/widths { Shares }
@@ -25,6 +26,7 @@ pub view Inspector(part: Part) {
       :land(use) => <UseChoice part={part} current={use}/>
       :cut(cut) => <DirectionChoice part={part} current={cut.direction}/>
     }
+    <ClassChoice part={part}/>
     if part.id != session.layout.outline.id { <WidthFields part={part}/> }
     <div class="tools">
       if part.content is :cut(_) {
@@ -62,6 +64,24 @@ view DirectionChoice(part: Part, current: Direction) {
       </button>
     }
   </div>
+}
+
+// General's value is 0, which is no class's id.
+view ClassChoice(part: Part) {
+  (all, current) = (session.layout.requirements.classes, part.plot_classes())
+  if all.is_empty() or current.is_empty() { return }
+
+  <label class="field class-choice">
+    if part.content is :cut(_) { "Class of its plots" } else { "Class" }
+    <select
+      value={if current is [class] { "{class else 0}" } else { "mixed" }}
+      on.change={if value.to_int() is some(id) { edit_part(part.id, :classify(ClassId.of(id))) }}
+    >
+      if current.size > 1 { <option value="mixed" disabled>"Mixed"</option> }
+      <option value="0">{general}</option>
+      for class in all { <option value="{class.id}">{class.name}</option> }
+    </select>
+  </label>
 }
 
 view WidthFields(part: Part) {

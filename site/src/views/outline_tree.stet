@@ -54,6 +54,7 @@ view RowText(row: tree_view.Row) {
     <PartIcon part={part}/>
     <span class="part-name">{row.label}</span>
     if part.copies > 1 { <span class="part-copies">"×{part.copies}"</span> }
+    if row.is_open != true { <ClassNames part={part}/> }
     if ids.any(id => session.faulty_parts.has(id)) {
       <span class="part-fault danger" role="img" aria-label="Fails a check">
         <Icon name={icons.triangle_alert}/>
@@ -65,6 +66,15 @@ view RowText(row: tree_view.Row) {
       </span>
     }
   </span>
+}
+
+// A plot's class, or the classes of the plots that a closed branch hides.
+view ClassNames(part: Part) {
+  required = session.layout.requirements
+  if required.classes.is_empty() { return }
+  names = part.plot_classes().map(class => required.name_of(class))
+
+  if not names.is_empty() { <span class="part-class">{names.join(", ")}</span> }
 }
 
 pub view PartIcon(part: Part) {
