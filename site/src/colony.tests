@@ -1,6 +1,8 @@
 // What the page says of a colony that has EWS plots on a lane, beside General ones on a street.
 import test_tabs { BrowserTab, css, open_tab, role }
-import ./driving { add_class, click_piece, enter, figures_shown, opened, reason_for, select, unmet }
+import ./driving {
+  add_class, click_piece, enter, figures_shown, open_file, opened, reason_for, select, unmet,
+}
 import ./rules/classes { Basis }
 import ./rules/helpers { colony }
 import ./rules/layout { Entrance, Layout, Percent }
@@ -140,4 +142,46 @@ test "the outline names each plot's class, and a branch with several offers to m
   expect tab.value("Class of its plots") == "mixed"
   click_piece(tab, "Plot 10")
   expect tab.texts(css(".part:has(.swatch) .part-class")) == ["EWS", "General"]
+}
+
+fn spreadsheet(tab: BrowserTab) -> List<Text> {
+  tab.click(role(:tab, "Schedule"))
+  tab.click("Download CSV")
+  (tab.downloads().last()?.text() else "").replace("\"", "").lines().map(line => copy line)
+}
+
+test "the schedule, the CSV and the sheet name each plot's class" {
+  tab = opened(colony(lane: each(road(:fixed(6)), across([road(), road()], :fixed(6)))))
+  lines = spreadsheet(tab)
+  expect lines[0].ends_with(",Left for building (m²),Result,Class")
+  expect lines[1] == "1,4.00,9.00,36.00,4.00,South,16.25,Passes,EWS"
+  expect lines[2] == "2,4.00,9.00,36.00,4.00,South,26.00,Passes,EWS"
+  expect lines[21] == "21,10.00,15.00,150.00,10.00,South,63.00,Passes,General"
+  expect tab.texts(css(".schedule td"))[..6] == ["1", "EWS", "4 × 9", "36.00", "4.00", "16.25"]
+  expect totals(tab) == ["28 plots: 1,920 m², of which 1,130.5 m² is left for building."]
+  tab.click("Sheet")
+  tab.set_printing(true)
+  expect tab.texts(css("dialog .schedule td:nth-child(2)"))
+    == List<Text>.filled(20, "EWS") + List<Text>.filled(8, "General")
+}
+
+test "a class is renamed, saved and opened, and then deleted and brought back" {
+  first = opened(colony())
+  first.click(role(:tab, "Site and rules"))
+  enter(first, "Name of EWS", " LIG ")
+  first.click("Save")
+  tab = open_tab("/", browser: "another")
+  open_file(tab, first.downloads()[0].text())
+  expect figures_shown(tab)[..2] == ["28 of 28", "1,130 m²"] and unmet(tab) == []
+  expect spreadsheet(tab)[1].ends_with(",16.25,Passes,LIG")
+
+  tab.click(role(:tab, "Site and rules"))
+  tab.click("Delete LIG")
+  tab.click(role(:tab, "Checks"))
+  expect figures_shown(tab)[0] == "8 of 28" and tab.count(css(".checklist > li")) == 10
+  expect unmet(tab)[..2] == ["Roads are at least 9 m wide", "Lane: It's 6 m wide, and needs 9 m."]
+  expect spreadsheet(tab)[0].ends_with(",Result")
+
+  tab.click("Undo")
+  expect figures_shown(tab)[0] == "28 of 28" and spreadsheet(tab)[1].ends_with(",LIG")
 }

@@ -10,7 +10,7 @@ import ./rules/survey { Fault, Parcel }
 
 // What a check asks for. Where there are classes, no one figure is true of every plot or road.
 pub fn rule(check: Check, required: Requirements) -> Text {
-  has_classes = not required.classes.is_empty()
+  has_classes = required.has_classes()
   match check {
     :cuts_fit => "Every cut fits"
     :all_land_used => "No land is left over"

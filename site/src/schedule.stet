@@ -20,6 +20,7 @@ pub data Line {
   facing: Text,
   buildable: Area,
   faults: Text,
+  class: Text,
 }
 
 pub Line is fields.Fields
@@ -48,7 +49,9 @@ pub fn lines(layout: Layout, parcels: [Parcel]) -> List<Line> {
   }
 
   claim every line in result {
-    0 <= line.index < parcels.size and describes(line, parcels[line.index])
+    0 <= line.index < parcels.size
+      and describes(line, parcels[line.index])
+      and line.class == layout.requirements.name_of(parcels[line.index].piece.class)
   }
 
   var found = List<Line>()
@@ -65,6 +68,7 @@ pub fn lines(layout: Layout, parcels: [Parcel]) -> List<Line> {
       facing: frontage?.side.label else "",
       buildable: rounded_down(parcel.building_area()),
       faults: findings.explain(parcel, parcels, layout.requirements),
+      class: layout.requirements.name_of(parcel.piece.class),
     })
   }
 
@@ -105,11 +109,11 @@ const headings: List<Text> = [
   "Left for building (m²)", "Result",
 ]
 
-pub fn as_csv(schedule: [Line]) -> Text {
+pub fn as_csv(schedule: [Line], has_classes: Bool) -> Text {
   var sheet = csv.Writer.for_people(',')
-  sheet.write_row(headings)
+  sheet.write_row(if has_classes { headings + ["Class"] } else { headings })
   for line in schedule {
-    sheet.write_row([
+    var cells: List<Text> = [
       "{line.number}",
       "{line.width}",
       "{line.length}",
@@ -118,7 +122,9 @@ pub fn as_csv(schedule: [Line]) -> Text {
       line.facing,
       "{line.buildable}",
       line.result(),
-    ])
+    ]
+    if has_classes { cells.push(line.class) }
+    sheet.write_row(cells)
   }
 
   // Excel needs this mark to read the file as UTF-8.

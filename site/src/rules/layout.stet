@@ -35,6 +35,8 @@ pub fn Requirements.general(self) -> PlotRules {
   }
 }
 
+pub fn Requirements.has_classes(self) -> Bool { not @classes.is_empty() }
+
 pub fn Requirements.class(self, id: ClassId?) -> read PlotClass? {
   @classes.first_where(class => class.id == id)
 }
@@ -57,7 +59,15 @@ pub fn Requirements.rules_for(self, id: ClassId?) -> PlotRules {
   if @class(id) is some(class) { class.rules } else { @general() }
 }
 
-pub fn Requirements.name_of(self, id: ClassId?) -> Text { @class(id)?.name else classes.general }
+pub fn Requirements.name_of(self, id: ClassId?) -> Text {
+  claim every class in @classes {
+    if class.id == id { result == class.name }
+  }
+
+  claim if id is none { result == "General" }
+
+  @class(id)?.name else classes.general
+}
 
 pub fn Requirements.class_ids(self) -> List<ClassId> { @classes.map(class => class.id) }
 

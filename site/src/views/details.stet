@@ -30,7 +30,7 @@ view Measurements(parcel: Parcel) {
     }
   </header>
   <dl>
-    if parcel.piece.is_used_as(:plot) and not required.classes.is_empty() {
+    if parcel.piece.is_used_as(:plot) and required.has_classes() {
       <div><dt>"Class"</dt><dd>{required.name_of(parcel.piece.class)}</dd></div>
     }
     <div><dt>"Size"</dt><dd>"{dimensions(rect)} m"</dd></div>

@@ -1,19 +1,23 @@
 // The plot schedule as a table.
 import browser
 import icons { Icon }
-import extra/data_table { column }
+import extra/data_table { Column, column }
 import ../figures
 import ../schedule { Line }
 import ../session
 import ../words
 
 live lines = schedule.lines(session.layout, session.parcels)
+live has_classes = session.layout.requirements.has_classes()
+
+pub live class_column: Column = column("class", "Class", hidden: not @has_classes, width: 72)
 
 pub view Schedule() {
   var only_failing = false
 
   live columns = [
     column("number", "Plot", width: 56),
+    @class_column,
     column("size", "Size", width: 100, numeric: true, has_data: false),
     column("area", "Area", width: 70),
     column("frontage", "Front", width: 62),
@@ -81,5 +85,7 @@ pub view Totals() {
 }
 
 fn download() {
-  Files.download(File([schedule.as_csv(@lines)], words.file_name(session.layout.title, "csv")))
+  Files.download(
+    File([schedule.as_csv(@lines, @has_classes)], words.file_name(session.layout.title, "csv"))
+  )
 }

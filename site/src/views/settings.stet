@@ -50,7 +50,7 @@ view EntranceFields(entrance: Entrance) {
 }
 
 fn kind_of_plot(required: Requirements) -> Str {
-  if required.classes.is_empty() { "plot" } else { "General plot" }
+  if required.has_classes() { "General plot" } else { "plot" }
 }
 
 view PlotRules(required: Requirements) {

@@ -48,6 +48,7 @@ view FullSchedule() {
   live lines = schedule.lines(session.layout, session.parcels)
   live columns = [
     column("number", "Plot", width: 56),
+    schedule_table.class_column,
     column("size", "Size (m)", width: 110, numeric: true, has_data: false),
     column("area", "Area (m²)", width: 90),
     column("frontage", "Frontage (m)", width: 104),
