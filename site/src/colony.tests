@@ -173,6 +173,7 @@ test "a class is renamed, saved and opened, and then deleted and brought back" {
   tab = open_tab("/", browser: "another")
   open_file(tab, first.downloads()[0].text())
   expect figures_shown(tab)[..2] == ["28 of 28", "1,130 m²"] and unmet(tab) == []
+  expect lines_of(tab, ".class-totals", 5)[0] == "LIG | 20 | 20 | 720 | 500.5"
   expect spreadsheet(tab)[1].ends_with(",16.25,Passes,LIG")
 
   tab.click(role(:tab, "Site and rules"))
@@ -180,8 +181,40 @@ test "a class is renamed, saved and opened, and then deleted and brought back" {
   tab.click(role(:tab, "Checks"))
   expect figures_shown(tab)[0] == "8 of 28" and tab.count(css(".checklist > li")) == 10
   expect unmet(tab)[..2] == ["Roads are at least 9 m wide", "Lane: It's 6 m wide, and needs 9 m."]
-  expect spreadsheet(tab)[0].ends_with(",Result")
+  expect tab.count(css(".class-totals")) == 0 and spreadsheet(tab)[0].ends_with(",Result")
 
   tab.click("Undo")
   expect figures_shown(tab)[0] == "28 of 28" and spreadsheet(tab)[1].ends_with(",LIG")
+}
+
+fn lines_of(tab: BrowserTab, table: Str, columns: Int) -> List<Text> {
+  tab.texts(css("{table} td")).chunks(columns).map(cells => cells.join(" | "))
+}
+
+test "the area statement has a line for each class and for General, and counts those that pass" {
+  tab = opened(colony())
+  expect lines_of(tab, ".class-totals", 5)
+    == ["EWS | 20 | 20 | 720 | 500.5", "General | 8 | 8 | 1,200 | 630"]
+
+  // Plot 10 is then too small, and no EWS plot has a road that it can use but the main one.
+  add_class(tab, "HIG")
+  click_piece(tab, "Plot 10")
+  tab.click("Separate copies")
+  tab.type("Class", "General")
+  tab.click("Sheet")
+  expect lines_of(tab, "dialog .class-totals", 5)
+    == ["EWS | 19 | 0 | 684 | 0", "HIG | 0 | 0 | 0 | 0", "General | 9 | 8 | 1,236 | 630"]
+}
+
+test "the sheet lists each class's requirements, and doesn't give General's margins as everyone's" {
+  tab = opened(colony())
+  tab.click("Sheet")
+  tab.set_printing(true)
+  expect lines_of(tab, ".class-rules", 7) == [
+    "EWS | 3.5 | 30 to 50 | 2.5 | 6 | 1.5 / 1 / 0 | 20.0% by number",
+    "General | 6 | 72 or more | 4 | 9 | 3 / 1.5 / 1 | None",
+  ]
+  expect tab.texts(css("dialog hgroup p")) == [
+    "A trial layout, and not a sanctioned plan. Each class has its own margins, which are listed below.",
+  ]
 }

@@ -4,7 +4,7 @@ dialog.layout-sheet { width: 50rem; max-width: 96vw }
 .layout-sheet :is(h2, hgroup p) { margin: 0 }
 .layout-sheet h3 { margin-block: 1rem 0.5rem; break-after: avoid }
 .layout-sheet .drawing { width: 100%; max-height: 38rem; background: var(--paper) }
-.layout-sheet .areas { margin-top: 0.75rem }
+.layout-sheet :is(.areas, .class-totals) { margin-top: 0.75rem }
 .layout-sheet .columns > section { break-inside: avoid }
 
 @media print {

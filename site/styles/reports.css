@@ -46,8 +46,9 @@
 
 .reports > [role="tablist"] { flex: none; margin: 0; padding-inline: 1rem }
 
+.by-class { font-size: 0.92rem; overflow-wrap: anywhere }
 .report > .schedule { flex: 0 1 auto; min-height: 8rem; font-size: 0.92rem }
-.schedule :is(td, th) { height: 2rem; padding: 0 0.4rem }
+:is(.schedule, .by-class) :is(td, th) { height: 2rem; padding: 0 0.4rem }
 .schedule .failure { margin-inline-start: 0.3rem }
 .schedule tr:has(.failure) { --row-background: color-mix(in srgb, var(--fault-land) 45%, var(--background)) }
 .schedule-totals { display: grid; gap: 0.15rem; margin: 0 }

@@ -69,6 +69,11 @@ pub fn Requirements.name_of(self, id: ClassId?) -> Text {
   @class(id)?.name else classes.general
 }
 
+// All that a plot can be.
+pub fn Requirements.classes_and_general(self) -> List<ClassId?> {
+  @classes.map(class => some(class.id)) + [none]
+}
+
 pub fn Requirements.class_ids(self) -> List<ClassId> { @classes.map(class => class.id) }
 
 // `offset` is measured along the side, from its west or north end.

@@ -1,6 +1,8 @@
 // How the site's area is used.
 import ../figures
 import ../rules/statement { Statement }
+import ../session
+import ./class_tables { ClassStatement }
 
 data Heading { key class: Literal, label: Text, area: Int, percent: Text }
 
@@ -36,6 +38,7 @@ pub view AreaStatement(totals: Statement) {
     }
     <Area area={totals.site} percent="100.0%">"Whole site"</Area>
   </dl>
+  if session.layout.requirements.has_classes() { <ClassStatement/> }
 }
 
 view Area(area: Int, percent: Str, children: view()) {

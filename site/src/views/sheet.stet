@@ -7,6 +7,7 @@ import ../schedule
 import ../session
 import ./area_statement { AreaStatement }
 import ./checklist { Checklist }
+import ./class_tables { ClassRequirements }
 import ./drawing { Drawing }
 import ./plan { Legend }
 import ./schedule_table { Totals }
@@ -31,6 +32,10 @@ pub view Sheet(on.close) {
       <section><h3>"Checks"</h3><Checklist on.pick={on.close()}/></section>
       <section><h3>"Area statement"</h3><AreaStatement totals={session.statement}/></section>
     </div>
+    if session.layout.requirements.has_classes() {
+      <h3>"Requirements by class"</h3>
+      <ClassRequirements/>
+    }
     <h3>"Plot schedule"</h3>
     <FullSchedule/>
     <Totals/>
@@ -38,6 +43,10 @@ pub view Sheet(on.close) {
 }
 
 fn margins_text() -> Text {
+  if session.layout.requirements.has_classes() {
+    return "Each class has its own margins, which are listed below."
+  }
+
   margins = session.layout.requirements.margins
   (front, rear, side) =
     (metres(margins.front.units), metres(margins.rear.units), metres(margins.side.units))

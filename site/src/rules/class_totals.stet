@@ -1,0 +1,72 @@
+// What the plots of each class add up to. Areas are in square centimetres.
+import ./classes { ClassId }
+import ./layout { Layout, Requirements }
+import ./statement { statement_of }
+import ./survey { Parcel, survey }
+
+// As in the whole layout's statement, only a plot that passes has its land for building counted.
+pub data ClassTotals {
+  class: ClassId?,
+  plot_count: Int,
+  passing_plots: Int,
+  area: Int,
+  buildable: Int,
+}
+
+// Returns a line for each class, and then one for General.
+pub fn totals_by_class(required: Requirements, parcels: [Parcel]) -> List<ClassTotals> {
+  claim result.map(line => line.class) == required.classes_and_general()
+  claim every line in result {
+    line.plot_count == total_in(line.class, :plots, parcels)
+      and line.passing_plots == total_in(line.class, :passing_plots, parcels)
+      and line.area == total_in(line.class, :area, parcels)
+      and line.buildable == total_in(line.class, :buildable, parcels)
+  }
+
+  required.classes_and_general().map(class => totals_of(class, parcels))
+}
+
+fn totals_of(class: ClassId?, parcels: [Parcel]) -> ClassTotals {
+  var totals = ClassTotals { class, plot_count: 0, passing_plots: 0, area: 0, buildable: 0 }
+  for parcel in parcels {
+    if not parcel.piece.is_used_as(:plot) or parcel.piece.class != class { continue }
+    totals.plot_count += 1
+    totals.area += parcel.piece.rect.area()
+    if parcel.passes() {
+      totals.passing_plots += 1
+      totals.buildable += parcel.building_area()
+    }
+  }
+
+  totals
+}
+
+type Figure = plots | passing_plots | area | buildable
+
+spec fn amount(figure: Figure, parcel: Parcel) -> Int {
+  if parcel.piece.land != :used(:plot) { return 0 }
+  match figure {
+    :plots => 1
+    :area => parcel.piece.rect.area()
+    :passing_plots if parcel.faults.size == 0 => 1
+    :buildable if parcel.faults.size == 0 and parcel.building is some(left) => left.area()
+    else => 0
+  }
+}
+
+spec fn total_in(class: ClassId?, figure: Figure, parcels: [Parcel]) -> Int {
+  parcels.sum(parcel => if parcel.piece.class == class { amount(figure, parcel) } else { 0 })
+}
+
+// Every plot is on exactly one line, and the lines add up to the layout's own totals.
+pub proof fn the_classes_add_up(layout: Layout) {
+  claim if survey(layout) returns parcels
+      and statement_of(layout, parcels) returns whole
+      and totals_by_class(layout.requirements, parcels) returns lines {
+    (every parcel in parcels { lines.count(line => line.class == parcel.piece.class) == 1 })
+      and lines.sum(line => line.plot_count) == whole.plot_count
+      and lines.sum(line => line.passing_plots) == whole.passing_plots
+      and lines.sum(line => line.area) == whole.plots
+      and lines.sum(line => line.buildable) == whole.buildable
+  }
+}
