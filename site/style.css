@@ -29,6 +29,14 @@
   --route: #ff8a1f;
 }
 
+/* Each class of plot has its own colour, and none is near the red of a fault or a park's green. */
+[data-class="1"] { --plot: light-dark(#bfdcfa, #24405e); --building: light-dark(#86b8ee, #35649a) }
+[data-class="2"] { --plot: light-dark(#ddcbf7, #43315f); --building: light-dark(#bb9ce9, #684a99) }
+[data-class="3"] { --plot: light-dark(#aeeae6, #17494a); --building: light-dark(#62cbc7, #1f7475) }
+[data-class="4"] { --plot: light-dark(#d3bb98, #70584a); --building: light-dark(#b7935f, #8f705c) }
+[data-class="5"] { --plot: light-dark(#e6e8eb, #55585c); --building: light-dark(#b9bfc7, #74787e) }
+[data-class="6"] { --plot: light-dark(#9fa8ee, #262a78); --building: light-dark(#808be0, #3f45b5) }
+
 .app {
   display: grid;
   grid-template: auto minmax(0, 1fr) / minmax(0, 1fr);

@@ -72,7 +72,7 @@ test "a park doesn't spoil a lane, and gets no frontage from it" {
 
 fn details_of(tab: BrowserTab, name: Str) -> List<Text> {
   click_piece(tab, name)
-  tab.texts(css(".details dd"))
+  tab.texts(css(".details :is(.badge, dd)"))
 }
 
 fn totals(tab: BrowserTab) -> List<Text> {
@@ -217,4 +217,13 @@ test "the sheet lists each class's requirements, and doesn't give General's marg
   expect tab.texts(css("dialog hgroup p")) == [
     "A trial layout, and not a sanctioned plan. Each class has its own margins, which are listed below.",
   ]
+}
+
+test "the plan and its legend give a class its own colour, which a failing plot has in one corner" {
+  tab = opened(colony([plot(:fixed(4), copies: 8, class: 1), plot(class: 1)]))
+  expect tab.texts(css(".legend li"))[..3] == ["General plot", "EWS plot", "Left for building"]
+  expect tab.count(css(".legend [data-class='1']")) == 1
+  expect tab.count(css("#plan .piece[data-class='1']")) == 19
+  expect tab.texts(css("#plan .piece:has(.class-mark) text")) == ["9"]
+  expect tab.texts(css("#plan .piece.fails text")) == ["9"]
 }

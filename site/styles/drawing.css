@@ -20,6 +20,7 @@
 .drawing .land { stroke: var(--ink); stroke-width: 0.7px }
 .drawing .plot { fill: var(--plot) }
 .drawing .building { fill: var(--building) }
+.drawing .class-mark { fill: var(--building); stroke: var(--ink); stroke-width: 0.5px }
 .drawing .park { fill: var(--park) }
 .drawing .tree { fill: var(--tree) }
 .drawing .road { fill: var(--cut-off-road); stroke: var(--fault); stroke-dasharray: 4 3 }

@@ -21,7 +21,9 @@
   .stacked .figures { flex-wrap: nowrap; justify-content: space-between; gap: 0.5rem; padding: 0.4rem 0.75rem 0.6rem }
   .stacked .figures :is(dt, small, .change) { font-size: 0.75rem }
   .stacked .figures dd:not(.change) { font-size: 1.1rem }
-  .stacked .legend { display: none }
+  /* Only the classes' colours are explained. */
+  .stacked .legend { padding: 0 }
+  .stacked .legend li:not(:has([data-class])) { display: none }
   .stacked .details { height: 5.75rem; gap: 0; padding: 0.25rem 0.75rem; font-size: 0.82rem }
   .stacked .details dl { flex-wrap: nowrap; gap: 0.9rem; white-space: nowrap }
 }

@@ -35,7 +35,8 @@
 .inspector .tools > button { flex: 1 }
 .inspector .segmented { display: flex; width: 100% }
 .inspector .segmented > button { flex: 1 }
-.inspector .class-choice { grid-template-columns: auto minmax(0, 1fr); align-items: center; gap: 0.75rem }
+.inspector .class-choice { display: flex; flex-direction: row; align-items: center; gap: 0.75rem; white-space: nowrap }
+.class-choice select { flex: 1; min-width: 0 }
 .inspector-title { display: flex; align-items: center; gap: 0.75rem }
 .inspector-title input { flex: 1; min-width: 0; font-weight: 600 }
 .inspector-title .size { white-space: nowrap }

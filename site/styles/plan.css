@@ -67,6 +67,7 @@
 
 .details :is(h2, p, dl, dd) { margin: 0 }
 .details header { display: flex; align-items: baseline; gap: 0.75rem }
+.details .badge { flex: none }
 .details h2 { flex: none; font-size: 1.1rem }
 .details dl { display: flex; flex-wrap: wrap; gap: 0.25rem 1.75rem }
 .details dt { color: var(--muted-foreground); font-size: 0.8rem }

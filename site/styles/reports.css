@@ -49,6 +49,8 @@
 .by-class { font-size: 0.92rem; overflow-wrap: anywhere }
 .report > .schedule { flex: 0 1 auto; min-height: 8rem; font-size: 0.92rem }
 :is(.schedule, .by-class) :is(td, th) { height: 2rem; padding: 0 0.4rem }
+.report > .schedule.tight { font-size: 0.82rem }
+.schedule.tight :is(td, th) { padding: 0 0.2rem }
 .schedule .failure { margin-inline-start: 0.3rem }
 .schedule tr:has(.failure) { --row-background: color-mix(in srgb, var(--fault-land) 45%, var(--background)) }
 .schedule-totals { display: grid; gap: 0.15rem; margin: 0 }

@@ -38,6 +38,7 @@ view ClassFields(class: PlotClass) {
 
   <section class="class-fields" aria-label="Class {class.name}">
     <div class="class-title">
+      <span class="swatch plot" data-class={class.id}></span>
       <input
         aria-label="Name of {class.name}"
         value={name}

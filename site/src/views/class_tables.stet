@@ -7,7 +7,7 @@ import ../rules/classes { ClassId }
 import ../rules/layout { Requirements }
 import ../session
 
-fn name_column() -> Column { column("name", "Class", sortable: false, width: 80, cell_class: "wrap") }
+fn name_column(width: data_table.Width) -> Column { column("name", "Class", sortable: false, width: width, cell_class: "wrap") }
 
 // The lines are few, and keep the order of the classes.
 fn figure_column(field: Str, label: Str, width: data_table.Width) -> Column {
@@ -27,7 +27,7 @@ pub view ClassStatement() {
     buildable: square_metres(totals.buildable),
   })
   live columns = [
-    name_column(),
+    name_column(90),
     figure_column("plots", "Plots", 50),
     figure_column("passing", "Pass", 50),
     figure_column("area", "Area (m²)", 86),
@@ -73,7 +73,7 @@ pub view ClassRequirements() {
   live required = session.layout.requirements
   live lines = @required.classes_and_general().map(id => rules_line(id, @required))
   live columns = [
-    name_column(),
+    name_column(130),
     figure_column("frontage", "Frontage", 76),
     figure_column("area", "Area (m²)", 104),
     figure_column("building_width", "Building", 72),

@@ -23,6 +23,9 @@ view Measurements(parcel: Parcel) {
 
   <header>
     <h2>{words.name_of(parcel, session.layout.outline)}</h2>
+    if parcel.piece.is_used_as(:plot) and required.has_classes() {
+      <span class="badge">{required.name_of(parcel.piece.class)}</span>
+    }
     if parcel.passes() {
       <p class="success">"Passes its checks{if parcel.is_lane(required) { ", as a lane" } else { "" }}."</p>
     } else {
@@ -30,9 +33,6 @@ view Measurements(parcel: Parcel) {
     }
   </header>
   <dl>
-    if parcel.piece.is_used_as(:plot) and required.has_classes() {
-      <div><dt>"Class"</dt><dd>{required.name_of(parcel.piece.class)}</dd></div>
-    }
     <div><dt>"Size"</dt><dd>"{dimensions(rect)} m"</dd></div>
     <div><dt>"Area"</dt><dd>"{square_metres(rect.area())} m²"</dd></div>
     if parcel.piece.land is :used(:plot) | :used(:park) {

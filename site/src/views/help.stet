@@ -21,6 +21,11 @@ pub view Help(on.close) {
       "Touching at a corner never counts."
     </p>
     <p>
+      <strong>"Classes. "</strong>
+      "Add a class of plot in Site and rules, and choose it for a plot or a branch. A road below the "
+      "general width passes as a lane if it's wide enough for some class, and for every plot beside it."
+    </p>
+    <p>
       <strong>"In the plan. "</strong>
       "Click a piece to select it, and drag a grip to change its width. Click a faint arrow to "
       "move the entrance there. Scroll or pinch to zoom."

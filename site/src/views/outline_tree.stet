@@ -79,7 +79,7 @@ view ClassNames(part: Part) {
 
 pub view PartIcon(part: Part) {
   match part.content {
-    :land(use) => <span class="swatch {use.name}"></span>
+    :land(use) => <span class="swatch {use.name}" data-class={part.class}></span>
     :cut(cut) => <Icon
       name={if cut.direction == :across { icons.rows_3 } else { icons.columns_3 }}
     />

@@ -78,8 +78,13 @@ view Figures() {
 }
 
 pub view Legend() {
+  all = session.layout.requirements.classes
+
   <ul class="legend" aria-label="Legend">
-    <li><span class="swatch plot"></span>"Plot"</li>
+    <li><span class="swatch plot"></span>if all.is_empty() { "Plot" } else { "General plot" }</li>
+    for class in all {
+      <li><span class="swatch plot" data-class={class.id}></span>"{class.name} plot"</li>
+    }
     <li><span class="swatch building"></span>"Left for building"</li>
     <li><span class="swatch park"></span>"Park"</li>
     <li><span class="swatch road"></span>"Connected road"</li>

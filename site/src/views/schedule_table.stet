@@ -1,7 +1,7 @@
 // The plot schedule as a table.
 import browser
 import icons { Icon }
-import extra/data_table { Column, column }
+import extra/data_table { column }
 import ../figures
 import ../schedule { Line }
 import ../session
@@ -10,18 +10,23 @@ import ../words
 live lines = schedule.lines(session.layout, session.parcels)
 live has_classes = session.layout.requirements.has_classes()
 
-pub live class_column: Column = column("class", "Class", hidden: not @has_classes, width: 72)
-
 pub view Schedule() {
   var only_failing = false
 
+  // The class's column takes its room from the others.
   live columns = [
-    column("number", "Plot", width: 56),
-    @class_column,
-    column("size", "Size", width: 100, numeric: true, has_data: false),
-    column("area", "Area", width: 70),
-    column("frontage", "Front", width: 62),
-    column("buildable", "Build", width: 70),
+    column("number", "Plot", width: if @has_classes { 52 } else { 56 }),
+    column("class", "Class", hidden: not @has_classes, width: 58),
+    column(
+      "size",
+      "Size",
+      width: if @has_classes { 84 } else { 100 },
+      numeric: true,
+      has_data: false,
+    ),
+    column("area", "Area", width: if @has_classes { 56 } else { 70 }),
+    column("frontage", "Front", width: if @has_classes { 58 } else { 62 }),
+    column("buildable", "Build", width: if @has_classes { 58 } else { 70 }),
   ]
   live shown = @lines.filter(line => not @only_failing or not line.faults.is_empty())
   live table = data_table.table(@shown, line => "{line.number}", @columns, is_paged: false)
@@ -37,12 +42,14 @@ pub view Schedule() {
     table={@table}
     label="Plot schedule"
     class="schedule"
+    class.tight={@has_classes}
     cards={false}
     empty={if @lines.is_empty() { "There are no plots yet." } else { "Every plot passes." }}
   >
     view cell(line, field) {
       match field {
         "number" => <PlotLink line={line}/>
+        "class" => <span data-tip={line.class}>{line.class}</span>
         "size" => "{line.size()}"
         else => "{@table.cell_text(line, field)}"
       }

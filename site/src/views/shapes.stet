@@ -1,7 +1,7 @@
 // How each kind of piece is drawn. The drawing's units are centimetres on the ground.
 import ../figures
 import ../rules/centre_lines { Point }
-import ../rules/geometry { Rect }
+import ../rules/geometry { Rect, rect_at }
 import ../rules/survey { Parcel }
 
 pub view Box(of: Rect, ...rect) {
@@ -20,6 +20,7 @@ pub view Shape(parcel: Parcel, name: Str, lettering: Int, ...g) {
     class="piece"
     class.fails={not parcel.passes()}
     class.connected={parcel.route is not none}
+    data-class={parcel.piece.class}
     ...
   >
     match parcel.piece.land {
@@ -43,6 +44,12 @@ view Plot(parcel: Parcel, lettering: Int) {
 
   <Box of={rect} class="land plot"/>
   if parcel.building is some(building) { <Box of={building} class="building"/> }
+
+  // A plot that fails is in the colours of a fault, so its class's is kept to one corner.
+  if parcel.piece.class is not none and not parcel.passes() {
+    size = min(lettering, rect.narrowest().ceil_div(4))
+    <Box of={rect_at(rect.x.from, rect.y.from, size, size)} class="class-mark"/>
+  }
 
   middle = parcel.building else rect
 

@@ -55,15 +55,16 @@ fn margins_text() -> Text {
 
 view FullSchedule() {
   live lines = schedule.lines(session.layout, session.parcels)
+  live has_classes = session.layout.requirements.has_classes()
   live columns = [
     column("number", "Plot", width: 56),
-    schedule_table.class_column,
+    column("class", "Class", hidden: not @has_classes, width: 72, cell_class: "wrap"),
     column("size", "Size (m)", width: 110, numeric: true, has_data: false),
     column("area", "Area (m²)", width: 90),
     column("frontage", "Frontage (m)", width: 104),
     column("facing", "Facing", width: 70),
     column("buildable", "Build (m²)", width: 90),
-    column("faults", "Result", width: 170, cell_class: "wrap"),
+    column("faults", "Result", width: if @has_classes { 98 } else { 170 }, cell_class: "wrap"),
   ]
   live table = data_table.table(@lines, line => "{line.number}", @columns, is_paged: false)
 
