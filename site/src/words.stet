@@ -28,6 +28,17 @@ pub fn name_of(parcel: Parcel, outline: Part) -> Text {
   label_in(part, outline)
 }
 
+// Names the pieces in one list. Any that would have the same name are told apart by where they are.
+pub fn names_of(listed: [Parcel], outline: Part) -> List<Text> {
+  names = listed.map(parcel => name_of(parcel, outline))
+  List.filled_by(listed.size, at => {
+    if names.count(name => name == names[at]) == 1 { return copy names[at] }
+    rect = listed[at].piece.rect
+    (x, y) = (figures.metres(rect.x.from), figures.metres(rect.y.from))
+    "{names[at]} ({x} m from the west, {y} m from the north)"
+  })
+}
+
 pub fn width_of(width: Width) -> Text {
   match width {
     :fixed(length) => "{figures.metres(length.units)} m"

@@ -19,6 +19,12 @@ pub view Checklist(on.pick) {
 }
 
 view CheckRow(outcome: Outcome, on.pick) {
+  named = outcome.failing[..min(outcome.failing.size, most_named)]
+  names = words.names_of(
+    named.filter_map(index => copy session.parcels.get(index)),
+    session.layout.outline,
+  )
+
   <li class.unmet={not outcome.is_met}>
     <span
       class={if outcome.is_met { "success" } else { "danger" }}
@@ -29,14 +35,15 @@ view CheckRow(outcome: Outcome, on.pick) {
     </span>
     <div>
       <p class="rule">{findings.rule(outcome.check, session.layout.requirements)}</p>
-      if findings.remark(outcome.check, outcome.is_met, session.layout, session.parcels, session.statement)
-          is some(remark) {
+      if findings.remark(
+        outcome.check, outcome.is_met, session.layout, session.parcels, session.statement,
+      ) is some(remark) {
         <p class="remark">{remark}</p>
       }
       if outcome.check == :entrance and not outcome.is_met { <MendEntrance/> }
       <div class="culprits">
-        for index in outcome.failing[..min(outcome.failing.size, most_named)] {
-          <Culprit index={index} check={outcome.check} on.pick={on.pick()}/>
+        for at, name in names key named[at] {
+          <Culprit index={named[at]} name={name} check={outcome.check} on.pick={on.pick()}/>
         }
         if outcome.failing.size > most_named {
           <span class="remark">"and {outcome.failing.size - most_named} more"</span>
@@ -54,14 +61,13 @@ view MendEntrance() {
   </button>
 }
 
-view Culprit(index: Size, check: Check, on.pick) {
+view Culprit(index: Size, name: Str, check: Check, on.pick) {
   fn pick() {
     session.pick(index)
     on.pick()
   }
 
   parcel = session.parcels.get(index) else return
-  name = words.name_of(parcel, session.layout.outline)
   why = parcel.faults
     .filter(fault => check_for(parcel.piece.land, fault) == check)
     .map(

@@ -1,5 +1,8 @@
 import test_tabs { css, open_tab, role }
-import ../driving { click_piece, drawn, enter, figures_shown, select, start_from }
+import ../driving { click_piece, drawn, enter, figures_shown, opened, select, start_from }
+import ../rules/helpers { small_site }
+import ../rules/outline { Part }
+import ../rules/sketch { across, lengthwise, plot }
 
 with test_tabs
 
@@ -76,4 +79,28 @@ test "splitting the main road either way cuts nothing off" {
   tab.click(role(:tab, "Checks"))
   expect figures_shown(tab)[..2] == ["73 of 73", "5,871 m²"]
   expect tab.texts(css(".verdict")) == ["This layout meets every requirement."]
+}
+
+test "left-over strips of one name say which is which, and each leads to its own" {
+  row = lengthwise([plot(:fixed(30))], :fixed(7))
+  rows = each(List.filled(6, row), [Part { ..row, copies: 6 }])
+  tab = opened(small_site(across(rows)))
+  names =
+    [0, 7, 14, 21, 28, 35].map(y => "Cut lengthwise (30 m from the west, {y} m from the north)")
+  expect tab.texts(css(".culprits .link")) == names + ["Whole site"]
+  tab.click(names[4])
+  expect drawn(tab, ".picked") == "3000 2800 1000 700"
+}
+
+test "copies of a named road say which is which too" {
+  tab = open_tab("/")
+  tab.click(role(:tab, "Site and rules"))
+  enter(tab, "Road width", "10")
+  tab.click(role(:tab, "Checks"))
+  expect tab.texts(css(".culprits .link"))[..4] == [
+    "Cross street (0 m from the west, 15 m from the north)",
+    "Cross street (0 m from the west, 54 m from the north)",
+    "Cross street (0 m from the west, 93 m from the north)",
+    "North Street",
+  ]
 }
