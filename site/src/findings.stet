@@ -41,7 +41,13 @@ fn class_checked(id: ClassId, required: Requirements) -> read PlotClass {
 }
 
 // A sentence about a check that's on the whole layout, and not on its pieces.
-pub fn remark(check: Check, is_met: Bool, layout: Layout, parcels: [Parcel], totals: Statement) -> Text? {
+pub fn remark(
+  check: Check,
+  is_met: Bool,
+  layout: Layout,
+  parcels: [Parcel],
+  totals: Statement,
+) -> Text? {
   match check {
     :open_space => {
       (usable, needed) = figures.area_and_need(totals.open_space, totals.open_space_needed)

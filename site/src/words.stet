@@ -58,7 +58,8 @@ pub fn class_refusal(reason: ClassRefusal) -> Text {
   match reason {
     :too_many => "There can be at most {max_classes} classes."
     :name_length => "A class's name has 1 to {longest_name} characters."
-    :name_is_taken => "That name is taken. A class can't have another's name, or be called {general}."
+    :name_is_taken =>
+      "That name is taken. A class can't have another's name, or be called {general}."
     :greatest_below_least => "A class's greatest area can't be below its least."
   }
 }

@@ -1,5 +1,5 @@
 // The checklist that a whole layout is held to.
-import ./classes { ClassId }
+import ./classes { ClassId, PlotClass }
 import ./cutting { Land }
 import ./layout { Layout, Requirements }
 import ./shares { reaches_its_share, standing_of }
@@ -72,13 +72,33 @@ pub fn checklist(layout: Layout, parcels: [Parcel], totals: Statement) -> List<O
     every it in result { is_accurate(it, layout, parcels, totals) }
   }
 
-  checks_on(layout.requirements, parcels).map(check => outcome_of(check, layout, parcels, totals))
+  checks = checks_on(layout.requirements, parcels)
+  outcomes = checks.map(check => outcome_of(check, layout, parcels, totals))
+  prove checks.has(:entrance) and checks.has(:open_space)
+  prove every class in layout.requirements.classes {
+    class.share == 0 or checks.has(:share(class.id))
+  }
+
+  prove every check in checks { applies(check, layout.requirements, parcels) }
+  prove every parcel in parcels {
+    every fault in parcel.faults { checks.has(check_for(parcel.piece.land, fault)) }
+  }
+
+  prove if outcomes.all(it => it.is_met) {
+    every parcel in parcels { parcel.passes() }
+  } by {
+    prove every parcel in parcels {
+      parcel.passes() or fails_under(check_for(parcel.piece.land, parcel.faults[0]), parcel)
+    }
+  }
+
+  outcomes
 }
 
 spec fn applies(check: Check, required: Requirements, parcels: [Parcel]) -> Bool {
   match check {
     :lanes => any parcel in parcels { parcel.is_lane(required) or parcel.faults.has(:behind_lane) }
-    :share(id) => any class in required.classes { class.id == id and class.share > 0 }
+    :share(id) => has_a_share(id, required.classes)
     else => true
   }
 }
@@ -91,7 +111,31 @@ fn checks_on(required: Requirements, parcels: [Parcel]) -> List<Check> {
   var checks: List<Check> = [:cuts_fit, :all_land_used, :entrance, :roads_connect, :road_width]
   if parcels.any(it => it.is_lane(required) or it.faults.has(:behind_lane)) { checks.push(:lanes) }
   checks.extend([:plot_access, :plot_area, :room_to_build, :parks_usable, :open_space])
-  checks + required.classes.filter(class => class.share > 0).map(class => Check.share(class.id))
+  checks + share_checks(required)
+}
+
+fn share_checks(required: Requirements) -> List<Check> {
+  claim every check: Check {
+    result.count_of(check)
+      == if check is :share(id) and has_a_share(id, required.classes) { 1 } else { 0 }
+  }
+
+  var checks = List<Check>()
+  for at, class in required.classes {
+    invariant every check: Check {
+      checks.count_of(check)
+        == if check is :share(id) and has_a_share(id, required.classes[..at]) { 1 } else { 0 }
+    }
+
+    prove every earlier in required.classes[..at] { earlier.id != class.id }
+    if class.share > 0 { checks.push(:share(class.id)) }
+  }
+
+  checks
+}
+
+spec fn has_a_share(id: ClassId, classes: [PlotClass]) -> Bool {
+  any class in classes { class.id == id and class.share > 0 }
 }
 
 spec fn is_accurate(it: Outcome, layout: Layout, parcels: [Parcel], totals: Statement) -> Bool {

@@ -1,7 +1,7 @@
 // Turning an outline into the pieces of a site.
 import ./classes { ClassId }
 import ./geometry { Rect, Span }
-import ./outline { Cut, Direction, Part, PartId, Use }
+import ./outline { Cut, Direction, Part, PartId, Use, gives_only }
 import ./widths { Width }
 
 // Land that the outline fails to assign is still a piece, so that it's drawn and reported. It's
@@ -179,6 +179,13 @@ pub fn pieces(part: Part, rect: Rect) -> List<Piece> {
     if is_due(piece, part, rect) { result.has(piece) }
   }
 
+  // No piece has a class that the outline doesn't give to a plot.
+  claim every known: List<ClassId> {
+    if gives_only(known, part) {
+      every piece in result { has_class_in(known, piece) }
+    }
+  }
+
   cut = match part.content {
     :land(use) => return [Piece { part: part.id, rect, land: :used(use), class: part.class }]
     :cut(it) => it
@@ -205,6 +212,12 @@ pub fn pieces(part: Part, rect: Rect) -> List<Piece> {
       }
     }
 
+    invariant every known: List<ClassId> {
+      if gives_only(known, part) {
+        every piece in found { has_class_in(known, piece) }
+      }
+    }
+
     if strip.index is some(index) {
       found.append(pieces(cut.parts[index], strip.rect))
     } else {
@@ -225,6 +238,7 @@ spec fn is_due(piece: Piece, part: Part, rect: Rect) -> Bool {
   made = strips(cut, rect)
     else return piece.part == part.id
       and piece.rect == rect
+      and piece.class is none
       and piece.land is :uncut(short_by)
       and short_by == excess(cut, rect)
 
@@ -235,6 +249,10 @@ spec fn is_due_in(piece: Piece, branch: PartId, cut: Cut, strip: Strip) -> Bool 
   index = strip.index
     else return piece == Piece { part: branch, rect: strip.rect, land: :left_over }
   index < cut.parts.size and is_due(piece, cut.parts[index], strip.rect)
+}
+
+pub spec fn has_class_in(known: [ClassId], piece: Piece) -> Bool {
+  if piece.class is some(id) { piece.land == :used(:plot) and known.has(id) }
 }
 
 // How many cuts don't fit, leaving out those inside one that doesn't.

@@ -43,6 +43,8 @@ pub fn Requirements.class(self, id: ClassId?) -> read PlotClass? {
 
 // What a plot of this class is held to.
 pub fn Requirements.rules_for(self, id: ClassId?) -> PlotRules {
+  claim never panics
+  claim terminates
   claim every class in @classes {
     if class.id == id { result == class.rules }
   }
@@ -71,6 +73,10 @@ pub fn Requirements.name_of(self, id: ClassId?) -> Text {
 
 // All that a plot can be.
 pub fn Requirements.classes_and_general(self) -> List<ClassId?> {
+  claim every class: ClassId? {
+    result.count_of(class) == if class is some(id) and not @class_ids().has(id) { 0 } else { 1 }
+  }
+
   @classes.map(class => some(class.id)) + [none]
 }
 

@@ -98,8 +98,17 @@ pub fn Part.is_sound(self) -> Bool {
 
 // Whether each class in this part and all that it holds is a plot's, and is one of these.
 pub fn Part.has_only_classes(self, known: [ClassId]) -> Bool {
+  claim result == gives_only(known, self)
+
   if @class is some(id) and not (@content == :land(:plot) and known.has(id)) { return false }
   @children().all(child => child.has_only_classes(known))
+}
+
+pub spec fn gives_only(known: [ClassId], part: Part) -> Bool {
+  (if part.class is some(id) { part.content == :land(:plot) and known.has(id) })
+    and if part.content is :cut(cut) {
+      every child in cut.parts { gives_only(known, child) }
+    }
 }
 
 pub fn Part.is_within_limits(self) -> Bool {

@@ -1,15 +1,16 @@
 // Measuring each piece of a layout, and holding it to the requirements.
 import ./access { Access, access_of, is_on_road }
 import ./classes { ClassId, PlotRules, max_classes }
-import ./cutting { Land, Piece }
+import ./cutting { Land, Piece, has_class_in }
 import ./geometry { Rect, Side, shared_edge }
 import ./lanes { can_avoid, would_pass }
 import ./layout { Layout, Requirements }
 import ./lengths { Length }
 import ./margins { Margins, depth_from }
 import ./parks
-import ./road_widths { is_wide_enough, is_roadway, roadways_of }
-import ./roads { Network, Route, is_route }
+import ./road_widths { is_wide_enough, is_roadway }
+import ./roads { Route, avoids, is_route }
+import ./ways { Way, is_lane, is_measured, lanes_among, ways_of }
 
 pub const square_metre = 10_000
 
@@ -56,10 +57,6 @@ pub fn Parcel.is_lane(self, required: Requirements) -> Bool {
   is_lane(@piece, @roadway, @width_needed, required)
 }
 
-fn is_lane(piece: Piece, roadway: Rect, width_needed: Int, required: Requirements) -> Bool {
-  piece.is_used_as(:road) and width_needed <= roadway.narrowest() < required.road_width.units
-}
-
 pub fn Parcel.building_area(self) -> Int { @building?.area() else 0 }
 
 // What the pieces of one class are measured against. Only `usable` roads give access, which are
@@ -88,6 +85,9 @@ pub fn survey(layout: Layout) -> List<Parcel> {
   }
 
   claim result.sum(parcel => parcel.piece.rect.area()) == layout.site().area()
+
+  // Only a plot has a class, and it's one of the layout's.
+  claim every parcel in result { has_class_in(layout.requirements.class_ids(), parcel.piece) }
 
   // The pieces of each use are numbered from 1, in the outline's order.
   claim every index, parcel in result {
@@ -131,6 +131,14 @@ pub fn survey(layout: Layout) -> List<Parcel> {
     }
   }
 
+  // A lane is a road that passes that check, though it doesn't have the general width.
+  claim every parcel in result {
+    parcel.is_lane(layout.requirements)
+      == (parcel.piece.land == :used(:road)
+        and not parcel.faults.has(:too_narrow)
+        and not is_wide_enough(parcel.piece.rect, all, road_width))
+  }
+
   // A road is reached by a lane just when it's connected, and no route to it avoids them all.
   claim every index, parcel in result {
     parcel.is_reached_by_lane
@@ -142,6 +150,18 @@ pub fn survey(layout: Layout) -> List<Parcel> {
           layout.gate(),
           junction,
         ))
+  }
+
+  // No road is blamed on a lane where there's none.
+  claim if result.any(it => it.is_reached_by_lane) {
+    result.any(it => it.is_lane(layout.requirements))
+  } by {
+    spec are_lanes = result.map(it => it.is_lane(layout.requirements))
+    prove every index, parcel in result {
+      if parcel.route is some(route) and not are_lanes.has(true) {
+        avoids(route, are_lanes) and can_avoid(are_lanes, index, all, layout.gate(), junction)
+      }
+    }
   }
 
   // No plot is left beside a lane that's too narrow for it.
@@ -206,13 +226,15 @@ pub fn survey(layout: Layout) -> List<Parcel> {
   // A plot with access may build on all that its margins leave, counting every road whether it's
   // connected or not. Nothing else may be built on.
   claim every parcel in result {
-    has_its_building(parcel, margins_of(parcel, layout), every_road)
+    has_its_building(parcel, margins_of(parcel, layout.requirements), every_road)
   }
 
   // Nothing is built outside its plot, or within the front margin of a road beside it.
   claim every parcel in result {
     every road in all {
-      if road.land == :used(:road) { keeps_back(parcel, road.rect, margins_of(parcel, layout)) }
+      if road.land == :used(:road) {
+        keeps_back(parcel, road.rect, margins_of(parcel, layout.requirements))
+      }
     }
   }
 
@@ -223,39 +245,108 @@ pub fn survey(layout: Layout) -> List<Parcel> {
   claim every parcel in result { has_its_faults(parcel, layout.requirements) }
 
   pieces = cutting.pieces(layout.outline, layout.site())
-  network = Network(pieces, layout.gate(), layout.requirements.junction)
-  routes = network.routes_avoiding(List.filled(pieces.size, false))
+  found = ways_of(pieces, layout.site(), layout.gate(), layout.requirements)
+  prove every piece in pieces { has_class_in(layout.requirements.class_ids(), piece) }
+  parcels = parcels_of(pieces, found, layout.requirements)
+  prove every x: Int, y: Int {
+    parcels.count(parcel => parcel.piece.rect.has(x, y))
+      == pieces.count(piece => piece.rect.has(x, y))
+  } by {
+    same_cover(x, y, parcels, pieces)
+  }
 
-  required = layout.requirements
-  roadways = roadways_of(pieces, layout.site(), widest_asked_for(required))
-  needs = pieces.map(it => if it.is_used_as(:road) {
-    lanes.width_needed(it.rect, pieces, required)
-  } else {
-    0
-  })
+  prove parcels.map(it => it.is_lane(layout.requirements))
+    == lanes_among(pieces, found, layout.requirements)
+  prove every parcel in parcels {
+    if parcel.piece.land == :used(:road) {
+      is_measured(way_of(parcel), parcel.piece.rect, all, layout.requirements)
+    }
+  }
 
-  are_lanes =
-    List.filled_by(pieces.size, at => is_lane(pieces[at], roadways[at], needs[at], required))
-  by_lane = lanes.reached_by_lane(network, routes, are_lanes)
+  prove every lane in parcels {
+    if lane.is_lane(layout.requirements) {
+      would_pass(lane.piece.rect, lane.width(), all, layout.requirements)
+    }
+  }
+
+  prove every road in parcels {
+    every class: ClassId? {
+      least = layout.requirements.rules_for(class).road_width.units
+      if road.route is not none and serves(road.roadway, road.width_needed, least) {
+        not road.faults.has(:too_narrow) and is_wide_enough(road.piece.rect, all, least)
+      }
+    }
+  }
+
+  prove every road in all {
+    if road.land == :used(:road) { every_road.has(road.rect) }
+  }
+
+  parcels
+}
+
+spec fn way_of(parcel: Parcel) -> Way {
+  Way {
+    route: parcel.route,
+    is_reached_by_lane: parcel.is_reached_by_lane,
+    roadway: parcel.roadway,
+    width_needed: parcel.width_needed,
+  }
+}
+
+// Measures each piece against the roads. `survey` says what these claims mean.
+fn parcels_of(pieces: [Piece], found: [Way], required: Requirements) -> List<Parcel> {
+  proved require found.size == pieces.size
+  proved require every piece in pieces { piece.class is none or piece.land == :used(:plot) }
+  spec every_road = pieces.filter(piece => piece.land == :used(:road)).map(piece => piece.rect)
+  claim result.map(parcel => parcel.piece) == pieces
+  claim every index, parcel in result { way_of(parcel) == found[index] }
+  claim every index, parcel in result {
+    parcel.number == 1 + result[..index].count(earlier => earlier.piece.land == parcel.piece.land)
+  }
+
+  claim every parcel in result {
+    rules = required.rules_for(parcel.piece.class)
+    is_its_access(parcel.access, parcel.piece.rect, result, rules.road_width.units, rules.frontage)
+      and is_its_access(parcel.access_if_widened, parcel.piece.rect, result, 0, rules.frontage)
+  }
+
+  claim every index, parcel in result {
+    parks.counts(index, pieces, result.map(is_park_with_access), required.park_width)
+      == (parcel.piece.land == :used(:park) and parcel.passes())
+  }
+
+  claim every parcel in result {
+    parcel.adjoins_open_space
+      == (parcel.piece.land == :used(:park) and any other in result {
+        other.piece.land == :used(:park)
+          and other.passes()
+          and shared_edge(other.piece.rect, parcel.piece.rect) >= required.park_width.units
+      })
+  }
+
+  claim every parcel in result {
+    has_its_building(parcel, margins_of(parcel, required), every_road)
+  }
+
+  claim every parcel in result {
+    every road in every_road { keeps_back(parcel, road, margins_of(parcel, required)) }
+  }
+
+  claim every parcel in result { is_built_within_a_plot(parcel) }
+  claim every parcel in result {
+    is_judged_fairly(parcel, required) and has_its_faults(parcel, required)
+  }
 
   // The margins are kept from these, and not just from those that are connected.
-  all_roads = pieces.filter(piece => piece.is_used_as(:road)).map(piece => piece.rect)
-  prove all_roads == every_road
+  roads = pieces.filter(piece => piece.is_used_as(:road)).map(piece => piece.rect)
+  prove roads == every_road
 
   // General's are first, and then each class's are at its id.
-  connected = connected_rects(pieces, routes, roadways, needs, 0)
-  surroundings = List.filled_by(max_classes + 1, id => {
-    rules = required.rules_for(ClassId.of(id))
-    usable = connected_rects(pieces, routes, roadways, needs, rules.road_width.units)
-    Surroundings {
-      roads: copy all_roads,
-      connected: copy connected,
-      usable,
-      are_all_usable: connected == usable,
-      rules,
-    }
-  })
-
+  surroundings = List.filled_by(
+    max_classes + 1,
+    id => Surroundings(pieces, found, roads, required.rules_for(ClassId.of(id))),
+  )
   has_access = pieces.map(
     it => it.is_used_as(:park)
       and access_of(it.rect, surroundings[0].usable, required.frontage) is :enough(_)
@@ -264,61 +355,90 @@ pub fn survey(layout: Layout) -> List<Parcel> {
   numbers = numbers_by_use(pieces)
   parcels = List.filled_by(pieces.size, at => {
     around = surroundings[pieces[at].class else 0]
-    measure(
-      pieces[at],
-      numbers[at],
-      routes[at],
-      by_lane[at],
-      roadways[at],
-      needs[at],
-      adjoins[at],
-      around,
-      required,
-    )
+    measure(pieces[at], numbers[at], found[at], adjoins[at], around, required)
   })
 
-  prove every x: Int, y: Int {
-    parcels.count(parcel => parcel.piece.rect.has(x, y))
-      == pieces.count(piece => piece.rect.has(x, y))
-  } by {
-    same_cover(x, y, parcels, pieces)
+  prove every index, parcel in parcels {
+    parcel.piece == pieces[index] and way_of(parcel) == found[index]
   }
 
-  prove every around in surroundings {
-    every rect: Rect, side: Side, from: Int, to: Int {
-      is_on_road(rect, side, from, to, around.usable)
-          == is_on_connected_road(rect, side, from, to, parcels, around.rules.road_width.units)
-        and is_on_road(rect, side, from, to, around.connected)
-          == is_on_connected_road(rect, side, from, to, parcels, 0)
-    }
+  prove every parcel in parcels {
+    rules = required.rules_for(parcel.piece.class)
+    is_its_access(parcel.access, parcel.piece.rect, parcels, rules.road_width.units, rules.frontage)
+      and is_its_access(parcel.access_if_widened, parcel.piece.rect, parcels, 0, rules.frontage)
   } by {
-    same_roads(rect, side, from, to, around.usable, parcels, around.rules.road_width.units)
-    same_roads(rect, side, from, to, around.connected, parcels, 0)
+    spec around = surroundings[parcel.piece.class else 0]
+    from_its_roads(
+      parcel.access, parcel.piece.rect, around.usable, pieces, found, parcels,
+      around.rules.road_width.units, around.rules.frontage,
+    )
+    from_its_roads(
+      parcel.access_if_widened,
+      parcel.piece.rect,
+      around.connected,
+      pieces,
+      found,
+      parcels,
+      0,
+      around.rules.frontage,
+    )
   }
 
   prove has_access == parcels.map(is_park_with_access)
   prove every index, parcel in parcels {
-    parks.counts(index, all, has_access, layout.requirements.park_width)
+    parks.counts(index, pieces, has_access, required.park_width)
       == (parcel.piece.land == :used(:park) and parcel.passes())
   }
 
   parcels
 }
 
-// A road is measured far enough to judge it for any plot. An entrance is offered on a roadway too,
-// which has to be as wide as a junction for that.
-fn widest_asked_for(required: Requirements) -> Int {
-  claim result >= required.junction.units and result >= required.road_width.units
-  claim every id: ClassId? { result >= required.rules_for(id).road_width.units }
+fn Surroundings.new(
+  pieces: [Piece],
+  found: [Way],
+  roads: [Rect],
+  rules: PlotRules,
+) -> Surroundings {
+  proved require found.size == pieces.size
+  claim result.roads == roads and result.rules == rules
+  claim are_those_that_serve(result.connected, pieces, found, 0)
+  claim are_those_that_serve(result.usable, pieces, found, rules.road_width.units)
 
-  var widest = max(required.road_width.units, required.junction.units)
-  for class in required.classes { widest = max(widest, class.rules.road_width.units) }
-
-  widest
+  connected = connected_rects(pieces, found, 0)
+  usable = connected_rects(pieces, found, rules.road_width.units)
+  Surroundings { roads, connected, usable, are_all_usable: connected == usable, rules }
 }
 
-spec fn margins_of(parcel: Parcel, layout: Layout) -> Margins {
-  layout.requirements.rules_for(parcel.piece.class).margins
+proof fn from_its_roads(
+  access: Access,
+  rect: Rect,
+  rects: [Rect],
+  pieces: [Piece],
+  found: [Way],
+  parcels: [Parcel],
+  least: Int,
+  frontage: Length,
+) {
+  require parcels.size == pieces.size and found.size == pieces.size
+  require every index, parcel in parcels {
+    parcel.piece == pieces[index] and way_of(parcel) == found[index]
+  }
+
+  require are_those_that_serve(rects, pieces, found, least)
+  require access_of(rect, rects, frontage) returns _
+  require access == access_of(rect, rects, frontage)
+  claim is_its_access(access, rect, parcels, least, frontage)
+
+  prove every side: Side, from: Int, to: Int {
+    is_on_road(rect, side, from, to, rects)
+      == is_on_connected_road(rect, side, from, to, parcels, least)
+  } by {
+    same_roads(rect, side, from, to, rects, parcels, least)
+  }
+}
+
+spec fn margins_of(parcel: Parcel, required: Requirements) -> Margins {
+  required.rules_for(parcel.piece.class).margins
 }
 
 spec fn is_park_with_access(parcel: Parcel) -> Bool {
@@ -406,39 +526,35 @@ proof fn same_roads(
 
 // The connected roads that pass the width check and are at least `least` wide, or all of them if
 // that's 0.
-fn connected_rects(
-  pieces: [Piece],
-  routes: [Route?],
-  roadways: [Rect],
-  needs: [Int],
-  least: Int,
-) -> List<Rect> {
-  proved require routes.size == pieces.size
-    and roadways.size == pieces.size
-    and needs.size == pieces.size
-  claim every rect in result {
-    any index, piece in pieces {
-      piece.rect == rect
-        and routes[index] is not none
-        and serves(roadways[index], needs[index], least)
-    }
-  }
-
-  claim every index, piece in pieces {
-    if routes[index] is not none and serves(roadways[index], needs[index], least) {
-      result.has(piece.rect)
-    }
-  }
+fn connected_rects(pieces: [Piece], found: [Way], least: Int) -> List<Rect> {
+  proved require found.size == pieces.size
+  claim are_those_that_serve(result, pieces, found, least)
 
   var rects = List<Rect>()
-  for index, piece in pieces {
-    if routes[index] is none { continue }
-    if least == 0 or roadways[index].narrowest() >= max(least, needs[index]) {
-      rects.push(piece.rect)
+  for index, way in found {
+    if way.route is none { continue }
+    if least == 0 or way.roadway.narrowest() >= max(least, way.width_needed) {
+      rects.push(pieces[index].rect)
     }
   }
 
   rects
+}
+
+spec fn are_those_that_serve(rects: [Rect], pieces: [Piece], found: [Way], least: Int) -> Bool {
+  found.size == pieces.size
+    and (every rect in rects {
+      any index, way in found {
+        pieces[index].rect == rect
+          and way.route is not none
+          and serves(way.roadway, way.width_needed, least)
+      }
+    })
+    and every index, way in found {
+      if way.route is not none and serves(way.roadway, way.width_needed, least) {
+        rects.has(pieces[index].rect)
+      }
+    }
 }
 
 fn numbers_by_use(pieces: [Piece]) -> List<Int> {
@@ -464,18 +580,13 @@ fn numbers_by_use(pieces: [Piece]) -> List<Int> {
 fn measure(
   piece: Piece,
   number: Int,
-  route: Route?,
-  is_reached_by_lane: Bool,
-  roadway: Rect,
-  width_needed: Int,
+  way: Way,
   adjoins_open_space: Bool,
   around: Surroundings,
   required: Requirements,
 ) -> Parcel {
   proved require around.rules == required.rules_for(piece.class)
-  claim result.piece == piece and result.number == number and result.route == route
-  claim result.roadway == roadway and result.width_needed == width_needed
-  claim result.is_reached_by_lane == is_reached_by_lane
+  claim result.piece == piece and result.number == number and way_of(result) == way
   claim result.adjoins_open_space == adjoins_open_space
   claim result.access == access_of(piece.rect, around.usable, around.rules.frontage)
   claim result.access_if_widened == access_of(piece.rect, around.connected, around.rules.frontage)
@@ -501,8 +612,7 @@ fn measure(
   no_way_in = access_faults(access, access_if_widened)
   faults = match piece.land {
     :used(:plot) => no_way_in + plot_faults(piece.rect, access, building, rules)
-    :used(:road) => road_faults(roadway, route is not none, width_needed)
-      + lane_faults(roadway, is_reached_by_lane, required)
+    :used(:road) => road_faults(way, required)
     :used(:park) if adjoins_open_space => park_faults(piece.rect, required)
     :used(:park) => no_way_in + park_faults(piece.rect, required)
     :left_over => [Fault.left_over]
@@ -512,10 +622,10 @@ fn measure(
   Parcel {
     piece,
     number,
-    route,
-    is_reached_by_lane,
-    roadway,
-    width_needed,
+    route: way.route,
+    is_reached_by_lane: way.is_reached_by_lane,
+    roadway: way.roadway,
+    width_needed: way.width_needed,
     access,
     access_if_widened,
     adjoins_open_space,
@@ -539,19 +649,13 @@ fn plot_faults(plot: Rect, access: Access, building: Rect?, rules: PlotRules) ->
   faults
 }
 
-fn road_faults(roadway: Rect, is_connected: Bool, width_needed: Int) -> List<Fault> {
+fn road_faults(way: Way, required: Requirements) -> List<Fault> {
   var faults = List<Fault>()
-  if not is_connected { faults.push(:cut_off) }
-  if roadway.narrowest() < width_needed { faults.push(:too_narrow) }
+  width = way.roadway.narrowest()
+  if way.route is none { faults.push(:cut_off) }
+  if width < way.width_needed { faults.push(:too_narrow) }
+  if way.is_reached_by_lane and width >= required.road_width.units { faults.push(:behind_lane) }
   faults
-}
-
-fn lane_faults(roadway: Rect, is_reached_by_lane: Bool, required: Requirements) -> List<Fault> {
-  if is_reached_by_lane and roadway.narrowest() >= required.road_width.units {
-    [:behind_lane]
-  } else {
-    []
-  }
 }
 
 fn park_faults(park: Rect, required: Requirements) -> List<Fault> {

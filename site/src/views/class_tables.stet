@@ -7,7 +7,9 @@ import ../rules/classes { ClassId }
 import ../rules/layout { Requirements }
 import ../session
 
-fn name_column(width: data_table.Width) -> Column { column("name", "Class", sortable: false, width: width, cell_class: "wrap") }
+fn name_column(width: data_table.Width) -> Column {
+  column("name", "Class", sortable: false, width: width, cell_class: "wrap")
+}
 
 // The lines are few, and keep the order of the classes.
 fn figure_column(field: Str, label: Str, width: data_table.Width) -> Column {
@@ -26,6 +28,7 @@ pub view ClassStatement() {
     area: square_metres(totals.area),
     buildable: square_metres(totals.buildable),
   })
+
   live columns = [
     name_column(90),
     figure_column("plots", "Plots", 50),
@@ -35,7 +38,12 @@ pub view ClassStatement() {
   ]
   live table = data_table.table(@lines, line => line.name, @columns, is_paged: false)
 
-  <data_table.Table table={@table} label="Plots by class" class="by-class class-totals" cards={false}/>
+  <data_table.Table
+    table={@table}
+    label="Plots by class"
+    class="by-class class-totals"
+    cards={false}
+  />
 }
 
 data RulesLine {
@@ -83,7 +91,12 @@ pub view ClassRequirements() {
   ]
   live table = data_table.table(@lines, line => line.name, @columns, is_paged: false)
 
-  <data_table.Table table={@table} label="Requirements by class" class="by-class class-rules" cards={false}/>
+  <data_table.Table
+    table={@table}
+    label="Requirements by class"
+    class="by-class class-rules"
+    cards={false}
+  />
   <small class="muted">
     "Frontage, building and road are least widths, in metres. Margins are front / rear / side."
   </small>

@@ -27,7 +27,9 @@ view Measurements(parcel: Parcel) {
       <span class="badge">{required.name_of(parcel.piece.class)}</span>
     }
     if parcel.passes() {
-      <p class="success">"Passes its checks{if parcel.is_lane(required) { ", as a lane" } else { "" }}."</p>
+      <p class="success">
+        "Passes its checks{if parcel.is_lane(required) { ", as a lane" } else { "" }}."
+      </p>
     } else {
       <p class="danger">{findings.explain(parcel, session.parcels, required)}</p>
     }

@@ -69,6 +69,7 @@ view DirectionChoice(part: Part, current: Direction) {
 // General's value is 0, which is no class's id.
 view ClassChoice(part: Part) {
   (all, current) = (session.layout.requirements.classes, part.plot_classes())
+
   if all.is_empty() or current.is_empty() { return }
 
   <label class="field class-choice">

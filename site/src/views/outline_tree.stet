@@ -71,7 +71,9 @@ view RowText(row: tree_view.Row) {
 // A plot's class, or the classes of the plots that a closed branch hides.
 view ClassNames(part: Part) {
   required = session.layout.requirements
+
   if not required.has_classes() { return }
+
   names = part.plot_classes().map(class => required.name_of(class))
 
   if not names.is_empty() { <span class="part-class">{names.join(", ")}</span> }

@@ -81,7 +81,9 @@ pub view Legend() {
   all = session.layout.requirements.classes
 
   <ul class="legend" aria-label="Legend">
-    <li><span class="swatch plot"></span>if all.is_empty() { "Plot" } else { "General plot" }</li>
+    <li>
+      <span class="swatch plot"></span>if all.is_empty() { "Plot" } else { "General plot" }
+    </li>
     for class in all {
       <li><span class="swatch plot" data-class={class.id}></span>"{class.name} plot"</li>
     }

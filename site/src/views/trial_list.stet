@@ -90,7 +90,11 @@ view Thumbnail(site: Rect, parcels: [Parcel]) {
     aria-hidden="true"
   >
     for index, parcel in parcels key index {
-      <g class.fails={not parcel.passes()} class.connected={parcel.route is not none} data-class={parcel.piece.class}>
+      <g
+        class.fails={not parcel.passes()}
+        class.connected={parcel.route is not none}
+        data-class={parcel.piece.class}
+      >
         if parcel.piece.land is :used(use) {
           <Box of={parcel.piece.rect} class="land {use.name}"/>
         } else {
