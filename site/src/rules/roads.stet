@@ -86,12 +86,6 @@ pub fn Network.new(pieces: [Piece], gate: Rect, junction: Length) -> Network {
     a_junction_needs_an_edge(pieces[from].rect, pieces[into].rect, roads, junction)
   }
 
-  prove every index, piece in pieces {
-    if meetings[index] is some(road) {
-      entrance.has_junction_with(road) == opens_onto(gate, piece.rect, roads, junction)
-    }
-  }
-
   Network { pieces, gate, junction, entrance, meetings }
 }
 

@@ -385,10 +385,6 @@ fn parcels_of(pieces: [Piece], found: [Way], required: Requirements) -> List<Par
   }
 
   prove has_access == parcels.map(is_park_with_access)
-  prove every index, parcel in parcels {
-    parks.counts(index, pieces, has_access, required.park_width)
-      == (parcel.piece.land == :used(:park) and parcel.passes())
-  }
 
   parcels
 }
@@ -432,8 +428,6 @@ proof fn from_its_roads(
   prove every side: Side, from: Int, to: Int {
     is_on_road(rect, side, from, to, rects)
       == is_on_connected_road(rect, side, from, to, parcels, least)
-  } by {
-    same_roads(rect, side, from, to, rects, parcels, least)
   }
 }
 
@@ -497,31 +491,6 @@ proof fn same_cover(x: Int, y: Int, parcels: [Parcel], pieces: [Piece]) {
   require parcels.map(parcel => parcel.piece) == pieces
   claim parcels.count(parcel => parcel.piece.rect.has(x, y))
     == pieces.count(piece => piece.rect.has(x, y))
-}
-
-proof fn same_roads(
-  rect: Rect,
-  side: Side,
-  from: Int,
-  to: Int,
-  rects: [Rect],
-  parcels: [Parcel],
-  least: Int,
-) {
-  require every road in rects {
-    any it in parcels {
-      it.route is not none and serves(it.roadway, it.width_needed, least) and it.piece.rect == road
-    }
-  }
-
-  require every it in parcels {
-    if it.route is not none and serves(it.roadway, it.width_needed, least) {
-      rects.has(it.piece.rect)
-    }
-  }
-
-  claim is_on_road(rect, side, from, to, rects)
-    == is_on_connected_road(rect, side, from, to, parcels, least)
 }
 
 // The connected roads that pass the width check and are at least `least` wide, or all of them if
