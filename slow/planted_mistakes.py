@@ -56,9 +56,9 @@ MISTAKES = [
      "front.side, around.roads)\n", "front.side, around.connected)\n",
      claim("rules/survey.stet", "measure")),
     ("survey passes on connected roads only", "rules/survey.stet",
-     "roads: pieces.filter(piece => piece.is_used_as(:road)).map(piece => piece.rect)",
-     "roads: copy connected",
-     claim("rules/survey.stet", "survey")),
+     "roads = pieces.filter(piece => piece.is_used_as(:road)).map(piece => piece.rect)",
+     "roads = connected_rects(pieces, found, 0)",
+     claim("rules/survey.stet", "parcels_of")),
     ("a side margin is too large", "rules/margins.stet",
      "{ @rear } else { @side }", "{ @rear } else { max(@side, @rear) }",
      claim("rules/margins.stet", "Margins.on_side")),
@@ -69,7 +69,8 @@ MISTAKES = [
      "List.filled(part.copies, index)", "List.filled(min(part.copies, 100), index)",
      claim("rules/cutting.stet", "repeated_indexes")),
     ("a park becomes a plot", "rules/cutting.stet",
-     "land: :used(use) }]", "land: :used(if use == :park { Use.plot } else { use }) }]",
+     "land: :used(use), class: part.class }]",
+     "land: :used(if use == :park { Use.plot } else { use }), class: part.class }]",
      claim("rules/cutting.stet", "pieces")),
     ("the east gate ignores its offset", "rules/layout.stet",
      "rect_at(site.x.to, offset, 1, width)", "rect_at(site.x.to, 0, 1, width)",
@@ -100,15 +101,14 @@ MISTAKES = [
 
     # Roads as they lie, and what can be used.
     ("a narrow road gives frontage", "rules/survey.stet",
-     "connected_rects(pieces, routes, roadways, layout.requirements.road_width.units)",
-     "connected_rects(pieces, routes, roadways, 0)",
-     claim("rules/survey.stet", "survey")),
+     "connected_rects(pieces, found, rules.road_width.units)", "connected_rects(pieces, found, 0)",
+     claim("rules/survey.stet", "Surroundings.new")),
     ("a park widens the road beside it", "rules/road_widths.stet",
      "not piece.is_used_as(:road))", "piece.is_used_as(:plot))",
      claim("rules/road_widths.stet", "roadways_of")),
     ("a junction joins only one way", "rules/junctions.stet",
      "(@has_junction_with(other) or other.has_junction_with(self))", "@has_junction_with(other)",
-     claim("rules/roads.stet", "trace")),
+     claim("rules/roads.stet", "Network.new")),
     ("a stretch of road jumps a gap", "rules/access.stet",
      "span.from <= last.to {", "span.from <= last.to + 1 {",
      claim("rules/access.stet", "runs_of")),
@@ -121,6 +121,35 @@ MISTAKES = [
     ("a corner is blamed though an edge is shared", "findings.stet",
      "not adjoins_a_connected_road(parcel)", "not parcel.passes()",
      test("findings.tests", "true of the plan")),
+
+    # Classes, lanes and shares.
+    ("every plot is judged as General", "rules/survey.stet",
+     "surroundings[pieces[at].class else 0]", "surroundings[0]",
+     claim("rules/survey.stet", "parcels_of")),
+    ("exactly the greatest area is too large", "rules/survey.stet",
+     "plot.area() > greatest * square_metre", "plot.area() >= greatest * square_metre",
+     claim("rules/survey.stet", "measure")),
+    ("a road that fails gives frontage to a class that it's wide enough for", "rules/survey.stet",
+     "max(least, way.width_needed)", "least",
+     claim("rules/survey.stet", "connected_rects")),
+    ("a General plot doesn't spoil a lane", "rules/lanes.stet",
+     "and plot.is_used_as(:plot) {", "and plot.class is not none {",
+     claim("rules/lanes.stet", "width_needed")),
+    ("a road isn't measured far enough for a class", "rules/ways.stet",
+     "max(widest, class.rules.road_width.units)", "max(widest, class.rules.frontage.units)",
+     claim("rules/ways.stet", "widest_asked_for")),
+    ("a way without lanes may begin with one", "rules/roads.stet",
+     "      and not is_closed[index]\n", "",
+     claim("rules/roads.stet", "Network.routes_avoiding")),
+    ("failing plots count for a share", "rules/shares.stet",
+     "if it.piece.class == class.id and it.passes() {", "if it.piece.class == class.id {",
+     claim("rules/shares.stet", "standing_of")),
+    ("a split drops the class", "rules/editing.stet",
+     "content: leaf.content, class: leaf.class", "content: leaf.content",
+     test("rules/editing.tests", "two plain halves")),
+    ("deleting a class makes every plot General", "rules/class_editing.stet",
+     "if class == id { none } else { class }", "if class is some(_) { none } else { class }",
+     test("rules/class_editing.tests", "only a deletion")),
 
     # Edits, which are only tested.
     ("a turn stops one level down", "rules/editing.stet",
@@ -142,8 +171,7 @@ MISTAKES = [
      "    .filter(fault => check_for(parcel.piece.land, fault) == check or true)\n",
      test("reading.tests", "each check lists")),
     ("a narrow road is told a park's width", "findings.stet",
-     "{ required.road_width } else { required.park_width }",
-     "{ required.park_width } else { required.road_width }",
+     "        parcel.width_needed\n", "        required.park_width.units\n",
      test("reading.tests", "each check lists")),
     ("the area statement leaves out failing parks", "views/area_statement.stet",
      "area: totals.parks", "area: totals.open_space",
