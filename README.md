@@ -51,7 +51,8 @@ The brief is in SPEC.md. Where that's silent, this is what was decided.
 - A lane is a piece of road that's too narrow for the general width, but wide enough for some class, even one with no plots, and for every plot that shares an edge with it, General plots included. Each piece is judged by its own neighbours, so one half of a road may be a lane when the other isn't.
 - Where there's a lane, even one that's cut off, a check lists each connected piece of the general width that can be reached only through a lane. Such a piece is marked as failing, but still gives frontage to plots and parks. A way round by a road that's too narrow isn't through a lane, and the width check reports that road.
 - A share is of the number of plots or of their area. Only the class's passing plots count, out of all plots. Each share above zero has a check. Exactly enough is enough, and rounding never decides it. A layout with no plots needs none.
-- Once there's a class, the headings of the checks on plots and road widths quote no figure. The outline, the details, the schedule, the CSV and the sheet then name each plot's class, and the area statement has a line for each class and for General. A line's land for building is that of its passing plots.
+- Once there's a class, the headings of the checks on plots and road widths quote no figure. The outline, the details, the schedule, the CSV and the sheet then name each plot's class, and the area statement has a line for each class and for General. A line's land for building is that of its passing plots, and its areas are rounded down by themselves.
+- Each class has its own colour in the plan. A plot that fails is red as any other is, with its class's colour in one corner.
 - Where a check lists several pieces of the same name, each says how far its north-west corner is from the site's west and north sides.
 
 ## What's proved
@@ -59,29 +60,33 @@ The brief is in SPEC.md. Where that's silent, this is what was decided.
 These hold for every input, for calls that return. That no call panics or runs out of memory isn't proved. The claims are in site/src/rules/, and in schedule.stet, findings.stet and figures.stet beside it.
 
 - **The pieces cover the site exactly.** Every square centimetre of it is in one piece, and none outside it is in any, even if some cuts don't fit (cutting, survey).
-- **The pieces are those that the outline asks for.** In a cut that fits, each part gets one strip for each of its copies, in order from north to south or west to east. A fixed width is met exactly, and a share to within a centimetre. Each piece has its own leaf's use (widths, cutting). That the pieces are listed in the outline's order, which decides their numbers, is only tested.
+- **The pieces are those that the outline asks for.** In a cut that fits, each part gets one strip for each of its copies, in order from north to south or west to east. A fixed width is met exactly, and a share to within a centimetre. Each piece has its own leaf's use and class (widths, cutting). That the pieces are listed in the outline's order, which decides their numbers, is only tested.
 - **A cut is marked just when it doesn't fit,** with how much more it needs, at any depth, unless it's inside another that doesn't (cutting).
 - **A road is connected just when a chain of junctions leads to it from the entrance.** Two pieces that share the whole junction width are always joined, and two that share no edge never are. The entrance lies where its side, offset and width put it (layout, junctions, chains, roads, survey).
-- **A road fails the width check just when no rectangle that's all road and wide enough holds it.** One that fails is given the width of the widest that does (road_widths, survey).
-- **A plot has access just when enough of one side is on connected roads that are wide enough, and a corner never counts.** No plot passes without it. Its front is the shortest side that has enough, and its frontage is that side's longest stretch. Its fault is a narrow road just when it would have had access but for that (geometry, access, survey). Which of two equal sides is the front is only tested.
+- **A road fails the width check just when no rectangle that's all road and wide enough holds it.** Wide enough is the general width, or enough for some class and for every plot that shares an edge with it. One that fails is given the width of the widest rectangle that holds it, and the least width at which it would pass. No plot is beside a lane that's too narrow for it (road_widths, lanes, ways, survey).
+- **A road of the general width is listed under lanes just when it's connected, and every route to it runs along a lane** (roads, lanes, ways, survey, checks).
+- **A plot has access just when enough of one side is on connected roads that pass the width check and are wide enough for its class, and a corner never counts.** No plot passes without it. Its front is the shortest side that has enough, and its frontage is that side's longest stretch. Its fault is a narrow road just when it would have had access but for that. A park's access is found in the same way, by the general figures, so a lane gives it none (geometry, access, survey). Which of two equal sides is the front is only tested.
+- **A plot passes just when it meets all of its own class's requirements:** access, the least and greatest area, and the building width inside that class's margins (layout, survey).
+- **A share's check is met just when that class's passing plots reach it,** by number or by area, with no rounding. What it needs is the least that would do, and each share above zero has one check (shares, checks).
+- **Every plot is in exactly one class or is General,** and their plots, passing plots, areas and land for building add up exactly to the layout's (cutting, survey, class_totals).
 - **A park counts just when a chain of wide parks leads to it from one that has access,** each sharing the least park width with the last (parks, chains, survey).
 - **The land for building is all that a plot's margins leave, and no more.** Each margin is exactly what's required, counting every road beside the plot, even one that's cut off or too narrow. Only a plot with access has any (margins, survey).
-- **A piece has just the faults that it deserves, and each check lists just the pieces that break its own rule,** once each. The checklist is clear just when every piece passes, the entrance is sound and there's enough open space (survey, checks).
+- **A piece has just the faults that it deserves, and each check lists just the pieces that break its own rule,** once each. The checklist is clear just when every piece passes, the entrance is sound, there's enough open space and every share is reached (survey, checks).
 - **The headline figures are the right totals:** the land left for building on the plots that pass and what's left out on the rest, the number of plots that pass, the parks that count and the area under each use. The areas add up to the site (statement). Rounding never decides whether there's enough open space. Once rounded, the open space and the parks reach the required figure just when they really do (statement, figures).
-- **The schedule has each plot once,** numbered 1, 2, 3 and so on, with its own size, area, frontage, facing and land for building. Its areas are rounded down, and it gives a reason just when the plot fails (schedule, findings).
+- **The schedule has each plot once,** numbered 1, 2, 3 and so on, with its own class, size, area, frontage, facing and land for building. Its areas are rounded down, and it gives a reason just when the plot fails (schedule, findings).
 
 Each proof stops at the values that these functions return. No claim covers handing one's result to the next in session.stet and the views, or writing it as text, as CSV or on the page.
 
 ## What's checked at run time
 
-The limits on an outline's size, and that its ids differ, are checked on every edit and as a layout is read. So are the ranges of the numbers that are entered or read. Counting an outline's levels and pieces is only tested.
+The limits on an outline's size, and that its ids differ, are checked on every edit and as a layout is read. So are the ranges of the numbers that are entered or read, the limits on classes and their names, and that only a plot has a class, which is one of the layout's. The proofs about classes start from those limits. Counting an outline's levels and pieces is only tested.
 
 ## What's only tested
 
-- **Edits,** on outlines that are drawn at random. A turn or a mirror of each branch is compared with turning or reflecting its pieces. A move, a split, a deletion and a change to one field are compared with a plain model, so each other part has to keep its name, width, copies and contents. Adding a part is tested on examples.
+- **Edits,** on outlines that are drawn at random. A turn or a mirror of each branch is compared with turning or reflecting its pieces. A move, a split, a deletion and a change to one field are compared with a plain model, so each other part has to keep its name, width, copies, class and contents. So is choosing a class. Drawn series of changes to the classes show that only a deletion changes a plot's class. Adding a part, and what a new class copies or a name is refused for, are tested on examples.
 - **On the same drawn layouts:** a part's rectangles, the way in to a plot, the openings for the entrance, setting a width by its grip, fixing a share's width, the CSV, and that a saved layout reads back.
-- **On tiny drawn layouts,** a slow model that visits every square centimetre gives the same widths, connected roads, fronts and parks as the survey. It also checks that the centre lines and the way in follow the junctions. What the reasons say of the roads beside a piece is tested on those layouts too.
-- **The page:** its wording, the drawing, dragging, undo, saving, trials and the sheet. Page tests read the figures, lists and shapes back, and compare them with known answers. Those in reading.tests use a layout that fails all ten checks. Drawn sessions in two tabs check that opening a layout loses no work. The sheet has been printed to PDF by hand, but not on paper.
+- **On tiny drawn layouts,** a slow model that visits every square centimetre gives the same widths, connected roads, fronts and parks as the survey, and with drawn classes, the same lanes, widths needed and roads behind lanes. It also checks that the centre lines and the way in follow the junctions. What the reasons say of the roads beside a piece is tested on those layouts too.
+- **The page:** its wording, the drawing, dragging, undo, saving, trials and the sheet. Page tests read the figures, lists and shapes back, and compare them with known answers. Those in reading.tests use a layout that fails all ten checks of a layout without classes, and those in colony.tests use a colony with EWS plots on a lane. The classes' colours have only been looked at. Drawn sessions in two tabs check that opening a layout loses no work. The sheet has been printed to PDF by hand, but not on paper.
 
 slow/planted_mistakes.py plants mistakes one at a time in a clone of the last commit, and sees that a named claim or test catches each. It takes a few minutes, so the gate doesn't run it.
 
@@ -89,4 +94,4 @@ slow/planted_mistakes.py plants mistakes one at a time in a clone of the last co
 
 site/src/rules/ has the rules, with no vars or views. site/src/session.stet has the state, site/src/views/ draws it, and site/styles/ styles it.
 
-The page uses Stet's look, tree_view, data_table, panes, zoomable, undo, uploads, icons, dialog, toasts, tabs, menus, tooltips and shortcuts. It leaves out extra/panes on a narrow screen, where three columns don't fit, and extra/panes' divider for the grips, which are shapes inside a zoomed drawing. The area statement is a short list with nothing to sort, so it isn't a data table.
+The page uses Stet's look, tree_view, data_table, panes, zoomable, undo, uploads, icons, dialog, toasts, tabs, menus, tooltips and shortcuts. It leaves out extra/panes on a narrow screen, where three columns don't fit, and extra/panes' divider for the grips, which are shapes inside a zoomed drawing. The area statement's uses are a short list with nothing to sort, so only its lines for classes are a data table. A class is chosen with a plain select and not a combobox, since there are at most seven choices.
