@@ -14,7 +14,7 @@ It's written in Stet, whose pages are experimental. It has only been tried in Ch
 - **Outline.** Each branch cuts its rectangle across or lengthwise. Each of its parts has a fixed width or shares of what's left, and may have copies, as for a row of plots. Select a part to turn, mirror, split or resize it, and drag its row to move it, or press Alt, Shift and an arrow. Undo goes back 200 changes.
 - **Plan.** Click a plot to see its way in from the entrance, its frontage and what its margins leave, or step through a part's pieces with Next copy. Drag a grip to change a width, and click a faint arrow to move the entrance.
 - **Checks** says what fails and why. **Schedule** lists the plots, and downloads them as CSV.
-- **Site and rules** has the site's size, its entrance and the requirements. Those that it starts with are only typical, and aren't any one state's.
+- **Site and rules** has the site's size, its entrance, the setting-out step and the requirements. Those that it starts with are only typical, and aren't any one state's.
 - **Classes** of plot, such as EWS, are added at the foot of Site and rules. Then select a plot part or a branch, and choose its class.
 - **Trials** keeps layouts to compare. **Sheet** is for printing, and **Save** and **Open** use a file.
 
@@ -22,8 +22,8 @@ It's written in Stet, whose pages are experimental. It has only been tried in Ch
 
 The brief is in SPEC.md. Where that's silent, this is what was decided.
 
-- Lengths are whole centimetres, so equal shares can differ by one.
-- A cut doesn't fit if its fixed widths, plus a centimetre for each share, exceed its room. Its land is then left whole and reported. Land that fixed widths leave over is reported too.
+- Lengths are whole centimetres, and shares are whole setting-out steps, so equal shares can differ by one step.
+- A cut doesn't fit if its fixed widths, plus a centimetre for each share, exceed its room, or if a share's exact width is less than one step. Its land is then left whole and reported. Land that fixed widths leave over is reported too.
 - A piece of road has a width if it lies wholly within a rectangle that's all road, in any number of pieces, and is at least that wide each way. It passes the width check if it has the general road width, or is a lane.
 - A junction is one unbroken stretch of one side of a piece of road, or of the entrance, that lies along road and is at least the junction width long. It may run along several pieces, and joins that piece, or the entrance, to each of them, both ways. A corner never joins. A road is connected just when a chain of junctions leads to it from the entrance.
 - A piece that's narrower than a junction or any class's road has to be, General's included, is measured with the road that adjoins it, for its label in the plan and for the entrances that are offered. One that fails is told the width of the widest rectangle of road that holds it, and the least width at which it would pass.
@@ -33,13 +33,24 @@ The brief is in SPEC.md. Where that's silent, this is what was decided.
 - Every side that touches a road, even one that's cut off or too narrow, keeps at least the front margin.
 - A plot without access has no land for building. One that fails another check keeps its own figure in the schedule and the CSV, but the total left for building counts only plots that pass. The schedule and the sheet say how much is left out. Both totals are exact until they're rounded down, so they can be a little over the sum of the rounded column.
 - "Open space" is checked in both senses: the margins on each plot, and the parks' part of the whole site. A park counts if it's wide enough by itself, and either has a plot's frontage or shares an edge of at least the least park width with one park that counts, and so on down a chain. A corner never does. A park that counts by a chain has no way in drawn. If the first park's road is too narrow, only that park is told so.
-- A branch that's turned keeps its rectangle, so its shares stretch to fit. Land that's left over isn't turned or mirrored with the parts, and stays at the south or east. The odd centimetres of shares are dealt out afresh, so a part may gain or lose one.
-- Giving a share a fixed width takes that of its narrowest copy, which may leave a few centimetres over.
+- A branch that's turned keeps its rectangle, so its shares stretch to fit. Land that's left over isn't turned or mirrored with the parts, and stays at the south or east. The odd steps of shares are dealt out afresh, so a part may gain or lose one.
+- Giving a share a fixed width takes that of its narrowest copy, which may leave a few steps over.
 - The entrance stays where it is when roads move, and the requirements carry over when you start from an example. A trial or a file keeps its own, is judged by them, and brings them back when it's opened. The page says so if they differ from yours.
 - Opening an example, a file or a trial first keeps the layout that was open as a trial, unless it's kept already or is an example that hasn't been changed.
 - If the layout or the trials that the browser has kept can't be read, the page says so and goes on without them. At the next save, their text is set aside in the browser's storage, under "layout.unread" or "trials.unread".
 - A file is refused if it has anything that the page doesn't know. A requirement that it leaves out gets the typical figure.
 - A site is at most 2,000 m each way. An outline has at most 12 levels, and 2,000 pieces counting its copies, but not the land that's left over beside them.
+
+### The setting-out step
+
+- The step is 1, 5, 10, 25 or 50 cm, and starts at 1 cm, where every answer is what it was before there were steps.
+- Each share is a whole number of steps, whatever its use, and in a branch too. Going from the north or west, each running total of the shares' exact widths is rounded down to whole steps, and a share gets the difference from the total before it. So it's less than one step from its exact width. Fixed widths aren't rounded, and aren't in the totals.
+- The step is a requirement, so it carries over to examples and stays with trials and files. Changing it is one undo. Whatever was saved without one has 1 cm, and a file with any other step is refused. The sheet gives it if it's above 1 cm.
+
+The ticket on steps left two cases open. The owner may want them otherwise.
+
+- **What the fixed widths leave may not be whole steps.** The last total is rounded down like the rest, so a strip of less than a step is left over at the south or east. It's reported as any land that's left over is, and its reason names the step. It's real land, so it can come between a plot and its road, or between two roads.
+- **A share may be too narrow for a step.** No piece can have a width of nothing, so that cut doesn't fit, and is told the least that would make it fit. This goes by each part's exact width, and not by where the rounding falls, so a mirror never changes whether a cut fits. Shares of 60 and 40 need 1.25 m at 50 cm, just as 3 and 2 do.
 
 ### Classes, lanes and shares
 
