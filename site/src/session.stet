@@ -4,7 +4,6 @@ import extra/undo
 import widgets/toasts
 import ./rules/checks { checklist }
 import ./rules/class_editing { ClassEdit, with_class_edit }
-import ./rules/cutting { rects_of }
 import ./rules/editing { Edit, edited }
 import ./rules/examples { Example }
 import ./rules/geometry { Rect }
@@ -50,7 +49,7 @@ var selected_id: PartId = 0
 var picked_copy: Int? = none
 
 pub live selected: Part = @layout.outline.find(@selected_id) else @layout.outline
-pub live selected_rects = rects_of(@selected.id, @layout.outline, @layout.site())
+pub live selected_rects = @layout.rects_of(@selected.id)
 
 // The indexes of the selected part's own pieces.
 pub live selected_pieces = indexes_of(@selected.id, @parcels)

@@ -1,5 +1,4 @@
 import json
-import ./cutting { pieces }
 import ./drawn { rough_layout, with_classes }
 import ./helpers { colony, ews }
 import ./layout { as_json }
@@ -63,9 +62,7 @@ test "the greatest area may equal the least, but not be below it" {
   expect with_class_edit(colony(), :limit_area(1, 30, 29)) fails ClassRefusal.greatest_below_least
 }
 
-fn classes_of_pieces(layout: Layout) -> List<ClassId?> {
-  pieces(layout.outline, layout.site()).map(piece => piece.class)
-}
+fn classes_of_pieces(layout: Layout) -> List<ClassId?> { layout.pieces().map(piece => piece.class) }
 
 test "only a deletion changes a plot's class, and any series of edits leaves a layout that reads back" (
   seed: Int,

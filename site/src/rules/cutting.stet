@@ -2,10 +2,11 @@
 import ./classes { ClassId }
 import ./geometry { Rect, Span }
 import ./outline { Cut, Direction, Part, PartId, Use, gives_only }
-import ./widths { Width }
+import ./widths { Step, Width }
 
 // Land that the outline fails to assign is still a piece, so that it's drawn and reported. It's
-// `left_over` after fixed widths, or `uncut` if its cut needs `short_by` more centimetres.
+// `left_over` after fixed widths or whole steps, or `uncut` if its cut needs `short_by` more
+// centimetres.
 pub type Land = used(Use) | left_over | uncut(short_by: Int)
 
 // `part` is the leaf that the piece comes from, or else the branch that's at fault.
@@ -53,9 +54,9 @@ pub fn repeated_widths(cut: Cut) -> List<Width> {
   repeated_indexes(cut.parts).map(index => cut.parts[index].width)
 }
 
-// By how many centimetres the copies of a cut's parts exceed its room, or else 0 or less.
-spec fn excess(cut: Cut, rect: Rect) -> Int {
-  cut.parts.sum(part => part.copies * least_for(part.width)) - divided(rect, cut.direction).length()
+// Whether the copies of a cut's parts would fit in its room, given this many more centimetres.
+spec fn fits_with(more: Int, cut: Cut, rect: Rect, step: Step) -> Bool {
+  widths.fits(divided(rect, cut.direction).length() + more, repeated_widths(cut), step)
 }
 
 spec fn least_for(width: Width) -> Int {
@@ -84,8 +85,8 @@ spec fn follows(before: Rect, direction: Direction, strip: Rect) -> Bool {
 }
 
 // Makes one cut. Returns none if it doesn't fit.
-pub fn strips(cut: Cut, rect: Rect) -> List<Strip>? {
-  claim (result is none) == (excess(cut, rect) > 0)
+pub fn strips(cut: Cut, rect: Rect, step: Step) -> List<Strip>? {
+  claim (result is none) == not fits_with(0, cut, rect, step)
   claim if result is some(made) {
     every x: Int, y: Int {
       made.count(strip => strip.rect.has(x, y)) == once_if(rect.has(x, y))
@@ -96,7 +97,7 @@ pub fn strips(cut: Cut, rect: Rect) -> List<Strip>? {
 
   // Each copy of each part gets a strip, in order, of the width that `divide` gives it.
   claim if result is some(made) {
-    widths.divide(divided(rect, cut.direction).length(), repeated_widths(cut)) is some(sizes)
+    widths.divide(divided(rect, cut.direction).length(), repeated_widths(cut), step) is some(sizes)
       and made.size >= sizes.size
       and every at, index in repeated_indexes(cut.parts) {
         made[at].index == index and divided(made[at].rect, cut.direction).length() == sizes[at]
@@ -119,7 +120,7 @@ pub fn strips(cut: Cut, rect: Rect) -> List<Strip>? {
   }
 
   room = divided(rect, cut.direction)
-  sizes = try widths.divide(room.length(), repeated_widths(cut))
+  sizes = try widths.divide(room.length(), repeated_widths(cut), step)
   spec breadth = if cut.direction == :across { rect.x.length() } else { rect.y.length() }
   var made = List<Strip>(), from = room.from
   for at, index in repeated_indexes(cut.parts) {
@@ -153,14 +154,14 @@ pub fn strips(cut: Cut, rect: Rect) -> List<Strip>? {
 }
 
 // How many more centimetres a cut needs than its rectangle has.
-fn shortfall(cut: Cut, rect: Rect) -> Int {
-  claim result == excess(cut, rect)
+fn shortfall(cut: Cut, rect: Rect, step: Step) -> Int {
+  claim every more: Int { fits_with(more, cut, rect, step) == (more >= result) }
 
-  widths.room_needed(repeated_widths(cut)) - divided(rect, cut.direction).length()
+  widths.room_needed(repeated_widths(cut), step) - divided(rect, cut.direction).length()
 }
 
 // Returns the pieces that a part makes of its rectangle, in the outline's order.
-pub fn pieces(part: Part, rect: Rect) -> List<Piece> {
+pub fn pieces(part: Part, rect: Rect, step: Step) -> List<Piece> {
   // Every square centimetre of the rectangle is in exactly one piece, and none outside it is in
   // any.
   claim every x: Int, y: Int {
@@ -170,13 +171,13 @@ pub fn pieces(part: Part, rect: Rect) -> List<Piece> {
   claim result.sum(piece => piece.rect.area()) == rect.area()
 
   // However deep a cut that doesn't fit is, its land is marked. No other land is.
-  claim result.count(piece => piece.land is :uncut(_)) == misfits(part, rect)
+  claim result.count(piece => piece.land is :uncut(_)) == misfits(part, rect, step)
 
   // The pieces are just those that the outline asks for, each with its own leaf's id, use and
   // class.
-  claim every piece in result { is_due(piece, part, rect) }
+  claim every piece in result { is_due(piece, part, rect, step) }
   claim every piece: Piece {
-    if is_due(piece, part, rect) { result.has(piece) }
+    if is_due(piece, part, rect, step) { result.has(piece) }
   }
 
   // No piece has a class that the outline doesn't give to a plot.
@@ -191,24 +192,24 @@ pub fn pieces(part: Part, rect: Rect) -> List<Piece> {
     :cut(it) => it
   }
 
-  made = strips(cut, rect)
-    else return [Piece { part: part.id, rect, land: :uncut(shortfall(cut, rect)) }]
+  made = strips(cut, rect, step)
+    else return [Piece { part: part.id, rect, land: :uncut(shortfall(cut, rect, step)) }]
   var found = List<Piece>()
   for at, strip in made {
     invariant found.count(piece => piece.land is :uncut(_))
-      == made[..at].sum(done => misfits_in(cut, done))
+      == made[..at].sum(done => misfits_in(cut, done, step))
     invariant found.sum(piece => piece.rect.area()) == made[..at].sum(done => done.rect.area())
     invariant every x: Int, y: Int {
       found.count(piece => piece.rect.has(x, y)) == made[..at].count(done => done.rect.has(x, y))
     }
 
     invariant every piece in found {
-      any done in made[..at] { is_due_in(piece, part.id, cut, done) }
+      any done in made[..at] { is_due_in(piece, part.id, cut, done, step) }
     }
 
     invariant every done in made[..at] {
       every piece: Piece {
-        if is_due_in(piece, part.id, cut, done) { found.has(piece) }
+        if is_due_in(piece, part.id, cut, done, step) { found.has(piece) }
       }
     }
 
@@ -219,7 +220,7 @@ pub fn pieces(part: Part, rect: Rect) -> List<Piece> {
     }
 
     if strip.index is some(index) {
-      found.append(pieces(cut.parts[index], strip.rect))
+      found.append(pieces(cut.parts[index], strip.rect, step))
     } else {
       found.push(Piece { part: part.id, rect: strip.rect, land: :left_over })
     }
@@ -229,26 +230,27 @@ pub fn pieces(part: Part, rect: Rect) -> List<Piece> {
 }
 
 // Whether the outline leads down to this piece, through a strip of each cut on the way.
-spec fn is_due(piece: Piece, part: Part, rect: Rect) -> Bool {
+spec fn is_due(piece: Piece, part: Part, rect: Rect, step: Step) -> Bool {
   cut = match part.content {
     :land(use) => return piece == Piece { part: part.id, rect, land: :used(use), class: part.class }
     :cut(it) => it
   }
 
-  made = strips(cut, rect)
+  made = strips(cut, rect, step)
     else return piece.part == part.id
       and piece.rect == rect
       and piece.class is none
       and piece.land is :uncut(short_by)
-      and short_by == excess(cut, rect)
+      and fits_with(short_by, cut, rect, step)
+      and not fits_with(short_by - 1, cut, rect, step)
 
-  any strip in made { is_due_in(piece, part.id, cut, strip) }
+  any strip in made { is_due_in(piece, part.id, cut, strip, step) }
 }
 
-spec fn is_due_in(piece: Piece, branch: PartId, cut: Cut, strip: Strip) -> Bool {
+spec fn is_due_in(piece: Piece, branch: PartId, cut: Cut, strip: Strip, step: Step) -> Bool {
   index = strip.index
     else return piece == Piece { part: branch, rect: strip.rect, land: :left_over }
-  index < cut.parts.size and is_due(piece, cut.parts[index], strip.rect)
+  index < cut.parts.size and is_due(piece, cut.parts[index], strip.rect, step)
 }
 
 pub spec fn has_class_in(known: [ClassId], piece: Piece) -> Bool {
@@ -256,24 +258,24 @@ pub spec fn has_class_in(known: [ClassId], piece: Piece) -> Bool {
 }
 
 // How many cuts don't fit, leaving out those inside one that doesn't.
-spec fn misfits(part: Part, rect: Rect) -> Int {
+spec fn misfits(part: Part, rect: Rect, step: Step) -> Int {
   :cut(cut) = part.content else return 0
-  made = strips(cut, rect) else return 1
-  made.sum(strip => misfits_in(cut, strip))
+  made = strips(cut, rect, step) else return 1
+  made.sum(strip => misfits_in(cut, strip, step))
 }
 
-spec fn misfits_in(cut: Cut, strip: Strip) -> Int {
+spec fn misfits_in(cut: Cut, strip: Strip, step: Step) -> Int {
   index = strip.index else return 0
-  if index < cut.parts.size { misfits(cut.parts[index], strip.rect) } else { 0 }
+  if index < cut.parts.size { misfits(cut.parts[index], strip.rect, step) } else { 0 }
 }
 
 // Returns the rectangles that one part of an outline is given: one for each copy, or none if a cut
 // above it doesn't fit.
-pub fn rects_of(id: PartId, part: Part, rect: Rect) -> List<Rect> {
+pub fn rects_of(id: PartId, part: Part, rect: Rect, step: Step) -> List<Rect> {
   if part.id == id { return [rect] }
   :cut(cut) = part.content else return []
   holder = cut.parts.find_where(child => child.find(id) is not none) else return []
-  (strips(cut, rect) else [])
+  (strips(cut, rect, step) else [])
     .filter(strip => strip.index == holder)
-    .flat_map(strip => rects_of(id, cut.parts[holder], strip.rect))
+    .flat_map(strip => rects_of(id, cut.parts[holder], strip.rect, step))
 }

@@ -1,11 +1,11 @@
-import ./drawn { even_layout, rough_layout }
+import ./drawn { even_layout, with_and_without_step }
 import ./geometry { rect_at }
 import ./sketch { across, lengthwise, park, plot, road }
 
 const site = rect_at(0, 0, 4000, 3900)
 
-fn shapes(part: Part) -> List<(Land, Rect)> {
-  pieces(part, site).map(piece => (piece.land, piece.rect))
+fn shapes(part: Part, step: Step = 1) -> List<(Land, Rect)> {
+  pieces(part, site, step).map(piece => (piece.land, piece.rect))
 }
 
 test "nested cuts give each copy its own rectangle" {
@@ -31,6 +31,29 @@ test "what fixed widths don't reach is left over" {
   expect shapes(across([])) == [(:left_over, site)]
 }
 
+test "a share is whole steps whatever it's for, and a branch deals out its own stepped width" {
+  halves = lengthwise([plot(copies: 2)])
+  expect shapes(lengthwise([road(), park(), halves]), step: 50) == [
+    (:used(:road), rect_at(0, 0, 1300, 3900)),
+    (:used(:park), rect_at(1300, 0, 1350, 3900)),
+    (:used(:plot), rect_at(2650, 0, 650, 3900)),
+    (:used(:plot), rect_at(3300, 0, 700, 3900)),
+  ]
+}
+
+test "what whole steps don't reach is left over, at the end of the cut" {
+  expect shapes(across([plot(), road(:fixed(9.2))]), step: 50) == [
+    (:used(:plot), rect_at(0, 0, 4000, 2950)),
+    (:used(:road), rect_at(0, 2950, 4000, 920)),
+    (:left_over, rect_at(0, 3870, 4000, 30)),
+  ]
+}
+
+test "a cut whose shares are narrower than a step doesn't fit" {
+  expect shapes(lengthwise([plot(copies: 81)]), step: 50) == [(:uncut(50), site)]
+  expect shapes(lengthwise([plot(copies: 80)]), step: 50).size == 80
+}
+
 // How many pieces of each use every leaf asks for: its copies, times those of each branch above it.
 fn tally(part: Part, copies: Int, edit wanted: Map<(PartId, Land), Int>) {
   if part.content is :land(use) { wanted[(part.id, :used(use))] = copies }
@@ -41,20 +64,18 @@ test "where every cut fits, each leaf has a piece of its own use for every copy"
   layout = even_layout(seed)
   var wanted = Map<(PartId, Land), Int>(), made = Map<(PartId, Land), Int>()
   tally(layout.outline, 1, edit wanted)
-  for piece in pieces(layout.outline, layout.site()) {
-    made.get_or_insert((piece.part, piece.land), 0) += 1
-  }
+  for piece in layout.pieces() { made.get_or_insert((piece.part, piece.land), 0) += 1 }
 
   expect made == wanted
 }
 
 test "a part's rectangles are those that hold its pieces, in the same order" (seed: Int) {
-  layout = rough_layout(seed)
-  all = pieces(layout.outline, layout.site())
+  layout = with_and_without_step(seed)
+  all = layout.pieces()
   for id in layout.outline.ids() {
     part = layout.outline.find(id) else panic("it's one of the outline's ids")
     ids = part.ids()
-    expect rects_of(id, layout.outline, layout.site()).flat_map(rect => pieces(part, rect))
+    expect layout.rects_of(id).flat_map(rect => pieces(part, rect, layout.requirements.step_cm))
       == all.filter(piece => ids.has(piece.part))
   }
 }

@@ -2,7 +2,6 @@
 // would hardly ever fit.
 import random { Rng }
 import ./classes { Basis, ClassId, PlotClass, PlotRules }
-import ./cutting
 import ./entrances
 import ./geometry { Side }
 import ./layout { Entrance, Layout, Percent, Requirements, Tenths }
@@ -10,7 +9,7 @@ import ./lengths { Distance, Length, Metres }
 import ./margins { Margins }
 import ./outline { Content, Cut, Direction, Part, Use, numbered }
 import ./survey
-import ./widths { Width }
+import ./widths { Step, Width }
 
 // Every cut fits, leaves nothing over, and gives out its shares with no rounding.
 pub fn even_layout(seed: Int) -> Layout {
@@ -42,6 +41,15 @@ pub fn rough_layout(seed: Int) -> Layout {
   (width, length) = (3000 + rng.below(20_000), 3000 + rng.below(20_000))
   Layout { ..even_layout(seed), width: length_of(width), length: length_of(length) }
 }
+
+// The same with a setting-out step above 1 cm.
+pub fn stepped_layout(seed: Int) -> Layout {
+  var rng = random.stream(seed, 3), layout = rough_layout(seed)
+  layout.requirements.step_cm = Step([5, 10, 25, 50][rng.below(4)])
+  layout
+}
+
+pub fn with_and_without_step(seed: Int) -> Layout { each(rough_layout(seed), stepped_layout(seed)) }
 
 // A site of a few centimetres each way, with requirements to match. Its pieces are so small that
 // their edges often line up, and that a model can visit all of its land.
@@ -187,11 +195,9 @@ fn leaf(edit rng: Rng, width: Width) -> Part {
 test "the drawn layouts have what the other tests need of them" {
   even = List.filled_by(40, seed => even_layout(seed))
   expect even.count(layout => layout.outline.depth() >= 4) >= 10
-  expect even.all(it => cutting.pieces(it.outline, it.site()).all(piece => piece.land is :used(_)))
+  expect even.all(it => it.pieces().all(piece => piece.land is :used(_)))
 
-  rough = List
-    .filled_by(40, seed => rough_layout(seed))
-    .map(layout => cutting.pieces(layout.outline, layout.site()))
+  rough = List.filled_by(40, seed => rough_layout(seed)).map(layout => layout.pieces())
   expect rough.count(pieces => pieces.any(piece => piece.land is :uncut(_))) >= 4
   expect rough.count(pieces => pieces.any(piece => piece.land is :left_over)) >= 4
 

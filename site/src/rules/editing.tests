@@ -1,8 +1,9 @@
 import random
 import ./cutting { Land, Piece, pieces, rects_of }
-import ./drawn { even_layout, rough_layout, with_classes }
+import ./drawn { even_layout, rough_layout, with_and_without_step, with_classes }
 import ./geometry { Rect, rect_at }
 import ./helpers { one_street }
+import ./layout { Layout }
 import ./outline { max_pieces, numbered }
 import ./sketch { across, lengthwise, park, plot, road }
 
@@ -40,8 +41,8 @@ test "the whole site stays the one branch at the top" {
 
 test "a turn is a quarter turn clockwise" {
   expect after(1, :turn) == "lengthwise1(across5(park6 plot7x2) road4 across2(plot3x4))"
-  before = pieces(street, rect_at(0, 0, 4000, 4400)).map(piece => piece.rect)
-  turned = pieces(edited(street, 1, :turn).0, rect_at(0, 0, 4400, 4000)).map(piece => piece.rect)
+  before = pieces(street, rect_at(0, 0, 4000, 4400), 1).map(piece => piece.rect)
+  turned = pieces(edited(street, 1, :turn).0, rect_at(0, 0, 4400, 4000), 1).map(piece => piece.rect)
   expect before.all(
     it => turned.has(rect_at(4400 - it.y.to, it.x.from, it.y.length(), it.x.length()))
   )
@@ -119,18 +120,18 @@ test "turning any branch turns its pieces clockwise, and moves no others" (seed:
   for branch in branches(outline) {
     (changed, selected) = edited(outline, branch.id, :turn)
     expect selected == branch.id
-    expect outside(branch, pieces(changed, site)) == outside(branch, pieces(outline, site))
+    expect outside(branch, pieces(changed, site, 1)) == outside(branch, pieces(outline, site, 1))
 
     // A branch keeps its rectangle, so its pieces are compared on one that has turned with it.
-    room = rects_of(branch.id, outline, site)[0]
+    room = rects_of(branch.id, outline, site, 1)[0]
     (width, length) = (room.x.length(), room.y.length())
-    expected = pieces(branch, rect_at(0, 0, width, length)).map(it => Piece {
+    expected = pieces(branch, rect_at(0, 0, width, length), 1).map(it => Piece {
       ..it,
       rect: rect_at(length - it.rect.y.to, it.rect.x.from, it.rect.y.length(), it.rect.x.length()),
     })
 
     turned = changed.find(branch.id) else panic("the branch has gone")
-    expect by_place(pieces(turned, rect_at(0, 0, length, width))) == by_place(expected)
+    expect by_place(pieces(turned, rect_at(0, 0, length, width), 1)) == by_place(expected)
   }
 }
 
@@ -146,17 +147,17 @@ fn reflected(rect: Rect, room: Rect, direction: Direction) -> Rect {
 test "mirroring any branch reflects each copy where it is, and moves nothing else" (seed: Int) {
   layout = even_layout(seed)
   (outline, site) = (layout.outline, layout.site())
-  before = pieces(outline, site)
+  before = pieces(outline, site, 1)
   for branch in branches(outline) {
     :cut(cut) = branch.content else panic("it's a branch")
     var expected = outside(branch, before)
-    for room in rects_of(branch.id, outline, site) {
-      for piece in pieces(branch, room) {
+    for room in rects_of(branch.id, outline, site, 1) {
+      for piece in pieces(branch, room, 1) {
         expected.push(Piece { ..piece, rect: reflected(piece.rect, room, cut.direction) })
       }
     }
 
-    expect by_place(pieces(edited(outline, branch.id, :mirror).0, site)) == by_place(expected)
+    expect by_place(pieces(edited(outline, branch.id, :mirror).0, site, 1)) == by_place(expected)
   }
 }
 
@@ -173,11 +174,11 @@ test "four turns or two mirrors of any branch change nothing" (seed: Int) {
 test "land that's left over and spare centimetres stay to the south or east in a mirror" {
   site = rect_at(0, 0, 1000, 1000)
   short = numbered(lengthwise([park(:fixed(2)), plot(:fixed(3))]))
-  expect pieces(edited(short, 1, :mirror).0, site).map(it => (it.part, it.rect.x.to))
+  expect pieces(edited(short, 1, :mirror).0, site, 1).map(it => (it.part, it.rect.x.to))
     == [(3, 300), (2, 500), (1, 1000)]
 
   thirds = numbered(across([park(), road(), plot()]))
-  expect pieces(edited(thirds, 1, :mirror).0, site).map(it => (it.part, it.rect.y.length()))
+  expect pieces(edited(thirds, 1, :mirror).0, site, 1).map(it => (it.part, it.rect.y.length()))
     == [(4, 333), (3, 333), (2, 334)]
 }
 
@@ -323,20 +324,20 @@ test "a piece that's split keeps its place, and has two plain halves of its use 
   }
 }
 
-fn shapes(outline: Part, site: Rect) -> List<(Land, Rect)> {
-  pieces(outline, site).map(piece => (piece.land, piece.rect))
+fn shapes(outline: Part, layout: Layout) -> List<(Land, Rect)> {
+  Layout { ..layout, outline }.pieces().map(piece => (piece.land, piece.rect))
 }
 
 test "separating copies moves no piece, and a duplicate is one more copy" (seed: Int) {
-  layout = rough_layout(seed)
-  (outline, site) = (layout.outline, layout.site())
+  layout = with_and_without_step(seed)
+  outline = layout.outline
   for id, row in rows_of(outline) {
     if id == 1 { continue }
     separate = edited(outline, id, :separate).0
-    expect shapes(separate, site) == shapes(outline, site)
+    expect shapes(separate, layout) == shapes(outline, layout)
     expect rows_of(separate)[id].copies == 1
-    expect shapes(edited(outline, id, :duplicate).0, site)
-      == shapes(edited(outline, id, :repeat(row.copies * 2)).0, site)
+    expect shapes(edited(outline, id, :duplicate).0, layout)
+      == shapes(edited(outline, id, :repeat(row.copies * 2)).0, layout)
   }
 }
 

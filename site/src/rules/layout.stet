@@ -4,7 +4,9 @@ import ./classes { ClassId, Classes, PlotClass, PlotRules }
 import ./geometry { Rect, Side, opposite, rect_at }
 import ./lengths { Distance, Length }
 import ./margins { Margins }
-import ./outline { Part }
+import ./cutting { Piece }
+import ./outline { Part, PartId }
+import ./widths { Step }
 
 pub type SquareMetres = Int where 0 <= it <= 100_000
 pub type Tenths = Decimal(1)
@@ -22,6 +24,7 @@ pub data Requirements {
   // At half a road's width, two halves of a road still join the halves that carry on from them.
   junction: Length = 4.5,
   classes: Classes = [],
+  step_cm: Step = 1,
 }
 
 // What a plot that has no class is held to.
@@ -104,6 +107,14 @@ pub fn Layout.site(self) -> Rect {
   }
 
   rect_at(0, 0, @width.units, @length.units)
+}
+
+pub fn Layout.pieces(self) -> List<Piece> {
+  cutting.pieces(@outline, @site(), @requirements.step_cm)
+}
+
+pub fn Layout.rects_of(self, id: PartId) -> List<Rect> {
+  cutting.rects_of(id, @outline, @site(), @requirements.step_cm)
 }
 
 // The entrance as a sliver of land just outside the site, so that a road joins it as it would join

@@ -13,7 +13,7 @@ import ./survey { survey }
 data Ground { layout: Layout, pieces: List<Piece>, cells: Map<(Int, Int), Int> }
 
 fn ground_of(layout: Layout) -> Ground {
-  pieces = cutting.pieces(layout.outline, layout.site())
+  pieces = layout.pieces()
   var cells = Map<(Int, Int), Int>()
   for index, piece in pieces {
     for x in piece.rect.x.from..piece.rect.x.to {

@@ -4,7 +4,7 @@ import ./outline { Part }
 // The greatest width of each road on a site of 30 m each way, in metres.
 fn widths_in(outline: Part) -> List<Int> {
   site = geometry.rect_at(0, 0, 3000, 3000)
-  pieces = cutting.pieces(outline, site)
+  pieces = cutting.pieces(outline, site, 1)
   var widths = List<Int>()
   for index, rect in roadways_of(pieces, site, 3000) {
     if pieces[index].is_used_as(:road) { widths.push(rect.narrowest() / 100) }

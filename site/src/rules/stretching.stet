@@ -2,7 +2,7 @@
 //
 // An edge seldom moves as far as the width grows, since the shares on each side of it give way. So
 // each grip knows its rate, and the edge stays under the pointer.
-import ./cutting { divided, rects_of }
+import ./cutting { divided }
 import ./editing { edited }
 import ./geometry { Side }
 import ./layout { Layout }
@@ -10,7 +10,7 @@ import ./lengths { Length, Metres }
 import ./outline { PartId }
 
 // A dragged width is a multiple of this many centimetres.
-const step = 50
+const drag_step = 50
 
 // An edge that moves less than this for each centimetre of width would be too jumpy to drag.
 const least_rate = 0.3
@@ -23,14 +23,15 @@ const width_without_room: Length = 9
 pub data Grip { key side: Side, width: Int, rate: F64 }
 
 pub fn Grip.width_after(self, moved: F64) -> Length {
-  steps = ((F64(@width) + moved / @rate) / F64(step)).round().to_int_clamped(1, 200_000 / step)
-  Length(Metres.units(steps * step))
+  steps =
+    ((F64(@width) + moved / @rate) / F64(drag_step)).round().to_int_clamped(1, 200_000 / drag_step)
+  Length(Metres.units(steps * drag_step))
 }
 
-// Returns the grips on one copy of a part, where `nth` counts as in `rects_of`.
+// Returns the grips on one copy of a part, where `nth` counts as in `Layout.rects_of`.
 pub fn grips(layout: Layout, id: PartId, nth: Int) -> List<Grip> {
   some(:cut(cut)) = layout.outline.parent_of(id)?.content else return []
-  rect = copy rects_of(id, layout.outline, layout.site()).get(nth) else return []
+  rect = copy layout.rects_of(id).get(nth) else return []
 
   // If a cut's only share were fixed, nothing would be left to take up the change.
   sharing = cut.parts.filter(part => part.width is :shares(_))
@@ -39,7 +40,7 @@ pub fn grips(layout: Layout, id: PartId, nth: Int) -> List<Grip> {
   width = divided(rect, cut.direction).length()
   trial_width = Length.of(Metres.units(width / 2)) else return []
   narrower = with_width(layout, id, trial_width) else return []
-  moved = copy rects_of(id, narrower.outline, layout.site())[nth]
+  moved = copy narrower.rects_of(id)[nth]
   (start, end) = if cut.direction == :across {
     (Side.north, Side.south)
   } else {
@@ -62,16 +63,16 @@ pub fn grips(layout: Layout, id: PartId, nth: Int) -> List<Grip> {
 // Returns none if that width would change whether the part fits, so a drag stops at the limit.
 pub fn with_width(layout: Layout, id: PartId, width: Length) -> Layout? {
   (outline, _) = edited(layout.outline, id, :resize(:fixed(width))) catch _ { return none }
-  site = layout.site()
-  if rects_of(id, outline, site).size != rects_of(id, layout.outline, site).size { return none }
-  Layout { ..layout, outline }
+  resized = Layout { ..layout, outline }
+  if resized.rects_of(id).size != layout.rects_of(id).size { return none }
+  resized
 }
 
 // A share keeps the width that it has when it's first fixed, so that nothing jumps. Its copies may
 // differ, and only the narrowest is sure to fit them all.
 pub fn width_to_fix(layout: Layout, id: PartId) -> Length {
   some(:cut(cut)) = layout.outline.parent_of(id)?.content else panic("the site has no width to fix")
-  rects = rects_of(id, layout.outline, layout.site())
+  rects = layout.rects_of(id)
   widths = rects.map(rect => divided(rect, cut.direction).length())
   Length(Metres.units(widths.min() else return width_without_room))
 }

@@ -26,10 +26,9 @@ test "a drag on any part sets that width exactly, or is refused" (seed: Int, wid
   for id in layout.outline.ids() {
     for grip in grips(layout, id, 0) {
       direction = if grip.side is :north | :south { Direction.across } else { Direction.lengthwise }
-      expect grip.width
-        == divided(rects_of(id, layout.outline, layout.site())[0], direction).length()
+      expect grip.width == divided(layout.rects_of(id)[0], direction).length()
       dragged = with_width(layout, id, width) else continue
-      rects = rects_of(id, dragged.outline, dragged.site())
+      rects = dragged.rects_of(id)
       expect rects.size > 0 and rects.all(rect => divided(rect, direction).length() == width.units)
     }
   }
@@ -40,11 +39,11 @@ test "a share that's fixed keeps every copy, at a width that one of them had" (s
   for id in layout.outline.ids() {
     some(:cut(cut)) = layout.outline.parent_of(id)?.content else continue
     if layout.outline.find(id)?.width is not some(:shares(_)) { continue }
-    before = rects_of(id, layout.outline, layout.site())
+    before = layout.rects_of(id)
     if before.is_empty() { continue }
     width = width_to_fix(layout, id)
     (fixed, _) = edited(layout.outline, id, :resize(:fixed(width)))
-    expect rects_of(id, fixed, layout.site()).size == before.size
+    expect Layout { ..layout, outline: fixed }.rects_of(id).size == before.size
     expect before.any(rect => divided(rect, cut.direction).length() == width.units)
   }
 }

@@ -72,7 +72,7 @@ type Surroundings {
   claim @are_all_usable == (@connected == @usable)
 
 pub fn survey(layout: Layout) -> List<Parcel> {
-  spec all = cutting.pieces(layout.outline, layout.site())
+  spec all = cutting.pieces(layout.outline, layout.site(), layout.requirements.step_cm)
   spec junction = layout.requirements.junction
   spec road_width = layout.requirements.road_width.units
   spec every_road = all.filter(piece => piece.land == :used(:road)).map(piece => piece.rect)
@@ -244,7 +244,7 @@ pub fn survey(layout: Layout) -> List<Parcel> {
   claim every parcel in result { is_judged_fairly(parcel, layout.requirements) }
   claim every parcel in result { has_its_faults(parcel, layout.requirements) }
 
-  pieces = cutting.pieces(layout.outline, layout.site())
+  pieces = layout.pieces()
   found = ways_of(pieces, layout.site(), layout.gate(), layout.requirements)
   prove every piece in pieces { has_class_in(layout.requirements.class_ids(), piece) }
   parcels = parcels_of(pieces, found, layout.requirements)

@@ -4,6 +4,9 @@ import ./lengths { Length }
 
 pub type Shares = Int where 1 <= it <= 99
 
+// The setting-out step, in centimetres. Each share's width is a whole number of them.
+pub type Step = Int where it is 1 | 5 | 10 | 25 | 50
+
 // A part has a fixed width, or has shares of what the fixed widths leave.
 pub type Width = fixed(Length) | shares(Shares)
 pub Width is Json
@@ -16,44 +19,55 @@ pub fn Width.share_count(self) -> Int {
   if self is :shares(count) { count } else { 0 }
 }
 
-// The least room that these widths fit in. A share has to be worth at least a centimetre.
-pub fn room_needed(widths: [Width]) -> Int {
-  widths.sum(width => width.fixed_cm()) + widths.sum(width => width.share_count())
+// The least room that these widths fit in. A share has to be worth at least a centimetre, and the
+// part that has the fewest has to be worth at least a step.
+pub fn room_needed(widths: [Width], step: Step) -> Int {
+  claim every room: Int { fits(room, widths, step) == (room >= result) }
+
+  fixed = widths.sum(width => width.fixed_cm())
+  total_shares = widths.sum(width => width.share_count())
+  fewest =
+    widths.map(width => width.share_count()).filter(count => count > 0).min() else return fixed
+  fixed + max(total_shares, (step * total_shares).ceil_div(fewest))
 }
 
-// Returns each part's width in centimetres, or none if they don't fit. If no part has shares, some
-// of the room may be left over.
-pub fn divide(room: Int, widths: [Width]) -> List<Int>? {
+// Returns each part's width in centimetres, or none if they don't fit. Some of the room may be left
+// over, though less than a step if any part has shares.
+pub fn divide(room: Int, widths: [Width], step: Step) -> List<Int>? {
   spec all_fixed = widths.sum(width => width.fixed_cm())
   spec all_shares = widths.sum(width => width.share_count())
-  claim (result is none) == (all_fixed + all_shares > room)
+  claim (result is none) == not fits(room, widths, step)
   claim if result is some(sizes) {
     sizes.size == widths.size
-      and sizes.sum() == (if all_shares > 0 { room } else { all_fixed })
-      and every i, width in widths { is_due(sizes[i], width, room - all_fixed, all_shares) }
+      and (if all_shares > 0 {
+        room - step < sizes.sum() <= room
+      } else {
+        sizes.sum() == all_fixed
+      })
+      and every i, width in widths { is_due(sizes[i], width, room - all_fixed, all_shares, step) }
   }
 
-  if room_needed(widths) > room { return none }
+  if room_needed(widths, step) > room { return none }
   remainder = room - widths.sum(width => width.fixed_cm())
   total_shares = widths.sum(width => width.share_count())
 
-  // What rounding takes from one part is carried to the next, so that no centimetre is lost.
+  // What rounding takes from one part is carried to the next, so that no step is lost.
   var sizes = List<Int>(), carry = 0
   for at, width in widths {
     spec fixed_so_far = widths[..at].sum(done => done.fixed_cm())
     spec shares_so_far = widths[..at].sum(done => done.share_count())
 
-    invariant sizes.size == at and 0 <= carry < max(total_shares, 1)
+    invariant sizes.size == at and 0 <= carry < max(total_shares * step, 1)
     invariant if total_shares == 0 { sizes.sum() == fixed_so_far }
     invariant (sizes.sum() - fixed_so_far) * total_shares + carry == remainder * shares_so_far
-    invariant every i in 0..at { is_due(sizes[i], widths[i], remainder, total_shares) }
+    invariant every i in 0..at { is_due(sizes[i], widths[i], remainder, total_shares, step) }
 
     match width {
       :fixed(length) => sizes.push(length.units)
       :shares(count) => {
         due = remainder * count + carry
-        sizes.push(due / total_shares)
-        carry = due % total_shares
+        sizes.push(due / (total_shares * step) * step)
+        carry = due % (total_shares * step)
       }
     }
   }
@@ -61,10 +75,20 @@ pub fn divide(room: Int, widths: [Width]) -> List<Int>? {
   sizes
 }
 
-// A fixed width is met exactly, and a share of the remainder to within a centimetre.
-spec fn is_due(size: Int, width: Width, remainder: Int, all_shares: Int) -> Bool {
+// The fixed widths leave a centimetre for each share, and no share's exact width is below a step.
+pub spec fn fits(room: Int, widths: [Width], step: Step) -> Bool {
+  remainder = room - widths.sum(width => width.fixed_cm())
+  all_shares = widths.sum(width => width.share_count())
+  remainder >= all_shares and every width in widths {
+    if width is :shares(count) { remainder * count >= step * all_shares }
+  }
+}
+
+// A fixed width is met exactly. A share is whole steps, and less than one from its exact width.
+spec fn is_due(size: Int, width: Width, remainder: Int, all_shares: Int, step: Step) -> Bool {
   size > 0 and match width {
     :fixed(length) => size == length.units
-    :shares(count) => (size * all_shares - remainder * count).abs() < all_shares
+    :shares(count) =>
+      size % step == 0 and (size * all_shares - remainder * count).abs() < all_shares * step
   }
 }
