@@ -50,3 +50,13 @@ pub fn add_class(tab: BrowserTab, name: Str) {
   tab.click(role(:tab, "Site and rules"))
   enter(tab, "Name of a new class", name)
 }
+
+pub fn choose_step(tab: BrowserTab, centimetres: Int) {
+  tab.click(role(:tab, "Site and rules"))
+  tab.type("Setting-out step", "{centimetres} cm")
+}
+
+pub fn step_shown(tab: BrowserTab) -> Text {
+  tab.click(role(:tab, "Site and rules"))
+  tab.value("Setting-out step")
+}

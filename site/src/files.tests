@@ -1,5 +1,5 @@
 import test_tabs { css, open_tab, role }
-import ./driving { enter, figures_shown, open_file, select, start_from }
+import ./driving { choose_step, enter, figures_shown, open_file, select, start_from, step_shown }
 
 with test_tabs
 
@@ -146,6 +146,7 @@ const without_classes = `{"title":"Old","width":30.00,"length":24.00,`
 
 test "a file, a layout and a trial that were saved before there were classes still open" {
   tab = open_tab("/")
+  choose_step(tab, 50)
   match each("file", "layout", "trial") {
     "file" => open_file(tab, without_classes)
     "layout" => {
@@ -165,4 +166,5 @@ test "a file, a layout and a trial that were saved before there were classes sti
   }
 
   expect figures_shown(tab)[..2] == ["1 of 1", "294 m²"]
+  expect step_shown(tab) == "1"
 }

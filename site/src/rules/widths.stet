@@ -6,6 +6,7 @@ pub type Shares = Int where 1 <= it <= 99
 
 // The setting-out step, in centimetres. Each share's width is a whole number of them.
 pub type Step = Int where it is 1 | 5 | 10 | 25 | 50
+pub const steps: List<Step> = [1, 5, 10, 25, 50]
 
 // A part has a fixed width, or has shares of what the fixed widths leave.
 pub type Width = fixed(Length) | shares(Shares)

@@ -12,7 +12,8 @@ pub view Help(on.close) {
       <strong>"Cuts. "</strong>
       "Each branch of the outline cuts its rectangle across, into strips from north to south, or "
       "lengthwise, into strips from west to east. A part has a fixed width, or shares of what the "
-      "fixed widths leave. Give it copies to repeat it, as for a row of plots or a whole street."
+      "fixed widths leave. Give it copies to repeat it, as for a row of plots or a whole street. "
+      "For shares in round widths, choose a setting-out step in Site and rules."
     </p>
     <p>
       <strong>"Access. "</strong>

@@ -1,6 +1,7 @@
 // The fields for the site, its entrance and the requirements.
 import ../rules/geometry { Side }
 import ../rules/layout { Entrance, Requirements }
+import ../rules/widths { Step, steps }
 import ../session { change }
 import ./class_settings { ClassSettings }
 import ./fields { AreaField, DistanceField, LengthField, PercentField }
@@ -22,6 +23,7 @@ pub view Settings() {
     />
   </div>
   <EntranceFields entrance={session.layout.entrance}/>
+  <StepChoice step={required.step_cm}/>
   <PlotRules required={required}/>
   <MarginRules required={required}/>
   <RoadAndParkRules required={required}/>
@@ -47,6 +49,16 @@ view EntranceFields(entrance: Entrance) {
       on.change={change(it => it.entrance.width = value)}
     />
   </div>
+}
+
+view StepChoice(step: Step) {
+  <label class="field">
+    "Setting-out step"
+    <select value={step} on.change={change(it => it.requirements.step_cm = value)}>
+      for choice in steps { <option value="{choice}">"{choice} cm"</option> }
+    </select>
+  </label>
+  <p class="note">"Each share's width is a whole number of steps. Fixed widths aren't rounded."</p>
 }
 
 fn kind_of_plot(required: Requirements) -> Str {

@@ -17,7 +17,7 @@ pub view Sheet(on.close) {
     <header class="row">
       <hgroup>
         <h2>{session.layout.title}</h2>
-        <p>"A trial layout, and not a sanctioned plan. {margins_text()}"</p>
+        <p>"A trial layout, and not a sanctioned plan. {margins_text()}{step_text()}"</p>
       </hgroup>
       <div class="tools end">
         <button class="primary" on.click={Window.print()}>
@@ -51,6 +51,11 @@ fn margins_text() -> Text {
   (front, rear, side) =
     (metres(margins.front.units), metres(margins.rear.units), metres(margins.side.units))
   "Margins are {front} m in front, {rear} m behind and {side} m at each side."
+}
+
+fn step_text() -> Text {
+  step = session.layout.requirements.step_cm
+  if step > 1 { " The setting-out step is {step} cm." } else { "" }
 }
 
 view FullSchedule() {

@@ -97,6 +97,7 @@ test "whichever requirement differs, a trial or a file says so, and otherwise no
     Requirements { park_width: 12 },
     Requirements { road_width: 7.5 },
     Requirements { junction: 6 },
+    Requirements { step_cm: 25 },
   )
   differs = requirements != usual
   tab = open_tab("/")
