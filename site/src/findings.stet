@@ -76,26 +76,25 @@ fn standing_in_words(class: PlotClass, parcels: [Parcel]) -> Text {
 }
 
 // Says all that's wrong with a piece.
-pub fn explain(parcel: Parcel, parcels: [Parcel], required: Requirements) -> Text {
+pub fn explain(parcel: Parcel, parcels: [Parcel], layout: Layout) -> Text {
   // The schedule takes no words to mean that a plot passes.
   claim result.is_empty() == parcel.faults.is_empty()
 
-  parcel.faults.map(fault => explain_fault(fault, parcel, parcels, required)).join(" ")
+  parcel.faults.map(fault => explain_fault(fault, parcel, parcels, layout)).join(" ")
 }
 
-pub fn explain_fault(
-  fault: Fault,
-  parcel: Parcel,
-  parcels: [Parcel],
-  required: Requirements,
-) -> Text {
+pub fn explain_fault(fault: Fault, parcel: Parcel, parcels: [Parcel], layout: Layout) -> Text {
   claim result.size > 0
 
+  required = layout.requirements
   (rect, rules) = (parcel.piece.rect, required.rules_for(parcel.piece.class))
   match fault {
     :does_not_fit => {
       short_by = if parcel.piece.land is :uncut(centimetres) { centimetres } else { 0 }
       "Its parts need {metres(short_by)} m more than it has."
+    }
+    :left_over if is_left_by_shares(parcel, layout) => {
+      "{dimensions(rect)} m is left over, since shares are whole steps of {required.step_cm} cm. Give it to a part of fixed width, or choose a smaller step."
     }
     :left_over => "{dimensions(rect)} m is left over. Add a part, or give one a share of the rest."
     :cut_off | :no_access if touches_only_a_corner(parcel, parcels) => {
@@ -137,6 +136,12 @@ pub fn explain_fault(
       "Its margins leave {left}, and a building needs {metres(rules.building_width.units)} m each way."
     }
   }
+}
+
+// Shares take all of their cut's room, except what's too little for a step.
+fn is_left_by_shares(left_over: Parcel, layout: Layout) -> Bool {
+  branch = layout.outline.find(left_over.piece.part) else panic("every piece comes from a part")
+  branch.children().any(part => part.width is :shares(_))
 }
 
 // Two pieces may meet at a corner though the roads that they're part of share an edge.

@@ -11,7 +11,7 @@ test "what a reason says of the roads beside a piece is true of the plan" (seed:
   connected = parcels.filter(parcel => parcel.route is not none)
   for parcel in parcels {
     rect = parcel.piece.rect
-    reason = explain(parcel, parcels, layout.requirements)
+    reason = explain(parcel, parcels, layout)
     beside = connected.filter(road => shared_edge(road.piece.rect, rect) > 0)
     if reason.contains("It shares no edge with a connected road.") { expect beside.is_empty() }
     if reason.contains("at a corner") {
@@ -43,5 +43,5 @@ test "a plot's reasons quote its own class's figures" {
   layout.requirements.classes = [PlotClass { id: 2, name: "HIG", rules }]
   layout.outline.change_classes(_ => 2)
   parcels = survey(layout)
-  expect explain(parcels[0], parcels, layout.requirements) == reason
+  expect explain(parcels[0], parcels, layout) == reason
 }

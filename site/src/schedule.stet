@@ -67,7 +67,7 @@ pub fn lines(layout: Layout, parcels: [Parcel]) -> List<Line> {
       frontage: Metres.units(frontage?.span.length() else 0),
       facing: frontage?.side.label else "",
       buildable: rounded_down(parcel.building_area()),
-      faults: findings.explain(parcel, parcels, layout.requirements),
+      faults: findings.explain(parcel, parcels, layout),
       class: layout.requirements.name_of(parcel.piece.class),
     })
   }

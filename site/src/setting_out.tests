@@ -1,8 +1,8 @@
 // The setting-out step, from choosing it to what's printed and saved.
 import test_tabs { BrowserTab, css, open_tab, role }
 import ./driving {
-  choose_step, drawn, enter, figures_shown, open_file, opened, reason_for, select, start_from,
-  step_shown, unmet,
+  choose_step, click_piece, drawn, enter, figures_shown, open_file, opened, reason_for, select,
+  start_from, step_shown, unmet,
 }
 import ./rules/layout { Entrance, Layout, Requirements }
 import ./rules/outline { Part, numbered }
@@ -98,6 +98,29 @@ test "a share that's fixed takes its narrowest stepped width, and the rest is le
     "No land is left over",
     "Row: 0.3 × 15 m is left over. Add a part, or give one a share of the rest.",
   ]
+}
+
+test "less than a step is left over where the room isn't whole steps, and its reason says so" {
+  tab = opened(street([plot(:fixed(6.37)), plot(copies: 6)]))
+  choose_step(tab, 25)
+  expect widths_drawn(tab) == "637 725 725 725 725 725 725"
+  expect drawn(tab, ".unassigned") == "4987 0 13 1500" and figures_shown(tab)[0] == "7 of 7"
+  expect checks_unmet(tab) == [
+    "No land is left over",
+    "Row: 0.13 × 15 m is left over, since shares are whole steps of 25 cm. Give it to a part of fixed width, or choose a smaller step.",
+  ]
+
+  click_piece(tab, "Plot 1")
+  enter(tab, "Width", "6.5")
+  expect widths_drawn(tab) == "650 725 725 725 725 725 725" and checks_unmet(tab).is_empty()
+}
+
+test "a share that's too narrow for a step is reported, with what its cut needs" {
+  tab = opened(street([plot(), plot(:fixed(49.7))]))
+  expect widths_drawn(tab) == "30 4970"
+  choose_step(tab, 50)
+  expect drawn(tab, ".unassigned") == "0 0 5000 1500"
+  expect checks_unmet(tab) == ["Every cut fits", "Row: Its parts need 0.2 m more than it has."]
 }
 
 test "the step carries over to an example, and the sheet gives it if it's above 1 cm" {

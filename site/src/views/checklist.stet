@@ -71,7 +71,7 @@ view Culprit(index: Size, name: Str, check: Check, on.pick) {
   why = parcel.faults
     .filter(fault => check_for(parcel.piece.land, fault) == check)
     .map(
-      fault => findings.explain_fault(fault, parcel, session.parcels, session.layout.requirements)
+      fault => findings.explain_fault(fault, parcel, session.parcels, session.layout)
     )
     .join(" ")
 

@@ -31,7 +31,7 @@ view Measurements(parcel: Parcel) {
         "Passes its checks{if parcel.is_lane(required) { ", as a lane" } else { "" }}."
       </p>
     } else {
-      <p class="danger">{findings.explain(parcel, session.parcels, required)}</p>
+      <p class="danger">{findings.explain(parcel, session.parcels, session.layout)}</p>
     }
   </header>
   <dl>
