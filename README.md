@@ -34,7 +34,7 @@ The brief is in SPEC.md. Where that's silent, this is what was decided.
 - A plot without access has no land for building. One that fails another check keeps its own figure in the schedule and the CSV, but the total left for building counts only plots that pass. The schedule and the sheet say how much is left out. Both totals are exact until they're rounded down, so they can be a little over the sum of the rounded column.
 - "Open space" is checked in both senses: the margins on each plot, and the parks' part of the whole site. A park counts if it's wide enough by itself, and either has a plot's frontage or shares an edge of at least the least park width with one park that counts, and so on down a chain. A corner never does. A park that counts by a chain has no way in drawn. If the first park's road is too narrow, only that park is told so.
 - A branch that's turned keeps its rectangle, so its shares stretch to fit. Land that's left over isn't turned or mirrored with the parts, and stays at the south or east. The odd steps of shares are dealt out afresh, so a part may gain or lose one.
-- Giving a share a fixed width takes that of its narrowest copy, which may leave a few steps over.
+- Giving a share a fixed width takes that of its narrowest copy, which may leave a few steps over. It takes one step less if its cut wouldn't otherwise fit, which never happens at 1 cm.
 - The entrance stays where it is when roads move, and the requirements carry over when you start from an example. A trial or a file keeps its own, is judged by them, and brings them back when it's opened. The page says so if they differ from yours.
 - Opening an example, a file or a trial first keeps the layout that was open as a trial, unless it's kept already or is an example that hasn't been changed.
 - If the layout or the trials that the browser has kept can't be read, the page says so and goes on without them. At the next save, their text is set aside in the browser's storage, under "layout.unread" or "trials.unread".
