@@ -11,9 +11,10 @@
 .part > svg { flex: none; color: var(--muted-foreground) }
 .part-name { overflow: hidden; text-overflow: ellipsis; white-space: nowrap }
 .part-copies { color: var(--primary-text); font-weight: 650 }
-.part-class { flex: 0 4 auto; min-width: 2em; overflow: hidden; color: var(--muted-foreground); font-size: 0.85em; text-overflow: ellipsis; white-space: nowrap }
+/* Class names get only the room that the rest of the row leaves. */
+.part-class { flex: 1 1 0; min-width: 0; max-width: max-content; overflow: hidden; color: var(--muted-foreground); font-size: 0.85em; text-overflow: ellipsis; white-space: nowrap }
 .part-fault { display: flex }
-.part-width { margin-inline-start: auto; color: var(--muted-foreground); font-size: 0.85em }
+.part-width { margin-inline-start: auto; color: var(--muted-foreground); font-size: 0.85em; white-space: nowrap }
 .part-width.fixed { color: var(--foreground); font-weight: 600 }
 
 .outline > header {
