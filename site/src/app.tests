@@ -38,6 +38,17 @@ test "on a phone the plan stays in sight while the outline is changed" {
   expect not tab.overflows_horizontally(css(".top-bar"))
 }
 
+test "on a phone the zoom buttons cover none of a wide site, nor an arrow beside it" {
+  tab = open_tab("/")
+  tab.click(role(:tab, "Site and rules"))
+  enter(tab, "West to east", "240")
+  tab.resize(each(320, 390, 640), 800)
+  plan = tab.bounding_box(css("#plan"))
+  buttons = tab.bounding_boxes(css(".paper button"))
+  expect buttons.size == 3 and not buttons.any(button => button.overlaps(plan))
+  expect plan.width > 280.0 and not tab.overflows_horizontally(css(".stacked"))
+}
+
 test "a layout is built from an uncut site until it meets every requirement" {
   tab = open_tab("/")
   start_from(tab, "An uncut site")

@@ -21,6 +21,8 @@
   .stacked .figures { flex-wrap: nowrap; justify-content: space-between; gap: 0.5rem; padding: 0.4rem 0.75rem 0.6rem }
   .stacked .figures :is(dt, small, .change) { font-size: 0.75rem }
   .stacked .figures dd:not(.change) { font-size: 1.1rem }
+  /* The border round the site is too thin for the zoom buttons, so they get a strip of their own. */
+  .stacked .zoomable-frame { width: calc(100% - 1.75rem - 6px) }
   /* Only the classes' colours are explained. */
   .stacked .legend { padding: 0 }
   .stacked .legend li:not(:has([data-class])) { display: none }
