@@ -24,6 +24,7 @@
   --fault: light-dark(#c0362c, #ff8a7e);
   --fault-land: light-dark(#f8d0c8, #5a2a25);
   --fault-building: light-dark(#eda093, #873a32);
+  --failing-road: color-mix(in srgb, var(--road) 55%, var(--fault));
   --cut-off-road: light-dark(#d9c3bd, #4a3633);
   --chosen: light-dark(#0b6fd0, #6cb8ff);
   --route: #ff8a1f;

@@ -5,7 +5,7 @@ import ./driving {
 }
 import ./rules/classes { Basis }
 import ./rules/helpers { colony }
-import ./rules/layout { Entrance, Layout, Percent }
+import ./rules/layout { Entrance, Layout, Percent, as_json }
 import ./rules/sketch { across, park, plot, road }
 
 with test_tabs
@@ -226,4 +226,11 @@ test "the plan and its legend give a class its own colour, which a failing plot 
   expect tab.count(css("#plan .piece[data-class='1']")) == 19
   expect tab.texts(css("#plan .piece:has(.class-mark) text")) == ["9"]
   expect tab.texts(css("#plan .piece.fails text")) == ["9"]
+}
+
+test "a road's label is backed in a fault's colour just when the road fails" {
+  tab = opened(colony())
+  expect tab.count(css("#plan .on-road")) == 3 and tab.count(css("#plan .on-road.fails")) == 0
+  open_file(tab, as_json(colony(lane: road(:fixed(5), name: "Lane"))))
+  expect tab.texts(css("#plan .on-road.fails")) == ["Lane · 5 m"]
 }

@@ -30,12 +30,13 @@
 
 .drawing .fails :is(.plot, .park) { fill: var(--fault-land); stroke: var(--fault) }
 .drawing .fails .building { fill: var(--fault-building) }
-.drawing .fails.connected .road { fill: color-mix(in srgb, var(--road) 55%, var(--fault)) }
+.drawing .fails.connected .road { fill: var(--failing-road) }
 .drawing .fails text { fill: var(--fault) }
 .drawing .unassigned { fill: var(--paper); stroke: var(--fault) }
 .drawing .cross { stroke: var(--fault); stroke-width: 0.7px; opacity: 0.5 }
 .drawing .cross ~ text { stroke: var(--paper) }
 .drawing .on-road { fill: var(--road-marking); stroke: var(--road); font-weight: 500 }
+.drawing .on-road.fails { fill: white; stroke: var(--failing-road) }
 .drawing .on-cut-off-road { fill: var(--fault) }
 
 .drawing .dimensions { opacity: 0.75 }

@@ -62,6 +62,7 @@ view RoadNames(layout: Layout, parcels: [Parcel], lettering: Int) {
     note = if parcel.route is none { "not connected" } else { "{figures.metres(parcel.width())} m" }
     <Caption
       class={if parcel.route is none { "on-cut-off-road" } else { "on-road" }}
+      class.fails={not parcel.passes()}
       within={rect}
       words="{words.name_of(parcel, layout.outline)} · {note}"
       lettering={lettering}
