@@ -142,6 +142,12 @@ pub fn strips(cut: Cut, rect: Rect, step: Step) -> List<Strip>? {
     invariant at == 0 or divided(made[at - 1].rect, cut.direction).to == from
 
     span = Span { from, to: from + sizes[at] }
+    prove span.to <= room.to
+    prove every x: Int, y: Int {
+      strip_of(rect, cut.direction, span).has(x, y)
+        == (rect.has(x, y) and from <= (if cut.direction == :across { y } else { x }) < span.to)
+    }
+
     made.push(Strip { index, rect: strip_of(rect, cut.direction, span) })
     from = span.to
   }
@@ -156,6 +162,11 @@ pub fn strips(cut: Cut, rect: Rect, step: Step) -> List<Strip>? {
 // How many more centimetres a cut needs than its rectangle has.
 fn shortfall(cut: Cut, rect: Rect, step: Step) -> Int {
   claim every more: Int { fits_with(more, cut, rect, step) == (more >= result) }
+  claim if step == 1 {
+    result
+      == cut.parts.sum(part => part.copies * least_for(part.width))
+        - divided(rect, cut.direction).length()
+  }
 
   widths.room_needed(repeated_widths(cut), step) - divided(rect, cut.direction).length()
 }

@@ -29,6 +29,11 @@ pub fn room_needed(widths: [Width], step: Step) -> Int {
   total_shares = widths.sum(width => width.share_count())
   fewest =
     widths.map(width => width.share_count()).filter(count => count > 0).min() else return fixed
+  prove any width in widths { width is :shares(count) and count == fewest }
+  prove every room: Int {
+    if fits(room, widths, step) { (room - fixed) * fewest >= step * total_shares }
+  }
+
   fixed + max(total_shares, (step * total_shares).ceil_div(fewest))
 }
 
@@ -38,6 +43,7 @@ pub fn divide(room: Int, widths: [Width], step: Step) -> List<Int>? {
   spec all_fixed = widths.sum(width => width.fixed_cm())
   spec all_shares = widths.sum(width => width.share_count())
   claim (result is none) == not fits(room, widths, step)
+  claim if step == 1 { (result is none) == (all_fixed + all_shares > room) }
   claim if result is some(sizes) {
     sizes.size == widths.size
       and (if all_shares > 0 {
@@ -48,9 +54,18 @@ pub fn divide(room: Int, widths: [Width], step: Step) -> List<Int>? {
       and every i, width in widths { is_due(sizes[i], width, room - all_fixed, all_shares, step) }
   }
 
+  // After each part, the shares so far add up to their exact total, rounded down to whole steps.
+  claim if result is some(sizes) and all_shares > 0 {
+    every end in 0..=widths.size {
+      is_rounded_total(sizes[..end].sum(), widths[..end], room - all_fixed, all_shares, step)
+    }
+  }
+
   if room_needed(widths, step) > room { return none }
   remainder = room - widths.sum(width => width.fixed_cm())
   total_shares = widths.sum(width => width.share_count())
+
+  prove fits(room, widths, step)
 
   // What rounding takes from one part is carried to the next, so that no step is lost.
   var sizes = List<Int>(), carry = 0
@@ -63,10 +78,18 @@ pub fn divide(room: Int, widths: [Width], step: Step) -> List<Int>? {
     invariant (sizes.sum() - fixed_so_far) * total_shares + carry == remainder * shares_so_far
     invariant every i in 0..at { is_due(sizes[i], widths[i], remainder, total_shares, step) }
 
+    invariant if total_shares > 0 {
+      every end in 0..=at {
+        is_rounded_total(sizes[..end].sum(), widths[..end], remainder, total_shares, step)
+      }
+    }
+
     match width {
       :fixed(length) => sizes.push(length.units)
       :shares(count) => {
         due = remainder * count + carry
+        prove due >= total_shares * step
+        prove due / (total_shares * step) >= 1
         sizes.push(due / (total_shares * step) * step)
         carry = due % (total_shares * step)
       }
@@ -83,6 +106,19 @@ pub spec fn fits(room: Int, widths: [Width], step: Step) -> Bool {
   remainder >= all_shares and every width in widths {
     if width is :shares(count) { remainder * count >= step * all_shares }
   }
+}
+
+// Whether `total` is these fixed widths, and the most whole steps that these shares are worth.
+spec fn is_rounded_total(
+  total: Int,
+  widths: [Width],
+  remainder: Int,
+  all_shares: Int,
+  step: Step,
+) -> Bool {
+  dealt = total - widths.sum(width => width.fixed_cm())
+  shares = widths.sum(width => width.share_count())
+  dealt % step == 0 and dealt * all_shares <= remainder * shares < (dealt + step) * all_shares
 }
 
 // A fixed width is met exactly. A share is whole steps, and less than one from its exact width.

@@ -70,9 +70,7 @@ view Culprit(index: Size, name: Str, check: Check, on.pick) {
   parcel = session.parcels.get(index) else return
   why = parcel.faults
     .filter(fault => check_for(parcel.piece.land, fault) == check)
-    .map(
-      fault => findings.explain_fault(fault, parcel, session.parcels, session.layout)
-    )
+    .map(fault => findings.explain_fault(fault, parcel, session.parcels, session.layout))
     .join(" ")
 
   if parcel.piece.is_used_as(:plot) {
