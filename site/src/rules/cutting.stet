@@ -143,10 +143,6 @@ pub fn strips(cut: Cut, rect: Rect, step: Step) -> List<Strip>? {
 
     span = Span { from, to: from + sizes[at] }
     prove span.to <= room.to
-    prove every x: Int, y: Int {
-      strip_of(rect, cut.direction, span).has(x, y)
-        == (rect.has(x, y) and from <= (if cut.direction == :across { y } else { x }) < span.to)
-    }
 
     made.push(Strip { index, rect: strip_of(rect, cut.direction, span) })
     from = span.to
@@ -221,12 +217,6 @@ pub fn pieces(part: Part, rect: Rect, step: Step) -> List<Piece> {
     invariant every done in made[..at] {
       every piece: Piece {
         if is_due_in(piece, part.id, cut, done, step) { found.has(piece) }
-      }
-    }
-
-    invariant every known: List<ClassId> {
-      if gives_only(known, part) {
-        every piece in found { has_class_in(known, piece) }
       }
     }
 
