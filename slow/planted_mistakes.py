@@ -151,6 +151,24 @@ MISTAKES = [
      "if class == id { none } else { class }", "if class is some(_) { none } else { class }",
      test("rules/class_editing.tests", "only a deletion")),
 
+    # The setting-out step.
+    ("what rounding takes isn't carried", "rules/widths.stet",
+     "carry = due % (total_shares * step)", "carry = due % total_shares",
+     claim("rules/widths.stet", "divide")),
+    ("a cut is told too little for its narrowest share", "rules/widths.stet",
+     "(step * total_shares).ceil_div(fewest)", "step * total_shares / fewest",
+     claim("rules/widths.stet", "room_needed")),
+    ("a branch's own cuts ignore the step", "rules/cutting.stet",
+     "pieces(cut.parts[index], strip.rect, step)", "pieces(cut.parts[index], strip.rect, 1)",
+     claim("rules/cutting.stet", "pieces")),
+    ("the survey ignores the step", "rules/layout.stet",
+     "cutting.pieces(@outline, @site(), @requirements.step_cm)", "cutting.pieces(@outline, @site(), 1)",
+     claim("rules/survey.stet", "survey")),
+    ("a selection ignores the step", "rules/layout.stet",
+     "@outline, @site(), @requirements.step_cm)\n}\n\n// The entrance",
+     "@outline, @site(), 1)\n}\n\n// The entrance",
+     test("rules/cutting.tests", "those that hold its pieces")),
+
     # Edits, which are only tested.
     ("a turn stops one level down", "rules/editing.stet",
      "{ turn(edit inner) }", "{ inner.direction = inner.direction.other() }",
