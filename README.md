@@ -63,6 +63,7 @@ The ticket on steps left two cases open. The owner may want them otherwise.
 - Where there's a lane, even one that's cut off, a check lists each connected piece of the general width that can be reached only through a lane. Such a piece is marked as failing, but still gives frontage to plots and parks. A way round by a road that's too narrow isn't through a lane, and the width check reports that road.
 - A share is of the number of plots or of their area. Only the class's passing plots count, out of all plots. Each share above zero has a check. Exactly enough is enough, and rounding never decides it. A layout with no plots needs none.
 - Once there's a class, the headings of the checks on plots and road widths quote no figure. The outline, the details, the schedule, the CSV and the sheet then name each plot's class, and the area statement has a line for each class and for General. A line's land for building is that of its passing plots, and its areas are rounded down by themselves.
+- In the outline, class names get only the room that a row's own name and width leave.
 - Each class has its own colour in the plan. A plot that fails is red as any other is, with its class's colour in one corner.
 - Where a check lists several pieces of the same name, each says how far its north-west corner is from the site's west and north sides.
 
@@ -71,8 +72,9 @@ The ticket on steps left two cases open. The owner may want them otherwise.
 These hold for every input, for calls that return. That no call panics or runs out of memory isn't proved. The claims are in site/src/rules/, and in schedule.stet, findings.stet and figures.stet beside it.
 
 - **The pieces cover the site exactly.** Every square centimetre of it is in one piece, and none outside it is in any, even if some cuts don't fit (cutting, survey).
-- **The pieces are those that the outline asks for.** In a cut that fits, each part gets one strip for each of its copies, in order from north to south or west to east. A fixed width is met exactly, and a share to within a centimetre. Each piece has its own leaf's use and class (widths, cutting). That the pieces are listed in the outline's order, which decides their numbers, is only tested.
-- **A cut is marked just when it doesn't fit,** with how much more it needs, at any depth, unless it's inside another that doesn't (cutting).
+- **The pieces are those that the outline asks for.** In a cut that fits, each part gets one strip for each of its copies, in order from north to south or west to east. Each piece has its own leaf's use and class (widths, cutting). That the pieces are listed in the outline's order, which decides their numbers, is only tested.
+- **In a cut that fits, a fixed width is met exactly, and a share is whole steps, and less than one from its exact width.** Each running total of the shares is the exact one, rounded down to whole steps. A cut that has shares leaves less than a step over, and so nothing at 1 cm. Every cut uses the layout's own step (widths, cutting, survey).
+- **A cut is marked just when it doesn't fit,** with the least that would make it fit, at any depth, unless it's inside another that doesn't. At 1 cm, that's by how much its fixed widths and a centimetre for each share exceed its room (widths, cutting).
 - **A road is connected just when a chain of junctions leads to it from the entrance.** Two pieces that share the whole junction width are always joined, and two that share no edge never are. The entrance lies where its side, offset and width put it (layout, junctions, chains, roads, survey).
 - **A road fails the width check just when no rectangle that's all road and wide enough holds it.** Wide enough is the general width, or enough for some class and for every plot that shares an edge with it. One that fails is given the width of the widest rectangle that holds it, and the least width at which it would pass. No plot is beside a lane that's too narrow for it (road_widths, lanes, ways, survey).
 - **A road of the general width is listed under lanes just when it's connected, and every route to it runs along a lane** (roads, lanes, ways, survey, checks).
@@ -90,14 +92,15 @@ Each proof stops at the values that these functions return. No claim covers hand
 
 ## What's checked at run time
 
-The limits on an outline's size, and that its ids differ, are checked on every edit and as a layout is read. So are the ranges of the numbers that are entered or read, the limits on classes and their names, and that only a plot has a class, which is one of the layout's. The proofs about classes start from those limits. Counting an outline's levels and pieces is only tested.
+The limits on an outline's size, and that its ids differ, are checked on every edit and as a layout is read. So are the ranges of the numbers that are entered or read, the five steps, the limits on classes and their names, and that only a plot has a class, which is one of the layout's. The proofs about classes start from those limits. Counting an outline's levels and pieces is only tested.
 
 ## What's only tested
 
 - **Edits,** on outlines that are drawn at random. A turn or a mirror of each branch is compared with turning or reflecting its pieces. A move, a split, a deletion and a change to one field are compared with a plain model, so each other part has to keep its name, width, copies, class and contents. So is choosing a class. Drawn series of changes to the classes show that only a deletion changes a plot's class. Adding a part, and what a new class copies or a name is refused for, are tested on examples.
 - **On the same drawn layouts:** a part's rectangles, the way in to a plot, the openings for the entrance, setting a width by its grip, fixing a share's width, the CSV, and that a saved layout reads back.
+- **With a step above 1 cm,** the drawn layouts test a part's rectangles, separating and duplicating, setting a width by its grip, and fixing a share's width. Drawn cuts are compared with a model of the running totals, and at 1 cm with the division as it was before there were steps. setting_out.tests follows the step through the page, the CSV, the sheet, trials and files.
 - **On tiny drawn layouts,** a slow model that visits every square centimetre gives the same widths, connected roads, fronts and parks as the survey, and with drawn classes, the same lanes, widths needed and roads behind lanes. It also checks that the centre lines and the way in follow the junctions. What the reasons say of the roads beside a piece is tested on those layouts too.
-- **The page:** its wording, the drawing, dragging, undo, saving, trials and the sheet. Page tests read the figures, lists and shapes back, and compare them with known answers. Those in reading.tests use a layout that fails all ten checks of a layout without classes, and those in colony.tests use a colony with EWS plots on a lane. The classes' colours have only been looked at. Drawn sessions in two tabs check that opening a layout loses no work. The sheet has been printed to PDF by hand, but not on paper.
+- **The page:** its wording, the drawing, dragging, undo, saving, trials and the sheet. Page tests read the figures, lists and shapes back, and compare them with known answers. Those in reading.tests use a layout that fails all ten checks of a layout without classes, and those in colony.tests use a colony with EWS plots on a lane. The colours of the classes and of a failing road's label have only been looked at. Drawn sessions in two tabs check that opening a layout loses no work. The sheet has been printed to PDF by hand, but not on paper.
 
 slow/planted_mistakes.py plants mistakes one at a time in a clone of the last commit, and sees that a named claim or test catches each. It takes a few minutes, so the gate doesn't run it.
 
@@ -105,4 +108,4 @@ slow/planted_mistakes.py plants mistakes one at a time in a clone of the last co
 
 site/src/rules/ has the rules, with no vars or views. site/src/session.stet has the state, site/src/views/ draws it, and site/styles/ styles it.
 
-The page uses Stet's look, tree_view, data_table, panes, zoomable, undo, uploads, icons, dialog, toasts, tabs, menus, tooltips and shortcuts. It leaves out extra/panes on a narrow screen, where three columns don't fit, and extra/panes' divider for the grips, which are shapes inside a zoomed drawing. The area statement's uses are a short list with nothing to sort, so only its lines for classes are a data table. A class is chosen with a plain select and not a combobox, since there are at most seven choices.
+The page uses Stet's look, tree_view, data_table, panes, zoomable, undo, uploads, icons, dialog, toasts, tabs, menus, tooltips and shortcuts. It leaves out extra/panes on a narrow screen, where three columns don't fit, and extra/panes' divider for the grips, which are shapes inside a zoomed drawing. The area statement's uses are a short list with nothing to sort, so only its lines for classes are a data table. A class or a step is chosen with a plain select and not a combobox, since there are at most seven choices.
