@@ -1,6 +1,7 @@
 dialog.help { width: 36rem }
 
 dialog.layout-sheet { width: 50rem; max-width: 96vw }
+.layout-sheet hgroup { flex: 1 1 20rem }
 .layout-sheet :is(h2, hgroup p) { margin: 0 }
 .layout-sheet h3 { margin-block: 1rem 0.5rem; break-after: avoid }
 .layout-sheet .drawing { width: 100%; max-height: 38rem; background: var(--paper) }
