@@ -69,26 +69,40 @@ The ticket on steps left two cases open. The owner may want them otherwise.
 
 ## What's proved
 
-These hold for every input, for calls that return. That no call panics or runs out of memory isn't proved. The claims are in site/src/rules/, and in schedule.stet, findings.stet and figures.stet beside it.
+These hold for every layout. They're about the answers that the rules work out. Passing those answers on, and putting them into words, the drawing, the CSV or the sheet, is only tested. Nor is it proved that the page always finishes, without a panic or running out of memory.
 
-- **The pieces cover the site exactly.** Every square centimetre of it is in one piece, and none outside it is in any, even if some cuts don't fit (cutting, survey).
-- **The pieces are those that the outline asks for.** In a cut that fits, each part gets one strip for each of its copies, in order from north to south or west to east. Each piece has its own leaf's use and class (widths, cutting). That the pieces are listed in the outline's order, which decides their numbers, is only tested.
-- **In a cut that fits, a fixed width is met exactly, and a share is whole steps, and less than one from its exact width.** Each running total of the shares is the exact one, rounded down to whole steps. A cut that has shares leaves less than a step over, and so nothing at 1 cm. Every cut uses the layout's own step (widths, cutting, survey).
-- **A cut is marked just when it doesn't fit,** with the least that would make it fit, at any depth, unless it's inside another that doesn't. At 1 cm, that's by how much its fixed widths and a centimetre for each share exceed its room (widths, cutting).
-- **A road is connected just when a chain of junctions leads to it from the entrance.** Two pieces that share the whole junction width are always joined, and two that share no edge never are. The entrance lies where its side, offset and width put it (layout, junctions, chains, roads, survey).
-- **A road fails the width check just when no rectangle that's all road and wide enough holds it.** Wide enough is the general width, or enough for some class and for every plot that shares an edge with it. One that fails is given the width of the widest rectangle that holds it, and the least width at which it would pass. No plot is beside a lane that's too narrow for it (road_widths, lanes, ways, survey).
-- **A road of the general width is listed under lanes just when it's connected, and every route to it runs along a lane** (roads, lanes, ways, survey, checks).
-- **A plot has access just when enough of one side is on connected roads that pass the width check and are wide enough for its class, and a corner never counts.** No plot passes without it. Its front is the shortest side that has enough, and its frontage is that side's longest stretch. Its fault is a narrow road just when it would have had access but for that. A park's access is found in the same way, by the general figures, so a lane gives it none (geometry, access, survey). Which of two equal sides is the front is only tested.
-- **A plot passes just when it meets all of its own class's requirements:** access, the least and greatest area, and the building width inside that class's margins (layout, survey).
-- **A share's check is met just when that class's passing plots reach it,** by number or by area, with no rounding. What it needs is the least that would do, and each share above zero has one check (shares, checks).
-- **Every plot is in exactly one class or is General,** and their plots, passing plots, areas and land for building add up exactly to the layout's (cutting, survey, class_totals).
-- **A park counts just when a chain of wide parks leads to it from one that has access,** each sharing the least park width with the last (parks, chains, survey).
-- **The land for building is all that a plot's margins leave, and no more.** Each margin is exactly what's required, counting every road beside the plot, even one that's cut off or too narrow. Only a plot with access has any (margins, survey).
-- **A piece has just the faults that it deserves, and each check lists just the pieces that break its own rule,** once each. The checklist is clear just when every piece passes, the entrance is sound, there's enough open space and every share is reached (survey, checks).
-- **The headline figures are the right totals:** the land left for building on the plots that pass and what's left out on the rest, the number of plots that pass, the parks that count and the area under each use. The areas add up to the site (statement). Rounding never decides whether there's enough open space. Once rounded, the open space and the parks reach the required figure just when they really do (statement, figures).
+The names in brackets are the files that have the claims, in site/src/rules/ or site/src/.
+
+### Cutting the site
+
+- **The pieces cover the site exactly.** Every square centimetre of it is in one piece, and nothing outside it is in any, even if some cuts don't fit (cutting, survey).
+- **The pieces are those that the outline asks for.** In a cut that fits, each part gets one strip for each of its copies, in order from north to south or west to east. Each piece has the use and class that the outline gives it (widths, cutting). That pieces are numbered in the outline's order is only tested.
+- **In a cut that fits, a fixed width is met exactly, and a share is whole steps, less than one from its exact width.** Each running total of the shares is the exact one, rounded down to the layout's own step. A cut that has shares leaves less than a step over, and so nothing at 1 cm (widths, cutting, survey).
+- **A cut is marked just when it doesn't fit,** with the least extra room that would make it fit. The cuts inside it aren't looked at (widths, cutting).
+
+### Roads
+
+- **A road is connected just when a chain of junctions leads to it from the entrance that you entered.** Two pieces of road that share an edge as long as the junction width are always joined. Two that share no edge never are (layout, junctions, chains, roads, survey).
+- **A road passes the width check just when it lies within a rectangle that's all road and wide enough.** Wide enough is the general width, or for a lane, enough for some class and for every plot beside it. A road that fails is measured on the widest rectangle of road that holds it, and is told the least width that would pass (road_widths, lanes, ways, survey).
+- **The check on lanes lists just the connected roads of the general width that can't be reached without a lane.** It never lists a lane, even one that's reached through a narrower lane (roads, lanes, ways, survey, checks).
+
+### Plots and parks
+
+- **A plot has access just when enough of one side lies, unbroken, along usable road. A corner never counts.** A usable road is connected, passes the width check and is wide enough for the plot's class. The roads that lead to it may be narrower. A park's access goes by the general figures, so a lane gives it none (geometry, access, survey).
+- **A plot's front is the shortest side that has enough frontage,** and its frontage is that side's longest stretch (access, survey). Which of two equal sides is the front is only tested.
+- **A plot passes just when it meets all of its own class's requirements:** access, the least and greatest area, and the building width inside its margins. Its road is blamed just when it would have had access if no road were too narrow (layout, survey).
+- **The land for building is all that a plot's margins leave, and no more.** Only a plot with access has any. It keeps at least the front margin from every road that shares an edge with it, even one that's cut off or too narrow. That doesn't cover a road behind a left-over strip, however thin the strip is (margins, survey).
+- **A park counts just when it's wide enough, and has access or is linked to a park that has.** The link is a chain of parks that are wide enough, each sharing an edge of at least the least park width with the one before (parks, chains, survey).
+
+### Checks and totals
+
+- **Each check finds just the pieces that break its own rule,** once each. The page names the first 40, and counts the rest (survey, checks).
+- **Every check is met just when the layout is sound:** every piece passes, the entrance is within its side and opens onto a road, there's enough open space, and every class has its required share (survey, checks).
+- **A class's required share is met just when its passing plots reach it,** by number or by area, with no rounding. Each share above zero has one check, which gives the least that would do (shares, checks).
+- **The totals are right:** the number of plots that pass, their land for building, what's left out on the other plots, the open space, and the area under each use. Those areas add up to the site (statement).
+- **The classes add up to the layout.** Every plot is in one class or is General. Before rounding, their plots, passing plots, areas and land for building add up to the layout's totals (cutting, survey, class_totals).
+- **Rounding never decides whether there's enough open space.** The percentages for open space and for parks reach the required one just when the exact areas do (statement, figures).
 - **The schedule has each plot once,** numbered 1, 2, 3 and so on, with its own class, size, area, frontage, facing and land for building. Its areas are rounded down, and it gives a reason just when the plot fails (schedule, findings).
-
-Each proof stops at the values that these functions return. No claim covers handing one's result to the next in session.stet and the views, or writing it as text, as CSV or on the page.
 
 ## What's checked at run time
 
