@@ -39,3 +39,53 @@ Each of these follows README.md, and could still hurt a planner. Requirements ar
 - Once there's a class, the schedule cuts a size such as 22.91 × 15.25 down to "22.91 × 15…".
 - The sheet's first page, printed to PDF, has stray specks down its right edge.
 - At 320 px wide, the page is 4 px wider than the screen.
+
+## 2027-01-09, of eb10744 (a second look at the same code)
+
+Three bugs were found, all in the page's controls and none in its rules. The bug above is still open, since no code has changed.
+
+### What was tried
+
+All of it was on the released page, in Chromium, and was chosen for what the review above left out. Touch was emulated, and no real phone was used.
+
+- Undo by its key from inside fields, a number field's arrow keys and the wheel, and double clicks on trials and classes.
+- Windows from 360 to 1,400 px wide, short ones among them, and taps and grip drags by touch. Grips while zoomed in.
+- The sheet printed to PDF in dark mode, from a phone, with long class names and large figures, and with 1,600 plots. Scrolling through a sheet of 400 failing plots, and sorting the schedule. No row or figure was seen to be lost.
+- Files that are empty, cut short, doubled, 100,000 brackets deep or UTF-16, which were refused, and ones with a byte order mark or CR LF, which opened. Titles with slashes or in Hindi as file names. Storage that's blocked, or unreadable twice over, which lost no text that had been set aside.
+- Slow cases for the searches: a chain of 2,000 roads, one of 1,990 parks, and a grid and a diamond of roads with a required width of 900 and 2,000 m. No step took over 1.5 s, and nothing panicked.
+
+### Bugs
+
+**1. Ctrl+Z in one field can take back a requirement that was entered in another, and so pass a failing layout.**
+
+- Input: in the first example, open Site and rules, and enter a Frontage of 10 m. Now 26 of 73 plots pass. Select Main Road, click its Width, and press the up arrow and Enter, which makes it 13 m. Press Ctrl+Z, and click Checks.
+- Right answer: the road is 12 m again, the frontage is still 10 m, and 26 of 73 pass. "How it works" gives Ctrl+Z as Undo, and the road's width was the last change.
+- What it did: the road stayed at 13 m, and the frontage went back to 6 m, with no notice. The page said "This layout meets every requirement", with 73 of 73, and the 6 m was saved. It does the same after a Turn or a Mirror, if the cursor is then in Name or Shares. The Undo button brings the 10 m back, for a planner who notices.
+- A milder form: enter a Width of 15 for Main Road, and press Ctrl+Z. The field says 12, but the figures stay those of 15 m until the cursor leaves it.
+
+**2. In a short window under 1,040 px wide, the plan shrinks to a speck.**
+
+- Input: open the first example on a phone that's held sideways (844 × 390 or 800 × 360), or in a window of 911 × 420, which is about a small laptop's at 150% zoom.
+- Right answer: a plan that can be read, even if the page has to scroll. SPEC.md says that the page draws the result, and an upright phone gets 242 × 182 px.
+- What it did: it drew the whole site 13 × 10 px, so no plot can be seen or picked. The hint below it, "Click a plot…", got ten times that height. At 960 × 600 the site is 90 × 68 px, and at 1024 × 640 it's 119 × 89.
+
+**3. A grip can't be dragged by touch until the plan is zoomed in.**
+
+- Input: on a touch screen of 390 × 700, 768 × 1024 or 1400 × 900, tap Main Road in the first example, and drag its west grip 30 px to the west.
+- Right answer: the road gets wider. README.md says "Drag a grip to change a width", and at 768 × 1024 the same drag with a mouse makes it 38 m.
+- What it did: the drag was dropped, and the road stayed at 12 m. So it was with the east grip, with North Street's south grip, and after a long press. After one tap on Zoom in, the drag works.
+
+### For the owner to decide
+
+None of these breaks README.md. Requirements are the typical ones, but the first two require no open space.
+
+1. **A 9 m street may narrow to 4.5 m at a jog.** Cut a site of 60 by 54 m lengthwise in two, and give each half a 9 m street between rows of three plots. One street is 15 m from the north, at the entrance, and the other is 19.5 m. They share only 4.5 m, and the page says "This layout meets every requirement."
+2. **The way in may be drawn along a road that isn't fit for it.** Join two 9 m streets by a 6 m EWS lane near the entrance, and by a 9 m road at their far end. A General plot on the second street is shown coming in by the lane. With a 4.5 m road in the lane's place, it's shown coming in by that road, which fails its check.
+3. **An unbroken park can count for nothing.** Give Gulmohar Park four copies. The ground is the same, but each strip is 7.5 m wide, and open space falls from 11.3% to 0.0%. A road in strips is measured as a whole.
+
+### Blemishes
+
+- A number field drops what isn't part of a number as it's typed, and takes the rest with no notice. So 7,5 is 75 m, and 30'6 is 306 m.
+- Opening site/dist/index.html straight from the disk shows no plan. It has to be served, which README.md doesn't say of the release.
+- Duplicate Main Road, keep the layout as a trial, and open the same layout from a file. Trials then offers to keep it again.
+- Printing without opening Sheet gives the working screen, with the checks cut off at the right.
