@@ -4,6 +4,7 @@ import ./driving {
   choose_step, click_piece, drawn, enter, figures_shown, open_file, opened, reason_for, select,
   start_from, step_shown, unmet,
 }
+import ./rules/examples { Example }
 import ./rules/layout { Entrance, Layout, Requirements }
 import ./rules/outline { Part, numbered }
 import ./rules/sketch { across, lengthwise, plot, road }
@@ -29,6 +30,10 @@ fn widths_drawn(tab: BrowserTab) -> Text {
       tab.attribute(css("#plan [data-name='Plot {at + 1}'] .plot"), "width") else "?"
     })
     .join(" ")
+}
+
+fn widths_of(tab: BrowserTab, first_plot: Int, last_plot: Int) -> Text {
+  widths_drawn(tab).split(' ').list()[first_plot - 1..last_plot].join(" ")
 }
 
 // The figure above the plan is in whole square metres, and this one is exact.
@@ -113,6 +118,59 @@ test "less than a step is left over where the room isn't whole steps, and its re
   click_piece(tab, "Plot 1")
   enter(tab, "Width", "6.5")
   expect widths_drawn(tab) == "650 725 725 725 725 725 725" and checks_unmet(tab).is_empty()
+}
+
+test "odd centimetres don't come between the entrance and its road" {
+  var layout = Example.township.layout()
+  layout.width = 156.03
+  layout.entrance = Entrance { side: :east, offset: 15, width: 9 }
+  tab = opened(layout)
+  choose_step(tab, 10)
+  expect figures_shown(tab)[..2] == ["73 of 73", "5,871 m²"] and checks_unmet(tab).is_empty()
+  expect widths_of(tab, 49, 54) == "1200 1200 1200 1200 1200 1203"
+}
+
+test "odd centimetres don't take away a corner plot's margin from its road" {
+  tab = open_tab("/")
+  choose_step(tab, 50)
+  select(tab, "West wing")
+  tab.click("Fixed width")
+  enter(tab, "Width", "72.2")
+  expect figures_shown(tab)[..2] == ["73 of 73", "5,879 m²"] and checks_unmet(tab).is_empty()
+  expect widths_of(tab, 1, 8) == "900 900 900 900 900 900 900 920"
+  expect widths_of(tab, 49, 54) == "1150 1200 1200 1200 1200 1230"
+
+  // It ends at 69.2 m, which is 3 m from Main Road.
+  expect drawn(tab, "[data-name='Plot 8'] .building") == "6400 150 520 1050"
+  click_piece(tab, "Plot 8")
+  expect tab.texts(css(".details dd"))[3] == "5.2 × 10.5 m, 54.6 m²"
+}
+
+test "a cut's only share takes the odd centimetres, though a road follows it" {
+  tab = opened(Layout {
+    ..street(),
+    length: 24.3,
+    entrance: Entrance { side: :south, offset: 20, width: 9 },
+    outline: numbered(across([lengthwise([plot(copies: 7)]), road(:fixed(9))])),
+  })
+
+  choose_step(tab, 50)
+  expect figures_shown(tab)[0] == "7 of 7" and checks_unmet(tab).is_empty()
+  expect widths_drawn(tab) == "700 700 700 750 700 700 750"
+  expect drawn(tab, "[data-name='Plot 1'] .plot") == "0 0 700 1530"
+  expect schedule_total(tab) == ["7 plots: 765 m², of which 388.8 m² is left for building."]
+}
+
+test "the eastmost share takes the odd centimetres, whichever a mirror puts there" {
+  row = [plot(:fixed(6.37)), plot(), plot(:shares(2)), plot(:fixed(6.63))]
+  tab = opened(Layout { ..street(row), width: 50.03 })
+  choose_step(tab, 25)
+  expect widths_drawn(tab) == "637 1225 2478 663"
+  expect figures_shown(tab)[0] == "4 of 4" and checks_unmet(tab).is_empty()
+  select(tab, "Row")
+  tab.click("Mirror")
+  expect widths_drawn(tab) == "663 2450 1253 637"
+  expect figures_shown(tab)[0] == "4 of 4" and checks_unmet(tab).is_empty()
 }
 
 test "a share that's too narrow for a step is reported, with what its cut needs" {
