@@ -95,6 +95,11 @@ pub fn strips(cut: Cut, rect: Rect, step: Step) -> List<Strip>? {
 
   claim if result is some(made) { made.sum(strip => strip.rect.area()) == rect.area() }
 
+  // A cut that has a share leaves no land over, which might part a plot or a road from its way in.
+  claim if result is some(made) and cut.parts.any(part => part.width is :shares(_)) {
+    every strip in made { strip.index is not none }
+  }
+
   // Each copy of each part gets a strip, in order, of the width that `divide` gives it.
   claim if result is some(made) {
     widths.divide(divided(rect, cut.direction).length(), repeated_widths(cut), step) is some(sizes)

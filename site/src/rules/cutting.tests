@@ -1,4 +1,4 @@
-import ./drawn { even_layout, with_and_without_step }
+import ./drawn { even_layout, stepped_layout, with_and_without_step }
 import ./geometry { rect_at }
 import ./sketch { across, lengthwise, park, plot, road }
 
@@ -67,6 +67,14 @@ test "where every cut fits, each leaf has a piece of its own use for every copy"
   for piece in layout.pieces() { made.get_or_insert((piece.part, piece.land), 0) += 1 }
 
   expect made == wanted
+}
+
+test "at any step, only a cut without shares leaves land over" (seed: Int) {
+  layout = stepped_layout(seed)
+  for piece in layout.pieces().filter(piece => piece.land == :left_over) {
+    branch = layout.outline.find(piece.part) else panic("every piece comes from a part")
+    expect branch.children().all(part => part.width is :fixed(_))
+  }
 }
 
 test "a part's rectangles are those that hold its pieces, in the same order" (seed: Int) {
