@@ -22,8 +22,8 @@ It's written in Stet, whose pages are experimental. It has only been tried in Ch
 
 The brief is in SPEC.md. Where that's silent, this is what was decided.
 
-- Lengths are whole centimetres, and shares are whole setting-out steps, so equal shares can differ by one step.
-- A cut doesn't fit if its fixed widths, plus a centimetre for each share, exceed its room, or if a share's exact width is less than one step. Its land is then left whole and reported. Land that fixed widths leave over is reported too.
+- Lengths are whole centimetres, and shares are dealt out in setting-out steps, so equal shares can differ.
+- A cut doesn't fit if its fixed widths, plus a centimetre for each share, exceed its room, or if a share's exact width is less than one step. Its land is then left whole and reported. Land that's left over by a cut with only fixed widths is reported too.
 - A piece of road has a width if it lies wholly within a rectangle that's all road, in any number of pieces, and is at least that wide each way. It passes the width check if it has the general road width, or is a lane.
 - A junction is one unbroken stretch of one side of a piece of road, or of the entrance, that lies along road and is at least the junction width long. It may run along several pieces, and joins that piece, or the entrance, to each of them, both ways. A corner never joins. A road is connected just when a chain of junctions leads to it from the entrance.
 - A piece that's narrower than a junction or any class's road has to be, General's included, is measured with the road that adjoins it, for its label in the plan and for the entrances that are offered. One that fails is told the width of the widest rectangle of road that holds it, and the least width at which it would pass.
@@ -33,8 +33,8 @@ The brief is in SPEC.md. Where that's silent, this is what was decided.
 - Every side that touches a road, even one that's cut off or too narrow, keeps at least the front margin.
 - A plot without access has no land for building. One that fails another check keeps its own figure in the schedule and the CSV, but the total left for building counts only plots that pass. The schedule and the sheet say how much is left out. Both totals are exact until they're rounded down, so they can be a little over the sum of the rounded column.
 - "Open space" is checked in both senses: the margins on each plot, and the parks' part of the whole site. A park counts if it's wide enough by itself, and either has a plot's frontage or shares an edge of at least the least park width with one park that counts, and so on down a chain. A corner never does. A park that counts by a chain has no way in drawn. If the first park's road is too narrow, only that park is told so.
-- A branch that's turned keeps its rectangle, so its shares stretch to fit. Land that's left over isn't turned or mirrored with the parts, and stays at the south or east. The odd steps of shares are dealt out afresh, so a part may gain or lose one.
-- Giving a share a fixed width takes that of its narrowest copy, which may leave a few steps over. It takes one step less if its cut wouldn't otherwise fit, which never happens at 1 cm.
+- A branch that's turned keeps its rectangle, so its shares stretch to fit. Land that's left over isn't turned or mirrored with the parts, and stays at the south or east. The odd steps and centimetres of shares are dealt out afresh, so a part may gain or lose a little.
+- Giving a share a fixed width takes that of its narrowest copy, which may leave some land over. It takes one step less if its cut wouldn't otherwise fit, which never happens at 1 cm.
 - The entrance stays where it is when roads move, and the requirements carry over when you start from an example. A trial or a file keeps its own, is judged by them, and brings them back when it's opened. The page says so if they differ from yours.
 - Opening an example, a file or a trial first keeps the layout that was open as a trial, unless it's kept already or is an example that hasn't been changed.
 - If the layout or the trials that the browser has kept can't be read, the page says so and goes on without them. At the next save, their text is set aside in the browser's storage, under "layout.unread" or "trials.unread".
@@ -44,13 +44,10 @@ The brief is in SPEC.md. Where that's silent, this is what was decided.
 ### The setting-out step
 
 - The step is 1, 5, 10, 25 or 50 cm, and starts at 1 cm, where every answer is what it was before there were steps.
-- Each share is a whole number of steps, whatever its use, and in a branch too. Going from the north or west, each running total of the shares' exact widths is rounded down to whole steps, and a share gets the difference from the total before it. So it's less than one step from its exact width. Fixed widths aren't rounded, and aren't in the totals.
+- Each share but a cut's last is a whole number of steps, whatever its use, and in a branch too. Going from the north or west, each running total of the shares' exact widths is rounded down to whole steps, and a share gets the difference from the total before it. So it's less than one step from its exact width. Fixed widths aren't rounded, and aren't in the totals.
+- A cut's last share also takes the odd centimetres, so a cut with shares leaves nothing over. The last is the southmost or eastmost, counting copies, even if fixed widths follow it. It too is less than one step from its exact width.
+- A cut with a share that's too narrow for a step doesn't fit, and is told the least that would make it fit. This goes by each part's exact width, and not by where the rounding falls, so a mirror never changes whether a cut fits. Shares of 60 and 40 need 1.25 m at 50 cm, just as 3 and 2 do.
 - The step is a requirement, so it carries over to examples and stays with trials and files. Changing it is one undo. Whatever was saved without one has 1 cm, and a file with any other step is refused. The sheet gives it if it's above 1 cm.
-
-The ticket on steps left two cases open. The owner may want them otherwise.
-
-- **What the fixed widths leave may not be whole steps.** The last total is rounded down like the rest, so a strip of less than a step is left over at the south or east. It's reported as any land that's left over is, and its reason names the step. It's real land, so it can come between a plot and its road, or between two roads.
-- **A share may be too narrow for a step.** No piece can have a width of nothing, so that cut doesn't fit, and is told the least that would make it fit. This goes by each part's exact width, and not by where the rounding falls, so a mirror never changes whether a cut fits. Shares of 60 and 40 need 1.25 m at 50 cm, just as 3 and 2 do.
 
 ### Classes, lanes and shares
 
@@ -77,7 +74,8 @@ The names in brackets are the files that have the claims, in site/src/rules/ or 
 
 - **The pieces cover the site exactly.** Every square centimetre of it is in one piece, and nothing outside it is in any, even if some cuts don't fit (cutting, survey).
 - **The pieces are those that the outline asks for.** In a cut that fits, each part gets one strip for each of its copies, in order from north to south or west to east. Each piece has the use and class that the outline gives it (widths, cutting). That pieces are numbered in the outline's order is only tested.
-- **In a cut that fits, a fixed width is met exactly, and a share is whole steps, less than one from its exact width.** Each running total of the shares is the exact one, rounded down to the layout's own step. A cut that has shares leaves less than a step over, and so nothing at 1 cm (widths, cutting, survey).
+- **In a cut that fits, a fixed width is met exactly, and a share is less than one step from its exact width.** Each share but the last is whole steps, and the running total after it is the exact one, rounded down to the layout's own step (widths, cutting, survey).
+- **A cut that fits and has a share leaves no land over** (widths, cutting, survey).
 - **A cut is marked just when it doesn't fit,** with the least extra room that would make it fit. The cuts inside it aren't looked at (widths, cutting).
 
 ### Roads
@@ -91,7 +89,7 @@ The names in brackets are the files that have the claims, in site/src/rules/ or 
 - **A plot has access just when enough of one side lies, unbroken, along usable road. A corner never counts.** A usable road is connected, passes the width check and is wide enough for the plot's class. The roads that lead to it may be narrower. A park's access goes by the general figures, so a lane gives it none (geometry, access, survey).
 - **A plot's front is the shortest side that has enough frontage,** and its frontage is that side's longest stretch (access, survey). Which of two equal sides is the front is only tested.
 - **A plot passes just when it meets all of its own class's requirements:** access, the least and greatest area, and the building width inside its margins. Its road is blamed just when it would have had access if no road were too narrow (layout, survey).
-- **The land for building is all that a plot's margins leave, and no more.** Only a plot with access has any. It keeps at least the front margin from every road that shares an edge with it, even one that's cut off or too narrow. That doesn't cover a road behind a left-over strip, however thin the strip is (margins, survey).
+- **The land for building is all that a plot's margins leave, and no more.** Only a plot with access has any. It keeps at least the front margin from every road that shares an edge with it, even one that's cut off or too narrow. That doesn't cover a road behind a strip that fixed widths leave over, however thin the strip is (margins, survey).
 - **A park counts just when it's wide enough, and has access or is linked to a park that has.** The link is a chain of parks that are wide enough, each sharing an edge of at least the least park width with the one before (parks, chains, survey).
 
 ### Checks and totals
@@ -112,7 +110,7 @@ The limits on an outline's size, and that its ids differ, are checked on every e
 
 - **Edits,** on outlines that are drawn at random. A turn or a mirror of each branch is compared with turning or reflecting its pieces. A move, a split, a deletion and a change to one field are compared with a plain model, so each other part has to keep its name, width, copies, class and contents. So is choosing a class. Drawn series of changes to the classes show that only a deletion changes a plot's class. Adding a part, and what a new class copies or a name is refused for, are tested on examples.
 - **On the same drawn layouts:** a part's rectangles, the way in to a plot, the openings for the entrance, setting a width by its grip, fixing a share's width, the CSV, and that a saved layout reads back.
-- **With a step above 1 cm,** the drawn layouts test a part's rectangles, separating and duplicating, setting a width by its grip, and fixing a share's width. Drawn cuts are compared with a model of the running totals, and at 1 cm with the division as it was before there were steps. setting_out.tests follows the step through the page, the CSV, the sheet, trials and files.
+- **With a step above 1 cm,** the drawn layouts test a part's rectangles, separating and duplicating, setting a width by its grip, and fixing a share's width. Drawn cuts are compared with a model of the running totals and the odd centimetres, and at 1 cm with the division as it was before there were steps. setting_out.tests follows the step through the page, the CSV, the sheet, trials and files.
 - **On tiny drawn layouts,** a slow model that visits every square centimetre gives the same widths, connected roads, fronts and parks as the survey, and with drawn classes, the same lanes, widths needed and roads behind lanes. It also checks that the centre lines and the way in follow the junctions. What the reasons say of the roads beside a piece is tested on those layouts too.
 - **The page:** its wording, the drawing, dragging, undo, saving, trials and the sheet. Page tests read the figures, lists and shapes back, and compare them with known answers. Those in reading.tests use a layout that fails all ten checks of a layout without classes, and those in colony.tests use a colony with EWS plots on a lane. The colours of the classes and of a failing road's label have only been looked at. Drawn sessions in two tabs check that opening a layout loses no work. The sheet has been printed to PDF by hand, but not on paper.
 

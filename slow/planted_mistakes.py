@@ -153,7 +153,10 @@ MISTAKES = [
 
     # The setting-out step.
     ("what rounding takes isn't carried", "rules/widths.stet",
-     "carry = due % (total_shares * step)", "carry = due % total_shares",
+     "carry = due % (total_shares * unit)", "carry = due % total_shares",
+     claim("rules/widths.stet", "divide")),
+    ("the odd centimetres are left over if a fixed width comes last", "rules/widths.stet",
+     "unit = if shares_left == 0 {", "unit = if at == widths.size - 1 {",
      claim("rules/widths.stet", "divide")),
     ("a cut is told too little for its narrowest share", "rules/widths.stet",
      "(step * total_shares).ceil_div(fewest)", "step * total_shares / fewest",

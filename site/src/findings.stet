@@ -93,9 +93,6 @@ pub fn explain_fault(fault: Fault, parcel: Parcel, parcels: [Parcel], layout: La
       short_by = if parcel.piece.land is :uncut(centimetres) { centimetres } else { 0 }
       "Its parts need {metres(short_by)} m more than it has."
     }
-    :left_over if is_left_by_shares(parcel, layout) => {
-      "{dimensions(rect)} m is left over, since shares are whole steps of {required.step_cm} cm. Give it to a part of fixed width, or choose a smaller step."
-    }
     :left_over => "{dimensions(rect)} m is left over. Add a part, or give one a share of the rest."
     :cut_off | :no_access if touches_only_a_corner(parcel, parcels) => {
       "It meets a connected road at a corner, which doesn't count."
@@ -136,12 +133,6 @@ pub fn explain_fault(fault: Fault, parcel: Parcel, parcels: [Parcel], layout: La
       "Its margins leave {left}, and a building needs {metres(rules.building_width.units)} m each way."
     }
   }
-}
-
-// Shares take all of their cut's room, except what's too little for a step.
-fn is_left_by_shares(left_over: Parcel, layout: Layout) -> Bool {
-  branch = layout.outline.find(left_over.piece.part) else panic("every piece comes from a part")
-  branch.children().any(part => part.width is :shares(_))
 }
 
 // Two pieces may meet at a corner though the roads that they're part of share an edge.

@@ -105,15 +105,11 @@ test "a share that's fixed takes its narrowest stepped width, and the rest is le
   ]
 }
 
-test "less than a step is left over where the room isn't whole steps, and its reason says so" {
+test "the last copy takes the odd centimetres where the room isn't whole steps" {
   tab = opened(street([plot(:fixed(6.37)), plot(copies: 6)]))
   choose_step(tab, 25)
-  expect widths_drawn(tab) == "637 725 725 725 725 725 725"
-  expect drawn(tab, ".unassigned") == "4987 0 13 1500" and figures_shown(tab)[0] == "7 of 7"
-  expect checks_unmet(tab) == [
-    "No land is left over",
-    "Row: 0.13 × 15 m is left over, since shares are whole steps of 25 cm. Give it to a part of fixed width, or choose a smaller step.",
-  ]
+  expect widths_drawn(tab) == "637 725 725 725 725 725 738"
+  expect figures_shown(tab)[0] == "7 of 7" and checks_unmet(tab).is_empty()
 
   click_piece(tab, "Plot 1")
   enter(tab, "Width", "6.5")

@@ -5,8 +5,7 @@ import ./outline { Cut, Direction, Part, PartId, Use, gives_only }
 import ./widths { Step, Width }
 
 // Land that the outline fails to assign is still a piece, so that it's drawn and reported. It's
-// `left_over` after fixed widths or whole steps, or `uncut` if its cut needs `short_by` more
-// centimetres.
+// `left_over` after fixed widths, or `uncut` if its cut needs `short_by` more centimetres.
 pub type Land = used(Use) | left_over | uncut(short_by: Int)
 
 // `part` is the leaf that the piece comes from, or else the branch that's at fault.
@@ -48,6 +47,10 @@ fn repeated_indexes(parts: [Part]) -> List<Size> {
 pub fn repeated_widths(cut: Cut) -> List<Width> {
   claim result.size == repeated_indexes(cut.parts).size
   claim every at, index in repeated_indexes(cut.parts) { result[at] == cut.parts[index].width }
+  claim if cut.parts.any(part => part.width is :shares(_)) {
+    result.sum(width => width.share_count()) > 0
+  }
+
   claim result.sum(width => width.fixed_cm()) + result.sum(width => width.share_count())
     == cut.parts.sum(part => part.copies * least_for(part.width))
 

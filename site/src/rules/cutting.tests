@@ -41,12 +41,9 @@ test "a share is whole steps whatever it's for, and a branch deals out its own s
   ]
 }
 
-test "what whole steps don't reach is left over, at the end of the cut" {
-  expect shapes(across([plot(), road(:fixed(9.2))]), step: 50) == [
-    (:used(:plot), rect_at(0, 0, 4000, 2950)),
-    (:used(:road), rect_at(0, 2950, 4000, 920)),
-    (:left_over, rect_at(0, 3870, 4000, 30)),
-  ]
+test "what whole steps don't reach goes to the last share, wherever it stands in the cut" {
+  expect shapes(across([plot(), road(:fixed(9.2))]), step: 50)
+    == [(:used(:plot), rect_at(0, 0, 4000, 2980)), (:used(:road), rect_at(0, 2980, 4000, 920))]
 }
 
 test "a cut whose shares are narrower than a step doesn't fit" {

@@ -4,7 +4,7 @@ import ./lengths { Length }
 
 pub type Shares = Int where 1 <= it <= 99
 
-// The setting-out step, in centimetres. Each share's width is a whole number of them.
+// The setting-out step, in centimetres. Each share but a cut's last is a whole number of them.
 pub type Step = Int where it is 1 | 5 | 10 | 25 | 50
 pub const steps: List<Step> = [1, 5, 10, 25, 50]
 
@@ -37,8 +37,8 @@ pub fn room_needed(widths: [Width], step: Step) -> Int {
   fixed + max(total_shares, (step * total_shares).ceil_div(fewest))
 }
 
-// Returns each part's width in centimetres, or none if they don't fit. Some of the room may be left
-// over, though less than a step if any part has shares.
+// Returns each part's width in centimetres, or none if they don't fit. Room is left over only if
+// no part has shares.
 pub fn divide(room: Int, widths: [Width], step: Step) -> List<Int>? {
   spec all_fixed = widths.sum(width => width.fixed_cm())
   spec all_shares = widths.sum(width => width.share_count())
@@ -46,18 +46,23 @@ pub fn divide(room: Int, widths: [Width], step: Step) -> List<Int>? {
   claim if step == 1 { (result is none) == (all_fixed + all_shares > room) }
   claim if result is some(sizes) {
     sizes.size == widths.size
-      and (if all_shares > 0 {
-        room - step < sizes.sum() <= room
-      } else {
-        sizes.sum() == all_fixed
-      })
+      and sizes.sum() == (if all_shares > 0 { room } else { all_fixed })
       and every i, width in widths { is_due(sizes[i], width, room - all_fixed, all_shares, step) }
   }
 
-  // After each part, the shares so far add up to their exact total, rounded down to whole steps.
-  claim if result is some(sizes) and all_shares > 0 {
+  // Each share but the last is whole steps.
+  claim if result is some(sizes) {
+    every i, width in widths {
+      if width is :shares(_) and has_shares_from(i + 1, widths) { sizes[i] % step == 0 }
+    }
+  }
+
+  // Until the last share, those so far add up to their exact total, rounded down to whole steps.
+  claim if result is some(sizes) {
     every end in 0..=widths.size {
-      is_rounded_total(sizes[..end].sum(), widths[..end], room - all_fixed, all_shares, step)
+      if has_shares_from(end, widths) {
+        is_rounded_total(sizes[..end].sum(), widths[..end], room - all_fixed, all_shares, step)
+      }
     }
   }
 
@@ -68,7 +73,7 @@ pub fn divide(room: Int, widths: [Width], step: Step) -> List<Int>? {
   prove fits(room, widths, step)
 
   // What rounding takes from one part is carried to the next, so that no step is lost.
-  var sizes = List<Int>(), carry = 0
+  var sizes = List<Int>(), carry = 0, shares_left = total_shares
   for at, width in widths {
     spec fixed_so_far = widths[..at].sum(done => done.fixed_cm())
     spec shares_so_far = widths[..at].sum(done => done.share_count())
@@ -78,8 +83,14 @@ pub fn divide(room: Int, widths: [Width], step: Step) -> List<Int>? {
     invariant (sizes.sum() - fixed_so_far) * total_shares + carry == remainder * shares_so_far
     invariant every i in 0..at { is_due(sizes[i], widths[i], remainder, total_shares, step) }
 
-    invariant if total_shares > 0 {
-      every end in 0..=at {
+    invariant shares_left == total_shares - shares_so_far
+    invariant if shares_left == 0 { carry == 0 }
+    invariant every i in 0..at {
+      if widths[i] is :shares(_) and has_shares_from(i + 1, widths) { sizes[i] % step == 0 }
+    }
+
+    invariant every end in 0..=at {
+      if has_shares_from(end, widths) {
         is_rounded_total(sizes[..end].sum(), widths[..end], remainder, total_shares, step)
       }
     }
@@ -88,10 +99,12 @@ pub fn divide(room: Int, widths: [Width], step: Step) -> List<Int>? {
       :fixed(length) => sizes.push(length.units)
       :shares(count) => {
         due = remainder * count + carry
-        prove due >= total_shares * step
-        prove due / (total_shares * step) >= 1
-        sizes.push(due / (total_shares * step) * step)
-        carry = due % (total_shares * step)
+        shares_left -= count
+
+        // The last share takes the odd centimetres too.
+        unit = if shares_left == 0 { 1 } else { step }
+        sizes.push(due / (total_shares * unit) * unit)
+        carry = due % (total_shares * unit)
       }
     }
   }
@@ -108,6 +121,12 @@ pub spec fn fits(room: Int, widths: [Width], step: Step) -> Bool {
   }
 }
 
+// Whether the parts before `start` have only some of the shares.
+spec fn has_shares_from(start: Int, widths: [Width]) -> Bool {
+  0 <= start <= widths.size
+    and widths[..start].sum(width => width.share_count()) < widths.sum(width => width.share_count())
+}
+
 // Whether `total` is these fixed widths, and the most whole steps that these shares are worth.
 spec fn is_rounded_total(
   total: Int,
@@ -121,11 +140,10 @@ spec fn is_rounded_total(
   dealt % step == 0 and dealt * all_shares <= remainder * shares < (dealt + step) * all_shares
 }
 
-// A fixed width is met exactly. A share is whole steps, and less than one from its exact width.
+// A fixed width is met exactly. A share is less than one step from its exact width.
 spec fn is_due(size: Int, width: Width, remainder: Int, all_shares: Int, step: Step) -> Bool {
   size > 0 and match width {
     :fixed(length) => size == length.units
-    :shares(count) =>
-      size % step == 0 and (size * all_shares - remainder * count).abs() < all_shares * step
+    :shares(count) => (size * all_shares - remainder * count).abs() < all_shares * step
   }
 }

@@ -33,7 +33,7 @@ test "a fixed width isn't rounded, and is left out of the running total" {
 test "each part needs a step, however many shares it has and wherever it stands" {
   row = each([Width.shares(60), Width.shares(40)], [Width.shares(2), Width.shares(3)])
   expect room_needed(row, 50) == 125 and divide(124, row, 50) is none
-  expect divide(125, row, 50) == some([50, 50])
+  expect divide(125, row, 50) == some([50, 75])
 }
 
 // The division as it was before there were steps.
@@ -56,7 +56,7 @@ fn in_centimetres(room: Int, widths: [Width]) -> List<Int>? {
   sizes
 }
 
-// The division in the ticket's words, by running totals.
+// The division in the tickets' words: by running totals, and then the odd centimetres.
 fn by_totals(room: Int, widths: [Width], step: Step) -> List<Int> {
   remainder = room - widths.sum(width => width.fixed_cm())
   all = widths.sum(width => width.share_count())
@@ -65,7 +65,12 @@ fn by_totals(room: Int, widths: [Width], step: Step) -> List<Int> {
     exact - exact % step
   })
 
-  List.filled_by(widths.size, at => widths[at].fixed_cm() + totals[at + 1] - totals[at])
+  var sizes = List.filled_by(widths.size, at => widths[at].fixed_cm() + totals[at + 1] - totals[at])
+  if widths.find_last_where(width => width is :shares(_)) is some(last) {
+    sizes[last] += remainder % step
+  }
+
+  sizes
 }
 
 type Spare = Int where -300 <= it <= 20_000
@@ -79,7 +84,7 @@ test "at 1 cm, a length is divided as it was before there were steps" (
   expect divide(least + spare, widths, 1) == in_centimetres(least + spare, widths)
 }
 
-test "each share is the difference of two rounded totals" (
+test "each share is the difference of two rounded totals, and the last has the odd centimetres" (
   widths: List<Width>,
   spare: Spare,
   step: Step,

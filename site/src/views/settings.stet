@@ -58,7 +58,10 @@ view StepChoice(step: Step) {
       for choice in steps { <option value="{choice}">"{choice} cm"</option> }
     </select>
   </label>
-  <p class="note">"Each share's width is a whole number of steps. Fixed widths aren't rounded."</p>
+  <p class="note">
+    "Each share's width is a whole number of steps, but a cut's last share also takes the odd "
+    "centimetres. Fixed widths aren't rounded."
+  </p>
 }
 
 fn kind_of_plot(required: Requirements) -> Str {
