@@ -1,6 +1,7 @@
 // Ctrl+Z and Ctrl+Shift+Z, wherever the cursor is.
-import test_tabs { open_tab, role }
-import ./driving { drawn, enter, figures_shown, select }
+import random
+import test_tabs { BrowserTab, css, open_tab, role }
+import ./driving { add_class, drawn, enter, figures_shown, select }
 
 with test_tabs
 
@@ -38,4 +39,103 @@ test "an entry that's taken back in its own field takes its figures with it" {
   enter(tab, "Width", "15")
   tab.press("ctrl+z")
   expect tab.value("Width") == "12" and figures_shown(tab)[1] == "5,871 m²"
+}
+
+// Every field that shows while Main Road is selected, and there's a class.
+const fields: List<Text> = [
+  "Title of the layout", "Name", "Width", "Copies", "West to east", "North to south",
+  "From the west", "Entrance width", "Frontage", "Plot area", "Building width", "Front margin",
+  "Rear margin", "Side margin", "Road width", "Junction width", "Open space", "Park width",
+  "Name of EWS", "EWS frontage", "EWS least area", "EWS greatest area", "EWS building width",
+  "EWS road width", "EWS front margin", "EWS rear margin", "EWS side margin", "EWS required share",
+  "Name of a new class",
+]
+
+fn with_every_field() -> BrowserTab {
+  tab = open_tab("/")
+  select(tab, "Main Road")
+  add_class(tab, "EWS")
+  tab
+}
+
+fn saved(tab: BrowserTab) -> Text { tab.stored(:local, "layout") else "" }
+
+test "in every field, Ctrl+Z takes back its typing first, and then the keys undo and redo" {
+  set_time_limit(240s)
+  tab = with_every_field()
+  expect tab.count(css("input:not([type=file])")) == fields.size
+  before = saved(tab)
+  enter(tab, "Frontage", "7")
+  after = saved(tab)
+  for field in fields {
+    entered = tab.value(field)
+    tab.type(field, "5")
+    tab.press("ctrl+z")
+    expect tab.value(field) == entered and saved(tab) == after
+    tab.press("ctrl+z")
+    expect tab.value("Frontage") == "6" and saved(tab) == before
+    tab.press("ctrl+shift+z")
+    expect tab.value("Frontage") == "7" and saved(tab) == after and tab.is_focused(field)
+  }
+}
+
+const some_fields: List<Text> = [
+  "Title of the layout",
+  "Name",
+  "Width",
+  "Frontage",
+  "EWS least area",
+]
+
+fn state_of(tab: BrowserTab) -> (Text, List<Text>) {
+  (saved(tab), some_fields.map(field => tab.value(field)))
+}
+
+test "through any entries and keys, the page goes back and forth by one change at a time" {
+  set_time_limit(240s)
+  var rng = random.new(each(0..3))
+  tab = with_every_field()
+  var states = List.filled(1, state_of(tab)), at = 0
+  for number in 20..45 {
+    field = some_fields[rng.below(some_fields.size)]
+    match rng.below(6) {
+      0 | 1 => {
+        enter(tab, field, "{number}")
+        states.truncate(at + 1)
+        states.push(state_of(tab))
+        at += 1
+      }
+      2 => {
+        tab.type(field, "{number}")
+        tab.press("ctrl+z")
+      }
+      3 | 4 if at > 0 => {
+        tab.press_in(field, "ctrl+z")
+        at -= 1
+      }
+      else => {
+        tab.press_in(field, "ctrl+shift+z")
+        at = min(at + 1, states.size - 1)
+      }
+    }
+
+    expect state_of(tab) == states[at]
+  }
+}
+
+test "where there's nothing for the keys to undo or redo, no field changes" {
+  tab = open_tab("/")
+  enter(tab, "Title of the layout", "Mine")
+  match each("behind a dialog", "after another tab's change") {
+    "behind a dialog" => tab.click("Sheet")
+    else => {
+      tab.store(:local, "layout", saved(tab).replace("Main Road", "Gandhi Marg"))
+      tab.click(role(:tab, "Schedule"))
+    }
+  }
+
+  for key in ["ctrl+z", "ctrl+y", "ctrl+z", "ctrl+shift+z"] {
+    tab.press(key)
+    expect tab.value(css(".title")) == "Mine"
+  }
 }
