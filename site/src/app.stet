@@ -44,6 +44,10 @@ view Page() {
   fn press(key: KeyEvent) {
     if grips.is_dragging {
       if key.key == "Escape" { grips.cancel() }
+    } else if key.in_text_field and commands.undo_or_redo(key) is some(command) {
+      key.prevent_default()
+      if not entries.has_typing() { return commands.run(command) }
+      if command == :undo { entries.take_back_typing() }
     } else if @listener.press(key, commands.as_shortcuts(commands.available)) is some(command) {
       // A deletion selects the parent, which a key that's held would delete next.
       if key.repeat and command == :remove { return }

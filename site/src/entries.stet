@@ -1,7 +1,7 @@
-// A field reports what's typed only at Enter, or as the focus leaves it. One that's removed first
-// never does, so whatever may remove a field finishes its entry here.
+// Typing that isn't entered yet. A field reports it only at Enter, or as the focus leaves it.
 import browser
 
+// A field that's removed first never reports, so whatever may remove one finishes its entry here.
 pub fn finish() {
   document.query_selector("input:focus")?.blur()
   await next_draw()
@@ -12,4 +12,50 @@ task finish_on_leaving {
     await Window.wait_for(["pagehide"])
     await finish()
   }
+}
+
+// Whether the last key added a character. A number's value doesn't show a point at its end.
+var has_just_typed = false
+
+// Returns the field that has the cursor, and what it held before any typing that isn't entered yet.
+// Each field gives that as `data-entered`.
+fn focused_field() -> (HTMLInputElement, Text)? {
+  field = try document.query_selector("input:focus")?.as<HTMLInputElement>()
+  entered = try field.get_attribute("data-entered")
+
+  // A name from a file may have line breaks, which a field drops.
+  (field, entered.replace("\n", "").replace("\r", ""))
+}
+
+pub fn has_typing() -> Bool {
+  (field, entered) = focused_field() else return false
+  @has_just_typed or field.value != entered
+}
+
+pub action take_back_typing() {
+  overlap if running
+
+  (field, entered) = focused_field() else return
+  field.value = entered
+
+  // A field that's tied to a var has to pass this on.
+  _ = await field.dispatch_event(InputEvent("input", bubbles: true))
+}
+
+task follow_typing {
+  document.on_input(event => {
+    @has_just_typed = event.as<InputEvent>()?.input_type.starts_with("insert") else false
+  })
+
+  document.on_focusin(_ => @has_just_typed = false)
+  document.on_beforeinput(event => {
+    if event.input_type == "insertLineBreak" { @has_just_typed = false }
+
+    // The browser's own history runs through every field, whichever has the cursor, and knows
+    // nothing of what's been entered. Its menu's Undo can still take back typing.
+    if event.input_type.starts_with("history") { event.prevent_default() }
+    if event.input_type == "historyUndo" { take_back_typing() }
+  })
+
+  await until false
 }

@@ -139,3 +139,30 @@ test "where there's nothing for the keys to undo or redo, no field changes" {
     expect tab.value(css(".title")) == "Mine"
   }
 }
+
+test "typing that leaves a number as it was is still typing, until it's entered or deleted" {
+  (keys, is_typing) = each(
+    ("end .", true),
+    ("end . enter", false),
+    ("end 5 backspace", false),
+    ("end . tab shift+tab", false),
+  )
+  tab = open_tab("/")
+  select(tab, "Main Road")
+  enter(tab, "Width", "15")
+  for key in keys.words() { tab.press(key) }
+  tab.press("ctrl+z")
+  expect tab.value("Width") == if is_typing { "15" } else { "12" }
+}
+
+test "Ctrl+Shift+Z leaves typing alone, and a name that was taken back adds no class" {
+  tab = with_every_field()
+  tab.press("ctrl+z")
+  tab.type("Name of a new class", "LIG")
+  tab.click("Frontage")
+  tab.press_in("Name of a new class", "ctrl+shift+z")
+  expect tab.value("Name of a new class") == "LIG" and tab.count(css(".class-fields")) == 0
+  tab.press("ctrl+z")
+  tab.click("Add a class")
+  expect tab.value("Name of a new class") == "" and tab.count(css(".class-fields")) == 0
+}

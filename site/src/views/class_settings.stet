@@ -22,6 +22,7 @@ pub view ClassSettings() {
         aria-label="Name of a new class"
         placeholder="A name, such as EWS"
         value={edit @new_name}
+        data-entered=""
       />
       <button><Icon name={icons.plus}/>"Add a class"</button>
     </form>
@@ -42,6 +43,7 @@ view ClassFields(class: PlotClass) {
       <input
         aria-label="Name of {class.name}"
         value={name}
+        data-entered={name}
         on.change={_ = edit_classes(:rename(class.id, value))}
       />
       <button

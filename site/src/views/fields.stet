@@ -37,6 +37,7 @@ pub view NumberField<T: Owned + Copy>(
         step="any"
         aria-label={@name}
         value={shown}
+        data-entered={shown}
         on.change={take_entry(value)}
       />
       <span class="unit" aria-hidden="true">{unit}</span>

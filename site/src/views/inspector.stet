@@ -17,6 +17,7 @@ pub view Inspector(part: Part) {
         maxlength="40"
         placeholder={words.label_in(Part { ..part, name: "" }, session.layout.outline)}
         value={part.name}
+        data-entered={part.name}
         on.change={edit_part(part.id, :rename(value.trim()))}
       />
       <span class="muted size">{size_text()}</span>

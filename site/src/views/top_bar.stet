@@ -22,6 +22,7 @@ pub view TopBar() {
       placeholder="Untitled layout"
       maxlength="60"
       value={session.layout.title}
+      data-entered={session.layout.title}
       on.change={session.change(it => it.title = value.trim())}
     />
     <div class="tools">
