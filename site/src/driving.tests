@@ -60,3 +60,12 @@ pub fn step_shown(tab: BrowserTab) -> Text {
   tab.click(role(:tab, "Site and rules"))
   tab.value("Setting-out step")
 }
+
+// Lets something else fill Chromium's storage. The little that's left is less than any trial needs.
+pub fn fill_storage(tab: BrowserTab) {
+  make_room(tab)
+  used = tab.stored_keys(:local).sum(key => key.size + (tab.stored(:local, key) else "").size)
+  tab.store(:local, "filler", "x".repeat(5 * 1024 * 1024 - used - 300))
+}
+
+pub fn make_room(tab: BrowserTab) { tab.store(:local, "filler", none) }
