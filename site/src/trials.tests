@@ -1,6 +1,6 @@
 import random
-import test_tabs { BrowserTab, open_tab, role, wait }
-import ./driving { enter, open_file, select, start_from }
+import test_tabs { BrowserTab, css, open_tab, role, wait }
+import ./driving { enter, fill_storage, make_room, open_file, select, start_from }
 import ./rules/examples { Example }
 import ./rules/helpers { one_street }
 import ./rules/layout { Requirements }
@@ -43,7 +43,8 @@ fn open_something(tab: BrowserTab, choice: Int, number: Int) {
   another = stored_trials(tab).find_where(it => it != stored_layout(tab))
   match (choice, another) {
     (0, _) => open_file(tab, layout.as_json(Layout { ..one_street(), title: "File {number}" }))
-    (1, some(index)) => tab.click("Open trial {index + 1}")
+    (1, some(index)) if tab.is_enabled("Open trial {index + 1}") =>
+      tab.click("Open trial {index + 1}")
     else => start_from(tab, Example.all[number % Example.all.size].label)
   }
 }
@@ -62,6 +63,41 @@ test "whatever is opened, in either of two tabs, the work that it replaces outla
     expect stored.all(it => stored.count(other => other == it) == 1)
 
     // A notice covers the lowest trial until it fades.
+    wait(10s)
+  }
+}
+
+// Gives each question that's asked the same answer, and returns whether there was one.
+fn answer_with(tab: BrowserTab, answer: Str) -> Bool {
+  was_asked = tab.is_visible(answer)
+  while tab.is_visible(answer) { tab.click(answer) }
+  was_asked
+}
+
+test "as storage fills and empties, just what's stored is listed, and work is lost only by choice" {
+  set_time_limit(240s)
+  var rng = random.new(each(0..4)), given_up = List<Layout>()
+  tabs = [open_tab("/"), open_tab("/")]
+  for number in 0..8 {
+    change_something(tabs[rng.below(2)], rng.below(3), number)
+    has_room = rng.chance(0.3)
+    if has_room { make_room(tabs[0]) } else { fill_storage(tabs[0]) }
+
+    (before, trials_before) = (stored_layout(tabs[0]), stored_trials(tabs[0]))
+    (tab, answer) = (tabs[rng.below(2)], if rng.chance(0.5) { "Cancel" } else { "Open anyway" })
+    open_something(tab, rng.below(4), number)
+    if answer_with(tab, answer) {
+      expect not has_room and stored_trials(tab) == trials_before
+      if answer == "Cancel" { expect stored_layout(tab) == before } else { given_up.push(before) }
+    }
+
+    expect can_be_had_back(before, tab) or given_up.has(before)
+    for each_tab in tabs {
+      each_tab.click(role(:tab, "Trials"))
+      expect each_tab.texts(css(".trial h3")).reversed()
+        == List.filled_by(stored_trials(tab).size, at => "{at + 1}. {stored_trials(tab)[at].title}")
+    }
+
     wait(10s)
   }
 }
