@@ -5,11 +5,13 @@ import widgets/toasts
 import widgets/tooltips
 import ./commands { Command }
 import ./entries
+import ./session
 import ./views/grips
 import ./views/outline_pane { OutlinePane }
 import ./views/plan { Plan }
 import ./views/reports { Reports }
 import ./views/top_bar { TopBar }
+import ./views/unkept_work { UnkeptWork }
 
 const columns = [
   Pane { label: "Outline", size: 330, least: 300 },
@@ -62,6 +64,7 @@ view Page() {
     } else {
       <main><Columns/></main>
     }
+    if session.unkept_work is some(work) { <UnkeptWork work={work}/> }
     <toasts.ToastList/>
     <tooltips.Tooltips/>
   </div>

@@ -7,9 +7,9 @@ import ./rules/outline { numbered }
 import ./session
 import ./words
 
-pub fn save() {
-  text = json.pretty(as_json(session.layout))
-  Files.download(File([text], words.file_name(session.layout.title, "json")))
+pub fn save(layout: Layout) {
+  text = json.pretty(as_json(layout))
+  Files.download(File([text], words.file_name(layout.title, "json")))
 }
 
 pub action open(file: File) {

@@ -1,4 +1,5 @@
 // The layout that's being worked on, and all that follows from it.
+import json
 import storage
 import extra/undo
 import widgets/toasts
@@ -131,8 +132,47 @@ pub fn change(make_change: pure fn(edit Layout)) {
 // Ids mean something else in another layout, so the outline's rows start afresh when this changes.
 pub var layouts_opened = 0
 
-pub fn open(next: Layout) {
-  trials.keep_if_lost(@saved.value, next)
+// What another tab has saved since a save here failed. Until one succeeds, `saved` doesn't follow.
+var missed_text: Text? = none
+
+live other_tabs = storage.watch("layout", on.outside_change: hear_other_tab())
+
+fn hear_other_tab() {
+  @missed_text = if @saved.has_failed { Storage.get(:local, "layout") } else { none }
+
+  // The question was about work that may since have changed.
+  cancel_opening()
+}
+
+// The layouts that the next save would take the place of.
+fn work_at_stake() -> List<Layout> {
+  var all = List.filled(1, @saved.value)
+  if @missed_text is some(text) and Storage.get(:local, "layout") == text {
+    if json.try_decode<Layout>(text) is some(missed) { all.push(missed) }
+  }
+
+  all
+}
+
+// Work that can't be kept, while the planner is asked whether to open another layout over it.
+pub var unkept_work: Layout? = none
+
+pub fn open_anyway() { @unkept_work = none }
+
+pub fn cancel_opening() {
+  open.stop()
+  @unkept_work = none
+}
+
+pub action open(next: Layout) {
+  skip if running
+
+  for work in work_at_stake() {
+    if trials.keep_if_lost(work, next) { continue }
+    @unkept_work = work
+    await until @unkept_work is none
+  }
+
   if next.requirements != @saved.value.requirements {
     toasts.show("It has its own requirements, which replace those that you had.", kind: :warning)
   }

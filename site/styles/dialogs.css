@@ -1,4 +1,5 @@
 dialog.help { width: 36rem }
+.unkept-work h2 { overflow-wrap: anywhere }
 
 dialog.layout-sheet { width: 50rem; max-width: 96vw }
 .layout-sheet hgroup { flex: 1 1 20rem }

@@ -69,7 +69,7 @@ view FileButtons() {
     class="ghost"
     aria-label="Save"
     data-tip="Save this layout as a file"
-    on.click={files.save()}
+    on.click={files.save(session.layout)}
   >
     <Icon name={icons.save}/><span class="wide-only">"Save"</span>
   </button>
