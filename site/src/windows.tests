@@ -1,6 +1,7 @@
 // The page in windows of every shape, down to 360 px each way.
-import test_tabs { BrowserTab, css, open_blank_tab }
-import ./driving { click_piece, drawn, enter, select }
+import random
+import test_tabs { BrowserTab, css, open_blank_tab, role }
+import ./driving { add_class, click_piece, drawn, enter, select, start_from }
 
 with test_tabs
 
@@ -30,4 +31,65 @@ test "in a short or narrow window the plan can be read and used, and so can the 
   tab.click("Width")
   enter(tab, "Width", "14")
   expect drawn(tab, ".selected") == "7100 0 1400 11700" and not scrolls_sideways(tab)
+}
+
+// The corners of each of the page's three arrangements, and some windows that are drawn at random.
+fn many_windows() -> List<(Int, Int)> {
+  var rng = random.new(1)
+  [360, 640, 641, 1039, 1040].flat_map(width => [(width, 360), (width, 700)])
+    + List.filled_by(10, _ => (360 + rng.below(1200), 360 + rng.below(500)))
+}
+
+test "in any window a square site is 200 px wide, and lies clear of what's round it" {
+  set_time_limit(120s)
+  tab = window_of(1280, 800)
+
+  // These make the legend as long as it can be.
+  for number in 1..=6 { add_class(tab, "Middle income type {number}") }
+  enter(tab, "North to south", "156")
+  for (width, height) in many_windows() {
+    tab.resize(width, height)
+    site = tab.bounding_box(css("#plan .boundary"))
+    expect 200.0 <= site.width <= F64(width) and not scrolls_sideways(tab)
+    boxes = [site] + tab.bounding_boxes(css(".figures, .plan .legend, .details, .reports"))
+    expect boxes.all(box => boxes.count(other => other != box and other.overlaps(box)) == 0)
+  }
+}
+
+// Hovering scrolls to a control, and fails if it's covered.
+fn is_within_reach(tab: BrowserTab, control: Str) -> Bool {
+  tab.hover(control)
+  tab.bounding_box(control).overlaps(tab.bounding_box(css(".app")))
+}
+
+test "in the smallest windows, the first and last controls of each part can be reached" {
+  set_time_limit(180s)
+  tab = window_of(each(360, 641, 1040), 360)
+  select(tab, "Main Road")
+  for control in ["Title of the layout", "How it works", "Zoom in", "Delete", "Split lengthwise"] {
+    expect is_within_reach(tab, control)
+  }
+
+  for (report, control) in [
+    ("Schedule", "Download CSV"),
+    ("Site and rules", "Add a class"),
+    ("Trials", "Keep this layout as a trial"),
+  ] {
+    tab.click(role(:tab, report))
+    expect is_within_reach(tab, control)
+  }
+}
+
+test "where the page scrolls, the plan is in sight at first, and stays put as parts are selected" {
+  set_time_limit(120s)
+  (width, height) = each((844, 390), (360, 360), (1100, 500))
+  tab = window_of(width, height)
+  top = tab.bounding_box(css("main")).y
+  expect tab.bounding_box(css(".plan")).y == top
+  click_piece(tab, "Plot 54")
+  expect tab.bounding_box(css(".plan")).y == top
+  tab.press("alt+a")
+  tab.click("Undo")
+  start_from(tab, "A ring road round a park")
+  expect tab.bounding_box(css(".plan")).y == top
 }
