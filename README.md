@@ -42,6 +42,7 @@ The brief is in SPEC.md. Where that's silent, this is what was decided.
 - Trials lists only what's stored. The page says so if a trial can't be kept, deleted or put back.
 - If the layout or the trials that the browser has kept can't be read, the page says so and goes on without them. At the next save, their text is set aside in the browser's storage, under "layout.unread" or "trials.unread".
 - A file is refused if it has anything that the page doesn't know. A requirement that it leaves out gets the typical figure.
+- In any window of at least 360 px each way, the site's longer side is drawn at least 200 px long. So a site that's longer from north to south may be less than 200 px wide. In a short window the page scrolls, and selecting a part doesn't move it.
 - A site is at most 2,000 m each way. An outline has at most 12 levels, and 2,000 pieces counting its copies, but not the land that's left over beside them.
 
 ### The setting-out step
@@ -115,7 +116,7 @@ The limits on an outline's size, and that its ids differ, are checked on every e
 - **On the same drawn layouts:** a part's rectangles, the way in to a plot, the openings for the entrance, setting a width by its grip, fixing a share's width, the CSV, and that a saved layout reads back.
 - **With a step above 1 cm,** the drawn layouts test a part's rectangles, separating and duplicating, setting a width by its grip, and fixing a share's width. Drawn cuts are compared with a model of the running totals and the odd centimetres, and at 1 cm with the division as it was before there were steps. setting_out.tests follows the step through the page, the CSV, the sheet, trials and files.
 - **On tiny drawn layouts,** a slow model that visits every square centimetre gives the same widths, connected roads, fronts and parks as the survey, and with drawn classes, the same lanes, widths needed and roads behind lanes. It also checks that the centre lines and the way in follow the junctions. What the reasons say of the roads beside a piece is tested on those layouts too.
-- **The page:** its wording, the drawing, dragging, undo, saving, trials and the sheet. Page tests read the figures, lists and shapes back, and compare them with known answers. Those in reading.tests use a layout that fails all ten checks of a layout without classes, and those in colony.tests use a colony with EWS plots on a lane. The colours of the classes and of a failing road's label have only been looked at. The undo keys are tried in every field, and in drawn sessions against a plain list of states. Drawn sessions in two tabs, in which Chromium's storage is filled and emptied, check that Trials lists just what's stored, and that opening a layout loses no work unless that's agreed to. The sheet has been printed to PDF by hand, but not on paper.
+- **The page:** its wording, the drawing, dragging, undo, saving, trials and the sheet. Page tests read the figures, lists and shapes back, and compare them with known answers. Those in reading.tests use a layout that fails all ten checks of a layout without classes, and those in colony.tests use a colony with EWS plots on a lane. Those in windows.tests measure the plan in windows of many shapes. The colours of the classes and of a failing road's label have only been looked at. The undo keys are tried in every field, and in drawn sessions against a plain list of states. Drawn sessions in two tabs, in which Chromium's storage is filled and emptied, check that Trials lists just what's stored, and that opening a layout loses no work unless that's agreed to. The sheet has been printed to PDF by hand, but not on paper.
 
 slow/planted_mistakes.py plants mistakes one at a time in a clone of the last commit, and sees that a named claim or test catches each. It takes a few minutes, so the gate doesn't run it.
 

@@ -1,4 +1,5 @@
 // A page for trying housing layouts: an outline of cuts, the plan that it makes, and reports on it.
+import browser
 import extra/panes { Pane, Panes }
 import widgets/shortcuts
 import widgets/toasts
@@ -59,15 +60,24 @@ view Page() {
 
   <div class="app" on.keydown={press(event)}>
     <TopBar/>
-    if @is_narrow {
-      <main class="stacked"><Plan/><Reports has_outline/></main>
-    } else {
-      <main><Columns/></main>
-    }
+    if @is_narrow { <Stacked/> } else { <main><Columns/></main> }
     if session.unkept_work is some(work) { <UnkeptWork work={work}/> }
     <toasts.ToastList/>
     <tooltips.Tooltips/>
   </div>
+}
+
+view Stacked() {
+  // The outline scrolls to its selected row, and in a short window would take the page with it.
+  task hold_still {
+    restart on session.selected.id, session.layout.outline, session.layouts_opened
+
+    top = document.query_selector(".stacked")?.scroll_top else 0.0
+    _ = await Window.next_frame()
+    if document.query_selector(".stacked") is some(page) { page.scroll_top = top }
+  }
+
+  <main class="stacked"><Plan/><Reports has_outline/></main>
 }
 
 view Columns() {

@@ -13,7 +13,7 @@ fn window_of(width: Int, height: Int) -> BrowserTab {
 }
 
 fn scrolls_sideways(tab: BrowserTab) -> Bool {
-  ["html", "main", ".top-bar", ".plan", ".report"].any(
+  ["html", "main", ".top-bar", ".plan", ".details", ".report"].any(
     part => tab.overflows_horizontally(css(part))
   )
 }

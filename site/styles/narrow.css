@@ -1,13 +1,13 @@
 /* A phone or a tablet, where the plan is above the tabs. */
-.stacked { display: grid; grid-template: minmax(15rem, 57%) minmax(0, 1fr) / minmax(0, 1fr); overflow-y: auto }
-.stacked .reports { min-height: 14rem; border-top: 1px solid var(--border) }
+.stacked { display: grid; grid-template: minmax(min-content, 57%) minmax(14rem, 1fr) / minmax(0, 1fr); overflow-y: auto }
+.stacked .reports { border-top: 1px solid var(--border) }
 .stacked .reports > [role="tablist"] { gap: 0.9rem }
 .stacked .report:has(.outline) { padding: 0 }
 .stacked .outline { height: auto }
 .stacked .outline-tree { flex: none; max-height: 11rem }
 
 @media (min-width: 641px) {
-  .stacked .outline { display: grid; grid-template: auto auto auto minmax(0, 1fr) / 1fr 21rem; height: 100% }
+  .stacked .outline { display: grid; grid-template: auto auto auto minmax(0, 1fr) / 1fr minmax(0, 21rem); height: 100% }
   .stacked .outline > * { grid-column: 1 }
   .stacked .outline-tree { grid-row: 4; max-height: none }
   .stacked .outline > .inspector { grid-area: 1 / 2 / 5; align-content: start; border-top: 0 }
@@ -28,4 +28,5 @@
   .stacked .legend li:not(:has([data-class])) { display: none }
   .stacked .details { height: 5.75rem; gap: 0; padding: 0.25rem 0.75rem; font-size: 0.82rem }
   .stacked .details dl { flex-wrap: nowrap; gap: 0.9rem; white-space: nowrap }
+  .stacked .details dl > :last-child dd { white-space: normal }
 }

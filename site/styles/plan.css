@@ -1,8 +1,9 @@
 /* The middle of the page: the figures, the paper that the plan is on, and the legend. */
 .plan {
   display: grid;
-  grid-template: auto minmax(0, 1fr) auto auto / minmax(0, 1fr);
-  height: 100%;
+  /* 240px draws a site's longer side at least 200px. A window that's too short for that scrolls. */
+  grid-template: auto minmax(240px, 1fr) auto auto / minmax(0, 1fr);
+  min-height: 100%;
   background: var(--paper);
 }
 
