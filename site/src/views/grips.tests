@@ -1,4 +1,4 @@
-import test_tabs { BrowserTab, css, open_tab }
+import test_tabs { BrowserTab, css, open_blank_tab, open_tab }
 import ../driving { drawn, select }
 
 with test_tabs
@@ -38,4 +38,24 @@ test "a click on a grip changes nothing" {
   tab = pull_main_road(0.0)
   tab.pointer_up()
   expect tab.is_disabled("Undo") and tab.value("Name") == "Main Road"
+}
+
+fn touch_screen(width: Int, height: Int) -> BrowserTab {
+  tab = open_blank_tab()
+  tab.add_touch_screen()
+  tab.resize(width, height)
+  tab.visit("/")
+  tab
+}
+
+test "a finger drags a grip without zooming, as one step to undo" {
+  (width, height) = each((390, 800), (768, 1024), (1400, 900))
+  tab = touch_screen(width, height)
+  tab.tap(css("#plan [data-name='Main Road']"))
+  tab.finger_down(css("#plan"), 7200.0, 5850.0)
+  tab.finger_move(css("#plan"), 6000.0, 5850.0)
+  tab.finger_up()
+  expect tab.value("Width") == "36"
+  tab.tap("Undo")
+  expect tab.value("Width") == "12" and tab.is_disabled("Undo")
 }
