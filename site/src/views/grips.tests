@@ -1,5 +1,8 @@
 import test_tabs { BrowserTab, css, open_blank_tab, open_tab }
-import ../driving { drawn, select }
+import ../driving { drawn, open_file, select, start_from }
+import ../rules/helpers { small_site }
+import ../rules/layout { as_json }
+import ../rules/sketch { across, plot, road }
 
 with test_tabs
 
@@ -58,4 +61,73 @@ test "a finger drags a grip without zooming, as one step to undo" {
   expect tab.value("Width") == "36"
   tab.tap("Undo")
   expect tab.value("Width") == "12" and tab.is_disabled("Undo")
+}
+
+// Drags a grip 20 px outwards, and returns where its part then is and what its field says.
+fn after_drag(tab: BrowserTab, side: Side, by_finger: Bool) -> (Text, Text) {
+  (grip, frame) =
+    (tab.bounding_box(css(".grip.{side.name} circle")), tab.bounding_box(css(".paper")))
+  (x, y) = (grip.x + grip.width / 2.0 - frame.x, grip.y + grip.height / 2.0 - frame.y)
+  (to_x, to_y) = match side {
+    :north => (x, y - 20.0)
+    :east => (x + 20.0, y)
+    :south => (x, y + 20.0)
+    :west => (x - 20.0, y)
+  }
+
+  if by_finger {
+    tab.finger_down(css(".paper"), x.round(), y.round())
+    tab.finger_move(css(".paper"), to_x.round(), to_y.round())
+    tab.finger_up()
+  } else {
+    tab.point_at(css(".paper"), x.round(), y.round())
+    tab.pointer_down()
+    tab.point_at(css(".paper"), to_x.round(), to_y.round())
+    tab.pointer_up()
+  }
+
+  (drawn(tab, ".selected"), tab.value("Width"))
+}
+
+test "a finger does what the mouse does, on each side, at any zoom, and with typing in a field" {
+  set_time_limit(180s)
+  (zooms, has_typing) = each((0, false), (1, false), (0, true))
+  tab = touch_screen(1400, 900)
+  for _ in 0..zooms { tab.click("Zoom in") }
+  for side in Side.all {
+    // Both roads pass through the middle of the site, so their grips stay in sight.
+    if side is :north | :south {
+      open_file(tab, as_json(small_site(across([
+        plot(),
+        road(:fixed(9), name: "Main Road"),
+        plot(),
+      ]))))
+    } else {
+      start_from(tab, "A main road with cross streets")
+    }
+
+    select(tab, "Main Road")
+    before = (drawn(tab, ".selected"), tab.value("Width"))
+    results = [false, true].map(by_finger => {
+      if has_typing { tab.type("Name", "Gandhi Marg") }
+      result = after_drag(tab, side, by_finger)
+      expect result != before
+      tab.click("Undo")
+      if has_typing { tab.click("Undo") }
+      expect (drawn(tab, ".selected"), tab.value("Width")) == before
+      result
+    })
+
+    expect results[1] == results[0]
+  }
+}
+
+test "a finger that misses the grips still scrolls a short window" {
+  tab = touch_screen(844, 390)
+  tab.tap(css("#plan [data-name='Main Road']"))
+  top = tab.bounding_box(css(".plan")).y
+  tab.finger_down(css("#plan"), 3000.0, 10_000.0)
+  tab.finger_move(css("#plan"), 3000.0, 1000.0)
+  tab.finger_up()
+  expect tab.bounding_box(css(".plan")).y < top and tab.is_disabled("Undo")
 }
