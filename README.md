@@ -12,7 +12,7 @@ It's written in Stet, whose pages are experimental. It has only been tried in Ch
 ## Using it
 
 - **Outline.** Each branch cuts its rectangle across or lengthwise. Each of its parts has a fixed width or shares of what's left, and may have copies, as for a row of plots. Select a part to turn, mirror, split or resize it, and drag its row to move it, or press Alt, Shift and an arrow. Undo goes back 200 changes.
-- **Plan.** Click a plot to see its way in from the entrance, its frontage and what its margins leave, or step through a part's pieces with Next copy. Drag a grip to change a width, and click a faint arrow to move the entrance.
+- **Plan.** Click a plot to see its way in from the entrance, its frontage and what its margins leave, or step through a part's pieces with Next copy. Drag a grip, with the mouse or a finger, to change a width, and click a faint arrow to move the entrance.
 - **Checks** says what fails and why. **Schedule** lists the plots, and downloads them as CSV.
 - **Site and rules** has the site's size, its entrance, the setting-out step and the requirements. Those that it starts with are only typical, and aren't any one state's.
 - **Classes** of plot, such as EWS, are added at the foot of Site and rules. Then select a plot part or a branch, and choose its class.
@@ -116,7 +116,7 @@ The limits on an outline's size, and that its ids differ, are checked on every e
 - **On the same drawn layouts:** a part's rectangles, the way in to a plot, the openings for the entrance, setting a width by its grip, fixing a share's width, the CSV, and that a saved layout reads back.
 - **With a step above 1 cm,** the drawn layouts test a part's rectangles, separating and duplicating, setting a width by its grip, and fixing a share's width. Drawn cuts are compared with a model of the running totals and the odd centimetres, and at 1 cm with the division as it was before there were steps. setting_out.tests follows the step through the page, the CSV, the sheet, trials and files.
 - **On tiny drawn layouts,** a slow model that visits every square centimetre gives the same widths, connected roads, fronts and parks as the survey, and with drawn classes, the same lanes, widths needed and roads behind lanes. It also checks that the centre lines and the way in follow the junctions. What the reasons say of the roads beside a piece is tested on those layouts too.
-- **The page:** its wording, the drawing, dragging, undo, saving, trials and the sheet. Page tests read the figures, lists and shapes back, and compare them with known answers. Those in reading.tests use a layout that fails all ten checks of a layout without classes, and those in colony.tests use a colony with EWS plots on a lane. Those in windows.tests measure the plan in windows of many shapes. The colours of the classes and of a failing road's label have only been looked at. The undo keys are tried in every field, and in drawn sessions against a plain list of states. Drawn sessions in two tabs, in which Chromium's storage is filled and emptied, check that Trials lists just what's stored, and that opening a layout loses no work unless that's agreed to. The sheet has been printed to PDF by hand, but not on paper.
+- **The page:** its wording, the drawing, dragging, undo, saving, trials and the sheet. Page tests read the figures, lists and shapes back, and compare them with known answers. Those in reading.tests use a layout that fails all ten checks of a layout without classes, and those in colony.tests use a colony with EWS plots on a lane. A finger's drag is compared with the mouse's, by emulated touch and not on a real phone. Those in windows.tests measure the plan in windows of many shapes. The colours of the classes and of a failing road's label have only been looked at. The undo keys are tried in every field, and in drawn sessions against a plain list of states. Drawn sessions in two tabs, in which Chromium's storage is filled and emptied, check that Trials lists just what's stored, and that opening a layout loses no work unless that's agreed to. The sheet has been printed to PDF by hand, but not on paper.
 
 slow/planted_mistakes.py plants mistakes one at a time in a clone of the last commit, and sees that a named claim or test catches each. It takes a few minutes, so the gate doesn't run it.
 

@@ -67,10 +67,12 @@ view Handle(grip: Grip, rect: Rect) {
   size = lettering_for(session.layout.site())
   middle = on_edge(rect, grip.side, rect.along(grip.side).middle())
 
+  // Chromium ignores `touch-action` on a shape, and would take a finger's drag to scroll the page.
   <g
     role="presentation"
     class="grip {grip.side.name}"
     transform="translate({middle.x} {middle.y}) rotate({Int(grip.side) * 90})"
+    on.touchstart.prevent={}
     on.pointerdown={begin(grip, event)}
     on.pointermove={follow(event)}
     on.pointerup={finish()}

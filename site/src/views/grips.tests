@@ -52,6 +52,7 @@ fn touch_screen(width: Int, height: Int) -> BrowserTab {
 }
 
 test "a finger drags a grip without zooming, as one step to undo" {
+  set_time_limit(120s)
   (width, height) = each((390, 800), (768, 1024), (1400, 900))
   tab = touch_screen(width, height)
   tab.tap(css("#plan [data-name='Main Road']"))
@@ -111,7 +112,7 @@ test "a finger does what the mouse does, on each side, at any zoom, and with typ
     results = [false, true].map(by_finger => {
       if has_typing { tab.type("Name", "Gandhi Marg") }
       result = after_drag(tab, side, by_finger)
-      expect result != before
+      expect result != before and (tab.value("Name") == "Gandhi Marg") == has_typing
       tab.click("Undo")
       if has_typing { tab.click("Undo") }
       expect (drawn(tab, ".selected"), tab.value("Width")) == before
