@@ -27,9 +27,8 @@ The brief is in SPEC.md. Where that's silent, this is what was decided.
 - A piece of road has a width if it lies wholly within a rectangle that's all road, in any number of pieces, and is at least that wide each way. It passes the width check if it has the general road width, or is a lane.
 - A junction is one unbroken stretch of one side of a piece of road, or of the entrance, that lies along road and is at least the junction width long. It may run along several pieces, and joins that piece, or the entrance, to each of them, both ways. A corner never joins. A road is connected just when a chain of junctions leads to it from the entrance.
 - A piece that's narrower than a junction or any class's road has to be, General's included, is measured with the road that adjoins it, for its label in the plan and for the entrances that are offered. One that fails is told the width of the widest rectangle of road that holds it, and the least width at which it would pass.
-- Junctions have a limit: where both sides of a meeting are in pieces, none of which has such a stretch, there's no junction. So with a junction width of 6 m, two 4.5 m halves of a street don't join the two halves that carry on from them.
 - A road that fails the width check gives no frontage, to a plot or a park. Nor does a road to a plot whose class needs a wider one, or a lane to a park. One that would have had access but for that is told that its road is too narrow. Such a road can still be connected, and still leads on to other roads.
-- Frontage is one unbroken stretch of one side, though it may run along several pieces of connected road that are wide enough. If several sides have enough, the shortest is the front, and a tie goes to the first of north, east, south and west, even if another would leave more to build on.
+- Frontage is one unbroken stretch of one side, though it may run along several pieces of connected road that are wide enough. If several sides have enough, the shortest is the front, and a tie goes to the first of north, east, south and west.
 - Every side that touches a road, even one that's cut off or too narrow, keeps at least the front margin.
 - A plot without access has no land for building. One that fails another check keeps its own figure in the schedule and the CSV, but the total left for building counts only plots that pass. The schedule and the sheet say how much is left out. Both totals are exact until they're rounded down, so they can be a little over the sum of the rounded column.
 - "Open space" is checked in both senses: the margins on each plot, and the parks' part of the whole site. A park counts if it's wide enough by itself, and either has a plot's frontage or shares an edge of at least the least park width with one park that counts, and so on down a chain. A corner never does. A park that counts by a chain has no way in drawn. If the first park's road is too narrow, only that park is told so.
@@ -67,6 +66,18 @@ The brief is in SPEC.md. Where that's silent, this is what was decided.
 - In the outline, class names get only the room that a row's own name and width leave.
 - Each class has its own colour in the plan. A plot that fails is red as any other is, with its class's colour in one corner.
 - Where a check lists several pieces of the same name, each says how far its north-west corner is from the site's west and north sides.
+
+## Limits
+
+These follow from the rules above, and the owner has chosen to leave them. Check for them by eye.
+
+- **A lane behind a narrower lane passes.** Plots that need a 6 m lane may have a 4.5 m one as their only way in.
+- **Plots behind a narrow road or entrance pass.** If the only way to a 9 m street is a 4.5 m road, that road fails, but the street and its plots don't. An entrance need only have the junction width.
+- **A street in quarters may be called cut off.** Where both sides of a meeting are in pieces, none of which has a stretch of the junction width, there's no junction. So at 6 m, two 4.5 m halves of a street don't join the two halves that carry on from them.
+- **A tie for the front goes by the compass,** even if another side would leave more to build on. So turning a square plot's roads can change its land for building.
+- **A street may narrow at a jog.** Two 9 m streets that are out of line pass if they share the junction width, which is typically 4.5 m.
+- **The way in may be drawn along a lane or a failing road,** even if there's a way round by roads that suit the plot.
+- **A park in narrow strips counts for nothing.** Each piece of park has to be wide enough by itself, though a road in strips is measured as a whole.
 
 ## What's proved
 
