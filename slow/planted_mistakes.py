@@ -200,6 +200,23 @@ MISTAKES = [
     ("the sheet gives a plot's width as its frontage", "views/sheet.stet",
      'column("frontage"', 'column("width"',
      test("reading.tests", "its own line")),
+
+    # Keys, storage, windows and touch.
+    ("a field doesn't say what it has entered", "views/class_settings.stet",
+     "        data-entered={name}\n", "",
+     test("undo_keys.tests", "in every field")),
+    ("the browser keeps its own history", "entries.stet",
+     'starts_with("history")', 'starts_with("historyRedo")',
+     test("undo_keys.tests", "nothing for the keys")),
+    ("trials are listed as they were last written", "trials.stet",
+     "all = @kept.value.trials", "all = @writer.value.trials",
+     test("trials.tests", "as storage fills")),
+    ("a tab that failed to save overlooks another's work", "session.stet",
+     "if @saved.has_failed {", "if @saved.is_unreadable {",
+     test("full_storage.tests", "has failed to save")),
+    ("a selection scrolls the page", "app.stet",
+     "restart on session.selected.id, session.layout.outline,", "restart on",
+     test("windows.tests", "stays put")),
 ]
 
 
