@@ -32,14 +32,13 @@ pub fn has_typing() -> Bool {
   @has_just_typed or field.value != entered
 }
 
-pub action take_back_typing() {
-  overlap if running
-
+pub fn take_back_typing() {
   (field, entered) = focused_field() else return
   field.value = entered
+  @has_just_typed = false
 
-  // A field that's tied to a var has to pass this on.
-  _ = await field.dispatch_event(InputEvent("input", bubbles: true))
+  // A field that keeps its typing in a var has an id, and hears of this as a change.
+  if not field.id.is_empty() { Window.report_change(field.id) }
 }
 
 task follow_typing {

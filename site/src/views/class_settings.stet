@@ -19,10 +19,12 @@ pub view ClassSettings() {
   if all.size < max_classes {
     <form class="class-title" on.submit={add()}>
       <input
+        id="new-class"
         aria-label="Name of a new class"
         placeholder="A name, such as EWS"
         value={edit @new_name}
         data-entered=""
+        on.change={@new_name = value}
       />
       <button><Icon name={icons.plus}/>"Add a class"</button>
     </form>
