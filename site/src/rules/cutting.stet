@@ -218,6 +218,7 @@ pub fn pieces(part: Part, rect: Rect, step: Step) -> List<Piece> {
       found.count(piece => piece.rect.has(x, y)) == made[..at].count(done => done.rect.has(x, y))
     }
 
+    // The pieces so far are just those that are due in the strips so far.
     invariant every piece in found {
       any done in made[..at] { is_due_in(piece, part.id, cut, done, step) }
     }
