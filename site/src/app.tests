@@ -1,5 +1,5 @@
 import test_tabs { css, open_tab, role }
-import ./driving { click_piece, enter, figures_shown, select, start_from }
+import ./driving { click_piece, drawn, enter, figures_shown, select, start_from }
 
 with test_tabs
 
@@ -57,6 +57,20 @@ test "a layout is built from an uncut site until it meets every requirement" {
 
   // On 90 × 60 m, ten plots of 9 × 25.5 face the park across a 9 m road. Each has 7 × 21 to build.
   expect figures_shown(tab) == ["10 of 10", "1,470 m²", "42.5%", "15.0%"]
+  expect tab.is_visible("This layout meets every requirement.")
+}
+
+test "a new row and a new road are made to suit the requirements" {
+  tab = open_tab("/")
+  tab.click(role(:tab, "Site and rules"))
+  enter(tab, "Frontage", "12")
+  enter(tab, "Road width", "12")
+  start_from(tab, "An uncut site")
+  for part in ["row", "road", "park"] { tab.click("Add a {part}") }
+
+  expect drawn(tab, ".road") == "0 2400 9000 1200"
+  expect figures_shown(tab) == ["7 of 7", "1,482 m²", "40.0%", "20.0%"]
+  tab.click(role(:tab, "Checks"))
   expect tab.is_visible("This layout meets every requirement.")
 }
 

@@ -57,6 +57,15 @@ test "a saved file opens as it was, and opening it can be undone" {
   expect figures_shown(tab)[0] == "44 of 44"
 }
 
+test "the files of a layout that has no title are called Layout" {
+  tab = open_tab("/")
+  enter(tab, "Title of the layout", "")
+  tab.click("Save")
+  tab.click(role(:tab, "Schedule"))
+  tab.click("Download CSV")
+  expect tab.downloads().map(file => file.name) == ["Layout.json", "Layout.csv"]
+}
+
 test "a file that's damaged, repeats an id or is too large is refused" {
   tab = open_tab("/")
   tab.click("Save")

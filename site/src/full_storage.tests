@@ -50,6 +50,14 @@ test "the page asks before an example replaces work that can't be kept" {
   expect title(tab) == "New layout"
 }
 
+test "the question has a name for work that has no title" {
+  tab = open_tab("/")
+  enter(tab, "Title of the layout", "")
+  fill_storage(tab)
+  start_from(tab, "An uncut site")
+  expect tab.is_visible("“Untitled layout” can't be kept")
+}
+
 test "with room in storage, the page asks nothing and keeps the work" {
   tab = with_my_work()
   make_room(tab)

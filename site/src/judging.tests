@@ -5,7 +5,7 @@ import ./rules/helpers { street_of }
 import ./rules/layout { Entrance, Layout, Requirements, as_json }
 import ./rules/lengths { Length }
 import ./rules/outline { Part, numbered }
-import ./rules/sketch { across, lengthwise, park, road }
+import ./rules/sketch { across, lengthwise, park, plot, road }
 
 with test_tabs
 
@@ -54,6 +54,26 @@ test "halves that meet halves have no junction, and aren't told that they meet a
     "Road 3: It has no junction of 6 m or more with a connected road.",
     "Road 4: It has no junction of 6 m or more with a connected road.",
   ]
+}
+
+// Half of a site, with a row of this depth, a 9 m street and another row.
+fn half_with_street(depth: Length) -> Part {
+  row = [plot(copies: 3)]
+  across([lengthwise(row, :fixed(depth)), road(:fixed(9)), lengthwise(row)])
+}
+
+test "streets that are out of line are joined if they share just the junction width" {
+  tab = opened(Layout {
+    ..street_of(road()),
+    length: 54,
+    outline: numbered(lengthwise([half_with_street(15), half_with_street(19.5)])),
+  })
+
+  expect unmet(tab) == [] and figures_shown(tab)[..2] == ["12 of 12", "1,647 m²"]
+  tab.click(role(:tab, "Site and rules"))
+  enter(tab, "Junction width", "4.51")
+  expect figures_shown(tab)[..2] == ["6 of 12", "813 m²"]
+  expect reason_for(tab, "Road 2") == "It has no junction of 4.51 m or more with a connected road."
 }
 
 const narrow_road = "Its road is too narrow to give it access."

@@ -169,6 +169,52 @@ test "the eastmost share takes the odd centimetres, whichever a mirror puts ther
   expect figures_shown(tab)[0] == "4 of 4" and checks_unmet(tab).is_empty()
 }
 
+test "a share that's fixed gives up its odd centimetres, even if its last copy was picked" {
+  tab = opened(Layout { ..street(), width: 50.03 })
+  choose_step(tab, 50)
+  expect widths_of(tab, 7, 7) == "753"
+  click_piece(tab, "Plot 7")
+  tab.click("Fixed width")
+  expect tab.value("Width") == "7" and figures_shown(tab)[..2] == ["7 of 7", "367 m²"]
+  expect checks_unmet(tab) == [
+    "No land is left over",
+    "Row: 1.03 × 15 m is left over. Add a part, or give one a share of the rest.",
+  ]
+}
+
+fn with_two_plots() -> BrowserTab {
+  tab = opened(Layout { ..street([plot(), plot()]), width: 50.03 })
+  choose_step(tab, 50)
+  click_piece(tab, "Plot 2")
+  tab
+}
+
+test "a last share that's split passes its odd centimetres on to its last half" {
+  tab = with_two_plots()
+  tab.click("Split lengthwise")
+  expect widths_drawn(tab) == "2500 1250 1253"
+  expect figures_shown(tab)[..2] == ["3 of 3", "462 m²"] and checks_unmet(tab).is_empty()
+}
+
+test "a last share that's dragged leaves its odd centimetres to the share before it" {
+  tab = with_two_plots()
+  tab.point_at(css("#plan"), 2500.0, 750.0)
+  tab.pointer_down()
+  tab.point_at(css("#plan"), 2000.0, 750.0)
+  tab.pointer_up()
+  expect widths_drawn(tab) == "2003 3000" and checks_unmet(tab).is_empty()
+}
+
+test "a share that has no room is fixed at 9 m" {
+  tab = opened(street([plot(name: "Squeezed"), plot(:fixed(50))]))
+  expect checks_unmet(tab) == ["Every cut fits", "Row: Its parts need 0.01 m more than it has."]
+  select(tab, "Squeezed")
+  expect tab.texts(css(".inspector .size")) == ["No room"]
+  tab.click("Fixed width")
+  expect tab.value("Width") == "9"
+  expect checks_unmet(tab) == ["Every cut fits", "Row: Its parts need 9 m more than it has."]
+}
+
 test "a share that's too narrow for a step is reported, with what its cut needs" {
   tab = opened(street([plot(), plot(:fixed(49.7))]))
   expect widths_drawn(tab) == "30 4970"

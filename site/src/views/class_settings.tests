@@ -1,5 +1,5 @@
 import json
-import test_tabs { BrowserTab, css, role }
+import test_tabs { BrowserTab, css, open_tab, role }
 import ../driving { add_class, enter, figures_shown, open_file, opened, start_from, unmet }
 import ../rules/classes { PlotRules }
 import ../rules/helpers { colony, ews }
@@ -48,6 +48,25 @@ test "each of a class's fields sets its own figure, of its own class, as one und
   expect stored(tab) == expected
   for _ in 0..11 { tab.click("Undo") }
   expect stored(tab) == colony()
+}
+
+test "a new class copies the general figures but doesn't follow them, and each has its stored form" {
+  tab = open_tab("/")
+  tab.click(role(:tab, "Site and rules"))
+  enter(tab, "Frontage", "8")
+  enter(tab, "Side margin", "2")
+  add_class(tab, "LIG")
+  enter(tab, "Frontage", "10")
+  enter(tab, "Side margin", "1")
+  expect tab.value("LIG frontage") == "8" and tab.value("LIG side margin") == "2"
+  expect figures_shown(tab)[..2] == ["26 of 73", "2,348 m²"]
+  expect (tab.stored(:local, "layout") else "").cut_text(`"requirements":`).1
+    == `{"frontage":10.00,"plot_area":72,"building_width":4.00,`
+      + `"margins":{"front":3.00,"rear":1.50,"side":1.00},`
+      + `"open_space":10.0,"park_width":10.00,"road_width":9.00,"junction":4.50,`
+      + `"classes":[{"id":1,"name":"LIG","rules":{"frontage":8.00,"plot_area":72,`
+      + `"building_width":4.00,"road_width":9.00,"margins":{"front":3.00,"rear":1.50,"side":2.00}},`
+      + `"share":0.0,"share_by":"number"}],"step_cm":1}}`
 }
 
 test "a plot may have just the greatest area, and a blank sets none" {
