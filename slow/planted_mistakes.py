@@ -57,7 +57,7 @@ MISTAKES = [
      claim("rules/survey.stet", "measure")),
     ("survey passes on connected roads only", "rules/survey.stet",
      "roads = pieces.filter(piece => piece.is_used_as(:road)).map(piece => piece.rect)",
-     "roads = connected_rects(pieces, found, 0)",
+     "roads = connected_rects(pieces, all_facts, 0)",
      claim("rules/survey.stet", "parcels_of")),
     ("a side margin is too large", "rules/margins.stet",
      "{ @rear } else { @side }", "{ @rear } else { max(@side, @rear) }",
@@ -101,7 +101,7 @@ MISTAKES = [
 
     # Roads as they lie, and what can be used.
     ("a narrow road gives frontage", "rules/survey.stet",
-     "connected_rects(pieces, found, rules.road_width.units)", "connected_rects(pieces, found, 0)",
+     "connected_rects(pieces, all_facts, rules.road_width.units)", "connected_rects(pieces, all_facts, 0)",
      claim("rules/survey.stet", "Surroundings.new")),
     ("a park widens the road beside it", "rules/road_widths.stet",
      "not piece.is_used_as(:road))", "piece.is_used_as(:plot))",
@@ -130,14 +130,14 @@ MISTAKES = [
      "plot.area() > greatest * square_metre", "plot.area() >= greatest * square_metre",
      claim("rules/survey.stet", "measure")),
     ("a road that fails gives frontage to a class that it's wide enough for", "rules/survey.stet",
-     "max(least, way.width_needed)", "least",
+     "max(least, facts.width_needed)", "least",
      claim("rules/survey.stet", "connected_rects")),
     ("a General plot doesn't spoil a lane", "rules/lanes.stet",
      "and plot.is_used_as(:plot) {", "and plot.class is not none {",
      claim("rules/lanes.stet", "width_needed")),
-    ("a road isn't measured far enough for a class", "rules/ways.stet",
+    ("a road isn't measured far enough for a class", "rules/road_facts.stet",
      "max(widest, class.rules.road_width.units)", "max(widest, class.rules.frontage.units)",
-     claim("rules/ways.stet", "widest_asked_for")),
+     claim("rules/road_facts.stet", "widest_asked_for")),
     ("a way without lanes may begin with one", "rules/roads.stet",
      "      and not is_closed[index]\n", "",
      claim("rules/roads.stet", "Network.routes_avoiding")),
@@ -192,7 +192,7 @@ MISTAKES = [
      "    .filter(fault => check_for(parcel.piece.land, fault) == check or true)\n",
      test("reading.tests", "each check lists")),
     ("a narrow road is told a park's width", "findings.stet",
-     "        parcel.width_needed\n", "        required.park_width.units\n",
+     "        parcel.road_facts.width_needed\n", "        required.park_width.units\n",
      test("reading.tests", "each check lists")),
     ("the area statement leaves out failing parks", "views/area_statement.stet",
      "area: totals.parks", "area: totals.open_space",

@@ -109,12 +109,17 @@ pub fn explain_fault(fault: Fault, parcel: Parcel, parcels: [Parcel], layout: La
     :narrow_road => "Its road is too narrow to give it access."
     :too_narrow => {
       least = if parcel.piece.is_used_as(:road) {
-        parcel.width_needed
+        parcel.road_facts.width_needed
       } else {
         required.park_width.units
       }
 
-      with_others = if parcel.roadway == rect { "" } else { " with the road that adjoins it" }
+      with_others = if parcel.road_facts.roadway == rect {
+        ""
+      } else {
+        " with the road that adjoins it"
+      }
+
       "It's {metres(parcel.width())} m wide{with_others}, and needs {metres(least)} m."
     }
     :behind_lane => "It can be reached from the entrance only through a lane."
@@ -139,7 +144,7 @@ pub fn explain_fault(fault: Fault, parcel: Parcel, parcels: [Parcel], layout: La
 fn touches_only_a_corner(parcel: Parcel, parcels: [Parcel]) -> Bool {
   not adjoins_a_connected_road(parcel)
     and parcels.any(
-      road => road.route is not none and meet_at_a_corner(road.piece.rect, parcel.piece.rect)
+      road => road.is_connected() and meet_at_a_corner(road.piece.rect, parcel.piece.rect)
     )
 }
 

@@ -8,7 +8,7 @@ import ./rules/survey { survey }
 test "what a reason says of the roads beside a piece is true of the plan" (seed: Int) {
   layout = each(tiny_layout(seed), with_classes(tiny_layout(seed), seed))
   parcels = survey(layout)
-  connected = parcels.filter(parcel => parcel.route is not none)
+  connected = parcels.filter(parcel => parcel.is_connected())
   for parcel in parcels {
     rect = parcel.piece.rect
     reason = explain(parcel, parcels, layout)

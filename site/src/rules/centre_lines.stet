@@ -70,7 +70,7 @@ pub fn way_to(parcel: Parcel, parcels: [Parcel], layout: Layout) -> List<Rect>? 
   // Tracing again with the nearest roads first avoids most needless detours.
   gate = layout.gate()
   nearest_first = parcels
-    .filter(other => other.route is not none)
+    .filter(other => other.is_connected())
     .map(road => road.piece)
     .sorted_by(road => gate.distance_to(road.rect))
   routes = roads.trace(nearest_first, gate, layout.requirements.junction)
@@ -78,7 +78,7 @@ pub fn way_to(parcel: Parcel, parcels: [Parcel], layout: Layout) -> List<Rect>? 
   last =
     try nearest_first.find_where(road => road == parcel.piece or is_in_front(road.rect, parcel))
   way = [gate] + (try routes[last]).map(index => nearest_first[index].rect)
-  if parcel.route is none { way + [parcel.piece.rect] } else { way }
+  if parcel.is_connected() { way } else { way + [parcel.piece.rect] }
 }
 
 fn is_in_front(road: Rect, parcel: Parcel) -> Bool {

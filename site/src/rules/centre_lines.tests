@@ -22,12 +22,12 @@ test "the network goes through wide junctions only" {
 test "the way in that's drawn is a real one, and there's one to all that has access" (seed: Int) {
   layout = entered(rough_layout(seed))
   parcels = survey.survey(layout)
-  connected = parcels.filter(parcel => parcel.route is not none).map(road => road.piece.rect)
+  connected = parcels.filter(parcel => parcel.is_connected()).map(road => road.piece.rect)
   for parcel in parcels {
     is_road = parcel.piece.is_used_as(:road)
     found = way_to(parcel, parcels, layout)
     expect (found is not none)
-      == if is_road { parcel.route is not none } else { parcel.access is :enough(_) }
+      == if is_road { parcel.is_connected() } else { parcel.access is :enough(_) }
     way = found else continue
     expect way[0] == layout.gate() and way[way.size - 1] == parcel.piece.rect
 

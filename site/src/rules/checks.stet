@@ -146,7 +146,7 @@ spec fn is_accurate(it: Outcome, layout: Layout, parcels: [Parcel], totals: Stat
     })
     and it.is_met == match it.check {
       :entrance => layout.is_entrance_on_site()
-        and any parcel in parcels { parcel.route is not none }
+        and any parcel in parcels { parcel.road_facts.route is not none }
       :open_space => totals.open_space >= totals.open_space_needed
       :share(id) => is_share_met(id, layout.requirements, parcels)
       else => it.failing.size == 0
@@ -159,10 +159,11 @@ spec fn breaks(check: Check, parcel: Parcel, required: Requirements) -> Bool {
   rules = required.rules_for(parcel.piece.class)
   match (check, parcel.piece.land) {
     (:cuts_fit, :uncut(_)) | (:all_land_used, :left_over) => true
-    (:roads_connect, :used(:road)) => parcel.route is none
-    (:road_width, :used(:road)) => not is_at_least(parcel.roadway, parcel.width_needed)
-    (:lanes, :used(:road)) =>
-      parcel.is_reached_by_lane and is_at_least(parcel.roadway, required.road_width.units)
+    (:roads_connect, :used(:road)) => parcel.road_facts.route is none
+    (:road_width, :used(:road)) =>
+      not is_at_least(parcel.road_facts.roadway, parcel.road_facts.width_needed)
+    (:lanes, :used(:road)) => parcel.road_facts.is_reached_by_lane
+      and is_at_least(parcel.road_facts.roadway, required.road_width.units)
     (:plot_access, :used(:plot)) => not has_access
     (:plot_area, :used(:plot)) => rect.area() < rules.plot_area * 10_000
       or (rules.greatest_area is some(greatest) and rect.area() > greatest * 10_000)
@@ -229,7 +230,7 @@ fn fails_under(check: Check, parcel: Parcel) -> Bool {
 }
 
 fn is_entrance_sound(layout: Layout, parcels: [Parcel]) -> Bool {
-  layout.is_entrance_on_site() and parcels.any(parcel => parcel.route is not none)
+  layout.is_entrance_on_site() and parcels.any(parcel => parcel.is_connected())
 }
 
 fn is_share_met(id: ClassId, required: Requirements, parcels: [Parcel]) -> Bool {

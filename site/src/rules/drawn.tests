@@ -203,5 +203,5 @@ test "the drawn layouts have what the other tests need of them" {
 
   surveys = List.filled_by(40, seed => survey.survey(entered(rough_layout(seed))))
   expect surveys.count(parcels => parcels.any(it => it.building is not none and it.passes())) >= 10
-  expect surveys.count(parcels => parcels.any(it => (it.route?.size else 0) >= 3)) >= 10
+  expect surveys.count(parcels => parcels.any(it => (it.road_facts.route?.size else 0) >= 3)) >= 10
 }

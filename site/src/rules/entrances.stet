@@ -17,7 +17,7 @@ pub fn openings(layout: Layout, parcels: [Parcel]) -> List<Entrance> {
 // It's as wide as the road, and in the middle of one that runs along the boundary.
 fn opening(site: Rect, side: Side, road: Parcel) -> Entrance? {
   if road.piece.rect.edge(side) != site.edge(side) { return none }
-  (span, width) = (road.roadway.along(side), road.width())
+  (span, width) = (road.road_facts.roadway.along(side), road.width())
   offset = span.from + (span.length() - width) / 2
   Entrance { side, offset: Distance(Metres.units(offset)), width: Length(Metres.units(width)) }
 }

@@ -17,7 +17,7 @@ test "an entrance at any of the openings is on the site, and opens onto a road" 
   for entrance in found[..min(found.size, 6)] {
     moved = Layout { ..layout, entrance }
     expect moved.is_entrance_on_site()
-    expect survey.survey(moved).any(parcel => parcel.route is not none)
+    expect survey.survey(moved).any(parcel => parcel.is_connected())
   }
 }
 

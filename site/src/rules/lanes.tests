@@ -16,7 +16,7 @@ fn needed_beside(last: Part, more: [PlotClass]) -> Int {
   var layout = colony()
   layout.requirements.classes = [ews] + more
   layout.outline = edited(layout.outline, 4, :add(last)).0
-  roads_in(layout)[1].width_needed
+  roads_in(layout)[1].road_facts.width_needed
 }
 
 fn class_on(road_width: Length) -> PlotClass {
@@ -33,9 +33,11 @@ test "a road needs the most that a plot beside it does, but never more than the 
 
 test "a road with no plot beside it needs the least that any class does" {
   var layout = colony(lane: across([park(), road(), park()], :fixed(6)))
-  expect roads_in(layout)[1].width_needed == 600 and roads_in(layout)[1].faults.has(:too_narrow)
+  expect roads_in(layout)[1].road_facts.width_needed == 600
+    and roads_in(layout)[1].faults.has(:too_narrow)
   layout.requirements.classes = [ews, class_on(2)]
-  expect roads_in(layout)[1].width_needed == 200 and not roads_in(layout)[1].faults.has(:too_narrow)
+  expect roads_in(layout)[1].road_facts.width_needed == 200
+    and not roads_in(layout)[1].faults.has(:too_narrow)
 }
 
 test "a lane can be exactly as wide as it needs to be, and no less" {

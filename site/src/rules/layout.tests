@@ -18,7 +18,7 @@ test "an entrance is measured from the west or north end of its side" {
     (Side.west, Distance(35), 3),
   )
   layout.entrance = Entrance { side, offset, width: 9 }
-  connected = survey.survey(layout).filter(parcel => parcel.route is not none)
+  connected = survey.survey(layout).filter(parcel => parcel.is_connected())
   expect connected.map(parcel => parcel.number) == [corner] and layout.is_entrance_on_site()
 }
 

@@ -108,7 +108,7 @@ fn Ground.connected(self, closed: [Int] = []) -> Set<Int> {
 test "a road is connected just when junctions lead to it from the entrance" (seed: Int) {
   layout = tiny_layout(seed)
   connected = ground_of(layout).connected()
-  for index, parcel in survey(layout) { expect (parcel.route is not none) == connected.has(index) }
+  for index, parcel in survey(layout) { expect parcel.is_connected() == connected.has(index) }
 }
 
 fn Ground.are_joined(self, a: Rect, b: Rect) -> Bool {
@@ -119,7 +119,7 @@ fn Ground.are_joined(self, a: Rect, b: Rect) -> Bool {
 test "the plan draws each junction once, and each way in follows them" (seed: Int) {
   layout = tiny_layout(seed)
   (ground, parcels) = (ground_of(layout), survey(layout))
-  connected = parcels.filter(parcel => parcel.route is not none).map(road => road.piece.rect)
+  connected = parcels.filter(parcel => parcel.is_connected()).map(road => road.piece.rect)
   var junctions = 0
   for at, road in connected {
     junctions += ([layout.gate()] + connected[..at]).count(other => ground.are_joined(other, road))
@@ -131,7 +131,7 @@ test "the plan draws each junction once, and each way in follows them" (seed: In
     is_road = parcel.piece.land == :used(:road)
     way = centre_lines.way_to(parcel, parcels, layout) else []
     expect (way.size > 0)
-      == if is_road { parcel.route is not none } else { parcel.access is :enough(_) }
+      == if is_road { parcel.is_connected() } else { parcel.access is :enough(_) }
     for step in 1..way.size - Int(not is_road) {
       expect ground.are_joined(way[step - 1], way[step])
     }
@@ -262,7 +262,7 @@ test "a road is told the least width at which it would pass, and fails just belo
   layout = with_classes(tiny_layout(seed), seed)
   ground = ground_of(layout)
   for road in survey(layout).filter(parcel => parcel.piece.land == :used(:road)) {
-    (rect, needed) = (road.piece.rect, road.width_needed)
+    (rect, needed) = (road.piece.rect, road.road_facts.width_needed)
     expect ground.passes_at(rect, needed) and not ground.passes_at(rect, needed - 1)
     width = ground.width_of(rect)
     expect road.faults.has(:too_narrow) == not ground.passes_at(rect, width)
@@ -309,7 +309,7 @@ test "the tiny layouts with classes have lanes, roads behind them, and roads tha
     behind += Int(survey(entered_narrowly(seed)).any(it => it.faults.has(:behind_lane)))
     spoiled += Int(
       parcels.any(
-        it => it.width() < it.width_needed
+        it => it.width() < it.road_facts.width_needed
           and classes.any(class => it.width() >= class.rules.road_width.units)
       )
     )

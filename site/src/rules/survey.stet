@@ -10,7 +10,7 @@ import ./margins { Margins, depth_from }
 import ./parks
 import ./road_widths { is_wide_enough, is_roadway }
 import ./roads { Route, avoids, is_route }
-import ./ways { Way, is_lane, is_measured, lanes_among, ways_of }
+import ./road_facts { RoadFacts, is_lane, is_measured, lanes_among, road_facts_of }
 
 pub const square_metre = 10_000
 
@@ -27,18 +27,12 @@ pub type Fault =
   | too_large
   | no_room_to_build
 
-// A piece with what's known about it. Pieces are numbered from 1 for each use. Only a connected
-// road has a `route`, and only a plot with access has a `building`.
+// A piece with what's known about it. Pieces are numbered from 1 for each use. Only a plot with
+// access has a `building`.
 pub data Parcel {
   piece: Piece,
   number: Int,
-  route: Route?,
-  // Whether it's a connected road, and every route to it runs along a lane.
-  is_reached_by_lane: Bool,
-  // The rectangle of road that a road's width is measured on. Any other piece has its own.
-  roadway: Rect,
-  // The least width at which a road would pass the width check. It's 0 for any other piece.
-  width_needed: Int,
+  road_facts: RoadFacts,
   access: Access,
   // The access that it would have if no road were too narrow.
   access_if_widened: Access,
@@ -50,11 +44,12 @@ pub data Parcel {
 
 pub fn Parcel.passes(self) -> Bool { @faults.is_empty() }
 
-// A road's width is that of the road on the ground, which may be more than its piece's.
-pub fn Parcel.width(self) -> Int { @roadway.narrowest() }
+pub fn Parcel.is_connected(self) -> Bool { @road_facts.is_connected() }
+
+pub fn Parcel.width(self) -> Int { @road_facts.width() }
 
 pub fn Parcel.is_lane(self, required: Requirements) -> Bool {
-  is_lane(@piece, @roadway, @width_needed, required)
+  is_lane(@piece, @road_facts.roadway, @road_facts.width_needed, required)
 }
 
 pub fn Parcel.building_area(self) -> Int { @building?.area() else 0 }
@@ -96,20 +91,20 @@ pub fn survey(layout: Layout) -> List<Parcel> {
 
   // A parcel has a route just when it's a road that can be reached from the entrance.
   claim every index, parcel in result {
-    if parcel.route is some(route) {
+    if parcel.road_facts.route is some(route) {
       is_route(route, all, layout.gate(), junction) and route[route.size - 1] == index
     }
   }
 
   claim every route: Route {
     if is_route(route, all, layout.gate(), junction) {
-      result[route[route.size - 1]].route is not none
+      result[route[route.size - 1]].road_facts.route is not none
     }
   }
 
   claim every parcel in result {
     if parcel.piece.land == :used(:road) {
-      is_roadway(parcel.roadway, parcel.piece.rect, all, road_width)
+      is_roadway(parcel.road_facts.roadway, parcel.piece.rect, all, road_width)
     }
   }
 
@@ -118,7 +113,7 @@ pub fn survey(layout: Layout) -> List<Parcel> {
     if parcel.piece.land == :used(:road) {
       every width: Int {
         would_pass(parcel.piece.rect, width, all, layout.requirements)
-          == (width >= parcel.width_needed)
+          == (width >= parcel.road_facts.width_needed)
       }
     }
   }
@@ -127,7 +122,7 @@ pub fn survey(layout: Layout) -> List<Parcel> {
   claim every parcel in result {
     if parcel.piece.land == :used(:road) {
       parcel.faults.has(:too_narrow)
-        == not is_wide_enough(parcel.piece.rect, all, parcel.width_needed)
+        == not is_wide_enough(parcel.piece.rect, all, parcel.road_facts.width_needed)
     }
   }
 
@@ -141,8 +136,8 @@ pub fn survey(layout: Layout) -> List<Parcel> {
 
   // A road is reached by a lane just when it's connected, and no route to it avoids them all.
   claim every index, parcel in result {
-    parcel.is_reached_by_lane
-      == (parcel.route is not none
+    parcel.road_facts.is_reached_by_lane
+      == (parcel.road_facts.route is not none
         and not can_avoid(
           result.map(it => it.is_lane(layout.requirements)),
           index,
@@ -153,12 +148,12 @@ pub fn survey(layout: Layout) -> List<Parcel> {
   }
 
   // No road is blamed on a lane where there's none.
-  claim if result.any(it => it.is_reached_by_lane) {
+  claim if result.any(it => it.road_facts.is_reached_by_lane) {
     result.any(it => it.is_lane(layout.requirements))
   } by {
     spec are_lanes = result.map(it => it.is_lane(layout.requirements))
     prove every index, parcel in result {
-      if parcel.route is some(route) and not are_lanes.has(true) {
+      if parcel.road_facts.route is some(route) and not are_lanes.has(true) {
         avoids(route, are_lanes) and can_avoid(are_lanes, index, all, layout.gate(), junction)
       }
     }
@@ -184,7 +179,7 @@ pub fn survey(layout: Layout) -> List<Parcel> {
         and front.span.length() >= rules.frontage.units
         and every at in front.span.from..front.span.to {
           any road in result {
-            road.route is not none
+            road.road_facts.route is not none
               and not road.faults.has(:too_narrow)
               and is_wide_enough(road.piece.rect, all, rules.road_width.units)
               and parcel.piece.rect.steps_into(road.piece.rect, front.side, at)
@@ -245,9 +240,9 @@ pub fn survey(layout: Layout) -> List<Parcel> {
   claim every parcel in result { has_its_faults(parcel, layout.requirements) }
 
   pieces = layout.pieces()
-  found = ways_of(pieces, layout.site(), layout.gate(), layout.requirements)
+  all_facts = road_facts_of(pieces, layout.site(), layout.gate(), layout.requirements)
   prove every piece in pieces { has_class_in(layout.requirements.class_ids(), piece) }
-  parcels = parcels_of(pieces, found, layout.requirements)
+  parcels = parcels_of(pieces, all_facts, layout.requirements)
   prove every x: Int, y: Int {
     parcels.count(parcel => parcel.piece.rect.has(x, y))
       == pieces.count(piece => piece.rect.has(x, y))
@@ -256,10 +251,10 @@ pub fn survey(layout: Layout) -> List<Parcel> {
   }
 
   prove parcels.map(it => it.is_lane(layout.requirements))
-    == lanes_among(pieces, found, layout.requirements)
+    == lanes_among(pieces, all_facts, layout.requirements)
   prove every parcel in parcels {
     if parcel.piece.land == :used(:road) {
-      is_measured(way_of(parcel), parcel.piece.rect, all, layout.requirements)
+      is_measured(parcel.road_facts, parcel.piece.rect, all, layout.requirements)
     }
   }
 
@@ -272,7 +267,8 @@ pub fn survey(layout: Layout) -> List<Parcel> {
   prove every road in parcels {
     every class: ClassId? {
       least = layout.requirements.rules_for(class).road_width.units
-      if road.route is not none and serves(road.roadway, road.width_needed, least) {
+      if road.road_facts.route is not none
+          and serves(road.road_facts.roadway, road.road_facts.width_needed, least) {
         not road.faults.has(:too_narrow) and is_wide_enough(road.piece.rect, all, least)
       }
     }
@@ -285,22 +281,13 @@ pub fn survey(layout: Layout) -> List<Parcel> {
   parcels
 }
 
-spec fn way_of(parcel: Parcel) -> Way {
-  Way {
-    route: parcel.route,
-    is_reached_by_lane: parcel.is_reached_by_lane,
-    roadway: parcel.roadway,
-    width_needed: parcel.width_needed,
-  }
-}
-
 // Measures each piece against the roads. `survey` says what these claims mean.
-fn parcels_of(pieces: [Piece], found: [Way], required: Requirements) -> List<Parcel> {
-  proved require found.size == pieces.size
+fn parcels_of(pieces: [Piece], all_facts: [RoadFacts], required: Requirements) -> List<Parcel> {
+  proved require all_facts.size == pieces.size
   proved require every piece in pieces { piece.class is none or piece.land == :used(:plot) }
   spec every_road = pieces.filter(piece => piece.land == :used(:road)).map(piece => piece.rect)
   claim result.map(parcel => parcel.piece) == pieces
-  claim every index, parcel in result { way_of(parcel) == found[index] }
+  claim every index, parcel in result { parcel.road_facts == all_facts[index] }
   claim every index, parcel in result {
     parcel.number == 1 + result[..index].count(earlier => earlier.piece.land == parcel.piece.land)
   }
@@ -345,7 +332,7 @@ fn parcels_of(pieces: [Piece], found: [Way], required: Requirements) -> List<Par
   // General's are first, and then each class's are at its id.
   surroundings = List.filled_by(
     max_classes + 1,
-    id => Surroundings(pieces, found, roads, required.rules_for(ClassId.of(id))),
+    id => Surroundings(pieces, all_facts, roads, required.rules_for(ClassId.of(id))),
   )
   has_access = pieces.map(
     it => it.is_used_as(:park)
@@ -355,11 +342,11 @@ fn parcels_of(pieces: [Piece], found: [Way], required: Requirements) -> List<Par
   numbers = numbers_by_use(pieces)
   parcels = List.filled_by(pieces.size, at => {
     around = surroundings[pieces[at].class else 0]
-    measure(pieces[at], numbers[at], found[at], adjoins[at], around, required)
+    measure(pieces[at], numbers[at], all_facts[at], adjoins[at], around, required)
   })
 
   prove every index, parcel in parcels {
-    parcel.piece == pieces[index] and way_of(parcel) == found[index]
+    parcel.piece == pieces[index] and parcel.road_facts == all_facts[index]
   }
 
   prove every parcel in parcels {
@@ -369,7 +356,7 @@ fn parcels_of(pieces: [Piece], found: [Way], required: Requirements) -> List<Par
   } by {
     spec around = surroundings[parcel.piece.class else 0]
     from_its_roads(
-      parcel.access, parcel.piece.rect, around.usable, pieces, found, parcels,
+      parcel.access, parcel.piece.rect, around.usable, pieces, all_facts, parcels,
       around.rules.road_width.units, around.rules.frontage,
     )
     from_its_roads(
@@ -377,7 +364,7 @@ fn parcels_of(pieces: [Piece], found: [Way], required: Requirements) -> List<Par
       parcel.piece.rect,
       around.connected,
       pieces,
-      found,
+      all_facts,
       parcels,
       0,
       around.rules.frontage,
@@ -391,17 +378,17 @@ fn parcels_of(pieces: [Piece], found: [Way], required: Requirements) -> List<Par
 
 fn Surroundings.new(
   pieces: [Piece],
-  found: [Way],
+  all_facts: [RoadFacts],
   roads: [Rect],
   rules: PlotRules,
 ) -> Surroundings {
-  proved require found.size == pieces.size
+  proved require all_facts.size == pieces.size
   claim result.roads == roads and result.rules == rules
-  claim are_those_that_serve(result.connected, pieces, found, 0)
-  claim are_those_that_serve(result.usable, pieces, found, rules.road_width.units)
+  claim are_those_that_serve(result.connected, pieces, all_facts, 0)
+  claim are_those_that_serve(result.usable, pieces, all_facts, rules.road_width.units)
 
-  connected = connected_rects(pieces, found, 0)
-  usable = connected_rects(pieces, found, rules.road_width.units)
+  connected = connected_rects(pieces, all_facts, 0)
+  usable = connected_rects(pieces, all_facts, rules.road_width.units)
   Surroundings { roads, connected, usable, are_all_usable: connected == usable, rules }
 }
 
@@ -410,17 +397,17 @@ proof fn from_its_roads(
   rect: Rect,
   rects: [Rect],
   pieces: [Piece],
-  found: [Way],
+  all_facts: [RoadFacts],
   parcels: [Parcel],
   least: Int,
   frontage: Length,
 ) {
-  require parcels.size == pieces.size and found.size == pieces.size
+  require parcels.size == pieces.size and all_facts.size == pieces.size
   require every index, parcel in parcels {
-    parcel.piece == pieces[index] and way_of(parcel) == found[index]
+    parcel.piece == pieces[index] and parcel.road_facts == all_facts[index]
   }
 
-  require are_those_that_serve(rects, pieces, found, least)
+  require are_those_that_serve(rects, pieces, all_facts, least)
   require access_of(rect, rects, frontage) returns _
   require access == access_of(rect, rects, frontage)
   claim is_its_access(access, rect, parcels, least, frontage)
@@ -474,8 +461,8 @@ spec fn is_on_connected_road(
 ) -> Bool {
   every at in from..to {
     any road in parcels {
-      road.route is not none
-        and serves(road.roadway, road.width_needed, road_width)
+      road.road_facts.route is not none
+        and serves(road.road_facts.roadway, road.road_facts.width_needed, road_width)
         and rect.steps_into(road.piece.rect, side, at)
     }
   }
@@ -495,14 +482,14 @@ proof fn same_cover(x: Int, y: Int, parcels: [Parcel], pieces: [Piece]) {
 
 // The connected roads that pass the width check and are at least `least` wide, or all of them if
 // that's 0.
-fn connected_rects(pieces: [Piece], found: [Way], least: Int) -> List<Rect> {
-  proved require found.size == pieces.size
-  claim are_those_that_serve(result, pieces, found, least)
+fn connected_rects(pieces: [Piece], all_facts: [RoadFacts], least: Int) -> List<Rect> {
+  proved require all_facts.size == pieces.size
+  claim are_those_that_serve(result, pieces, all_facts, least)
 
   var rects = List<Rect>()
-  for index, way in found {
-    if way.route is none { continue }
-    if least == 0 or way.roadway.narrowest() >= max(least, way.width_needed) {
+  for index, facts in all_facts {
+    if not facts.is_connected() { continue }
+    if least == 0 or facts.width() >= max(least, facts.width_needed) {
       rects.push(pieces[index].rect)
     }
   }
@@ -510,17 +497,22 @@ fn connected_rects(pieces: [Piece], found: [Way], least: Int) -> List<Rect> {
   rects
 }
 
-spec fn are_those_that_serve(rects: [Rect], pieces: [Piece], found: [Way], least: Int) -> Bool {
-  found.size == pieces.size
+spec fn are_those_that_serve(
+  rects: [Rect],
+  pieces: [Piece],
+  all_facts: [RoadFacts],
+  least: Int,
+) -> Bool {
+  all_facts.size == pieces.size
     and (every rect in rects {
-      any index, way in found {
+      any index, facts in all_facts {
         pieces[index].rect == rect
-          and way.route is not none
-          and serves(way.roadway, way.width_needed, least)
+          and facts.route is not none
+          and serves(facts.roadway, facts.width_needed, least)
       }
     })
-    and every index, way in found {
-      if way.route is not none and serves(way.roadway, way.width_needed, least) {
+    and every index, facts in all_facts {
+      if facts.route is not none and serves(facts.roadway, facts.width_needed, least) {
         rects.has(pieces[index].rect)
       }
     }
@@ -549,13 +541,13 @@ fn numbers_by_use(pieces: [Piece]) -> List<Int> {
 fn measure(
   piece: Piece,
   number: Int,
-  way: Way,
+  facts: RoadFacts,
   adjoins_open_space: Bool,
   around: Surroundings,
   required: Requirements,
 ) -> Parcel {
   proved require around.rules == required.rules_for(piece.class)
-  claim result.piece == piece and result.number == number and way_of(result) == way
+  claim result.piece == piece and result.number == number and result.road_facts == facts
   claim result.adjoins_open_space == adjoins_open_space
   claim result.access == access_of(piece.rect, around.usable, around.rules.frontage)
   claim result.access_if_widened == access_of(piece.rect, around.connected, around.rules.frontage)
@@ -581,7 +573,7 @@ fn measure(
   no_way_in = access_faults(access, access_if_widened)
   faults = match piece.land {
     :used(:plot) => no_way_in + plot_faults(piece.rect, access, building, rules)
-    :used(:road) => road_faults(way, required)
+    :used(:road) => road_faults(facts, required)
     :used(:park) if adjoins_open_space => park_faults(piece.rect, required)
     :used(:park) => no_way_in + park_faults(piece.rect, required)
     :left_over => [Fault.left_over]
@@ -591,10 +583,7 @@ fn measure(
   Parcel {
     piece,
     number,
-    route: way.route,
-    is_reached_by_lane: way.is_reached_by_lane,
-    roadway: way.roadway,
-    width_needed: way.width_needed,
+    road_facts: facts,
     access,
     access_if_widened,
     adjoins_open_space,
@@ -618,12 +607,12 @@ fn plot_faults(plot: Rect, access: Access, building: Rect?, rules: PlotRules) ->
   faults
 }
 
-fn road_faults(way: Way, required: Requirements) -> List<Fault> {
+fn road_faults(facts: RoadFacts, required: Requirements) -> List<Fault> {
   var faults = List<Fault>()
-  width = way.roadway.narrowest()
-  if way.route is none { faults.push(:cut_off) }
-  if width < way.width_needed { faults.push(:too_narrow) }
-  if way.is_reached_by_lane and width >= required.road_width.units { faults.push(:behind_lane) }
+  width = facts.width()
+  if not facts.is_connected() { faults.push(:cut_off) }
+  if width < facts.width_needed { faults.push(:too_narrow) }
+  if facts.is_reached_by_lane and width >= required.road_width.units { faults.push(:behind_lane) }
   faults
 }
 
@@ -681,10 +670,11 @@ spec fn deserves(fault: Fault, parcel: Parcel, required: Requirements) -> Bool {
   would_have_access = parcel.access_if_widened is :enough(_)
   match (fault, land) {
     (:does_not_fit, :uncut(_)) | (:left_over, :left_over) => true
-    (:cut_off, :used(:road)) => parcel.route is none
-    (:too_narrow, :used(:road)) => not is_at_least(parcel.roadway, parcel.width_needed)
-    (:behind_lane, :used(:road)) =>
-      parcel.is_reached_by_lane and is_at_least(parcel.roadway, required.road_width.units)
+    (:cut_off, :used(:road)) => parcel.road_facts.route is none
+    (:too_narrow, :used(:road)) =>
+      not is_at_least(parcel.road_facts.roadway, parcel.road_facts.width_needed)
+    (:behind_lane, :used(:road)) => parcel.road_facts.is_reached_by_lane
+      and is_at_least(parcel.road_facts.roadway, required.road_width.units)
     (:too_narrow, :used(:park)) => not is_at_least(rect, required.park_width.units)
     (_, :used(:park)) if parcel.adjoins_open_space => false
     (:no_access, :used(:plot | :park)) => parcel.access is :landlocked and not would_have_access
@@ -712,10 +702,10 @@ spec fn is_judged_fairly(parcel: Parcel, required: Requirements) -> Bool {
         and parcel.building is some(building)
         and is_at_least(building, rules.building_width.units))
     :used(:road) => parcel.faults.is_empty()
-      == (parcel.route is not none
-        and is_at_least(parcel.roadway, parcel.width_needed)
-        and not (parcel.is_reached_by_lane
-          and is_at_least(parcel.roadway, required.road_width.units)))
+      == (parcel.road_facts.route is not none
+        and is_at_least(parcel.road_facts.roadway, parcel.road_facts.width_needed)
+        and not (parcel.road_facts.is_reached_by_lane
+          and is_at_least(parcel.road_facts.roadway, required.road_width.units)))
     :used(:park) => parcel.faults.is_empty()
       == ((parcel.access is :enough(_) or parcel.adjoins_open_space)
         and is_at_least(rect, required.park_width.units))

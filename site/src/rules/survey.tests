@@ -72,7 +72,7 @@ test "a lane that ends on the seam between two pieces of a street is connected" 
     lengthwise([road(), road()], :fixed(9)),
     plot(),
   ]))
-  expect survey(layout)[1].route is not none
+  expect survey(layout)[1].is_connected()
 }
 
 test "a plot keeps the front margin from a road that's cut off" {

@@ -48,7 +48,7 @@ pub view Drawing(layout: Layout, parcels: [Parcel], children: view(), on.pick: I
 }
 
 view CentreLines(layout: Layout, parcels: [Parcel]) {
-  connected = parcels.filter(parcel => parcel.route is not none).map(parcel => parcel.piece.rect)
+  connected = parcels.filter(parcel => parcel.is_connected()).map(parcel => parcel.piece.rect)
 
   for index, points in network(layout.gate(), connected, layout.requirements.junction) key index {
     <Line class="centre-line" points={points}/>
@@ -59,9 +59,13 @@ view RoadNames(layout: Layout, parcels: [Parcel], lettering: Int) {
   for index, parcel in parcels key index {
     if not parcel.piece.is_used_as(:road) { continue }
     rect = parcel.piece.rect
-    note = if parcel.route is none { "not connected" } else { "{figures.metres(parcel.width())} m" }
+    note = if parcel.is_connected() {
+      "{figures.metres(parcel.width())} m"
+    } else {
+      "not connected"
+    }
     <Caption
-      class={if parcel.route is none { "on-cut-off-road" } else { "on-road" }}
+      class={if parcel.is_connected() { "on-road" } else { "on-cut-off-road" }}
       class.fails={not parcel.passes()}
       within={rect}
       words="{words.name_of(parcel, layout.outline)} · {note}"

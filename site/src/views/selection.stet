@@ -16,7 +16,7 @@ pub view Selection() {
   if way_to(parcel, session.parcels, session.layout) is some(way) {
     <Line class="route" points={drive(way)}/>
   }
-  if parcel.route is none and parcel.access.frontage() is some(frontage) {
+  if not parcel.is_connected() and parcel.access.frontage() is some(frontage) {
     <Line class="frontage" points={ends_of(frontage, parcel.piece.rect)}/>
   }
 }

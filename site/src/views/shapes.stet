@@ -19,7 +19,7 @@ pub view Shape(parcel: Parcel, name: Str, lettering: Int, ...g) {
     role="presentation"
     class="piece"
     class.fails={not parcel.passes()}
-    class.connected={parcel.route is not none}
+    class.connected={parcel.is_connected()}
     data-class={parcel.piece.class}
     ...
   >

@@ -92,7 +92,7 @@ view Thumbnail(site: Rect, parcels: [Parcel]) {
     for index, parcel in parcels key index {
       <g
         class.fails={not parcel.passes()}
-        class.connected={parcel.route is not none}
+        class.connected={parcel.is_connected()}
         data-class={parcel.piece.class}
       >
         if parcel.piece.land is :used(use) {
