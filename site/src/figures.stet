@@ -1,10 +1,10 @@
 // Lengths and areas as they're written on the page.
 //
 // What a piece has is rounded down, so that it never seems to meet a requirement that it misses.
+import ./rules/areas { square_metre }
 import ./rules/geometry { Rect }
 import ./rules/layout { Percent }
 import ./rules/statement { Statement }
-import ./rules/survey { square_metre }
 
 // Writes hundredths with no needless zeros, as in "9", "9.5" and "1,209.25".
 fn hundredths(count: Int) -> Text {

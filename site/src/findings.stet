@@ -4,9 +4,9 @@ import ./rules/checks { Check }
 import ./rules/classes { ClassId, PlotClass }
 import ./rules/geometry { meet_at_a_corner }
 import ./rules/layout { Layout, Requirements }
+import ./rules/parcel { Fault, Parcel }
 import ./rules/shares { standing_of }
 import ./rules/statement { Statement }
-import ./rules/survey { Fault, Parcel }
 
 // What a check asks for. Where there are classes, no one figure is true of every plot or road.
 pub fn rule(check: Check, required: Requirements) -> Text {

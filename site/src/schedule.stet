@@ -5,7 +5,8 @@ import ./figures
 import ./findings
 import ./rules/layout { Layout }
 import ./rules/lengths { Metres }
-import ./rules/survey { Parcel, survey }
+import ./rules/parcel { Parcel }
+import ./rules/survey { survey }
 
 pub type Area = Decimal(2)
 

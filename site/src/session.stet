@@ -11,9 +11,10 @@ import ./rules/geometry { Rect }
 import ./rules/layout { Layout, as_json }
 import ./rules/lengths { Length }
 import ./rules/outline { Part, PartId }
+import ./rules/parcel { Parcel }
 import ./rules/statement { Statement, statement_of }
 import ./rules/stretching { with_width }
-import ./rules/survey { Parcel, survey }
+import ./rules/survey { survey }
 import ./trials
 import ./words
 

@@ -4,7 +4,7 @@ import ./rules/class_editing { ClassRefusal }
 import ./rules/classes { general, longest_name, max_classes }
 import ./rules/editing { Refusal }
 import ./rules/outline { Direction, Part, max_levels, max_pieces }
-import ./rules/survey { Parcel }
+import ./rules/parcel { Parcel }
 import ./rules/widths { Width }
 
 pub fn label_in(part: Part, outline: Part) -> Text {

@@ -3,8 +3,8 @@ import ./geometry { Rect, Side }
 import ./junctions { Meetings }
 import ./layout { Layout }
 import ./lengths { Length }
+import ./parcel { Parcel }
 import ./roads
-import ./survey { Parcel }
 
 pub data Point { x: Int, y: Int }
 

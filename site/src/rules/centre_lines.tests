@@ -1,5 +1,6 @@
 import ./drawn { entered, rough_layout }
 import ./geometry { rect_at, shared_edge }
+import ./survey
 
 fn pairs(points: [Point]) -> List<(Int, Int)> { points.map(point => (point.x, point.y)) }
 

@@ -1,10 +1,11 @@
 // The checklist that a whole layout is held to.
 import ./classes { ClassId, PlotClass }
 import ./cutting { Land }
+import ./faults { has_its_faults }
 import ./layout { Layout, Requirements }
+import ./parcel { Fault, Parcel }
 import ./shares { reaches_its_share, standing_of }
 import ./statement { Statement }
-import ./survey { Fault, Parcel, has_its_faults, is_at_least }
 
 pub type Check =
   | cuts_fit
@@ -161,17 +162,17 @@ spec fn breaks(check: Check, parcel: Parcel, required: Requirements) -> Bool {
     (:cuts_fit, :uncut(_)) | (:all_land_used, :left_over) => true
     (:roads_connect, :used(:road)) => parcel.road_facts.route is none
     (:road_width, :used(:road)) =>
-      not is_at_least(parcel.road_facts.roadway, parcel.road_facts.width_needed)
+      not parcel.road_facts.roadway.is_at_least(parcel.road_facts.width_needed)
     (:lanes, :used(:road)) => parcel.road_facts.is_reached_by_lane
-      and is_at_least(parcel.road_facts.roadway, required.road_width.units)
+      and parcel.road_facts.roadway.is_at_least(required.road_width.units)
     (:plot_access, :used(:plot)) => not has_access
     (:plot_area, :used(:plot)) => rect.area() < rules.plot_area * 10_000
       or (rules.greatest_area is some(greatest) and rect.area() > greatest * 10_000)
     (:room_to_build, :used(:plot)) => has_access
       and not (parcel.building is some(building)
-        and is_at_least(building, rules.building_width.units))
+        and building.is_at_least(rules.building_width.units))
     (:parks_usable, :used(:park)) => not ((has_access or parcel.adjoins_open_space)
-      and is_at_least(rect, required.park_width.units))
+      and rect.is_at_least(required.park_width.units))
     else => false
   }
 }

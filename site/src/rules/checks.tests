@@ -3,6 +3,7 @@ import ./helpers { colony, one_street }
 import ./layout { Entrance }
 import ./sketch { plot, road }
 import ./statement
+import ./survey
 
 fn outcomes(layout: Layout) -> List<Outcome> {
   parcels = survey.survey(layout)

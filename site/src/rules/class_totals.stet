@@ -2,8 +2,9 @@
 import ./classes { ClassId }
 import ./cutting { has_class_in }
 import ./layout { Layout, Requirements }
+import ./parcel { Parcel }
 import ./statement { Statement, statement_of }
-import ./survey { Parcel, survey }
+import ./survey { survey }
 
 // As in the whole layout's statement, only a plot that passes has its land for building counted.
 pub data ClassTotals {

@@ -2,7 +2,7 @@
 import ./geometry { Rect, Side }
 import ./layout { Entrance, Layout }
 import ./lengths { Distance, Length, Metres }
-import ./survey { Parcel }
+import ./parcel { Parcel }
 
 pub fn openings(layout: Layout, parcels: [Parcel]) -> List<Entrance> {
   found = parcels

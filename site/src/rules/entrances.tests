@@ -1,6 +1,7 @@
 import ./drawn { rough_layout, tiny_layout }
 import ./helpers { small_site, street_of }
 import ./sketch { across, lengthwise, plot, road }
+import ./survey
 
 test "a road along the boundary has an opening at each end, and one in the middle of its side" {
   layout = small_site(across([road(:fixed(9)), plot(), road(:fixed(4))]))

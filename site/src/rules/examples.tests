@@ -1,5 +1,6 @@
 import ./statement { statement_of }
-import ./survey { Fault, survey }
+import ./parcel { Fault }
+import ./survey { survey }
 import ./widths { Step }
 
 test "the finished examples meet every requirement, at every step" (step: Step) {

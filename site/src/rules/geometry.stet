@@ -51,6 +51,11 @@ pub fn Rect.narrowest(self) -> Int {
   min(@x.length(), @y.length())
 }
 
+// Whether it's this wide each way. Claims ask this, so that they don't rest on `narrowest`.
+pub spec fn Rect.is_at_least(self, width: Int) -> Bool {
+  @x.to - @x.from >= width and @y.to - @y.from >= width
+}
+
 pub fn Rect.overlaps(self, other: Rect) -> Bool { @x.overlaps(other.x) and @y.overlaps(other.y) }
 
 // From middle to middle, along the streets of a grid.

@@ -4,8 +4,9 @@ import ./helpers { colony, ews }
 import ./layout { Layout }
 import ./lengths { Length }
 import ./outline { Part }
+import ./parcel { Parcel }
 import ./sketch { across, park, plot, road }
-import ./survey { Parcel, survey }
+import ./survey { survey }
 
 fn roads_in(layout: Layout) -> List<Parcel> {
   survey(layout).filter(parcel => parcel.piece.is_used_as(:road))

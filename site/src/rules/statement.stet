@@ -1,7 +1,9 @@
 // The area statement: what a whole layout adds up to. Areas are in square centimetres.
+import ./buildings { is_built_within_a_plot }
 import ./layout { Layout, Percent }
 import ./outline { Use }
-import ./survey { Parcel, is_built_within_a_plot, survey }
+import ./parcel { Parcel }
+import ./survey { survey }
 
 pub data Statement {
   site: Int,

@@ -1,5 +1,5 @@
+import ./areas { square_metre }
 import ./helpers { one_street }
-import ./survey { square_metre }
 
 fn add_up(layout: Layout) -> Statement { statement_of(layout, survey.survey(layout)) }
 

@@ -1,7 +1,7 @@
 // The measurements of the piece that was picked, below the plan.
 import ../figures { dimensions, metres, square_metres }
 import ../findings
-import ../rules/survey { Parcel }
+import ../rules/parcel { Parcel }
 import ../session
 import ../words
 

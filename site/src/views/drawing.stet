@@ -3,7 +3,7 @@ import ../figures
 import ../rules/centre_lines { network, on_edge }
 import ../rules/geometry { Rect }
 import ../rules/layout { Entrance, Layout }
-import ../rules/survey { Parcel }
+import ../rules/parcel { Parcel }
 import ../words
 import ./shapes { Box, Caption, Line, Shape }
 

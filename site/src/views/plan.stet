@@ -1,8 +1,8 @@
 // The middle of the page: the main figures, and the plan that they come from.
 import extra/zoomable { Zoomable }
 import ../figures
+import ../rules/areas { square_metre }
 import ../rules/entrances { openings }
-import ../rules/survey { square_metre }
 import ../session
 import ./details { Details }
 import ./difference { Difference }

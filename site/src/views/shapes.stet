@@ -2,7 +2,7 @@
 import ../figures
 import ../rules/centre_lines { Point }
 import ../rules/geometry { Rect, rect_at }
-import ../rules/survey { Parcel }
+import ../rules/parcel { Parcel }
 
 pub view Box(of: Rect, ...rect) {
   <rect x={of.x.from} y={of.y.from} width={of.x.length()} height={of.y.length()} .../>

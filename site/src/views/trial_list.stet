@@ -1,10 +1,12 @@
 // The trials that have been kept, each beside the layout that's open.
 import icons { Icon }
 import ../figures
+import ../rules/areas { square_metre }
 import ../rules/checks { checklist }
 import ../rules/geometry { Rect }
+import ../rules/parcel { Parcel }
 import ../rules/statement { statement_of }
-import ../rules/survey { Parcel, square_metre, survey }
+import ../rules/survey { survey }
 import ../session
 import ../trials { Trial }
 import ./difference { Difference }
