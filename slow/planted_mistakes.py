@@ -52,13 +52,13 @@ MISTAKES = [
      test("views/settings.tests", "falls just short")),
 
     # Mistakes that once left every claim proved.
-    ("margins are kept from connected roads only", "rules/survey.stet",
+    ("margins are kept from connected roads only", "rules/measuring.stet",
      "front.side, around.roads)\n", "front.side, around.connected)\n",
-     claim("rules/survey.stet", "measure")),
-    ("survey passes on connected roads only", "rules/survey.stet",
+     claim("rules/measuring.stet", "measure")),
+    ("survey passes on connected roads only", "rules/measuring.stet",
      "roads = pieces.filter(piece => piece.is_used_as(:road)).map(piece => piece.rect)",
-     "roads = connected_rects(pieces, all_facts, 0)",
-     claim("rules/survey.stet", "parcels_of")),
+     "roads = Surroundings(pieces, all_facts, [], required.rules_for(none)).connected",
+     claim("rules/measuring.stet", "parcels_of")),
     ("a side margin is too large", "rules/margins.stet",
      "{ @rear } else { @side }", "{ @rear } else { max(@side, @rear) }",
      claim("rules/margins.stet", "Margins.on_side")),
@@ -75,9 +75,9 @@ MISTAKES = [
     ("the east gate ignores its offset", "rules/layout.stet",
      "rect_at(site.x.to, offset, 1, width)", "rect_at(site.x.to, 0, 1, width)",
      claim("rules/layout.stet", "Layout.gate")),
-    ("a small plot is said to lack room", "rules/survey.stet",
+    ("a small plot is said to lack room", "rules/faults.stet",
      "faults.push(:too_small)", "faults.push(:no_room_to_build)",
-     claim("rules/survey.stet", "measure")),
+     claim("rules/measuring.stet", "measure")),
     ("a small plot is listed under access", "rules/checks.stet",
      "=> :plot_area", "=> :plot_access",
      claim("rules/checks.stet", "listed_for_its_own_rule")),
@@ -88,7 +88,7 @@ MISTAKES = [
      "parcel.piece.is_used_as(:plot) and parcel.passes()",
      "not parcel.piece.is_used_as(:road) and parcel.passes()",
      claim("rules/statement.stet", "statement_of")),
-    ("a failing plot has no land for building", "rules/survey.stet",
+    ("a failing plot has no land for building", "rules/parcel.stet",
      "{ @building?.area() else 0 }", "{ if @passes() { @building?.area() else 0 } else { 0 } }",
      claim("rules/statement.stet", "statement_of")),
     ("the schedule leaves out landlocked plots", "schedule.stet",
@@ -100,9 +100,9 @@ MISTAKES = [
      claim("schedule.stet", "lines")),
 
     # Roads as they lie, and what can be used.
-    ("a narrow road gives frontage", "rules/survey.stet",
-     "connected_rects(pieces, all_facts, rules.road_width.units)", "connected_rects(pieces, all_facts, 0)",
-     claim("rules/survey.stet", "Surroundings.new")),
+    ("a narrow road gives frontage", "rules/surroundings.stet",
+     "it => gives_access(it, rules)", "it => it.is_connected() or gives_access(it, rules)",
+     claim("rules/surroundings.stet", "Surroundings.new")),
     ("a park widens the road beside it", "rules/road_widths.stet",
      "not piece.is_used_as(:road))", "piece.is_used_as(:plot))",
      claim("rules/road_widths.stet", "roadways_of")),
@@ -123,15 +123,15 @@ MISTAKES = [
      test("findings.tests", "true of the plan")),
 
     # Classes, lanes and shares.
-    ("every plot is judged as General", "rules/survey.stet",
+    ("every plot is judged as General", "rules/measuring.stet",
      "surroundings[pieces[at].class else 0]", "surroundings[0]",
-     claim("rules/survey.stet", "parcels_of")),
-    ("exactly the greatest area is too large", "rules/survey.stet",
+     claim("rules/measuring.stet", "parcels_of")),
+    ("exactly the greatest area is too large", "rules/faults.stet",
      "plot.area() > greatest * square_metre", "plot.area() >= greatest * square_metre",
-     claim("rules/survey.stet", "measure")),
-    ("a road that fails gives frontage to a class that it's wide enough for", "rules/survey.stet",
-     "max(least, facts.width_needed)", "least",
-     claim("rules/survey.stet", "connected_rects")),
+     claim("rules/measuring.stet", "measure")),
+    ("a road that fails gives frontage to a class that it's wide enough for", "rules/surroundings.stet",
+     "max(rules.road_width.units, road.width_needed)", "rules.road_width.units",
+     claim("rules/surroundings.stet", "Surroundings.new")),
     ("a General plot doesn't spoil a lane", "rules/lanes.stet",
      "and plot.is_used_as(:plot) {", "and plot.class is not none {",
      claim("rules/lanes.stet", "width_needed")),

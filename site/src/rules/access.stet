@@ -42,6 +42,34 @@ pub spec fn Access.is_no_worse_than(
   }
 }
 
+// Whether this is the access that these roads give.
+pub spec fn is_its_access(access: Access, rect: Rect, roads: [Rect], least: Length) -> Bool {
+  // Its frontage is a real one, and is called enough just when it is.
+  is_real = if access is :enough(front) | :too_little(front) {
+    (front.span.length() >= least.units) == (access is :enough(_))
+      and is_on_road(rect, front.side, front.span.from, front.span.to, roads)
+  }
+
+  // Access is never refused where there's enough frontage, and no better frontage is passed over.
+  is_real and every side: Side, from: Int, to: Int {
+    if from < to and is_on_road(rect, side, from, to, roads) {
+      (to - from < least.units or access is :enough(_))
+        and access.is_no_worse_than(rect, side, to - from, least)
+    }
+  }
+}
+
+// It doesn't matter in what order the roads are listed, or how often.
+pub proof fn from_the_same_roads(rect: Rect, roads: [Rect], same: [Rect], least: Length) {
+  require every road: Rect { roads.has(road) == same.has(road) }
+  require access_of(rect, roads, least) returns _
+  claim is_its_access(access_of(rect, roads, least), rect, same, least)
+
+  prove every side: Side, from: Int, to: Int {
+    is_on_road(rect, side, from, to, roads) == is_on_road(rect, side, from, to, same)
+  }
+}
+
 // Where two sides have enough frontage, as on a corner, the shorter is the front, so that a corner
 // plot faces the same way as the rest of its row.
 pub fn access_of(rect: Rect, roads: [Rect], least: Length) -> Access {

@@ -1,5 +1,5 @@
 // Making a parcel of each piece, once the roads are known.
-import ./access { access_of }
+import ./access { access_of, from_the_same_roads, is_its_access }
 import ./buildings { has_its_building, is_built_within_a_plot, keeps_back, margins_of }
 import ./classes { ClassId, max_classes }
 import ./cutting { Piece }
@@ -10,7 +10,7 @@ import ./numbering { numbers_by_use }
 import ./parcel { Parcel }
 import ./parks
 import ./road_facts { RoadFacts }
-import ./surroundings { Surroundings, from_its_roads, is_its_access }
+import ./surroundings { Surroundings, connected_roads, same_roads, usable_roads }
 
 // `survey` says what these claims mean.
 pub fn parcels_of(pieces: [Piece], all_facts: [RoadFacts], required: Requirements) -> List<Parcel> {
@@ -25,8 +25,13 @@ pub fn parcels_of(pieces: [Piece], all_facts: [RoadFacts], required: Requirement
 
   claim every parcel in result {
     rules = required.rules_for(parcel.piece.class)
-    is_its_access(parcel.access, parcel.piece.rect, result, rules.road_width.units, rules.frontage)
-      and is_its_access(parcel.access_if_widened, parcel.piece.rect, result, 0, rules.frontage)
+    is_its_access(parcel.access, parcel.piece.rect, usable_roads(result, rules), rules.frontage)
+      and is_its_access(
+        parcel.access_if_widened,
+        parcel.piece.rect,
+        connected_roads(result),
+        rules.frontage,
+      )
   }
 
   claim every index, parcel in result {
@@ -82,24 +87,24 @@ pub fn parcels_of(pieces: [Piece], all_facts: [RoadFacts], required: Requirement
 
   prove every parcel in parcels {
     rules = required.rules_for(parcel.piece.class)
-    is_its_access(parcel.access, parcel.piece.rect, parcels, rules.road_width.units, rules.frontage)
-      and is_its_access(parcel.access_if_widened, parcel.piece.rect, parcels, 0, rules.frontage)
+    is_its_access(parcel.access, parcel.piece.rect, usable_roads(parcels, rules), rules.frontage)
+      and is_its_access(
+        parcel.access_if_widened,
+        parcel.piece.rect,
+        connected_roads(parcels),
+        rules.frontage,
+      )
   } by {
     spec around = surroundings[parcel.piece.class else 0]
-    from_its_roads(
-      parcel.access, parcel.piece.rect, around.usable, pieces, all_facts, parcels,
-      around.rules.road_width.units, around.rules.frontage,
-    )
-    from_its_roads(
-      parcel.access_if_widened,
-      parcel.piece.rect,
-      around.connected,
-      pieces,
-      all_facts,
-      parcels,
-      0,
+    spec rect = parcel.piece.rect
+    same_roads(around, pieces, all_facts, parcels)
+    from_the_same_roads(
+      rect,
+      around.usable,
+      usable_roads(parcels, around.rules),
       around.rules.frontage,
     )
+    from_the_same_roads(rect, around.connected, connected_roads(parcels), around.rules.frontage)
   }
 
   prove has_access == parcels.map(is_park_with_access)

@@ -1,4 +1,5 @@
 // Surveying a layout, and all that's proved of the answer.
+import ./access { is_its_access }
 import ./buildings { has_its_building, is_built_within_a_plot, keeps_back, margins_of }
 import ./classes { ClassId }
 import ./cutting { Piece, has_class_in }
@@ -12,7 +13,7 @@ import ./parks
 import ./road_facts { is_measured, lanes_among, road_facts_of }
 import ./road_widths { is_roadway, is_wide_enough }
 import ./roads { Route, avoids, is_route }
-import ./surroundings { is_its_access, serves }
+import ./surroundings { connected_roads, is_usable, usable_roads }
 
 pub fn survey(layout: Layout) -> List<Parcel> {
   spec all = cutting.pieces(layout.outline, layout.site(), layout.requirements.step_cm)
@@ -140,12 +141,17 @@ pub fn survey(layout: Layout) -> List<Parcel> {
   // their widths is found in the same way, from all that are connected.
   claim every parcel in result {
     rules = layout.requirements.rules_for(parcel.piece.class)
-    is_its_access(parcel.access, parcel.piece.rect, result, rules.road_width.units, rules.frontage)
+    is_its_access(parcel.access, parcel.piece.rect, usable_roads(result, rules), rules.frontage)
   }
 
   claim every parcel in result {
     rules = layout.requirements.rules_for(parcel.piece.class)
-    is_its_access(parcel.access_if_widened, parcel.piece.rect, result, 0, rules.frontage)
+    is_its_access(
+      parcel.access_if_widened,
+      parcel.piece.rect,
+      connected_roads(result),
+      rules.frontage,
+    )
   }
 
   // A park passes just when a chain of parks leads to it from one that has access.
@@ -214,10 +220,19 @@ pub fn survey(layout: Layout) -> List<Parcel> {
 
   prove every road in parcels {
     every class: ClassId? {
-      least = layout.requirements.rules_for(class).road_width.units
-      if road.road_facts.route is not none
-          and serves(road.road_facts.roadway, road.road_facts.width_needed, least) {
-        not road.faults.has(:too_narrow) and is_wide_enough(road.piece.rect, all, least)
+      rules = layout.requirements.rules_for(class)
+      if is_usable(road.road_facts, rules) {
+        not road.faults.has(:too_narrow)
+          and is_wide_enough(road.piece.rect, all, rules.road_width.units)
+      }
+    }
+  }
+
+  prove every class: ClassId? {
+    rules = layout.requirements.rules_for(class)
+    every rect in usable_roads(parcels, rules) {
+      any road in parcels {
+        road.piece.rect == rect and is_usable(road.road_facts, rules)
       }
     }
   }
