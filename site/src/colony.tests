@@ -5,7 +5,8 @@ import ./driving {
 }
 import ./rules/classes { Basis }
 import ./rules/helpers { colony }
-import ./rules/layout { Entrance, Layout, Percent, as_json }
+import ./rules/layout { Entrance, Layout, as_json }
+import ./rules/percents { Percent }
 import ./rules/sketch { across, park, plot, road }
 
 with test_tabs

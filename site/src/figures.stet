@@ -3,7 +3,7 @@
 // What a piece has is rounded down, so that it never seems to meet a requirement that it misses.
 import ./rules/areas { square_metre }
 import ./rules/geometry { Rect }
-import ./rules/layout { Percent }
+import ./rules/percents { Percent }
 import ./rules/statement { Statement }
 
 // Writes hundredths with no needless zeros, as in "9", "9.5" and "1,209.25".

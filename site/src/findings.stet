@@ -3,8 +3,9 @@ import ./figures { dimensions, metres, square_metres }
 import ./rules/checks { Check }
 import ./rules/classes { ClassId, PlotClass }
 import ./rules/geometry { meet_at_a_corner }
-import ./rules/layout { Layout, Requirements }
+import ./rules/layout { Layout }
 import ./rules/parcel { Fault, Parcel }
+import ./rules/requirements { Requirements }
 import ./rules/shares { standing_of }
 import ./rules/statement { Statement }
 

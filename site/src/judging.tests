@@ -2,9 +2,10 @@
 import test_tabs { BrowserTab, css, open_tab, role }
 import ./driving { enter, figures_shown, open_file, opened, reason_for, unmet }
 import ./rules/helpers { street_of }
-import ./rules/layout { Entrance, Layout, Requirements, as_json }
+import ./rules/layout { Entrance, Layout, as_json }
 import ./rules/lengths { Length }
 import ./rules/outline { Part, numbered }
+import ./rules/requirements { Requirements }
 import ./rules/sketch { across, lengthwise, park, plot, road }
 
 with test_tabs

@@ -5,8 +5,9 @@ import ./driving {
   start_from, step_shown, unmet,
 }
 import ./rules/examples { Example }
-import ./rules/layout { Entrance, Layout, Requirements }
+import ./rules/layout { Entrance, Layout }
 import ./rules/outline { Part, numbered }
+import ./rules/requirements { Requirements }
 import ./rules/sketch { across, lengthwise, plot, road }
 
 with test_tabs

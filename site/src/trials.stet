@@ -3,7 +3,8 @@ import json { Json }
 import storage
 import widgets/toasts
 import ./rules/examples { is_an_example }
-import ./rules/layout { Layout, Requirements }
+import ./rules/layout { Layout }
+import ./rules/requirements { Requirements }
 
 const likely_cause = "The browser's storage may be full."
 

@@ -3,7 +3,7 @@ import test_tabs { BrowserTab, css, open_tab, role, wait }
 import ./driving { enter, fill_storage, make_room, open_file, select, start_from }
 import ./rules/examples { Example }
 import ./rules/helpers { one_street }
-import ./rules/layout { Requirements }
+import ./rules/requirements { Requirements }
 
 with test_tabs
 

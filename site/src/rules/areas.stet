@@ -1,3 +1,5 @@
-// Areas are worked out in square centimetres, and shown in square metres.
+// Areas are worked out in square centimetres, but are entered and shown in square metres.
 
 pub const square_metre = 10_000
+
+pub type SquareMetres = Int where 0 <= it <= 100_000

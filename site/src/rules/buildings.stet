@@ -1,8 +1,8 @@
 // What the claims ask of a parcel's land for building. margins.stet works that land out.
 import ./geometry { Rect, Side }
-import ./layout { Requirements }
 import ./margins { Margins, depth_from }
 import ./parcel { Parcel }
+import ./requirements { Requirements }
 
 pub spec fn margins_of(parcel: Parcel, required: Requirements) -> Margins {
   required.rules_for(parcel.piece.class).margins

@@ -2,8 +2,9 @@
 import ./classes { ClassId, PlotClass }
 import ./cutting { Land }
 import ./faults { has_its_faults }
-import ./layout { Layout, Requirements }
+import ./layout { Layout }
 import ./parcel { Fault, Parcel }
+import ./requirements { Requirements }
 import ./shares { reaches_its_share, standing_of }
 import ./statement { Statement }
 

@@ -1,7 +1,9 @@
 // The changes to a layout's classes that may be refused, or that reach its plots.
 import unicode
+import ./areas { SquareMetres }
 import ./classes { ClassId, ClassName, PlotClass, PlotRules, max_classes }
-import ./layout { Layout, Requirements, SquareMetres }
+import ./layout { Layout }
+import ./requirements { Requirements }
 
 // A name is given as it was typed.
 pub type ClassEdit =

@@ -1,8 +1,9 @@
 // What the plots of each class add up to. Areas are in square centimetres.
 import ./classes { ClassId }
 import ./cutting { has_class_in }
-import ./layout { Layout, Requirements }
+import ./layout { Layout }
 import ./parcel { Parcel }
+import ./requirements { Requirements }
 import ./statement { Statement, statement_of }
 import ./survey { survey }
 

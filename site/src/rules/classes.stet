@@ -1,9 +1,10 @@
 // Classes of plot, such as EWS, which each have requirements of their own.
 import json { Json }
 import unicode
-import ./layout { Percent, SquareMetres }
+import ./areas { SquareMetres }
 import ./lengths { Length }
 import ./margins { Margins }
+import ./percents { Percent }
 
 pub const max_classes = 6
 pub const longest_name = 20

@@ -1,5 +1,6 @@
 import ./helpers { colony, ews }
-import ./layout { Layout, Requirements, as_json }
+import ./layout { Layout, as_json }
+import ./requirements { Requirements }
 
 fn reads(text: Str) -> Bool {
   _ = json.decode_saved<Layout>(text) catch _ { return false }

@@ -4,10 +4,12 @@ import random { Rng }
 import ./classes { Basis, ClassId, PlotClass, PlotRules }
 import ./entrances
 import ./geometry { Side }
-import ./layout { Entrance, Layout, Percent, Requirements, Tenths }
+import ./layout { Entrance, Layout }
 import ./lengths { Distance, Length, Metres }
 import ./margins { Margins }
 import ./outline { Content, Cut, Direction, Part, Use, numbered }
+import ./percents { Percent, Tenths }
+import ./requirements { Requirements }
 import ./survey
 import ./widths { Step, Width }
 

@@ -1,5 +1,5 @@
-import ./statement { statement_of }
 import ./parcel { Fault }
+import ./statement { statement_of }
 import ./survey { survey }
 import ./widths { Step }
 

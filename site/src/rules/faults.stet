@@ -3,8 +3,8 @@ import ./access { Access }
 import ./areas { square_metre }
 import ./classes { PlotRules }
 import ./geometry { Rect }
-import ./layout { Requirements }
 import ./parcel { Fault, Parcel }
+import ./requirements { Requirements }
 import ./road_facts { RoadFacts }
 
 // `rules` are those of the piece's own class.

@@ -1,7 +1,8 @@
 import ./classes { ClassId, PlotClass, PlotRules }
-import ./layout { Entrance, Layout, Requirements }
+import ./layout { Entrance, Layout }
 import ./margins { Margins }
 import ./outline { Part, numbered }
+import ./requirements { Requirements }
 import ./sketch { across, lengthwise, park, plot, road }
 
 // A site of 40 m by 44 m, whose entrance is 15 m down its west side.

@@ -1,8 +1,8 @@
 // Lanes: roads that are too narrow for the general width, but will do for the plots along them.
 import ./cutting { Piece }
 import ./geometry { Rect, shared_edge }
-import ./layout { Requirements }
 import ./lengths { Length }
+import ./requirements { Requirements }
 import ./roads { Network, Route, are_routes, avoids, is_route }
 
 // Whether a piece of road would pass the width check, if it were this wide on the ground.

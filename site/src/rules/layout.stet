@@ -1,89 +1,10 @@
 // All that a planner enters: a site, its entrance, an outline and the requirements to meet.
 import json { Json }
-import ./classes { ClassId, Classes, PlotClass, PlotRules }
+import ./cutting { Piece }
 import ./geometry { Rect, Side, opposite, rect_at }
 import ./lengths { Distance, Length }
-import ./margins { Margins }
-import ./cutting { Piece }
 import ./outline { Part, PartId }
-import ./widths { Step }
-
-pub type SquareMetres = Int where 0 <= it <= 100_000
-pub type Tenths = Decimal(1)
-pub type Percent = Tenths where 0 <= it <= 100
-
-// The defaults are only typical. Each state has its own rules.
-pub data Requirements {
-  frontage: Length = 6,
-  plot_area: SquareMetres = 72,
-  building_width: Length = 4,
-  margins: Margins = Margins {},
-  open_space: Percent = 10,
-  park_width: Length = 10,
-  road_width: Length = 9,
-  // At half a road's width, two halves of a road still join the halves that carry on from them.
-  junction: Length = 4.5,
-  classes: Classes = [],
-  step_cm: Step = 1,
-}
-
-// What a plot that has no class is held to.
-pub fn Requirements.general(self) -> PlotRules {
-  PlotRules {
-    frontage: @frontage,
-    plot_area: @plot_area,
-    building_width: @building_width,
-    road_width: @road_width,
-    margins: @margins,
-  }
-}
-
-pub fn Requirements.has_classes(self) -> Bool { not @classes.is_empty() }
-
-pub fn Requirements.class(self, id: ClassId?) -> read PlotClass? {
-  @classes.first_where(class => class.id == id)
-}
-
-// What a plot of this class is held to.
-pub fn Requirements.rules_for(self, id: ClassId?) -> PlotRules {
-  claim never panics
-  claim terminates
-  claim every class in @classes {
-    if class.id == id { result == class.rules }
-  }
-
-  claim if id is none {
-    result.frontage == @frontage
-      and result.plot_area == @plot_area
-      and result.greatest_area is none
-      and result.building_width == @building_width
-      and result.road_width == @road_width
-      and result.margins == @margins
-  }
-
-  if @class(id) is some(class) { class.rules } else { @general() }
-}
-
-pub fn Requirements.name_of(self, id: ClassId?) -> Text {
-  claim every class in @classes {
-    if class.id == id { result == class.name }
-  }
-
-  claim if id is none { result == "General" }
-
-  @class(id)?.name else classes.general
-}
-
-// All that a plot can be.
-pub fn Requirements.classes_and_general(self) -> List<ClassId?> {
-  claim every class: ClassId? {
-    result.count_of(class) == if class is some(id) and not @class_ids().has(id) { 0 } else { 1 }
-  }
-
-  @classes.map(class => some(class.id)) + [none]
-}
-
-pub fn Requirements.class_ids(self) -> List<ClassId> { @classes.map(class => class.id) }
+import ./requirements { Requirements }
 
 // `offset` is measured along the side, from its west or north end.
 pub data Entrance { side: Side, offset: Distance, width: Length }
@@ -97,7 +18,6 @@ pub data Layout {
   requirements: Requirements = Requirements {},
 } where outline.is_sound() and outline.has_only_classes(requirements.class_ids())
 
-pub Requirements is Json
 pub Entrance is Json
 pub Layout is Json { is_saved = true }
 

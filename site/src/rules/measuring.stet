@@ -5,10 +5,10 @@ import ./classes { ClassId, max_classes }
 import ./cutting { Piece }
 import ./faults { faults_of, has_its_faults, is_judged_fairly }
 import ./geometry { shared_edge }
-import ./layout { Requirements }
 import ./numbering { numbers_by_use }
 import ./parcel { Parcel }
 import ./parks
+import ./requirements { Requirements }
 import ./road_facts { RoadFacts }
 import ./surroundings { Surroundings, connected_roads, same_roads, usable_roads }
 

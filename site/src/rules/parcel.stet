@@ -2,7 +2,7 @@
 import ./access { Access }
 import ./cutting { Piece }
 import ./geometry { Rect }
-import ./layout { Requirements }
+import ./requirements { Requirements }
 import ./road_facts { RoadFacts, is_lane }
 
 pub type Fault =

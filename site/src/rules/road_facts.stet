@@ -3,7 +3,7 @@ import ./classes { ClassId }
 import ./cutting { Piece }
 import ./geometry { Rect }
 import ./lanes { can_avoid, would_pass }
-import ./layout { Requirements }
+import ./requirements { Requirements }
 import ./road_widths { covers_exactly, is_roadway, is_wide_enough, roadways_of }
 import ./roads { Network, Route, is_route }
 

@@ -1,5 +1,5 @@
-import ./sketch { across, lengthwise, plot, road }
 import ./outline { Part }
+import ./sketch { across, lengthwise, plot, road }
 
 // The greatest width of each road on a site of 30 m each way, in metres.
 fn widths_in(outline: Part) -> List<Int> {

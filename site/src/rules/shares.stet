@@ -1,7 +1,7 @@
 // The share of a layout's plots that a class has to have.
 import ./classes { Basis, PlotClass }
 import ./parcel { Parcel }
-import ./statement { percent_of }
+import ./percents { percent_of }
 
 // In plots or in square centimetres, as the share is by number or by area.
 pub data Standing { has: Int, needs: Int }

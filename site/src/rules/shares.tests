@@ -1,5 +1,5 @@
 import ./helpers { colony, ews }
-import ./layout { Percent }
+import ./percents { Percent }
 import ./sketch { plot }
 import ./survey { survey }
 

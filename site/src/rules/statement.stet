@@ -1,8 +1,9 @@
 // The area statement: what a whole layout adds up to. Areas are in square centimetres.
 import ./buildings { is_built_within_a_plot }
-import ./layout { Layout, Percent }
+import ./layout { Layout }
 import ./outline { Use }
 import ./parcel { Parcel }
+import ./percents { Percent, percent_of }
 import ./survey { survey }
 
 pub data Statement {
@@ -74,9 +75,6 @@ fn usable_parks(parcels: [Parcel]) -> Int {
 
   area_used_as(:park, parcels.filter(parcel => parcel.passes()))
 }
-
-// It's rounded up. A Percent's units are tenths.
-pub fn percent_of(whole: Int, percent: Percent) -> Int { (whole * percent.units).ceil_div(1000) }
 
 spec fn area_if(use: Use, parcel: Parcel) -> Int {
   if parcel.piece.land == :used(use) { parcel.piece.rect.area() } else { 0 }

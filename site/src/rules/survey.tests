@@ -2,11 +2,11 @@ import ./classes { PlotClass, PlotRules }
 import ./editing
 import ./geometry { rect_at }
 import ./helpers { one_street, small_site }
-import ./layout { Requirements }
 import ./lengths { Length }
 import ./margins { Margins }
 import ./outline
 import ./parcel { Fault }
+import ./requirements { Requirements }
 import ./sketch { across, lengthwise, park, plot, road }
 
 fn faults_in(layout: Layout) -> List<List<Fault>> { survey(layout).map(parcel => parcel.faults) }

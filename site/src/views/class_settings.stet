@@ -1,7 +1,7 @@
 // The fields for the classes of plot.
 import icons { Icon }
+import ../rules/areas { SquareMetres }
 import ../rules/classes { Basis, PlotClass, max_classes }
-import ../rules/layout { SquareMetres }
 import ../session { edit_classes }
 import ./fields { AreaField, DistanceField, LengthField, NumberField, PercentField, read_area }
 

@@ -4,7 +4,7 @@ import extra/data_table { Column, column }
 import ../figures { metres, square_metres }
 import ../rules/class_totals { totals_by_class }
 import ../rules/classes { ClassId }
-import ../rules/layout { Requirements }
+import ../rules/requirements { Requirements }
 import ../session
 
 fn name_column(width: data_table.Width) -> Column {

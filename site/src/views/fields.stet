@@ -1,8 +1,9 @@
 // Fields for numbers. One reports a value only once it's complete and within its type's range.
 // Anything else gets a notice, and the field goes back to what it had.
 import widgets/toasts
-import ../rules/layout { Percent, SquareMetres, Tenths }
+import ../rules/areas { SquareMetres }
 import ../rules/lengths { Distance, Length, Metres }
+import ../rules/percents { Percent, Tenths }
 
 // `range` finishes the notice's sentence, "Enter …". `read` gives none for what's outside it.
 // `of` names what the field belongs to, where several have the same label.

@@ -1,6 +1,7 @@
 // The fields for the site, its entrance and the requirements.
 import ../rules/geometry { Side }
-import ../rules/layout { Entrance, Requirements }
+import ../rules/layout { Entrance }
+import ../rules/requirements { Requirements }
 import ../rules/widths { Step, steps }
 import ../session { change }
 import ./class_settings { ClassSettings }

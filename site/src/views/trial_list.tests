@@ -1,8 +1,9 @@
 import test_tabs { css, open_tab, role, wait }
 import ../driving { enter, figures_shown, open_file, select, start_from }
 import ../rules/helpers { one_street }
-import ../rules/layout { Layout, Requirements, as_json }
+import ../rules/layout { Layout, as_json }
 import ../rules/margins { Margins }
+import ../rules/requirements { Requirements }
 
 with test_tabs
 
