@@ -11,7 +11,7 @@ import ./rules/statement { Statement }
 
 // What a check asks for. Where there are classes, no one figure is true of every plot or road.
 pub fn rule(check: Check, required: Requirements) -> Text {
-  has_classes = required.has_classes()
+  (has_classes, general) = (required.has_classes(), required.general())
   match check {
     :cuts_fit => "Every cut fits"
     :all_land_used => "No land is left over"
@@ -23,11 +23,11 @@ pub fn rule(check: Check, required: Requirements) -> Text {
       "Plots have their class's frontage on a connected road that's wide enough"
     :plot_area if has_classes => "Plots have an area that their class allows"
     :room_to_build if has_classes => "Margins leave each plot its class's width to build"
-    :road_width => "Roads are at least {metres(required.road_width.units)} m wide"
+    :road_width => "Roads are at least {metres(general.road_width.units)} m wide"
     :plot_access =>
-      "Plots have {metres(required.frontage.units)} m on a connected road that's wide enough"
-    :plot_area => "Plots are at least {required.plot_area.with_commas()} m²"
-    :room_to_build => "Margins leave {metres(required.building_width.units)} m each way to build"
+      "Plots have {metres(general.frontage.units)} m on a connected road that's wide enough"
+    :plot_area => "Plots are at least {general.plot_area.with_commas()} m²"
+    :room_to_build => "Margins leave {metres(general.building_width.units)} m each way to build"
     :parks_usable => "Parks have access and are {metres(required.park_width.units)} m wide"
     :open_space => "Open space is at least {required.open_space}% of the site"
     :share(id) => {

@@ -24,18 +24,14 @@ pub fn with_class_edit(layout: Layout, change: ClassEdit) -> Layout {
     }
     :rename(id, typed) => {
       name = free_name(typed, id, required)
-      update(edit required, id, class => class.name = name)
+      required.change_class(id, class => class.name = name)
     }
     :limit_area(id, plot_area, greatest_area) => {
       if greatest_area is some(greatest) and greatest < plot_area {
         fail ClassRefusal.greatest_below_least
       }
 
-      update(edit required, id, class => class.rules = PlotRules {
-        ..class.rules,
-        plot_area,
-        greatest_area,
-      })
+      required.change_rules(id, it => it = PlotRules { ..it, plot_area, greatest_area })
     }
     :remove(id) => {
       outline.change_classes(class => if class == id { none } else { class })
@@ -62,10 +58,4 @@ fn free_name(typed: Str, id: ClassId, required: Requirements) -> ClassName {
     or required.classes.any(class => class.id != id and unicode.name_key(class.name) == key)
   if is_taken { fail ClassRefusal.name_is_taken }
   name
-}
-
-fn update(edit required: Requirements, id: ClassId, change: fn(edit PlotClass)) {
-  if required.classes.find_where(class => class.id == id) is some(at) {
-    change(edit required.classes[at])
-  }
 }

@@ -18,7 +18,7 @@ pub type ClassId = Int where 1 <= it <= max_classes
 
 pub type ClassName = Text where 1 <= it.char_count() <= longest_name and unicode.trim(it) != ""
 
-// What one plot is held to. The defaults are the same typical figures as the general ones.
+// What one plot is held to. The defaults are the typical figures, which General starts with too.
 pub data PlotRules {
   frontage: Length = 6,
   plot_area: SquareMetres = 72,

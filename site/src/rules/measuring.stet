@@ -70,9 +70,10 @@ pub fn parcels_of(pieces: [Piece], all_facts: [RoadFacts], required: Requirement
     max_classes + 1,
     id => Surroundings(pieces, all_facts, roads, required.rules_for(ClassId.of(id))),
   )
+  general = surroundings[0]
   has_access = pieces.map(
     it => it.is_used_as(:park)
-      and access_of(it.rect, surroundings[0].usable, required.frontage) is :enough(_)
+      and access_of(it.rect, general.usable, general.rules.frontage) is :enough(_)
   )
   adjoins = parks.adjoining(pieces, has_access, required.park_width)
   numbers = numbers_by_use(pieces)

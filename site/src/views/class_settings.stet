@@ -1,9 +1,9 @@
 // The fields for the classes of plot.
 import icons { Icon }
-import ../rules/areas { SquareMetres }
 import ../rules/classes { Basis, PlotClass, max_classes }
 import ../session { edit_classes }
-import ./fields { AreaField, DistanceField, LengthField, NumberField, PercentField, read_area }
+import ./fields { PercentField }
+import ./plot_fields { MarginFields, RoadWidthField, SizeFields }
 
 pub view ClassSettings() {
   var new_name = ""
@@ -58,83 +58,16 @@ view ClassFields(class: PlotClass) {
       </button>
     </div>
     <div class="fields">
-      <SizeFields class={class}/>
-      <MarginFields class={class}/>
+      <SizeFields class={class.id}/>
+      <RoadWidthField class={class.id}/>
+      <MarginFields class={class.id}/>
       <ShareFields class={class}/>
     </div>
   </section>
 }
 
 fn change(class: PlotClass, make_change: pure fn(edit PlotClass)) {
-  at = session.layout.requirements.class_ids().find(class.id) else return
-  session.change(it => make_change(edit it.requirements.classes[at]))
-}
-
-view SizeFields(class: PlotClass) {
-  rules = class.rules
-
-  <LengthField
-    of={class.name}
-    label="Frontage"
-    length={rules.frontage}
-    on.change={change(class, it => it.rules.frontage = value)}
-  />
-  <AreaField
-    of={class.name}
-    label="Least area"
-    area={rules.plot_area}
-    on.change={_ = edit_classes(:limit_area(class.id, value, rules.greatest_area))}
-  />
-  <NumberField
-    of={class.name}
-    label="Greatest area"
-    unit="m²"
-    shown={rules.greatest_area.map(area => "{area}") else ""}
-    range="a whole number up to 100,000, or nothing"
-    is_optional
-    read={read_limit}
-    on.change={_ = edit_classes(:limit_area(class.id, rules.plot_area, value))}
-  />
-  <LengthField
-    of={class.name}
-    label="Building width"
-    length={rules.building_width}
-    on.change={change(class, it => it.rules.building_width = value)}
-  />
-  <LengthField
-    of={class.name}
-    label="Road width"
-    length={rules.road_width}
-    on.change={change(class, it => it.rules.road_width = value)}
-  />
-}
-
-// A blank field is a sound entry, and sets no limit.
-fn read_limit(text: Str) -> SquareMetres?? {
-  if text.is_blank() { some(none) } else { some(some(try read_area(text.trim()))) }
-}
-
-view MarginFields(class: PlotClass) {
-  margins = class.rules.margins
-
-  <DistanceField
-    of={class.name}
-    label="Front margin"
-    distance={margins.front}
-    on.change={change(class, it => it.rules.margins.front = value)}
-  />
-  <DistanceField
-    of={class.name}
-    label="Rear margin"
-    distance={margins.rear}
-    on.change={change(class, it => it.rules.margins.rear = value)}
-  />
-  <DistanceField
-    of={class.name}
-    label="Side margin"
-    distance={margins.side}
-    on.change={change(class, it => it.rules.margins.side = value)}
-  />
+  session.change(it => it.requirements.change_class(class.id, make_change))
 }
 
 view ShareFields(class: PlotClass) {

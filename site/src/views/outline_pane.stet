@@ -71,7 +71,7 @@ fn new_row() -> Part {
   holder = if part.content is :cut(_) { part } else { outline.parent_of(part.id) else outline }
   direction = if holder.content is :cut(cut) { cut.direction.other() } else { Direction.lengthwise }
   room = session.focused_rect.map(rect => divided(rect, direction).length()) else 0
-  frontage = max(usual_frontage, session.layout.requirements.frontage.units)
+  frontage = max(usual_frontage, session.layout.requirements.general().frontage.units)
   plots = sketch.plot(copies: (room / frontage).clamp(1, 200))
   Part { id: 0, name: "Row", content: :cut(Cut { direction, parts: [plots] }) }
 }

@@ -5,7 +5,8 @@ import ../rules/requirements { Requirements }
 import ../rules/widths { Step, steps }
 import ../session { change }
 import ./class_settings { ClassSettings }
-import ./fields { AreaField, DistanceField, LengthField, PercentField }
+import ./fields { DistanceField, LengthField, PercentField }
+import ./plot_fields { MarginFields, RoadWidthField, SizeFields }
 
 pub view Settings() {
   required = session.layout.requirements
@@ -25,9 +26,8 @@ pub view Settings() {
   </div>
   <EntranceFields entrance={session.layout.entrance}/>
   <StepChoice step={required.step_cm}/>
-  <PlotRules required={required}/>
-  <MarginRules required={required}/>
-  <RoadAndParkRules required={required}/>
+  <GeneralPlotFields has_classes={required.has_classes()}/>
+  <RoadAndParkFields required={required}/>
   <ClassSettings/>
 }
 
@@ -65,63 +65,20 @@ view StepChoice(step: Step) {
   </p>
 }
 
-fn kind_of_plot(required: Requirements) -> Str {
-  if required.has_classes() { "General plot" } else { "plot" }
-}
+view GeneralPlotFields(has_classes: Bool) {
+  kind = if has_classes { "General plot" } else { "plot" }
 
-view PlotRules(required: Requirements) {
-  <h2>"Each {kind_of_plot(required)} needs at least"</h2>
-  <div class="fields">
-    <LengthField
-      label="Frontage"
-      length={required.frontage}
-      on.change={change(it => it.requirements.frontage = value)}
-    />
-    <AreaField
-      label="Plot area"
-      area={required.plot_area}
-      on.change={change(it => it.requirements.plot_area = value)}
-    />
-    <LengthField
-      label="Building width"
-      length={required.building_width}
-      on.change={change(it => it.requirements.building_width = value)}
-    />
-  </div>
-}
-
-view MarginRules(required: Requirements) {
-  margins = required.margins
-
-  <h2>"Open margins on each {kind_of_plot(required)}"</h2>
-  <div class="fields">
-    <DistanceField
-      label="Front margin"
-      distance={margins.front}
-      on.change={change(it => it.requirements.margins.front = value)}
-    />
-    <DistanceField
-      label="Rear margin"
-      distance={margins.rear}
-      on.change={change(it => it.requirements.margins.rear = value)}
-    />
-    <DistanceField
-      label="Side margin"
-      distance={margins.side}
-      on.change={change(it => it.requirements.margins.side = value)}
-    />
-  </div>
+  <h2>"Each {kind} needs at least"</h2>
+  <div class="fields"><SizeFields class={none}/></div>
+  <h2>"Open margins on each {kind}"</h2>
+  <div class="fields"><MarginFields class={none}/></div>
   <p class="note">"A corner plot keeps the front margin from each of its roads."</p>
 }
 
-view RoadAndParkRules(required: Requirements) {
+view RoadAndParkFields(required: Requirements) {
   <h2>"Roads and parks need at least"</h2>
   <div class="fields">
-    <LengthField
-      label="Road width"
-      length={required.road_width}
-      on.change={change(it => it.requirements.road_width = value)}
-    />
+    <RoadWidthField class={none}/>
     <LengthField
       label="Junction width"
       length={required.junction}

@@ -47,7 +47,7 @@ fn margins_text() -> Text {
     return "Each class has its own margins, which are listed below."
   }
 
-  margins = session.layout.requirements.margins
+  margins = session.layout.requirements.general().margins
   (front, rear, side) =
     (metres(margins.front.units), metres(margins.rear.units), metres(margins.side.units))
   "Margins are {front} m in front, {rear} m behind and {side} m at each side."
