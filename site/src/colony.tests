@@ -1,7 +1,8 @@
 // What the page says of a colony that has EWS plots on a lane, beside General ones on a street.
 import test_tabs { BrowserTab, css, open_tab, role }
 import ./driving {
-  add_class, click_piece, enter, figures_shown, open_file, opened, reason_for, select, unmet,
+  add_class, click_piece, enter, figures_shown, open_file, opened, reason_for, schedule_totals,
+  select, unmet,
 }
 import ./rules/classes { Basis }
 import ./rules/helpers { colony }
@@ -76,11 +77,6 @@ fn details_of(tab: BrowserTab, name: Str) -> List<Text> {
   tab.texts(css(".details :is(.badge, dd)"))
 }
 
-fn totals(tab: BrowserTab) -> List<Text> {
-  tab.click(role(:tab, "Schedule"))
-  tab.texts(css(".schedule-totals :is(strong, span)"))
-}
-
 test "a plot's details name its class, and give what its class's margins leave" {
   tab = opened(colony())
   expect details_of(tab, "Plot 1")
@@ -107,7 +103,7 @@ test "one General plot beside the lane fails it, and every plot that relied on i
     expect details_of(tab, name)[3] == "9 m, facing west"
   }
 
-  expect totals(tab) == [
+  expect schedule_totals(tab) == [
     "28 plots: 1,920 m², of which 630 m² is left for building.",
     "Another 22.5 m² on failing plots is left out.",
   ]
@@ -120,7 +116,7 @@ test "a class that needs a wider road is given to the whole site at once, and fa
   enter(tab, "HIG road width", "12")
   tab.type("Class of its plots", "HIG")
   expect figures_shown(tab)[..3] == ["14 of 73", "1,177 m²", "11.3%"]
-  expect totals(tab) == ["73 plots: 10,917 m², of which 1,177.5 m² is left for building."]
+  expect schedule_totals(tab) == ["73 plots: 10,917 m², of which 1,177.5 m² is left for building."]
   tab.click("Download CSV")
   expect tab.downloads()[0].text().lines().count(it => it.contains("Its road is too narrow")) == 59
   tab.click(role(:tab, "Checks"))
@@ -159,7 +155,7 @@ test "the schedule, the CSV and the sheet name each plot's class" {
   expect lines[2] == "2,4.00,9.00,36.00,4.00,South,26.00,Passes,EWS"
   expect lines[21] == "21,10.00,15.00,150.00,10.00,South,63.00,Passes,General"
   expect tab.texts(css(".schedule td"))[..6] == ["1", "EWS", "4 × 9", "36.00", "4.00", "16.25"]
-  expect totals(tab) == ["28 plots: 1,920 m², of which 1,130.5 m² is left for building."]
+  expect schedule_totals(tab) == ["28 plots: 1,920 m², of which 1,130.5 m² is left for building."]
   tab.click("Sheet")
   tab.set_printing(true)
   expect tab.texts(css("dialog .schedule td:nth-child(2)"))

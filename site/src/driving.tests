@@ -1,5 +1,7 @@
 // Steps and questions that the page tests share.
-import test_tabs { BrowserTab, css, open_tab, role }
+import json
+import test_tabs { BrowserTab, css, open_blank_tab, open_tab, role }
+import ./rules/examples { Example }
 import ./rules/layout { Layout, as_json }
 
 pub fn select(tab: BrowserTab, name: Str) { tab.click(css(".part-name", text: name)) }
@@ -38,8 +40,26 @@ pub fn opened(layout: Layout) -> BrowserTab {
   tab
 }
 
+// The page loads in a window that already has this size.
+pub fn window_of(width: Int, height: Int, has_touch: Bool = false) -> BrowserTab {
+  tab = open_blank_tab()
+  if has_touch { tab.add_touch_screen() }
+  tab.resize(width, height)
+  tab.visit("/")
+  tab
+}
+
 // The headings of the checks that fail, each followed by what's said under it.
-pub fn unmet(tab: BrowserTab) -> List<Text> { tab.texts(css(".unmet :is(.rule, .remark)")) }
+pub fn unmet(tab: BrowserTab) -> List<Text> {
+  tab.click(role(:tab, "Checks"))
+  tab.texts(css(".unmet :is(.rule, .remark)"))
+}
+
+// The figure above the plan is in whole square metres, and these are exact.
+pub fn schedule_totals(tab: BrowserTab) -> List<Text> {
+  tab.click(role(:tab, "Schedule"))
+  tab.texts(css(".schedule-totals :is(strong, span)"))
+}
 
 pub fn reason_for(tab: BrowserTab, name: Str) -> Text {
   click_piece(tab, name)
@@ -59,6 +79,17 @@ pub fn choose_step(tab: BrowserTab, centimetres: Int) {
 pub fn step_shown(tab: BrowserTab) -> Text {
   tab.click(role(:tab, "Site and rules"))
   tab.value("Setting-out step")
+}
+
+pub const keep_as_trial = "Keep this layout as a trial"
+
+// It's empty until the layout has been changed.
+pub fn stored_text(tab: BrowserTab) -> Text { tab.stored(:local, "layout") else "" }
+
+// The layout that a reload would show.
+pub fn stored_layout(tab: BrowserTab) -> Layout {
+  text = stored_text(tab)
+  if text.is_empty() { Example.township.layout() } else { json.decode<Layout>(text) }
 }
 
 // Lets something else fill Chromium's storage. The little that's left is less than any trial needs.

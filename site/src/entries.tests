@@ -1,5 +1,5 @@
 import test_tabs { BrowserTab, open_tab, role }
-import ./driving { select }
+import ./driving { select, stored_text }
 
 with test_tabs
 
@@ -33,5 +33,5 @@ test "whatever takes a field away, what was typed there is saved first" {
   if entry == :rule { tab.click(role(:tab, "Site and rules")) }
   tab.type(entry.label, entry.typed)
   interrupt(tab, how, is_wide)
-  expect (tab.stored(:local, "layout") else "").contains(entry.saved_as)
+  expect stored_text(tab).contains(entry.saved_as)
 }

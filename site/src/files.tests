@@ -1,5 +1,8 @@
 import test_tabs { css, open_tab, role }
-import ./driving { choose_step, enter, figures_shown, open_file, select, start_from, step_shown }
+import ./driving {
+  choose_step, enter, figures_shown, keep_as_trial, open_file, select, start_from, step_shown,
+  stored_text,
+}
 
 with test_tabs
 
@@ -105,7 +108,7 @@ const unreadable_trials = "The trials that were saved in this browser can't be r
 test "a saved layout that can't be read isn't passed off as the planner's own" {
   tab = open_tab("/")
   enter(tab, "Title of the layout", "Mine")
-  tab.store(:local, "layout", (tab.stored(:local, "layout") else "")[..300])
+  tab.store(:local, "layout", stored_text(tab)[..300])
   tab.reload()
   expect tab.is_visible(unreadable_layout)
 }
@@ -116,7 +119,7 @@ test "whatever's saved and can't be read is reported, and set aside at the next 
   tab = open_tab("/")
   enter(tab, "Title of the layout", "Mine")
   tab.click(role(:tab, "Trials"))
-  tab.click("Keep this layout as a trial")
+  tab.click(keep_as_trial)
   expect tab.stored_keys(:local).sorted() == ["layout", "trials"] and not tab.is_visible(notice)
 
   good = tab.stored(:local, key) else ""
@@ -128,7 +131,7 @@ test "whatever's saved and can't be read is reported, and set aside at the next 
 
   enter(tab, "Title of the layout", "Afresh")
   tab.click(role(:tab, "Trials"))
-  tab.click("Keep this layout as a trial")
+  tab.click(keep_as_trial)
   expect tab.stored(:local, "{key}.unread") == damaged
 }
 

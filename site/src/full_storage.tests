@@ -1,12 +1,13 @@
 // Keeping trials, and opening layouts, when the browser has no room for another trial.
 import test_tabs { BrowserTab, css, open_tab, role, wait }
-import ./driving { enter, fill_storage, make_room, open_file, select, start_from }
+import ./driving {
+  enter, fill_storage, keep_as_trial, make_room, open_file, select, start_from, stored_text,
+}
 import ./rules/helpers { one_street }
 import ./rules/layout { as_json }
 
 with test_tabs
 
-const keep = "Keep this layout as a trial"
 const not_kept = "This layout couldn't be kept as a trial. The browser's storage may be full."
 const question = "“My work” can't be kept"
 
@@ -26,10 +27,10 @@ fn trials_listed(tab: BrowserTab) -> List<Text> { tab.texts(css(".trial h3")) }
 
 test "a trial that can't be stored isn't shown as kept, and can be kept once there's room" {
   tab = with_my_work()
-  tab.click(keep)
+  tab.click(keep_as_trial)
   expect trials_listed(tab).is_empty() and tab.is_visible(not_kept)
   make_room(tab)
-  tab.click(keep)
+  tab.click(keep_as_trial)
   expect trials_listed(tab) == ["1. My work"] and tab.is_disabled("This layout is kept")
 }
 
@@ -71,7 +72,7 @@ test "a file and a trial are asked about too, and Cancel or Escape changes nothi
   tab = open_tab("/")
   open_file(tab, as_json(one_street()))
   tab.click(role(:tab, "Trials"))
-  tab.click(keep)
+  tab.click(keep_as_trial)
   start_from(tab, "A ring road round a park")
   enter(tab, "Title of the layout", "My work")
   select(tab, "Ring")
@@ -103,7 +104,7 @@ test "the work can be saved as a file, and the other layout then waits to be ope
 test "a trial that can't be put back isn't listed, and is offered again" {
   tab = with_my_work()
   make_room(tab)
-  tab.click(keep)
+  tab.click(keep_as_trial)
   tab.click("Delete trial 1")
   fill_storage(tab)
   tab.click("Put it back")
@@ -117,7 +118,7 @@ test "a trial that can't be put back isn't listed, and is offered again" {
 test "a trial that the browser won't delete is still listed" {
   tab = open_tab("/")
   tab.click(role(:tab, "Trials"))
-  tab.click(keep)
+  tab.click(keep_as_trial)
   tab.set_storage_full(true)
   tab.click("Delete trial 1")
   expect trials_listed(tab) == ["1. Gulmohar Nagar"]
@@ -151,7 +152,7 @@ test "a tab that has failed to save still asks about what another tab saves" {
 
 test "an example isn't saved over text that can't be read, if there's no room to set that aside" {
   tab = with_my_work()
-  damaged = (tab.stored(:local, "layout") else "").replace(`"park"`, `"pond"`)
+  damaged = stored_text(tab).replace(`"park"`, `"pond"`)
   tab.store(:local, "layout", damaged)
   tab.reload()
   start_from(tab, "An uncut site")

@@ -1,6 +1,6 @@
 // What the page says of roads and parks that are in pieces, or are too narrow.
 import test_tabs { BrowserTab, css, open_tab, role }
-import ./driving { enter, figures_shown, open_file, opened, reason_for, unmet }
+import ./driving { enter, figures_shown, open_file, opened, reason_for, schedule_totals, unmet }
 import ./rules/helpers { street_of }
 import ./rules/layout { Entrance, Layout, as_json }
 import ./rules/lengths { Length }
@@ -105,9 +105,7 @@ test "where only the main road is wide enough, only its plots pass, and the park
   expect tab.texts(css("#plan .piece:not(.fails) text")).join(" ")
     == "8 16 24 32 40 48 49 55 56 57 58 59 60 68"
   expect reason_for(tab, "Gulmohar Park") == narrow_road
-  tab.click(role(:tab, "Schedule"))
-  expect tab.texts(css(".schedule-totals strong"))
-    == ["73 plots: 10,917 m², of which 1,177.5 m² is left for building."]
+  expect schedule_totals(tab) == ["73 plots: 10,917 m², of which 1,177.5 m² is left for building."]
 }
 
 test "half a street gives no frontage if the other half stops short" {

@@ -1,23 +1,16 @@
 // No claim covers what a view draws. So these tests open a layout that fails every check, and
 // compare all that the page says of it with answers that were worked out by hand.
-import test_tabs { BrowserTab, css, open_tab, role }
-import ./driving { click_piece, enter, figures_shown, open_file, start_from }
+import test_tabs { css, open_tab, role }
+import ./driving { click_piece, enter, figures_shown, keep_as_trial, opened, start_from }
 import ./rules/helpers { every_fault }
-import ./rules/layout { as_json }
 
 with test_tabs
-
-fn open_every_fault() -> BrowserTab {
-  tab = open_tab("/")
-  open_file(tab, as_json(every_fault()))
-  tab
-}
 
 const corner = "It meets a connected road at a corner, which doesn't count."
 const no_edge = "It shares no edge with a connected road."
 
 test "each check lists its own pieces, and gives just the reasons that belong to it" {
-  tab = open_every_fault()
+  tab = opened(every_fault())
   expect tab.texts(css(".verdict")) == ["This layout fails 10 of 10 checks."]
   expect tab.count(css(".checklist [aria-label='Not met']")) == 10
   listed = List.filled_by(
@@ -56,7 +49,7 @@ test "a check that many plots fail names forty, and counts the rest" {
 
 test "the figures count only the plots and the parks that they should" {
   expect open_tab("/").count(css(".figures > .danger")) == 0
-  tab = open_every_fault()
+  tab = opened(every_fault())
 
   // Plots 3 and 9 pass, and have 73.5 + 149.5 m² to build on. Only Green is open space.
   expect figures_shown(tab) == ["2 of 9", "223 m²", "8.4%", "28.3%"]
@@ -71,7 +64,7 @@ test "the figures count only the plots and the parks that they should" {
 }
 
 test "the schedule and the sheet give every plot its own line" {
-  tab = open_every_fault()
+  tab = opened(every_fault())
   tab.click(role(:tab, "Schedule"))
   expect tab.texts(css(".schedule td")).chunks(5).map(cells => cells.join(" | ")) == [
     "1 | 12.25 × 15 | 183.75 | 2.25 | 0.00",
@@ -106,7 +99,7 @@ test "the schedule and the sheet give every plot its own line" {
 }
 
 test "the plan marks the pieces that fail, and traces only the connected roads" {
-  tab = open_every_fault()
+  tab = opened(every_fault())
   expect tab.texts(css("#plan .piece:not(.fails) text")) == ["3", "Green", "9"]
   expect tab.texts(css("#plan .piece.fails text"))
     == ["1", "2", "Strip", "4", "5", "6", "Left over", "Needs 5 m more", "7", "8"]
@@ -120,9 +113,9 @@ test "the plan marks the pieces that fail, and traces only the connected roads" 
 }
 
 test "a trial is judged by its own figures, and not by the open layout's" {
-  tab = open_every_fault()
+  tab = opened(every_fault())
   tab.click(role(:tab, "Trials"))
-  tab.click("Keep this layout as a trial")
+  tab.click(keep_as_trial)
   start_from(tab, "A main road with cross streets")
   expect tab.texts(css(".trial p"))
     == ["2 of 9 plots pass (−71)", "223 m² to build (−5,648)", "8.4% open space", "Fails 10 checks"]

@@ -1,8 +1,8 @@
 // The setting-out step, from choosing it to what's printed and saved.
 import test_tabs { BrowserTab, css, open_tab, role }
 import ./driving {
-  choose_step, click_piece, drawn, enter, figures_shown, open_file, opened, reason_for, select,
-  start_from, step_shown, unmet,
+  choose_step, click_piece, drawn, enter, figures_shown, keep_as_trial, open_file, opened,
+  reason_for, schedule_totals, select, start_from, step_shown, unmet,
 }
 import ./rules/examples { Example }
 import ./rules/layout { Entrance, Layout }
@@ -37,17 +37,6 @@ fn widths_of(tab: BrowserTab, first_plot: Int, last_plot: Int) -> Text {
   widths_drawn(tab).split(' ').list()[first_plot - 1..last_plot].join(" ")
 }
 
-// The figure above the plan is in whole square metres, and this one is exact.
-fn schedule_total(tab: BrowserTab) -> List<Text> {
-  tab.click(role(:tab, "Schedule"))
-  tab.texts(css(".schedule-totals strong"))
-}
-
-fn checks_unmet(tab: BrowserTab) -> List<Text> {
-  tab.click(role(:tab, "Checks"))
-  unmet(tab)
-}
-
 test "there are five steps to choose from, and it starts at 1 cm" {
   tab = open_tab("/")
   expect step_shown(tab) == "1"
@@ -74,7 +63,7 @@ test "the checks go by the stepped widths, and a change of step is one undo" {
   expect figures_shown(tab)[0] == "7 of 7"
   choose_step(tab, 50)
   expect figures_shown(tab)[..2] == ["2 of 7", "115 m²"]
-  expect schedule_total(tab) == ["7 plots: 750 m², of which 115.5 m² is left for building."]
+  expect schedule_totals(tab) == ["7 plots: 750 m², of which 115.5 m² is left for building."]
   expect tab.texts(css("#plan .piece.fails text")) == ["1", "2", "3", "5", "6"]
   expect reason_for(tab, "Plot 1") == "It has 7 m of frontage, and needs 7.1 m."
   tab.click("Undo")
@@ -99,8 +88,8 @@ test "a share that's fixed takes its narrowest stepped width, and the rest is le
   tab.click("Fixed width")
   expect widths_drawn(tab) == "710 710 710 710 710 710 710"
   expect figures_shown(tab)[..2] == ["7 of 7", "374 m²"]
-  expect schedule_total(tab) == ["7 plots: 745.5 m², of which 374.85 m² is left for building."]
-  expect checks_unmet(tab) == [
+  expect schedule_totals(tab) == ["7 plots: 745.5 m², of which 374.85 m² is left for building."]
+  expect unmet(tab) == [
     "No land is left over",
     "Row: 0.3 × 15 m is left over. Add a part, or give one a share of the rest.",
   ]
@@ -110,11 +99,11 @@ test "the last copy takes the odd centimetres where the room isn't whole steps" 
   tab = opened(street([plot(:fixed(6.37)), plot(copies: 6)]))
   choose_step(tab, 25)
   expect widths_drawn(tab) == "637 725 725 725 725 725 738"
-  expect figures_shown(tab)[0] == "7 of 7" and checks_unmet(tab).is_empty()
+  expect figures_shown(tab)[0] == "7 of 7" and unmet(tab).is_empty()
 
   click_piece(tab, "Plot 1")
   enter(tab, "Width", "6.5")
-  expect widths_drawn(tab) == "650 725 725 725 725 725 725" and checks_unmet(tab).is_empty()
+  expect widths_drawn(tab) == "650 725 725 725 725 725 725" and unmet(tab).is_empty()
 }
 
 test "odd centimetres don't come between the entrance and its road" {
@@ -123,7 +112,7 @@ test "odd centimetres don't come between the entrance and its road" {
   layout.entrance = Entrance { side: :east, offset: 15, width: 9 }
   tab = opened(layout)
   choose_step(tab, 10)
-  expect figures_shown(tab)[..2] == ["73 of 73", "5,871 m²"] and checks_unmet(tab).is_empty()
+  expect figures_shown(tab)[..2] == ["73 of 73", "5,871 m²"] and unmet(tab).is_empty()
   expect widths_of(tab, 49, 54) == "1200 1200 1200 1200 1200 1203"
 }
 
@@ -133,7 +122,7 @@ test "odd centimetres don't take away a corner plot's margin from its road" {
   select(tab, "West wing")
   tab.click("Fixed width")
   enter(tab, "Width", "72.2")
-  expect figures_shown(tab)[..2] == ["73 of 73", "5,879 m²"] and checks_unmet(tab).is_empty()
+  expect figures_shown(tab)[..2] == ["73 of 73", "5,879 m²"] and unmet(tab).is_empty()
   expect widths_of(tab, 1, 8) == "900 900 900 900 900 900 900 920"
   expect widths_of(tab, 49, 54) == "1150 1200 1200 1200 1200 1230"
 
@@ -152,10 +141,10 @@ test "a cut's only share takes the odd centimetres, though a road follows it" {
   })
 
   choose_step(tab, 50)
-  expect figures_shown(tab)[0] == "7 of 7" and checks_unmet(tab).is_empty()
+  expect figures_shown(tab)[0] == "7 of 7" and unmet(tab).is_empty()
   expect widths_drawn(tab) == "700 700 700 750 700 700 750"
   expect drawn(tab, "[data-name='Plot 1'] .plot") == "0 0 700 1530"
-  expect schedule_total(tab) == ["7 plots: 765 m², of which 388.8 m² is left for building."]
+  expect schedule_totals(tab) == ["7 plots: 765 m², of which 388.8 m² is left for building."]
 }
 
 test "the eastmost share takes the odd centimetres, whichever a mirror puts there" {
@@ -163,11 +152,11 @@ test "the eastmost share takes the odd centimetres, whichever a mirror puts ther
   tab = opened(Layout { ..street(row), width: 50.03 })
   choose_step(tab, 25)
   expect widths_drawn(tab) == "637 1225 2478 663"
-  expect figures_shown(tab)[0] == "4 of 4" and checks_unmet(tab).is_empty()
+  expect figures_shown(tab)[0] == "4 of 4" and unmet(tab).is_empty()
   select(tab, "Row")
   tab.click("Mirror")
   expect widths_drawn(tab) == "663 2450 1253 637"
-  expect figures_shown(tab)[0] == "4 of 4" and checks_unmet(tab).is_empty()
+  expect figures_shown(tab)[0] == "4 of 4" and unmet(tab).is_empty()
 }
 
 test "a share that's fixed gives up its odd centimetres, even if its last copy was picked" {
@@ -177,7 +166,7 @@ test "a share that's fixed gives up its odd centimetres, even if its last copy w
   click_piece(tab, "Plot 7")
   tab.click("Fixed width")
   expect tab.value("Width") == "7" and figures_shown(tab)[..2] == ["7 of 7", "367 m²"]
-  expect checks_unmet(tab) == [
+  expect unmet(tab) == [
     "No land is left over",
     "Row: 1.03 × 15 m is left over. Add a part, or give one a share of the rest.",
   ]
@@ -194,7 +183,7 @@ test "a last share that's split passes its odd centimetres on to its last half" 
   tab = with_two_plots()
   tab.click("Split lengthwise")
   expect widths_drawn(tab) == "2500 1250 1253"
-  expect figures_shown(tab)[..2] == ["3 of 3", "462 m²"] and checks_unmet(tab).is_empty()
+  expect figures_shown(tab)[..2] == ["3 of 3", "462 m²"] and unmet(tab).is_empty()
 }
 
 test "a last share that's dragged leaves its odd centimetres to the share before it" {
@@ -203,17 +192,17 @@ test "a last share that's dragged leaves its odd centimetres to the share before
   tab.pointer_down()
   tab.point_at(css("#plan"), 2000.0, 750.0)
   tab.pointer_up()
-  expect widths_drawn(tab) == "2003 3000" and checks_unmet(tab).is_empty()
+  expect widths_drawn(tab) == "2003 3000" and unmet(tab).is_empty()
 }
 
 test "a share that has no room is fixed at 9 m" {
   tab = opened(street([plot(name: "Squeezed"), plot(:fixed(50))]))
-  expect checks_unmet(tab) == ["Every cut fits", "Row: Its parts need 0.01 m more than it has."]
+  expect unmet(tab) == ["Every cut fits", "Row: Its parts need 0.01 m more than it has."]
   select(tab, "Squeezed")
   expect tab.texts(css(".inspector .size")) == ["No room"]
   tab.click("Fixed width")
   expect tab.value("Width") == "9"
-  expect checks_unmet(tab) == ["Every cut fits", "Row: Its parts need 9 m more than it has."]
+  expect unmet(tab) == ["Every cut fits", "Row: Its parts need 9 m more than it has."]
 }
 
 test "a share that's too narrow for a step is reported, with what its cut needs" {
@@ -221,7 +210,7 @@ test "a share that's too narrow for a step is reported, with what its cut needs"
   expect widths_drawn(tab) == "30 4970"
   choose_step(tab, 50)
   expect drawn(tab, ".unassigned") == "0 0 5000 1500"
-  expect checks_unmet(tab) == ["Every cut fits", "Row: Its parts need 0.2 m more than it has."]
+  expect unmet(tab) == ["Every cut fits", "Row: Its parts need 0.2 m more than it has."]
 }
 
 test "the step carries over to an example, and the sheet gives it if it's above 1 cm" {
@@ -258,7 +247,7 @@ test "a trial keeps its step, and is judged by it" {
   choose_step(tab, 10)
   enter(tab, "Frontage", "7.1")
   tab.click(role(:tab, "Trials"))
-  tab.click("Keep this layout as a trial")
+  tab.click(keep_as_trial)
   choose_step(tab, 50)
   tab.reload()
   expect step_shown(tab) == "50"

@@ -1,16 +1,11 @@
 import random
 import test_tabs { BrowserTab, css, open_tab, role, wait }
-import ./driving { enter, fill_storage, make_room, open_file, select, start_from }
+import ./driving { enter, fill_storage, make_room, open_file, select, start_from, stored_layout }
 import ./rules/examples { Example }
 import ./rules/helpers { one_street }
 import ./rules/requirements { Requirements }
 
 with test_tabs
-
-fn stored_layout(tab: BrowserTab) -> Layout {
-  text = tab.stored(:local, "layout") else return Example.township.layout()
-  json.decode<Layout>(text)
-}
 
 fn stored_trials(tab: BrowserTab) -> List<Layout> {
   json.decode<Kept>(tab.stored(:local, "trials") else "\{\}").trials.map(trial => trial.layout)

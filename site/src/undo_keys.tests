@@ -1,7 +1,7 @@
 // Ctrl+Z and Ctrl+Shift+Z, wherever the cursor is.
 import random
 import test_tabs { BrowserTab, css, open_tab, role }
-import ./driving { add_class, drawn, enter, figures_shown, select }
+import ./driving { add_class, drawn, enter, figures_shown, select, stored_text }
 
 with test_tabs
 
@@ -22,13 +22,13 @@ test "the keys take back the latest change or typing, and never an entry in anot
   tab.click(role(:tab, "Checks"))
   expect tab.value("Width") == "13" and drawn(tab, ".selected") == "7150 0 1300 11700"
 
-  before = tab.stored(:local, "layout")
+  before = stored_text(tab)
   select(tab, "East wing")
   tab.click("Mirror")
-  expect tab.stored(:local, "layout") != before
+  expect stored_text(tab) != before
   tab.click("Name")
   tab.press("ctrl+z")
-  expect tab.stored(:local, "layout") == before
+  expect stored_text(tab) == before
   tab.click(role(:tab, "Site and rules"))
   expect tab.value("Frontage") == "10"
 }
@@ -58,24 +58,22 @@ fn with_every_field() -> BrowserTab {
   tab
 }
 
-fn saved(tab: BrowserTab) -> Text { tab.stored(:local, "layout") else "" }
-
 test "in every field, Ctrl+Z takes back its typing first, and then the keys undo and redo" {
   set_time_limit(240s)
   tab = with_every_field()
   expect tab.count(css("input:not([type=file])")) == fields.size
-  before = saved(tab)
+  before = stored_text(tab)
   enter(tab, "Frontage", "7")
-  after = saved(tab)
+  after = stored_text(tab)
   for field in fields {
     entered = tab.value(field)
     tab.type(field, "5")
     tab.press("ctrl+z")
-    expect tab.value(field) == entered and saved(tab) == after
+    expect tab.value(field) == entered and stored_text(tab) == after
     tab.press("ctrl+z")
-    expect tab.value("Frontage") == "6" and saved(tab) == before
+    expect tab.value("Frontage") == "6" and stored_text(tab) == before
     tab.press("ctrl+shift+z")
-    expect tab.value("Frontage") == "7" and saved(tab) == after and tab.is_focused(field)
+    expect tab.value("Frontage") == "7" and stored_text(tab) == after and tab.is_focused(field)
   }
 }
 
@@ -88,7 +86,7 @@ const some_fields: List<Text> = [
 ]
 
 fn state_of(tab: BrowserTab) -> (Text, List<Text>) {
-  (saved(tab), some_fields.map(field => tab.value(field)))
+  (stored_text(tab), some_fields.map(field => tab.value(field)))
 }
 
 test "through any entries and keys, the page goes back and forth by one change at a time" {
@@ -129,7 +127,7 @@ test "where there's nothing for the keys to undo or redo, no field changes" {
   match each("behind a dialog", "after another tab's change") {
     "behind a dialog" => tab.click("Sheet")
     else => {
-      tab.store(:local, "layout", saved(tab).replace("Main Road", "Gandhi Marg"))
+      tab.store(:local, "layout", stored_text(tab).replace("Main Road", "Gandhi Marg"))
       tab.click(role(:tab, "Schedule"))
     }
   }

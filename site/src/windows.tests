@@ -1,16 +1,9 @@
 // The page in windows of every shape, down to 360 px each way.
 import random
-import test_tabs { BrowserTab, css, open_blank_tab, role }
-import ./driving { add_class, click_piece, drawn, enter, select, start_from }
+import test_tabs { BrowserTab, css, role }
+import ./driving { add_class, click_piece, drawn, enter, select, start_from, window_of }
 
 with test_tabs
-
-fn window_of(width: Int, height: Int) -> BrowserTab {
-  tab = open_blank_tab()
-  tab.resize(width, height)
-  tab.visit("/")
-  tab
-}
 
 fn scrolls_sideways(tab: BrowserTab) -> Bool {
   ["html", "main", ".top-bar", ".plan", ".details", ".report"].any(

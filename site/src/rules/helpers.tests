@@ -1,4 +1,4 @@
-import ./classes { ClassId, PlotClass, PlotRules }
+import ./classes { PlotClass, PlotRules }
 import ./layout { Entrance, Layout }
 import ./margins { Margins }
 import ./outline { Part, numbered }

@@ -4,7 +4,7 @@ import ./cutting { Piece }
 import ./geometry { Rect }
 import ./lanes { can_avoid, would_pass }
 import ./requirements { Requirements }
-import ./road_widths { covers_exactly, is_roadway, is_wide_enough, roadways_of }
+import ./road_widths { covers_exactly, is_roadway, roadways_of }
 import ./roads { Network, Route, is_route }
 
 // Every piece has these, so that they can be listed beside the pieces.

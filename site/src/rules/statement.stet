@@ -3,7 +3,7 @@ import ./buildings { is_built_within_a_plot }
 import ./layout { Layout }
 import ./outline { Use }
 import ./parcel { Parcel }
-import ./percents { Percent, percent_of }
+import ./percents { percent_of }
 import ./survey { survey }
 
 pub data Statement {

@@ -1,9 +1,10 @@
-import json
 import test_tabs { BrowserTab, css, open_tab, role }
-import ../driving { add_class, enter, figures_shown, open_file, opened, start_from, unmet }
+import ../driving {
+  add_class, enter, figures_shown, open_file, opened, start_from, stored_layout, stored_text, unmet,
+}
 import ../rules/classes { PlotRules }
 import ../rules/helpers { colony, ews }
-import ../rules/layout { Layout, as_json }
+import ../rules/layout { as_json }
 import ../rules/margins { Margins }
 
 with test_tabs
@@ -13,8 +14,6 @@ fn open_colony() -> BrowserTab {
   tab.click(role(:tab, "Site and rules"))
   tab
 }
-
-fn stored(tab: BrowserTab) -> Layout { json.decode<Layout>(tab.stored(:local, "layout") else "") }
 
 test "each of a class's fields sets its own figure, of its own class, as one undo" {
   set_time_limit(120s)
@@ -45,9 +44,9 @@ test "each of a class's fields sets its own figure, of its own class, as one und
     ews,
     PlotClass { id: 2, name: "HIG", rules, share: 12.5, share_by: :area },
   ]
-  expect stored(tab) == expected
+  expect stored_layout(tab) == expected
   for _ in 0..11 { tab.click("Undo") }
-  expect stored(tab) == colony()
+  expect stored_layout(tab) == colony()
 }
 
 test "a new class copies the general figures but doesn't follow them, and each has its stored form" {
@@ -60,7 +59,7 @@ test "a new class copies the general figures but doesn't follow them, and each h
   enter(tab, "Side margin", "1")
   expect tab.value("LIG frontage") == "8" and tab.value("LIG side margin") == "2"
   expect figures_shown(tab)[..2] == ["26 of 73", "2,348 m²"]
-  expect (tab.stored(:local, "layout") else "").cut_text(`"requirements":`).1
+  expect stored_text(tab).cut_text(`"requirements":`).1
     == `{"frontage":10.00,"plot_area":72,"building_width":4.00,`
       + `"margins":{"front":3.00,"rear":1.50,"side":1.00},`
       + `"open_space":10.0,"park_width":10.00,"road_width":9.00,"junction":4.50,`
@@ -75,7 +74,6 @@ test "a plot may have just the greatest area, and a blank sets none" {
   expect figures_shown(tab)[0] == "28 of 28"
   enter(tab, "EWS greatest area", "35")
   expect figures_shown(tab)[0] == "8 of 28"
-  tab.click(role(:tab, "Checks"))
   expect unmet(tab) == [
     "Plots have an area that their class allows",
     "EWS has at least 20.0% of the plots, by number",
@@ -108,7 +106,7 @@ test "an entry that's refused is explained, and changes nothing" {
   )
   tab = open_colony()
   enter(tab, field, entry)
-  expect tab.is_visible(notice) and tab.value(field) == left and stored(tab) == colony()
+  expect tab.is_visible(notice) and tab.value(field) == left and stored_layout(tab) == colony()
 }
 
 test "a seventh class isn't offered" {
@@ -127,12 +125,12 @@ test "classes carry over to an example, and stay with a trial" {
   tab.click(role(:tab, "Trials"))
   expect tab.is_visible("Meets its requirements")
   tab.click("Open trial 1")
-  expect stored(tab) == colony()
+  expect stored_layout(tab) == colony()
 }
 
 test "a file that gives a plot an unknown class is refused" {
   tab = open_colony()
   open_file(tab, as_json(colony()).replace(`"class":1`, `"class":2`))
   expect tab.is_visible("That file isn't a layout that this page can read.")
-  expect stored(tab) == colony()
+  expect stored_layout(tab) == colony()
 }

@@ -1,5 +1,5 @@
-import test_tabs { BrowserTab, css, open_blank_tab, open_tab }
-import ../driving { drawn, open_file, select, start_from }
+import test_tabs { BrowserTab, css, open_tab }
+import ../driving { drawn, open_file, select, start_from, window_of }
 import ../rules/helpers { small_site }
 import ../rules/layout { as_json }
 import ../rules/sketch { across, plot, road }
@@ -43,18 +43,10 @@ test "a click on a grip changes nothing" {
   expect tab.is_disabled("Undo") and tab.value("Name") == "Main Road"
 }
 
-fn touch_screen(width: Int, height: Int) -> BrowserTab {
-  tab = open_blank_tab()
-  tab.add_touch_screen()
-  tab.resize(width, height)
-  tab.visit("/")
-  tab
-}
-
 test "a finger drags a grip without zooming, as one step to undo" {
   set_time_limit(120s)
   (width, height) = each((390, 800), (768, 1024), (1400, 900))
-  tab = touch_screen(width, height)
+  tab = window_of(width, height, has_touch: true)
   tab.tap(css("#plan [data-name='Main Road']"))
   tab.finger_down(css("#plan"), 7200.0, 5850.0)
   tab.finger_move(css("#plan"), 6000.0, 5850.0)
@@ -93,7 +85,7 @@ fn after_drag(tab: BrowserTab, side: Side, by_finger: Bool) -> (Text, Text) {
 test "a finger does what the mouse does, on each side, at any zoom, and with typing in a field" {
   set_time_limit(180s)
   (zooms, has_typing) = each((0, false), (1, false), (0, true))
-  tab = touch_screen(1400, 900)
+  tab = window_of(1400, 900, has_touch: true)
   for _ in 0..zooms { tab.click("Zoom in") }
   for side in Side.all {
     // Both roads pass through the middle of the site, so their grips stay in sight.
@@ -124,7 +116,7 @@ test "a finger does what the mouse does, on each side, at any zoom, and with typ
 }
 
 test "a finger that misses the grips still scrolls a short window" {
-  tab = touch_screen(844, 390)
+  tab = window_of(844, 390, has_touch: true)
   tab.tap(css("#plan [data-name='Main Road']"))
   top = tab.bounding_box(css(".plan")).y
   tab.finger_down(css("#plan"), 3000.0, 10_000.0)

@@ -1,5 +1,5 @@
 import test_tabs { BrowserTab, css, open_tab, role }
-import ../driving { drawn, enter, figures_shown, select, start_from }
+import ../driving { drawn, enter, figures_shown, schedule_totals, select, start_from }
 
 with test_tabs
 
@@ -76,8 +76,7 @@ test "only plots that pass count for building, and the schedule and the sheet sa
     totals.push("Another {left_out} m² on failing plots is left out.")
   }
 
-  tab.click(role(:tab, "Schedule"))
-  expect tab.texts(css(".schedule-totals :is(strong, span)")) == totals
+  expect schedule_totals(tab) == totals
   expect first_line(tab) == ["1", "9 × 15", "135.00", "9.00", "73.50"]
   tab.click("Sheet")
   tab.set_printing(true)

@@ -1,5 +1,5 @@
 import test_tabs { BrowserTab, css, open_tab, role }
-import ../driving { drawn, enter, figures_shown, open_file, select }
+import ../driving { drawn, enter, figures_shown, open_file, select, unmet }
 import ../rules/helpers { small_site }
 import ../rules/layout { Layout, as_json }
 import ../rules/sketch { across, park, plot, road }
@@ -10,11 +10,6 @@ fn open_settings() -> BrowserTab {
   tab = open_tab("/")
   tab.click(role(:tab, "Site and rules"))
   tab
-}
-
-fn unmet_rules(tab: BrowserTab) -> List<Text> {
-  tab.click(role(:tab, "Checks"))
-  tab.texts(css(".unmet .rule"))
 }
 
 test "each requirement is the one that its field names" {
@@ -30,7 +25,7 @@ test "each requirement is the one that its field names" {
   )
   tab = open_settings()
   enter(tab, field, entry)
-  expect tab.value(field) == entry and unmet_rules(tab)[0] == rule
+  expect tab.value(field) == entry and unmet(tab)[0] == rule
 }
 
 test "each margin takes land from its own side of a plot" {
@@ -75,9 +70,10 @@ test "an entrance that its road has left can be moved to the nearest one" {
   tab = open_tab("/")
   select(tab, "West wing")
   enter(tab, "Shares", "2")
-  expect unmet_rules(tab)[0] == "The entrance opens onto a road"
-  expect tab.texts(css(".unmet .remark"))[0]
-    == "No unbroken stretch of road meets it along 4.5 m or more."
+  expect unmet(tab)[..2] == [
+    "The entrance opens onto a road",
+    "No unbroken stretch of road meets it along 4.5 m or more.",
+  ]
   tab.click("Move it to the nearest road")
   expect tab.attribute(css("#plan .gate"), "transform") == "translate(10200 11700) rotate(180)"
 }
@@ -97,7 +93,10 @@ test "parks that fall just short don't read as enough in the area statement" {
   tab = open_settings()
   enter(tab, "North to south", "117.5")
   enter(tab, "Open space", "11.4")
-  expect unmet_rules(tab) == ["Open space is at least 11.4% of the site"]
+  expect unmet(tab) == [
+    "Open space is at least 11.4% of the site",
+    "Usable parks have 2,085 m², and 2,089.62 m² is needed.",
+  ]
   expect tab.texts(css(".areas :is(dt, dd)"))[6..9] == ["Parks", "2,085 m²", "11.3%"]
 }
 

@@ -1,5 +1,5 @@
 import test_tabs { css, open_tab, role, wait }
-import ../driving { enter, figures_shown, open_file, select, start_from }
+import ../driving { enter, figures_shown, keep_as_trial, open_file, select, start_from }
 import ../rules/helpers { one_street }
 import ../rules/layout { Layout, as_json }
 import ../rules/margins { Margins }
@@ -7,12 +7,10 @@ import ../rules/requirements { Requirements }
 
 with test_tabs
 
-const keep = "Keep this layout as a trial"
-
 test "a trial is compared with the layout that's open, and can be opened after a reload" {
   tab = open_tab("/")
   tab.click(role(:tab, "Trials"))
-  tab.click(keep)
+  tab.click(keep_as_trial)
   expect tab.is_disabled("This layout is kept")
 
   // The ring has 44 plots, with 4,692 m² to build on.
@@ -23,7 +21,7 @@ test "a trial is compared with the layout that's open, and can be opened after a
     "11.3% open space",
     "Meets its requirements",
   ]
-  tab.click(keep)
+  tab.click(keep_as_trial)
   tab.reload()
   tab.click(role(:tab, "Trials"))
   tab.click("Open trial 1")
@@ -34,11 +32,11 @@ test "a trial is compared with the layout that's open, and can be opened after a
 test "a deleted trial can be put back, even after another is kept" {
   tab = open_tab("/")
   tab.click(role(:tab, "Trials"))
-  tab.click(keep)
+  tab.click(keep_as_trial)
   tab.click("Delete trial 1")
   expect tab.count(css(".trial")) == 0
   start_from(tab, "A layout with mistakes to find")
-  tab.click(keep)
+  tab.click(keep_as_trial)
   tab.click("Put it back")
   expect tab.texts(css(".trial h3")) == ["2. First draft", "1. Gulmohar Nagar"]
   expect tab.is_visible("Fails 5 checks")
@@ -75,7 +73,7 @@ const rules_changed = "It has its own requirements, which replace those that you
 test "a trial that was kept with other requirements says so, and so does opening it" {
   tab = open_tab("/")
   tab.click(role(:tab, "Trials"))
-  tab.click(keep)
+  tab.click(keep_as_trial)
   tab.click(role(:tab, "Site and rules"))
   enter(tab, "Frontage", "10")
   tab.click(role(:tab, "Trials"))
@@ -103,7 +101,7 @@ test "whichever requirement differs, a trial or a file says so, and otherwise no
   differs = requirements != usual
   tab = open_tab("/")
   tab.click(role(:tab, "Trials"))
-  tab.click(keep)
+  tab.click(keep_as_trial)
   open_file(tab, as_json(Layout { ..one_street(), requirements }))
   expect tab.is_visible(rules_changed) == differs and tab.is_visible(other_rules) == differs
 
