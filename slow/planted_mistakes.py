@@ -21,7 +21,7 @@ def test(file, title):
 
 # Each has a name, a file, the right code, the wrong code and what should catch it.
 MISTAKES = [
-    # The tests that were added for the mistakes that got past during the build.
+    # Commands, entrances and figures, which tests check.
     ("Mirror turns", "commands.stet",
      "=> Edit.mirror", "=> Edit.turn",
      test("commands.tests", "a branch is mirrored")),
@@ -51,7 +51,7 @@ MISTAKES = [
      "{figures.metres(length)} m", "{figures.metres(width)} m",
      test("views/settings.tests", "falls just short")),
 
-    # Mistakes that once left every claim proved.
+    # Cutting, margins, faults and totals, which claims check.
     ("margins are kept from connected roads only", "rules/measuring.stet",
      "front.side, around.roads)\n", "front.side, around.connected)\n",
      claim("rules/measuring.stet", "measure")),
@@ -190,16 +190,16 @@ MISTAKES = [
     ("a check gives another check's reasons", "views/checklist.stet",
      "    .filter(fault => check_for(parcel.piece.land, fault) == check)\n",
      "    .filter(fault => check_for(parcel.piece.land, fault) == check or true)\n",
-     test("reading.tests", "each check lists")),
+     test("fault_reports.tests", "each check lists")),
     ("a narrow road is told a park's width", "findings.stet",
      "        parcel.road_facts.width_needed\n", "        required.park_width.units\n",
-     test("reading.tests", "each check lists")),
+     test("fault_reports.tests", "each check lists")),
     ("the area statement leaves out failing parks", "views/area_statement.stet",
      "area: totals.parks", "area: totals.open_space",
-     test("reading.tests", "the figures count")),
+     test("fault_reports.tests", "the figures count")),
     ("the sheet gives a plot's width as its frontage", "views/sheet.stet",
      'column("frontage"', 'column("width"',
-     test("reading.tests", "its own line")),
+     test("fault_reports.tests", "its own line")),
 
     # Keys, storage, windows and touch.
     ("a field doesn't say what it has entered", "views/class_settings.stet",
@@ -210,10 +210,10 @@ MISTAKES = [
      test("undo_keys.tests", "nothing for the keys")),
     ("trials are listed as they were last written", "trials.stet",
      "all = @kept.value.trials", "all = @writer.value.trials",
-     test("trials.tests", "as storage fills")),
+     test("opening.tests", "as storage fills")),
     ("a tab that failed to save overlooks another's work", "session.stet",
      "if @saved.has_failed {", "if @saved.is_unreadable {",
-     test("full_storage.tests", "has failed to save")),
+     test("opening.tests", "has failed to save")),
     ("a selection scrolls the page", "app.stet",
      "restart on session.selected.id, session.layout.outline,", "restart on",
      test("windows.tests", "stays put")),

@@ -1,3 +1,4 @@
+// The page as a whole, from its first screen to its largest layouts.
 import test_tabs { css, open_tab, role }
 import ./driving { click_piece, drawn, enter, figures_shown, select, start_from }
 
@@ -24,29 +25,6 @@ test "the figures show what the latest change gained or lost" {
   select(tab, "West wing")
   tab.click("Turn")
   expect tab.texts(css(".change span"))[0] == "(−48)"
-}
-
-test "on a phone the plan stays in sight while the outline is changed" {
-  tab = open_tab("/")
-  tab.resize(390, 800)
-  select(tab, "West wing")
-  tab.click("Turn")
-  expect figures_shown(tab)[0] == "25 of 73"
-  plan = tab.bounding_box(css("#plan"))
-  expect plan.y >= 0.0 and plan.y + plan.height < 500.0
-  expect not tab.overflows_horizontally(css("html"))
-  expect not tab.overflows_horizontally(css(".top-bar"))
-}
-
-test "on a phone the zoom buttons cover none of a wide site, nor an arrow beside it" {
-  tab = open_tab("/")
-  tab.click(role(:tab, "Site and rules"))
-  enter(tab, "West to east", "240")
-  tab.resize(each(320, 390, 640), 800)
-  plan = tab.bounding_box(css("#plan"))
-  buttons = tab.bounding_boxes(css(".paper button"))
-  expect buttons.size == 3 and not buttons.any(button => button.overlaps(plan))
-  expect plan.width > 280.0 and not tab.overflows_horizontally(css(".stacked"))
 }
 
 test "a layout is built from an uncut site until it meets every requirement" {

@@ -100,3 +100,18 @@ pub fn fill_storage(tab: BrowserTab) {
 }
 
 pub fn make_room(tab: BrowserTab) { tab.store(:local, "filler", none) }
+
+// The first example with a wider main road. It's saved, but there's no room to keep it as a trial.
+pub fn with_my_work() -> BrowserTab {
+  tab = open_tab("/")
+  select(tab, "Main Road")
+  enter(tab, "Width", "14")
+  enter(tab, "Title of the layout", "My work")
+  tab.click(role(:tab, "Trials"))
+  fill_storage(tab)
+  tab
+}
+
+pub fn title(tab: BrowserTab) -> Text { tab.value(css(".title")) }
+
+pub fn trials_listed(tab: BrowserTab) -> List<Text> { tab.texts(css(".trial h3")) }

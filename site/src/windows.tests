@@ -1,9 +1,34 @@
-// The page in windows of every shape, down to 360 px each way.
+// The page on phones, and in windows of every other shape.
 import random
-import test_tabs { BrowserTab, css, role }
-import ./driving { add_class, click_piece, drawn, enter, select, start_from, window_of }
+import test_tabs { BrowserTab, css, open_tab, role }
+import ./driving {
+  add_class, click_piece, drawn, enter, figures_shown, select, start_from, window_of,
+}
 
 with test_tabs
+
+test "on a phone the plan stays in sight while the outline is changed" {
+  tab = open_tab("/")
+  tab.resize(390, 800)
+  select(tab, "West wing")
+  tab.click("Turn")
+  expect figures_shown(tab)[0] == "25 of 73"
+  plan = tab.bounding_box(css("#plan"))
+  expect plan.y >= 0.0 and plan.y + plan.height < 500.0
+  expect not tab.overflows_horizontally(css("html"))
+  expect not tab.overflows_horizontally(css(".top-bar"))
+}
+
+test "on a phone the zoom buttons cover none of a wide site, nor an arrow beside it" {
+  tab = open_tab("/")
+  tab.click(role(:tab, "Site and rules"))
+  enter(tab, "West to east", "240")
+  tab.resize(each(320, 390, 640), 800)
+  plan = tab.bounding_box(css("#plan"))
+  buttons = tab.bounding_boxes(css(".paper button"))
+  expect buttons.size == 3 and not buttons.any(button => button.overlaps(plan))
+  expect plan.width > 280.0 and not tab.overflows_horizontally(css(".stacked"))
+}
 
 fn scrolls_sideways(tab: BrowserTab) -> Bool {
   ["html", "main", ".top-bar", ".plan", ".details", ".report"].any(
@@ -85,4 +110,14 @@ test "where the page scrolls, the plan is in sight at first, and stays put as pa
   tab.click("Undo")
   start_from(tab, "A ring road round a park")
   expect tab.bounding_box(css(".plan")).y == top
+}
+
+test "a finger that misses the grips still scrolls a short window" {
+  tab = window_of(844, 390, has_touch: true)
+  tab.tap(css("#plan [data-name='Main Road']"))
+  top = tab.bounding_box(css(".plan")).y
+  tab.finger_down(css("#plan"), 3000.0, 10_000.0)
+  tab.finger_move(css("#plan"), 3000.0, 1000.0)
+  tab.finger_up()
+  expect tab.bounding_box(css(".plan")).y < top and tab.is_disabled("Undo")
 }

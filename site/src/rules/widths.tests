@@ -36,7 +36,7 @@ test "each part needs a step, however many shares it has and wherever it stands"
   expect divide(125, row, 50) == some([50, 75])
 }
 
-// The division as it was before there were steps.
+// A plain division into centimetres, which knows nothing of steps.
 fn in_centimetres(room: Int, widths: [Width]) -> List<Int>? {
   remainder = room - widths.sum(width => width.fixed_cm())
   total_shares = widths.sum(width => width.share_count())
@@ -56,7 +56,7 @@ fn in_centimetres(room: Int, widths: [Width]) -> List<Int>? {
   sizes
 }
 
-// The division in the tickets' words: by running totals, and then the odd centimetres.
+// A division by the rule's own words: the running totals first, and then the odd centimetres.
 fn by_totals(room: Int, widths: [Width], step: Step) -> List<Int> {
   remainder = room - widths.sum(width => width.fixed_cm())
   all = widths.sum(width => width.share_count())
@@ -75,10 +75,7 @@ fn by_totals(room: Int, widths: [Width], step: Step) -> List<Int> {
 
 type Spare = Int where -300 <= it <= 20_000
 
-test "at 1 cm, a length is divided as it was before there were steps" (
-  widths: List<Width>,
-  spare: Spare,
-) {
+test "at 1 cm, a length is simply divided into centimetres" (widths: List<Width>, spare: Spare) {
   least = widths.sum(width => width.fixed_cm() + width.share_count())
   expect room_needed(widths, 1) == least
   expect divide(least + spare, widths, 1) == in_centimetres(least + spare, widths)

@@ -114,13 +114,3 @@ test "a finger does what the mouse does, on each side, at any zoom, and with typ
     expect results[1] == results[0]
   }
 }
-
-test "a finger that misses the grips still scrolls a short window" {
-  tab = window_of(844, 390, has_touch: true)
-  tab.tap(css("#plan [data-name='Main Road']"))
-  top = tab.bounding_box(css(".plan")).y
-  tab.finger_down(css("#plan"), 3000.0, 10_000.0)
-  tab.finger_move(css("#plan"), 3000.0, 1000.0)
-  tab.finger_up()
-  expect tab.bounding_box(css(".plan")).y < top and tab.is_disabled("Undo")
-}

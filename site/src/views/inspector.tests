@@ -34,15 +34,6 @@ test "an entry that's blank or out of range changes nothing" {
   expect tab.is_disabled("Undo") and drawn(tab, ".selected") == "7200 0 1200 11700"
 }
 
-test "an entry that's left unfinished goes to its own part, and not to the next one clicked" {
-  tab = open_tab("/")
-  select(tab, "Main Road")
-  tab.type("Width", "20")
-  select(tab, "North Street")
-  expect tab.value("Width") == "9"
-  expect drawn(tab, "[data-name='Main Road'] .road") == "6800 0 2000 11700"
-}
-
 test "too many copies are refused, with a reason" {
   tab = open_tab("/")
   select(tab, "Street")
@@ -74,22 +65,6 @@ test "new parts go inside a branch, or after a piece" {
   expect rows(tab).filter(row => row != "Plot")[1..7]
     == ["West wing", "Street", "Road", "Row", "Main Road", "Park"]
   expect figures_shown(tab)[0].ends_with("of 81")
-}
-
-test "a name that's being typed isn't lost to the key that duplicates" {
-  tab = open_tab("/")
-  select(tab, "Main Road")
-  tab.type("Name", "Gandhi Marg")
-  tab.press("ctrl+d")
-  expect rows(tab)[3..5] == ["Gandhi Marg", "Gandhi Marg"]
-}
-
-test "a width that's being typed isn't lost when a tablet is turned upright" {
-  tab = open_tab("/")
-  select(tab, "Main Road")
-  tab.type("Width", "20")
-  tab.resize(800, 1280)
-  expect drawn(tab, "[data-name='Main Road'] .road") == "6800 0 2000 11700"
 }
 
 test "fixing the width of a row whose plots differ by a centimetre keeps the row" {

@@ -1,5 +1,5 @@
 import test_tabs { css, open_tab, role, wait }
-import ../driving { enter, figures_shown, keep_as_trial, open_file, select, start_from }
+import ../driving { enter, figures_shown, keep_as_trial, open_file, start_from }
 import ../rules/helpers { one_street }
 import ../rules/layout { Layout, as_json }
 import ../rules/margins { Margins }
@@ -40,31 +40,6 @@ test "a deleted trial can be put back, even after another is kept" {
   tab.click("Put it back")
   expect tab.texts(css(".trial h3")) == ["2. First draft", "1. Gulmohar Nagar"]
   expect tab.is_visible("Fails 5 checks")
-}
-
-test "a layout that an example replaces can be had back after a reload" {
-  tab = open_tab("/")
-  select(tab, "West wing")
-  tab.click("Turn")
-  start_from(tab, "An uncut site")
-  expect tab.is_visible("The layout that was open is kept as trial 1.")
-  tab.reload()
-  tab.click(role(:tab, "Trials"))
-  expect tab.texts(css(".trial h3")) == ["1. Gulmohar Nagar"]
-  tab.click("Open trial 1")
-  expect figures_shown(tab)[0] == "25 of 73"
-}
-
-test "looking through the examples keeps none of them, until their requirements would be lost" {
-  tab = open_tab("/")
-  tab.click(role(:tab, "Site and rules"))
-  enter(tab, "Frontage", "7.5")
-  start_from(tab, "A ring road round a park")
-  start_from(tab, "An uncut site")
-  tab.click(role(:tab, "Trials"))
-  expect tab.count(css(".trial")) == 0
-  open_file(tab, as_json(one_street()))
-  expect tab.texts(css(".trial h3")) == ["1. New layout"]
 }
 
 const other_rules = "It was kept with other requirements, and these figures follow those."
