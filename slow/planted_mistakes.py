@@ -211,8 +211,8 @@ MISTAKES = [
     ("trials are listed as they were last written", "trials.stet",
      "all = @kept.value.trials", "all = @writer.value.trials",
      test("opening.tests", "as storage fills")),
-    ("a tab that failed to save overlooks another's work", "session.stet",
-     "if @saved.has_failed {", "if @saved.is_unreadable {",
+    ("a tab that failed to save overlooks another's work", "saved_layout.stet",
+     "if @slot.has_failed {", "if @slot.is_unreadable {",
      test("opening.tests", "has failed to save")),
     ("a selection scrolls the page", "app.stet",
      "restart on session.selected.id, session.layout.outline,", "restart on",

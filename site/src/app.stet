@@ -1,11 +1,14 @@
 // A page for trying housing layouts: an outline of cuts, the plan that it makes, and reports on it.
 import browser
+import storage
 import extra/panes { Pane, Panes }
 import widgets/shortcuts
 import widgets/toasts
 import widgets/tooltips
 import ./commands { Command }
 import ./entries
+import ./opening
+import ./saved_layout
 import ./session
 import ./views/grips
 import ./views/outline_pane { OutlinePane }
@@ -32,6 +35,16 @@ task follow_window {
     await entries.finish()
     @is_narrow = Window.matches_media(narrow_window)
   }
+}
+
+live other_tabs = storage.watch(saved_layout.key, on.outside_change: hear_other_tab())
+
+fn hear_other_tab() {
+  // Undo here would now erase that tab's work.
+  if saved_layout.catch_up() { session.forget_history() }
+
+  // Any question was about work that may since have changed.
+  opening.cancel()
 }
 
 action run_from_field(command: Command) {
@@ -61,7 +74,10 @@ view Page() {
   <div class="app" on.keydown={press(event)}>
     <TopBar/>
     if @is_narrow { <Stacked/> } else { <main><Columns/></main> }
-    if session.unkept_work is some(work) { <UnkeptWork work={work}/> }
+    // A second question gets a dialog of its own, so that a double click can't answer both.
+    if opening.question is some(asked) {
+      <UnkeptWork key={asked.more_work.size} work={asked.unkept}/>
+    }
     <toasts.ToastList/>
     <tooltips.Tooltips/>
   </div>

@@ -3,7 +3,7 @@
 import test_tabs { css, open_tab, role, wait }
 import ./driving {
   choose_step, enter, figures_shown, fill_storage, keep_as_trial, make_room, open_file, select,
-  start_from, step_shown, stored_text, trials_listed, with_my_work,
+  start_from, step_shown, stored_text, title, trials_listed, with_my_work,
 }
 
 with test_tabs
@@ -40,6 +40,29 @@ test "a second tab follows the first, and can't undo over its work" {
   first.click("Turn")
   expect figures_shown(second)[0] == "25 of 73" and second.is_disabled("Undo")
   expect second.count(css(".change span")) == 0
+}
+
+test "Undo is lost just when another tab's save replaces the layout, if only for a moment" {
+  set_time_limit(120s)
+  tab = open_tab("/")
+  enter(tab, "Title of the layout", "Mine")
+  mine = stored_text(tab)
+  theirs = mine.replace("Mine", "Theirs")
+  what = each("the same layout", "another key", "damaged text", "a failed save", "there and back")
+  match what {
+    "the same layout" => tab.store(:local, "layout", mine)
+    "another key" => tab.store(:local, "layout.unread", theirs)
+    "damaged text" => tab.store(:local, "layout", theirs[..300])
+    "a failed save" => {
+      tab.set_storage_full(true)
+      tab.click("Turn")
+      tab.set_storage_full(false)
+      tab.store(:local, "layout", theirs)
+    }
+    else => for text in [theirs, mine] { tab.store(:local, "layout", text) }
+  }
+
+  expect title(tab) == "Mine" and tab.is_disabled("Undo") == (what == "there and back")
 }
 
 test "work goes on when the browser's storage is full" {

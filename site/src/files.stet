@@ -2,9 +2,9 @@
 import browser
 import json
 import widgets/toasts
+import ./opening
 import ./rules/layout { Layout, as_json }
 import ./rules/outline { numbered }
-import ./session
 import ./words
 
 pub fn save(layout: Layout) {
@@ -20,5 +20,5 @@ pub action open(file: File) {
     return toasts.show("That file isn't a layout that this page can read.", kind: :error)
   }
 
-  session.open(Layout { ..layout, outline: numbered(layout.outline) })
+  opening.open(Layout { ..layout, outline: numbered(layout.outline) })
 }

@@ -4,7 +4,7 @@ import random
 import test_tabs { BrowserTab, css, open_tab, role, wait }
 import ./driving {
   enter, figures_shown, fill_storage, keep_as_trial, make_room, open_file, select, start_from,
-  stored_layout, title, trials_listed, with_my_work,
+  stored_layout, stored_text, title, trials_listed, with_my_work,
 }
 import ./rules/examples { Example }
 import ./rules/helpers { one_street }
@@ -47,12 +47,12 @@ test "looking through the examples keeps none of them, until their requirements 
   expect tab.texts(css(".trial h3")) == ["1. New layout"]
 }
 
-const question = "“My work” can't be kept"
+const about_my_work = "“My work” can't be kept"
 
 test "the page asks before an example replaces work that can't be kept" {
   tab = with_my_work()
   start_from(tab, "An uncut site")
-  expect title(tab) == "My work" and tab.is_visible(question)
+  expect title(tab) == "My work" and tab.is_visible(about_my_work)
   tab.click("Cancel")
   tab.reload()
   select(tab, "Main Road")
@@ -78,7 +78,7 @@ test "with room in storage, the page asks nothing and keeps the work" {
   tab = with_my_work()
   make_room(tab)
   start_from(tab, "An uncut site")
-  expect not tab.is_visible(question)
+  expect not tab.is_visible(about_my_work)
   expect title(tab) == "New layout" and trials_listed(tab) == ["1. My work"]
 }
 
@@ -96,7 +96,7 @@ test "a file and a trial are asked about too, and Cancel or Escape changes nothi
   before = (tab.screen(), tab.stored(:local, "layout"), tab.stored(:local, "trials"))
 
   if each(true, false) { open_file(tab, as_json(one_street())) } else { tab.click("Open trial 1") }
-  expect tab.is_visible(question)
+  expect tab.is_visible(about_my_work)
   if each(true, false) { tab.click("Cancel") } else { tab.press("escape") }
   expect (tab.screen(), tab.stored(:local, "layout"), tab.stored(:local, "trials")) == before
   tab.click("Undo")
@@ -119,7 +119,7 @@ test "the work can be saved as a file, and the other layout then waits to be ope
 test "another tab's change withdraws the question, which was about older work" {
   (tab, other) = (with_my_work(), open_tab("/"))
   start_from(tab, "An uncut site")
-  expect tab.is_visible(question)
+  expect tab.is_visible(about_my_work)
   enter(other, "Title of the layout", "Ours")
   expect not tab.is_visible("Open anyway") and title(tab) == "Ours"
 }
@@ -134,11 +134,28 @@ test "a tab that has failed to save still asks about what another tab saves" {
   expect title(tab) == "Maidan Enclave"
 
   start_from(tab, "An uncut site")
-  expect tab.is_visible(question)
+  expect tab.is_visible(about_my_work)
   tab.click("Save as a file")
   tab.click("Cancel")
   tab.reload()
   expect title(tab) == "My work" and tab.downloads()[0].name == "My work.json"
+}
+
+test "this tab's work and another's are asked about in turn, and a double click answers only one" {
+  tab = with_my_work()
+  theirs = stored_text(tab).replace("My work", "Ours")
+
+  // The layout soon outgrows the room that's left, and is then no longer saved.
+  for _ in 0..8 { tab.click("Add a park") }
+  tab.store(:local, "layout", theirs)
+  start_from(tab, "An uncut site")
+  expect tab.is_visible(about_my_work)
+  tab.double_click("Open anyway")
+  expect tab.is_visible("“Ours” can't be kept") and tab.is_focused("Cancel")
+
+  (answer, left) = each(("Cancel", "My work"), ("Open anyway", "New layout"))
+  tab.click(answer)
+  expect title(tab) == left and tab.count(css("dialog")) == 0
 }
 
 fn stored_trials(tab: BrowserTab) -> List<Layout> {

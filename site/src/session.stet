@@ -1,44 +1,24 @@
-// The layout that's being worked on, and all that follows from it.
-import json
-import storage
+// The layout that's being worked on: what follows from it, what's selected, and its changes.
 import extra/undo
 import widgets/toasts
 import ./rules/checks { checklist }
 import ./rules/class_editing { ClassEdit, with_class_edit }
 import ./rules/editing { Edit, edited }
-import ./rules/examples { Example }
 import ./rules/geometry { Rect }
-import ./rules/layout { Layout, as_json }
+import ./rules/layout { Layout }
 import ./rules/lengths { Length }
 import ./rules/outline { Part, PartId }
 import ./rules/parcel { Parcel }
 import ./rules/statement { Statement, statement_of }
 import ./rules/stretching { with_width }
 import ./rules/survey { survey }
-import ./trials
+import ./saved_layout
 import ./words
-
-live saved = storage.slot(
-  "layout",
-  Example.township.layout(),
-  to_text: as_json,
-  on.outside_change: forget_history(),
-)
-
-task report_unreadable {
-  run while @saved.is_unreadable
-
-  toasts.show(
-    "The layout that was saved in this browser can't be read, so this is an example.",
-    kind: :error,
-    duration: 0s,
-  )
-}
 
 // What a drag would make of the layout. It's shown, but isn't saved until the drag ends.
 var preview: Layout? = none
 
-pub live layout = @preview else @saved.value
+pub live layout = @preview else saved_layout.value
 
 pub live parcels = survey(@layout)
 pub live statement = statement_of(@layout, @parcels)
@@ -96,7 +76,7 @@ var layout_before: Layout? = none
 
 // What the layout added up to before the latest change, or before the drag that's going on.
 pub live statement_before: Statement? = {
-  before = if @preview is none { try @layout_before } else { @saved.value }
+  before = if @preview is none { try @layout_before } else { saved_layout.value }
   statement_of(before, survey(before))
 }
 
@@ -108,20 +88,21 @@ var history = undo.History<Snapshot>.new(max_steps: 200)
 pub live can_undo = @history.can_undo()
 pub live can_redo = @history.can_redo()
 
-fn snapshot() -> Snapshot { Snapshot { layout: @saved.value, selected_id: @selected_id } }
+fn snapshot() -> Snapshot {
+  Snapshot { layout: saved_layout.value, selected_id: @selected_id }
+}
 
-// After another tab's change, Undo here would erase that tab's work.
-fn forget_history() {
+pub fn forget_history() {
   @history.clear()
   @layout_before = none
 }
 
 // Every change to the layout comes through here, as one step that can be undone.
 fn change_to(next: Layout) {
-  if next == @saved.value { return }
+  if next == saved_layout.value { return }
   @history.record(snapshot())
-  @layout_before = @saved.value
-  @saved.set(next)
+  @layout_before = saved_layout.value
+  saved_layout.set(next)
 }
 
 pub fn change(make_change: pure fn(edit Layout)) {
@@ -133,51 +114,8 @@ pub fn change(make_change: pure fn(edit Layout)) {
 // Ids mean something else in another layout, so the outline's rows start afresh when this changes.
 pub var layouts_opened = 0
 
-// What another tab has saved since a save here failed. Until one succeeds, `saved` doesn't follow.
-var missed_text: Text? = none
-
-live other_tabs = storage.watch("layout", on.outside_change: hear_other_tab())
-
-fn hear_other_tab() {
-  @missed_text = if @saved.has_failed { Storage.get(:local, "layout") } else { none }
-
-  // The question was about work that may since have changed.
-  cancel_opening()
-}
-
-// The layouts that the next save would take the place of.
-fn work_at_stake() -> List<Layout> {
-  var all = List.filled(1, @saved.value)
-  if @missed_text is some(text) and Storage.get(:local, "layout") == text {
-    if json.try_decode<Layout>(text) is some(missed) { all.push(missed) }
-  }
-
-  all
-}
-
-// Work that can't be kept, while the planner is asked whether to open another layout over it.
-pub var unkept_work: Layout? = none
-
-pub fn open_anyway() { @unkept_work = none }
-
-pub fn cancel_opening() {
-  open.stop()
-  @unkept_work = none
-}
-
-pub action open(next: Layout) {
-  skip if running
-
-  for work in work_at_stake() {
-    if trials.keep_if_lost(work, next) { continue }
-    @unkept_work = work
-    await until @unkept_work is none
-  }
-
-  if next.requirements != @saved.value.requirements {
-    toasts.show("It has its own requirements, which replace those that you had.", kind: :warning)
-  }
-
+// Puts another layout in this one's place. opening.stet first sees that no work is lost by that.
+pub fn replace_layout(next: Layout) {
   @layouts_opened += 1
   change_to(next)
   @layout_before = none
@@ -211,7 +149,7 @@ pub fn edit_classes(what: ClassEdit) -> Bool {
 }
 
 pub fn preview_width(width: Length) {
-  if with_width(@saved.value, @selected.id, width) is some(next) { @preview = next }
+  if with_width(saved_layout.value, @selected.id, width) is some(next) { @preview = next }
 }
 
 pub fn drop_preview() { @preview = none }
@@ -232,6 +170,6 @@ pub fn step_forward() {
 
 fn restore(state: Snapshot) {
   @layout_before = none
-  @saved.set(state.layout)
+  saved_layout.set(state.layout)
   select(state.selected_id)
 }

@@ -2,6 +2,7 @@ import icons { Icon }
 import uploads
 import widgets/menus
 import ../files
+import ../opening
 import ../rules/examples { Example }
 import ../rules/layout { Layout }
 import ../session
@@ -86,5 +87,5 @@ view ExampleMenu() {
 
 // The requirements are the office's own, so they carry over.
 fn start_from(example: Example) {
-  session.open(Layout { ..example.layout(), requirements: session.layout.requirements })
+  opening.open(Layout { ..example.layout(), requirements: session.layout.requirements })
 }

@@ -1,6 +1,7 @@
 // The trials that have been kept, each beside the layout that's open.
 import icons { Icon }
 import ../figures
+import ../opening
 import ../rules/areas { square_metre }
 import ../rules/checks { checklist }
 import ../rules/geometry { Rect }
@@ -69,7 +70,7 @@ view TrialCard(trial: Trial) {
           class="small"
           aria-label="Open trial {trial.number}"
           disabled={trial.layout == session.layout}
-          on.click={session.open(trial.layout)}
+          on.click={opening.open(trial.layout)}
         >
           "Open"
         </button>
