@@ -202,8 +202,8 @@ MISTAKES = [
      test("fault_reports.tests", "its own line")),
 
     # Keys, storage, windows and touch.
-    ("a field doesn't say what it has entered", "views/class_settings.stet",
-     "        data-entered={name}\n", "",
+    ("a field doesn't say what it has entered", "entries.stet",
+     " data-entered={entered}", "",
      test("undo_keys.tests", "in every field")),
     ("the browser keeps its own history", "entries.stet",
      'starts_with("history")', 'starts_with("historyRedo")',

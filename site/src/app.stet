@@ -5,7 +5,7 @@ import extra/panes { Pane, Panes }
 import widgets/shortcuts
 import widgets/toasts
 import widgets/tooltips
-import ./commands { Command }
+import ./commands
 import ./entries
 import ./opening
 import ./saved_layout
@@ -47,28 +47,21 @@ fn hear_other_tab() {
   opening.cancel()
 }
 
-action run_from_field(command: Command) {
-  queue if running
-
-  await entries.finish()
-  commands.run(command)
-}
-
 view Page() {
   var listener = shortcuts.Listener()
 
   fn press(key: KeyEvent) {
     if grips.is_dragging {
       if key.key == "Escape" { grips.cancel() }
-    } else if key.in_text_field and commands.undo_or_redo(key) is some(command) {
-      key.prevent_default()
-      if not entries.has_typing() { return commands.run(command) }
-      if command == :undo { entries.take_back_typing() }
-    } else if @listener.press(key, commands.as_shortcuts(commands.available)) is some(command) {
-      // A deletion selects the parent, which a key that's held would delete next.
-      if key.repeat and command == :remove { return }
-      if key.in_text_field { run_from_field(command) } else { commands.run(command) }
+      return
     }
+
+    shortcut = @listener.press(key, commands.as_shortcuts(commands.available))
+
+    // A deletion selects the parent, which a key that's held would delete next.
+    if key.repeat and shortcut == :remove { return }
+    if key.in_text_field { return entries.press(key, shortcut) }
+    if shortcut is some(command) { commands.run(command) }
   }
 
   <div class="app" on.keydown={press(event)}>

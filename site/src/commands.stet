@@ -46,12 +46,6 @@ pub fn as_shortcuts(commands: [Command]) -> List<shortcuts.Command<Command>> {
   })
 }
 
-// A listener for shortcuts leaves these two keys to the field that they're pressed in.
-pub fn undo_or_redo(key: KeyEvent) -> Command? {
-  keys = try shortcuts.keys_of(key)
-  [Command.undo, Command.redo].first_where(command => command.keys == keys)
-}
-
 // Returns the edit that a command makes to a part, or none if it doesn't apply to that part.
 fn edit_for(command: Command, part: Part, outline: Part) -> Edit? {
   is_branch = part.content is :cut(_)

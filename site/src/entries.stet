@@ -1,10 +1,61 @@
-// Typing that isn't entered yet. A field reports it only at Enter, or as the focus leaves it.
+// Typing that isn't entered yet: the fields that hold it, and what keys and other events do to it.
+// Every field that's typed in is one of the two views here.
 import browser
+import widgets/shortcuts
+import ./commands { Command }
 
-// A field that's removed first never reports, so whatever may remove one finishes its entry here.
+// Shows `entered`, and passes on what's typed only at Enter, or as the focus leaves it.
+pub view EntryField(entered: Str, on.enter: Text, ...input) {
+  <input value={entered} data-entered={entered} on.change={on.enter(value)} .../>
+}
+
+// Keeps what's typed in `draft`, for a form to send. Until then, none of it is entered.
+pub view DraftField(edit draft: Text, ...input) {
+  var has_cursor = false
+
+  task take_back {
+    restart on @times_taken_back
+
+    if @has_cursor { @draft = "" }
+  }
+
+  <input
+    value={edit @draft}
+    data-entered=""
+    on.focus={@has_cursor = true}
+    on.blur={@has_cursor = false}
+    ...
+  />
+}
+
+// A key that's pressed in a field. `shortcut` is the command that the page's listener has for it.
+pub fn press(key: KeyEvent, shortcut: Command?) {
+  if undo_or_redo(key) is some(command) {
+    key.prevent_default()
+    if not has_typing() { return commands.run(command) }
+    if command == :undo { take_back_typing() }
+  } else if shortcut is some(command) {
+    finish_then_run(command)
+  }
+}
+
+// The listener leaves these two keys to the field that they're pressed in.
+fn undo_or_redo(key: KeyEvent) -> Command? {
+  keys = try shortcuts.keys_of(key)
+  [Command.undo, Command.redo].first_where(command => command.keys == keys)
+}
+
+// A field that's removed never passes on its typing, so whatever may remove one calls this first.
 pub fn finish() {
   document.query_selector("input:focus")?.blur()
   await next_draw()
+}
+
+action finish_then_run(command: Command) {
+  queue if running
+
+  await finish()
+  commands.run(command)
 }
 
 task finish_on_leaving {
@@ -17,8 +68,10 @@ task finish_on_leaving {
 // Whether the last key added a character. A number's value doesn't show a point at its end.
 var has_just_typed = false
 
+// A browser sends no event for a value that code writes, so a draft follows this.
+var times_taken_back = 0
+
 // Returns the field that has the cursor, and what it held before any typing that isn't entered yet.
-// Each field gives that as `data-entered`.
 fn focused_field() -> (HTMLInputElement, Text)? {
   field = try document.query_selector("input:focus")?.as<HTMLInputElement>()
   entered = try field.get_attribute("data-entered")
@@ -27,18 +80,16 @@ fn focused_field() -> (HTMLInputElement, Text)? {
   (field, entered.replace("\n", "").replace("\r", ""))
 }
 
-pub fn has_typing() -> Bool {
+fn has_typing() -> Bool {
   (field, entered) = focused_field() else return false
   @has_just_typed or field.value != entered
 }
 
-pub fn take_back_typing() {
+fn take_back_typing() {
   (field, entered) = focused_field() else return
   field.value = entered
   @has_just_typed = false
-
-  // A field that keeps its typing in a var has an id, and hears of this as a change.
-  if not field.id.is_empty() { Window.report_change(field.id) }
+  @times_taken_back += 1
 }
 
 task follow_typing {

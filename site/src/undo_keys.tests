@@ -153,6 +153,15 @@ test "typing that leaves a number as it was is still typing, until it's entered 
   expect tab.value("Width") == if is_typing { "15" } else { "12" }
 }
 
+test "typing that's taken back in another field leaves a new class's name alone" {
+  tab = with_every_field()
+  tab.type("Name of a new class", "LIG")
+  tab.type("Frontage", "7")
+  tab.press("ctrl+z")
+  tab.click("Add a class")
+  expect tab.value("Name of LIG") == "LIG" and tab.value("LIG frontage") == "6"
+}
+
 test "Ctrl+Shift+Z leaves typing alone, and a name that was taken back adds no class" {
   tab = with_every_field()
   tab.press("ctrl+z")

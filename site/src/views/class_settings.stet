@@ -1,5 +1,6 @@
 // The fields for the classes of plot.
 import icons { Icon }
+import ../entries { DraftField, EntryField }
 import ../rules/classes { Basis, PlotClass, max_classes }
 import ../session { edit_classes }
 import ./fields { PercentField }
@@ -18,13 +19,10 @@ pub view ClassSettings() {
   for class in all { <ClassFields class={class}/> }
   if all.size < max_classes {
     <form class="class-title" on.submit={add()}>
-      <input
-        id="new-class"
+      <DraftField
         aria-label="Name of a new class"
         placeholder="A name, such as EWS"
-        value={edit @new_name}
-        data-entered=""
-        on.change={@new_name = value}
+        draft={edit @new_name}
       />
       <button><Icon name={icons.plus}/>"Add a class"</button>
     </form>
@@ -36,17 +34,13 @@ pub view ClassSettings() {
 }
 
 view ClassFields(class: PlotClass) {
-  // As plain text, the field passes on whatever is typed, to be trimmed or refused with a reason.
-  name: Text = class.name
-
   <section class="class-fields" aria-label="Class {class.name}">
     <div class="class-title">
       <span class="swatch plot" data-class={class.id}></span>
-      <input
+      <EntryField
         aria-label="Name of {class.name}"
-        value={name}
-        data-entered={name}
-        on.change={_ = edit_classes(:rename(class.id, value))}
+        entered={class.name}
+        on.enter={_ = edit_classes(:rename(class.id, value))}
       />
       <button
         class="ghost icon"

@@ -1,5 +1,7 @@
 import test_tabs { BrowserTab, css, open_tab, role }
-import ../driving { add_class, enter, figures_shown, open_file, opened, start_from, stored_layout, stored_text, unmet }
+import ../driving {
+  add_class, enter, figures_shown, open_file, opened, start_from, stored_layout, stored_text, unmet,
+}
 import ../rules/classes { PlotRules }
 import ../rules/helpers { colony, ews }
 import ../rules/layout { as_json }

@@ -1,6 +1,7 @@
 // Fields for numbers. One reports a value only once it's complete and within its type's range.
 // Anything else gets a notice, and the field goes back to what it had.
 import widgets/toasts
+import ../entries { EntryField }
 import ../rules/areas { SquareMetres }
 import ../rules/lengths { Distance, Length, Metres }
 import ../rules/percents { Percent, Tenths }
@@ -31,15 +32,14 @@ pub view NumberField<T: Owned + Copy>(
     <span>{label}</span>
     <span class="input">
       // A browser reports a malformed number as a blank, which would clear an optional one.
-      <input
+      <EntryField
         type={if is_optional { "text" } else { "number" }}
         inputmode={if is_optional { "numeric" } else { none }}
         placeholder={if is_optional { "None" } else { none }}
         step="any"
         aria-label={@name}
-        value={shown}
-        data-entered={shown}
-        on.change={take_entry(value)}
+        entered={shown}
+        on.enter={take_entry(value)}
       />
       <span class="unit" aria-hidden="true">{unit}</span>
     </span>

@@ -1,4 +1,5 @@
 // The controls for the selected part of the outline.
+import ../entries { EntryField }
 import ../figures
 import ../rules/classes { ClassId, general }
 import ../rules/outline { Copies, Direction, Part, Use }
@@ -12,13 +13,12 @@ import ./fields { LengthField, NumberField }
 pub view Inspector(part: Part) {
   <section class="inspector" aria-label="Selected part">
     <div class="inspector-title">
-      <input
+      <EntryField
         aria-label="Name"
         maxlength="40"
         placeholder={words.label_in(Part { ..part, name: "" }, session.layout.outline)}
-        value={part.name}
-        data-entered={part.name}
-        on.change={edit_part(part.id, :rename(value.trim()))}
+        entered={part.name}
+        on.enter={edit_part(part.id, :rename(value.trim()))}
       />
       <span class="muted size">{size_text()}</span>
       <CommandButton command={:next_copy}/>

@@ -1,6 +1,7 @@
 import icons { Icon }
 import uploads
 import widgets/menus
+import ../entries { EntryField }
 import ../files
 import ../opening
 import ../rules/examples { Example }
@@ -17,14 +18,13 @@ pub view TopBar() {
 
   <header class="top-bar">
     <h1><Icon name={icons.land_plot}/><span class="wide-only">"Dividing Land Into Plots"</span></h1>
-    <input
+    <EntryField
       class="title"
       aria-label="Title of the layout"
       placeholder="Untitled layout"
       maxlength="60"
-      value={session.layout.title}
-      data-entered={session.layout.title}
-      on.change={session.change(it => it.title = value.trim())}
+      entered={session.layout.title}
+      on.enter={session.change(it => it.title = value.trim())}
     />
     <div class="tools">
       <CommandButton command={:undo}/>
