@@ -141,9 +141,9 @@ MISTAKES = [
     ("a way without lanes may begin with one", "rules/roads.stet",
      "      and not is_closed[index]\n", "",
      claim("rules/roads.stet", "Network.routes_avoiding")),
-    ("failing plots count for a share", "rules/shares.stet",
+    ("failing plots count for a share", "rules/class_shares.stet",
      "if it.piece.class == class.id and it.passes() {", "if it.piece.class == class.id {",
-     claim("rules/shares.stet", "standing_of")),
+     claim("rules/class_shares.stet", "standing_of")),
     ("a split drops the class", "rules/editing.stet",
      "content: leaf.content, class: leaf.class", "content: leaf.content",
      test("rules/editing.tests", "two plain halves")),

@@ -1,6 +1,9 @@
 // What the page says of a colony that has EWS plots on a lane, beside General ones on a street.
 import test_tabs { BrowserTab, css, open_tab, role }
-import ./driving { add_class, click_piece, enter, figures_shown, open_file, opened, reason_for, schedule_totals, select, unmet }
+import ./driving {
+  add_class, click_piece, enter, figures_shown, open_file, opened, reason_for, schedule_totals,
+  select, unmet,
+}
 import ./rules/classes { Basis }
 import ./rules/helpers { colony }
 import ./rules/layout { Entrance, Layout, as_json }

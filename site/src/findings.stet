@@ -1,12 +1,12 @@
 // The checks and their faults, in words.
 import ./figures { dimensions, metres, square_metres }
 import ./rules/checks { Check }
+import ./rules/class_shares { standing_of }
 import ./rules/classes { ClassId, PlotClass }
 import ./rules/geometry { meet_at_a_corner }
 import ./rules/layout { Layout }
 import ./rules/parcel { Fault, Parcel }
 import ./rules/requirements { Requirements }
-import ./rules/shares { standing_of }
 import ./rules/statement { Statement }
 
 // What a check asks for. Where there are classes, no one figure is true of every plot or road.

@@ -13,8 +13,7 @@ pub fn on_edge(rect: Rect, side: Side, at: Int) -> Point {
   if side is :north | :south { Point { x: at, y: edge } } else { Point { x: edge, y: at } }
 }
 
-// The middle of the edge that two rectangles share.
-fn junction(from: Rect, into: Rect) -> Point? {
+fn middle_of_shared_edge(from: Rect, into: Rect) -> Point? {
   for side in Side.all {
     if from.contact(side, into) is some(span) { return on_edge(from, side, span.middle()) }
   }
@@ -39,12 +38,12 @@ fn centre_line(road: Rect) -> List<Point> {
 
 // The line from the middle of one road, or of the gate, into the middle of the next.
 fn link(from: Rect, into: Rect) -> List<Point> {
-  crossing = junction(from, into) else return []
+  crossing = middle_of_shared_edge(from, into) else return []
   [onto_centre(from, crossing), crossing, onto_centre(into, crossing)]
 }
 
 // A line along each road, and one through each junction that's wide enough.
-pub fn network(gate: Rect, connected: [Rect], narrowest: Length) -> List<List<Point>> {
+pub fn traced_lines(gate: Rect, connected: [Rect], narrowest: Length) -> List<List<Point>> {
   var lines = connected.map(centre_line), drawn = Set<(Rect, Rect)>()
   for from in [gate] + connected {
     for into in Meetings(from, connected, narrowest).along {

@@ -14,9 +14,9 @@ test "a drive keeps to the middle of the road, and stops at the plot's edge" {
   expect pairs(drive(way)) == [(0, 5), (0, 5), (5, 5), (50, 5), (50, 10)]
 }
 
-test "the network goes through wide junctions only" {
+test "the traced lines go through wide junctions only" {
   roads = [rect_at(0, 0, 100, 10), rect_at(40, 10, 10, 30), rect_at(98, 10, 10, 30)]
-  links = network(rect_at(-1, 0, 1, 10), roads, 0.05)[3..].map(line => pairs(line))
+  links = traced_lines(rect_at(-1, 0, 1, 10), roads, 0.05)[3..].map(line => pairs(line))
   expect links.size == 2 and links[1] == [(45, 5), (45, 10), (45, 15)]
 }
 

@@ -1,11 +1,11 @@
 // The checklist that a whole layout is held to.
+import ./class_shares { reaches_its_share, standing_of }
 import ./classes { ClassId, PlotClass }
 import ./cutting { Land }
 import ./faults { has_its_faults }
 import ./layout { Layout }
 import ./parcel { Fault, Parcel }
 import ./requirements { Requirements }
-import ./shares { reaches_its_share, standing_of }
 import ./statement { Statement }
 
 pub type Check =

@@ -125,7 +125,7 @@ test "the plan draws each junction once, and each way in follows them" (seed: In
     junctions += ([layout.gate()] + connected[..at]).count(other => ground.are_joined(other, road))
   }
 
-  lines = centre_lines.network(layout.gate(), connected, layout.requirements.junction)
+  lines = centre_lines.traced_lines(layout.gate(), connected, layout.requirements.junction)
   expect lines.size == connected.size + junctions
   for parcel in parcels {
     is_road = parcel.piece.land == :used(:road)

@@ -1,6 +1,6 @@
 // A layout drawn to scale, with its roads traced from the entrance.
 import ../figures
-import ../rules/centre_lines { network, on_edge }
+import ../rules/centre_lines { on_edge, traced_lines }
 import ../rules/geometry { Rect }
 import ../rules/layout { Entrance, Layout }
 import ../rules/parcel { Parcel }
@@ -11,7 +11,7 @@ import ./shapes { Box, Caption, Line, Shape }
 pub fn lettering_for(site: Rect) -> Int { max(site.x.length(), site.y.length()).ceil_div(56) }
 
 // The site, and the border round it that holds the entrance and the dimensions.
-pub fn sheet_for(site: Rect) -> Rect {
+fn with_border(site: Rect) -> Rect {
   border = lettering_for(site) * 9 / 2
   geometry.rect_at(-border, -border, site.x.length() + 2 * border, site.y.length() + 2 * border)
 }
@@ -19,13 +19,13 @@ pub fn sheet_for(site: Rect) -> Rect {
 // `on.pick` is given the index of the piece that was clicked. The children are drawn on top.
 pub view Drawing(layout: Layout, parcels: [Parcel], children: view(), on.pick: Int, ...svg) {
   site = layout.site()
-  sheet = sheet_for(site)
+  bounds = with_border(site)
   lettering = lettering_for(site)
   <svg
     class="drawing"
     role="img"
     aria-label="Plan of {layout.title}"
-    viewBox="{sheet.x.from} {sheet.y.from} {sheet.x.length()} {sheet.y.length()}"
+    viewBox="{bounds.x.from} {bounds.y.from} {bounds.x.length()} {bounds.y.length()}"
     ...
   >
     for index, parcel in parcels key index {
@@ -50,7 +50,7 @@ pub view Drawing(layout: Layout, parcels: [Parcel], children: view(), on.pick: I
 view CentreLines(layout: Layout, parcels: [Parcel]) {
   connected = parcels.filter(parcel => parcel.is_connected()).map(parcel => parcel.piece.rect)
 
-  for index, points in network(layout.gate(), connected, layout.requirements.junction) key index {
+  for index, points in traced_lines(layout.gate(), connected, layout.requirements.junction) key index {
     <Line class="centre-line" points={points}/>
   }
 }

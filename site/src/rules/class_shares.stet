@@ -1,4 +1,4 @@
-// The share of a layout's plots that a class has to have.
+// A class's required share: how much of a layout's plots it has to have.
 import ./classes { Basis, PlotClass }
 import ./parcel { Parcel }
 import ./percents { percent_of }
