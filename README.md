@@ -1,138 +1,156 @@
 # Dividing Land Into Plots
 
-A web page for trying housing layouts before anyone drafts them. You write an outline of nested cuts, and it divides a rectangular site into roads, parks and plots. The page draws the result, traces the roads from the entrance, and checks each piece against the requirements that you enter. It has no server, and keeps your work in the browser.
+This is a web page on which a town planner can try housing layouts before anyone drafts them. You divide a rectangular site into roads, parks and plots, by an outline of nested cuts. The page draws the result, traces the roads from the entrance, and checks the layout against the requirements that you enter. It has no server, and keeps your work in the browser.
 
-It's written in Stet, whose pages are experimental. It has only been tried in Chromium.
+## Starting it
 
-    stet run --watch    # serves it at http://127.0.0.1:8080 (needs Node 22.15 or later)
-    stet prove          # proves the claims
-    stet test           # runs the tests, many of them in Chromium
-    stet release        # writes the site to site/dist
+The page is written in Stet, whose pages are experimental, and it has only been tried in Chromium. With Node 22.15 or later, run this and open http://127.0.0.1:8080.
 
-## Using it
+    stet run --watch
 
-- **Outline.** Each branch cuts its rectangle across or lengthwise. Each of its parts has a fixed width or shares of what's left, and may have copies, as for a row of plots. Select a part to turn, mirror, split or resize it, and drag its row to move it, or press Alt, Shift and an arrow. Undo goes back 200 changes.
-- **Plan.** Click a plot to see its way in from the entrance, its frontage and what its margins leave, or step through a part's pieces with Next copy. Drag a grip, with the mouse or a finger, to change a width, and click a faint arrow to move the entrance.
-- **Checks** says what fails and why. **Schedule** lists the plots, and downloads them as CSV.
-- **Site and rules** has the site's size, its entrance, the setting-out step and the requirements. Those that it starts with are only typical, and aren't any one state's.
-- **Classes** of plot, such as EWS, are added at the foot of Site and rules. Then select a plot part or a branch, and choose its class.
-- **Trials** keeps layouts to compare. **Sheet** is for printing, and **Save** and **Open** use a file.
+To publish it, run `stet release`, which writes the site to site/dist. That folder has to be served by a web server, at the top of its site. The page doesn't open from the disk.
 
-## The rules that it keeps
+## Trying a layout
 
-The brief is in SPEC.md. Where that's silent, this is what was decided.
+These figures are for the requirements that the page starts with. Those are only typical, so enter your own state's afterwards, in **Site and rules**.
 
-- Lengths are whole centimetres, and shares are dealt out in setting-out steps, so equal shares can differ.
-- A cut doesn't fit if its fixed widths, plus a centimetre for each share, exceed its room, or if a share's exact width is less than one step. Its land is then left whole and reported. Land that's left over by a cut with only fixed widths is reported too.
-- A piece of road has a width if it lies wholly within a rectangle that's all road, in any number of pieces, and is at least that wide each way. It passes the width check if it has the general road width, or is a lane.
-- A junction is one unbroken stretch of one side of a piece of road, or of the entrance, that lies along road and is at least the junction width long. It may run along several pieces, and joins that piece, or the entrance, to each of them, both ways. A corner never joins. A road is connected just when a chain of junctions leads to it from the entrance.
-- A piece that's narrower than a junction or any class's road has to be, General's included, is measured with the road that adjoins it, for its label in the plan and for the entrances that are offered. One that fails is told the width of the widest rectangle of road that holds it, and the least width at which it would pass.
-- A road that fails the width check gives no frontage, to a plot or a park. Nor does a road to a plot whose class needs a wider one, or a lane to a park. One that would have had access but for that is told that its road is too narrow. Such a road can still be connected, and still leads on to other roads.
-- Frontage is one unbroken stretch of one side, though it may run along several pieces of connected road that are wide enough. If several sides have enough, the shortest is the front, and a tie goes to the first of north, east, south and west.
-- Every side that touches a road, even one that's cut off or too narrow, keeps at least the front margin.
-- A plot without access has no land for building. One that fails another check keeps its own figure in the schedule and the CSV, but the total left for building counts only plots that pass. The schedule and the sheet say how much is left out. Both totals are exact until they're rounded down, so they can be a little over the sum of the rounded column.
-- "Open space" is checked in both senses: the margins on each plot, and the parks' part of the whole site. A park counts if it's wide enough by itself, and either has a plot's frontage or shares an edge of at least the least park width with one park that counts, and so on down a chain. A corner never does. A park that counts by a chain has no way in drawn. If the first park's road is too narrow, only that park is told so.
-- A branch that's turned keeps its rectangle, so its shares stretch to fit. Land that's left over isn't turned or mirrored with the parts, and stays at the south or east. The odd steps and centimetres of shares are dealt out afresh, so a part may gain or lose a little.
-- Giving a share a fixed width takes that of its narrowest copy, which may leave some land over. It takes one step less if its cut wouldn't otherwise fit, which never happens at 1 cm.
-- The entrance stays where it is when roads move, and the requirements carry over when you start from an example. A trial or a file keeps its own, is judged by them, and brings them back when it's opened. The page says so if they differ from yours.
-- Ctrl+Z and Ctrl+Shift+Z do just what Undo and Redo do, in a field too. But if the field that has the cursor holds typing that isn't entered yet, Ctrl+Z takes back all of that typing and nothing else, and Ctrl+Shift+Z does nothing. A new class's name isn't entered until the class is added.
-- Opening an example, a file or a trial first keeps the layout that was open as a trial, unless it's kept already or is an example that hasn't been changed.
-- If that layout can't be stored, as when the browser's storage is full, the page asks first. Cancel changes nothing. Save as a file leaves the question open, since the page can't tell that the file was saved. Open anyway gives the work up, though Undo brings it back until a reload. A change in another tab withdraws the question.
-- Trials lists only what's stored. The page says so if a trial can't be kept, deleted or put back.
-- If the layout or the trials that the browser has kept can't be read, the page says so and goes on without them. At the next save, their text is set aside in the browser's storage, under "layout.unread" or "trials.unread".
-- A file is refused if it has anything that the page doesn't know. A requirement that it leaves out gets the typical figure.
-- In any window of at least 360 px each way, the site's longer side is drawn at least 200 px long. So a site that's longer from north to south may be less than 200 px wide. In a short window the page scrolls, and selecting a part doesn't move it.
-- A site is at most 2,000 m each way. An outline has at most 12 levels, and 2,000 pieces counting its copies, but not the land that's left over beside them.
+1. Choose **Start from**, and then **An uncut site**. The site is 90 by 60 m, and its entrance is in the middle of its west side.
+2. Click **Row**, above the outline. Ten plots fill the site. **0 of 10** pass, since there's no road.
+3. Click **Road**. A 9 m road runs along the south side, but it misses the entrance, so still **0 of 10** pass.
+4. Click **Park**. The row and the park split what the road leaves, which brings the road to the entrance. Now **10 of 10** plots pass, with **1,470 m²** left for building, **42.5%** open space and **15.0%** under roads. Checks says "This layout meets every requirement."
+5. Click plot 1 in the plan, to see its way in from the entrance. It's 9 × 25.5 m, and its margins leave 7 × 21 m to build on.
 
-### The setting-out step
+From there, select a line of the outline to turn, mirror, split or resize it. To move it, drag it, or press Alt, Shift and an arrow. In the plan, drag a grip with the mouse or a finger to change a width, and click a faint arrow to move the entrance. **Next copy** steps through a row's plots.
 
-- The step is 1, 5, 10, 25 or 50 cm, and starts at 1 cm, where every answer is what it was before there were steps.
-- Each share but a cut's last is a whole number of steps, whatever its use, and in a branch too. Going from the north or west, each running total of the shares' exact widths is rounded down to whole steps, and a share gets the difference from the total before it. So it's less than one step from its exact width. Fixed widths aren't rounded, and aren't in the totals.
-- A cut's last share also takes the odd centimetres, so a cut with shares leaves nothing over. The last is the southmost or eastmost, counting copies, even if fixed widths follow it. It too is less than one step from its exact width.
-- A cut with a share that's too narrow for a step doesn't fit, and is told the least that would make it fit. This goes by each part's exact width, and not by where the rounding falls, so a mirror never changes whether a cut fits. Shares of 60 and 40 need 1.25 m at 50 cm, just as 3 and 2 do.
-- The step is a requirement, so it carries over to examples and stays with trials and files. Changing it is one undo. Whatever was saved without one has 1 cm, and a file with any other step is refused. The sheet gives it if it's above 1 cm.
+**Checks** says what fails and why. **Schedule** lists the plots, and downloads them as CSV. **Trials** keeps layouts to compare, **Sheet** is for printing, and **Save** and **Open** use a file.
 
-### Classes, lanes and shares
+## The rules
 
-- There are at most six classes. Each has its own least frontage, plot area, building width and road width, three margins, an optional greatest area and a required share. A new one copies the general figures, with no greatest area and a share of 0%. A plot without a class is General, and has the general figures, as parks do.
-- A name has 1 to 20 characters (Unicode code points), once its outer spaces are dropped. It can't be "General" or another class's, ignoring case and outer spaces. A greatest area is in whole square metres, and can't be below the least, whichever of the two is being changed.
-- Classes are requirements, so they carry over to examples and stay with trials and files. A file is refused if it breaks these limits, or gives a plot an unknown class, or gives a class to anything but a plot.
-- A plot keeps its class when it's moved, turned, mirrored, split, duplicated or separated, and when the class is renamed. It loses it if the class is deleted, or if it's made a road or a park. A new plot is General, even in a branch whose other plots aren't. Each change is one undo.
-- A plot is judged by its class's figures, which its reasons quote. One above the greatest area fails the check on plot areas.
-- A lane is a piece of road that's too narrow for the general width, but wide enough for some class, even one with no plots, and for every plot that shares an edge with it, General plots included. Each piece is judged by its own neighbours, so one half of a road may be a lane when the other isn't.
-- Where there's a lane, even one that's cut off, a check lists each connected piece of the general width that can be reached only through a lane. Such a piece is marked as failing, but still gives frontage to plots and parks. A way round by a road that's too narrow isn't through a lane, and the width check reports that road.
-- A share is of the number of plots or of their area. Only the class's passing plots count, out of all plots. Each share above zero has a check. Exactly enough is enough, and rounding never decides it. A layout with no plots needs none.
-- Once there's a class, the headings of the checks on plots and road widths quote no figure. The outline, the details, the schedule, the CSV and the sheet then name each plot's class, and the area statement has a line for each class and for General. A line's land for building is that of its passing plots, and its areas are rounded down by themselves.
-- In the outline, class names get only the room that a row's own name and width leave.
-- Each class has its own colour in the plan. A plot that fails is red as any other is, with its class's colour in one corner.
-- Where a check lists several pieces of the same name, each says how far its north-west corner is from the site's west and north sides.
+The owner's brief is in SPEC.md, and these rules settle what it leaves open. They use these words.
 
-## Limits
-
-These follow from the rules above, and the owner has chosen to leave them. Check for them by eye.
-
-- **A lane behind a narrower lane passes.** Plots that need a 6 m lane may have a 4.5 m one as their only way in.
-- **Plots behind a narrow road or entrance pass.** If the only way to a 9 m street is a 4.5 m road, that road fails, but the street and its plots don't. An entrance need only have the junction width.
-- **A street in quarters may be called cut off.** Where both sides of a meeting are in pieces, none of which has a stretch of the junction width, there's no junction. So at 6 m, two 4.5 m halves of a street don't join the two halves that carry on from them.
-- **A tie for the front goes by the compass,** even if another side would leave more to build on. So turning a square plot's roads can change its land for building.
-- **A street may narrow at a jog.** Two 9 m streets that are out of line pass if they share the junction width, which is typically 4.5 m.
-- **The way in may be drawn along a lane or a failing road,** even if there's a way round by roads that suit the plot.
-- **A park in narrow strips counts for nothing.** Each piece of park has to be wide enough by itself, though a road in strips is measured as a whole.
-
-## What's proved
-
-These hold for every layout. They're about the answers that the rules work out. Passing those answers on, and putting them into words, the drawing, the CSV or the sheet, is only tested. Nor is it proved that the page always finishes, without a panic or running out of memory.
-
-The names in brackets are the files that have the claims, in site/src/rules/ or site/src/.
+- A **part** is one line of the outline. It's a plot, a road, a park or a **branch**, which is a **cut** of its rectangle into further parts, across or lengthwise. A part may have **copies**, which lie side by side.
+- A part's width is either fixed, or is a **share** of what the fixed widths in its cut leave. A part that's given two shares is twice as wide as one that's given one.
+- A **piece** is one rectangle on the ground. A plot part with ten copies makes ten pieces.
+- A **class** is a kind of plot, such as EWS, with requirements of its own. A plot without one is **General**, and has the general figures, as parks do.
 
 ### Cutting the site
 
-- **The pieces cover the site exactly.** Every square centimetre of it is in one piece, and nothing outside it is in any, even if some cuts don't fit (cutting, survey).
-- **The pieces are those that the outline asks for.** In a cut that fits, each part gets one strip for each of its copies, in order from north to south or west to east. Each piece has the use and class that the outline gives it (widths, cutting). That pieces are numbered in the outline's order is only tested.
-- **In a cut that fits, a fixed width is met exactly, and a share is less than one step from its exact width.** Each share but the last is whole steps, and the running total after it is the exact one, rounded down to the layout's own step (widths, cutting, survey).
-- **A cut that fits and has a share leaves no land over** (widths, cutting, survey).
-- **A cut is marked just when it doesn't fit,** with the least extra room that would make it fit. The cuts inside it aren't looked at (widths, cutting).
+- A site is at most 2,000 m each way. An outline has at most 12 levels and 2,000 pieces, not counting land that's left over.
+- Lengths are whole centimetres. A fixed width is never rounded, but shares are dealt out in setting-out steps of 1, 5, 10, 25 or 50 cm, so equal shares can differ. The step starts at 1 cm, and the sheet gives it if it's more.
+- Going from the north or west, each running total of the shares' exact widths is rounded down to whole steps, and a share gets the difference from the total before it. The last share, counting copies, also takes the odd centimetres, even if fixed widths follow it. So each share is less than one step from its exact width.
+- Only a cut with no shares can leave land over. That land is reported, and stays at the south or east even if the cut is turned or mirrored.
+- A cut doesn't fit if its fixed widths, plus a centimetre for each share, exceed its room, or if a part's shares are worth less than one step before any rounding. So shares of 60 and 40 need 1.25 m at 50 cm, in either order, just as 3 and 2 do. Such a cut's land is left whole, and it's told the least that would make it fit.
+- A branch that's turned or mirrored keeps its rectangle, and its shares are dealt out afresh, so a part may gain or lose a little.
+- Giving a share a fixed width takes that of its narrowest copy, or one step less if its cut wouldn't otherwise fit. That may leave some land over.
 
 ### Roads
 
-- **A road is connected just when a chain of junctions leads to it from the entrance that you entered.** Two pieces of road that share an edge as long as the junction width are always joined. Two that share no edge never are (layout, junctions, chains, roads, survey).
-- **A road passes the width check just when it lies within a rectangle that's all road and wide enough.** Wide enough is the general width, or for a lane, enough for some class and for every plot beside it. A road that fails is measured on the widest rectangle of road that holds it, and is told the least width that would pass (road_widths, lanes, ways, survey).
-- **The check on lanes lists just the connected roads of the general width that can't be reached without a lane.** It never lists a lane, even one that's reached through a narrower lane (roads, lanes, ways, survey, checks).
+- A piece of road is as wide as the widest rectangle that holds it and is all road, in any number of pieces. It passes the width check if it has the general road width, or is a lane. One that fails is told its width, and the least at which it would pass.
+- A piece is measured with the road that adjoins it only if it's narrower than a junction or some class's road has to be, General's included. That measure gives its label in the plan, and the entrances that are offered.
+- A lane is a piece of road that's too narrow for the general width, but wide enough for some class, even one with no plots, and for every plot that shares an edge with it. So one half of a road may be a lane when the other isn't.
+- A junction is one unbroken stretch of one side of a piece of road, or of the entrance, that lies along road and is at least the junction width long. It joins that piece, or the entrance, to each piece that it runs along, both ways. A corner never joins.
+- A road is connected just when a chain of junctions leads to it from the entrance, even through roads that are too narrow. The entrance stays where it is when roads move.
+- Where there's a lane, even one that's cut off, a check fails each connected piece of the general width that can be reached only through a lane. Such a piece still gives frontage. A way round by a road that's too narrow isn't through a lane.
 
 ### Plots and parks
 
-- **A plot has access just when enough of one side lies, unbroken, along usable road. A corner never counts.** A usable road is connected, passes the width check and is wide enough for the plot's class. The roads that lead to it may be narrower. A park's access goes by the general figures, so a lane gives it none (geometry, access, survey).
-- **A plot's front is the shortest side that has enough frontage,** and its frontage is that side's longest stretch (access, survey). Which of two equal sides is the front is only tested.
-- **A plot passes just when it meets all of its own class's requirements:** access, the least and greatest area, and the building width inside its margins. Its road is blamed just when it would have had access if no road were too narrow (layout, survey).
-- **The land for building is all that a plot's margins leave, and no more.** Only a plot with access has any. It keeps at least the front margin from every road that shares an edge with it, even one that's cut off or too narrow. That doesn't cover a road behind a strip that fixed widths leave over, however thin the strip is (margins, survey).
-- **A park counts just when it's wide enough, and has access or is linked to a park that has.** The link is a chain of parks that are wide enough, each sharing an edge of at least the least park width with the one before (parks, chains, survey).
+- A plot or a park has access if it has enough frontage, which is one unbroken stretch of one side along usable road, in any number of pieces. A usable road is connected, passes the width check and is wide enough for the plot's class, so a lane is of no use to a park. A piece that would have had access but for a road's width is told so.
+- If several sides have enough frontage, the shortest is the front. A tie goes to the first of north, east, south and west.
+- Every side that touches a road, even one that's cut off or too narrow, keeps at least the front margin.
+- A plot without access has no land for building. One that fails another check keeps its own figure in the schedule and the CSV, but the total counts only plots that pass. The schedule and the sheet say how much is left out. Totals are exact until they're rounded down, so they can be a little over the sum of the column.
+- Open space is checked both as the margins on each plot, and as the parks' part of the whole site. A park counts if it's wide enough by itself, and either has access or shares an edge of at least the park width with one park that counts.
+- A park that counts only through another has no way in drawn. If the first park's road is too narrow, only that park is told so.
+- A check names the first 40 pieces that fail it, and counts the rest. Where several have the same name, each says how far its north-west corner is from the site's west and north sides.
 
-### Checks and totals
+### Classes
 
-- **Each check finds just the pieces that break its own rule,** once each. The page names the first 40, and counts the rest (survey, checks).
-- **Every check is met just when the layout is sound:** every piece passes, the entrance is within its side and opens onto a road, there's enough open space, and every class has its required share (survey, checks).
-- **A class's required share is met just when its passing plots reach it,** by number or by area, with no rounding. Each share above zero has one check, which gives the least that would do (shares, checks).
-- **The totals are right:** the number of plots that pass, their land for building, what's left out on the other plots, the open space, and the area under each use. Those areas add up to the site (statement).
-- **The classes add up to the layout.** Every plot is in one class or is General. Before rounding, their plots, passing plots, areas and land for building add up to the layout's totals (cutting, survey, class_totals).
-- **Rounding never decides whether there's enough open space.** The percentages for open space and for parks reach the required one just when the exact areas do (statement, figures).
-- **The schedule has each plot once,** numbered 1, 2, 3 and so on, with its own class, size, area, frontage, facing and land for building. Its areas are rounded down, and it gives a reason just when the plot fails (schedule, findings).
+- Add up to six classes at the foot of Site and rules, and then select a plot or a branch to choose its class. A name has 1 to 20 characters (Unicode code points) without its outer spaces. It can't be "General" or another class's, even with other capitals.
+- A class has its own least frontage, plot area, building width and road width, and three margins. Its plots are judged by those, and their reasons quote them. A new class starts with a copy of the general figures.
+- A class has no greatest area until it's given one, in whole square metres, and that can never be below its least. A plot above it fails the check on plot areas.
+- A class's **required share**, which starts at 0%, is how much of all the plots its passing plots must make up, by number or by area. Each one above zero has a check. Exactly enough is enough, and a layout with no plots needs none.
+- A new plot is General, whatever its neighbours are. A plot keeps its class through every change, until the class is deleted or the plot is made a road or a park.
+- Once there's a class, the headings of the checks on plots and road widths quote no figure. The outline, the details, the schedule, the CSV and the sheet name each plot's class, though the outline gives that only the room that a line has spare. The area statement has a line for each class and for General, which counts the land for building on passing plots, and is rounded down by itself.
+- Each class has its own colour in the plan. A plot that fails is red, with its class's colour in one corner.
 
-## What's checked at run time
+### Undo
 
-The limits on an outline's size, and that its ids differ, are checked on every edit and as a layout is read. So are the ranges of the numbers that are entered or read, the five steps, the limits on classes and their names, and that only a plot has a class, which is one of the layout's. The proofs about classes start from those limits. Counting an outline's levels and pieces is only tested.
+- Undo goes back 200 changes, one at a time, and that includes changes to the step and the classes.
+- Ctrl+Z and Ctrl+Shift+Z do what Undo and Redo do, in a field too. But if the field with the cursor holds typing that isn't entered yet, Ctrl+Z takes back just that typing, and Ctrl+Shift+Z does nothing. A new class's name isn't entered until the class is added.
+
+### Saving and opening
+
+- The requirements, which include the step and the classes, carry over when you start from an example. A trial or a file keeps its own, is judged by them, and brings them back when it's opened. The page says so if they differ from yours.
+- Opening an example, a file or a trial first keeps the open layout as a trial, unless it's kept already or is an unchanged example.
+- If that trial can't be stored, as when the browser's storage is full, the page asks first. Cancel changes nothing. Save as a file leaves the question open, since the page can't tell that the file was saved. Open anyway gives the work up, though Undo brings it back until a reload. A change in another tab withdraws the question.
+- Trials lists only what's stored, and the page says so if a trial can't be kept, deleted or put back.
+- If the layout or the trials in the browser can't be read, the page says so and goes on without them. At the next save, their text is set aside in the browser's storage, under "layout.unread" or "trials.unread".
+- A file is refused if it has anything that the page doesn't know, breaks a limit that's given here, gives a plot an unknown class, or gives a class to anything but a plot. A requirement that's left out of anything saved gets its typical figure.
+
+### Small windows
+
+- In any window of at least 360 px each way, the site's longer side is drawn at least 200 px long. Its shorter side may be less.
+- In a short window the page scrolls, and selecting a part doesn't move it.
+
+## Limits
+
+These follow from the rules, and the owner has chosen to leave them. Check for them by eye.
+
+- **A lane behind a narrower lane passes.** Plots that need a 6 m lane may have a 4.5 m one as their only way in.
+- **Plots behind a narrow road or entrance pass.** If the only way to a 9 m street is a 4.5 m road, that road fails, but the street and its plots don't. An entrance need only have the junction width.
+- **A street in quarters may be called cut off.** With a junction width of 6 m, two 4.5 m halves of a street don't join the two halves that carry on from them.
+- **A tie for the front goes by the compass,** even if another side would leave more to build on.
+- **A street may narrow at a jog.** Two 9 m streets that are out of line pass if they share the junction width, which is typically 4.5 m.
+- **The way in may be drawn along a lane or a failing road,** even if there's a way round that suits the plot.
+- **A park in narrow strips counts for nothing,** though a road in strips is measured as a whole.
+
+These are flaws in the page's controls.
+
+- **A number field drops what isn't part of a number,** with no notice. So 7,5 is read as 75, and 30'6 as 306.
+- **A double click on the outline's Delete deletes the part and then its whole branch.** Two undos bring both back.
+- **The Delete key deletes the selected part even while the Start from menu is open.**
+- **Once there's a class, the schedule may cut a long size short,** such as 22.91 × 15.25. The CSV has it in full.
+- **Printing without opening Sheet prints the working screen,** where the checks may be cut off.
+
+## What's proved
+
+These hold for every layout. They're about the answers that the rules work out, and not about how the page shows them. It isn't proved that the page always finishes, without a panic or running out of memory. The names in brackets are the files that have the claims, in site/src/rules or site/src.
+
+- **The pieces cover the site exactly,** with no gap or overlap, even if some cuts don't fit (cutting, survey).
+- **The pieces are those that the outline asks for.** In a cut that fits, each part gets one strip for each copy, in order, with its own use and class (widths, cutting).
+- **Widths follow the rules for cutting.** In a cut that fits, fixed widths are met exactly, shares are rounded to the layout's own step as those rules say, and no land is left over if there's a share. A cut is marked just when it doesn't fit, with the least extra room that it needs, and the cuts inside it aren't looked at (widths, cutting, survey).
+- **A road is connected just when a chain of junctions leads to it from the entrance that you entered.** Two pieces of road that share an edge as long as the junction width are always joined, and two that share no edge never are (layout, junctions, chains, roads, survey).
+- **A road passes the width check just when it has the general width or is a lane.** One that fails is measured on the widest rectangle of road that holds it, and is told the least width that would pass (road_widths, lanes, road_facts, survey).
+- **The check on lanes lists just the connected roads of the general width that can't be reached without a lane** (roads, lanes, road_facts, survey, checks).
+- **A plot or a park has access just when enough of one side lies, unbroken, along usable road. A corner never counts.** Its front is the shortest side that has enough, and its frontage is that side's longest stretch (geometry, access, surroundings, survey).
+- **A plot passes just when it meets all of its own class's requirements.** Its road is blamed just when it would have had access if no road were too narrow (requirements, measuring, survey).
+- **The land for building is all that a plot's margins leave, and no more.** Only a plot with access has any. It keeps the front margin from every road that shares an edge with the plot, but not from one behind a left-over strip, however thin (margins, survey).
+- **A park counts just when it's wide enough, and has access or is linked by a chain of such parks to one that has** (parks, chains, survey).
+- **Each check finds just the pieces that break its own rule,** once each (survey, checks).
+- **Every check is met just when the layout is sound.** That's when every piece passes, the entrance is within its side and opens onto a road, there's enough open space, and every class has its required share (survey, checks).
+- **Rounding never decides a required share or the open space.** A required share's check gives the least that would do, and the percentages for open space and parks reach the required one just when the exact areas do (class_shares, checks, statement, figures).
+- **The totals are right.** They are the plots that pass, their land for building, what's left out on the others, the open space and the area under each use. The uses add up to the site, and before rounding, the classes and General add up to the layout (statement, class_totals).
+- **The schedule has each plot once,** numbered from 1, with its own class, size, area, frontage, facing and land for building. Its areas are rounded down, and it gives a reason just when the plot fails (schedule, findings).
+
+The limits on numbers, outlines and classes, and that no two parts have the same id, are checked at run time, on every edit and whenever a layout is read. The proofs start from those limits.
 
 ## What's only tested
 
-- **Edits,** on outlines that are drawn at random. A turn or a mirror of each branch is compared with turning or reflecting its pieces. A move, a split, a deletion and a change to one field are compared with a plain model, so each other part has to keep its name, width, copies, class and contents. So is choosing a class. Drawn series of changes to the classes show that only a deletion changes a plot's class. Adding a part, and what a new class copies or a name is refused for, are tested on examples.
-- **On the same drawn layouts:** a part's rectangles, the way in to a plot, the openings for the entrance, setting a width by its grip, fixing a share's width, the CSV, and that a saved layout reads back.
-- **With a step above 1 cm,** the drawn layouts test a part's rectangles, separating and duplicating, setting a width by its grip, and fixing a share's width. Drawn cuts are compared with a model of the running totals and the odd centimetres, and at 1 cm with the division as it was before there were steps. setting_out.tests follows the step through the page, the CSV, the sheet, trials and files.
-- **On tiny drawn layouts,** a slow model that visits every square centimetre gives the same widths, connected roads, fronts and parks as the survey, and with drawn classes, the same lanes, widths needed and roads behind lanes. It also checks that the centre lines and the way in follow the junctions. What the reasons say of the roads beside a piece is tested on those layouts too.
-- **The page:** its wording, the drawing, dragging, undo, saving, trials and the sheet. Page tests read the figures, lists and shapes back, and compare them with known answers. Those in reading.tests use a layout that fails all ten checks of a layout without classes, and those in colony.tests use a colony with EWS plots on a lane. A finger's drag is compared with the mouse's, by emulated touch and not on a real phone. Those in windows.tests measure the plan in windows of many shapes. The colours of the classes and of a failing road's label have only been looked at. The undo keys are tried in every field, and in drawn sessions against a plain list of states. Drawn sessions in two tabs, in which Chromium's storage is filled and emptied, check that Trials lists just what's stored, and that opening a layout loses no work unless that's agreed to. The sheet has been printed to PDF by hand, but not on paper.
+- **Edits are tested on random outlines.** Turns and mirrors are compared with turning or reflecting the pieces, and moves, splits, deletions and changes of a field or a class with a plain model. Adding a part, and adding or naming a class, are tested on examples.
+- **Smaller jobs are tested on random layouts or on examples.** These are the order in which pieces are numbered, a tie for the front, counting an outline's levels and pieces, a part's rectangles, the way in, the entrances that are offered, grips, fixing a share's width, the CSV, and reading back what was saved.
+- **Slow models check the proved rules a second time.** One visits every square centimetre of tiny layouts, and also checks the centre lines and the way in. Another deals out the shares of random cuts. What a reason says of the roads beside a piece is tested on the tiny layouts too.
+- **The page is tested by reading it back.** Tests compare its figures, words and shapes with known answers, and follow the example above. Random sessions try the undo keys, and two tabs whose storage fills and empties.
+- **A few things have had less.** Touch was emulated, and no real phone was used. The colours have only been looked at, and the sheet has been printed to PDF, but not on paper.
 
-slow/planted_mistakes.py plants mistakes one at a time in a clone of the last commit, and sees that a named claim or test catches each. It takes a few minutes, so the gate doesn't run it.
+## Working on it
 
-## The code
+    stet prove                          # proves the claims
+    stet test                           # runs the tests, many of them in Chromium
+    python3 slow/planted_mistakes.py    # sees that a claim or a test catches each of some mistakes
 
-site/src/rules/ has the rules, with no vars or views. site/src/session.stet has the state, site/src/views/ draws it, and site/styles/ styles it.
+The last works on a clone of the latest commit. It's slow, so the gate doesn't run it.
 
-The page uses Stet's look, tree_view, data_table, panes, zoomable, undo, uploads, icons, dialog, toasts, tabs, menus, tooltips and shortcuts. It leaves out extra/panes on a narrow screen, where three columns don't fit, and extra/panes' divider for the grips, which are shapes inside a zoomed drawing. The area statement's uses are a short list with nothing to sort, so only its lines for classes are a data table. A class or a step is chosen with a plain select and not a combobox, since there are at most seven choices.
+The rules are in site/src/rules, which has no vars or views. Start there with survey.stet, whose claims say what's known of every piece. In site/src, session.stet has the open layout, the selection and undo, saved_layout.stet and trials.stet keep work in the browser, opening.stet opens another layout without losing any, and entries.stet has the fields that are typed in. The views are in site/src/views, and their styles in site/styles.
+
+A test file is named after its module or its subject. The page tests share their steps in driving.tests, and rules/helpers.tests has layouts for any test to use.
+
+The page uses Stet's look, tree_view, data_table, panes, zoomable, undo, uploads, icons, dialog, toasts, tabs, menus, tooltips and shortcuts. It leaves out panes on a narrow screen, where three columns don't fit, and their divider for the grips, which are shapes inside a zoomed drawing. The area statement's uses are a short list with nothing to sort, so they aren't a data table. A class or a step is chosen with a plain select and not a combobox, since there are at most seven choices.

@@ -27,15 +27,25 @@ test "the figures show what the latest change gained or lost" {
   expect tab.texts(css(".change span"))[0] == "(−48)"
 }
 
+// This is the example in README.md.
 test "a layout is built from an uncut site until it meets every requirement" {
   tab = open_tab("/")
   start_from(tab, "An uncut site")
   expect tab.count(css(".first-steps")) == 1
-  for part in ["row", "road", "park"] { tab.click("Add a {part}") }
+  expect tab.texts(css(".inspector .size")) == ["90 × 60 m"]
+  tab.click("Add a row")
+  expect figures_shown(tab)[0] == "0 of 10"
+  tab.click("Add a road")
+  expect figures_shown(tab)[0] == "0 of 10" and drawn(tab, ".road") == "0 5100 9000 900"
+  tab.click("Add a park")
 
   // On 90 × 60 m, ten plots of 9 × 25.5 face the park across a 9 m road. Each has 7 × 21 to build.
   expect figures_shown(tab) == ["10 of 10", "1,470 m²", "42.5%", "15.0%"]
   expect tab.is_visible("This layout meets every requirement.")
+  click_piece(tab, "Plot 1")
+  expect tab.count(css("#plan .route")) == 1
+  expect tab.texts(css(".details dd"))
+    == ["9 × 25.5 m", "229.5 m²", "9 m, facing south", "7 × 21 m, 147 m²"]
 }
 
 test "a new row and a new road are made to suit the requirements" {
