@@ -5,8 +5,9 @@ import ./geometry { Rect }
 import ./parcel { Parcel }
 import ./road_facts { RoadFacts }
 
-// What the pieces of one class are measured against. Only `usable` roads give access. The others
-// still need a margin, since they're meant to be mended.
+// What the pieces of one class are measured against. Only `usable` roads give access, and the
+// `connected` ones would if they were wide enough. All still need a margin, since they're meant to
+// be mended.
 pub type Surroundings {
   pub readonly roads: List<Rect>,
   pub readonly connected: List<Rect>,
@@ -74,7 +75,7 @@ pub spec fn Surroundings.are_chosen_from(self, pieces: [Piece], all_facts: [Road
   }
 }
 
-// The roads that were chosen before there were parcels are those that the parcels then give.
+// The code chooses roads from among the pieces, and the claims from among the finished parcels.
 pub proof fn same_roads(
   around: Surroundings,
   pieces: [Piece],

@@ -137,8 +137,8 @@ pub fn survey(layout: Layout) -> List<Parcel> {
     }
   }
 
-  // A parcel has access just when enough of one side is on such roads. What it would have but for
-  // their widths is found in the same way, from all that are connected.
+  // A parcel has access just when enough of one side is on such roads, which are the usable ones.
+  // What it would have but for their widths is found in the same way, from all that are connected.
   claim every parcel in result {
     rules = layout.requirements.rules_for(parcel.piece.class)
     is_its_access(parcel.access, parcel.piece.rect, usable_roads(result, rules), rules.frontage)
