@@ -1,6 +1,9 @@
 // The setting-out step, from choosing it to what's printed and saved.
 import test_tabs { BrowserTab, css, open_tab, role }
-import ./driving { choose_step, click_piece, drawn, enter, figures_shown, keep_as_trial, open_file, opened, reason_for, schedule_totals, select, start_from, step_shown, unmet }
+import ./driving {
+  choose_step, click_piece, drawn, enter, figures_shown, keep_as_trial, open_file, opened,
+  reason_for, schedule_totals, select, start_from, step_shown, unmet,
+}
 import ./rules/examples { Example }
 import ./rules/layout { Entrance, Layout }
 import ./rules/outline { Part, numbered }

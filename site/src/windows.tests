@@ -1,7 +1,9 @@
 // The page on phones, and in windows of every other shape.
 import random
 import test_tabs { BrowserTab, css, open_tab, role }
-import ./driving { add_class, click_piece, drawn, enter, figures_shown, select, start_from, window_of }
+import ./driving {
+  add_class, click_piece, drawn, enter, figures_shown, select, start_from, window_of,
+}
 
 with test_tabs
 

@@ -50,7 +50,8 @@ pub view Drawing(layout: Layout, parcels: [Parcel], children: view(), on.pick: I
 view CentreLines(layout: Layout, parcels: [Parcel]) {
   connected = parcels.filter(parcel => parcel.is_connected()).map(parcel => parcel.piece.rect)
 
-  for index, points in traced_lines(layout.gate(), connected, layout.requirements.junction) key index {
+  for index, points in traced_lines(layout.gate(), connected, layout.requirements.junction)
+      key index {
     <Line class="centre-line" points={points}/>
   }
 }
